@@ -130,3 +130,12 @@ pub fn Fields.field_of(self, cell: Cell) -> FieldId? {
 
   @plots[cell]?.field
 }
+
+pub fn Fields.cells_by_field(self) -> List<List<Cell>> {
+  var lists = List.filled(@count(), List<Cell>())
+  for cell in 0..cell_count {
+    if @field_of(cell) is some(field) { lists[field].push(cell) }
+  }
+
+  lists
+}

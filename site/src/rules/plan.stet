@@ -1,0 +1,65 @@
+// How a field is to be plowed, and the lines that its furrows follow. Places are measured in cells.
+import math { tau }
+import shading { Vec2, clamp, direction, sin, vec2 }
+import ./crops { Course, Crop }
+import ./grid { Cell }
+import ./land { Toss }
+import ./soil { full_toss }
+
+// Each team plows a strip that's this many passes wide, which is also the width of a ridge.
+pub const strip_width = 6
+
+pub type Pattern = ridges | one_way | crossed | pasture
+
+// A compass bearing: 0 is north and 90 is east.
+pub type Bearing = Int where 0 <= it < 360
+
+// `first_crop` is the field's place in the rotation in the first year.
+pub data Plan { name: Text, pattern: Pattern, bearing: Bearing, first_crop: Course = 0 }
+
+pub fn Plan.crop(self, course: Course) -> Crop {
+  Crop.all[(@first_crop + course) % crops.course_count]
+}
+
+pub fn Plan.furrows(self, course: Course) -> Furrows {
+  degrees = if @pattern == :crossed { @bearing + 90 * course } else { @bearing }
+  Furrows { ahead: direction(F32(degrees - 90) / 360 * tau), is_ridged: @pattern == :ridges }
+}
+
+pub fn center_of(cell: Cell) -> Vec2 {
+  vec2(F32(grid.column_of(cell)) + 0.5, F32(grid.row_of(cell)) + 0.5)
+}
+
+// This is none for a place that's off the map.
+pub fn cell_under(at: Vec2) -> Cell? {
+  grid.cell_at(try at.x.floor().to_int(), try at.y.floor().to_int())
+}
+
+// Furrows are measured from the corner of the map, so ridges stay put when a hedge is moved.
+pub data Furrows { ahead: Vec2, is_ridged: Bool }
+
+pub fn Furrows.right(self) -> Vec2 { vec2(-@ahead.y, @ahead.x) }
+
+// Ridges swing in a long S, as they did behind a team of oxen.
+fn Furrows.swing(self, along: F32) -> F32 {
+  if @is_ridged { 1.8 * sin(along * 0.07) } else { 0 }
+}
+
+pub fn Furrows.along(self, at: Vec2) -> F32 { at.dot(@ahead) }
+
+pub fn Furrows.across(self, at: Vec2) -> F32 { at.dot(@right()) - @swing(@along(at)) }
+
+pub fn Furrows.place(self, along: F32, across: F32) -> Vec2 {
+  @ahead * along + @right() * (across + @swing(along))
+}
+
+// The two halves of a ridge are thrown toward each other. A cell that lies astride its crown, or
+// the furrow between two, is thrown partly each way.
+pub fn Furrows.toss(self, at: Vec2) -> Toss {
+  strength = if @is_ridged { clamp(1.4 * sin(@across(at) / strip_width * tau), -1, 1) } else { 1 }
+  aim = @right() * (strength * F32(full_toss))
+  Toss {
+    east: aim.x.round().to_int_clamped(-full_toss, full_toss),
+    south: aim.y.round().to_int_clamped(-full_toss, full_toss),
+  }
+}

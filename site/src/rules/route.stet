@@ -1,0 +1,72 @@
+// One year's plowing of the whole map: the teams, and the order in which they turn the cells.
+import ./crops { Course, Tick }
+import ./fields { FieldId, Fields }
+import ./grid { Cell, cell_count }
+import ./land { Toss }
+import ./passes { Pass, Team }
+import ./plan { Furrows, Plan, center_of }
+
+// When a team reaches a cell, and which way it throws the soil.
+pub data Cut { due: Tick = 0, toss: Toss = Toss { east: 0, south: 0 } }
+
+// `cuts` has one for each cell of the map, and `teams` has a list for each field.
+pub type Route {
+  pub readonly order: List<Cell>,
+  pub readonly cuts: List<Cut>,
+  pub readonly teams: List<List<Team>>,
+} where cuts.size == cell_count
+
+pub fn is_plowed(fields: Fields, plans: [Plan], cell: Cell) -> Bool {
+  field = fields.field_of(cell) else return false
+  plans.get(field) is some(plan) and plan.pattern != :pasture
+}
+
+// The route takes in every cell of each plowed field once, and no other cell.
+pub spec fn Route.is_exact(self, fields: Fields, plans: [Plan]) -> Bool {
+  every cell: Cell { @order.count_of(cell) == Int(is_plowed(fields, plans, cell)) }
+}
+
+// The passes only decide when each cell is turned, so no slip in their geometry can miss one.
+pub fn Route.new(fields: Fields, plans: [Plan], course: Course) -> Route {
+  require plans.size == fields.count()
+  claim result.is_exact(fields, plans)
+
+  var cuts = List.filled(cell_count, Cut {}), teams = List<List<Team>>()
+  for field, cells in fields.cells_by_field() {
+    teams.push(schedule(edit cuts, cells, plans[field], course))
+  }
+
+  var order = List<Cell>()
+  for cell in 0..cell_count {
+    invariant every other: Cell {
+      order.count_of(other) == Int(other < cell and is_plowed(fields, plans, other))
+    }
+
+    if is_plowed(fields, plans, cell) { order.push(cell) }
+  }
+
+  order.sort_by(cell => cuts[cell].due)
+  Route { order, cuts, teams }
+}
+
+// Lays out one field's passes, and notes the cut that they make in each of its cells.
+fn schedule(edit cuts: [Cut], cells: [Cell], plan: Plan, course: Course) -> List<Team> {
+  if plan.pattern == :pasture { return [] }
+  furrows = plan.furrows(course)
+  teams = passes.lay_out(cells, furrows, plan.crop(course))
+  var lines = Map<Int, List<Pass>>()
+  for team in teams {
+    for pass in team.passes { lines.get_or_insert(pass.line, []).push(pass) }
+  }
+
+  for cell in cells { cuts[cell] = cut_at(cell, furrows, lines) }
+  teams
+}
+
+fn cut_at(cell: Cell, furrows: Furrows, lines: Map<Int, List<Pass>>) -> Cut {
+  at = center_of(cell)
+  along = furrows.along(at)
+  pass = lines.get(passes.line_at(furrows, at))?.first_where(pass => pass.reaches(along))
+    else panic("the passes were measured from these cells")
+  Cut { due: crops.tick_at(pass.time_at(along)), toss: furrows.toss(at) }
+}

@@ -1,0 +1,58 @@
+import ./crops { plowing_time, year_ticks }
+import ./fields { covers_of }
+import ./plan { Bearing, Pattern }
+
+// A field with a bite out of it, which is too long for one team.
+fn awkward_field() -> Fields {
+  (whole, bitten) = (".".repeat(90), ".".repeat(20) + "#".repeat(30) + ".".repeat(25))
+  Fields.survey(covers_of([whole, whole, whole, whole, bitten, bitten, bitten, bitten, "..."]))
+}
+
+fn route_of(fields: Fields, pattern: Pattern, bearing: Bearing, course: Course = 0) -> Route {
+  Route.new(fields, List.filled(fields.count(), Plan { name: "", pattern, bearing }), course)
+}
+
+// Whether some team's plow is on this cell at the time when it's turned.
+fn is_under_a_plow(route: Route, cell: Cell) -> Bool {
+  due = route.cuts[cell].due
+  time = F32(due) / F32(year_ticks)
+  route.teams[0].any(team => team.passes.any(pass => {
+    progress = (time - pass.start) / (pass.end - pass.start)
+    plow = team.furrows.place(pass.from + (pass.to - pass.from) * progress, F32(pass.line) + 0.5)
+    crops.tick_at(pass.start) <= due <= crops.tick_at(pass.end)
+      and (plow - center_of(cell)).length() < 0.51
+  }))
+}
+
+test "each cell is turned as a team's pass goes over it, within the plowing time" {
+  pattern = each(Pattern.ridges, Pattern.one_way, Pattern.crossed)
+  route = route_of(awkward_field(), pattern, each(0, 37, 90, 135, 271))
+  expect route.order.size == 4 * 90 + 4 * 45 + 3
+  expect route.order.all(cell => is_under_a_plow(route, cell))
+  dues = route.order.map(cell => route.cuts[cell].due)
+  expect dues == dues.sorted()
+  expect dues.all(due => crops.tick_at(0.01) <= due <= crops.tick_at(0.01 + plowing_time))
+}
+
+test "pasture isn't plowed" {
+  route = route_of(awkward_field(), :pasture, 0)
+  expect route.order.is_empty() and route.teams == [[]]
+}
+
+test "a ridge is gathered from its crown outward, and thrown toward the crown" {
+  route = route_of(Fields.survey(covers_of(["......"])), :ridges, 0)
+  expect route.order == [2, 3, 1, 4, 0, 5]
+  expect route.cuts[..6].map(cut => cut.toss.east.clamp(-1, 1)) == [1, 1, 1, -1, -1, -1]
+}
+
+test "one-way plowing always throws to the right of its bearing" {
+  route = route_of(Fields.survey(covers_of(["..", ".."])), :one_way, 90, each(0..4))
+  expect route.order.all(cell => route.cuts[cell].toss == Toss { east: 0, south: 1_200 })
+}
+
+test "cross-plowing throws each way in turn" {
+  fields = Fields.survey(covers_of(["."]))
+  tosses = List.filled_by(4, course => route_of(fields, :crossed, 0, course).cuts[0].toss)
+  expect tosses.map(toss => (toss.east, toss.south))
+    == [(1200, 0), (0, 1200), (-1200, 0), (0, -1200)]
+}
