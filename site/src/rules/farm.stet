@@ -1,0 +1,85 @@
+// Plows the estate, year after year.
+import ./crops { Tick, course_of, year_ticks }
+import ./estate { Estate }
+import ./grid { Cell }
+import ./holdings { fields_keep_their_soil }
+import ./land { Land }
+import ./route { Route }
+import ./soil { Soils }
+
+// `year` counts the years that are over, and `done` the cells of this year's route.
+pub type Farm {
+  pub readonly land: Land,
+  pub readonly estate: Estate,
+  pub readonly year: Size,
+  done: Size,
+}
+  // No cell is turned twice in a year, even if the hedges or the plans are changed partway through.
+  claim every cell: Cell { @land.turns[cell] <= 1 }
+  claim @done <= @estate.routes[course_of(@year)].order.size
+  claim every step in 0..@done {
+    @land.turns[@estate.routes[course_of(@year)].order[step]] == 1
+  }
+
+pub fn Farm.new(soils: Soils, take estate: Estate) -> Farm {
+  Farm { land: Land.new(soils), estate, year: 0, done: 0 }
+}
+
+// Each field holds as much topsoil and subsoil as before, and nothing has moved outside the plowed
+// fields: in a hedge, on wild ground or in pasture.
+spec fn stays_in_bounds(before: Soils, after: Soils, estate: Estate) -> Bool {
+  fields_keep_their_soil(before, after, estate.fields)
+    and every cell: Cell { estate.is_plowed(cell) or after[cell] == before[cell] }
+}
+
+// Turns the cells that are due by this time of the year.
+pub fn Farm.plow_until(edit self, tick: Tick) {
+  claim identical(@estate, old @estate) and @year == old @year and @land.first == old @land.first
+  claim stays_in_bounds(old @land.soils, @land.soils, @estate)
+  claim every cell: Cell {
+    @estate.is_plowed(cell) or @land.turns[cell] == (old @land.turns)[cell]
+  }
+
+  claim if tick == year_ticks { @is_plowing_done() }
+
+  route = @estate.routes[course_of(@year)]
+  while @done < route.order.size {
+    cell = route.order[@done]
+    cut = route.cuts[cell]
+    if cut.due > tick { return }
+
+    // A new route may lead over ground that the old one has already turned this year.
+    if @land.turns[cell] == 0 { @land.turn(@estate.fields, cell, cut.toss) }
+    @done += 1
+  }
+}
+
+spec fn Farm.is_plowing_done(self) -> Bool {
+  every cell: Cell {
+    if @estate.is_plowed(cell) { @land.turns[cell] == 1 }
+  }
+}
+
+pub fn Farm.finish_year(edit self) {
+  claim identical(@estate, old @estate)
+    and @year == old @year + 1
+    and @land.first == old @land.first
+  claim stays_in_bounds(old @land.soils, @land.soils, @estate)
+
+  @plow_until(year_ticks)
+  @start_next_year()
+}
+
+// A year can't end until every cell of every plowed field has been turned exactly once.
+fn Farm.start_next_year(edit self) {
+  proved require @is_plowing_done()
+
+  @land.start_year()
+  (@year, @done) = (@year + 1, 0)
+}
+
+pub fn Farm.set_estate(edit self, take estate: Estate) {
+  claim identical(@land, old @land) and @year == old @year
+
+  (@estate, @done) = (estate, 0)
+}
