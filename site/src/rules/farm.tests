@@ -1,5 +1,4 @@
 import ./fields { Fields, covers_of }
-import ./grid { cell_at }
 import ./land { slope }
 import ./plan { Bearing, Pattern, Plan }
 import ./soil { millimeter }

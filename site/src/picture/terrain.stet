@@ -1,0 +1,114 @@
+// Brings the soil to the GPU, and works out the relief and its shadows there.
+import gpu
+import graphics { Frame, Texture }
+import shading { Rgba, Vec2, floor, rgba, smoothstep, transparent, vec2 }
+import ../rules/farm { Farm }
+import ../rules/grid { cell_count, cell_meters, columns, rows }
+import ../rules/hillside
+import ../rules/soil { meter }
+import ./light { Sun }
+
+// One cell's soil, in meters. `paleness` is the share of subsoil in the mixed soil.
+pub data Sample { height: F32, rise: F32, topsoil: F32, paleness: F32 }
+
+pub fn samples_of(farm: Farm) -> gpu.Buffer<Sample> {
+  gpu.Buffer.of(List.filled_by(cell_count, cell => {
+    soil = farm.land.soils[cell]
+    Sample {
+      height: meters(soil.height()),
+      rise: meters(farm.land.rise(cell)),
+      topsoil: meters(soil.topsoil),
+      paleness: F32(soil.loose_subsoil) / F32(max(soil.depth(), 1)),
+    }
+  }))
+}
+
+fn meters(units: Int) -> F32 { F32(units) / F32(meter) }
+
+// The index of a cell, or of the nearest one if it's off the map.
+pub fn index_at(at: Vec2) -> Int {
+  at.y.to_int_clamped(0, rows - 1) * columns + at.x.to_int_clamped(0, columns - 1)
+}
+
+// As on an archaeologist's survey, the hill is flattened and the earthworks are raised. Otherwise a
+// sun that's low enough to show a ridge would leave half of the map in the hill's shadow.
+fn lit_height(samples: gpu.Buffer<Sample>, at: Vec2) -> F32 {
+  sample = samples.items()[index_at(at)]
+  (sample.height - sample.rise - 22) * 0.4 + sample.rise * 1.3
+}
+
+// What the shaders know of the ground, for one frame.
+pub type Terrain { relief: Texture, soil: Texture, sunlight: Texture }
+
+pub fn Terrain.render(edit frame: Frame, samples: gpu.Buffer<Sample>, sun: Sun) -> Terrain {
+  relief = frame.render_to_texture(columns, rows, transparent, (edit pass) => {
+    pass.fill_with_alpha(:replace, pixel => relief_at(samples, pixel.position_2d()))
+  })
+
+  soil = frame.render_to_texture(columns, rows, transparent, (edit pass) => {
+    pass.fill_with_alpha(:replace, pixel => {
+      sample = samples.items()[index_at(pixel.position_2d())]
+      rgba(sample.height, sample.rise, sample.topsoil, sample.paleness)
+    })
+  })
+
+  sunlight = frame.render_to_texture(2 * columns, 2 * rows, transparent, (edit pass) => {
+    pass.fill(pixel => shading.gray(sunlight_at(relief, pixel.uv * hillside.size, sun)))
+  })
+
+  Terrain { relief, soil, sunlight }
+}
+
+// The slope to the east and to the south, the height, and how far the cell lies below its
+// neighbors.
+fn relief_at(samples: gpu.Buffer<Sample>, at: Vec2) -> Rgba {
+  (east, west) = (lit_height(samples, at + vec2(1, 0)), lit_height(samples, at - vec2(1, 0)))
+  (south, north) = (lit_height(samples, at + vec2(0, 1)), lit_height(samples, at - vec2(0, 1)))
+  (height, run) = (lit_height(samples, at), 2 * F32(cell_meters))
+  rgba(
+    (east - west) / run,
+    (south - north) / run,
+    height,
+    (east + west + south + north) / 4 - height,
+  )
+}
+
+// Looks toward the sun in lengthening steps, for ground that stands in its way.
+fn sunlight_at(relief: Texture, at: Vec2, sun: Sun) -> F32 {
+  height = relief.sample(at / hillside.size).b
+  var horizon: F32 = -1, distance: F32 = 0.8
+  for _ in 0..16 {
+    ahead = relief.sample((at + sun.toward * distance) / hillside.size).b
+    horizon = max(horizon, (ahead - height) / (distance * F32(cell_meters)))
+    distance = distance * 1.2 + 0.4
+  }
+
+  smoothstep(1.3, 0.7, horizon / sun.steepness)
+}
+
+// The ground at one point, between the cells. `hollow` is negative on a crest.
+pub data Spot { slope: Vec2, hollow: F32, sunlight: F32, soil: Sample }
+
+pub fn Terrain.at(self, at: Vec2) -> Spot {
+  (relief, soil) = (sample_smoothly(@relief, at), sample_smoothly(@soil, at))
+  Spot {
+    slope: relief.rg(),
+    hollow: relief.a,
+    sunlight: @sunlight.sample(at / hillside.size).r,
+    soil: Sample { height: soil.r, rise: soil.g, topsoil: soil.b, paleness: soil.a },
+  }
+}
+
+// A cubic B-spline through the cells, which hides their corners. It takes four linear samples.
+pub fn sample_smoothly(texture: Texture, at: Vec2) -> Rgba {
+  corner = (at - 0.5).map(floor)
+  (t, u) = (at - 0.5 - corner, corner + 1.5 - at)
+  (first, last) = (u * u * u / 6, t * t * t / 6)
+  second = t * t * (t * 0.5 - 1) + 2.0 / 3.0
+  far_weight = vec2(1, 1) - first - second
+  near = (corner - 0.5 + second / (first + second)) / hillside.size
+  far = (corner + 1.5 + last / far_weight) / hillside.size
+  top = texture.sample(near).mix(texture.sample(vec2(far.x, near.y)), far_weight.x)
+  bottom = texture.sample(vec2(near.x, far.y)).mix(texture.sample(far), far_weight.x)
+  top.mix(bottom, far_weight.y)
+}
