@@ -3,6 +3,7 @@
 import ./crops { Course, course_count }
 import ./fields { Covers, FieldId, Fields }
 import ./grid { Cell }
+import ./names
 import ./plan { Plan }
 import ./route { Route }
 
@@ -21,3 +22,46 @@ pub fn Estate.new(take fields: Fields, take plans: List<Plan>) -> Estate {
 }
 
 pub fn Estate.is_plowed(self, cell: Cell) -> Bool { route.is_plowed(@fields, @plans, cell) }
+
+pub fn Estate.with_plan(self, field: FieldId, plan: Plan) -> Estate {
+  var plans = @plans
+  plans[field] = plan
+  Estate.new(@fields, plans)
+}
+
+// The estate once its hedges have changed. Each field is plowed as most of its ground was before.
+// Where a field has been divided, the largest part keeps the name, and the others get new crops.
+pub fn Estate.with_covers(self, covers: Covers) -> Estate {
+  fields = Fields.survey(covers)
+  cells = fields.cells_by_field()
+  var plans = cells.map(ground => @main_plan(ground)), used = Set<Text>()
+  var unnamed = List<FieldId>()
+  for field in List.filled_by(cells.size, field => field).sorted_by(field => -cells[field].size) {
+    name = plans[field].name
+    if name.is_empty() or used.has(name) { unnamed.push(field) } else { used.add(name) }
+  }
+
+  for count, field in unnamed {
+    edit plan = plans[field]
+    plan.name = names.first_unused(used)
+    plan.first_crop = (plan.first_crop + count + 1) % course_count
+    used.add(plan.name)
+  }
+
+  Estate.new(fields, plans)
+}
+
+// The plan that covers the most of this ground.
+fn Estate.main_plan(self, ground: [Cell]) -> Plan {
+  var shares = List.filled(@plans.size, 0)
+  for cell in ground {
+    if @fields.field_of(cell) is some(field) { shares[field] += 1 }
+  }
+
+  field = shares.find(shares.max() else 0)
+  if field is some(it) and shares[it] > 0 {
+    @plans[it]
+  } else {
+    Plan { name: "", pattern: :ridges, bearing: 0 }
+  }
+}

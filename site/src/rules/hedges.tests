@@ -1,0 +1,44 @@
+import ./fields { Covers, Fields, covers_of }
+import ./grid
+
+fn meadow() -> Covers {
+  covers_of(List.filled(32, "................................"))
+}
+
+fn field_count(covers: Covers) -> Int { Fields.survey(covers).count() }
+
+test "a hedge from side to side leaves no gap, however it bends" (
+  left: u8,
+  x: u8,
+  y: u8,
+  right: u8,
+) {
+  var covers = meadow()
+  (start, bend, end) = (F32(left) / 11 + 4, vec2(F32(x), F32(y)) / 11 + 4, F32(right) / 11 + 4)
+  plant(edit covers, [vec2(0, start), bend, vec2(33, end)])
+  fields = Fields.survey(covers)
+  expect fields.field_of(0) != fields.field_of(31 * grid.columns)
+}
+
+test "a hedge that stops just short of a boundary is carried on to it" {
+  var near = meadow(), far = meadow()
+  plant(edit near, [vec2(0, 10), vec2(29.5, 10)])
+  plant(edit far, [vec2(0, 10), vec2(25.5, 10)])
+  expect field_count(near) == 2 and field_count(far) == 1
+}
+
+test "grubbing takes the hedge near its path, and leaves the rest and the woods" {
+  var covers = meadow()
+  plant(edit covers, [vec2(0, 10), vec2(40, 10)])
+  grub_up(edit covers, [vec2(30.5, 10)])
+  expect covers.count(cover => cover == :hedge) == 27 and field_count(covers) == 1
+  grub_up_all(edit covers)
+  expect covers == meadow()
+}
+
+test "a path that's empty or off the map changes nothing" {
+  var covers = meadow()
+  plant(edit covers, [])
+  plant(edit covers, [vec2(-50, -50), vec2(900, -20)])
+  expect covers == meadow()
+}
