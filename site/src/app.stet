@@ -4,23 +4,16 @@ import gpu
 import graphics
 import shading { Camera2d, Vec2 }
 import ./picture/light { Sun }
-import ./picture/map
-import ./picture/terrain
-import ./rules/estate { Estate }
+import ./picture/map { Picture }
+import ./picture/scene { Scene }
 import ./rules/farm { Farm }
-import ./rules/fields { Fields }
 import ./rules/hillside
-import ./rules/plan { Plan }
+import ./rules/parishes { Parish }
 
 var screen: HTMLCanvasElement? = none
 var has_gpu: Bool? = none
 
-var farm = Farm.new(
-  hillside.soils(),
-  Estate.new(Fields.survey(hillside.covers()), [
-    Plan { name: "The Down", pattern: :ridges, bearing: 20 },
-  ]),
-)
+var farm = Farm.new(hillside.soils(), Parish.patchwork.estate())
 
 // A browser may take its GPU away, as after a long sleep, and then have none for a while.
 task find_gpu {
@@ -38,12 +31,21 @@ task find_gpu {
 task play {
   run while @has_gpu == true and @screen is some(canvas)
 
+  var picture = Picture.new(@farm)
   loop {
-    _ = await Window.next_frame()
+    now = await Window.next_frame()
     @farm.finish_year()
     graphics.resize_to_display(canvas)
     camera = Camera2d { top_left: Vec2.zero(), size: hillside.size }
-    map.draw(canvas, terrain.samples_of(@farm), camera, Sun.new(305, 24))
+    pixel = camera.size.y / F32(max(canvas.height, 1))
+    picture.show_soil(@farm)
+    picture.draw(canvas, Scene {
+      camera,
+      pixel,
+      sun: Sun.new(305, 24),
+      season: 0.7,
+      seconds: F32(now / 1000.0),
+    })
   }
 }
 

@@ -1,15 +1,16 @@
-import test_tabs { css, open_blank_tab, open_tab, wait }
+import test_tabs { open_tab }
+import ./looking { color_at, look, open_hillside }
 
 with test_tabs
 
-test "the hillside is drawn, in the brown of its topsoil" {
-  tab = open_blank_tab()
-  tab.add_gpu()
-  tab.resize(512, 320)
-  tab.visit("/")
-  wait(50ms)
-  color = tab.color_at(css("canvas"), 256.0, 160.0)
-  expect color.r > color.g > color.b > 20
+test "the first screen has fields, hedges, woods, pasture and a stream" {
+  tab = open_hillside()
+  look(tab)
+  expect color_at(tab, 200.0, 20.0).is_brown()
+  expect color_at(tab, 166.5, 30.0).is_green()
+  expect color_at(tab, 248.0, 8.0).is_green()
+  expect color_at(tab, 20.0, 125.0).is_green()
+  expect color_at(tab, 130.0, F64(hillside.stream_row(130))).is_blue()
 }
 
 test "a browser without WebGPU is told so" {

@@ -8,8 +8,9 @@ import ../rules/hillside
 import ../rules/soil { meter }
 import ./light { Sun }
 
-// One cell's soil, in meters. `paleness` is the share of subsoil in the mixed soil.
-pub data Sample { height: F32, rise: F32, topsoil: F32, paleness: F32 }
+// One cell's soil, in meters. `paleness` is the share of subsoil in the mixed soil, and `plowed` is
+// 1 in a plowed field and 0 elsewhere.
+pub data Sample { height: F32, rise: F32, topsoil: F32, paleness: F32, plowed: F32 }
 
 pub fn samples_of(farm: Farm) -> gpu.Buffer<Sample> {
   gpu.Buffer.of(List.filled_by(cell_count, cell => {
@@ -19,6 +20,7 @@ pub fn samples_of(farm: Farm) -> gpu.Buffer<Sample> {
       rise: meters(farm.land.rise(cell)),
       topsoil: meters(soil.topsoil),
       paleness: F32(soil.loose_subsoil) / F32(max(soil.depth(), 1)),
+      plowed: if farm.estate.is_plowed(cell) { 1 } else { 0 },
     }
   }))
 }
@@ -30,11 +32,11 @@ pub fn index_at(at: Vec2) -> Int {
   at.y.to_int_clamped(0, rows - 1) * columns + at.x.to_int_clamped(0, columns - 1)
 }
 
-// As on an archaeologist's survey, the hill is flattened and the earthworks are raised. Otherwise a
-// sun that's low enough to show a ridge would leave half of the map in the hill's shadow.
-fn lit_height(samples: gpu.Buffer<Sample>, at: Vec2) -> F32 {
+// As on an archaeologist's survey, the earthworks are raised, and the hill is flattened as the sun
+// sinks. Otherwise a sun that's low enough to show a ridge would leave half the map in shadow.
+fn lit_height(samples: gpu.Buffer<Sample>, at: Vec2, sun: Sun) -> F32 {
   sample = samples.items()[index_at(at)]
-  (sample.height - sample.rise - 22) * 0.4 + sample.rise * 1.3
+  (sample.height - sample.rise - 22) * min(sun.steepness * 2, 1.5) + sample.rise * 1.5
 }
 
 // What the shaders know of the ground, for one frame.
@@ -42,18 +44,18 @@ pub type Terrain { relief: Texture, soil: Texture, sunlight: Texture }
 
 pub fn Terrain.render(edit frame: Frame, samples: gpu.Buffer<Sample>, sun: Sun) -> Terrain {
   relief = frame.render_to_texture(columns, rows, transparent, (edit pass) => {
-    pass.fill_with_alpha(:replace, pixel => relief_at(samples, pixel.position_2d()))
+    pass.fill_with_alpha(:replace, pixel => relief_at(samples, pixel.position_2d(), sun))
   })
 
   soil = frame.render_to_texture(columns, rows, transparent, (edit pass) => {
     pass.fill_with_alpha(:replace, pixel => {
       sample = samples.items()[index_at(pixel.position_2d())]
-      rgba(sample.height, sample.rise, sample.topsoil, sample.paleness)
+      rgba(sample.plowed, sample.rise, sample.topsoil, sample.paleness)
     })
   })
 
   sunlight = frame.render_to_texture(2 * columns, 2 * rows, transparent, (edit pass) => {
-    pass.fill(pixel => shading.gray(sunlight_at(relief, pixel.uv * hillside.size, sun)))
+    pass.fill(pixel => shading.gray(look_sunward(relief, pixel.uv * hillside.size, sun)))
   })
 
   Terrain { relief, soil, sunlight }
@@ -61,10 +63,12 @@ pub fn Terrain.render(edit frame: Frame, samples: gpu.Buffer<Sample>, sun: Sun) 
 
 // The slope to the east and to the south, the height, and how far the cell lies below its
 // neighbors.
-fn relief_at(samples: gpu.Buffer<Sample>, at: Vec2) -> Rgba {
-  (east, west) = (lit_height(samples, at + vec2(1, 0)), lit_height(samples, at - vec2(1, 0)))
-  (south, north) = (lit_height(samples, at + vec2(0, 1)), lit_height(samples, at - vec2(0, 1)))
-  (height, run) = (lit_height(samples, at), 2 * F32(cell_meters))
+fn relief_at(samples: gpu.Buffer<Sample>, at: Vec2, sun: Sun) -> Rgba {
+  (east, west) =
+    (lit_height(samples, at + vec2(1, 0), sun), lit_height(samples, at - vec2(1, 0), sun))
+  (south, north) =
+    (lit_height(samples, at + vec2(0, 1), sun), lit_height(samples, at - vec2(0, 1), sun))
+  (height, run) = (lit_height(samples, at, sun), 2 * F32(cell_meters))
   rgba(
     (east - west) / run,
     (south - north) / run,
@@ -74,7 +78,7 @@ fn relief_at(samples: gpu.Buffer<Sample>, at: Vec2) -> Rgba {
 }
 
 // Looks toward the sun in lengthening steps, for ground that stands in its way.
-fn sunlight_at(relief: Texture, at: Vec2, sun: Sun) -> F32 {
+fn look_sunward(relief: Texture, at: Vec2, sun: Sun) -> F32 {
   height = relief.sample(at / hillside.size).b
   var horizon: F32 = -1, distance: F32 = 0.8
   for _ in 0..16 {
@@ -87,20 +91,33 @@ fn sunlight_at(relief: Texture, at: Vec2, sun: Sun) -> F32 {
 }
 
 // The ground at one point, between the cells. `hollow` is negative on a crest.
-pub data Spot { slope: Vec2, hollow: F32, sunlight: F32, soil: Sample }
+pub data Spot {
+  slope: Vec2,
+  hollow: F32,
+  sunlight: F32,
+  plowed: F32,
+  rise: F32,
+  topsoil: F32,
+  paleness: F32,
+}
 
 pub fn Terrain.at(self, at: Vec2) -> Spot {
   (relief, soil) = (sample_smoothly(@relief, at), sample_smoothly(@soil, at))
   Spot {
     slope: relief.rg(),
     hollow: relief.a,
-    sunlight: @sunlight.sample(at / hillside.size).r,
-    soil: Sample { height: soil.r, rise: soil.g, topsoil: soil.b, paleness: soil.a },
+    sunlight: @sunlight_at(at),
+    plowed: soil.r,
+    rise: soil.g,
+    topsoil: soil.b,
+    paleness: soil.a,
   }
 }
 
+pub fn Terrain.sunlight_at(self, at: Vec2) -> F32 { @sunlight.sample(at / hillside.size).r }
+
 // A cubic B-spline through the cells, which hides their corners. It takes four linear samples.
-pub fn sample_smoothly(texture: Texture, at: Vec2) -> Rgba {
+fn sample_smoothly(texture: Texture, at: Vec2) -> Rgba {
   corner = (at - 0.5).map(floor)
   (t, u) = (at - 0.5 - corner, corner + 1.5 - at)
   (first, last) = (u * u * u / 6, t * t * t / 6)

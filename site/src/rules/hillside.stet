@@ -10,9 +10,9 @@ pub const size = vec2(F32(columns), F32(rows))
 pub const hamlet = vec2(62, 137)
 
 // A dry valley is a knoll with a negative height.
-pub data Knoll { at: Vec2, radius: Vec2, height: F32 }
+data Knoll { at: Vec2, radius: Vec2, height: F32 }
 
-pub const knolls = [
+const knolls = [
   Knoll { at: vec2(62, 34), radius: vec2(17, 13), height: 3.6 },
   Knoll { at: vec2(192, 36), radius: vec2(20, 14), height: 4.0 },
   Knoll { at: vec2(208, 100), radius: vec2(15, 12), height: 2.8 },
@@ -25,18 +25,23 @@ pub fn stream_row(column: F32) -> F32 {
 }
 
 fn height_at(at: Vec2) -> F32 {
-  var height =
-    12 + 20 * smoothstep(168, -25, at.y) + 1.1 * noise(at * 0.04) + 0.15 * noise(at * 0.11)
+  turned = at.rotate(vec2(0.8, 0.6))
+  bumps = 1.2 * noise(turned * 0.04) + 0.4 * noise(at * 0.09 + 7) + 0.1 * noise(turned * 0.2)
+  channel = 0.7 * smoothstep(4, 0, (at.y - stream_row(at.x)).abs())
+  var height = 12 + 20 * smoothstep(168, -25, at.y) + bumps - channel
+
+  // Measuring from a place that's a little astray makes the knolls lopsided.
+  astray = at + vec2(noise(turned * 0.05 + 3), noise(turned * 0.05 + 11)) * 12 - 6
   for knoll in knolls {
-    height += knoll.height * exp(-((at - knoll.at) / knoll.radius).length_squared())
+    height += knoll.height * exp(-((astray - knoll.at) / knoll.radius).length_squared())
   }
 
-  height - 0.7 * smoothstep(4, 0, (at.y - stream_row(at.x)).abs())
+  height
 }
 
 // The topsoil is a little deeper toward the stream.
 fn soil_at(at: Vec2) -> Soil {
-  topsoil = 0.33 + 0.08 * smoothstep(40, 150, at.y) + 0.05 * noise(at * 0.07 + 40)
+  topsoil = 0.38 + 0.08 * smoothstep(40, 150, at.y) + 0.05 * noise(at * 0.07 + 40)
   Soil { topsoil: units_of(topsoil), firm_subsoil: units_of(height_at(at) - topsoil) }
 }
 

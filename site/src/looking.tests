@@ -1,0 +1,45 @@
+// Helpers for the tests that look at the picture. Places are measured in cells.
+import test_tabs { BrowserTab, css, open_blank_tab, wait }
+import ./rules/hillside
+
+pub const map = "canvas"
+
+// Drawing in software is slow, so it's only turned on for a look.
+pub fn open_hillside() -> BrowserTab {
+  tab = open_blank_tab()
+  tab.add_gpu()
+  tab.resize(768, 480)
+  tab.set_gpu_drawing(false)
+  tab.visit("/")
+  tab
+}
+
+pub fn look(tab: BrowserTab) {
+  tab.set_gpu_drawing(true)
+  wait(35ms)
+  tab.set_gpu_drawing(false)
+}
+
+// Where a place is on the screen, while the whole map shows.
+pub fn pixel_of(tab: BrowserTab, x: F64, y: F64) -> (F64, F64) {
+  box = tab.bounding_box(css(map))
+  (width, height) = (F64(hillside.size.x), F64(hillside.size.y))
+  scale = min(box.width / width, box.height / height)
+  (box.width / 2.0 + (x - width / 2.0) * scale, box.height / 2.0 + (y - height / 2.0) * scale)
+}
+
+pub data Color { r: Int, g: Int, b: Int }
+
+pub fn color_at(tab: BrowserTab, x: F64, y: F64) -> Color {
+  (left, top) = pixel_of(tab, x, y)
+  seen = tab.color_at(css(map), left, top)
+  Color { r: seen.r, g: seen.g, b: seen.b }
+}
+
+pub fn Color.brightness(self) -> Int { (@r + @g + @b) / 3 }
+
+pub fn Color.is_brown(self) -> Bool { @r > @g + 10 and @g > @b and @r < 170 }
+
+pub fn Color.is_green(self) -> Bool { @g > @r + 8 and @g > @b + 15 }
+
+pub fn Color.is_blue(self) -> Bool { @b > @r + 30 }
