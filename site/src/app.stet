@@ -6,6 +6,7 @@ import shading { Camera2d, Vec2 }
 import ./picture/light { Sun }
 import ./picture/map { Picture }
 import ./picture/scene { Scene }
+import ./rules/calendar { Calendar }
 import ./rules/farm { Farm }
 import ./rules/hillside
 import ./rules/parishes { Parish }
@@ -14,6 +15,7 @@ var screen: HTMLCanvasElement? = none
 var has_gpu: Bool? = none
 
 var farm = Farm.new(hillside.soils(), Parish.patchwork.estate())
+var calendar = Calendar()
 
 // A browser may take its GPU away, as after a long sleep, and then have none for a while.
 task find_gpu {
@@ -31,21 +33,26 @@ task find_gpu {
 task play {
   run while @has_gpu == true and @screen is some(canvas)
 
-  var picture = Picture.new(@farm)
+  var course = @calendar.shown_course(), picture = Picture.new(@farm, course)
+  var last_frame = await Window.next_frame()
   loop {
     now = await Window.next_frame()
-    @farm.finish_year()
+
+    // A hidden tab gets no frames, so the gap is limited.
+    @calendar.advance(min(now - last_frame, 100.0) / 1000.0, :years)
+    last_frame = now
+    @calendar.catch_up(edit @farm)
+    picture.show_soil(@farm)
+    if course != @calendar.shown_course() {
+      course = @calendar.shown_course()
+      picture.show_tillage(@farm.estate, course)
+    }
+
     graphics.resize_to_display(canvas)
     camera = Camera2d { top_left: Vec2.zero(), size: hillside.size }
     pixel = camera.size.y / F32(max(canvas.height, 1))
-    picture.show_soil(@farm)
-    picture.draw(canvas, Scene {
-      camera,
-      pixel,
-      sun: Sun.new(305, 24),
-      season: 0.7,
-      seconds: F32(now / 1000.0),
-    })
+    (season, seconds) = (@calendar.season(), F32(now / 1000.0))
+    picture.draw(canvas, Scene { camera, pixel, sun: Sun.new(320, 20), season, seconds })
   }
 }
 

@@ -11,12 +11,14 @@ pub fn open_hillside() -> BrowserTab {
   tab.resize(768, 480)
   tab.set_gpu_drawing(false)
   tab.visit("/")
+  tab.set_frame_rate(10)
+  wait(200ms)
   tab
 }
 
 pub fn look(tab: BrowserTab) {
   tab.set_gpu_drawing(true)
-  wait(35ms)
+  wait(100ms)
   tab.set_gpu_drawing(false)
 }
 
@@ -43,3 +45,5 @@ pub fn Color.is_brown(self) -> Bool { @r > @g + 10 and @g > @b and @r < 170 }
 pub fn Color.is_green(self) -> Bool { @g > @r + 8 and @g > @b + 15 }
 
 pub fn Color.is_blue(self) -> Bool { @b > @r + 30 }
+
+pub fn Color.is_golden(self) -> Bool { @r > 170 and @r > @g > @b + 50 }

@@ -1,31 +1,43 @@
 // Draws the hillside from above, and keeps what that needs on the GPU.
 import browser
 import gpu
-import graphics { Frame, RenderPass, Texture }
+import graphics { Frame, Grid, RenderPass }
 import shading { Rgb, Vec2, black, gray, smoothstep, transparent }
+import ../rules/crops { Course }
 import ../rules/estate { Estate }
 import ../rules/farm { Farm }
 import ../rules/grid { Cell }
+import ./arable { Place }
 import ./foliage { Plant }
 import ./light { develop }
 import ./meadow
-import ./paints
 import ./scene { Scene }
 import ./terrain { Sample, Terrain }
+import ./tillage { Tillage }
 
 pub type Picture {
-  samples: gpu.Buffer<Sample>,
+  samples: Grid<Sample>,
+  tillage: Tillage,
   hedge_plants: Map<Cell, Plant> = Map(),
   plants: gpu.Buffer<Plant>,
 }
 
-pub fn Picture.new(farm: Farm) -> Picture {
-  var picture = Picture { samples: terrain.samples_of(farm), plants: gpu.Buffer.of(List<Plant>()) }
+pub fn Picture.new(farm: Farm, course: Course) -> Picture {
+  var picture = Picture {
+    samples: terrain.samples_of(farm),
+    tillage: Tillage.new(farm.estate, course),
+    plants: gpu.Buffer.of(List<Plant>()),
+  }
+
   picture.show_hedges(farm.estate, -9)
   picture
 }
 
 pub fn Picture.show_soil(edit self, farm: Farm) { @samples = terrain.samples_of(farm) }
+
+pub fn Picture.show_tillage(edit self, estate: Estate, course: Course) {
+  @tillage = Tillage.new(estate, course)
+}
 
 pub fn Picture.show_hedges(edit self, estate: Estate, now: F32) {
   foliage.follow_hedges(edit @hedge_plants, estate.fields.covers, now)
@@ -46,7 +58,7 @@ pub fn Picture.draw(self, canvas: HTMLCanvasElement, scene: Scene) {
 
   frame.render_to_screen(black, (edit pass) => {
     pass.camera = scene.camera
-    pass.fill(pixel => ground_at(pixel.position_2d(), terrain, shadows.sample(pixel.uv).r, scene))
+    pass.fill(pixel => @ground_at(pixel.position_2d(), terrain, shadows.sample(pixel.uv).r, scene))
     pass.draw_quads(
       @plants,
       :alpha,
@@ -68,9 +80,14 @@ fn Picture.draw_shadows(self, edit pass: RenderPass, scene: Scene) {
   )
 }
 
-fn ground_at(at: Vec2, terrain: Terrain, shadow: F32, scene: Scene) -> Rgb {
-  spot = terrain.at(at)
-  plowed = smoothstep(0.5, 0.66, spot.plowed + 0.08 * scene.grain(at, 1.5))
-  color = meadow.wild_ground(at, spot, scene).mix(paints.earth(spot.paleness), plowed)
+fn Picture.ground_at(self, at: Vec2, terrain: Terrain, shadow: F32, scene: Scene) -> Rgb {
+  (spot, grain) = (terrain.at(at), scene.grains(at))
+  var color = meadow.wild_ground(at, spot, grain, scene)
+  if @tillage.work_at(at) is some(work) {
+    place = Place.new(at, spot, grain, work, @tillage.due_at(at, work.furrows), scene)
+    past_verge = smoothstep(0.68, 0.82, spot.openness + 0.06 * (grain.tufts + grain.specks))
+    color = color.mix(place.color(scene), past_verge)
+  }
+
   develop(color * scene.light(at, spot.slope, spot.sunlight * (1 - shadow)))
 }

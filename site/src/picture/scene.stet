@@ -17,6 +17,18 @@ pub fn Scene.grain(self, at: Vec2, frequency: F32) -> F32 {
   (noise(at.rotate(vec2(0.8, 0.6)) * frequency) * 2 - 1) * @clarity(frequency)
 }
 
+// Noise at four scales. It's the costliest part of a pixel, so it's worked out once and shared.
+pub data Grain { patches: F32, tufts: F32, specks: F32, crumbs: F32 }
+
+pub fn Scene.grains(self, at: Vec2) -> Grain {
+  Grain {
+    patches: @grain(at, 0.16),
+    tufts: @grain(at, 0.9),
+    specks: @grain(at, 2.6),
+    crumbs: @grain(at, 7),
+  }
+}
+
 // Rises to 1 around the `peak` of some part of the year, and is 0 when that's `reach` away.
 pub fn Scene.nearness_to(self, peak: F32, reach: F32) -> F32 {
   smoothstep(reach, reach * 0.3, (shading.fract(@season - peak + 0.5) - 0.5).abs())

@@ -1,56 +1,51 @@
 // Brings the soil to the GPU, and works out the relief and its shadows there.
-import gpu
-import graphics { Frame, Texture }
+import graphics { Frame, Grid, Texture }
 import shading { Rgba, Vec2, floor, rgba, smoothstep, transparent, vec2 }
 import ../rules/farm { Farm }
-import ../rules/grid { cell_count, cell_meters, columns, rows }
+import ../rules/grid { cell_meters, columns, rows }
 import ../rules/hillside
 import ../rules/soil { meter }
+import ./cells
 import ./light { Sun }
 
-// One cell's soil, in meters. `paleness` is the share of subsoil in the mixed soil, and `plowed` is
-// 1 in a plowed field and 0 elsewhere.
-pub data Sample { height: F32, rise: F32, topsoil: F32, paleness: F32, plowed: F32 }
+// One cell's soil, in meters. `paleness` is the share of subsoil in the mixed soil, and `openness`
+// is 1 in a field and 0 elsewhere.
+pub data Sample { height: F32, rise: F32, topsoil: F32, paleness: F32, openness: F32 }
 
-pub fn samples_of(farm: Farm) -> gpu.Buffer<Sample> {
-  gpu.Buffer.of(List.filled_by(cell_count, cell => {
+pub fn samples_of(farm: Farm) -> Grid<Sample> {
+  cells.upload(cell => {
     soil = farm.land.soils[cell]
     Sample {
       height: meters(soil.height()),
       rise: meters(farm.land.rise(cell)),
       topsoil: meters(soil.topsoil),
       paleness: F32(soil.loose_subsoil) / F32(max(soil.depth(), 1)),
-      plowed: if farm.estate.is_plowed(cell) { 1 } else { 0 },
+      openness: if farm.estate.fields.covers[cell] == :open { 1 } else { 0 },
     }
-  }))
+  })
 }
 
 fn meters(units: Int) -> F32 { F32(units) / F32(meter) }
 
-// The index of a cell, or of the nearest one if it's off the map.
-pub fn index_at(at: Vec2) -> Int {
-  at.y.to_int_clamped(0, rows - 1) * columns + at.x.to_int_clamped(0, columns - 1)
-}
-
 // As on an archaeologist's survey, the earthworks are raised, and the hill is flattened as the sun
 // sinks. Otherwise a sun that's low enough to show a ridge would leave half the map in shadow.
-fn lit_height(samples: gpu.Buffer<Sample>, at: Vec2, sun: Sun) -> F32 {
-  sample = samples.items()[index_at(at)]
+fn lit_height(samples: Grid<Sample>, at: Vec2, sun: Sun) -> F32 {
+  sample = cells.value_at(samples, at)
   (sample.height - sample.rise - 22) * min(sun.steepness * 2, 1.5) + sample.rise * 1.5
 }
 
 // What the shaders know of the ground, for one frame.
 pub type Terrain { relief: Texture, soil: Texture, sunlight: Texture }
 
-pub fn Terrain.render(edit frame: Frame, samples: gpu.Buffer<Sample>, sun: Sun) -> Terrain {
+pub fn Terrain.render(edit frame: Frame, samples: Grid<Sample>, sun: Sun) -> Terrain {
   relief = frame.render_to_texture(columns, rows, transparent, (edit pass) => {
     pass.fill_with_alpha(:replace, pixel => relief_at(samples, pixel.position_2d(), sun))
   })
 
   soil = frame.render_to_texture(columns, rows, transparent, (edit pass) => {
     pass.fill_with_alpha(:replace, pixel => {
-      sample = samples.items()[index_at(pixel.position_2d())]
-      rgba(sample.plowed, sample.rise, sample.topsoil, sample.paleness)
+      sample = cells.value_at(samples, pixel.position_2d())
+      rgba(sample.openness, sample.rise, sample.topsoil, sample.paleness)
     })
   })
 
@@ -63,7 +58,7 @@ pub fn Terrain.render(edit frame: Frame, samples: gpu.Buffer<Sample>, sun: Sun) 
 
 // The slope to the east and to the south, the height, and how far the cell lies below its
 // neighbors.
-fn relief_at(samples: gpu.Buffer<Sample>, at: Vec2, sun: Sun) -> Rgba {
+fn relief_at(samples: Grid<Sample>, at: Vec2, sun: Sun) -> Rgba {
   (east, west) =
     (lit_height(samples, at + vec2(1, 0), sun), lit_height(samples, at - vec2(1, 0), sun))
   (south, north) =
@@ -95,7 +90,7 @@ pub data Spot {
   slope: Vec2,
   hollow: F32,
   sunlight: F32,
-  plowed: F32,
+  openness: F32,
   rise: F32,
   topsoil: F32,
   paleness: F32,
@@ -107,7 +102,7 @@ pub fn Terrain.at(self, at: Vec2) -> Spot {
     slope: relief.rg(),
     hollow: relief.a,
     sunlight: @sunlight_at(at),
-    plowed: soil.r,
+    openness: soil.r,
     rise: soil.g,
     topsoil: soil.b,
     paleness: soil.a,

@@ -3,7 +3,7 @@ import ./land { slope }
 import ./plan { Bearing, Pattern, Plan }
 import ./soil { millimeter }
 
-fn estate_of(drawing: [Str], pattern: Pattern, bearing: Bearing) -> Estate {
+pub fn estate_of(drawing: [Str], pattern: Pattern, bearing: Bearing) -> Estate {
   fields = Fields.survey(covers_of(drawing))
   Estate.new(fields, List.filled(fields.count(), Plan { name: "", pattern, bearing }))
 }

@@ -12,7 +12,7 @@ const furlong: F32 = 64
 const turn_length: F32 = 6
 
 // A team with the longest possible passes needs all of the plowing time.
-const time_per_cell: F32 = plowing_time / (strip_width * (furlong + turn_length))
+pub const time_per_cell: F32 = plowing_time / (strip_width * (furlong + turn_length))
 
 // `from` and `to` are distances along the furrows, in the order that the team reaches them.
 pub data Pass { line: Int, from: F32, to: F32, start: F32, end: F32 }
@@ -34,7 +34,7 @@ pub fn lay_out(cells: [Cell], furrows: Furrows, crop: Crop) -> List<Team> {
     pieces = spans.filter_map(span => span?.furlongs()).max() else continue
     for piece in 0..pieces {
       shares = spans.map(span => span.map(it => it.piece(piece, pieces)))
-      var team = Team { furrows, passes: passes_of(strip, shares, furrows.is_ridged) }
+      var team = Team { furrows, passes: passes_of(strip, shares, furrows) }
       team.set_out(crop, lateness: random(strip * 100 + piece + cells.size))
       teams.push(team)
     }
@@ -71,13 +71,19 @@ fn Span.piece(self, piece: Int, pieces: Int) -> Span {
 const circling = [2, 3, 1, 4, 0, 5]
 const side_by_side = [5, 4, 3, 2, 1, 0]
 
-fn passes_of(strip: Int, spans: [Span?], is_ridged: Bool) -> List<Pass> {
+fn passes_of(strip: Int, spans: [Span?], furrows: Furrows) -> List<Pass> {
   var passes = List<Pass>(), start: F32 = 0
-  for turn, slot in if is_ridged { circling } else { side_by_side } {
+  for slot in if furrows.is_ridged { circling } else { side_by_side } {
     span = spans[slot] else continue
-    (from, to) = if turn % 2 == 0 { (span.low, span.high) } else { (span.high, span.low) }
+    line = strip * strip_width + slot
+    (from, to) = if furrows.heading_of(line) > 0 {
+      (span.low, span.high)
+    } else {
+      (span.high, span.low)
+    }
+
     end = start + (span.high - span.low) * time_per_cell
-    passes.push(Pass { line: strip * strip_width + slot, from, to, start, end })
+    passes.push(Pass { line, from, to, start, end })
     start = end + turn_length * time_per_cell
   }
 

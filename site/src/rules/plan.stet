@@ -53,6 +53,13 @@ pub fn Furrows.place(self, along: F32, across: F32) -> Vec2 {
   @ahead * along + @right() * (across + @swing(along))
 }
 
+// 1 if the pass on this line goes ahead, and -1 if it comes back.
+pub fn Furrows.heading_of(self, line: Int) -> F32 {
+  slot = line.floor_mod(strip_width)
+  goes_ahead = if @is_ridged { slot < strip_width / 2 } else { slot % 2 == 1 }
+  if goes_ahead { 1 } else { -1 }
+}
+
 // The two halves of a ridge are thrown toward each other. A cell that lies astride its crown, or
 // the furrow between two, is thrown partly each way.
 pub fn Furrows.toss(self, at: Vec2) -> Toss {

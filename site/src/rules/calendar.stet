@@ -1,0 +1,51 @@
+// Keeps time. Showing every season of a fast-running century would only flicker, so the faster
+// paces work like a time-lapse film: whole years are plowed between two pictures, while the season
+// in the pictures moves on slowly.
+import ./crops { Course, Tick, course_count }
+import ./farm { Farm }
+
+// `seasons` is the part of a year that's shown in a second, and `skips` is how many more years
+// pass.
+pub table Pace | label: Str  | seasons: F64 | skips: F64 {
+  paused       | "Pause"     | 0.0          | 0.0
+  furrows      | "Furrows"   | 1.0 / 200.0  | 0.0
+  years        | "Years"     | 1.0 / 50.0   | 3.0
+  centuries    | "Centuries" | 1.0 / 50.0   | 20.0
+}
+
+const months: List<Text> = [
+  "October", "November", "December", "January", "February", "March",
+  "April", "May", "June", "July", "August", "September",
+]
+
+// It begins in early March, when some fields are green and the rest are being plowed.
+pub type Calendar { shown: F64 = 0.42, skipped: F64 = 0.0 }
+
+pub fn Calendar.new() -> Calendar { Calendar {} }
+
+pub fn Calendar.advance(edit self, seconds: F64, pace: Pace) {
+  @shown += seconds * pace.seasons
+  @skipped += seconds * pace.skips
+
+  // Skipping on to the end of a rotation makes the teams that are shown the ones that are plowing.
+  if pace == :furrows {
+    @skipped = (@skipped / F64(course_count)).ceil() * F64(course_count)
+  }
+}
+
+fn whole(years: F64) -> Size { years.to_int_clamped(0, 1 << 40) }
+
+pub fn Calendar.year(self) -> Size { whole(@shown) + whole(@skipped) }
+
+pub fn Calendar.season(self) -> F32 { F32(@shown - @shown.floor()) }
+
+pub fn Calendar.month(self) -> Str { months[(@season() * 12).to_int_clamped(0, 11)] }
+
+// The course of the rotation that the pictures show, which doesn't change as years are skipped.
+pub fn Calendar.shown_course(self) -> Course { crops.course_of(whole(@shown)) }
+
+// Does all the plowing that's due. A year that's skipped is plowed like any other.
+pub fn Calendar.catch_up(self, edit farm: Farm) {
+  while farm.year < @year() { farm.finish_year() }
+  farm.plow_until(crops.tick_at(@season()))
+}

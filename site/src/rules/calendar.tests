@@ -1,0 +1,33 @@
+import ./farm { estate_of }
+import ./land { slope }
+
+test "years are skipped without disturbing the season or the crops that are shown" {
+  var calendar = Calendar()
+  calendar.advance(10.1, :centuries)
+  expect calendar.year() == 202 and calendar.month() == "May" and calendar.shown_course() == 0
+}
+
+test "at the pace of the furrows, the course that's shown is the one being plowed" (tenths: u8) {
+  var calendar = Calendar()
+  calendar.advance(F64(tenths) / 10.0, :centuries)
+  calendar.advance(F64(tenths), :furrows)
+  expect calendar.shown_course() == crops.course_of(calendar.year())
+}
+
+test "a pause stops the clock" {
+  var calendar = Calendar()
+  calendar.advance(0.5, :years)
+  before = copy calendar
+  calendar.advance(60.0, :paused)
+  expect calendar == before
+}
+
+test "skipped years are all plowed" {
+  start = Farm.new(slope(9_000).soils, estate_of(["........"], :crossed, 0))
+  var hurried = copy start, patient = copy start, calendar = Calendar()
+  calendar.advance(0.5, :centuries)
+  calendar.catch_up(edit hurried)
+  for _ in 0..10 { patient.finish_year() }
+  patient.plow_until(crops.tick_at(calendar.season()))
+  expect hurried.year == 10 and hurried.land.soils == patient.land.soils
+}
