@@ -3,6 +3,7 @@ import browser
 import gpu
 import graphics
 import shading { Camera2d, Vec2 }
+import ./picture/figures
 import ./picture/light { Sun }
 import ./picture/map { Picture }
 import ./picture/scene { Scene }
@@ -34,7 +35,8 @@ task play {
   run while @has_gpu == true and @screen is some(canvas)
 
   var course = @calendar.shown_course(), picture = Picture.new(@farm, course)
-  var last_frame = await Window.next_frame()
+  first_frame = await Window.next_frame()
+  var last_frame = first_frame
   loop {
     now = await Window.next_frame()
 
@@ -51,8 +53,9 @@ task play {
     graphics.resize_to_display(canvas)
     camera = Camera2d { top_left: Vec2.zero(), size: hillside.size }
     pixel = camera.size.y / F32(max(canvas.height, 1))
-    (season, seconds) = (@calendar.season(), F32(now / 1000.0))
-    picture.draw(canvas, Scene { camera, pixel, sun: Sun.new(320, 20), season, seconds })
+    (season, seconds) = (@calendar.season(), F32((now - first_frame) / 1000.0))
+    scene = Scene { camera, pixel, sun: Sun.new(320, 20), season, seconds }
+    picture.draw(canvas, figures.teams(@farm.estate, course, scene), scene)
   }
 }
 

@@ -1,4 +1,5 @@
 // Helpers for the tests that look at the picture. Places are measured in cells.
+import shading { Vec2, vec2 }
 import test_tabs { BrowserTab, css, open_blank_tab, wait }
 import ./rules/hillside
 
@@ -47,3 +48,12 @@ pub fn Color.is_green(self) -> Bool { @g > @r + 8 and @g > @b + 15 }
 pub fn Color.is_blue(self) -> Bool { @b > @r + 30 }
 
 pub fn Color.is_golden(self) -> Bool { @r > 170 and @r > @g > @b + 50 }
+
+pub fn Color.is_white(self) -> Bool { min(@r, min(@g, @b)) > 150 }
+
+// Whether something is seen within a cell or two of a place, for things that move.
+pub fn is_seen_near(tab: BrowserTab, at: Vec2, is_it: fn(Color) -> Bool) -> Bool {
+  List
+    .filled_by(49, step => at + vec2(F32(step % 7 - 3), F32(step / 7 - 3)) * 0.5)
+    .any(near => is_it(color_at(tab, F64(near.x), F64(near.y))))
+}

@@ -8,16 +8,20 @@ import ../rules/estate { Estate }
 import ../rules/farm { Farm }
 import ../rules/grid { Cell }
 import ./arable { Place }
+import ./figures { Figure }
 import ./foliage { Plant }
 import ./light { develop }
 import ./meadow
 import ./scene { Scene }
+import ./shapes
+import ./sprites
 import ./terrain { Sample, Terrain }
 import ./tillage { Tillage }
 
 pub type Picture {
   samples: Grid<Sample>,
   tillage: Tillage,
+  grazing: List<Vec2> = [],
   hedge_plants: Map<Cell, Plant> = Map(),
   plants: gpu.Buffer<Plant>,
 }
@@ -40,12 +44,14 @@ pub fn Picture.show_tillage(edit self, estate: Estate, course: Course) {
 }
 
 pub fn Picture.show_hedges(edit self, estate: Estate, now: F32) {
+  @grazing = figures.grazing_places(estate)
   foliage.follow_hedges(edit @hedge_plants, estate.fields.covers, now)
   plants = @hedge_plants.values() + foliage.woods()
   @plants = gpu.Buffer.of(plants.sorted_by(plant => (plant.radius * 100).to_int_clamped()))
 }
 
-pub fn Picture.draw(self, canvas: HTMLCanvasElement, scene: Scene) {
+pub fn Picture.draw(self, canvas: HTMLCanvasElement, teams: List<Figure>, scene: Scene) {
+  crowd = gpu.Buffer.of(figures.cottages + @grazing.map(home => figures.sheep(home, scene)) + teams)
   var frame = Frame.new(canvas)
   terrain = Terrain.render(edit frame, @samples, scene.sun)
   shadows = frame.render_to_texture(
@@ -53,30 +59,44 @@ pub fn Picture.draw(self, canvas: HTMLCanvasElement, scene: Scene) {
     frame.height,
     transparent,
     format: :r8,
-    (edit pass) => { @draw_shadows(edit pass, scene) },
+    (edit pass) => { @draw_shadows(edit pass, crowd, scene) },
   )
 
   frame.render_to_screen(black, (edit pass) => {
     pass.camera = scene.camera
     pass.fill(pixel => @ground_at(pixel.position_2d(), terrain, shadows.sample(pixel.uv).r, scene))
-    pass.draw_quads(
+    sprites.draw(
+      edit pass,
+      crowd,
+      :alpha,
+      figure => figure.quad(),
+      (at, figure) => shapes.color_at(figure, at, terrain.at(figure.at), scene),
+    )
+    sprites.draw(
+      edit pass,
       @plants,
       :alpha,
       plant => plant.quad(scene),
-      (pixel, plant) => {
-        plant.color_at(pixel.position_2d(), scene, terrain.sunlight_at(plant.at))
-      },
+      (at, plant) => { plant.color_at(at, scene, terrain.sunlight_at(plant.at)) },
     )
   })
 }
 
-fn Picture.draw_shadows(self, edit pass: RenderPass, scene: Scene) {
+fn Picture.draw_shadows(self, edit pass: RenderPass, crowd: gpu.Buffer<Figure>, scene: Scene) {
   pass.camera = scene.camera
-  pass.draw_quads(
+  sprites.draw(
+    edit pass,
+    crowd,
+    :max,
+    figure => figure.shadow_quad(scene),
+    (at, figure) => gray(figure.shadow_at(at, scene)).opaque(),
+  )
+  sprites.draw(
+    edit pass,
     @plants,
     :max,
     plant => plant.shadow_quad(scene),
-    (pixel, plant) => { gray(plant.shadow_at(pixel.position_2d(), scene)).opaque() },
+    (at, plant) => { gray(plant.shadow_at(at, scene)).opaque() },
   )
 }
 

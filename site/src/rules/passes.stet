@@ -1,6 +1,7 @@
 // Lays out a field's passes, and shares them among plow teams. A pass follows one line of the
 // furrows, and is one cell wide. Times here are fractions of the year.
-import shading { Vec2, mix, random }
+import math { pi }
+import shading { Vec2, direction, mix, random, saturate }
 import ./crops { Crop, plowing_time }
 import ./grid { Cell }
 import ./plan { Furrows, center_of, strip_width }
@@ -99,3 +100,33 @@ fn Team.set_out(edit self, crop: Crop, lateness: F32) {
     pass.end += delay
   }
 }
+
+// `side` is 1 if the team is throwing to its right, -1 if to its left, and 0 while it turns.
+// `presence` rises from 0 to 1 as it sets out, and falls again as it finishes.
+pub data Pose { at: Vec2, facing: Vec2, side: F32, presence: F32 }
+
+// Where the team's plow is. This is none before its work begins, and once it's done.
+pub fn Team.pose_at(self, time: F32) -> Pose? {
+  index = try @passes.find_last_where(pass => pass.start <= time)
+  (first, pass, last) = (@passes[0], @passes[index], try @passes.last())
+  presence = saturate(min(time - first.start, last.end - time) / (2 * time_per_cell))
+  heading = @furrows.heading_of(pass.line)
+  facing = @furrows.ahead * heading
+  if time <= pass.end {
+    along = mix(pass.from, pass.to, (time - pass.start) / (pass.end - pass.start))
+    side = if @furrows.is_ridged { 1 } else { heading }
+    return Pose { at: @place(pass, along), facing, side, presence }
+  }
+
+  next = try @passes.get(index + 1)
+  turned = (time - pass.end) / (next.start - pass.end)
+  swing = if next.line > pass.line { heading } else { -heading }
+  Pose {
+    at: @place(pass, pass.to).mix(@place(next, next.from), turned),
+    facing: facing.rotate(direction(turned * pi * swing)),
+    side: 0,
+    presence,
+  }
+}
+
+fn Team.place(self, pass: Pass, along: F32) -> Vec2 { @furrows.place(along, F32(pass.line) + 0.5) }

@@ -1,5 +1,6 @@
 import ./crops { plowing_time, year_ticks }
 import ./fields { covers_of }
+import ./grid
 import ./plan { Bearing, Pattern }
 
 // A field with a bite out of it, which is too long for one team.
@@ -55,4 +56,16 @@ test "cross-plowing throws each way in turn" {
   tosses = List.filled_by(4, course => route_of(fields, :crossed, 0, course).cuts[0].toss)
   expect tosses.map(toss => (toss.east, toss.south))
     == [(1200, 0), (0, 1200), (-1200, 0), (0, -1200)]
+}
+
+test "a team is shown on the cell that it's turning, and throwing the way that the soil goes" {
+  fields = Fields.survey(covers_of(List.filled(6, "..........")))
+  route = route_of(fields, each(Pattern.ridges, Pattern.one_way), 90)
+  cell = 2 * grid.columns + 5
+  cut = route.cuts[cell]
+  poses = route.teams[0].filter_map(team => team.pose_at(F32(cut.due) / F32(year_ticks)))
+  pose =
+    poses.first_where(pose => (pose.at - center_of(cell)).length() < 0.51) else panic("no team")
+  expect pose.facing.perpendicular().y * pose.side * F32(cut.toss.south) > 0
+  expect route.teams[0].all(team => team.pose_at(0) is none and team.pose_at(0.9) is none)
 }
