@@ -1,6 +1,11 @@
-import shading { vec2 }
-import test_tabs { open_tab, wait }
-import ./looking { color_at, is_seen_near, look, open_hillside }
+import shading { Camera2d, Vec2, vec2 }
+import test_tabs { css, open_tab, role, wait }
+import ./looking { color_at, is_seen_near, look, open_hillside, plow_for }
+import ./picture/figures
+import ./picture/light { Sun }
+import ./picture/scene { Scene }
+import ./rules/hillside
+import ./rules/parishes { Parish }
 
 with test_tabs
 
@@ -9,7 +14,7 @@ test "the first screen has fields, hedges, woods, pasture and a stream" {
   tab = open_hillside()
   look(tab)
   expect color_at(tab, 200.0, 20.0).is_brown()
-  expect color_at(tab, 166.5, 30.0).is_green()
+  expect color_at(tab, 165.2, 30.3).is_green()
   expect color_at(tab, 248.0, 8.0).is_green()
   expect color_at(tab, 20.0, 125.0).is_green()
   expect color_at(tab, 130.0, F64(hillside.stream_row(130))).is_blue()
@@ -24,6 +29,7 @@ test "oxen are seen at their plows, sheep in the pasture and roofs in the hamlet
     camera: Camera2d { top_left: Vec2.zero(), size: hillside.size },
     pixel: 1,
     sun: Sun.new(0, 45),
+    lens: :seasons,
     season: 0.42 + 0.3 / 50,
     seconds: 0.3,
   }
@@ -46,6 +52,78 @@ test "a plowed field greens over, and ripens" {
   wait(11s)
   look(tab)
   expect color_at(tab, 130.0, 20.0).is_golden()
+}
+
+test "the pace sets how fast the years go by" {
+  set_time_limit(3m)
+  tab = open_hillside()
+  expect tab.texts(css(".date > *")) == ["Year 1", "March"]
+  wait(4s)
+  expect tab.texts(css(".date > *")) == ["Year 13", "April"]
+  tab.click("Pause")
+  wait(4s)
+  expect tab.texts(css(".date > *")) == ["Year 13", "April"]
+  tab.click("Centuries")
+  wait(2s)
+  expect tab.texts(css(".date strong")) == ["Year 53"]
+}
+
+test "two centuries bare the knolls, raise ridges and bank soil against the hedges" {
+  set_time_limit(5m)
+  tab = open_hillside()
+  plow_for(tab, 200)
+  tab.click("Bare soil")
+  look(tab)
+  expect color_at(tab, 192.0, 33.0).is_white() and color_at(tab, 230.0, 52.0).is_brown()
+
+  // Across a ridge, one side faces the sun and the other is in shade.
+  across = List.filled_by(8, step => color_at(tab, 120.0 + F64(step), 122.0).brightness())
+  expect (across.max() else 0) - (across.min() else 0) > 15
+
+  tab.click("Crop marks")
+  look(tab)
+  expect not color_at(tab, 192.0, 33.0).is_green() and color_at(tab, 110.0, 78.5).is_green()
+
+  tab.click("Rise and fall")
+  look(tab)
+  expect color_at(tab, 192.0, 33.0).is_red() and color_at(tab, 110.0, 78.5).is_blue()
+}
+
+test "a hedge's shadow falls away from the sun" {
+  set_time_limit(3m)
+  tab = open_hillside()
+  tab.click("Bare soil")
+  tab.type("Sun's height", "8")
+  tab.type("Sun's bearing", "270")
+  look(tab)
+  expect color_at(tab, 169.0, 45.0).brightness() + 25 < color_at(tab, 160.0, 45.0).brightness()
+
+  // Dragging the sun to the dial's eastern edge turns the shadow round.
+  tab.point_at(role(:img, "The sun's place in the sky"), 0.9, 0.0)
+  tab.pointer_down()
+  tab.pointer_up()
+  expect tab.value("Sun's bearing") == "90"
+  look(tab)
+  expect color_at(tab, 160.0, 45.0).brightness() + 25 < color_at(tab, 169.0, 45.0).brightness()
+}
+
+test "zooming in brings the edge of the screen from the woods into a field" {
+  set_time_limit(3m)
+  tab = open_hillside()
+  tab.click("Bare soil")
+  tab.click("Zoom in")
+  look(tab)
+  expect color_at(tab, 248.0, 8.0).is_brown()
+}
+
+test "the map is drawn again after the browser takes its GPU away" {
+  set_time_limit(3m)
+  tab = open_hillside()
+  plow_for(tab, 20)
+  tab.lose_gpu()
+  wait(8s)
+  look(tab)
+  expect color_at(tab, 248.0, 8.0).is_green() and tab.texts(css(".date strong")) == ["Year 21"]
 }
 
 test "a browser without WebGPU is told so" {

@@ -3,13 +3,13 @@ import shading { Vec2, vec2 }
 import test_tabs { BrowserTab, css, open_blank_tab, wait }
 import ./rules/hillside
 
-pub const map = "canvas"
+pub const map = "canvas.map"
 
 // Drawing in software is slow, so it's only turned on for a look.
 pub fn open_hillside() -> BrowserTab {
   tab = open_blank_tab()
   tab.add_gpu()
-  tab.resize(768, 480)
+  tab.resize(900, 500)
   tab.set_gpu_drawing(false)
   tab.visit("/")
   tab.set_frame_rate(10)
@@ -56,4 +56,13 @@ pub fn is_seen_near(tab: BrowserTab, at: Vec2, is_it: fn(Color) -> Bool) -> Bool
   List
     .filled_by(49, step => at + vec2(F32(step % 7 - 3), F32(step / 7 - 3)) * 0.5)
     .any(near => is_it(color_at(tab, F64(near.x), F64(near.y))))
+}
+
+pub fn Color.is_red(self) -> Bool { @r > @g + 40 and @r > @b + 40 }
+
+// Plows for this many more years, and pauses.
+pub fn plow_for(tab: BrowserTab, years: Int) {
+  tab.click("Centuries")
+  wait(50ms * years)
+  tab.click("Pause")
 }

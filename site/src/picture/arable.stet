@@ -48,20 +48,22 @@ pub fn Place.new(
 }
 
 pub fn Place.color(self, scene: Scene) -> Rgb {
-  since_plowing = scene.season - @due
-  if since_plowing < 0 { return @stubble(@work.last_crop, scene.season) }
+  if scene.lens == :soil { return @earth(1) }
+  if scene.lens == :seasons {
+    if scene.season < @due { return @stubble(@work.last_crop, scene.season) }
+    if scene.season > @reaping_time() { return @stubble(@work.crop, 0) }
+  }
 
-  // The reapers go through the strips in the same order as the plows did.
-  reaped = 0.915 + 0.08 * (@due - @work.crop.plowed_from) / crops.plowing_time
-  if scene.season > reaped { return @stubble(@work.crop, 0) }
+  @under_crop(if scene.lens == :crops { :barley } else { @work.crop }, scene)
+}
 
-  sown = @work.crop.plowed_from + crops.plowing_time
-  growth = smoothstep(sown, min(sown + 0.16, 0.69), scene.season)
-  @under_crop(@work.crop, growth, scene.season, scene)
+// The reapers go through the strips in the same order as the plows did.
+fn Place.reaping_time(self) -> F32 {
+  0.915 + 0.08 * (@due - @work.crop.plowed_from) / crops.plowing_time
 }
 
 // Earth is dark when it's first turned, and pales as it dries.
-pub fn Place.earth(self, dryness: F32) -> Rgb {
+fn Place.earth(self, dryness: F32) -> Rgb {
   mottled = @spot.paleness * (1 + 0.12 * @grain.tufts + 0.12 * @grain.specks)
   clods = 1 + 0.1 * @grain.specks + 0.14 * @grain.crumbs
   paints.earth(mottled)
@@ -76,7 +78,9 @@ fn Place.stubble(self, crop: Crop, age: F32) -> Rgb {
 }
 
 // On thin soil a crop is sparse and yellow, and ripens first. That's what makes a crop mark.
-pub fn Place.under_crop(self, crop: Crop, growth: F32, season: F32, scene: Scene) -> Rgb {
+fn Place.under_crop(self, crop: Crop, scene: Scene) -> Rgb {
+  (season, sown) = (scene.season, crop.plowed_from + crops.plowing_time)
+  growth = smoothstep(sown, min(sown + 0.16, 0.69), season)
   (fertility, paint) = (crops.fertility(@spot.topsoil), colors_of(crop))
   age = season - 0.13 * fertility
   drifts = 0.3 + 0.14 * @grain.patches + 0.3 * @grain.specks + 0.3 * @grain.crumbs

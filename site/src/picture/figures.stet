@@ -24,6 +24,7 @@ pub data Figure { kind: Kind, at: Vec2, facing: Vec2, seed: F32, side: F32 = 0, 
 // Every team that's at work, each with a few gulls after it.
 pub fn teams(estate: Estate, course: Course, scene: Scene) -> List<Figure> {
   var figures = List<Figure>()
+  if scene.lens != :seasons { return figures }
   for field, teams in estate.routes[course].teams {
     for number, team in teams {
       pose = team.pose_at(scene.season) else continue

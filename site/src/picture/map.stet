@@ -12,6 +12,7 @@ import ./figures { Figure }
 import ./foliage { Plant }
 import ./light { develop }
 import ./meadow
+import ./paints
 import ./scene { Scene }
 import ./shapes
 import ./sprites
@@ -103,7 +104,9 @@ fn Picture.draw_shadows(self, edit pass: RenderPass, crowd: gpu.Buffer<Figure>, 
 fn Picture.ground_at(self, at: Vec2, terrain: Terrain, shadow: F32, scene: Scene) -> Rgb {
   (spot, grain) = (terrain.at(at), scene.grains(at))
   var color = meadow.wild_ground(at, spot, grain, scene)
-  if @tillage.work_at(at) is some(work) {
+  if scene.lens == :change {
+    color = color.mix(paints.change(spot.rise), smoothstep(0.3, 0.5, spot.openness))
+  } else if @tillage.work_at(at) is some(work) {
     place = Place.new(at, spot, grain, work, @tillage.due_at(at, work.furrows), scene)
     past_verge = smoothstep(0.68, 0.82, spot.openness + 0.06 * (grain.tufts + grain.specks))
     color = color.mix(place.color(scene), past_verge)

@@ -2,9 +2,17 @@
 import shading { Camera2d, Rgb, Vec2, noise, smoothstep, vec2 }
 import ./light { Sun }
 
+// The ways of looking at the land. All but the first hold the season still.
+pub table Lens | label: Str      | fixed_season: F32? | legend: Str {
+  seasons      | "Seasons"       | none               | "The fields as the years go round."
+  soil         | "Bare soil"     | 0.5                | "Brown is topsoil, and white is chalk brought up by the plow."
+  crops        | "Crop marks"    | 0.79               | "Barley stays green on deep soil, and starves on thin."
+  change       | "Rise and fall" | 0.5                | "Blue ground has risen, and red ground has worn away."
+}
+
 // `pixel` is the width of one pixel, `season` is the fraction of the farming year that has gone,
 // and `seconds` drives the wind and the water.
-pub data Scene { camera: Camera2d, pixel: F32, sun: Sun, season: F32, seconds: F32 }
+pub data Scene { camera: Camera2d, pixel: F32, sun: Sun, lens: Lens, season: F32, seconds: F32 }
 
 // 1 inside a shape and 0 outside it, with a smooth edge. `distance` is negative inside.
 pub fn Scene.coverage(self, distance: F32) -> F32 { smoothstep(@pixel, -@pixel, distance) }

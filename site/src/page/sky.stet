@@ -1,0 +1,49 @@
+// Where the sun stands, and the dial that moves it. Angles are in degrees.
+import math { tau }
+import shading { Vec2, direction, vec2 }
+import ../picture/light { Sun }
+
+const lowest = 4
+const highest = 60
+
+var bearing = 320
+var elevation = 20
+
+pub live sun = Sun.new(F32(@bearing), F32(@elevation))
+
+// On the dial, the horizon is 1 from the center, and the sky overhead is in the middle.
+live knob: Vec2 = direction(F32(@bearing - 90) / 360 * tau) * (1 - F32(@elevation) / 75)
+
+fn drag_sun(event: PointerEvent) {
+  at = vec2(F32(event.x / event.width - 0.5), F32(event.y / event.height - 0.5)) * 2.4
+  @bearing = (at.x.atan2(-at.y) / tau * 360).round().to_int_clamped(-180, 180).floor_mod(360)
+  @elevation = ((1 - at.length()) * 75).round().to_int_clamped(lowest, highest)
+}
+
+pub view SunDial() {
+  var is_held = false
+
+  <div class="sun">
+    <svg
+      viewBox="-1.2 -1.2 2.4 2.4"
+      role="img"
+      aria-label="The sun's place in the sky"
+      on.pointerdown={
+        @is_held = true
+        drag_sun(event)
+      }
+      on.pointermove={if @is_held { drag_sun(event) }}
+      on.pointerup={@is_held = false}
+      on.pointercancel={@is_held = false}
+    >
+      <circle class="horizon" r="1"/>
+      <circle class="ring" r="0.5"/>
+      <line x2={@knob.x} y2={@knob.y}/>
+      <circle class="knob" cx={@knob.x} cy={@knob.y} r="0.19"/>
+    </svg>
+    <label>
+      "Sun's height" <input type="range" min={lowest} max={highest} value={edit @elevation}/>
+    </label>
+    <label>"Sun's bearing" <input type="range" min="0" max="359" value={edit @bearing}/></label>
+  </div>
+}

@@ -1,0 +1,35 @@
+// The part of the map that's on the screen. Sizes and points on the screen are in its pixels.
+import shading { Camera2d, Vec2, clamp }
+import ../rules/hillside
+import ./foliage { margin }
+
+pub const most_zoom: F32 = 8
+
+pub type Viewport { center: Vec2 = hillside.size / 2, pub readonly zoom: F32 = 1 }
+
+pub fn Viewport.new() -> Viewport { Viewport {} }
+
+// Zoomed out, the whole map shows, unless that would go beyond the woods around it.
+fn Viewport.pixels_per_cell(self, screen: Vec2) -> F32 {
+  (map, woods) = (screen / hillside.size, screen / (hillside.size + 2 * margin))
+  @zoom * max(min(map.x, map.y), max(woods.x, woods.y))
+}
+
+pub fn Viewport.camera(self, screen: Vec2) -> Camera2d {
+  size = screen / @pixels_per_cell(screen)
+  half = (size / 2).min(hillside.size / 2)
+  Camera2d { top_left: @center.max(half).min(hillside.size - half) - size / 2, size }
+}
+
+pub fn Viewport.place_under(self, point: Vec2, screen: Vec2) -> Vec2 {
+  @camera(screen).top_left + point / @pixels_per_cell(screen)
+}
+
+// Zooms by `scale`, and brings the place that was under `from` to `to`.
+pub fn Viewport.shift(edit self, from: Vec2, to: Vec2, scale: F32, screen: Vec2) {
+  held = @place_under(from, screen)
+  @zoom_by(scale)
+  @center = held + (screen / 2 - to) / @pixels_per_cell(screen)
+}
+
+pub fn Viewport.zoom_by(edit self, scale: F32) { @zoom = clamp(@zoom * scale, 1, most_zoom) }
