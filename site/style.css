@@ -37,23 +37,37 @@ h1 { margin: 0; font-size: 1.3rem; font-weight: 500; font-style: italic; }
 .date strong { font: 600 1.3rem var(--font-heading); font-variant-numeric: lining-nums tabular-nums; color: var(--wheat); }
 .date span, .note { color: var(--muted-foreground); }
 button[aria-pressed="true"] { background: var(--wheat); border-color: var(--wheat); color: #241a08; }
+.actions { display: flex; margin-left: auto; }
 
 /* The map */
 
 .stage { grid-area: map; position: relative; overflow: hidden; background: #1d2814; }
-.surface { position: absolute; inset: 0; touch-action: none; }
+.surface { position: absolute; inset: 0; touch-action: none; cursor: crosshair; }
+.surface.moving { cursor: grab; }
 canvas { display: block; width: 100%; height: 100%; }
 .no-gpu { position: absolute; inset: 1rem 1rem auto; }
+.toolbar { position: absolute; left: 10px; right: 120px; bottom: 10px; display: flex; align-items: center; gap: 10px; pointer-events: none; }
+.toolbar .segmented { flex: none; pointer-events: auto; box-shadow: 0 2px 10px #0008; }
+.hint { margin: 0; padding: 5px 10px; border-radius: var(--radius); background: #17130fcc; font-size: 0.9rem; line-height: 1.3; }
 
 /* The panel */
 
 aside { grid-area: panel; overflow-y: auto; border-left: 1px solid var(--rule); }
 aside section { display: grid; gap: 9px; padding: 13px 16px; border-bottom: 1px solid var(--rule); }
+h2 { margin: 0; font-size: 1.15rem; font-weight: 500; font-style: italic; }
 .note { margin: 0; font-size: 0.85rem; line-height: 1.35; }
 .choices { display: grid; grid-template-columns: 1fr 1fr; gap: 5px; }
 
-.sun { display: grid; grid-template-columns: 80px 1fr; gap: 0 14px; align-items: center; }
-.sun svg { grid-row: span 2; width: 80px; height: 80px; cursor: grab; touch-action: none; }
+.plowing svg circle { fill: #5b412e; }
+.plowing svg.grass circle { fill: #4c7433; }
+.plowing path { fill: none; stroke-linecap: round; stroke-linejoin: round; }
+.plowing .furrows { stroke: #32231a; stroke-width: 0.8; }
+.plowing .tosses { stroke: #fff3cf; stroke-width: 0.9; }
+.plowing .note { min-height: 4em; }
+
+.sun, .plowing { display: grid; grid-template-columns: 80px 1fr; gap: 0 14px; align-items: center; }
+:is(.sun, .plowing) svg { grid-row: span 2; width: 80px; height: 80px; }
+.sun svg { cursor: grab; touch-action: none; }
 .sun .horizon { fill: #2e3b4e; stroke: #b9784a; stroke-width: 0.05; }
 .sun .ring { fill: #3a4f6b; }
 .sun line { stroke: var(--wheat); stroke-width: 0.04; }

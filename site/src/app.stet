@@ -1,9 +1,13 @@
 // The page: a bar for the passing of time, the map, and a panel beside it.
+import icons { Icon }
+import widgets/menus
+import ./page/field_card { FieldCard }
 import ./page/session
 import ./page/sky { SunDial }
 import ./page/stage { Stage }
 import ./picture/scene { Lens }
 import ./rules/calendar { Pace }
+import ./rules/parishes { Parish }
 
 view Page() {
   <main class="dark">
@@ -20,9 +24,21 @@ view Page() {
           </button>
         }
       </div>
+      <div class="actions">
+        <button class="ghost" disabled={not session.can_undo} on.click={session.undo()}>
+          <Icon name={icons.undo_2}/>"Undo"
+        </button>
+        <menus.Menu class="ghost">
+          view label() { <Icon name={icons.sprout}/>"Start over" }
+          for parish in Parish.all {
+            <menus.MenuItem on.click={session.start_over(parish)}>{parish.label}</menus.MenuItem>
+          }
+        </menus.Menu>
+      </div>
     </header>
-    <Stage></Stage>
+    <Stage/>
     <aside>
+      <FieldCard/>
       <Looking/>
     </aside>
   </main>

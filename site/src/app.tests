@@ -1,6 +1,8 @@
 import shading { Camera2d, Vec2, vec2 }
-import test_tabs { css, open_tab, role, wait }
-import ./looking { color_at, is_seen_near, look, open_hillside, plow_for }
+import test_tabs { BrowserTab, css, open_tab, role, wait }
+import ./looking {
+  color_at, contrast, drag, is_seen_near, look, open_hillside, plow_for, start_drag, tap,
+}
 import ./picture/figures
 import ./picture/light { Sun }
 import ./picture/scene { Scene }
@@ -77,8 +79,7 @@ test "two centuries bare the knolls, raise ridges and bank soil against the hedg
   expect color_at(tab, 192.0, 33.0).is_white() and color_at(tab, 230.0, 52.0).is_brown()
 
   // Across a ridge, one side faces the sun and the other is in shade.
-  across = List.filled_by(8, step => color_at(tab, 120.0 + F64(step), 122.0).brightness())
-  expect (across.max() else 0) - (across.min() else 0) > 15
+  expect contrast(tab, vec2(120, 122), vec2(1, 0)) > 15
 
   tab.click("Crop marks")
   look(tab)
@@ -124,6 +125,81 @@ test "the map is drawn again after the browser takes its GPU away" {
   wait(8s)
   look(tab)
   expect color_at(tab, 248.0, 8.0).is_green() and tab.texts(css(".date strong")) == ["Year 21"]
+}
+
+fn name_at(tab: BrowserTab, at: Vec2) -> Text {
+  tap(tab, at)
+  tab.texts(css("section[aria-label=Field] h2")).join("")
+}
+
+test "a hedge that's drawn springs up and divides its field, until it's undone" {
+  set_time_limit(3m)
+  tab = open_hillside()
+  tab.click("Pause")
+  tab.click("Bare soil")
+  expect tab.is_disabled("Undo")
+  tab.click("Hedge")
+  drag(tab, vec2(166, 50.5), vec2(254, 50.5))
+  expect name_at(tab, vec2(200, 30)) == "Starveacre"
+    and name_at(tab, vec2(200, 60)) == "Mill Furlong"
+  wait(1s)
+  look(tab)
+  expect color_at(tab, 205.3, 50.3).is_green()
+
+  tab.click("Undo")
+  wait(2s)
+  look(tab)
+  expect name_at(tab, vec2(200, 60)) == "Starveacre" and color_at(tab, 205.3, 50.3).is_brown()
+}
+
+test "grubbing a gap in a hedge joins two fields" {
+  set_time_limit(3m)
+  tab = open_hillside()
+  expect name_at(tab, vec2(130, 15)) == "Upper Linch"
+  tab.click("Grub up")
+  tap(tab, vec2(165, 30))
+  tab.click("Plow")
+  expect name_at(tab, vec2(130, 15)) == "Starveacre"
+  expect name_at(tab, vec2(62, 137)) == "No field is chosen"
+}
+
+test "a drag shows an arrow, and the ridges that rise run along it" {
+  set_time_limit(3m)
+  tab = open_hillside()
+  tab.click("Bare soil")
+  start_drag(tab, vec2(190, 55), vec2(230, 55))
+  look(tab)
+  expect color_at(tab, 210.0, 55.0).is_white()
+  tab.pointer_up()
+  expect tab.value("Direction") == "90"
+
+  tab.click("Ridges")
+  plow_for(tab, 60)
+  look(tab)
+
+  // Ridges swing a little, but here they run due east.
+  expect contrast(tab, vec2(199, 56), vec2(0, 1))
+    > 2 * contrast(tab, vec2(199, 56), vec2(1, 0)) + 10
+}
+
+test "the chosen field is outlined" {
+  set_time_limit(3m)
+  tab = open_hillside()
+  tab.click("Bare soil")
+  tap(tab, vec2(200, 30))
+  look(tab)
+  expect is_seen_near(tab, vec2(167, 32), color => color.is_golden())
+  expect not is_seen_near(tab, vec2(163, 30), color => color.is_golden())
+}
+
+test "starting over goes back to the first year, with other hedges" {
+  set_time_limit(3m)
+  tab = open_hillside()
+  plow_for(tab, 20)
+  tab.click("Start over")
+  tab.click("A bare hill to hedge")
+  expect tab.texts(css(".date strong")) == ["Year 1"]
+  expect name_at(tab, vec2(30, 30)) == name_at(tab, vec2(230, 120))
 }
 
 test "a browser without WebGPU is told so" {

@@ -66,3 +66,28 @@ pub fn plow_for(tab: BrowserTab, years: Int) {
   wait(50ms * years)
   tab.click("Pause")
 }
+
+pub fn point_at(tab: BrowserTab, at: Vec2) {
+  (left, top) = pixel_of(tab, F64(at.x), F64(at.y))
+  tab.point_at(css(map), left, top)
+}
+
+pub fn tap(tab: BrowserTab, at: Vec2) { drag(tab, at, at) }
+
+pub fn start_drag(tab: BrowserTab, from: Vec2, to: Vec2) {
+  point_at(tab, from)
+  tab.pointer_down()
+  point_at(tab, to)
+}
+
+pub fn drag(tab: BrowserTab, from: Vec2, to: Vec2) {
+  start_drag(tab, from, to)
+  tab.pointer_up()
+}
+
+// How much the brightness varies over the width of a ridge, in one direction.
+pub fn contrast(tab: BrowserTab, from: Vec2, step: Vec2) -> Int {
+  places = List.filled_by(7, count => from + step * F32(count))
+  seen = places.map(at => color_at(tab, F64(at.x), F64(at.y)).brightness())
+  (seen.max() else 0) - (seen.min() else 0)
+}

@@ -3,6 +3,7 @@ import shading { Vec2, vec2 }
 import extra/gestures { Motion }
 import extra/zoomable/buttons { Buttons }
 import ../picture/viewport { Viewport, most_zoom }
+import ./tools
 
 pub var viewport = Viewport()
 var pointers = gestures.Pointers.new()
@@ -16,13 +17,44 @@ fn move_map(motion: Motion, event: PointerEvent) {
   @viewport.shift(to - vec2(F32(motion.dx), F32(motion.dy)), to, F32(motion.scale), size_of(event))
 }
 
+fn place_of(event: PointerEvent) -> Vec2 {
+  @viewport.place_under(vec2(F32(event.x), F32(event.y)), size_of(event))
+}
+
+// One finger or the main button uses the tool. Any other drag moves the map.
+fn press(event: PointerEvent) {
+  @pointers.press(event)
+  if @pointers.count() == 1 and event.button == 0 {
+    tools.begin(place_of(event))
+  } else {
+    tools.cancel()
+  }
+}
+
+fn drag(event: PointerEvent) {
+  motion = @pointers.move(event) else return
+  if tools.is_drawing() { tools.extend(place_of(event)) } else { move_map(motion, event) }
+}
+
+fn lift(event: PointerEvent) {
+  if @pointers.lift(event) and event.button == 0 {
+    tools.tap(place_of(event))
+  } else {
+    tools.finish()
+  }
+}
+
 pub view Surface(children: view()) {
   <div
     class="surface"
-    on.pointerdown={@pointers.press(event)}
-    on.pointermove={if @pointers.move(event) is some(motion) { move_map(motion, event) }}
-    on.pointerup={@pointers.lift(event)}
-    on.pointercancel={@pointers.cancel(event)}
+    class.moving={tools.tool == :move}
+    on.pointerdown={press(event)}
+    on.pointermove={drag(event)}
+    on.pointerup={lift(event)}
+    on.pointercancel={
+      @pointers.cancel(event)
+      tools.cancel()
+    }
     on.wheel.prevent={move_map(gestures.wheel(event, always_zooms: true), event)}
   >
     children()

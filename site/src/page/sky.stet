@@ -1,22 +1,22 @@
 // Where the sun stands, and the dial that moves it. Angles are in degrees.
-import math { tau }
-import shading { Vec2, direction, vec2 }
+import shading { Vec2, vec2 }
 import ../picture/light { Sun }
+import ../rules/plan { bearing_of }
 
 const lowest = 4
 const highest = 60
 
-var bearing = 320
+var bearing: Int = 320
 var elevation = 20
 
 pub live sun = Sun.new(F32(@bearing), F32(@elevation))
 
 // On the dial, the horizon is 1 from the center, and the sky overhead is in the middle.
-live knob: Vec2 = direction(F32(@bearing - 90) / 360 * tau) * (1 - F32(@elevation) / 75)
+live knob: Vec2 = @sun.toward * (1 - F32(@elevation) / 75)
 
 fn drag_sun(event: PointerEvent) {
   at = vec2(F32(event.x / event.width - 0.5), F32(event.y / event.height - 0.5)) * 2.4
-  @bearing = (at.x.atan2(-at.y) / tau * 360).round().to_int_clamped(-180, 180).floor_mod(360)
+  @bearing = bearing_of(at)
   @elevation = ((1 - at.length()) * 75).round().to_int_clamped(lowest, highest)
 }
 

@@ -3,15 +3,12 @@ import browser
 import gpu
 import graphics
 import shading { vec2 }
-import ../picture/figures
-import ../picture/map { Picture }
+import ../picture/map { Annotations, Picture, Subject }
 import ../picture/scene { Scene }
 import ./pointer
 import ./session
 import ./sky
-
-// Sending the soil to the GPU takes a few milliseconds, and it changes too slowly to need it more.
-const soil_seconds = 0.08
+import ./tools { Toolbar }
 
 var screen: HTMLCanvasElement? = none
 var has_gpu: Bool? = none
@@ -32,8 +29,8 @@ task find_gpu {
 task play {
   run while @has_gpu == true and @screen is some(canvas)
 
-  var course = session.calendar.shown_course(), picture = Picture.new(session.farm, course)
-  var last_frame = await Window.next_frame(), seconds = 0.0, soil_shown = -1.0
+  var picture = Picture.new(session.farm, subject())
+  var last_frame = await Window.next_frame(), seconds = 0.0
   loop {
     now = await Window.next_frame()
 
@@ -41,19 +38,25 @@ task play {
     gap = min(now - last_frame, 100.0) / 1000.0
     (last_frame, seconds) = (now, seconds + gap)
     session.advance(gap)
-    if course != session.calendar.shown_course() {
-      course = session.calendar.shown_course()
-      picture.show_tillage(session.farm.estate, course)
-    }
-
-    if seconds - soil_shown >= soil_seconds {
-      soil_shown = seconds
-      picture.show_soil(session.farm)
-    }
-
+    picture.follow(session.farm, subject(), F32(seconds))
     graphics.resize_to_display(canvas, most_pixels: 2_500_000)
-    scene = scene_on(canvas, F32(seconds))
-    picture.draw(canvas, figures.teams(session.farm.estate, course, scene), scene)
+    picture.draw(canvas, session.farm.estate, annotations(), scene_on(canvas, F32(seconds)))
+  }
+}
+
+fn subject() -> Subject {
+  Subject {
+    revision: session.revision,
+    course: session.calendar.shown_course(),
+    chosen: session.chosen_field,
+  }
+}
+
+// Contours show which way is downhill, which matters most while a line is being drawn.
+fn annotations() -> Annotations {
+  Annotations {
+    marks: tools.marks(),
+    has_contours: tools.is_drawing() or tools.tool == :hedge or session.lens == :change,
   }
 }
 
@@ -65,7 +68,7 @@ fn scene_on(canvas: HTMLCanvasElement, seconds: F32) -> Scene {
   Scene { camera, pixel: camera.size.y / size.y, sun: sky.sun, lens, season, seconds }
 }
 
-pub view Stage(children: view()) {
+pub view Stage() {
   <div class="stage">
     <pointer.Surface>
       <canvas
@@ -76,6 +79,6 @@ pub view Stage(children: view()) {
       ></canvas>
     </pointer.Surface>
     if @has_gpu == false { <p class="alert no-gpu">"This page needs WebGPU."</p> }
-    children()
+    <Toolbar/>
   </div>
 }

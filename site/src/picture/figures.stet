@@ -48,9 +48,9 @@ pub fn teams(estate: Estate, course: Course, scene: Scene) -> List<Figure> {
 
 // A pass may leave a crooked field and come back into it. The team isn't seen in between.
 fn is_in_field(estate: Estate, field: FieldId, at: Vec2) -> Bool {
-  [vec2(0, 0), vec2(1, 0), vec2(-1, 0), vec2(0, 1), vec2(0, -1)].any(step => {
-    cell_under(at + step) is some(cell) and estate.fields.field_of(cell) == field
-  })
+  [vec2(0, 0), vec2(1, 0), vec2(-1, 0), vec2(0, 1), vec2(0, -1)].any(
+    step => estate.field_at(at + step) == field
+  )
 }
 
 fn gull(pose: Pose, seed: F32, scene: Scene) -> Figure {

@@ -30,6 +30,7 @@ pub data Plant {
   felled: F32 = standing,
 }
 
+pub const long_ago: F32 = -9
 const standing: F32 = 1e9
 const growing_seconds: F32 = 0.7
 
@@ -45,7 +46,7 @@ pub fn woods() -> List<Plant> {
       is_willow = 2 < from_stream < 4.5 and random(seed + 2) > 0.72
       if from_stream > 2 and (hillside.depth_in_woods(at) > 2 or is_willow) {
         radius = 2.4 + 1.9 * random(seed + 2).powi(2)
-        trees.push(Plant { at, radius, tint: random(seed + 3), is_thorn: false, born: -9 })
+        trees.push(Plant { at, radius, tint: random(seed + 3), is_thorn: false, born: long_ago })
       }
     }
   }

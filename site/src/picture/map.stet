@@ -6,12 +6,14 @@ import shading { Rgb, Vec2, black, gray, smoothstep, transparent }
 import ../rules/crops { Course }
 import ../rules/estate { Estate }
 import ../rules/farm { Farm }
+import ../rules/fields { FieldId }
 import ../rules/grid { Cell }
 import ./arable { Place }
 import ./figures { Figure }
 import ./foliage { Plant }
 import ./light { develop }
 import ./meadow
+import ./overlay { Mark }
 import ./paints
 import ./scene { Scene }
 import ./shapes
@@ -19,68 +21,127 @@ import ./sprites
 import ./terrain { Sample, Terrain }
 import ./tillage { Tillage }
 
+// Sending the soil to the GPU takes a few milliseconds, and it changes too slowly to need it more.
+const soil_seconds: F32 = 0.08
+
+// The things that the picture is only remade for when they change.
+pub data Subject { revision: Int, course: Course, chosen: FieldId? }
+
 pub type Picture {
-  samples: Grid<Sample>,
+  subject: Subject,
+  pub readonly samples: Grid<Sample>,
+  sampled_at: F32 = -1,
   tillage: Tillage,
+  chosen_mask: Grid<F32>,
   grazing: List<Vec2> = [],
   hedge_plants: Map<Cell, Plant> = Map(),
   plants: gpu.Buffer<Plant>,
 }
 
-pub fn Picture.new(farm: Farm, course: Course) -> Picture {
+pub fn Picture.new(farm: Farm, subject: Subject) -> Picture {
   var picture = Picture {
+    subject,
     samples: terrain.samples_of(farm),
-    tillage: Tillage.new(farm.estate, course),
+    tillage: Tillage.new(farm.estate, subject.course),
+    chosen_mask: overlay.mask_of(farm.estate.fields, subject.chosen),
     plants: gpu.Buffer.of(List<Plant>()),
   }
 
-  picture.show_hedges(farm.estate, -9)
+  picture.follow_hedges(farm.estate, foliage.long_ago)
   picture
 }
 
-pub fn Picture.show_soil(edit self, farm: Farm) { @samples = terrain.samples_of(farm) }
+pub fn Picture.follow(edit self, farm: Farm, subject: Subject, now: F32) {
+  before = replace(edit @subject, subject)
+  is_revised = subject.revision != before.revision
+  if is_revised { @follow_hedges(farm.estate, now) }
+  if is_revised or subject.course != before.course {
+    @tillage = Tillage.new(farm.estate, subject.course)
+  }
 
-pub fn Picture.show_tillage(edit self, estate: Estate, course: Course) {
-  @tillage = Tillage.new(estate, course)
+  if is_revised or subject.chosen != before.chosen {
+    @chosen_mask = overlay.mask_of(farm.estate.fields, subject.chosen)
+  }
+
+  if is_revised or now - @sampled_at >= soil_seconds {
+    (@samples, @sampled_at) = (terrain.samples_of(farm), now)
+  }
 }
 
-pub fn Picture.show_hedges(edit self, estate: Estate, now: F32) {
+// The smallest plants come first, so that trees overhang the hedges.
+fn Picture.follow_hedges(edit self, estate: Estate, now: F32) {
   @grazing = figures.grazing_places(estate)
   foliage.follow_hedges(edit @hedge_plants, estate.fields.covers, now)
   plants = @hedge_plants.values() + foliage.woods()
   @plants = gpu.Buffer.of(plants.sorted_by(plant => (plant.radius * 100).to_int_clamped()))
 }
 
-pub fn Picture.draw(self, canvas: HTMLCanvasElement, teams: List<Figure>, scene: Scene) {
-  crowd = gpu.Buffer.of(figures.cottages + @grazing.map(home => figures.sheep(home, scene)) + teams)
+pub data Annotations { marks: List<Mark>, has_contours: Bool }
+
+pub fn Picture.draw(
+  self,
+  canvas: HTMLCanvasElement,
+  estate: Estate,
+  notes: Annotations,
+  scene: Scene,
+) {
+  flock = @grazing.map(home => figures.sheep(home, scene))
+  crowd = gpu.Buffer.of(figures.cottages + flock + figures.teams(estate, @subject.course, scene))
   var frame = Frame.new(canvas)
   terrain = Terrain.render(edit frame, @samples, scene.sun)
   shadows = frame.render_to_texture(
     frame.width,
     frame.height,
     transparent,
+    (edit pass) => @draw_shadows(edit pass, crowd, scene),
     format: :r8,
-    (edit pass) => { @draw_shadows(edit pass, crowd, scene) },
   )
-
   frame.render_to_screen(black, (edit pass) => {
     pass.camera = scene.camera
     pass.fill(pixel => @ground_at(pixel.position_2d(), terrain, shadows.sample(pixel.uv).r, scene))
-    sprites.draw(
-      edit pass,
-      crowd,
+    if notes.has_contours {
+      pass.fill_with_alpha(
+        :alpha,
+        pixel => overlay.contours_at(@samples, pixel.position_2d(), scene),
+      )
+    }
+
+    pass.fill_with_alpha(
       :alpha,
-      figure => figure.quad(),
-      (at, figure) => shapes.color_at(figure, at, terrain.at(figure.at), scene),
+      pixel => overlay.outline_at(@chosen_mask, pixel.position_2d(), scene),
     )
+    @draw_standing_things(edit pass, crowd, terrain, scene)
     sprites.draw(
       edit pass,
-      @plants,
+      gpu.Buffer.of(notes.marks),
       :alpha,
-      plant => plant.quad(scene),
-      (at, plant) => { plant.color_at(at, scene, terrain.sunlight_at(plant.at)) },
+      mark => mark.quad(scene),
+      (at, mark) => mark.color_at(at, scene),
     )
   })
+}
+
+fn Picture.draw_standing_things(
+  self,
+  edit pass: RenderPass,
+  crowd: gpu.Buffer<Figure>,
+  terrain: Terrain,
+  scene: Scene,
+) {
+  sprites.draw(
+    edit pass,
+    crowd,
+    :alpha,
+    figure => figure.quad(),
+    (at, figure) => shapes.color_at(figure, at, terrain.at(figure.at), scene),
+  )
+  sprites.draw(
+    edit pass,
+    @plants,
+    :alpha,
+    plant => plant.quad(scene),
+    (at, plant) => plant.color_at(at, scene, terrain.sunlight_at(plant.at)),
+  )
 }
 
 fn Picture.draw_shadows(self, edit pass: RenderPass, crowd: gpu.Buffer<Figure>, scene: Scene) {
@@ -97,7 +158,7 @@ fn Picture.draw_shadows(self, edit pass: RenderPass, crowd: gpu.Buffer<Figure>, 
     @plants,
     :max,
     plant => plant.shadow_quad(scene),
-    (at, plant) => { gray(plant.shadow_at(at, scene)).opaque() },
+    (at, plant) => gray(plant.shadow_at(at, scene)).opaque(),
   )
 }
 
@@ -112,5 +173,7 @@ fn Picture.ground_at(self, at: Vec2, terrain: Terrain, shadow: F32, scene: Scene
     color = color.mix(place.color(scene), past_verge)
   }
 
-  develop(color * scene.light(at, spot.slope, spot.sunlight * (1 - shadow)))
+  // A hollow sees less of the sky, so furrows show even when the sun shines along them.
+  skylight = 1 - shading.clamp(spot.hollow * 1.2, -0.12, 0.25)
+  develop(color * skylight * scene.light(at, spot.slope, spot.sunlight * (1 - shadow)))
 }

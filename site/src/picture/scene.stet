@@ -14,6 +14,9 @@ pub table Lens | label: Str      | fixed_season: F32? | legend: Str {
 // and `seconds` drives the wind and the water.
 pub data Scene { camera: Camera2d, pixel: F32, sun: Sun, lens: Lens, season: F32, seconds: F32 }
 
+// The width of a thin line, which is more than a pixel on a large or a dense screen.
+pub fn Scene.point(self) -> F32 { max(@pixel, @camera.size.y / 800) }
+
 // 1 inside a shape and 0 outside it, with a smooth edge. `distance` is negative inside.
 pub fn Scene.coverage(self, distance: F32) -> F32 { smoothstep(@pixel, -@pixel, distance) }
 

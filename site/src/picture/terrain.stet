@@ -12,6 +12,8 @@ import ./light { Sun }
 // is 1 in a field and 0 elsewhere.
 pub data Sample { height: F32, rise: F32, topsoil: F32, paleness: F32, openness: F32 }
 
+Sample is vector
+
 pub fn samples_of(farm: Farm) -> Grid<Sample> {
   cells.upload(cell => {
     soil = farm.land.soils[cell]
@@ -27,11 +29,15 @@ pub fn samples_of(farm: Farm) -> Grid<Sample> {
 
 fn meters(units: Int) -> F32 { F32(units) / F32(meter) }
 
+pub fn sample_between(samples: Grid<Sample>, at: Vec2) -> Sample {
+  samples.sample(at / hillside.size, (a, b, t) => a + (b - a) * t)
+}
+
 // As on an archaeologist's survey, the earthworks are raised, and the hill is flattened as the sun
 // sinks. Otherwise a sun that's low enough to show a ridge would leave half the map in shadow.
 fn lit_height(samples: Grid<Sample>, at: Vec2, sun: Sun) -> F32 {
   sample = cells.value_at(samples, at)
-  (sample.height - sample.rise - 22) * min(sun.steepness * 2, 1.5) + sample.rise * 1.5
+  (sample.height - sample.rise - 22) * min(sun.steepness * 2, 1.5) + sample.rise * 2.2
 }
 
 // What the shaders know of the ground, for one frame.

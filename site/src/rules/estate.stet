@@ -1,10 +1,11 @@
 // The fields, the plan for each, and the routes that follow from them. It has no soil, so nothing
 // that's done to an estate can move any.
+import shading { Vec2 }
 import ./crops { Course, course_count }
 import ./fields { Covers, FieldId, Fields }
 import ./grid { Cell }
 import ./names
-import ./plan { Plan }
+import ./plan { Plan, cell_under }
 import ./route { Route }
 
 pub type Estate {
@@ -22,6 +23,8 @@ pub fn Estate.new(take fields: Fields, take plans: List<Plan>) -> Estate {
 }
 
 pub fn Estate.is_plowed(self, cell: Cell) -> Bool { route.is_plowed(@fields, @plans, cell) }
+
+pub fn Estate.field_at(self, at: Vec2) -> FieldId? { @fields.field_of(try cell_under(at)) }
 
 pub fn Estate.with_plan(self, field: FieldId, plan: Plan) -> Estate {
   var plans = @plans

@@ -13,13 +13,13 @@ test "joined fields take the plan of the larger" {
 
 test "both parts of a divided field are plowed as it was, and the larger keeps its name" {
   plans = two_fields().with_covers(covers_of(["..#.#...."])).plans
-  expect plans.map(plan => plan.name) == ["Small", "White Knap", "Large"]
+  expect plans.map(plan => plan.name) == ["Small", "Upper Linch", "Large"]
   expect plans.map(plan => plan.bearing) == [10, 20, 20]
 }
 
 test "a field on ground that was all hedge gets a plan of its own" {
   expect two_fields().with_covers(covers_of(["##.##"])).plans.map(plan => plan.name)
-    == ["White Knap"]
+    == ["Upper Linch"]
 }
 
 test "every field has its own name, even when the old names run out" {

@@ -1,10 +1,11 @@
 // Old English field names, for the fields that new hedges make.
 
 const stock: List<Text> = [
-  "White Knap", "High Furlong", "Starveacre", "Upper Linch", "Middle Linch", "Hanging Close",
-  "Cuckoo Pen", "Long Acre", "Nether Linch", "Crooked Lands", "Coombe Piece", "Mill Furlong",
-  "Town Close", "Flax Butts", "Peasecroft", "Lark Rise", "Gore Acre", "Hungry Hill", "Small Gains",
-  "Poppy Piece", "Rook Leys", "Barley Croft", "Shepherd's Piece", "Marl Pits",
+  "Upper Linch", "White Knap", "Starveacre", "Hanging Close", "Middle Linch", "Cuckoo Pen",
+  "Peasecroft", "Long Acre", "Crooked Lands", "Nether Linch", "Coombe Piece", "Town Close",
+  "Mill Furlong", "Flax Butts", "High Furlong", "Lark Rise", "Gore Acre", "Hungry Hill",
+  "Small Gains", "Poppy Piece", "Rook Leys", "Barley Croft", "Shepherd's Piece", "Marl Pits",
+  "Hare Warren", "Flinty Ground", "Candle Acre", "Thistle Down", "Pound Close", "Dew Pond Piece",
 ]
 
 pub fn first_unused(used: Set<Text>) -> Text {

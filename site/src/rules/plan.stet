@@ -14,6 +14,10 @@ pub type Pattern = ridges | one_way | crossed | pasture
 // A compass bearing: 0 is north and 90 is east.
 pub type Bearing = Int where 0 <= it < 360
 
+pub fn bearing_of(way: Vec2) -> Bearing {
+  (way.x.atan2(-way.y) / tau * 360).round().to_int_clamped(-180, 180).floor_mod(360)
+}
+
 // `first_crop` is the field's place in the rotation in the first year.
 pub data Plan { name: Text, pattern: Pattern, bearing: Bearing, first_crop: Course = 0 }
 

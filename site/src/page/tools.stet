@@ -1,0 +1,85 @@
+// The tools that work on the map, and the stroke that's being drawn with one.
+import icons { Icon }
+import shading { Vec2, srgb }
+import ../picture/overlay { Mark }
+import ../rules/hedges
+import ../rules/plan { bearing_of }
+import ./session
+
+pub table Tool | label: Str | hint: Str {
+  plow         | "Plow"     | "Drag across a field to set the way that it's plowed."
+  hedge        | "Hedge"    | "Draw a hedge. Soil banks up against one that runs across the slope."
+  grub         | "Grub up"  | "Rub out a hedge, and the fields on either side become one."
+  move         | "Move"     | "Drag the map, and scroll or pinch to zoom."
+}
+
+// A shorter drag than this many cells doesn't say which way it means.
+const shortest_drag: F32 = 3
+
+const sapling = srgb(0x9fd463)
+const blaze = srgb(0xe8663c)
+
+pub var tool = Tool.plow
+var stroke: List<Vec2> = []
+
+pub fn pick(tool: Tool) { (@tool, @stroke) = (tool, []) }
+
+pub fn is_drawing() -> Bool { not @stroke.is_empty() }
+
+pub fn begin(at: Vec2) {
+  @stroke = if @tool == :move { [] } else { [at] }
+}
+
+pub fn extend(at: Vec2) {
+  if @stroke.last() is some(last) and (at - last).length() > 0.7 { @stroke.push(at) }
+}
+
+pub fn cancel() { @stroke = [] }
+
+pub fn tap(at: Vec2) {
+  cancel()
+  if @tool == :grub { session.grub_up([at]) } else { session.choose_field_at(at) }
+}
+
+pub fn finish() {
+  points = replace(edit @stroke, [])
+  (some(from), some(to)) = (points.first(), points.last()) else return
+  match @tool {
+    :hedge => session.plant_hedge(points)
+    :grub => session.grub_up(points)
+    :plow if (to - from).length() >= shortest_drag => {
+      session.choose_field_at(from)
+      session.set_bearing(bearing_of(to - from))
+    }
+    :plow | :move => {}
+  }
+}
+
+pub fn marks() -> List<Mark> {
+  (some(from), some(to)) = (@stroke.first(), @stroke.last()) else return []
+  match @tool {
+    :plow => overlay.plowing_arrow(from, to)
+    :hedge => overlay.path(@stroke, sapling, 0.7)
+    :grub => overlay.path(@stroke, blaze, F32(hedges.grubbing_reach) - 1)
+    :move => []
+  }
+}
+
+pub view Toolbar() {
+  <div class="toolbar">
+    <div class="segmented" role="group" aria-label="Tools">
+      for choice in Tool.all {
+        <button aria-pressed={choice == @tool} on.click={pick(choice)}>
+          match choice {
+            :plow => <Icon name={icons.move_up_right}/>
+            :hedge => <Icon name={icons.shrub}/>
+            :grub => <Icon name={icons.axe}/>
+            :move => <Icon name={icons.hand}/>
+          }
+          <span>{choice.label}</span>
+        </button>
+      }
+    </div>
+    <p class="hint">{@tool.hint}</p>
+  </div>
+}
