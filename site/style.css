@@ -15,7 +15,7 @@ body { margin: 0; }
 
 main {
   display: grid;
-  grid-template: "bar bar" auto "map panel" minmax(0, 1fr) / minmax(0, 1fr) 300px;
+  grid-template: "bar bar" auto "map panel" minmax(0, 1fr) "section panel" clamp(120px, 24dvh, 260px) / minmax(0, 1fr) 300px;
   height: 100dvh;
   background: var(--paper);
 }
@@ -50,6 +50,17 @@ canvas { display: block; width: 100%; height: 100%; }
 .toolbar .segmented { flex: none; pointer-events: auto; box-shadow: 0 2px 10px #0008; }
 .hint { margin: 0; padding: 5px 10px; border-radius: var(--radius); background: #17130fcc; font-size: 0.9rem; line-height: 1.3; }
 
+/* The section */
+
+figure { grid-area: section; display: grid; grid-template-rows: auto minmax(0, 1fr); margin: 0; }
+figcaption { order: -1; display: flex; gap: 18px; margin: 0; padding: 3px 12px; overflow: hidden; font-size: 0.85rem; white-space: nowrap; color: var(--muted-foreground); }
+.key::before { content: ""; display: inline-block; width: 10px; height: 10px; margin-right: 6px; vertical-align: -1px; border-radius: 2px; }
+.key.start { color: var(--foreground); }
+.key.start::before { border-radius: 50%; background: #e8663c; outline: 1.5px solid #fff3cf; }
+.key.topsoil::before { background: #7a563c; }
+.key.chalk::before { background: #e9e2cc; }
+.key.first::before { width: 18px; height: 5px; border-top: 2px dashed #fff3cf; border-radius: 0; }
+
 /* The panel */
 
 aside { grid-area: panel; overflow-y: auto; border-left: 1px solid var(--rule); }
@@ -76,6 +87,6 @@ aside label { gap: 0; font-size: 0.85rem; font-weight: 400; }
 aside input[type="range"] { min-height: 0; height: 20px; }
 
 @media (max-width: 700px) {
-  main { grid-template: "bar" auto "map" 76vw "panel" auto / minmax(0, 1fr); height: auto; }
+  main { grid-template: "bar" auto "map" 76vw "section" 170px "panel" auto / minmax(0, 1fr); height: auto; }
   aside { border-left: 0; }
 }

@@ -4,7 +4,7 @@ import widgets/menus
 import ./page/field_card { FieldCard }
 import ./page/session
 import ./page/sky { SunDial }
-import ./page/stage { Stage }
+import ./page/stage { Section, Stage }
 import ./picture/scene { Lens }
 import ./rules/calendar { Pace }
 import ./rules/parishes { Parish }
@@ -37,6 +37,7 @@ view Page() {
       </div>
     </header>
     <Stage/>
+    <Section/>
     <aside>
       <FieldCard/>
       <Looking/>

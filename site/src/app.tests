@@ -1,7 +1,8 @@
 import shading { Camera2d, Vec2, vec2 }
 import test_tabs { BrowserTab, css, open_tab, role, wait }
 import ./looking {
-  color_at, contrast, drag, is_seen_near, look, open_hillside, plow_for, start_drag, tap,
+  color_at, contrast, drag, is_seen_near, look, open_hillside, plow_for, section_column, start_drag,
+  tap,
 }
 import ./picture/figures
 import ./picture/light { Sun }
@@ -190,6 +191,23 @@ test "the chosen field is outlined" {
   look(tab)
   expect is_seen_near(tab, vec2(167, 32), color => color.is_golden())
   expect not is_seen_near(tab, vec2(163, 30), color => color.is_golden())
+}
+
+test "the section shows deep topsoil above a hedge, and bare chalk below it" {
+  set_time_limit(5m)
+  tab = open_hillside()
+  plow_for(tab, 200)
+  tab.click("Bare soil")
+  tab.click("Section")
+  drag(tab, vec2(110.5, 72.5), vec2(110.5, 92.5))
+  expect tab.texts(css(".key.start")) == ["Section, 30 m long"]
+  look(tab)
+  (above, hedge, below) =
+    (section_column(tab, 0.38), section_column(tab, 0.5), section_column(tab, 0.64))
+  expect above.count(color => color.is_brown()) > 8 and below.count(color => color.is_brown()) == 0
+  expect hedge.count(color => color.is_green()) > 8 and below.count(color => color.is_green()) == 0
+  expect below[0].is_blue() and below[below.size - 1].brightness() > 190
+  expect color_at(tab, 110.5, 72.5).is_red()
 }
 
 test "starting over goes back to the first year, with other hedges" {

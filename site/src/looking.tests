@@ -9,7 +9,7 @@ pub const map = "canvas.map"
 pub fn open_hillside() -> BrowserTab {
   tab = open_blank_tab()
   tab.add_gpu()
-  tab.resize(900, 500)
+  tab.resize(900, 620)
   tab.set_gpu_drawing(false)
   tab.visit("/")
   tab.set_frame_rate(10)
@@ -90,4 +90,13 @@ pub fn contrast(tab: BrowserTab, from: Vec2, step: Vec2) -> Int {
   places = List.filled_by(7, count => from + step * F32(count))
   seen = places.map(at => color_at(tab, F64(at.x), F64(at.y)).brightness())
   (seen.max() else 0) - (seen.min() else 0)
+}
+
+// The colors down the section, at this fraction of the way along it.
+pub fn section_column(tab: BrowserTab, along: F64) -> List<Color> {
+  box = tab.bounding_box(css("canvas.section"))
+  List.filled_by(box.height.to_int_clamped(0, 300) / 2, row => {
+    seen = tab.color_at(css("canvas.section"), box.width * along, F64(row) * 2.0)
+    Color { r: seen.r, g: seen.g, b: seen.b }
+  })
 }

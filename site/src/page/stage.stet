@@ -11,6 +11,7 @@ import ./sky
 import ./tools { Toolbar }
 
 var screen: HTMLCanvasElement? = none
+var section_screen: HTMLCanvasElement? = none
 var has_gpu: Bool? = none
 
 // A browser may take its GPU away, as after a long sleep, and then have none for a while.
@@ -27,7 +28,7 @@ task find_gpu {
 }
 
 task play {
-  run while @has_gpu == true and @screen is some(canvas)
+  run while @has_gpu == true and @screen is some(canvas) and @section_screen is some(section_canvas)
 
   var picture = Picture.new(session.farm, subject())
   var last_frame = await Window.next_frame(), seconds = 0.0
@@ -40,7 +41,10 @@ task play {
     session.advance(gap)
     picture.follow(session.farm, subject(), F32(seconds))
     graphics.resize_to_display(canvas, most_pixels: 2_500_000)
-    picture.draw(canvas, session.farm.estate, annotations(), scene_on(canvas, F32(seconds)))
+    graphics.resize_to_display(section_canvas)
+    scene = scene_on(canvas, F32(seconds))
+    picture.draw(canvas, session.farm.estate, annotations(), scene)
+    picture.draw_section(section_canvas, tools.trench, session.farm, scene)
   }
 }
 
@@ -81,4 +85,22 @@ pub view Stage() {
     if @has_gpu == false { <p class="alert no-gpu">"This page needs WebGPU."</p> }
     <Toolbar/>
   </div>
+}
+
+pub view Section() {
+  <figure>
+    <canvas
+      class="section"
+      role="img"
+      aria-label="A section through the soil, along the dashed line on the map"
+      on.mount={@section_screen = element}
+    ></canvas>
+    <figcaption>
+      <span class="key start">"Section, {tools.trench.meters().to_fixed(0)} m long"</span>
+      <span class="key topsoil">"Topsoil"</span>
+      <span class="key chalk">"Chalk"</span>
+      <span class="key first">"The ground in year 1"</span>
+      <span class="wide-only">"The sky is ruled at each meter of height"</span>
+    </figcaption>
+  </figure>
 }

@@ -1,8 +1,10 @@
 // The tools that work on the map, and the stroke that's being drawn with one.
 import icons { Icon }
-import shading { Vec2, srgb }
+import shading { Vec2, srgb, vec2 }
 import ../picture/overlay { Mark }
+import ../picture/section { Trench }
 import ../rules/hedges
+import ../rules/hillside
 import ../rules/plan { bearing_of }
 import ./session
 
@@ -10,6 +12,7 @@ pub table Tool | label: Str | hint: Str {
   plow         | "Plow"     | "Drag across a field to set the way that it's plowed."
   hedge        | "Hedge"    | "Draw a hedge. Soil banks up against one that runs across the slope."
   grub         | "Grub up"  | "Rub out a hedge, and the fields on either side become one."
+  trench       | "Section"  | "Drag a line, and see a section through the soil along it."
   move         | "Move"     | "Drag the map, and scroll or pinch to zoom."
 }
 
@@ -20,6 +23,7 @@ const sapling = srgb(0x9fd463)
 const blaze = srgb(0xe8663c)
 
 pub var tool = Tool.plow
+pub var trench = Trench { from: vec2(108, 70), to: vec2(134, 120) }
 var stroke: List<Vec2> = []
 
 pub fn pick(tool: Tool) { (@tool, @stroke) = (tool, []) }
@@ -32,6 +36,12 @@ pub fn begin(at: Vec2) {
 
 pub fn extend(at: Vec2) {
   if @stroke.last() is some(last) and (at - last).length() > 0.7 { @stroke.push(at) }
+  if @tool == :trench and @stroke.first() is some(from) { dig_trench(from, at) }
+}
+
+fn dig_trench(from: Vec2, to: Vec2) {
+  dug = Trench { from: hillside.nearest_on_map(from), to: hillside.nearest_on_map(to) }
+  if (dug.to - dug.from).length() >= shortest_drag { @trench = dug }
 }
 
 pub fn cancel() { @stroke = [] }
@@ -51,17 +61,19 @@ pub fn finish() {
       session.choose_field_at(from)
       session.set_bearing(bearing_of(to - from))
     }
-    :plow | :move => {}
+    :plow | :trench | :move => {}
   }
 }
 
-pub fn marks() -> List<Mark> {
+pub fn marks() -> List<Mark> { @trench.marks() + stroke_marks() }
+
+fn stroke_marks() -> List<Mark> {
   (some(from), some(to)) = (@stroke.first(), @stroke.last()) else return []
   match @tool {
     :plow => overlay.plowing_arrow(from, to)
     :hedge => overlay.path(@stroke, sapling, 0.7)
     :grub => overlay.path(@stroke, blaze, F32(hedges.grubbing_reach) - 1)
-    :move => []
+    :trench | :move => []
   }
 }
 
@@ -74,6 +86,7 @@ pub view Toolbar() {
             :plow => <Icon name={icons.move_up_right}/>
             :hedge => <Icon name={icons.shrub}/>
             :grub => <Icon name={icons.axe}/>
+            :trench => <Icon name={icons.shovel}/>
             :move => <Icon name={icons.hand}/>
           }
           <span>{choice.label}</span>

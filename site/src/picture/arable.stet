@@ -31,6 +31,52 @@ fn colors_of(crop: Crop) -> Colors {
   }
 }
 
+type Stage = unplowed | bare | growing | reaped
+
+// The reapers go through the strips in the same order as the plows did.
+fn stage_of(work: FieldWork, due: F32, scene: Scene) -> Stage {
+  reaping = 0.915 + 0.08 * (due - work.crop.plowed_from) / crops.plowing_time
+  match scene.lens {
+    :soil | :change => :bare
+    :seasons if scene.season < due => :unplowed
+    :seasons if scene.season > reaping => :reaped
+    :seasons | :crops => :growing
+  }
+}
+
+// Crop marks are easiest to compare when every field has the same crop.
+fn crop_shown(work: FieldWork, scene: Scene) -> Crop {
+  if scene.lens == :crops { :barley } else { work.crop }
+}
+
+// A crop is sown once the whole field is plowed, and this rises from 0 to 1 as it grows.
+fn growth_of(crop: Crop, season: F32) -> F32 {
+  sown = crop.plowed_from + crops.plowing_time
+  smoothstep(sown, min(sown + 0.16, 0.69), season)
+}
+
+// On thin soil a crop is yellow, and ripens first. That's what makes a crop mark. `flowers` is how
+// much of the plants the flowers cover, when they're out.
+fn plant_color(crop: Crop, fertility: F32, flowers: F32, season: F32) -> Rgb {
+  (paint, age) = (colors_of(crop), season - 0.13 * fertility)
+  starved
+    .mix(paint.leaf, smoothstep(0.3, 1.15, fertility))
+    .mix(paint.flower, smoothstep(0.54, 0.6, age) * saturate(fertility * flowers))
+    .mix(paint.ripe, smoothstep(0.65, 0.73, age))
+}
+
+// What stands on a field, seen from the side: how many meters tall it is, and its color.
+pub fn stand(work: FieldWork, due: F32, topsoil: F32, scene: Scene) -> (F32, Rgb) {
+  (crop, fertility) = (crop_shown(work, scene), crops.fertility(topsoil))
+  match stage_of(work, due, scene) {
+    :unplowed => (0.25 * fertility, colors_of(work.last_crop).stubble)
+    :bare => (0, starved)
+    :growing =>
+      (fertility * growth_of(crop, scene.season), plant_color(crop, fertility, 0.3, scene.season))
+    :reaped => (0.25 * fertility, colors_of(crop).stubble)
+  }
+}
+
 // A place in a field. `rows` runs from -1 to 1 across the furrows, and `due` is when it's plowed.
 pub data Place { at: Vec2, spot: Spot, grain: Grain, work: FieldWork, rows: F32, due: F32 }
 
@@ -48,18 +94,12 @@ pub fn Place.new(
 }
 
 pub fn Place.color(self, scene: Scene) -> Rgb {
-  if scene.lens == :soil { return @earth(1) }
-  if scene.lens == :seasons {
-    if scene.season < @due { return @stubble(@work.last_crop, scene.season) }
-    if scene.season > @reaping_time() { return @stubble(@work.crop, 0) }
+  match stage_of(@work, @due, scene) {
+    :unplowed => @stubble(@work.last_crop, scene.season)
+    :bare => @earth(1)
+    :growing => @under_crop(crop_shown(@work, scene), scene)
+    :reaped => @stubble(@work.crop, 0)
   }
-
-  @under_crop(if scene.lens == :crops { :barley } else { @work.crop }, scene)
-}
-
-// The reapers go through the strips in the same order as the plows did.
-fn Place.reaping_time(self) -> F32 {
-  0.915 + 0.08 * (@due - @work.crop.plowed_from) / crops.plowing_time
 }
 
 // Earth is dark when it's first turned, and pales as it dries.
@@ -77,19 +117,11 @@ fn Place.stubble(self, crop: Crop, age: F32) -> Rgb {
     * (1 + 0.06 * @grain.tufts + 0.1 * @grain.specks)
 }
 
-// On thin soil a crop is sparse and yellow, and ripens first. That's what makes a crop mark.
 fn Place.under_crop(self, crop: Crop, scene: Scene) -> Rgb {
-  (season, sown) = (scene.season, crop.plowed_from + crops.plowing_time)
-  growth = smoothstep(sown, min(sown + 0.16, 0.69), season)
-  (fertility, paint) = (crops.fertility(@spot.topsoil), colors_of(crop))
-  age = season - 0.13 * fertility
-  drifts = 0.3 + 0.14 * @grain.patches + 0.3 * @grain.specks + 0.3 * @grain.crumbs
-  bloom = smoothstep(0.54, 0.6, age) * saturate(fertility * drifts)
-  plants = starved
-    .mix(paint.leaf, smoothstep(0.3, 1.15, fertility))
-    .mix(paint.flower, bloom)
-    .mix(paint.ripe, smoothstep(0.65, 0.73, age))
-
+  (season, fertility) = (scene.season, crops.fertility(@spot.topsoil))
+  growth = growth_of(crop, season)
+  drifts = 0.27 + 0.14 * @grain.patches + 0.3 * @grain.specks + 0.3 * @grain.crumbs
+  plants = plant_color(crop, fertility, drifts, season)
   wind = noise(@at * vec2(0.16, 0.09) - vec2(0.9, 0.25) * scene.seconds) - 0.5
   sheen = 1
     + 0.22 * wind * growth

@@ -16,6 +16,7 @@ import ./meadow
 import ./overlay { Mark }
 import ./paints
 import ./scene { Scene }
+import ./section { Trench }
 import ./shapes
 import ./sprites
 import ./terrain { Sample, Terrain }
@@ -29,7 +30,7 @@ pub data Subject { revision: Int, course: Course, chosen: FieldId? }
 
 pub type Picture {
   subject: Subject,
-  pub readonly samples: Grid<Sample>,
+  samples: Grid<Sample>,
   sampled_at: F32 = -1,
   tillage: Tillage,
   chosen_mask: Grid<F32>,
@@ -119,6 +120,16 @@ pub fn Picture.draw(
       (at, mark) => mark.color_at(at, scene),
     )
   })
+}
+
+pub fn Picture.draw_section(
+  self,
+  canvas: HTMLCanvasElement,
+  trench: Trench,
+  farm: Farm,
+  scene: Scene,
+) {
+  section.draw(canvas, trench, farm, @samples, @tillage, scene)
 }
 
 fn Picture.draw_standing_things(

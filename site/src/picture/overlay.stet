@@ -11,7 +11,7 @@ import ./terrain { Sample }
 
 pub const ink = srgb(0xfff3cf)
 const gold = srgb(0xffd050)
-const umber = srgb(0x2a1608)
+pub const umber = srgb(0x2a1608)
 const contour_meters: F32 = 1
 
 // A line with round ends. Its `width` is in pixels, but it's never narrower than `reach` in cells.

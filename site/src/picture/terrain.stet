@@ -10,7 +10,7 @@ import ./light { Sun }
 
 // One cell's soil, in meters. `paleness` is the share of subsoil in the mixed soil, and `openness`
 // is 1 in a field and 0 elsewhere.
-pub data Sample { height: F32, rise: F32, topsoil: F32, paleness: F32, openness: F32 }
+pub data Sample { height: F32, rise: F32, depth: F32, topsoil: F32, paleness: F32, openness: F32 }
 
 Sample is vector
 
@@ -20,6 +20,7 @@ pub fn samples_of(farm: Farm) -> Grid<Sample> {
     Sample {
       height: meters(soil.height()),
       rise: meters(farm.land.rise(cell)),
+      depth: meters(soil.depth()),
       topsoil: meters(soil.topsoil),
       paleness: F32(soil.loose_subsoil) / F32(max(soil.depth(), 1)),
       openness: if farm.estate.fields.covers[cell] == :open { 1 } else { 0 },
@@ -27,7 +28,7 @@ pub fn samples_of(farm: Farm) -> Grid<Sample> {
   })
 }
 
-fn meters(units: Int) -> F32 { F32(units) / F32(meter) }
+pub fn meters(units: Int) -> F32 { F32(units) / F32(meter) }
 
 pub fn sample_between(samples: Grid<Sample>, at: Vec2) -> Sample {
   samples.sample(at / hillside.size, (a, b, t) => a + (b - a) * t)

@@ -9,6 +9,8 @@ import ./soil { Soil, Soils, meter }
 pub const size = vec2(F32(columns), F32(rows))
 pub const hamlet = vec2(62, 137)
 
+pub fn nearest_on_map(at: Vec2) -> Vec2 { at.max(vec2(0.5, 0.5)).min(size - 0.5) }
+
 // A dry valley is a knoll with a negative height.
 data Knoll { at: Vec2, radius: Vec2, height: F32 }
 
