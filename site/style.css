@@ -86,6 +86,22 @@ h2 { margin: 0; font-size: 1.15rem; font-weight: 500; font-style: italic; }
 aside label { gap: 0; font-size: 0.85rem; font-weight: 400; }
 aside input[type="range"] { min-height: 0; height: 20px; }
 
+aside .field { min-height: 222px; box-sizing: border-box; align-content: start; }
+.title { display: flex; align-items: baseline; justify-content: space-between; }
+aside dl, aside dd { margin: 0; }
+aside dt { font-size: 0.85rem; font-weight: 400; color: var(--muted-foreground); }
+.figures { display: flex; justify-content: space-between; }
+.figures dd { font: 600 1.2rem var(--font-heading); font-variant-numeric: lining-nums tabular-nums; }
+.accounts { display: grid; grid-template-columns: auto 1fr auto; gap: 0 12px; font-size: 0.85rem; font-variant-numeric: tabular-nums; }
+.accounts dd { text-align: right; }
+.harvest p { margin: 0 0 4px; font-size: 0.85rem; color: var(--muted-foreground); }
+.harvest strong { color: var(--wheat); }
+.harvest svg { display: block; width: 100%; height: 54px; fill: none; }
+.harvest path { stroke: var(--rule); }
+.harvest polyline { stroke: var(--wheat); stroke-width: 2; stroke-linejoin: round; }
+
+.toasts { --toasts-inset: auto 10px 10px auto; width: 280px; }
+
 @media (max-width: 700px) {
   main { grid-template: "bar" auto "map" 76vw "section" 170px "panel" auto / minmax(0, 1fr); height: auto; }
   aside { border-left: 0; }

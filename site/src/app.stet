@@ -1,13 +1,22 @@
 // The page: a bar for the passing of time, the map, and a panel beside it.
 import icons { Icon }
 import widgets/menus
+import widgets/toasts
 import ./page/field_card { FieldCard }
+import ./page/ledger { Ledger }
 import ./page/session
 import ./page/sky { SunDial }
 import ./page/stage { Section, Stage }
 import ./picture/scene { Lens }
 import ./rules/calendar { Pace }
 import ./rules/parishes { Parish }
+
+fn leave_ghosts() {
+  session.abandon()
+  session.set_lens(:seasons)
+  sky.lower_sun()
+  toasts.show("The hedges are gone, and the land is down to grass. Move the sun to find them.")
+}
 
 view Page() {
   <main class="dark">
@@ -41,7 +50,9 @@ view Page() {
     <aside>
       <FieldCard/>
       <Looking/>
+      <Ledger/>
     </aside>
+    <toasts.ToastList/>
   </main>
 }
 
@@ -56,5 +67,6 @@ view Looking() {
     </div>
     <p class="note">{session.lens.legend}</p>
     <SunDial/>
+    <button on.click={leave_ghosts()}><Icon name={icons.sunset}/>"Leave only ghosts"</button>
   </section>
 }

@@ -7,8 +7,11 @@ import ./looking {
 import ./picture/figures
 import ./picture/light { Sun }
 import ./picture/scene { Scene }
+import ./rules/crops
+import ./rules/farm { Farm }
 import ./rules/hillside
 import ./rules/parishes { Parish }
+import ./rules/tally { Tally }
 
 with test_tabs
 
@@ -130,7 +133,7 @@ test "the map is drawn again after the browser takes its GPU away" {
 
 fn name_at(tab: BrowserTab, at: Vec2) -> Text {
   tap(tab, at)
-  tab.texts(css("section[aria-label=Field] h2")).join("")
+  tab.texts(css(".field h2")).join("")
 }
 
 test "a hedge that's drawn springs up and divides its field, until it's undone" {
@@ -208,6 +211,51 @@ test "the section shows deep topsoil above a hedge, and bare chalk below it" {
   expect hedge.count(color => color.is_green()) > 8 and below.count(color => color.is_green()) == 0
   expect below[0].is_blue() and below[below.size - 1].brightness() > 190
   expect color_at(tab, 110.5, 72.5).is_red()
+}
+
+test "the ledger shows the land changing, and no soil lost" {
+  set_time_limit(3m)
+  tab = open_hillside()
+  accounts: List<Text> = ["1,791,609,456 units", "0 lost", "87,154,717,261 units", "0 lost"]
+  expect tab.texts(css(".figures dd")) == ["0.00 m", "0.00 m", "0%"]
+  expect tab.texts(css(".accounts dd")) == accounts
+  expect tab.texts(css(".harvest strong")) == ["100%"] and tab.is_visible("yields 100%")
+
+  plow_for(tab, 100)
+  wait(500ms)
+  expect tab.texts(css(".accounts dd")) == accounts
+  expect tab.has_text(css(".toasts"), "The plow has reached the chalk")
+
+  // The same years, plowed here without the page.
+  var farm = Farm.new(hillside.soils(), Parish.patchwork.estate())
+  for _ in 0..100 { farm.finish_year() }
+  farm.plow_until(crops.tick_at(0.42 + 5.2 / 50))
+  tally = Tally.of(farm)
+  (bank, cut) = (F64(tally.highest_rise) / 100_000.0, F64(tally.deepest_fall) / 100_000.0)
+  expect 0.5 < bank < cut and 0 < tally.chalk and tally.harvest < 100
+  expect tab.texts(css(".figures dd"))
+    == ["{bank.to_fixed(2)} m", "{cut.to_fixed(2)} m", "{tally.chalk}%"]
+  expect tab.texts(css(".harvest strong")) == ["{tally.harvest}%"]
+  expect tab.is_visible("yields {tally.yields[3]}%")
+}
+
+test "a grubbed hedge leaves a ghost, which a low sun shows and a high one hides" {
+  set_time_limit(5m)
+  tab = open_hillside()
+  plow_for(tab, 200)
+  tab.click("Leave only ghosts")
+  wait(3s)
+  expect tab.value("Sun's height") == "8"
+  look(tab)
+  (ghost, tread) = (color_at(tab, 110.0, 62.0), color_at(tab, 110.0, 56.0))
+  expect ghost.brightness() + 25 < tread.brightness()
+
+  tab.type("Sun's height", "60")
+  tab.type("Sun's bearing", "180")
+  look(tab)
+  expect color_at(tab, 110.0, 62.0).brightness() >= color_at(tab, 110.0, 56.0).brightness()
+  expect name_at(tab, vec2(30, 30)) == name_at(tab, vec2(230, 120))
+  expect tab.attribute("Pasture", "aria-pressed") == "true"
 }
 
 test "starting over goes back to the first year, with other hedges" {

@@ -1,5 +1,6 @@
 // The panel for the chosen field: how it's plowed, and in which direction.
 import ../rules/plan { Pattern, Plan }
+import ./ledger
 import ./session
 
 table label_of(pattern: Pattern) -> Str {
@@ -17,9 +18,14 @@ table account_of(pattern: Pattern) -> Str {
 }
 
 pub view FieldCard() {
-  <section aria-label="Field">
+  <section class="field" aria-label="Field">
     if session.chosen_plan is some(plan) {
-      <h2>{plan.name}</h2>
+      <div class="title">
+        <h2>{plan.name}</h2>
+        if session.chosen_field is some(field) and ledger.tally.yields.get(field) is some(percent) {
+          <span class="note">"yields {percent}%"</span>
+        }
+      </div>
       <div class="choices" role="group" aria-label="Plowing">
         for pattern in Pattern.all {
           <button aria-pressed={pattern == plan.pattern} on.click={session.set_pattern(pattern)}>

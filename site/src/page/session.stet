@@ -20,7 +20,8 @@ pub var lens = Lens.seasons
 pub var revision = 0
 
 // Fields come and go as hedges change, so the one that's chosen is remembered by a place in it.
-var chosen_place = vec2(130, 48)
+const first_choice = vec2(130, 48)
+var chosen_place = first_choice
 
 pub live chosen_field: FieldId? = @farm.estate.field_at(@chosen_place)
 pub live chosen_plan: Plan? = @chosen_field.map(field => @farm.estate.plans[field])
@@ -44,6 +45,7 @@ pub fn set_lens(lens: Lens) { @lens = lens }
 pub fn start_over(parish: Parish) {
   @farm = Farm.new(hillside.soils(), parish.estate())
   @calendar = Calendar()
+  @chosen_place = first_choice
   @history.clear()
   @revision += 1
 }
@@ -80,6 +82,16 @@ pub fn grub_up(path: [Vec2]) {
   var covers = @farm.estate.fields.covers
   hedges.grub_up(edit covers, path)
   change_covers(covers)
+}
+
+// Grubs up every hedge and puts the land down to grass, as one step. No field is left chosen, since
+// its outline would be the only line on the map.
+pub fn abandon() {
+  var covers = @farm.estate.fields.covers
+  hedges.grub_up_all(edit covers)
+  @chosen_place = hillside.hamlet
+  joined = @farm.estate.with_covers(covers)
+  change(Estate.new(joined.fields, joined.plans.map(plan => Plan { ..plan, pattern: :pasture })))
 }
 
 fn change_covers(covers: Covers) {

@@ -4,6 +4,7 @@ import ../picture/light { Sun }
 import ../rules/plan { bearing_of }
 
 const lowest = 4
+const evening = 8
 const highest = 60
 
 var bearing: Int = 320
@@ -14,7 +15,17 @@ pub live sun = Sun.new(F32(@bearing), F32(@elevation))
 // On the dial, the horizon is 1 from the center, and the sky overhead is in the middle.
 live knob: Vec2 = @sun.toward * (1 - F32(@elevation) / 75)
 
+pub action lower_sun() {
+  restart if running
+
+  while @elevation > evening {
+    await sleep(120ms)
+    @elevation -= (@elevation - evening).ceil_div(8)
+  }
+}
+
 fn drag_sun(event: PointerEvent) {
+  lower_sun.stop()
   at = vec2(F32(event.x / event.width - 0.5), F32(event.y / event.height - 0.5)) * 2.4
   @bearing = bearing_of(at)
   @elevation = ((1 - at.length()) * 75).round().to_int_clamped(lowest, highest)

@@ -64,6 +64,7 @@ fn gull(pose: Pose, seed: F32, scene: Scene) -> Figure {
   }
 }
 
+const flock_size = 110
 const grazing_range: F32 = 3
 
 // The places in the pastures that each sheep grazes around.
@@ -81,7 +82,8 @@ pub fn grazing_places(estate: Estate) -> List<Vec2> {
     if has_room { places.push(at) }
   }
 
-  places
+  // A wide pasture doesn't get more than one flock, which would hide its earthworks.
+  places.filter(at => noise(at * 0.03 + 5) < F32(flock_size) / F32(places.size))
 }
 
 pub fn sheep(home: Vec2, scene: Scene) -> Figure {

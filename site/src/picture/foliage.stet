@@ -123,7 +123,7 @@ fn Plant.leaves(self, scene: Scene, lump: F32) -> Rgb {
 
 // Where the shadow of something that's this many meters tall ends.
 pub fn shadow_tip(at: Vec2, height: F32, scene: Scene) -> Vec2 {
-  at - scene.sun.toward * min(height / F32(cell_meters) / scene.sun.steepness, 30)
+  at - scene.sun.toward * min(height / F32(cell_meters) / scene.sun.steepness, 11 + height)
 }
 
 fn Plant.shadow_tip(self, scene: Scene) -> Vec2 { shadow_tip(@at, @size(scene) * 1.5, scene) }

@@ -13,7 +13,7 @@ pub fn Sun.new(bearing: F32, elevation: F32) -> Sun {
     toward: direction((bearing - 90) / 360 * tau),
     steepness: angle.y / angle.x,
     color: rgb(1.0, 0.92, 0.76).mix(rgb(1.35, 0.78, 0.34), lowness),
-    sky: rgb(0.3, 0.36, 0.46).mix(rgb(0.16, 0.22, 0.4), lowness),
+    sky: rgb(0.3, 0.36, 0.46).mix(rgb(0.2, 0.28, 0.48), lowness),
   }
 }
 
@@ -21,7 +21,8 @@ pub fn Sun.new(bearing: F32, elevation: F32) -> Sun {
 // eye adapts, so level ground is about as bright however low the sun is, and slopes stand out more.
 pub fn Sun.light(self, slope: Vec2, exposure: F32) -> Rgb {
   facing = max(0, 1 - slope.dot(@toward) / @steepness)
-  @sky + @color * (exposure * 2.4 * tanh(facing / 2.4))
+  glow = 1 - 0.3 * tanh(slope.dot(@toward) / @steepness * 0.4)
+  @sky * glow + @color * (exposure * 2.4 * tanh(facing / 2.4))
 }
 
 // Lets bright colors fade gently to white.

@@ -2,7 +2,7 @@
 import browser
 import gpu
 import graphics { Frame, Grid, RenderPass }
-import shading { Rgb, Vec2, black, gray, smoothstep, transparent }
+import shading { Rgb, Vec2, black, gray, smoothstep, transparent, vec2 }
 import ../rules/crops { Course }
 import ../rules/estate { Estate }
 import ../rules/farm { Farm }
@@ -174,7 +174,9 @@ fn Picture.draw_shadows(self, edit pass: RenderPass, crowd: gpu.Buffer<Figure>, 
 }
 
 fn Picture.ground_at(self, at: Vec2, terrain: Terrain, shadow: F32, scene: Scene) -> Rgb {
-  (spot, grain) = (terrain.at(at), scene.grains(at))
+  // Looking a little astray hides the steps where a bank runs aslant through the cells.
+  grain = scene.grains(at)
+  spot = terrain.at(at + vec2(0.15, 0.25) * grain.tufts + vec2(0, 0.35) * grain.patches)
   var color = meadow.wild_ground(at, spot, grain, scene)
   if scene.lens == :change {
     color = color.mix(paints.change(spot.rise), smoothstep(0.3, 0.5, spot.openness))

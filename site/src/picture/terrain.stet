@@ -8,6 +8,9 @@ import ../rules/soil { meter }
 import ./cells
 import ./light { Sun }
 
+// Heights are measured from here, where a texture's 16 bits hold them most finely.
+const middle_height: F32 = 22
+
 // One cell's soil, in meters. `paleness` is the share of subsoil in the mixed soil, and `openness`
 // is 1 in a field and 0 elsewhere.
 pub data Sample { height: F32, rise: F32, depth: F32, topsoil: F32, paleness: F32, openness: F32 }
@@ -34,11 +37,12 @@ pub fn sample_between(samples: Grid<Sample>, at: Vec2) -> Sample {
   samples.sample(at / hillside.size, (a, b, t) => a + (b - a) * t)
 }
 
-// As on an archaeologist's survey, the earthworks are raised, and the hill is flattened as the sun
-// sinks. Otherwise a sun that's low enough to show a ridge would leave half the map in shadow.
+// A high sun shows little relief, and a low one would leave half the map in shadow. So heights are
+// exaggerated, as on an archaeologist's survey, and less so as the sun sinks.
 fn lit_height(samples: Grid<Sample>, at: Vec2, sun: Sun) -> F32 {
   sample = cells.value_at(samples, at)
-  (sample.height - sample.rise - 22) * min(sun.steepness * 2, 1.5) + sample.rise * 2.2
+  hill = sample.height - sample.rise - middle_height
+  hill * min(sun.steepness * 2, 1.5) + sample.rise * min(0.2 + sun.steepness * 5, 2.4)
 }
 
 // What the shaders know of the ground, for one frame.
@@ -83,13 +87,13 @@ fn relief_at(samples: Grid<Sample>, at: Vec2, sun: Sun) -> Rgba {
 fn look_sunward(relief: Texture, at: Vec2, sun: Sun) -> F32 {
   height = relief.sample(at / hillside.size).b
   var horizon: F32 = -1, distance: F32 = 0.8
-  for _ in 0..16 {
+  for _ in 0..18 {
     ahead = relief.sample((at + sun.toward * distance) / hillside.size).b
     horizon = max(horizon, (ahead - height) / (distance * F32(cell_meters)))
-    distance = distance * 1.2 + 0.4
+    distance = distance * 1.12 + 0.4
   }
 
-  smoothstep(1.3, 0.7, horizon / sun.steepness)
+  smoothstep(1.5, 0.6, horizon / sun.steepness)
 }
 
 // The ground at one point, between the cells. `hollow` is negative on a crest.

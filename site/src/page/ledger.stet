@@ -1,0 +1,98 @@
+// The accounts of the soil and the harvest, and a word when the land passes a milestone.
+import widgets/toasts
+import ../rules/soil { meter }
+import ../rules/tally { Tally }
+import ./session
+
+// A point is only added to the chart once it would be a step from the last, out of this many.
+const chart_steps = 240
+
+table Milestone | news: Str {
+  ridges        | "The ground has begun to move. Lower the sun to see it better."
+  chalk         | "The plow has reached the chalk, and crops are thinning there."
+  bank          | "A bank has risen by more than a meter. Such steps are called lynchets."
+  ghosts        | "These earthworks would now outlast their hedges. Try “Leave only ghosts”."
+}
+
+fn Milestone.is_reached(self, tally: Tally) -> Bool {
+  match self {
+    :ridges => tally.highest_rise > meter / 4
+    :chalk => tally.chalk >= 2
+    :bank => tally.highest_rise > 5 * meter / 4
+    :ghosts => tally.highest_rise > 7 * meter / 4
+  }
+}
+
+data Point { year: Int, harvest: Int }
+
+pub var tally = Tally.of(session.farm)
+var first = @tally
+var harvests: List<Point> = []
+var announced = Set<Milestone>()
+
+// Going over every cell is too slow to do on each frame.
+task keep_accounts {
+  restart on session.revision
+
+  loop {
+    take_stock()
+    await sleep(400ms)
+  }
+}
+
+fn take_stock() {
+  year = session.farm.year
+  @tally = Tally.of(session.farm)
+
+  // Starting over takes the year back, and the points that are now in the future go.
+  @harvests.retain(point => point.year < year)
+  latest = @harvests.last()?.year else -chart_steps
+  if (year - latest) * chart_steps >= year {
+    @harvests.push(Point { year, harvest: @tally.harvest })
+  }
+
+  for milestone in Milestone.all {
+    if milestone.is_reached(@tally) and not @announced.has(milestone) {
+      @announced.add(milestone)
+      toasts.show("Year {year + 1}. {milestone.news}", duration: 7s)
+    }
+  }
+}
+
+fn in_meters(units: Int) -> Text { "{(F64(units) / F64(meter)).to_fixed(2)} m" }
+
+pub view Ledger() {
+  <section aria-label="Ledger">
+    <dl class="figures">
+      <div><dt>"Highest bank"</dt><dd>{in_meters(@tally.highest_rise)}</dd></div>
+      <div><dt>"Deepest cut"</dt><dd>{in_meters(@tally.deepest_fall)}</dd></div>
+      <div><dt>"Bare chalk"</dt><dd>"{@tally.chalk}%"</dd></div>
+    </dl>
+    <HarvestChart/>
+    <dl class="accounts">
+      <Account name="Topsoil" units={@tally.topsoil} first={@first.topsoil}/>
+      <Account name="Subsoil" units={@tally.subsoil} first={@first.subsoil}/>
+    </dl>
+  </section>
+}
+
+view Account(name: Str, units: Int, first: Int) {
+  <dt>{name}</dt>
+  <dd>"{units.with_commas()} units"</dd>
+  <dd>"{first - units} lost"</dd>
+}
+
+// The chart runs from 100% at the top to 50% at the bottom, and spans at least a century.
+view HarvestChart() {
+  live years = max(@harvests.last()?.year else 0, 100)
+  live line =
+    @harvests.map(point => "{point.year * 270 / @years},{min(102 - point.harvest, 52)}").join(" ")
+
+  <div class="harvest">
+    <p>"The soil yields "<strong>"{@tally.harvest}%"</strong>" of the first harvest"</p>
+    <svg viewBox="0 0 270 54" preserveAspectRatio="none" aria-hidden="true">
+      <path d="M0 2H270M0 27H270M0 52H270"/>
+      <polyline points={@line}/>
+    </svg>
+  </div>
+}
