@@ -2,6 +2,7 @@
 import icons { Icon }
 import widgets/menus
 import widgets/toasts
+import ./page/camera
 import ./page/field_card { FieldCard }
 import ./page/ledger { Ledger }
 import ./page/session
@@ -33,6 +34,9 @@ view Page() {
           </button>
         }
       </div>
+      <button aria-pressed={camera.is_following} on.click={camera.toggle_following()}>
+        <Icon name={icons.binoculars}/>"Follow a team"
+      </button>
       <div class="actions">
         <button class="ghost" disabled={not session.can_undo} on.click={session.undo()}>
           <Icon name={icons.undo_2}/>"Undo"

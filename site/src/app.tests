@@ -121,6 +121,23 @@ test "zooming in brings the edge of the screen from the woods into a field" {
   expect color_at(tab, 248.0, 8.0).is_brown()
 }
 
+test "following a team brings its oxen to the middle of the screen" {
+  set_time_limit(3m)
+  tab = open_hillside()
+  tab.click("Follow a team")
+  expect tab.attribute("Furrows", "aria-pressed") == "true"
+  wait(3s)
+  look(tab)
+
+  // The view lags a little behind the plow, and the oxen are ahead of it. Zoomed out, they'd be too
+  // small to cover several of these points.
+  around = List.filled_by(209, step => (F64(step % 19 - 9) * 3.0, F64(step / 19 - 5) * 3.0))
+  expect around.count(((east, south)) => color_at(tab, 128.0 + east, 80.0 + south).is_white()) >= 3
+  expect tab.is_enabled("Zoom out")
+  tab.click("Follow a team")
+  expect tab.is_disabled("Zoom out")
+}
+
 test "the map is drawn again after the browser takes its GPU away" {
   set_time_limit(3m)
   tab = open_hillside()

@@ -1,29 +1,25 @@
 // What the mouse and fingers do on the map.
 import shading { Vec2, vec2 }
-import extra/gestures { Motion }
+import extra/gestures
 import extra/zoomable/buttons { Buttons }
-import ../picture/viewport { Viewport, most_zoom }
+import ../picture/viewport { most_zoom }
+import ./camera
 import ./tools
 
-pub var viewport = Viewport()
 var pointers = gestures.Pointers.new()
 
 fn size_of(event: PointerEvent) -> Vec2 {
   vec2(F32(max(event.width, 1.0)), F32(max(event.height, 1.0)))
 }
 
-fn move_map(motion: Motion, event: PointerEvent) {
-  to = vec2(F32(motion.x), F32(motion.y))
-  @viewport.shift(to - vec2(F32(motion.dx), F32(motion.dy)), to, F32(motion.scale), size_of(event))
-}
-
 fn place_of(event: PointerEvent) -> Vec2 {
-  @viewport.place_under(vec2(F32(event.x), F32(event.y)), size_of(event))
+  camera.viewport.place_under(vec2(F32(event.x), F32(event.y)), size_of(event))
 }
 
 // One finger or the main button uses the tool. Any other drag moves the map.
 fn press(event: PointerEvent) {
   @pointers.press(event)
+  camera.stop_following()
   if @pointers.count() == 1 and event.button == 0 {
     tools.begin(place_of(event))
   } else {
@@ -33,7 +29,11 @@ fn press(event: PointerEvent) {
 
 fn drag(event: PointerEvent) {
   motion = @pointers.move(event) else return
-  if tools.is_drawing() { tools.extend(place_of(event)) } else { move_map(motion, event) }
+  if tools.is_drawing() {
+    tools.extend(place_of(event))
+  } else {
+    camera.move(motion, size_of(event))
+  }
 }
 
 fn lift(event: PointerEvent) {
@@ -55,13 +55,13 @@ pub view Surface(children: view()) {
       @pointers.cancel(event)
       tools.cancel()
     }
-    on.wheel.prevent={move_map(gestures.wheel(event, always_zooms: true), event)}
+    on.wheel.prevent={camera.move(gestures.wheel(event, always_zooms: true), size_of(event))}
   >
     children()
   </div>
   <Buttons
-    can_zoom_in={@viewport.zoom < most_zoom}
-    can_zoom_out={@viewport.zoom > 1}
-    on.zoom={@viewport.zoom_by(F32(value))}
+    can_zoom_in={camera.viewport.zoom < most_zoom}
+    can_zoom_out={camera.viewport.zoom > 1}
+    on.zoom={camera.zoom_by(F32(value))}
   />
 }

@@ -40,6 +40,8 @@ pub fn advance(seconds: F64) {
 
 pub fn set_pace(pace: Pace) { @pace = pace }
 
+pub fn skip_to_plowing() { @calendar.skip_to_plowing() }
+
 pub fn set_lens(lens: Lens) { @lens = lens }
 
 pub fn start_over(parish: Parish) {

@@ -3,8 +3,10 @@ import browser
 import gpu
 import graphics
 import shading { vec2 }
+import ../picture/figures
 import ../picture/map { Annotations, Picture, Subject }
 import ../picture/scene { Scene }
+import ./camera
 import ./pointer
 import ./session
 import ./sky
@@ -43,7 +45,9 @@ task play {
     graphics.resize_to_display(canvas, most_pixels: 2_500_000)
     graphics.resize_to_display(section_canvas)
     scene = scene_on(canvas, F32(seconds))
-    picture.draw(canvas, session.farm.estate, annotations(), scene)
+    teams = figures.teams(session.farm.estate, session.calendar.shown_course(), scene)
+    if camera.is_following { camera.follow(teams, F32(gap)) }
+    picture.draw(canvas, teams, annotations(), scene)
     picture.draw_section(section_canvas, tools.trench, session.farm, scene)
   }
 }
@@ -66,10 +70,10 @@ fn annotations() -> Annotations {
 
 fn scene_on(canvas: HTMLCanvasElement, seconds: F32) -> Scene {
   size = vec2(F32(max(canvas.width, 1)), F32(max(canvas.height, 1)))
-  camera = pointer.viewport.camera(size)
+  shown = camera.viewport.camera(size)
   lens = session.lens
   season = lens.fixed_season else session.calendar.season()
-  Scene { camera, pixel: camera.size.y / size.y, sun: sky.sun, lens, season, seconds }
+  Scene { camera: shown, pixel: shown.size.y / size.y, sun: sky.sun, lens, season, seconds }
 }
 
 pub view Stage() {

@@ -88,7 +88,7 @@ pub fn Place.new(
   due: F32,
   scene: Scene,
 ) -> Place {
-  across = work.furrows.across(at) + 0.035 * grain.specks
+  across = work.furrows.across(at) + 0.04 * grain.specks + 0.04 * grain.crumbs
   rows = 0.6 * sin(across * tau) * scene.clarity(2) + 0.7 * sin(across * 3 * tau) * scene.clarity(6)
   Place { at, spot, grain, work, rows, due }
 }
@@ -105,14 +105,14 @@ pub fn Place.color(self, scene: Scene) -> Rgb {
 // Earth is dark when it's first turned, and pales as it dries.
 fn Place.earth(self, dryness: F32) -> Rgb {
   mottled = @spot.paleness * (1 + 0.12 * @grain.tufts + 0.12 * @grain.specks)
-  clods = 1 + 0.1 * @grain.specks + 0.14 * @grain.crumbs
+  clods = 1 + 0.1 * @grain.specks + 0.25 * @grain.crumbs
   paints.earth(mottled)
     * (clods * mix(0.62, 1.05, dryness) * (1 + @rows * mix(0.42, 0.16, dryness)))
 }
 
 fn Place.stubble(self, crop: Crop, age: F32) -> Rgb {
   straw = colors_of(crop).stubble.mix(weeds, saturate(age * (1.2 + 0.6 * @grain.patches)))
-  thickness = saturate(crops.fertility(@spot.topsoil)) * (0.75 + 0.2 * @grain.crumbs)
+  thickness = saturate(crops.fertility(@spot.topsoil)) * (0.72 + 0.2 * @grain.crumbs + 0.1 * @rows)
   paints.earth(@spot.paleness).mix(straw, thickness)
     * (1 + 0.06 * @grain.tufts + 0.1 * @grain.specks)
 }

@@ -82,12 +82,12 @@ pub data Annotations { marks: List<Mark>, has_contours: Bool }
 pub fn Picture.draw(
   self,
   canvas: HTMLCanvasElement,
-  estate: Estate,
+  teams: List<Figure>,
   notes: Annotations,
   scene: Scene,
 ) {
   flock = @grazing.map(home => figures.sheep(home, scene))
-  crowd = gpu.Buffer.of(figures.cottages + flock + figures.teams(estate, @subject.course, scene))
+  crowd = gpu.Buffer.of(figures.cottages + flock + teams)
   var frame = Frame.new(canvas)
   terrain = Terrain.render(edit frame, @samples, scene.sun)
   shadows = frame.render_to_texture(
@@ -181,7 +181,8 @@ fn Picture.ground_at(self, at: Vec2, terrain: Terrain, shadow: F32, scene: Scene
   if scene.lens == :change {
     color = color.mix(paints.change(spot.rise), smoothstep(0.3, 0.5, spot.openness))
   } else if @tillage.work_at(at) is some(work) {
-    place = Place.new(at, spot, grain, work, @tillage.due_at(at, work.furrows), scene)
+    crumbled = at + 0.05 * grain.specks + vec2(0.06, -0.06) * grain.crumbs
+    place = Place.new(at, spot, grain, work, @tillage.due_at(crumbled, work.furrows), scene)
     past_verge = smoothstep(0.68, 0.82, spot.openness + 0.06 * (grain.tufts + grain.specks))
     color = color.mix(place.color(scene), past_verge)
   }

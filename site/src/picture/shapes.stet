@@ -58,8 +58,8 @@ fn Brush.clods(edit self, team: Figure, spot: Spot) {
   for clod in 0..6 {
     flight = fract(@scene.season * 360 + F32(clod) / 6)
     at = vec2(0.1 - flight * (0.7 + 0.3 * sin(F32(clod) * 5)), flight * reach)
-    size = (0.07 + 0.45 * flight * (1 - flight)) * team.side.abs()
-    @dab(at, size + 0.001, paints.earth(spot.paleness) * 1.9)
+    size = (0.08 + 0.55 * flight * (1 - flight)) * team.side.abs()
+    @dab(at, size + 0.001, paints.earth(spot.paleness) * 1.7)
   }
 }
 

@@ -4,8 +4,9 @@ import ../rules/hillside
 import ./foliage { margin }
 
 pub const most_zoom: F32 = 8
+const close_zoom: F32 = 6.5
 
-pub type Viewport { center: Vec2 = hillside.size / 2, pub readonly zoom: F32 = 1 }
+pub type Viewport { pub readonly center: Vec2 = hillside.size / 2, pub readonly zoom: F32 = 1 }
 
 pub fn Viewport.new() -> Viewport { Viewport {} }
 
@@ -33,3 +34,9 @@ pub fn Viewport.shift(edit self, from: Vec2, to: Vec2, scale: F32, screen: Vec2)
 }
 
 pub fn Viewport.zoom_by(edit self, scale: F32) { @zoom = clamp(@zoom * scale, 1, most_zoom) }
+
+// Moves part of the way toward a close view of this place.
+pub fn Viewport.close_in(edit self, at: Vec2, share: F32) {
+  @center = @center.mix(at, share)
+  @zoom += (close_zoom - @zoom) * share
+}

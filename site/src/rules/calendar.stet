@@ -33,6 +33,11 @@ pub fn Calendar.advance(edit self, seconds: F64, pace: Pace) {
   }
 }
 
+// Goes on to the autumn, if the year's plowing is nearly over.
+pub fn Calendar.skip_to_plowing(edit self) {
+  if @season() > 0.5 { @shown = @shown.floor() + 1.1 }
+}
+
 fn whole(years: F64) -> Size { years.to_int_clamped(0, 1 << 40) }
 
 pub fn Calendar.year(self) -> Size { whole(@shown) + whole(@skipped) }

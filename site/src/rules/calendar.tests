@@ -31,3 +31,11 @@ test "skipped years are all plowed" {
   patient.plow_until(crops.tick_at(calendar.season()))
   expect hurried.year == 10 and hurried.land.soils == patient.land.soils
 }
+
+test "skipping to the plowing goes on to November, but only from the summer" {
+  var spring = Calendar(), summer = Calendar()
+  summer.advance(60.0, :furrows)
+  spring.skip_to_plowing()
+  summer.skip_to_plowing()
+  expect spring == Calendar() and summer.month() == "November" and summer.year() == 1
+}

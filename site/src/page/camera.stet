@@ -1,0 +1,43 @@
+// The view of the map, which a person can move or can set to follow a plow team.
+import shading { Vec2, vec2 }
+import extra/gestures { Motion }
+import ../picture/figures { Figure }
+import ../picture/viewport { Viewport }
+import ./session
+
+pub var viewport = Viewport()
+pub var is_following = false
+
+// A team is known from one frame to the next by its seed.
+var followed: F32? = none
+
+pub fn move(motion: Motion, screen: Vec2) {
+  to = vec2(F32(motion.x), F32(motion.y))
+  @viewport.shift(to - vec2(F32(motion.dx), F32(motion.dy)), to, F32(motion.scale), screen)
+  @is_following = false
+}
+
+pub fn zoom_by(scale: F32) {
+  @viewport.zoom_by(scale)
+  @is_following = false
+}
+
+pub fn stop_following() { @is_following = false }
+
+pub fn toggle_following() {
+  if @is_following { return zoom_by(0) }
+  @is_following = true
+  session.set_pace(:furrows)
+  session.set_lens(:seasons)
+  session.skip_to_plowing()
+}
+
+// Keeps up with the same team until its work is done, and then picks the nearest.
+pub fn follow(crowd: [Figure], seconds: F32) {
+  teams = crowd.filter(figure => figure.kind == :team)
+  if teams.is_empty() { session.skip_to_plowing() }
+  nearest = teams.min_by(team => (team.at - @viewport.center).length().to_int_clamped())
+  team = teams.first_where(team => team.seed == @followed) else nearest else return
+  @followed = team.seed
+  @viewport.close_in(team.at, min(seconds * 3, 1))
+}
