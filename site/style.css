@@ -37,7 +37,10 @@ h1 { margin: 0; font-size: 1.3rem; font-weight: 500; font-style: italic; }
 .date strong { font: 600 1.3rem var(--font-heading); font-variant-numeric: lining-nums tabular-nums; color: var(--wheat); }
 .date span, .note { color: var(--muted-foreground); }
 button[aria-pressed="true"] { background: var(--wheat); border-color: var(--wheat); color: #241a08; }
-.actions { display: flex; margin-left: auto; }
+.actions { display: flex; flex: 1; }
+.actions .end { margin-left: auto; }
+.help { max-width: 40rem; }
+.help .shortcuts { font-size: 0.85rem; }
 
 /* The map */
 
@@ -65,7 +68,8 @@ figcaption { order: -1; display: flex; gap: 18px; margin: 0; padding: 3px 12px; 
 
 aside { grid-area: panel; overflow-y: auto; border-left: 1px solid var(--rule); }
 aside section { display: grid; gap: 9px; padding: 13px 16px; border-bottom: 1px solid var(--rule); }
-h2 { margin: 0; font-size: 1.15rem; font-weight: 500; font-style: italic; }
+aside h2 { margin: 0; }
+h2 { font-size: 1.15rem; font-weight: 500; font-style: italic; }
 .note { margin: 0; font-size: 0.85rem; line-height: 1.35; }
 .choices { display: grid; grid-template-columns: 1fr 1fr; gap: 5px; }
 
@@ -102,7 +106,19 @@ aside dt { font-size: 0.85rem; font-weight: 400; color: var(--muted-foreground);
 
 .toasts { --toasts-inset: auto 10px 10px auto; width: 280px; }
 
+@media (max-width: 1100px) {
+  .toolbar { flex-direction: column-reverse; align-items: start; gap: 5px; }
+  .hint { padding: 2px 8px; font-size: 0.8rem; }
+}
+
 @media (max-width: 700px) {
-  main { grid-template: "bar" auto "map" 76vw "section" 170px "panel" auto / minmax(0, 1fr); height: auto; }
+  main > header { gap: 5px 10px; padding: 8px 10px; }
+  h1, .date strong { font-size: 1.1rem; }
+  .date { width: 10.5rem; margin-left: auto; justify-content: end; gap: 6px; }
+  header .segmented, header .segmented button { flex: 1 1 100%; }
+  .actions { flex-wrap: wrap; }
+  .actions button { padding-inline: 7px; font-size: 0.9rem; }
+  .toolbar button[aria-pressed="false"] span { display: none; }
+  main { grid-template: "bar" auto "map" 95vw "section" 170px "panel" auto / minmax(0, 1fr); height: auto; }
   aside { border-left: 0; }
 }

@@ -1,9 +1,12 @@
-// The page: a bar for the passing of time, the map, and a panel beside it.
+// The page: a bar for the passing of time, the map with a section under it, and a panel beside
+// them.
 import icons { Icon }
 import widgets/menus
 import widgets/toasts
+import widgets/tooltips
 import ./page/camera
 import ./page/field_card { FieldCard }
+import ./page/help { Help }
 import ./page/ledger { Ledger }
 import ./page/session
 import ./page/sky { SunDial }
@@ -12,42 +15,12 @@ import ./picture/scene { Lens }
 import ./rules/calendar { Pace }
 import ./rules/parishes { Parish }
 
-fn leave_ghosts() {
-  session.abandon()
-  session.set_lens(:seasons)
-  sky.lower_sun()
-  toasts.show("The hedges are gone, and the land is down to grass. Move the sun to find them.")
-}
-
 view Page() {
-  <main class="dark">
+  <main class="dark" on.keydown={help.press(event)}>
     <header>
       <h1>"Centuries of Plowing"</h1>
-      <p class="date">
-        <strong>"Year {(session.farm.year + 1).with_commas()}"</strong>
-        <span>{session.calendar.month()}</span>
-      </p>
-      <div class="segmented" role="group" aria-label="Pace">
-        for pace in Pace.all {
-          <button aria-pressed={pace == session.pace} on.click={session.set_pace(pace)}>
-            {pace.label}
-          </button>
-        }
-      </div>
-      <button aria-pressed={camera.is_following} on.click={camera.toggle_following()}>
-        <Icon name={icons.binoculars}/>"Follow a team"
-      </button>
-      <div class="actions">
-        <button class="ghost" disabled={not session.can_undo} on.click={session.undo()}>
-          <Icon name={icons.undo_2}/>"Undo"
-        </button>
-        <menus.Menu class="ghost">
-          view label() { <Icon name={icons.sprout}/>"Start over" }
-          for parish in Parish.all {
-            <menus.MenuItem on.click={session.start_over(parish)}>{parish.label}</menus.MenuItem>
-          }
-        </menus.Menu>
-      </div>
+      <Time/>
+      <Actions/>
     </header>
     <Stage/>
     <Section/>
@@ -57,7 +30,44 @@ view Page() {
       <Ledger/>
     </aside>
     <toasts.ToastList/>
+    <tooltips.Tooltips/>
   </main>
+}
+
+view Time() {
+  <p class="date">
+    <strong>"Year {(session.farm.year + 1).with_commas()}"</strong>
+    <span>{session.calendar.month()}</span>
+  </p>
+  <div class="segmented" role="group" aria-label="Pace">
+    for pace in Pace.all {
+      <button
+        aria-pressed={pace == session.pace}
+        data-tip={pace.tip}
+        on.click={session.set_pace(pace)}
+      >
+        {pace.label}
+      </button>
+    }
+  </div>
+}
+
+view Actions() {
+  <div class="actions">
+    <button aria-pressed={camera.is_following} on.click={camera.toggle_following()}>
+      <Icon name={icons.binoculars}/>"Follow a team"
+    </button>
+    <button class="ghost end" disabled={not session.can_undo} on.click={session.undo()}>
+      <Icon name={icons.undo_2}/>"Undo"
+    </button>
+    <menus.Menu class="ghost">
+      view label() { <Icon name={icons.sprout}/>"Start over" }
+      for parish in Parish.all {
+        <menus.MenuItem on.click={session.start_over(parish)}>{parish.label}</menus.MenuItem>
+      }
+    </menus.Menu>
+    <Help/>
+  </div>
 }
 
 view Looking() {
@@ -71,6 +81,16 @@ view Looking() {
     </div>
     <p class="note">{session.lens.legend}</p>
     <SunDial/>
-    <button on.click={leave_ghosts()}><Icon name={icons.sunset}/>"Leave only ghosts"</button>
+    <button data-tip="Grub up every hedge, sow grass and lower the sun" on.click={leave_ghosts()}>
+      <Icon name={icons.sunset}/>"Leave only ghosts"
+    </button>
   </section>
+}
+
+fn leave_ghosts() {
+  session.abandon()
+  session.set_lens(:seasons)
+  camera.zoom_by(0)
+  sky.lower_sun()
+  toasts.show("The hedges are gone, and the land is down to grass. Move the sun to find them.")
 }

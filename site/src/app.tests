@@ -1,5 +1,5 @@
 import shading { Camera2d, Vec2, vec2 }
-import test_tabs { BrowserTab, css, open_tab, role, wait }
+import test_tabs { BrowserTab, css, open_blank_tab, open_tab, role, wait }
 import ./looking {
   color_at, contrast, drag, is_seen_near, look, open_hillside, plow_for, section_column, start_drag,
   tap,
@@ -283,6 +283,40 @@ test "starting over goes back to the first year, with other hedges" {
   tab.click("A bare hill to hedge")
   expect tab.texts(css(".date strong")) == ["Year 1"]
   expect name_at(tab, vec2(30, 30)) == name_at(tab, vec2(230, 120))
+}
+
+test "the keyboard can pause, choose a field and open the help" {
+  set_time_limit(3m)
+  tab = open_tab("/")
+  tab.press("1")
+  tab.press("n")
+  expect tab.attribute("Pause", "aria-pressed") == "true"
+  expect tab.texts(css(".field h2")) == ["Middle Linch"]
+  tab.press("?")
+  expect tab.is_visible("Choose the next field")
+  tab.click("Back to the fields")
+  expect not tab.is_visible("Choose the next field")
+}
+
+test "on a phone the page fits, a finger draws a hedge, and two fingers zoom without drawing" {
+  set_time_limit(3m)
+  tab = open_blank_tab()
+  tab.add_touch_screen()
+  tab.resize(390, 800)
+  tab.visit("/")
+  expect not tab.overflows_horizontally(css("html"))
+  tab.tap("Hedge")
+  tab.finger_down(css(".surface"), 150.0, 180.0)
+  tab.finger_down(css(".surface"), 200.0, 180.0, finger: 2)
+  tab.finger_move(css(".surface"), 300.0, 180.0, finger: 2)
+  tab.finger_up(finger: 2)
+  tab.finger_up()
+  expect tab.is_enabled("Zoom out") and tab.is_disabled("Undo")
+
+  tab.finger_down(css(".surface"), 150.0, 180.0)
+  tab.finger_move(css(".surface"), 250.0, 200.0)
+  tab.finger_up()
+  expect tab.is_enabled("Undo")
 }
 
 test "a browser without WebGPU is told so" {

@@ -9,7 +9,7 @@ import ../rules/fields { Covers, FieldId, Fields }
 import ../rules/hedges
 import ../rules/hillside
 import ../rules/parishes { Parish }
-import ../rules/plan { Bearing, Pattern, Plan }
+import ../rules/plan { Bearing, Pattern, Plan, center_of }
 
 pub var farm = Farm.new(hillside.soils(), Parish.patchwork.estate())
 pub var calendar = Calendar()
@@ -53,6 +53,13 @@ pub fn start_over(parish: Parish) {
 }
 
 pub fn choose_field_at(at: Vec2) { @chosen_place = at }
+
+pub fn choose_next_field() {
+  gates = @farm.estate.fields.gates
+  if gates.is_empty() { return }
+  next = @chosen_field.map(field => field + 1) else 0
+  @chosen_place = center_of(gates[next % gates.size])
+}
 
 pub fn set_pattern(pattern: Pattern) {
   if @chosen_plan is some(plan) { change_plan(Plan { ..plan, pattern }) }

@@ -103,7 +103,7 @@ pub view Section() {
       <span class="key start">"Section, {tools.trench.meters().to_fixed(0)} m long"</span>
       <span class="key topsoil">"Topsoil"</span>
       <span class="key chalk">"Chalk"</span>
-      <span class="key first">"The ground in year 1"</span>
+      <span class="key first wide-only">"The ground in year 1"</span>
       <span class="wide-only">"The sky is ruled at each meter of height"</span>
     </figcaption>
   </figure>

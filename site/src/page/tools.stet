@@ -81,7 +81,7 @@ pub view Toolbar() {
   <div class="toolbar">
     <div class="segmented" role="group" aria-label="Tools">
       for choice in Tool.all {
-        <button aria-pressed={choice == @tool} on.click={pick(choice)}>
+        <button aria-label={choice.label} aria-pressed={choice == @tool} on.click={pick(choice)}>
           match choice {
             :plow => <Icon name={icons.move_up_right}/>
             :hedge => <Icon name={icons.shrub}/>

@@ -5,9 +5,9 @@ import ./light { Sun }
 // The ways of looking at the land. All but the first hold the season still.
 pub table Lens | label: Str      | fixed_season: F32? | legend: Str {
   seasons      | "Seasons"       | none               | "The fields as the years go round."
-  soil         | "Bare soil"     | 0.5                | "Brown is topsoil, and white is chalk brought up by the plow."
-  crops        | "Crop marks"    | 0.79               | "Barley stays green on deep soil, and starves on thin."
-  change       | "Rise and fall" | 0.5                | "Blue ground has risen, and red ground has worn away."
+  soil         | "Bare soil"     | 0.5                | "Topsoil is brown, and plowed-up chalk is white."
+  crops        | "Crop marks"    | 0.79               | "Barley is green on deep soil, and pale on thin."
+  change       | "Rise and fall" | 0.5                | "Blue ground has risen, and red has worn away."
 }
 
 // `pixel` is the width of one pixel, `season` is the fraction of the farming year that has gone,

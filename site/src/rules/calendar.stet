@@ -6,11 +6,11 @@ import ./farm { Farm }
 
 // `seasons` is the part of a year that's shown in a second, and `skips` is how many more years
 // pass.
-pub table Pace | label: Str  | seasons: F64 | skips: F64 {
-  paused       | "Pause"     | 0.0          | 0.0
-  furrows      | "Furrows"   | 1.0 / 200.0  | 0.0
-  years        | "Years"     | 1.0 / 50.0   | 3.0
-  centuries    | "Centuries" | 1.0 / 50.0   | 20.0
+pub table Pace | label: Str  | seasons: F64 | skips: F64 | tip: Str {
+  paused       | "Pause"     | 0.0          | 0.0        | "Stop the clock"
+  furrows      | "Furrows"   | 1.0 / 200.0  | 0.0        | "Slow enough to see each pass"
+  years        | "Years"     | 1.0 / 50.0   | 3.0        | "Three years a second"
+  centuries    | "Centuries" | 1.0 / 50.0   | 20.0       | "A century in five seconds"
 }
 
 const months: List<Text> = [

@@ -1,0 +1,63 @@
+// The keyboard's shortcuts, and the sheet that explains the page.
+import icons { Icon }
+import widgets/dialog
+import widgets/shortcuts { Command, Listener }
+import ../rules/calendar { Pace }
+import ./camera
+import ./session
+import ./tools { Tool }
+
+type Action = pace(Pace) | tool(Tool) | next_field | follow | undo | help
+
+const commands: List<Command<Action>> = [
+  Command { id: :pace(:paused), label: "Pause", keys: "1" },
+  Command { id: :pace(:furrows), label: "Go a furrow at a time", keys: "2" },
+  Command { id: :pace(:years), label: "Go by years", keys: "3" },
+  Command { id: :pace(:centuries), label: "Go by centuries", keys: "4" },
+  Command { id: :tool(:plow), label: "Steer the plow", keys: "p" },
+  Command { id: :tool(:hedge), label: "Plant a hedge", keys: "h" },
+  Command { id: :tool(:grub), label: "Grub up a hedge", keys: "g" },
+  Command { id: :tool(:trench), label: "Draw a section", keys: "s" },
+  Command { id: :tool(:move), label: "Move the map", keys: "m" },
+  Command { id: :next_field, label: "Choose the next field", keys: "n" },
+  Command { id: :follow, label: "Follow a team", keys: "f" },
+  Command { id: :undo, label: "Undo", keys: "mod+z" },
+  Command { id: :help, label: "Show this sheet", keys: "?" },
+]
+
+var listener = Listener()
+var is_open = false
+
+pub fn press(event: KeyEvent) {
+  wanted = @listener.press(event, commands) else return
+  match wanted {
+    :pace(pace) => session.set_pace(pace)
+    :tool(tool) => tools.pick(tool)
+    :next_field => session.choose_next_field()
+    :follow => camera.toggle_following()
+    :undo => session.undo()
+    :help => @is_open = true
+  }
+}
+
+pub view Help() {
+  <button class="ghost icon" aria-label="Help" data-tip="Help" on.click={@is_open = true}>
+    <Icon name={icons.circle_question_mark}/>
+  </button>
+  if @is_open {
+    <dialog.Dialog class="help" aria-label="How a plow moves a hill" on.close={@is_open = false}>
+      <h2>"How a plow moves a hill"</h2>
+      <p>
+        "A plow tosses its slice a little to one side, and a little farther if that's downhill. "
+        "Repeat the same passes for centuries, and knolls wear down to the chalk, while the soil "
+        "banks up against each hedge in a step called a lynchet."
+      </p>
+      <p>
+        "“Years” and “Centuries” are time-lapses: every year is plowed, but the seasons are shown "
+        "slowly. Undo puts back hedges and plans, and never soil."
+      </p>
+      <shortcuts.Sheet commands={commands}/>
+      <button class="primary" on.click={@is_open = false}>"Back to the fields"</button>
+    </dialog.Dialog>
+  }
+}
