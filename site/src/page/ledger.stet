@@ -66,7 +66,7 @@ pub view Ledger() {
     <dl class="figures">
       <div><dt>"Highest bank"</dt><dd>{in_meters(@tally.highest_rise)}</dd></div>
       <div><dt>"Deepest cut"</dt><dd>{in_meters(@tally.deepest_fall)}</dd></div>
-      <div><dt>"Bare chalk"</dt><dd>"{@tally.chalk}%"</dd></div>
+      <div><dt>"Chalky land"</dt><dd>"{@tally.chalk}%"</dd></div>
     </dl>
     <HarvestChart/>
     <dl class="accounts">
@@ -82,11 +82,13 @@ view Account(name: Str, units: Int, first: Int) {
   <dd>"{first - units} lost"</dd>
 }
 
-// The chart runs from 100% at the top to 50% at the bottom, and spans at least a century.
+// The chart runs down from 100% to at least 50%, and across at least a century.
 view HarvestChart() {
   live years = max(@harvests.last()?.year else 0, 100)
-  live line =
-    @harvests.map(point => "{point.year * 270 / @years},{min(102 - point.harvest, 52)}").join(" ")
+  live fall = max(100 - (@harvests.map(point => point.harvest).min() else 100), 50)
+  live line = @harvests
+    .map(point => "{point.year * 270 / @years},{2 + max(100 - point.harvest, 0) * 50 / @fall}")
+    .join(" ")
 
   <div class="harvest">
     <p>"The soil yields "<strong>"{@tally.harvest}%"</strong>" of the first harvest"</p>

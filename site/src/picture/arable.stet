@@ -129,7 +129,7 @@ fn Place.under_crop(self, crop: Crop, scene: Scene) -> Rgb {
     + 0.08 * @grain.specks
     + 0.12 * @grain.crumbs
     + 0.08 * @rows
-  thickness = growth * (0.22 + 0.85 * fertility)
+  thickness = growth * (0.33 + 0.74 * fertility)
   cover =
     saturate(thickness + (@rows * 0.6 + @grain.specks * 0.4) * thickness * saturate(1 - thickness))
   @earth(smoothstep(0, 0.07, season - @due))

@@ -2,8 +2,8 @@
 import shading { Rgb, smoothstep, srgb, tanh }
 
 pub const loam = srgb(0x624632)
-pub const marl = srgb(0x9f8159)
-pub const chalk = srgb(0xcfc2a2)
+pub const marl = srgb(0x967a56)
+pub const chalk = srgb(0xbdb194)
 
 // Brown topsoil turns to buff and then to white, as more chalk is mixed into it.
 pub fn earth(paleness: F32) -> Rgb {

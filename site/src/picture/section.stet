@@ -8,10 +8,10 @@ import ../rules/grid { Cell, Side, cell_meters }
 import ../rules/hedges
 import ../rules/plan { center_of }
 import ./arable
+import ./foliage { distance_to_line }
 import ./overlay { Mark, ink, umber }
 import ./paints
 import ./scene { Scene }
-import ./sprites
 import ./terrain { Sample, meters }
 import ./tillage { Tillage }
 
@@ -54,23 +54,29 @@ fn Fit.new(trench: Trench, farm: Farm, size: Vec2) -> Fit {
     heights.extend([soil.firm_subsoil, soil.height(), farm.land.first[cell].height()])
   }
 
-  (bottom, top) = (meters(heights.min() else 0) - 0.7, meters(heights.max() else 0) + 1.8)
+  (bottom, top) = (meters(heights.min() else 0) - 0.7, meters(heights.max() else 0) + 2)
   Fit { trench, size, top, scale: size.y / (top - bottom) }
 }
 
 fn Fit.row_of(self, height: F32) -> F32 { (@top - height) * @scale }
 
-// The foot of each hedge that the trench cuts through.
-fn Fit.hedge_feet(self, farm: Farm) -> List<Vec2> {
+// A hedge that the trench cuts through, in pixels.
+data Bush { foot: Vec2, top: Vec2, radius: F32 }
+
+fn Fit.bushes(self, farm: Farm) -> List<Bush> {
   run = @trench.to - @trench.from
+  radius = min(0.9 * @size.x / @trench.meters() + 0.2 * @scale, 1.2 * @scale)
   hedges.cells_along([@trench.from, @trench.to])
     .filter(cell => farm.estate.fields.covers[cell] == :hedge)
-    .map(
-      cell => vec2(
-        (center_of(cell) - @trench.from).dot(run) / run.length_squared() * @size.x,
-        @row_of(bank_height(farm, cell) - 0.5),
-      )
-    )
+    .map(cell => {
+      column = (center_of(cell) - @trench.from).dot(run) / run.length_squared() * @size.x
+      foot = vec2(column, @row_of(meters(farm.land.soils[cell].height())) - 0.7 * radius)
+      Bush {
+        foot,
+        top: vec2(column, min(@row_of(bank_height(farm, cell) + 0.8), foot.y - 1)),
+        radius,
+      }
+    })
 }
 
 // A hedge keeps pace with the bank that gathers against it.
@@ -89,23 +95,22 @@ pub fn draw(
 ) {
   frame = Frame.new(canvas)
   fit = Fit.new(trench, farm, vec2(F32(frame.width), F32(frame.height)))
-  radius = vec2(0.9 * fit.size.x / trench.meters() + 0.3 * fit.scale, 1.1 * fit.scale)
   frame.render_to_screen(black, (edit pass) => {
     pass.fill(pixel => fit.color_at(pixel.position_2d(), samples, tillage, scene))
-    sprites.draw(
-      edit pass,
-      gpu.Buffer.of(fit.hedge_feet(farm)),
+    pass.draw_quads(
+      gpu.Buffer.of(fit.bushes(farm)),
       :alpha,
-      foot => Quad.rectangle(foot - vec2(0, radius.y * 0.9), radius * 2.4, 0),
-      (point, foot) => bush_at((point - foot) / radius + vec2(0, 0.9), foot.x),
+      bush => Quad.stroke(bush.foot, bush.top, bush.radius * 1.2),
+      (pixel, bush) => bush.color_at(pixel.position_2d()),
     )
   })
 }
 
-fn bush_at(offset: Vec2, seed: F32) -> Rgba {
-  leaves = noise(offset * 3.5 + seed)
-  color = hawthorn * (0.6 + 0.8 * leaves - 0.4 * offset.y)
-  color.with_alpha(smoothstep(1, 0.92, offset.length() + 0.3 * (0.5 - leaves)))
+fn Bush.color_at(self, point: Vec2) -> Rgba {
+  leaves = noise(point / @radius * 3.5)
+  distance = distance_to_line(point, @foot, @top) / @radius
+  color = hawthorn * (0.6 + 0.8 * leaves - 0.3 * (point.x - @top.x) / @radius)
+  color.with_alpha(smoothstep(1, 0.92, distance + 0.3 * (0.5 - leaves)))
 }
 
 // The layers are painted from the top down, each over all that's below its upper edge.

@@ -86,7 +86,9 @@ fn relief_at(samples: Grid<Sample>, at: Vec2, sun: Sun) -> Rgba {
 // Looks toward the sun in lengthening steps, for ground that stands in its way.
 fn look_sunward(relief: Texture, at: Vec2, sun: Sun) -> F32 {
   height = relief.sample(at / hillside.size).b
-  var horizon: F32 = -1, distance: F32 = 0.8
+
+  // Each pixel's steps start a little differently, or a long shadow would end in bands.
+  var horizon: F32 = -1, distance = 0.6 + 0.6 * shading.noise(at * 3.7)
   for _ in 0..18 {
     ahead = relief.sample((at + sun.toward * distance) / hillside.size).b
     horizon = max(horizon, (ahead - height) / (distance * F32(cell_meters)))
