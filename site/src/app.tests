@@ -43,6 +43,11 @@ test "oxen are seen at their plows, sheep in the pasture and roofs in the hamlet
   team = figures.teams(estate, 0, scene).first_where(it => it.at.x < 80 and 20 < it.at.y < 50)
     else panic("no team")
   expect is_seen_near(tab, team.at + team.facing * 1.5, color => color.is_white())
+
+  // The team leaves dark earth behind it, and has pale stubble ahead.
+  (ahead, behind) = (team.at + team.facing * 5, team.at - team.facing * 7)
+  expect color_at(tab, F64(behind.x), F64(behind.y)).brightness() + 20
+    < color_at(tab, F64(ahead.x), F64(ahead.y)).brightness()
   expect not is_seen_near(tab, vec2(200, 20), color => color.is_white())
   sheep = figures.sheep(figures.grazing_places(estate)[3], scene)
   expect is_seen_near(tab, sheep.at, color => color.is_white())
@@ -171,6 +176,20 @@ test "a hedge that's drawn springs up and divides its field, until it's undone" 
   wait(2s)
   look(tab)
   expect name_at(tab, vec2(200, 60)) == "Starveacre" and color_at(tab, 205.3, 50.3).is_brown()
+}
+
+test "a hedge is shown as it's drawn, over the hill's contours" {
+  set_time_limit(3m)
+  tab = open_hillside()
+  tab.click("Pause")
+  tab.click("Bare soil")
+  look(tab)
+  plain = contrast(tab, vec2(200, 110), vec2(0, 0.45))
+  tab.click("Hedge")
+  start_drag(tab, vec2(180, 50), vec2(220, 50))
+  look(tab)
+  expect color_at(tab, 200.0, 50.0).is_green()
+  expect contrast(tab, vec2(200, 110), vec2(0, 0.45)) > plain + 5
 }
 
 test "grubbing a gap in a hedge joins two fields" {
@@ -317,6 +336,13 @@ test "on a phone the page fits, a finger draws a hedge, and two fingers zoom wit
   tab.finger_move(css(".surface"), 250.0, 200.0)
   tab.finger_up()
   expect tab.is_enabled("Undo")
+}
+
+test "clicking and typing at random breaks nothing" {
+  set_time_limit(3m)
+  tab = open_tab("/")
+  tab.run_random_steps(40)
+  expect tab.texts(css(".accounts dd")).count(text => text == "0 lost") == 2
 }
 
 test "a browser without WebGPU is told so" {

@@ -22,7 +22,15 @@ pub fn Estate.new(take fields: Fields, take plans: List<Plan>) -> Estate {
   Estate { fields, plans, routes }
 }
 
-pub fn Estate.is_plowed(self, cell: Cell) -> Bool { route.is_plowed(@fields, @plans, cell) }
+// The only open ground that's left unplowed is pasture.
+pub fn Estate.is_plowed(self, cell: Cell) -> Bool {
+  claim if result { @fields.covers[cell] == :open }
+  claim if @fields.covers[cell] == :open {
+    @fields.field_of(cell) is some(field) and result == (@plans[field].pattern != :pasture)
+  }
+
+  route.is_plowed(@fields, @plans, cell)
+}
 
 pub fn Estate.field_at(self, at: Vec2) -> FieldId? { @fields.field_of(try cell_under(at)) }
 

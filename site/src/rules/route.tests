@@ -35,6 +35,12 @@ test "each cell is turned as a team's pass goes over it, within the plowing time
   expect dues.all(due => crops.tick_at(0.01) <= due <= crops.tick_at(0.01 + plowing_time))
 }
 
+test "a pass goes over every cell, whatever the bearing" (bearing: Bearing, is_ridged: Bool) {
+  fields = Fields.survey(covers_of([".........", "...###...", "...#.....", "..."]))
+  route = route_of(fields, if is_ridged { :ridges } else { :one_way }, bearing)
+  expect route.order.size == 26 and route.order.all(cell => is_under_a_plow(route, cell))
+}
+
 test "pasture isn't plowed" {
   route = route_of(awkward_field(), :pasture, 0)
   expect route.order.is_empty() and route.teams == [[]]
