@@ -247,6 +247,11 @@ test "the section shows deep topsoil above a hedge, and bare chalk below it" {
   expect hedge.count(color => color.is_green()) > 8 and below.count(color => color.is_green()) == 0
   expect below[0].is_blue() and below[below.size - 1].brightness() > 190
   expect color_at(tab, 110.5, 72.5).is_red()
+
+  tab.click("Crop marks")
+  look(tab)
+  expect section_column(tab, 0.38).count(color => color.is_green()) > 4
+  expect section_column(tab, 0.64).count(color => color.is_green()) == 0
 }
 
 test "the ledger shows the land changing, and no soil lost" {
