@@ -25,7 +25,7 @@ import ./tillage { Tillage }
 // Sending the soil to the GPU takes a few milliseconds, and it changes too slowly to need it more.
 const soil_seconds: F32 = 0.08
 
-// The things that the picture is only remade for when they change.
+// Parts of the picture are slow to make, so they're only made again when one of these changes.
 pub data Subject { revision: Int, course: Course, chosen: FieldId? }
 
 pub type Picture {
@@ -100,17 +100,7 @@ pub fn Picture.draw(
   frame.render_to_screen(black, (edit pass) => {
     pass.camera = scene.camera
     pass.fill(pixel => @ground_at(pixel.position_2d(), terrain, shadows.sample(pixel.uv).r, scene))
-    if notes.has_contours {
-      pass.fill_with_alpha(
-        :alpha,
-        pixel => overlay.contours_at(@samples, pixel.position_2d(), scene),
-      )
-    }
-
-    pass.fill_with_alpha(
-      :alpha,
-      pixel => overlay.outline_at(@chosen_mask, pixel.position_2d(), scene),
-    )
+    @draw_ground_lines(edit pass, notes.has_contours, scene)
     @draw_standing_things(edit pass, crowd, terrain, scene)
     sprites.draw(
       edit pass,
@@ -130,6 +120,17 @@ pub fn Picture.draw_section(
   scene: Scene,
 ) {
   section.draw(canvas, trench, farm, @samples, @tillage, scene)
+}
+
+fn Picture.draw_ground_lines(self, edit pass: RenderPass, has_contours: Bool, scene: Scene) {
+  if has_contours {
+    pass.fill_with_alpha(:alpha, pixel => overlay.contours_at(@samples, pixel.position_2d(), scene))
+  }
+
+  pass.fill_with_alpha(
+    :alpha,
+    pixel => overlay.outline_at(@chosen_mask, pixel.position_2d(), scene),
+  )
 }
 
 fn Picture.draw_standing_things(
@@ -174,8 +175,9 @@ fn Picture.draw_shadows(self, edit pass: RenderPass, crowd: gpu.Buffer<Figure>, 
 }
 
 fn Picture.ground_at(self, at: Vec2, terrain: Terrain, shadow: F32, scene: Scene) -> Rgb {
-  // Looking a little astray hides the steps where a bank runs aslant through the cells.
   grain = scene.grains(at)
+
+  // Looking a little astray hides the steps where a bank runs aslant through the cells.
   spot = terrain.at(at + vec2(0.15, 0.25) * grain.tufts + vec2(0, 0.35) * grain.patches)
   var color = meadow.wild_ground(at, spot, grain, scene)
   if scene.lens == :change {

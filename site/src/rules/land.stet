@@ -1,7 +1,7 @@
 // The soil of the whole map. Other modules can read it, but can only move it by turning a cell.
 import ./fields { Fields }
-import ./holdings { fields_keep_their_soil }
 import ./grid { Cell, Side, are_neighbors, cell_count, neighbor }
+import ./holdings { fields_keep_their_soil }
 import ./soil { Aim, Soils }
 
 // The way that a furrow throws its slice.
