@@ -41,7 +41,7 @@ cells that share a side. Woods, the water meadow and the village green are never
   has a way back to its gate.
 - Changing hedges or plans moves no soil.
 - The amount that's reckoned for a throw is larger downhill than on the level, once the drop is a
-  millimeter, and is never less on steeper ground. It stops growing at a drop of 90 cm.
+  millimeter, and is never less on steeper ground.
 
 **These are only tested:**
 
@@ -55,12 +55,13 @@ cells that share a side. Woods, the water meadow and the village green are never
   fields, crops, hedges, teams, sheep, shadows, ridges, chalk, ghosts and the section. They run on a
   GPU that's drawn in software, so the frame rate on a real one hasn't been measured.
 
-## Where the picture takes liberties
+## Liberties that it takes
 
 - Years and Centuries are time-lapses. Whole years are plowed between pictures, while the season
   that's shown moves slowly. At the pace of Furrows, the teams you see are the ones moving the soil.
 - The light exaggerates heights, more so under a high sun. The section and the ledger don't.
 - Each team is drawn larger than life, and a pass stands for several real furrows.
+- A throw stops growing once the drop to the next cell is 90 cm.
 - The plow is the only thing that moves soil. There's no rain, and no new topsoil forms.
 
 ## The code

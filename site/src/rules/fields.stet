@@ -43,18 +43,6 @@ pub fn Fields.survey(take covers: Covers) -> Fields {
 
   var plots = List<Plot?>.filled(cell_count, none), gates = List<Cell>()
   for cell in 0..cell_count {
-    invariant plots.size == cell_count
-    invariant every other: Cell {
-      if plots[other] is not none { covers[other] == :open }
-    }
-
-    invariant every other in 0..cell {
-      if covers[other] == :open { plots[other] is not none }
-    }
-
-    invariant every other: Cell { is_settled(covers, plots, other) }
-    invariant every other: Cell { leads_to_gate(gates, plots, other) }
-
     if covers[cell] == :open and plots[cell] is none {
       walk_field(covers, edit gates, edit plots, cell)
     }

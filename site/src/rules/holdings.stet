@@ -50,15 +50,7 @@ proof fn one_cell_differs(before: [Soil], after: [Soil], fields: Fields, cell: C
   }
 }
 
-pub proof fn kept_by_change(before: Soils, after: Soils, fields: Fields, cell: Cell) {
-  require after == before.with_item_at(cell, after[cell])
-  require after[cell].topsoil == before[cell].topsoil
-  require after[cell].subsoil() == before[cell].subsoil()
-  claim fields_keep_their_soil(before, after, fields)
-
-  one_cell_differs(before, after, fields, cell)
-}
-
+// Moving soil between two cells of one field changes no field's holding.
 pub proof fn kept_by_move(before: Soils, after: Soils, fields: Fields, from: Cell, to: Cell) {
   require from != to and fields.field_of(from) == fields.field_of(to)
   require after == before.with_item_at(from, after[from]).with_item_at(to, after[to])

@@ -50,7 +50,6 @@ pub fn Land.turn(edit self, fields: Fields, cell: Cell, toss: Toss) {
 
   @turns[cell] += 1
   @soils[cell].loosen()
-  proof holdings.kept_by_change(old @soils, @soils, fields, cell)
   height = @soils[cell].height()
   for side in Side.all {
     invariant fields_keep_their_soil(old @soils, @soils, fields)
