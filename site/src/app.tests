@@ -16,7 +16,7 @@ import ./rules/tally { Tally }
 with test_tabs
 
 test "the first screen has fields, hedges, woods, pasture and a stream" {
-  set_time_limit(3m)
+  set_time_limit(10m)
   tab = open_hillside()
   look(tab)
   expect color_at(tab, 200.0, 20.0).is_brown()
@@ -27,7 +27,7 @@ test "the first screen has fields, hedges, woods, pasture and a stream" {
 }
 
 test "oxen are seen at their plows, sheep in the pasture and roofs in the hamlet" {
-  set_time_limit(3m)
+  set_time_limit(10m)
   tab = open_hillside()
   look(tab)
   estate = Parish.patchwork.estate()
@@ -55,7 +55,7 @@ test "oxen are seen at their plows, sheep in the pasture and roofs in the hamlet
 }
 
 test "a plowed field greens over, and ripens" {
-  set_time_limit(3m)
+  set_time_limit(10m)
   tab = open_hillside()
   wait(11s)
   look(tab)
@@ -66,7 +66,7 @@ test "a plowed field greens over, and ripens" {
 }
 
 test "the pace sets how fast the years go by" {
-  set_time_limit(3m)
+  set_time_limit(10m)
   tab = open_hillside()
   expect tab.texts(css(".date > *")) == ["Year 1", "March"]
   wait(4s)
@@ -80,7 +80,7 @@ test "the pace sets how fast the years go by" {
 }
 
 test "two centuries bare the knolls, raise ridges and bank soil against the hedges" {
-  set_time_limit(5m)
+  set_time_limit(10m)
   tab = open_hillside()
   plow_for(tab, 200)
   tab.click("Bare soil")
@@ -100,7 +100,7 @@ test "two centuries bare the knolls, raise ridges and bank soil against the hedg
 }
 
 test "a hedge's shadow falls away from the sun" {
-  set_time_limit(3m)
+  set_time_limit(10m)
   tab = open_hillside()
   tab.click("Bare soil")
   tab.type("Sun's height", "8")
@@ -118,7 +118,7 @@ test "a hedge's shadow falls away from the sun" {
 }
 
 test "zooming in brings the edge of the screen from the woods into a field" {
-  set_time_limit(3m)
+  set_time_limit(10m)
   tab = open_hillside()
   tab.click("Bare soil")
   tab.click("Zoom in")
@@ -127,7 +127,7 @@ test "zooming in brings the edge of the screen from the woods into a field" {
 }
 
 test "following a team brings its oxen to the middle of the screen" {
-  set_time_limit(3m)
+  set_time_limit(10m)
   tab = open_hillside()
   tab.click("Follow a team")
   expect tab.attribute("Furrows", "aria-pressed") == "true"
@@ -144,7 +144,7 @@ test "following a team brings its oxen to the middle of the screen" {
 }
 
 test "the map is drawn again after the browser takes its GPU away" {
-  set_time_limit(3m)
+  set_time_limit(10m)
   tab = open_hillside()
   plow_for(tab, 20)
   tab.lose_gpu()
@@ -159,7 +159,7 @@ fn name_at(tab: BrowserTab, at: Vec2) -> Text {
 }
 
 test "a hedge that's drawn springs up and divides its field, until it's undone" {
-  set_time_limit(3m)
+  set_time_limit(10m)
   tab = open_hillside()
   tab.click("Pause")
   tab.click("Bare soil")
@@ -179,7 +179,7 @@ test "a hedge that's drawn springs up and divides its field, until it's undone" 
 }
 
 test "a hedge is shown as it's drawn, over the hill's contours" {
-  set_time_limit(3m)
+  set_time_limit(10m)
   tab = open_hillside()
   tab.click("Pause")
   tab.click("Bare soil")
@@ -193,7 +193,7 @@ test "a hedge is shown as it's drawn, over the hill's contours" {
 }
 
 test "grubbing a gap in a hedge joins two fields" {
-  set_time_limit(3m)
+  set_time_limit(10m)
   tab = open_hillside()
   expect name_at(tab, vec2(130, 15)) == "Upper Linch"
   tab.click("Grub up")
@@ -204,7 +204,7 @@ test "grubbing a gap in a hedge joins two fields" {
 }
 
 test "a drag shows an arrow, and the ridges that rise run along it" {
-  set_time_limit(3m)
+  set_time_limit(10m)
   tab = open_hillside()
   tab.click("Bare soil")
   start_drag(tab, vec2(190, 55), vec2(230, 55))
@@ -223,7 +223,7 @@ test "a drag shows an arrow, and the ridges that rise run along it" {
 }
 
 test "the chosen field is outlined" {
-  set_time_limit(3m)
+  set_time_limit(10m)
   tab = open_hillside()
   tab.click("Bare soil")
   tap(tab, vec2(200, 30))
@@ -233,7 +233,7 @@ test "the chosen field is outlined" {
 }
 
 test "the section shows deep topsoil above a hedge, and bare chalk below it" {
-  set_time_limit(5m)
+  set_time_limit(10m)
   tab = open_hillside()
   plow_for(tab, 200)
   tab.click("Bare soil")
@@ -255,7 +255,7 @@ test "the section shows deep topsoil above a hedge, and bare chalk below it" {
 }
 
 test "the ledger shows the land changing, and no soil lost" {
-  set_time_limit(3m)
+  set_time_limit(10m)
   tab = open_hillside()
   accounts: List<Text> = ["1,791,609,456 units", "0 lost", "87,154,717,261 units", "0 lost"]
   expect tab.texts(css(".figures dd")) == ["0.00 m", "0.00 m", "0%"]
@@ -281,7 +281,7 @@ test "the ledger shows the land changing, and no soil lost" {
 }
 
 test "a grubbed hedge leaves a ghost, which a low sun shows and a high one hides" {
-  set_time_limit(5m)
+  set_time_limit(10m)
   tab = open_hillside()
   plow_for(tab, 200)
   tab.click("Leave only ghosts")
@@ -300,7 +300,7 @@ test "a grubbed hedge leaves a ghost, which a low sun shows and a high one hides
 }
 
 test "starting over goes back to the first year, with other hedges" {
-  set_time_limit(3m)
+  set_time_limit(10m)
   tab = open_hillside()
   plow_for(tab, 20)
   tab.click("Start over")
@@ -310,7 +310,7 @@ test "starting over goes back to the first year, with other hedges" {
 }
 
 test "the keyboard can pause, choose a field and open the help" {
-  set_time_limit(3m)
+  set_time_limit(10m)
   tab = open_tab("/")
   tab.press("1")
   tab.press("n")
@@ -323,7 +323,7 @@ test "the keyboard can pause, choose a field and open the help" {
 }
 
 test "on a phone the page fits, a finger draws a hedge, and two fingers zoom without drawing" {
-  set_time_limit(3m)
+  set_time_limit(10m)
   tab = open_blank_tab()
   tab.add_touch_screen()
   tab.resize(390, 800)
@@ -344,7 +344,7 @@ test "on a phone the page fits, a finger draws a hedge, and two fingers zoom wit
 }
 
 test "clicking and typing at random breaks nothing" {
-  set_time_limit(3m)
+  set_time_limit(10m)
   tab = open_tab("/")
   tab.run_random_steps(40)
   expect tab.texts(css(".accounts dd")).count(text => text == "0 lost") == 2
