@@ -1,0 +1,71 @@
+// What pausing and choosing a pace do to the date and the soil, as the page shows them.
+import shading { vec2 }
+import test_tabs { BrowserTab, css, wait }
+import ./looking { open_hillside, plow_for, tap }
+
+with test_tabs
+
+const untouched: List<Text> = ["0.00 m", "0.00 m", "0%"]
+
+// The ledger is a little behind the soil, so this waits for it.
+fn figures(tab: BrowserTab) -> List<Text> {
+  wait(500ms)
+  tab.texts(css(".figures dd"))
+}
+
+fn date(tab: BrowserTab) -> Text { tab.texts(css(".date > *")).join(", ") }
+
+fn start_on_bare_hill(tab: BrowserTab) {
+  tab.click("Start over")
+  tab.click("A bare hill to hedge")
+}
+
+test "trying a plan on the ghosts while paused, and undoing it, leaves them as they were" {
+  set_time_limit(10m)
+  tab = open_hillside()
+  plow_for(tab, 200)
+  tab.click("Leave only ghosts")
+  plow_for(tab, 20)
+  at_pause = figures(tab)
+  expect at_pause[0] == "1.61 m"
+
+  tap(tab, vec2(130, 48))
+  tab.click("One way")
+  expect figures(tab) == at_pause
+  tab.click("Undo")
+  expect figures(tab) == at_pause
+}
+
+test "starting over while paused gives the untouched hill, which is plowed once the clock runs" {
+  set_time_limit(10m)
+  tab = open_hillside()
+  tab.click("Pause")
+  start_on_bare_hill(tab)
+  expect figures(tab) == untouched
+
+  tab.click("Pasture")
+  plow_for(tab, 20)
+  expect figures(tab) == untouched and date(tab) == "Year 21, March"
+  tab.click("Ridges")
+  expect figures(tab) == untouched
+
+  tab.click("Years")
+  wait(200ms)
+  tab.click("Pause")
+  expect figures(tab) == ["0.03 m", "0.03 m", "0%"] and date(tab) == "Year 21, March"
+}
+
+test "following a team doesn't go on to the autumn while paused" {
+  set_time_limit(10m)
+  tab = open_hillside()
+  tab.click("Follow a team")
+  tab.click("Years")
+  wait(4500ms)
+  tab.click("Pause")
+  at_pause = (figures(tab), date(tab))
+  expect date(tab).ends_with("April")
+
+  // No teams are shown on bare soil, so there's none left to follow.
+  tab.click("Bare soil")
+  expect (figures(tab), date(tab)) == at_pause
+}
