@@ -13,7 +13,12 @@ import ./page/sky { SunDial }
 import ./page/stage { Section, Stage }
 import ./picture/scene { Lens }
 import ./rules/calendar { Pace }
+import ./rules/land { Land }
 import ./rules/parishes { Parish }
+
+// Whatever is done on the page, no soil moves while the clock is paused.
+claim never uses Land.turn except [session.catch_up]
+claim before session.catch_up() { session.pace != :paused }
 
 view Page() {
   <main class="dark" on.keydown={help.press(event)}>

@@ -35,8 +35,11 @@ pub live can_undo = @history.can_undo()
 
 pub fn advance(seconds: F64) {
   @calendar.advance(seconds, @pace)
-  @calendar.catch_up(edit @farm)
+  catch_up()
 }
+
+// This is the only way that the page moves soil, as app.stet claims.
+pub fn catch_up() { @calendar.catch_up(edit @farm) }
 
 pub fn set_pace(pace: Pace) { @pace = pace }
 
