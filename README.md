@@ -28,6 +28,10 @@ The map is 256 by 160 cells, each 1.5 m across. Soil is counted in whole units, 
 a millimeter deep over one cell. A field is the open ground that can be reached by steps between
 cells that share a side. Woods, the water meadow and the village green are never plowed.
 
+**A pause** stops the date and the soil, and starting over during one gives the untouched hill. Once
+the clock runs, any of this year's plowing that's overdue is done, by the hedges and plans that
+stand then. So pasture that's plowed up in spring gets its year's plowing at once.
+
 **These are proved,** for any hedges, plans and soil:
 
 - Not a unit of topsoil or of subsoil is lost or made. Each field also keeps its own total of both
@@ -39,7 +43,8 @@ cells that share a side. Woods, the water meadow and the village green are never
   change partway through.
 - Every open cell is in one field, open neighbors are in the same field, and each cell of a field
   has a way back to its gate.
-- Changing hedges or plans moves no soil.
+- Changing hedges or plans itself moves no soil, and whatever is done on the page, no cell is turned
+  while the clock is paused.
 - The amount that's reckoned for a throw is larger downhill than on the level, once the drop is a
   millimeter, and is never less on steeper ground.
 
@@ -50,6 +55,7 @@ cells that share a side. Woods, the water meadow and the village green are never
 - That each cell is turned at the moment when its team's pass goes over it. The passes are laid out
   in floats, and decide only when a cell is turned and which way it's thrown.
 - That a hedge you draw has no gaps, and which plan and name a new field gets.
+- That a pause stops the date, and that overdue plowing is done as soon as the clock runs.
 - That the faster paces plow every year, and that the soil ends up the same at any pace.
 - The ledger, the controls and the picture. The page's tests run the shaders, and look for the
   fields, crops, hedges, teams, sheep, shadows, ridges, chalk, ghosts and the section. They run on a

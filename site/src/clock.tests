@@ -55,6 +55,19 @@ test "starting over while paused gives the untouched hill, which is plowed once 
   expect figures(tab) == ["0.03 m", "0.03 m", "0%"] and date(tab) == "Year 21, March"
 }
 
+test "a pause just after following a team finds the date and the soil already in the autumn" {
+  set_time_limit(10m)
+  tab = open_hillside()
+  wait(4500ms)
+  expect date(tab) == "Year 15, April"
+
+  // There are no frames while the GPU is away, so the pause comes before the next one.
+  tab.lose_gpu()
+  tab.click("Follow a team")
+  tab.click("Pause")
+  expect date(tab) == "Year 16, November"
+}
+
 test "following a team doesn't go on to the autumn while paused" {
   set_time_limit(10m)
   tab = open_hillside()

@@ -33,7 +33,9 @@ var history = History<Layout>.new(max_steps: 40)
 
 pub live can_undo = @history.can_undo()
 
+// Plowing that a change makes overdue during a pause waits until the clock runs.
 pub fn advance(seconds: F64) {
+  if @pace == :paused { return }
   @calendar.advance(seconds, @pace)
   catch_up()
 }
@@ -43,7 +45,12 @@ pub fn catch_up() { @calendar.catch_up(edit @farm) }
 
 pub fn set_pace(pace: Pace) { @pace = pace }
 
-pub fn skip_to_plowing() { @calendar.skip_to_plowing() }
+// The months that are skipped are plowed at once, since a pause may come before the next frame.
+pub fn skip_to_plowing() {
+  if @pace == :paused { return }
+  @calendar.skip_to_plowing()
+  catch_up()
+}
 
 pub fn set_lens(lens: Lens) { @lens = lens }
 

@@ -1,5 +1,8 @@
 import ./farm { estate_of }
+import ./hillside
 import ./land { slope }
+import ./parishes { Parish }
+import ./plan { Plan }
 
 test "years are skipped without disturbing the season or the crops that are shown" {
   var calendar = Calendar()
@@ -30,6 +33,21 @@ test "skipped years are all plowed" {
   for _ in 0..10 { patient.finish_year() }
   patient.plow_until(crops.tick_at(calendar.season()))
   expect hurried.year == 10 and hurried.land.soils == patient.land.soils
+}
+
+test "pasture that's plowed up in March gets its overdue plowing, and each cell is turned once" {
+  var farm = Farm.new(hillside.soils(), Parish.open_down.estate()), calendar = Calendar()
+  ridges = copy farm.estate
+  farm.set_estate(ridges.with_plan(0, Plan { ..ridges.plans[0], pattern: :pasture }))
+  calendar.advance(1.0, :centuries)
+  calendar.catch_up(edit farm)
+  farm.set_estate(ridges)
+  expect calendar.month() == "March" and farm.land.soils == hillside.soils()
+
+  calendar.advance(0.1, :years)
+  calendar.catch_up(edit farm)
+  expect farm.year == 20
+  expect farm.land.turns == ridges.fields.covers.map(cover => Int(cover == :open))
 }
 
 test "skipping to the plowing goes on to November, but only from the summer" {
