@@ -1,11 +1,23 @@
 import ./fields { Covers, Fields, covers_of }
 import ./grid
+import ./hillside
 
 fn meadow() -> Covers {
   covers_of(List.filled(32, "................................"))
 }
 
 fn field_count(covers: Covers) -> Int { Fields.survey(covers).count() }
+
+// The sizes of the fields, from the smallest up.
+fn field_sizes(covers: Covers) -> List<Int> {
+  Fields.survey(covers).cells_by_field().map(cells => Int(cells.size)).sorted()
+}
+
+// Draws one stroke through the middles of these cells.
+fn with_stroke(take covers: Covers, corners: [(Int, Int)]) -> Covers {
+  plant(edit covers, corners.map(((column, row)) => vec2(F32(column), F32(row)) + 0.5))
+  covers
+}
 
 test "a hedge from side to side leaves no gap, however it bends" (
   left: u8,
@@ -25,6 +37,11 @@ test "a hedge that stops just short of a boundary is carried on to it" {
   plant(edit near, [vec2(0, 10), vec2(29.5, 10)])
   plant(edit far, [vec2(0, 10), vec2(25.5, 10)])
   expect field_count(near) == 2 and field_count(far) == 1
+}
+
+test "a slanting hedge that overshoots another isn't hooked back to it" {
+  halved = with_stroke(hillside.covers(), [(0, 70), (255, 70)])
+  expect field_sizes(with_stroke(halved, [(58, 0), (132, 74)])).size == 3
 }
 
 test "grubbing takes the hedge near its path, and leaves the rest and the woods" {
