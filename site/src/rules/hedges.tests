@@ -1,3 +1,4 @@
+import random { Rng }
 import ./fields { Covers, Fields, covers_of }
 import ./grid
 import ./hillside
@@ -42,6 +43,30 @@ test "a hedge that stops just short of a boundary is carried on to it" {
 test "a slanting hedge that overshoots another isn't hooked back to it" {
   halved = with_stroke(hillside.covers(), [(0, 70), (255, 70)])
   expect field_sizes(with_stroke(halved, [(58, 0), (132, 74)])).size == 3
+}
+
+// A few short legs at any angle, near the middle of the meadow, where they often cross each other.
+fn scribble(edit rng: Rng) -> List<Vec2> {
+  List.filled_by(2 + rng.below(5), _ => vec2(F32(rng.float()), F32(rng.float())) * 18 + 12)
+}
+
+fn small_fields(covers: Covers) -> List<List<Cell>> {
+  Fields.survey(covers).cells_by_field().filter(cells => cells.size < 20)
+}
+
+test "the fields of fewer than 20 cells are just those that were really drawn" (seed: u64) {
+  var rng = random.new(seed), covers = meadow()
+  for _ in 0..3 {
+    path = scribble(edit rng)
+    var drawn = covers
+    for cell in cells_along(path) {
+      if drawn[cell] == :open { drawn[cell] = :hedge }
+    }
+
+    plant(edit covers, path)
+    expect small_fields(covers) == small_fields(drawn)
+    expect cells_along(path).all(cell => covers[cell] != :open)
+  }
 }
 
 test "grubbing takes the hedge near its path, and leaves the rest and the woods" {
