@@ -28,6 +28,10 @@ The map is 256 by 160 cells, each 1.5 m across. Soil is counted in whole units, 
 a millimeter deep over one cell. A field is the open ground that can be reached by steps between
 cells that share a side. Woods, the water meadow and the village green are never plowed.
 
+**The ends of a hedge** are carried on to close a gap. Each goes to the nearest older hedge or wild
+ground within 4 cells. An end isn't carried where that would make a new field of fewer than 20
+cells, or take ground from such a field, so a small field that you really draw stays as it is.
+
 **A pause** stops the date and the soil, and starting over during one gives the untouched hill. Once
 the clock runs, any of this year's plowing that's overdue is done, by the hedges and plans that
 stand then. So pasture that's plowed up in spring gets its year's plowing at once.
@@ -54,7 +58,8 @@ stand then. So pasture that's plowed up in spring gets its year's plowing at onc
   raises ridges and lynchets.
 - That each cell is turned at the moment when its team's pass goes over it. The passes are laid out
   in floats, and decide only when a cell is turned and which way it's thrown.
-- That a hedge you draw has no gaps, and which plan and name a new field gets.
+- That a hedge you draw has no gaps, where its ends are carried, and which plan and name a new field
+  gets.
 - That a pause stops the date, and that overdue plowing is done as soon as the clock runs.
 - That the faster paces plow every year, and that the soil ends up the same at any pace.
 - The ledger, the controls and the picture. The page's tests run the shaders, and look for the

@@ -1,12 +1,15 @@
 // Plants hedges along a path and grubs them up again. Wild ground is never changed.
 import shading { Vec2, vec2 }
 import ./fields { Cover }
-import ./grid { Cell }
+import ./grid { Cell, Side, neighbor }
 import ./plan { cell_under, center_of }
 
 // A hedge that ends within this many cells of a boundary is carried on to meet it.
 const joining_reach = 4
 pub const grubbing_reach = 3
+
+// A field of fewer cells than this is only made by drawing it, and never by carrying an end.
+const small_field_limit = 20
 
 // The cells under a path. Its points are taken so close together that each cell touches the last.
 pub fn cells_along(path: [Vec2]) -> List<Cell> {
@@ -25,18 +28,53 @@ pub fn cells_along(path: [Vec2]) -> List<Cell> {
 
 pub fn plant(edit covers: [Cover], path: [Vec2]) {
   (some(first), some(last)) = (path.first(), path.last()) else return
-  joined: List<Vec2> = [boundary_near(covers, first)] + path + [boundary_near(covers, last)]
-  for cell in cells_along(joined) {
+
+  // Both are found before planting, when the stroke itself isn't yet a boundary.
+  before_first = nearest_in_reach(first, cell => covers[cell] != :open)
+  after_last = nearest_in_reach(last, cell => covers[cell] != :open)
+  for cell in cells_along(path) {
     if covers[cell] == :open { covers[cell] = :hedge }
+  }
+
+  carry(edit covers, first, before_first)
+  carry(edit covers, last, after_last)
+}
+
+fn nearest_in_reach(at: Vec2, is_wanted: fn(Cell) -> Bool) -> Cell? {
+  cells_around(at, joining_reach)
+    .filter(is_wanted)
+    .min_by(cell => (center_of(cell) - at).length_squared().to_int_clamped())
+}
+
+// Carries an end on to its target, unless that would make a small field or eat into one.
+fn carry(edit covers: [Cover], end: Vec2, target: Cell?) {
+  to = target else return
+  gap = cells_along([end, center_of(to)]).filter(cell => covers[cell] == :open)
+  if gap.any(cell => is_in_small_field(covers, cell)) { return }
+
+  for cell in gap { covers[cell] = :hedge }
+  beside = gap.flat_map(cell => open_neighbors(covers, cell))
+  if beside.any(cell => is_in_small_field(covers, cell)) {
+    for cell in gap { covers[cell] = :open }
   }
 }
 
-// The nearest place that isn't open, or `at` itself if there's none within reach.
-fn boundary_near(covers: [Cover], at: Vec2) -> Vec2 {
-  nearest = cells_around(at, joining_reach)
-    .filter(cell => covers[cell] != :open)
-    .min_by(cell => (center_of(cell) - at).length_squared().to_int_clamped())
-  nearest.map(cell => center_of(cell)) else at
+// This stops as soon as it has found enough ground, where a survey would go over the whole map.
+fn is_in_small_field(covers: [Cover], open: Cell) -> Bool {
+  var found: List<Cell> = [open], searched = 0
+  while searched < found.size < small_field_limit {
+    for next in open_neighbors(covers, found[searched]) {
+      if not found.has(next) { found.push(next) }
+    }
+
+    searched += 1
+  }
+
+  found.size < small_field_limit
+}
+
+fn open_neighbors(covers: [Cover], cell: Cell) -> List<Cell> {
+  Side.all.filter_map(side => neighbor(cell, side)).filter(next => covers[next] == :open)
 }
 
 pub fn grub_up(edit covers: [Cover], path: [Vec2]) {

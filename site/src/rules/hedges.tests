@@ -45,6 +45,18 @@ test "a slanting hedge that overshoots another isn't hooked back to it" {
   expect field_sizes(with_stroke(halved, [(58, 0), (132, 74)])).size == 3
 }
 
+test "an end is carried on if that shuts in 20 cells, and not if it shuts in 19" {
+  // The strokes stop just off the map, across a lane of open ground from the woods.
+  lane = covers_of([".".repeat(50)])
+  expect field_sizes(with_stroke(lane, [(20, -9), (20, -1)])) == [20, 29]
+  expect field_sizes(with_stroke(lane, [(19, -9), (19, -1)])) == [50]
+}
+
+test "a small field that's really drawn stays" {
+  hedged = with_stroke(meadow(), [(0, 10), (31, 10)])
+  expect field_sizes(with_stroke(hedged, [(10, 10), (10, 13), (13, 13), (13, 10)]))[0] == 4
+}
+
 // A few short legs at any angle, near the middle of the meadow, where they often cross each other.
 fn scribble(edit rng: Rng) -> List<Vec2> {
   List.filled_by(2 + rng.below(5), _ => vec2(F32(rng.float()), F32(rng.float())) * 18 + 12)
