@@ -1,8 +1,8 @@
 import shading { Camera2d, Vec2, vec2 }
 import test_tabs { BrowserTab, css, open_blank_tab, open_tab, role, wait }
 import ./looking {
-  color_at, contrast, drag, is_seen_near, look, open_hillside, plow_for, section_column, start_drag,
-  tap,
+  color_at, contrast, drag, is_seen_near, look, open_hillside, plow_for, point_at, section_column,
+  start_drag, tap,
 }
 import ./picture/figures
 import ./picture/light { Sun }
@@ -176,6 +176,27 @@ test "a hedge that's drawn springs up and divides its field, until it's undone" 
   wait(2s)
   look(tab)
   expect name_at(tab, vec2(200, 60)) == "Starveacre" and color_at(tab, 205.3, 50.3).is_brown()
+}
+
+test "a ring that's drawn with a small gap springs up whole, and is a field of its own" {
+  set_time_limit(10m)
+  tab = open_hillside()
+  tab.click("Pause")
+  tab.click("Start over")
+  tab.click("A bare hill to hedge")
+  tab.click("Bare soil")
+  tab.click("Hedge")
+  start_drag(tab, vec2(128.5, 70.5), vec2(150.5, 70.5))
+  for corner in [vec2(150.5, 95.5), vec2(105.5, 95.5), vec2(105.5, 70.5), vec2(124.5, 70.5)] {
+    point_at(tab, corner)
+  }
+
+  tab.pointer_up()
+  expect name_at(tab, vec2(130, 80)) == "White Knap"
+    and name_at(tab, vec2(130, 50)) == "Upper Linch"
+  wait(1s)
+  look(tab)
+  expect color_at(tab, 126.5, 70.5).is_green()
 }
 
 test "a hedge is shown as it's drawn, over the hill's contours" {

@@ -40,6 +40,25 @@ test "a hedge that stops just short of a boundary is carried on to it" {
   expect field_count(near) == 2 and field_count(far) == 1
 }
 
+test "a ring whose ends stop within 4 cells of each other is closed" {
+  (end, is_closed) = each((126, true), (124, true), (123, false))
+  ring = [(128, 70), (150, 70), (150, 95), (105, 95), (105, 70), (end, 70)]
+  sizes = field_sizes(with_stroke(hillside.covers(), ring))
+  expect if is_closed { sizes.size == 2 and sizes[0] == 1_056 } else { sizes.size == 1 }
+}
+
+test "either end is carried to the side of its own stroke" {
+  hook: List<(Int, Int)> = [(110, 40), (110, 90), (140, 90), (140, 65), (113, 65)]
+  sizes = field_sizes(with_stroke(hillside.covers(), each(hook, hook.reversed())))
+  expect sizes.size == 2 and sizes[0] == 696
+}
+
+test "a straight hedge in the open is just what was drawn" {
+  var expected = hillside.covers()
+  for column in 100..=130 { expected[50 * grid.columns + column] = :hedge }
+  expect with_stroke(hillside.covers(), [(100, 50), (130, 50)]) == expected
+}
+
 test "a slanting hedge that overshoots another isn't hooked back to it" {
   halved = with_stroke(hillside.covers(), [(0, 70), (255, 70)])
   expect field_sizes(with_stroke(halved, [(58, 0), (132, 74)])).size == 3
