@@ -1,4 +1,6 @@
+import math { tau }
 import random { Rng }
+import shading { direction, floor }
 import ./fields { Covers, Fields, covers_of }
 import ./grid
 import ./hillside
@@ -97,6 +99,34 @@ test "the fields of fewer than 20 cells are just those that were really drawn" (
     plant(edit covers, path)
     expect small_fields(covers) == small_fields(drawn)
     expect cells_along(path).all(cell => covers[cell] != :open)
+  }
+}
+
+const pond = vec2(24, 24)
+
+// An oval that's drawn either way round the pond, from anywhere. It may stop short or overlap
+// itself, and may drift in or out.
+fn rough_ring(edit rng: Rng) -> List<Vec2> {
+  radius = vec2(F32(rng.between(8, 13)), F32(rng.between(8, 13)))
+  (start, way) = (F32(rng.float()), if rng.chance(0.5) { F32(1) } else { -1 })
+  (turns, drift) = (0.92 + 0.2 * F32(rng.float()), 0.6 * F32(rng.float()) - 0.3)
+  List.filled_by(41, step => {
+    done = F32(step) / 40
+    pond + direction((start + way * turns * done) * tau) * radius * (1 + drift * done)
+  })
+}
+
+test "any ring whose ends come within 4 cells of each other shuts in its middle" (seed: u64) {
+  var rng = random.new(seed), covers = covers_of(List.filled(48, ".".repeat(48)))
+  ring = rough_ring(edit rng)
+
+  // An older hedge may pass close by, or cut across the ring's edge.
+  older = rng.between(8, 18)
+  if rng.chance(0.5) { covers = with_stroke(covers, [(8, older), (40, older)]) }
+  plant(edit covers, ring)
+  fields = Fields.survey(covers)
+  if (ring[0].map(floor) - ring[40].map(floor)).length() <= 4 {
+    expect fields.field_of(24 * grid.columns + 24) is some(inside) and fields.field_of(0) != inside
   }
 }
 
