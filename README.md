@@ -29,8 +29,10 @@ a millimeter deep over one cell. A field is the open ground that can be reached 
 cells that share a side. Woods, the water meadow and the village green are never plowed.
 
 **The ends of a hedge** are carried on to close a gap. Each goes to the nearest older hedge or wild
-ground within 4 cells. An end isn't carried where that would make a new field of fewer than 20
-cells, or take ground from such a field, so a small field that you really draw stays as it is.
+ground within 4 cells. Each then also goes to the nearest cell of its own stroke that's within 4
+cells of it and at least 12 cells away along the stroke, which closes a ring. An end isn't carried
+where that would make a new field of fewer than 20 cells, or take ground from such a field, so a
+small field that you really draw stays as it is.
 
 **A pause** stops the date and the soil, and starting over during one gives the untouched hill. Once
 the clock runs, any of this year's plowing that's overdue is done, by the hedges and plans that

@@ -8,6 +8,9 @@ import ./plan { cell_under, center_of }
 const joining_reach = 4
 pub const grubbing_reach = 3
 
+// An end is also carried to its own stroke, but only to a cell that's at least this far along it.
+const shortest_loop = 12
+
 // A field of fewer cells than this is only made by drawing it, and never by carrying an end.
 const small_field_limit = 20
 
@@ -32,12 +35,18 @@ pub fn plant(edit covers: [Cover], path: [Vec2]) {
   // Both are found before planting, when the stroke itself isn't yet a boundary.
   before_first = nearest_in_reach(first, cell => covers[cell] != :open)
   after_last = nearest_in_reach(last, cell => covers[cell] != :open)
-  for cell in cells_along(path) {
+  stroke = cells_along(path)
+  for cell in stroke {
     if covers[cell] == :open { covers[cell] = :hedge }
   }
 
   carry(edit covers, first, before_first)
   carry(edit covers, last, after_last)
+
+  if stroke.size <= shortest_loop { return }
+  (past_first, short_of_last) = (stroke[shortest_loop..], stroke[..stroke.size - shortest_loop])
+  carry(edit covers, first, nearest_in_reach(first, cell => past_first.has(cell)))
+  carry(edit covers, last, nearest_in_reach(last, cell => short_of_last.has(cell)))
 }
 
 fn nearest_in_reach(at: Vec2, is_wanted: fn(Cell) -> Bool) -> Cell? {

@@ -55,6 +55,21 @@ test "either end is carried to the side of its own stroke" {
   expect sizes.size == 2 and sizes[0] == 696
 }
 
+test "an end is carried to a cell that's 12 along its stroke, and not to one that's 11" {
+  eleven = with_stroke(meadow(), [(10, 10), (17, 10), (17, 11), (14, 11)])
+  twelve = with_stroke(meadow(), [(10, 10), (17, 10), (17, 11), (13, 11)])
+  expect eleven.count(cover => cover == :hedge) == 12
+  expect twelve[11 * grid.columns + 12] == :hedge
+}
+
+test "an end that's near both an older hedge and its own stroke is carried to both" {
+  hedged = with_stroke(meadow(), [(0, 23), (31, 23)])
+  covers = with_stroke(hedged, [(10, 20), (10, 10), (21, 10), (21, 17), (13, 17), (13, 18)])
+
+  // From (10, 20), it goes south to the older hedge, and north-east to the stroke's other end.
+  expect covers[22 * grid.columns + 10] == :hedge and covers[19 * grid.columns + 11] == :hedge
+}
+
 test "a straight hedge in the open is just what was drawn" {
   var expected = hillside.covers()
   for column in 100..=130 { expected[50 * grid.columns + column] = :hedge }
