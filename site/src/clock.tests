@@ -1,7 +1,8 @@
 // What pausing and choosing a pace do to the date and the soil, as the page shows them.
 import shading { vec2 }
 import test_tabs { BrowserTab, css, wait }
-import ./looking { open_hillside, plow_for, tap }
+import ./looking { is_seen_near, look, open_hillside, plow_for, tap, teams_at }
+import ./rules/crops
 
 with test_tabs
 
@@ -14,6 +15,12 @@ fn figures(tab: BrowserTab) -> List<Text> {
 }
 
 fn date(tab: BrowserTab) -> Text { tab.texts(css(".date > *")).join(", ") }
+
+fn run_for(tab: BrowserTab, pace: Str, time: Duration) {
+  tab.click(pace)
+  wait(time)
+  tab.click("Pause")
+}
 
 fn start_on_bare_hill(tab: BrowserTab) {
   tab.click("Start over")
@@ -49,9 +56,7 @@ test "starting over while paused gives the untouched hill, which is plowed once 
   tab.click("Ridges")
   expect figures(tab) == untouched
 
-  tab.click("Years")
-  wait(200ms)
-  tab.click("Pause")
+  run_for(tab, "Years", 200ms)
   expect figures(tab) == ["0.03 m", "0.03 m", "0%"] and date(tab) == "Year 21, March"
 }
 
@@ -72,13 +77,41 @@ test "following a team doesn't go on to the autumn while paused" {
   set_time_limit(10m)
   tab = open_hillside()
   tab.click("Follow a team")
-  tab.click("Years")
-  wait(4500ms)
-  tab.click("Pause")
+  run_for(tab, "Years", 4500ms)
   at_pause = (figures(tab), date(tab))
   expect date(tab).ends_with("April")
 
   // No teams are shown on bare soil, so there's none left to follow.
   tab.click("Bare soil")
   expect (figures(tab), date(tab)) == at_pause
+}
+
+test "slowing to Furrows stays in the same year, and shows that year's teams" {
+  set_time_limit(10m)
+  tab = open_hillside()
+  plow_for(tab, 100)
+  var season: F32 = 0.42 + 5.2 / 50
+  for year in 102..=105 {
+    run_for(tab, "Years", 300ms)
+    at_pause = figures(tab)
+    expect date(tab) == "Year {year}, April"
+    run_for(tab, "Furrows", 200ms)
+    expect date(tab) == "Year {year}, April" and figures(tab) == at_pause
+
+    season += 0.3 / 50 + 0.2 / 200
+    teams = teams_at(crops.course_of(year - 1), season).filter(it => it.opacity == 1)
+    look(tab)
+    expect teams.size >= 3
+    expect teams.all(it => is_seen_near(tab, it.at + it.facing * 1.5, color => color.is_white()))
+  }
+}
+
+test "following a team in April goes on to the next autumn, and no farther" {
+  set_time_limit(10m)
+  tab = open_hillside()
+  wait(4500ms)
+  expect date(tab) == "Year 15, April"
+  tab.click("Follow a team")
+  wait(2s)
+  expect date(tab) == "Year 16, November"
 }

@@ -1,7 +1,12 @@
 // Helpers for the tests that look at the picture. Places are measured in cells.
-import shading { Vec2, vec2 }
+import shading { Camera2d, Vec2, vec2 }
 import test_tabs { BrowserTab, css, open_blank_tab, wait }
+import ./picture/figures { Figure }
+import ./picture/light { Sun }
+import ./picture/scene { Scene }
+import ./rules/crops { Course }
 import ./rules/hillside
+import ./rules/parishes { Parish }
 
 pub const map = "canvas.map"
 
@@ -56,6 +61,13 @@ pub fn is_seen_near(tab: BrowserTab, at: Vec2, is_it: fn(Color) -> Bool) -> Bool
   List
     .filled_by(49, step => at + vec2(F32(step % 7 - 3), F32(step / 7 - 3)) * 0.5)
     .any(near => is_it(color_at(tab, F64(near.x), F64(near.y))))
+}
+
+// The patchwork parish's teams, at this time of a year that's in this course of the rotation.
+pub fn teams_at(course: Course, season: F32) -> List<Figure> {
+  camera = Camera2d { top_left: Vec2.zero(), size: hillside.size }
+  scene = Scene { camera, pixel: 1, sun: Sun.new(0, 45), lens: :seasons, season, seconds: 0 }
+  figures.teams(Parish.patchwork.estate(), course, scene).filter(figure => figure.kind == :team)
 }
 
 pub fn Color.is_red(self) -> Bool { @r > @g + 40 and @r > @b + 40 }

@@ -2,7 +2,7 @@ import ./farm { estate_of }
 import ./hillside
 import ./land { slope }
 import ./parishes { Parish }
-import ./plan { Plan }
+import ./plan { Plan, bearing_of }
 
 test "years are skipped without disturbing the season or the crops that are shown" {
   var calendar = Calendar()
@@ -15,6 +15,20 @@ test "at the pace of the furrows, the course that's shown is the one being plowe
   calendar.advance(F64(tenths) / 10.0, :centuries)
   calendar.advance(F64(tenths), :furrows)
   expect calendar.shown_course() == crops.course_of(calendar.year())
+}
+
+test "at Furrows, a crosswise field's teams run the way that this year's furrows do" {
+  year = each(101..=104)
+  estate = estate_of(List.filled(12, ".".repeat(12)), :crossed, 0)
+  var calendar = Calendar()
+  calendar.advance((F64(year) + 0.5) / 20.0, :centuries)
+  calendar.advance(0.2, :furrows)
+  expect calendar.year() == year and calendar.month() == "April"
+
+  // The furrows run north in the first year, and turn a quarter in each one after it.
+  teams = estate.routes[calendar.shown_course()].teams[0]
+  expect not teams.is_empty()
+  expect teams.all(team => bearing_of(team.furrows.ahead) == year % 4 * 90)
 }
 
 test "a pause stops the clock" {
