@@ -24,6 +24,12 @@ pub type Calendar { shown: F64 = 0.42, skipped: F64 = 0.0 }
 pub fn Calendar.new() -> Calendar { Calendar {} }
 
 pub fn Calendar.advance(edit self, seconds: F64, pace: Pace) {
+  // A pace doesn't change the date by itself. Only the time that's spent at it does.
+  claim if seconds == 0.0 { @year() == old @year() and @month() == old @month() }
+
+  // At the pace of the furrows, the teams that are shown are the ones that are plowing.
+  claim if pace == :furrows { @shown_course() == crops.course_of(@year()) }
+
   @shown += seconds * pace.seasons
   @skipped += seconds * pace.skips
 

@@ -31,6 +31,29 @@ test "at Furrows, a crosswise field's teams run the way that this year's furrows
   expect teams.all(team => bearing_of(team.furrows.ahead) == year % 4 * 90)
 }
 
+// Each spell is so many eighths of a second at one pace.
+test "the date depends only on how long each pace has run" (spells: List<(Pace, u8)>) {
+  // This keeps the season clear of the ends of months, where rounding would decide.
+  var calendar = Calendar()
+  calendar.advance(1.0 / 64.0, :furrows)
+
+  var slow = 0, fast = 0, eighths_skipped = 0
+  for (pace, eighths) in spells {
+    calendar.advance(F64(eighths) / 8.0, pace)
+    match pace {
+      :paused => {}
+      :furrows => slow += eighths
+      :years => (fast, eighths_skipped) = (fast + eighths, eighths_skipped + 3 * Int(eighths))
+      :centuries => (fast, eighths_skipped) = (fast + eighths, eighths_skipped + 20 * Int(eighths))
+    }
+
+    // The seasons go round in 200 seconds at Furrows and in 50 otherwise, from early March.
+    seasons = 672 + slow + 4 * fast
+    expect calendar.year() == seasons / 1_600 + eighths_skipped / 8
+    expect calendar.month() == months[seasons % 1_600 * 12 / 1_600]
+  }
+}
+
 test "a pause stops the clock" {
   var calendar = Calendar()
   calendar.advance(0.5, :years)
