@@ -34,6 +34,11 @@ cells of it and at least 12 cells away along the stroke, which closes a ring. An
 where that would make a new field of fewer than 20 cells, or take ground from such a field, so a
 small field that you really draw stays as it is.
 
+**Choosing a pace** itself changes neither the date nor the soil. The crops that are shown may change
+as you slow to Furrows, to those of the year that's being plowed. "Follow a team" does skip: from
+April on, when the year's plowing is nearly over, it goes on to the next November, and no farther.
+It does so when you press it, and whenever the clock is running with no team on the map to follow.
+
 **A pause** stops the date and the soil, and starting over during one gives the untouched hill. Once
 the clock runs, any of this year's plowing that's overdue is done, by the hedges and plans that
 stand then. So pasture that's plowed up in spring gets its year's plowing at once.
@@ -51,6 +56,8 @@ stand then. So pasture that's plowed up in spring gets its year's plowing at onc
   has a way back to its gate.
 - Changing hedges or plans itself moves no soil, and whatever is done on the page, no cell is turned
   while the clock is paused.
+- The calendar's year and month don't change at any pace unless time passes, and at Furrows it shows
+  the course of the rotation that belongs to its year.
 - The amount that's reckoned for a throw is larger downhill than on the level, once the drop is a
   millimeter, and is never less on steeper ground.
 
@@ -63,6 +70,8 @@ stand then. So pasture that's plowed up in spring gets its year's plowing at onc
 - That a hedge you draw has no gaps, where its ends are carried, and which plan and name a new field
   gets.
 - That a pause stops the date, and that overdue plowing is done as soon as the clock runs.
+- How far the date moves at each pace and when you follow a team, and that the teams on the map are
+  those of the calendar's course.
 - That the faster paces plow every year, and that the soil ends up the same at any pace.
 - The ledger, the controls and the picture. The page's tests run the shaders, and look for the
   fields, crops, hedges, teams, sheep, shadows, ridges, chalk, ghosts and the section. They run on a

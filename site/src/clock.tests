@@ -1,7 +1,7 @@
 // What pausing and choosing a pace do to the date and the soil, as the page shows them.
 import shading { vec2 }
 import test_tabs { BrowserTab, css, wait }
-import ./looking { is_seen_near, look, open_hillside, plow_for, tap, teams_at }
+import ./looking { is_seen_near, look, open_hillside, plow_for, tap, teams_in_the_open }
 import ./rules/crops
 
 with test_tabs
@@ -90,6 +90,9 @@ test "slowing to Furrows stays in the same year, and shows that year's teams" {
   set_time_limit(10m)
   tab = open_hillside()
   plow_for(tab, 100)
+
+  // Some teams have just one white ox, which is too thin to fill a pixel of a smaller window.
+  tab.resize(1300, 850)
   var season: F32 = 0.42 + 5.2 / 50
   for year in 102..=105 {
     run_for(tab, "Years", 300ms)
@@ -99,7 +102,7 @@ test "slowing to Furrows stays in the same year, and shows that year's teams" {
     expect date(tab) == "Year {year}, April" and figures(tab) == at_pause
 
     season += 0.3 / 50 + 0.2 / 200
-    teams = teams_at(crops.course_of(year - 1), season).filter(it => it.opacity == 1)
+    teams = teams_in_the_open(crops.course_of(year - 1), season)
     look(tab)
     expect teams.size >= 3
     expect teams.all(it => is_seen_near(tab, it.at + it.facing * 1.5, color => color.is_white()))

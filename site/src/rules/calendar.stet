@@ -1,7 +1,7 @@
 // Keeps time. Showing every season of a fast-running century would only flicker, so the faster
 // paces work like a time-lapse film: whole years are plowed between two pictures, while the season
 // in the pictures moves on slowly.
-import ./crops { Course, Tick, course_count }
+import ./crops { Course, Tick }
 import ./farm { Farm }
 
 // `seasons` is the part of a year that's shown in a second, and `skips` is how many more years
@@ -19,7 +19,8 @@ const months: List<Text> = [
 ]
 
 // It begins in early March, when some fields are green and the rest are being plowed.
-pub type Calendar { shown: F64 = 0.42, skipped: F64 = 0.0 }
+// The pictures' rotation is `courses_ahead` of their seasons, to make up for skipped years.
+pub type Calendar { shown: F64 = 0.42, skipped: F64 = 0.0, courses_ahead: Course = 0 }
 
 pub fn Calendar.new() -> Calendar { Calendar {} }
 
@@ -32,11 +33,7 @@ pub fn Calendar.advance(edit self, seconds: F64, pace: Pace) {
 
   @shown += seconds * pace.seasons
   @skipped += seconds * pace.skips
-
-  // Skipping on to the end of a rotation makes the teams that are shown the ones that are plowing.
-  if pace == :furrows {
-    @skipped = (@skipped / F64(course_count)).ceil() * F64(course_count)
-  }
+  if pace == :furrows { @courses_ahead = crops.course_of(whole(@skipped)) }
 }
 
 // Goes on to the autumn, if the year's plowing is nearly over.
@@ -53,7 +50,7 @@ pub fn Calendar.season(self) -> F32 { F32(@shown - @shown.floor()) }
 pub fn Calendar.month(self) -> Str { months[(@season() * 12).to_int_clamped(0, 11)] }
 
 // The course of the rotation that the pictures show, which doesn't change as years are skipped.
-pub fn Calendar.shown_course(self) -> Course { crops.course_of(whole(@shown)) }
+pub fn Calendar.shown_course(self) -> Course { crops.course_of(whole(@shown) + @courses_ahead) }
 
 // Does all the plowing that's due. A year that's skipped is plowed like any other.
 pub fn Calendar.catch_up(self, edit farm: Farm) {
