@@ -34,10 +34,11 @@ cells of it and at least 12 cells away along the stroke, which closes a ring. An
 where that would make a new field of fewer than 20 cells, or take ground from such a field, so a
 small field that you really draw stays as it is.
 
-**Choosing a pace** itself changes neither the date nor the soil. The crops that are shown may change
-as you slow to Furrows, to those of the year that's being plowed. "Follow a team" does skip: from
-April on, when the year's plowing is nearly over, it goes on to the next November, and no farther.
-It does so when you press it, and whenever the clock is running with no team on the map to follow.
+**Choosing a pace** itself changes neither the date nor the soil. The crops that are shown may
+change as you slow to Furrows, to those of the year that's being plowed. "Follow a team" does skip:
+from April on, when the year's plowing is nearly over, it goes on to the next November, and no
+farther. It does so when you press it, and again if the clock is running in those months with no
+team on the map to follow.
 
 **A pause** stops the date and the soil, and starting over during one gives the untouched hill. Once
 the clock runs, any of this year's plowing that's overdue is done, by the hedges and plans that
@@ -55,9 +56,9 @@ stand then. So pasture that's plowed up in spring gets its year's plowing at onc
 - Every open cell is in one field, open neighbors are in the same field, and each cell of a field
   has a way back to its gate.
 - Changing hedges or plans itself moves no soil, and whatever is done on the page, no cell is turned
-  while the clock is paused.
-- The calendar's year and month don't change at any pace unless time passes, and at Furrows it shows
-  the course of the rotation that belongs to its year.
+  while the clock is paused. That proof rests on Stet's model of a page, which is experimental.
+- No pace changes the calendar's year or month until some time has passed at it. While the calendar
+  runs at Furrows, it picks the crops and teams of its own year.
 - The amount that's reckoned for a throw is larger downhill than on the level, once the drop is a
   millimeter, and is never less on steeper ground.
 
@@ -70,8 +71,8 @@ stand then. So pasture that's plowed up in spring gets its year's plowing at onc
 - That a hedge you draw has no gaps, where its ends are carried, and which plan and name a new field
   gets.
 - That a pause stops the date, and that overdue plowing is done as soon as the clock runs.
-- How far the date moves at each pace and when you follow a team, and that the teams on the map are
-  those of the calendar's course.
+- How far the date moves at each pace and when you follow a team, and that the page shows the
+  calendar's date and the teams that it picks.
 - That the faster paces plow every year, and that the soil ends up the same at any pace.
 - The ledger, the controls and the picture. The page's tests run the shaders, and look for the
   fields, crops, hedges, teams, sheep, shadows, ridges, chalk, ghosts and the section. They run on a
@@ -81,6 +82,8 @@ stand then. So pasture that's plowed up in spring gets its year's plowing at onc
 
 - Years and Centuries are time-lapses. Whole years are plowed between pictures, while the season
   that's shown moves slowly. At the pace of Furrows, the teams you see are the ones moving the soil.
+- Furrows and crops are drawn by the date, so a field that's changed during a pause may look plowed
+  before its soil has moved. The ledger and the section's ground show the soil as it is.
 - The light exaggerates heights, more so under a high sun. The section and the ledger don't.
 - Each team is drawn larger than life, and a pass stands for several real furrows.
 - A throw stops growing once the drop to the next cell is 90 cm.
