@@ -1,8 +1,8 @@
 // The soil of the whole map. Other modules can read it, but can only move it by turning a cell.
 import ./fields { Fields }
-import ./grid { Cell, Side, are_neighbors, cell_count, neighbor }
+import ./grid { Cell, Side, are_neighbors, cell_count, column_of, neighbor, row_of }
 import ./holdings { fields_keep_their_soil }
-import ./soil { Aim, Soils }
+import ./soil { Aim, Soils, plow_depth }
 
 // The way that a furrow throws its slice.
 pub data Toss { east: Aim, south: Aim }
@@ -34,6 +34,28 @@ pub fn Land.new(soils: Soils) -> Land {
   Land { soils, first: soils, turns: List.filled(cell_count, 0) }
 }
 
+// What a turn owes to a neighboring cell. This finds the side from where the two lie on the map, so
+// it shares no slip with `Toss.toward`.
+spec fn amount_owed(soils: Soils, from: Cell, to: Cell, toss: Toss) -> Int {
+  aim = if column_of(to) > column_of(from) {
+    toss.east
+  } else if column_of(to) < column_of(from) {
+    -toss.east
+  } else if row_of(to) > row_of(from) {
+    toss.south
+  } else {
+    -toss.south
+  }
+
+  soil.amount_thrown(aim, soils[from].height() - soils[to].height())
+}
+
+// A neighbor rises by just what it's owed, or by less if the turned cell has nothing left at all.
+spec fn is_thrown(before: Soils, after: Soils, from: Cell, to: Cell, toss: Toss) -> Bool {
+  (gain, owed) = (after[to].height() - before[to].height(), amount_owed(before, from, to, toss))
+  gain == owed or (0 <= gain < owed and after[from].height() == 0)
+}
+
 // Plows one cell of a field.
 pub fn Land.turn(edit self, fields: Fields, cell: Cell, toss: Toss) {
   proved require fields.covers[cell] == :open
@@ -48,11 +70,36 @@ pub fn Land.turn(edit self, fields: Fields, cell: Cell, toss: Toss) {
       or @soils[other] == (old @soils)[other]
   }
 
+  claim every side: Side {
+    if neighbor(cell, side) is some(next) and fields.covers[next] == :open {
+      is_thrown(old @soils, @soils, cell, next, toss)
+    }
+  }
+
+  // The plow cuts firm subsoil only in this cell, and only down to its own depth.
+  claim every other: Cell {
+    other == cell or @soils[other].firm_subsoil == (old @soils)[other].firm_subsoil
+  }
+
+  claim @soils[cell].firm_subsoil
+    == min((old @soils)[cell].firm_subsoil, max((old @soils)[cell].height() - plow_depth, 0))
+
   @turns[cell] += 1
   @soils[cell].loosen()
   height = @soils[cell].height()
-  for side in Side.all {
+  for done, side in Side.all {
     invariant fields_keep_their_soil(old @soils, @soils, fields)
+    invariant @soils[cell].depth() >= plow_depth - done * plow_depth / 4
+      or @soils[cell].firm_subsoil == 0
+    invariant every other: Side {
+      if neighbor(cell, other) is some(next) and fields.covers[next] == :open {
+        if Int(other) < done {
+          is_thrown(old @soils, @soils, cell, next, toss)
+        } else {
+          @soils[next] == (old @soils)[next]
+        }
+      }
+    }
 
     next = neighbor(cell, side) else continue
     if fields.covers[next] != :open { continue }

@@ -47,3 +47,28 @@ test "soil that's thrown at a hedge stays where it was" {
   land.turn(Fields.survey(covers_of(["..#.", "..#.", "..#."])), middle, eastward)
   expect land.soils == land.first
 }
+
+// The middle cell has this soil, and all the others have none.
+fn lone_heap(heap: Soil) -> Land {
+  Land.new(List.filled_by(cell_count, cell => if cell == middle {
+    heap
+  } else {
+    Soil { topsoil: 0 }
+  }))
+}
+
+test "a turn throws the subsoil that it has just cut, mixed with the topsoil" {
+  var land = lone_heap(Soil { topsoil: 200 * millimeter, firm_subsoil: 160 * millimeter })
+  land.turn(Fields.survey(covers_of(["...", "...", "..."])), middle, eastward)
+
+  // A fifth of the plowed layer is subsoil, and a drop of 36 cm rolls 2,000 units to each side.
+  expect land.soils[middle + 1] == Soil { topsoil: 2_560, loose_subsoil: 640 }
+  expect land.soils[middle - 1] == Soil { topsoil: 1_600, loose_subsoil: 400 }
+  expect land.soils[middle] == Soil { topsoil: 12_640, loose_subsoil: 3_160, firm_subsoil: 11_000 }
+}
+
+test "a cell that's nearly bare gives what it has, and no more" {
+  var land = lone_heap(Soil { topsoil: 500, firm_subsoil: 400 })
+  land.turn(Fields.survey(covers_of(["...", "...", "..."])), middle, eastward)
+  expect rises_around_middle(land) == [900, 0, 0, 0] and land.soils[middle].height() == 0
+}

@@ -41,6 +41,11 @@ pub fn Soil.lift(edit self, wanted: Size) -> Soil {
   claim result.topsoil + @topsoil == old @topsoil
   claim result.subsoil() + @subsoil() == old @subsoil()
   claim result.height() == min(wanted, old @depth()) and result.firm_subsoil == 0
+  claim @firm_subsoil == old @firm_subsoil
+
+  // The load's share of subsoil is the cell's, to within a unit.
+  claim (result.loose_subsoil * old @depth() - result.height() * old @loose_subsoil).abs()
+    <= old @depth()
 
   amount = min(wanted, @depth())
   if amount == 0 { return Soil { topsoil: 0 } }
@@ -53,6 +58,7 @@ pub fn Soil.lift(edit self, wanted: Size) -> Soil {
 
 pub fn Soil.add(edit self, load: Soil) {
   claim @topsoil == old @topsoil + load.topsoil and @subsoil() == old @subsoil() + load.subsoil()
+  claim @firm_subsoil == old @firm_subsoil
 
   @topsoil += load.topsoil
   @loose_subsoil += load.subsoil()
@@ -67,6 +73,9 @@ pub fn amount_thrown(aim: Aim, drop: Int) -> Size {
   claim if drop <= 0 { result == max(aim, 0) }
   claim if drop >= millimeter { result > max(aim, 0) }
   claim result <= plow_depth / 4
+
+  // An eighteenth of the drop is added to the toss, until the drop is 90 cm.
+  claim if drop >= 0 { result == max(aim, 0) + min(drop, 900 * millimeter) / 18 }
 
   max(aim, 0) + (drop / drop_per_roll).clamp(0, most_roll)
 }
