@@ -14,6 +14,7 @@ pub type Estate {
   pub readonly routes: List<Route>,
 } where plans.size == fields.count() and routes.size == course_count
   claim every course: Course { @routes[course].is_exact(@fields, @plans) }
+  claim every course: Course { @routes[course].follows_plans(@fields, @plans, course) }
 
 pub fn Estate.new(take fields: Fields, take plans: List<Plan>) -> Estate {
   require plans.size == fields.count()

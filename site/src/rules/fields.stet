@@ -120,8 +120,20 @@ pub fn Fields.field_of(self, cell: Cell) -> FieldId? {
 }
 
 pub fn Fields.cells_by_field(self) -> List<List<Cell>> {
+  claim result.size == @count()
+  claim every field in 0..@count() {
+    every cell: Cell { result[field].has(cell) == (@field_of(cell) == field) }
+  }
+
   var lists = List.filled(@count(), List<Cell>())
   for cell in 0..cell_count {
+    invariant lists.size == @count()
+    invariant every field in 0..@count() {
+      every other: Cell {
+        lists[field].has(other) == (other < cell and @field_of(other) == field)
+      }
+    }
+
     if @field_of(cell) is some(field) { lists[field].push(cell) }
   }
 

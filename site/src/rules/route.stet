@@ -15,6 +15,10 @@ pub type Route {
   pub readonly cuts: List<Cut>,
   pub readonly teams: List<List<Team>>,
 } where cuts.size == cell_count
+  // The cells are in the order that they fall due.
+  claim every later in 0..@order.size {
+    every earlier in 0..later { @cuts[@order[earlier]].due <= @cuts[@order[later]].due }
+  }
 
 pub fn is_plowed(fields: Fields, plans: [Plan], cell: Cell) -> Bool {
   field = fields.field_of(cell) else return false
@@ -26,13 +30,33 @@ pub spec fn Route.is_exact(self, fields: Fields, plans: [Plan]) -> Bool {
   every cell: Cell { @order.count_of(cell) == Int(is_plowed(fields, plans, cell)) }
 }
 
+// Each cell is thrown as its own field's plan says for this course of the rotation.
+pub spec fn Route.follows_plans(self, fields: Fields, plans: [Plan], course: Course) -> Bool {
+  every cell: Cell {
+    if fields.field_of(cell) is some(field) {
+      plans.get(field) is some(plan) and is_thrown_as_planned(@cuts[cell], cell, plan, course)
+    }
+  }
+}
+
+spec fn is_thrown_as_planned(cut: Cut, cell: Cell, plan: Plan, course: Course) -> Bool {
+  plan.pattern == :pasture or cut.toss == plan.furrows(course).toss(center_of(cell))
+}
+
 // The passes only decide when each cell is turned, so no slip in their geometry can miss one.
 pub fn Route.new(fields: Fields, plans: [Plan], course: Course) -> Route {
   require plans.size == fields.count()
-  claim result.is_exact(fields, plans)
+  claim result.is_exact(fields, plans) and result.follows_plans(fields, plans, course)
 
   var cuts = List.filled(cell_count, Cut {}), teams = List<List<Team>>()
   for field, cells in fields.cells_by_field() {
+    invariant cuts.size == cell_count
+    invariant every cell: Cell {
+      if fields.field_of(cell) is some(done) and done < field {
+        is_thrown_as_planned(cuts[cell], cell, plans[done], course)
+      }
+    }
+
     teams.push(schedule(edit cuts, cells, plans[field], course))
   }
 
@@ -51,6 +75,15 @@ pub fn Route.new(fields: Fields, plans: [Plan], course: Course) -> Route {
 
 // Lays out one field's passes, and notes the cut that they make in each of its cells.
 fn schedule(edit cuts: [Cut], cells: [Cell], plan: Plan, course: Course) -> List<Team> {
+  proved require cuts.size == cell_count
+  claim every cell: Cell {
+    if cells.has(cell) {
+      is_thrown_as_planned(cuts[cell], cell, plan, course)
+    } else {
+      cuts[cell] == (old cuts)[cell]
+    }
+  }
+
   if plan.pattern == :pasture { return [] }
   furrows = plan.furrows(course)
   teams = passes.lay_out(cells, furrows, plan.crop(course))
@@ -59,7 +92,18 @@ fn schedule(edit cuts: [Cut], cells: [Cell], plan: Plan, course: Course) -> List
     for pass in team.passes { lines.get_or_insert(pass.line, []).push(pass) }
   }
 
-  for cell in cells { cuts[cell] = cut_at(cell, furrows, lines) }
+  for done, cell in cells {
+    invariant every other: Cell {
+      if cells[..done].has(other) {
+        is_thrown_as_planned(cuts[other], other, plan, course)
+      } else {
+        cuts[other] == (old cuts)[other]
+      }
+    }
+
+    cuts[cell] = cut_at(cell, furrows, lines)
+  }
+
   teams
 }
 
