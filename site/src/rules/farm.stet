@@ -4,6 +4,7 @@ import ./estate { Estate }
 import ./grid { Cell }
 import ./holdings { fields_keep_their_soil }
 import ./land { Land }
+import ./model { is_due, plowed_until }
 import ./route { Route }
 import ./soil { Soils }
 
@@ -20,8 +21,14 @@ pub type Farm {
   claim every step in 0..@done {
     @land.turns[@estate.routes[course_of(@year)].order[step]] == 1
   }
+  // Any method that's added later has to keep the soil in its fields too.
+  claim every method {
+    @land.first == old @land.first and stays_in_bounds(old @land.soils, @land.soils, old @estate)
+  }
 
 pub fn Farm.new(soils: Soils, take estate: Estate) -> Farm {
+  claim result.year == 0 and result.land == Land.new(soils) and identical(result.estate, estate)
+
   Farm { land: Land.new(soils), estate, year: 0, done: 0 }
 }
 
@@ -40,13 +47,37 @@ pub fn Farm.plow_until(edit self, tick: Tick) {
     @estate.is_plowed(cell) or @land.turns[cell] == (old @land.turns)[cell]
   }
 
+  claim @land == plowed_until(old @land, @estate, @year, tick)
+
+  // No cell is turned early, and none that's due is left.
+  claim every cell: Cell {
+    @land.turns[cell]
+      == if is_due(@estate, @year, tick, cell) { 1 } else { (old @land.turns)[cell] }
+  }
+
   claim if tick == year_ticks { @is_plowing_done() }
 
   route = @estate.routes[course_of(@year)]
+  proof model.turned_cells_are_skipped(@land, @estate, @year, tick, @done)
   while @done < route.order.size {
+    invariant stays_in_bounds(old @land.soils, @land.soils, @estate)
+    invariant @land == model.after_steps(old @land, @estate, @year, tick, @done)
+    invariant every cell: Cell {
+      @land.turns[cell] == (old @land.turns)[cell] or is_due(@estate, @year, tick, cell)
+    }
+
     cell = route.order[@done]
     cut = route.cuts[cell]
-    if cut.due > tick { return }
+    if cut.due > tick {
+      proof model.later_cells_wait(old @land, @estate, @year, tick, @done, route.order.size)
+      return
+    }
+
+    prove every next: Cell {
+      if grid.are_neighbors(cell, next) and @estate.fields.covers[next] == :open {
+        @estate.is_plowed(next)
+      }
+    }
 
     // A new route may lead over ground that the old one has already turned this year.
     if @land.turns[cell] == 0 { @land.turn(@estate.fields, cell, cut.toss) }
@@ -66,6 +97,15 @@ pub fn Farm.finish_year(edit self) {
     and @land.first == old @land.first
   claim stays_in_bounds(old @land.soils, @land.soils, @estate)
 
+  // The soil is left as it is once every cell of every plowed field has been turned, just once.
+  spec plowed = plowed_until(old @land, old @estate, old @year, year_ticks)
+  claim @land.soils == plowed.soils
+  claim every cell: Cell {
+    if @estate.is_plowed(cell) { plowed.turns[cell] == 1 }
+  }
+
+  claim every cell: Cell { @land.turns[cell] == 0 }
+
   @plow_until(year_ticks)
   @start_next_year()
 }
@@ -80,6 +120,7 @@ fn Farm.start_next_year(edit self) {
 
 pub fn Farm.set_estate(edit self, take estate: Estate) {
   claim identical(@land, old @land) and @year == old @year
+  claim identical(@estate, estate)
 
   (@estate, @done) = (estate, 0)
 }

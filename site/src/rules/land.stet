@@ -26,6 +26,7 @@ pub type Land {
   // Not a unit of topsoil or subsoil is ever lost or made.
   claim @soils.sum(soil => soil.topsoil) == @first.sum(soil => soil.topsoil)
   claim @soils.sum(soil => soil.subsoil()) == @first.sum(soil => soil.subsoil())
+  claim every method { @first == old @first }
 
 pub fn Land.new(soils: Soils) -> Land {
   claim result.soils == soils and result.first == soils
