@@ -2,7 +2,9 @@
 // paces work like a time-lapse film: whole years are plowed between two pictures, while the season
 // in the pictures moves on slowly.
 import ./crops { Course, Tick }
-import ./farm { Farm }
+import ./farm { Farm, stays_in_bounds }
+import ./grid { Cell }
+import ./model { after_years, is_due, plowed_to }
 
 // `seasons` is the part of a year that's shown in a second, and `skips` is how many more years
 // pass.
@@ -47,6 +49,8 @@ pub fn Calendar.year(self) -> Size { whole(@shown) + whole(@skipped) }
 
 pub fn Calendar.season(self) -> F32 { F32(@shown - @shown.floor()) }
 
+pub fn Calendar.tick(self) -> Tick { crops.tick_at(@season()) }
+
 pub fn Calendar.month(self) -> Str { months[(@season() * 12).to_int_clamped(0, 11)] }
 
 // The course of the rotation that the pictures show, which doesn't change as years are skipped.
@@ -54,6 +58,26 @@ pub fn Calendar.shown_course(self) -> Course { crops.course_of(whole(@shown) + @
 
 // Does all the plowing that's due. A year that's skipped is plowed like any other.
 pub fn Calendar.catch_up(self, edit farm: Farm) {
-  while farm.year < @year() { farm.finish_year() }
-  farm.plow_until(crops.tick_at(@season()))
+  claim farm.year == max(old farm.year, @year())
+  claim identical(farm.estate, old farm.estate) and farm.land.first == old farm.land.first
+  claim stays_in_bounds(old farm.land.soils, farm.land.soils, farm.estate)
+
+  // Every year between is plowed in full, and then this one up to the day.
+  claim farm.land == plowed_to(old farm.land, farm.estate, old farm.year, farm.year, @tick())
+
+  // Nothing is left overdue.
+  claim every cell: Cell {
+    if is_due(farm.estate, farm.year, @tick(), cell) { farm.land.turns[cell] == 1 }
+  }
+
+  while farm.year < @year() {
+    invariant identical(farm.estate, old farm.estate) and farm.land.first == old farm.land.first
+    invariant old farm.year <= farm.year <= max(old farm.year, @year())
+    invariant stays_in_bounds(old farm.land.soils, farm.land.soils, farm.estate)
+    invariant farm.land == after_years(old farm.land, farm.estate, old farm.year, farm.year)
+
+    farm.finish_year()
+  }
+
+  farm.plow_until(@tick())
 }

@@ -34,7 +34,7 @@ pub fn Farm.new(soils: Soils, take estate: Estate) -> Farm {
 
 // Each field holds as much topsoil and subsoil as before, and nothing has moved outside the plowed
 // fields: in a hedge, on wild ground or in pasture.
-spec fn stays_in_bounds(before: Soils, after: Soils, estate: Estate) -> Bool {
+pub spec fn stays_in_bounds(before: Soils, after: Soils, estate: Estate) -> Bool {
   fields_keep_their_soil(before, after, estate.fields)
     and every cell: Cell { estate.is_plowed(cell) or after[cell] == before[cell] }
 }
@@ -98,11 +98,11 @@ pub fn Farm.finish_year(edit self) {
   claim stays_in_bounds(old @land.soils, @land.soils, @estate)
 
   // The soil is left as it is once every cell of every plowed field has been turned, just once.
-  spec plowed = plowed_until(old @land, old @estate, old @year, year_ticks)
-  claim @land.soils == plowed.soils
-  claim every cell: Cell {
-    if @estate.is_plowed(cell) { plowed.turns[cell] == 1 }
-  }
+  claim plowed_until(old @land, @estate, old @year, year_ticks) is some(plowed)
+    and @land.soils == plowed.soils
+    and every cell: Cell {
+      if @estate.is_plowed(cell) { plowed.turns[cell] == 1 }
+    }
 
   claim every cell: Cell { @land.turns[cell] == 0 }
 

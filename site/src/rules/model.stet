@@ -1,11 +1,14 @@
-// What plowing has to do to the land, said as plainly as it can be. The farm's claims are about
-// this. It's only for proofs, and none of it runs.
-import ./crops { Tick, course_of }
+// What plowing has to do to the land, said as plainly as it can be. The farm's and the calendar's
+// claims are about this. It's only for proofs, and none of it runs.
+// A result here is none only if a turn would overflow, and then the real plowing would panic too.
+import ./crops { Tick, course_of, year_ticks }
 import ./estate { Estate }
 import ./fields { Fields }
 import ./grid { Cell }
 import ./land { Land, Toss }
 import ./route { Route }
+
+part model_lemmas
 
 spec fn route_in(estate: Estate, year: Size) -> Route { estate.routes[course_of(year)] }
 
@@ -15,18 +18,18 @@ pub spec fn is_due(estate: Estate, year: Size, tick: Tick, cell: Cell) -> Bool {
 
 // The land at this time of the year. Each cell that's due and hasn't been turned yet is turned
 // once, in the route's order and by the route's toss.
-pub spec fn plowed_until(land: Land, estate: Estate, year: Size, tick: Tick) -> Land {
+pub spec fn plowed_until(land: Land, estate: Estate, year: Size, tick: Tick) -> Land? {
   after_steps(land, estate, year, tick, route_in(estate, year).order.size)
 }
 
-pub spec fn after_steps(land: Land, estate: Estate, year: Size, tick: Tick, steps: Size) -> Land {
+pub spec fn after_steps(land: Land, estate: Estate, year: Size, tick: Tick, steps: Size) -> Land? {
   require steps <= route_in(estate, year).order.size
   decreases steps
 
   if steps == 0 { return land }
   route = route_in(estate, year)
   cell = route.order[steps - 1]
-  before = after_steps(land, estate, year, tick, steps - 1)
+  before = try after_steps(land, estate, year, tick, steps - 1)
   if is_due(estate, year, tick, cell) and before.turns[cell] == 0 {
     turned(before, estate.fields, cell, route.cuts[cell].toss)
   } else {
@@ -34,45 +37,52 @@ pub spec fn after_steps(land: Land, estate: Estate, year: Size, tick: Tick, step
   }
 }
 
-// A spec function can't edit a Land, so this does it on a copy.
-fn turned(take land: Land, fields: Fields, cell: Cell, toss: Toss) -> Land {
+// The land at the start of the year `to`, once every year from `from` on has been plowed in full.
+pub spec fn after_years(land: Land, estate: Estate, from: Size, to: Size) -> Land? {
+  decreases to
+
+  if to <= from { return land }
+  before = try after_years(land, estate, from, to - 1)
+  in_new_year(try plowed_until(before, estate, to - 1, year_ticks))
+}
+
+// The land on a later day, which is `tick` in the year `to`.
+pub spec fn plowed_to(land: Land, estate: Estate, from: Size, to: Size, tick: Tick) -> Land? {
+  plowed_until(try after_years(land, estate, from, to), estate, to, tick)
+}
+
+// To stop on the way to a day changes nothing. So however the time is cut into frames, and at
+// whatever pace, the land on that day is the same.
+pub proof fn the_pace_makes_no_difference(
+  land: Land,
+  estate: Estate,
+  from: Size,
+  stop: (Size, Tick),
+  end: (Size, Tick),
+) {
+  require from <= stop.0 and stop <= end
+  claim if plowed_to(land, estate, from, stop.0, stop.1) is some(midway) {
+    plowed_to(midway, estate, stop.0, end.0, end.1) == plowed_to(land, estate, from, end.0, end.1)
+  }
+
+  if after_years(land, estate, from, stop.0) is some(start) {
+    if stop.0 == end.0 {
+      a_year_resumes(start, estate, stop.0, stop.1, end.1, route_in(estate, stop.0).order.size)
+    } else {
+      the_years_resume(land, estate, from, stop.0, stop.1, end.0)
+    }
+  }
+}
+
+// A spec function can't edit a Land, so these two do it on a copy.
+fn in_new_year(take land: Land) -> Land? {
+  land.start_year()
+  land
+}
+
+fn turned(take land: Land, fields: Fields, cell: Cell, toss: Toss) -> Land? {
   proved require fields.covers[cell] == :open
 
   land.turn(fields, cell, toss)
   land
-}
-
-// Steps over cells that are already turned change nothing.
-pub proof fn turned_cells_are_skipped(
-  land: Land,
-  estate: Estate,
-  year: Size,
-  tick: Tick,
-  steps: Size,
-) {
-  require steps <= route_in(estate, year).order.size
-  require every step in 0..steps { land.turns[route_in(estate, year).order[step]] != 0 }
-  claim after_steps(land, estate, year, tick, steps) == land
-
-  if steps > 0 {
-    turned_cells_are_skipped(land, estate, year, tick, steps - 1)
-  }
-}
-
-// Once a cell isn't due, nor is any that comes after it.
-pub proof fn later_cells_wait(
-  land: Land,
-  estate: Estate,
-  year: Size,
-  tick: Tick,
-  from: Size,
-  to: Size,
-) {
-  require from <= to <= route_in(estate, year).order.size
-  require from == to
-    or route_in(estate, year).cuts[route_in(estate, year).order[from]].due > tick
-  claim after_steps(land, estate, year, tick, to) == after_steps(land, estate, year, tick, from)
-  decreases to
-
-  if from < to { later_cells_wait(land, estate, year, tick, from, to - 1) }
 }
