@@ -1,18 +1,18 @@
 // Keeps time. Showing every season of a fast-running century would only flicker, so the faster
 // paces work like a time-lapse film: whole years are plowed between two pictures, while the season
 // in the pictures moves on slowly.
-import ./crops { Course, Tick }
+import ./crops { Course, Tick, year_ticks }
 import ./farm { Farm, stays_in_bounds }
 import ./grid { Cell }
 import ./model { after_years, is_due, plowed_to }
 
-// `seasons` is the part of a year that's shown in a second, and `skips` is how many more years
-// pass.
-pub table Pace | label: Str  | seasons: F64 | skips: F64 | tip: Str {
-  paused       | "Pause"     | 0.0          | 0.0        | "Stop the clock"
-  furrows      | "Furrows"   | 1.0 / 200.0  | 0.0        | "Slow enough to see each pass"
-  years        | "Years"     | 1.0 / 50.0   | 3.0        | "Three years a second"
-  centuries    | "Centuries" | 1.0 / 50.0   | 20.0       | "A century in five seconds"
+// `seasons` is how many thousandths of a year are shown in a second, and `skips` is how many more
+// whole years pass.
+pub table Pace | label: Str  | seasons: Size | skips: Size | tip: Str {
+  paused       | "Pause"     | 0             | 0           | "Stop the clock"
+  furrows      | "Furrows"   | 5             | 0           | "Slow enough to see each pass"
+  years        | "Years"     | 20            | 3           | "Three years a second"
+  centuries    | "Centuries" | 20            | 20          | "A century in five seconds"
 }
 
 const months: List<Text> = [
@@ -20,41 +20,78 @@ const months: List<Text> = [
   "April", "May", "June", "July", "August", "September",
 ]
 
+// Time is counted in whole numbers, so that the date's rules don't depend on rounding. In each
+// microsecond, a pace shows some billionths of a year, and skips some millionths.
+const shown_year = 1_000_000_000
+const skipped_year = 1_000_000
+
 // It begins in early March, when some fields are green and the rest are being plowed.
 // The pictures' rotation is `courses_ahead` of their seasons, to make up for skipped years.
-pub type Calendar { shown: F64 = 0.42, skipped: F64 = 0.0, courses_ahead: Course = 0 }
+pub type Calendar {
+  shown: Size = shown_year * 42 / 100,
+  skipped: Size = 0,
+  courses_ahead: Course = 0,
+}
+  // The date never runs backward.
+  claim every method { @date() >= old @date() }
 
-pub fn Calendar.new() -> Calendar { Calendar {} }
+pub fn Calendar.new() -> Calendar {
+  claim result.year() == 0 and result.month() == "March"
+
+  Calendar {}
+}
 
 pub fn Calendar.advance(edit self, seconds: F64, pace: Pace) {
   // A pace doesn't change the date by itself. Only the time that's spent at it does.
   claim if seconds == 0.0 { @year() == old @year() and @month() == old @month() }
+  claim if microseconds(seconds) == 0 or pace == :paused { @date() == old @date() }
+  claim @shown == old @shown + microseconds(seconds) * pace.seasons
+  claim @skipped == old @skipped + microseconds(seconds) * pace.skips
 
   // At the pace of the furrows, the teams that are shown are the ones that are plowing.
   claim if pace == :furrows { @shown_course() == crops.course_of(@year()) }
 
-  @shown += seconds * pace.seasons
-  @skipped += seconds * pace.skips
-  if pace == :furrows { @courses_ahead = crops.course_of(whole(@skipped)) }
+  @shown += microseconds(seconds) * pace.seasons
+  @skipped += microseconds(seconds) * pace.skips
+  if pace == :furrows { @courses_ahead = crops.course_of(@skipped / skipped_year) }
 }
+
+// A time that's negative, or isn't a number, counts as none.
+fn microseconds(seconds: F64) -> Size { (seconds * 1e6).round().to_int_clamped(0, 1 << 40) }
 
 // Goes on to the autumn, if the year's plowing is nearly over.
 pub fn Calendar.skip_to_plowing(edit self) {
-  if @season() > 0.5 { @shown = @shown.floor() + 1.1 }
+  claim if old @month() is "April" | "May" | "June" | "July" | "August" | "September" {
+    @year() == old @year() + 1 and @month() == "November"
+  } else {
+    identical(self, old self)
+  }
+
+  // The teams that are shown are still this year's, if they were before.
+  claim if old @shown_course() == crops.course_of(old @year()) {
+    @shown_course() == crops.course_of(@year())
+  }
+
+  if @tick() >= year_ticks / 2 {
+    @shown = (@shown / shown_year + 1) * shown_year + shown_year / 10
+  }
 }
 
-fn whole(years: F64) -> Size { years.to_int_clamped(0, 1 << 40) }
+pub fn Calendar.year(self) -> Size { @shown / shown_year + @skipped / skipped_year }
 
-pub fn Calendar.year(self) -> Size { whole(@shown) + whole(@skipped) }
+pub fn Calendar.tick(self) -> Tick { @shown % shown_year / (shown_year / year_ticks) }
 
-pub fn Calendar.season(self) -> F32 { F32(@shown - @shown.floor()) }
+pub spec fn Calendar.date(self) -> (Size, Tick) { (@year(), @tick()) }
 
-pub fn Calendar.tick(self) -> Tick { crops.tick_at(@season()) }
+// The same time of year as `tick`, as a fraction for the pictures.
+pub fn Calendar.season(self) -> F32 { F32(F64(@shown % shown_year) / F64(shown_year)) }
 
-pub fn Calendar.month(self) -> Str { months[(@season() * 12).to_int_clamped(0, 11)] }
+pub fn Calendar.month(self) -> Str { months[@tick() * 12 / year_ticks] }
 
 // The course of the rotation that the pictures show, which doesn't change as years are skipped.
-pub fn Calendar.shown_course(self) -> Course { crops.course_of(whole(@shown) + @courses_ahead) }
+pub fn Calendar.shown_course(self) -> Course {
+  crops.course_of(@shown / shown_year + @courses_ahead)
+}
 
 // Does all the plowing that's due. A year that's skipped is plowed like any other.
 pub fn Calendar.catch_up(self, edit farm: Farm) {

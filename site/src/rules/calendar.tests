@@ -94,3 +94,32 @@ test "skipping to the plowing goes on to November, but only from the summer" {
   summer.skip_to_plowing()
   expect spring == Calendar() and summer.month() == "November" and summer.year() == 1
 }
+
+test "skipping to the plowing goes on from the very start of April, and not from just before it" {
+  var march = Calendar(), april = Calendar()
+  march.advance(15.99, :furrows)
+  april.advance(16.0, :furrows)
+  expect march.month() == "March" and april.month() == "April"
+
+  march.skip_to_plowing()
+  april.skip_to_plowing()
+  expect march.month() == "March" and april.month() == "November"
+}
+
+test "a frame whose time is negative, or isn't a number, leaves the date alone" {
+  var calendar = Calendar()
+  calendar.advance(1.0, :centuries)
+  before = copy calendar
+  calendar.advance(each(-0.1, F64.nan()), :centuries)
+  expect calendar == before
+}
+
+test "the season in the pictures is the time that's plowed up to" (frames: List<(Pace, u16)>) {
+  var calendar = Calendar()
+  for (pace, milliseconds) in frames {
+    calendar.advance(F64(milliseconds) / 1000.0, pace)
+
+    // An F32 can round across the end of a tick.
+    expect (crops.tick_at(calendar.season()) - calendar.tick()).abs() <= 1
+  }
+}
