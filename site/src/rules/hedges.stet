@@ -1,7 +1,7 @@
 // Plants hedges along a path and grubs them up again. Wild ground is never changed.
 import shading { Vec2, vec2 }
 import ./fields { Cover }
-import ./grid { Cell, Side, neighbor }
+import ./grid { Cell, Side, cell_count, neighbor }
 import ./plan { cell_under, center_of }
 
 // A hedge that ends within this many cells of a boundary is carried on to meet it.
@@ -29,14 +29,30 @@ pub fn cells_along(path: [Vec2]) -> List<Cell> {
   cells
 }
 
+// Nothing has changed, except that some cells which were `from` are now `to`.
+pub spec fn only_changes(before: [Cover], after: [Cover], from: Cover, to: Cover) -> Bool {
+  after.size == before.size and every cell in 0..before.size {
+    after[cell] == before[cell] or (before[cell] == from and after[cell] == to)
+  }
+}
+
 pub fn plant(edit covers: [Cover], path: [Vec2]) {
+  require covers.size == cell_count
+  claim only_changes(old covers, covers, :open, :hedge)
+
+  // No open ground is left under the stroke.
+  claim every cell in cells_along(path) { covers[cell] != :open }
+
   (some(first), some(last)) = (path.first(), path.last()) else return
 
   // Both are found before planting, when the stroke itself isn't yet a boundary.
   before_first = nearest_in_reach(first, cell => covers[cell] != :open)
   after_last = nearest_in_reach(last, cell => covers[cell] != :open)
   stroke = cells_along(path)
-  for cell in stroke {
+  for done, cell in stroke {
+    invariant only_changes(old covers, covers, :open, :hedge)
+    invariant every planted in stroke[..done] { covers[planted] != :open }
+
     if covers[cell] == :open { covers[cell] = :hedge }
   }
 
@@ -57,6 +73,9 @@ fn nearest_in_reach(at: Vec2, is_wanted: fn(Cell) -> Bool) -> Cell? {
 
 // Carries an end on to its target, unless that would make a small field or eat into one.
 fn carry(edit covers: [Cover], end: Vec2, target: Cell?) {
+  require covers.size == cell_count
+  claim only_changes(old covers, covers, :open, :hedge)
+
   to = target else return
   gap = cells_along([end, center_of(to)]).filter(cell => covers[cell] == :open)
   if gap.any(cell => is_in_small_field(covers, cell)) { return }
@@ -87,14 +106,39 @@ fn open_neighbors(covers: [Cover], cell: Cell) -> List<Cell> {
 }
 
 pub fn grub_up(edit covers: [Cover], path: [Vec2]) {
-  for middle in cells_along(path) {
+  require covers.size == cell_count
+  claim only_changes(old covers, covers, :hedge, :open)
+
+  // It takes all of the hedge that's within reach of its path, and no more.
+  claim every cell: Cell {
+    if (old covers)[cell] == :hedge {
+      (covers[cell] == :open) == is_in_reach(cells_along(path), cell)
+    }
+  }
+
+  stroke = cells_along(path)
+  for done, middle in stroke {
+    invariant only_changes(old covers, covers, :hedge, :open)
+    invariant every cell: Cell {
+      if (old covers)[cell] == :hedge {
+        (covers[cell] == :open) == is_in_reach(stroke[..done], cell)
+      }
+    }
+
     for cell in cells_around(center_of(middle), grubbing_reach) {
       if covers[cell] == :hedge { covers[cell] = :open }
     }
   }
 }
 
+spec fn is_in_reach(stroke: [Cell], cell: Cell) -> Bool {
+  any middle in stroke { cells_around(center_of(middle), grubbing_reach).has(cell) }
+}
+
 pub fn grub_up_all(edit covers: [Cover]) {
+  claim only_changes(old covers, covers, :hedge, :open)
+  claim every cover in covers { cover != :hedge }
+
   for edit cover in covers {
     if cover == :hedge { cover = :open }
   }

@@ -117,6 +117,52 @@ test "the fields of fewer than 20 cells are just those that were really drawn" (
   }
 }
 
+// Whether the middle of a cell is within this many cells of the one that's under a place.
+fn is_within(reach: Int, at: Vec2, cell: Cell) -> Bool {
+  (center_of(cell) - 0.5 - at.map(floor)).length_squared() <= F32(reach * reach)
+}
+
+test "the cells along a path touch each other, reach its corners and keep to its line" (seed: u64) {
+  var rng = random.new(seed)
+  path = List.filled_by(2 + rng.below(4), _ => vec2(F32(rng.float()) * 255, F32(rng.float()) * 159))
+  places = cells_along(path).map(center_of)
+  expect every step in 1..places.size {
+    0 < (places[step] - places[step - 1]).length_squared() <= 2
+  }
+
+  expect path.all(corner => places.any(place => (place - corner).length() < 0.71))
+  for place in places {
+    expect any leg in 1..path.size {
+      (from, way) = (path[leg - 1], path[leg] - path[leg - 1])
+      (from + way * ((place - from).dot(way) / way.dot(way)).clamp(0, 1) - place).length() < 0.71
+    }
+  }
+}
+
+test "planting adds no hedge but under the stroke, and within 4 cells of its ends" (seed: u64) {
+  var rng = random.new(seed), covers = meadow()
+  for _ in 0..3 {
+    (path, before) = (scribble(edit rng), copy covers)
+    plant(edit covers, path)
+    for cell in 0..cell_count {
+      if covers[cell] == before[cell] or cells_along(path).has(cell) { continue }
+      expect is_within(4, path[0], cell) or is_within(4, path[path.size - 1], cell)
+    }
+  }
+}
+
+test "grubbing takes just the hedge that's within 3 cells of its path" (seed: u64) {
+  var rng = random.new(seed), covers = covers_of(List.filled(36, "#".repeat(36)))
+  path = scribble(edit rng)
+  grub_up(edit covers, path)
+  stroke = cells_along(path).map(center_of)
+  for row in 0..36 {
+    for cell in row * grid.columns..row * grid.columns + 36 {
+      expect (covers[cell] == :open) == stroke.any(at => is_within(3, at, cell))
+    }
+  }
+}
+
 const pond = vec2(24, 24)
 
 // An oval that's drawn either way round the pond, from anywhere. It may stop short or overlap
