@@ -18,6 +18,7 @@ pub type Estate {
 
 pub fn Estate.new(take fields: Fields, take plans: List<Plan>) -> Estate {
   require plans.size == fields.count()
+  claim identical(result.fields, fields) and result.plans == plans
 
   routes = List.filled_by(course_count, course => Route.new(fields, plans, course))
   Estate { fields, plans, routes }
@@ -36,6 +37,9 @@ pub fn Estate.is_plowed(self, cell: Cell) -> Bool {
 pub fn Estate.field_at(self, at: Vec2) -> FieldId? { @fields.field_of(try cell_under(at)) }
 
 pub fn Estate.with_plan(self, field: FieldId, plan: Plan) -> Estate {
+  require field < @plans.size
+  claim identical(result.fields, @fields) and result.plans == @plans.with_item_at(field, plan)
+
   var plans = @plans
   plans[field] = plan
   Estate.new(@fields, plans)
@@ -44,6 +48,11 @@ pub fn Estate.with_plan(self, field: FieldId, plan: Plan) -> Estate {
 // The estate once its hedges have changed. Each field is plowed as most of its ground was before.
 // Where a field has been divided, the largest part keeps the name, and the others get new crops.
 pub fn Estate.with_covers(self, covers: Covers) -> Estate {
+  claim result.fields.covers == covers
+  claim every field, ground in result.fields.cells_by_field() {
+    result.plans[field].plows_like(@main_plan(ground))
+  }
+
   fields = Fields.survey(covers)
   cells = fields.cells_by_field()
   var plans = cells.map(ground => @main_plan(ground)), used = Set<Text>()
@@ -63,10 +72,27 @@ pub fn Estate.with_covers(self, covers: Covers) -> Estate {
   Estate.new(fields, plans)
 }
 
+spec fn Estate.share_of(self, ground: [Cell], field: FieldId) -> Int {
+  ground.count(cell => @fields.field_of(cell) == field)
+}
+
 // The plan that covers the most of this ground.
 fn Estate.main_plan(self, ground: [Cell]) -> Plan {
+  claim if any cell in ground { @fields.covers[cell] == :open } {
+    any main, plan in @plans {
+      result == plan
+        and every other in 0..@plans.size { @share_of(ground, other) <= @share_of(ground, main) }
+    }
+  }
+
   var shares = List.filled(@plans.size, 0)
-  for cell in ground {
+  for done, cell in ground {
+    invariant shares.size == @plans.size
+    invariant every field in 0..shares.size { shares[field] == @share_of(ground[..done], field) }
+    invariant every other in ground[..done] {
+      if @fields.field_of(other) is some(field) { shares[field] > 0 }
+    }
+
     if @fields.field_of(cell) is some(field) { shares[field] += 1 }
   }
 
