@@ -26,3 +26,39 @@ test "every field has its own name, even when the old names run out" {
   plans = two_fields().with_covers(covers_of([".#".repeat(40)])).plans
   expect Set.of(plans.map(plan => plan.name)).size == 40
 }
+
+test "a new field doesn't get the name of a parcel that's still there" {
+  many = two_fields().with_covers(covers_of([".#".repeat(40)]))
+
+  // One of the first fields is planted over, and two new ones are opened at the far end.
+  plans = many.with_covers(covers_of([".###" + ".#".repeat(31) + "##" + ".#".repeat(8)])).plans
+  expect plans.size == 40 and Set.of(plans.map(plan => plan.name)).size == 40
+}
+
+// A row of 40 small fields, in which these cells have been planted over or grubbed up.
+fn scattered(changed: [u8]) -> Covers {
+  var covers = covers_of([".#".repeat(40)])
+  for cell in changed {
+    covers[cell % 80] = if covers[cell % 80] == :open { :hedge } else { :open }
+  }
+
+  covers
+}
+
+type Layouts = List<List<u8>> where it.size <= 4
+
+test "as hedges come and go, names stay distinct, and a field that's untouched keeps its plan" (
+  layouts: Layouts,
+) {
+  var estate = two_fields().with_covers(scattered([]))
+  for layout in layouts {
+    after = estate.with_covers(scattered(layout))
+    expect Set.of(after.plans.map(plan => plan.name)).size == after.plans.size
+    grounds = estate.fields.cells_by_field()
+    for field, ground in after.fields.cells_by_field() {
+      if grounds.find(ground) is some(same) { expect after.plans[field] == estate.plans[same] }
+    }
+
+    estate = after
+  }
+}

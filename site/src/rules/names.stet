@@ -9,5 +9,12 @@ const stock: List<Text> = [
 ]
 
 pub fn first_unused(used: Set<Text>) -> Text {
-  stock.first_where(name => not used.has(name)) else "Parcel {used.size + 1}"
+  claim not used.has(result)
+
+  if stock.first_where(name => not used.has(name)) is some(name) { return name }
+
+  // Some parcels may have gone, so one that's left can have the next number.
+  var number = used.size + 1
+  while used.has("Parcel {number}") { number += 1 }
+  "Parcel {number}"
 }
