@@ -11,14 +11,21 @@ import ./page/ledger { Ledger }
 import ./page/session
 import ./page/sky { SunDial }
 import ./page/stage { Section, Stage }
+import ./page/state
 import ./picture/scene { Lens }
 import ./rules/calendar { Pace }
 import ./rules/land { Land }
 import ./rules/parishes { Parish }
+import ./rules/world { World }
 
-// Whatever is done on the page, no soil moves while the clock is paused.
-claim never uses Land.turn except [session.catch_up]
-claim before session.catch_up() { session.pace != :paused }
+// Soil is only moved by these two methods, and World claims that neither does so during a pause.
+claim never uses Land.turn except [World.advance, World.skip_to_plowing]
+
+// The date is only moved by the frames, by following a team and by the Start over menu.
+claim never uses World.advance except [stage.play]
+claim never uses World.skip_to_plowing except [camera.toggle_following, camera.follow]
+claim never uses World.start_over except [StartOver]
+claim never uses World.new except [state.first_world]
 
 view Page() {
   <main class="dark" on.keydown={help.press(event)}>
@@ -41,15 +48,15 @@ view Page() {
 
 view Time() {
   <p class="date">
-    <strong>"Year {(session.farm.year + 1).with_commas()}"</strong>
-    <span>{session.calendar.month()}</span>
+    <strong>"Year {(state.world.farm.year + 1).with_commas()}"</strong>
+    <span>{state.world.calendar.month()}</span>
   </p>
   <div class="segmented" role="group" aria-label="Pace">
     for pace in Pace.all {
       <button
-        aria-pressed={pace == session.pace}
+        aria-pressed={pace == state.world.pace}
         data-tip={pace.tip}
-        on.click={session.set_pace(pace)}
+        on.click={state.set_pace(pace)}
       >
         {pace.label}
       </button>
@@ -65,14 +72,18 @@ view Actions() {
     <button class="ghost end" disabled={not session.can_undo} on.click={session.undo()}>
       <Icon name={icons.undo_2}/>"Undo"
     </button>
-    <menus.Menu class="ghost">
-      view label() { <Icon name={icons.sprout}/>"Start over" }
-      for parish in Parish.all {
-        <menus.MenuItem on.click={session.start_over(parish)}>{parish.label}</menus.MenuItem>
-      }
-    </menus.Menu>
+    <StartOver/>
     <Help/>
   </div>
+}
+
+view StartOver() {
+  <menus.Menu class="ghost">
+    view label() { <Icon name={icons.sprout}/>"Start over" }
+    for parish in Parish.all {
+      <menus.MenuItem on.click={session.start_over(parish)}>{parish.label}</menus.MenuItem>
+    }
+  </menus.Menu>
 }
 
 view Looking() {

@@ -4,6 +4,7 @@ import extra/gestures { Motion }
 import ../picture/figures { Figure }
 import ../picture/viewport { Viewport }
 import ./session
+import ./state
 
 pub var viewport = Viewport()
 pub var is_following = false
@@ -27,15 +28,15 @@ pub fn stop_following() { @is_following = false }
 pub fn toggle_following() {
   if @is_following { return zoom_by(0) }
   @is_following = true
-  session.set_pace(:furrows)
+  state.set_pace(:furrows)
   session.set_lens(:seasons)
-  session.skip_to_plowing()
+  state.skip_to_plowing()
 }
 
 // Keeps up with the same team until its work is done, and then picks the nearest.
 pub fn follow(crowd: [Figure], seconds: F32) {
   teams = crowd.filter(figure => figure.kind == :team)
-  if teams.is_empty() { session.skip_to_plowing() }
+  if teams.is_empty() { state.skip_to_plowing() }
   nearest = teams.min_by(team => (team.at - @viewport.center).length().to_int_clamped())
   team = teams.first_where(team => team.seed == @followed) else nearest else return
   @followed = team.seed

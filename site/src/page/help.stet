@@ -5,6 +5,7 @@ import widgets/shortcuts { Command, Listener }
 import ../rules/calendar { Pace }
 import ./camera
 import ./session
+import ./state
 import ./tools { Tool }
 
 type Action = pace(Pace) | tool(Tool) | next_field | follow | undo | help
@@ -31,7 +32,7 @@ var is_open = false
 pub fn press(event: KeyEvent) {
   wanted = @listener.press(event, commands) else return
   match wanted {
-    :pace(pace) => session.set_pace(pace)
+    :pace(pace) => state.set_pace(pace)
     :tool(tool) => tools.pick(tool)
     :next_field => session.choose_next_field()
     :follow => camera.toggle_following()

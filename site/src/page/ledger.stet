@@ -3,6 +3,7 @@ import widgets/toasts
 import ../rules/soil { meter }
 import ../rules/tally { Tally }
 import ./session
+import ./state
 
 // A point is only added to the chart once it would be a step from the last, out of this many.
 const chart_steps = 240
@@ -25,7 +26,7 @@ fn Milestone.is_reached(self, tally: Tally) -> Bool {
 
 data Point { year: Int, harvest: Int }
 
-pub var tally = Tally.of(session.farm)
+pub var tally = Tally.of(state.world.farm)
 var first = @tally
 var harvests: List<Point> = []
 var announced = Set<Milestone>()
@@ -41,8 +42,8 @@ task keep_accounts {
 }
 
 fn take_stock() {
-  year = session.farm.year
-  @tally = Tally.of(session.farm)
+  year = state.world.farm.year
+  @tally = Tally.of(state.world.farm)
 
   // Starting over takes the year back, and the points that are now in the future go.
   @harvests.retain(point => point.year < year)

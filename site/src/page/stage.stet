@@ -10,6 +10,7 @@ import ./camera
 import ./pointer
 import ./session
 import ./sky
+import ./state
 import ./tools { Toolbar }
 
 var screen: HTMLCanvasElement? = none
@@ -32,7 +33,7 @@ task find_gpu {
 task play {
   run while @has_gpu == true and @screen is some(canvas) and @section_screen is some(section_canvas)
 
-  var picture = Picture.new(session.farm, subject())
+  var picture = Picture.new(state.world.farm, subject())
   var last_frame = await Window.next_frame(), seconds = 0.0
   loop {
     now = await Window.next_frame()
@@ -40,22 +41,22 @@ task play {
     // A hidden tab gets no frames, so the gap is limited.
     gap = min(now - last_frame, 100.0) / 1000.0
     (last_frame, seconds) = (now, seconds + gap)
-    session.advance(gap)
-    picture.follow(session.farm, subject(), F32(seconds))
+    state.advance(gap)
+    picture.follow(state.world.farm, subject(), F32(seconds))
     graphics.resize_to_display(canvas, most_pixels: 2_500_000)
     graphics.resize_to_display(section_canvas)
     scene = scene_on(canvas, F32(seconds))
-    teams = figures.teams(session.farm.estate, session.calendar.shown_course(), scene)
+    teams = figures.teams(state.world.farm.estate, state.world.calendar.shown_course(), scene)
     if camera.is_following { camera.follow(teams, F32(gap)) }
     picture.draw(canvas, teams, annotations(), scene)
-    picture.draw_section(section_canvas, tools.trench, session.farm, scene)
+    picture.draw_section(section_canvas, tools.trench, state.world.farm, scene)
   }
 }
 
 fn subject() -> Subject {
   Subject {
     revision: session.revision,
-    course: session.calendar.shown_course(),
+    course: state.world.calendar.shown_course(),
     chosen: session.chosen_field,
   }
 }
@@ -72,7 +73,7 @@ fn scene_on(canvas: HTMLCanvasElement, seconds: F32) -> Scene {
   size = vec2(F32(max(canvas.width, 1)), F32(max(canvas.height, 1)))
   shown = camera.viewport.camera(size)
   lens = session.lens
-  season = lens.fixed_season else session.calendar.season()
+  season = lens.fixed_season else state.world.calendar.season()
   Scene { camera: shown, pixel: shown.size.y / size.y, sun: sky.sun, lens, season, seconds }
 }
 

@@ -1,0 +1,89 @@
+// The farm and its clock. The page keeps one of these, and can only change it by these methods.
+import ./calendar { Calendar, Pace }
+import ./estate { Estate }
+import ./farm { Farm, stays_in_bounds }
+import ./grid { Cell }
+import ./model { is_due, plowed_to }
+import ./soil { Soils }
+import ./crops
+
+pub type World { pub readonly farm: Farm, pub readonly calendar: Calendar, pub readonly pace: Pace }
+  // The year that's being plowed is the calendar's.
+  claim @farm.year == @calendar.year()
+  claim every method except [start_over] { moves_on(old self, self) }
+
+pub spec fn stands_still(before: World, after: World) -> Bool {
+  after.farm.land == before.farm.land and after.calendar.date() == before.calendar.date()
+}
+
+// The date and the soil can only change while the clock runs. Then the date goes forward, and the
+// soil changes just as plowing up to that date changes it.
+pub spec fn moves_on(before: World, after: World) -> Bool {
+  stands_still(before, after)
+    or (before.pace != :paused
+      and after.calendar.date() >= before.calendar.date()
+      and is_plowed_up_to_date(before.farm, after.farm, after.calendar))
+}
+
+// All the plowing that's due has been done, by the hedges and plans that stood, and nothing else.
+spec fn is_plowed_up_to_date(before: Farm, after: Farm, calendar: Calendar) -> Bool {
+  identical(after.estate, before.estate)
+    and after.land
+      == plowed_to(before.land, before.estate, before.year, calendar.year(), calendar.tick())
+    and after.land.first == before.land.first
+    and stays_in_bounds(before.land.soils, after.land.soils, before.estate)
+    and every cell: Cell {
+      if is_due(after.estate, calendar.year(), calendar.tick(), cell) {
+        after.land.turns[cell] == 1
+      }
+    }
+}
+
+pub fn World.new(soils: Soils, take estate: Estate) -> World {
+  claim result.farm.land.soils == soils and identical(result.farm.estate, estate)
+
+  World { farm: Farm.new(soils, estate), calendar: Calendar(), pace: :years }
+}
+
+// Plowing that a change makes overdue during a pause waits until the clock runs.
+pub fn World.advance(edit self, seconds: F64) {
+  claim @pace == old @pace
+  claim if @pace != :paused { is_plowed_up_to_date(old @farm, @farm, @calendar) }
+  claim if @pace == :furrows { @calendar.shown_course() == crops.course_of(@farm.year) }
+
+  if @pace == :paused { return }
+  @calendar.advance(seconds, @pace)
+  @calendar.catch_up(edit @farm)
+}
+
+// The months that are skipped are plowed at once, since a pause may come before the next frame.
+pub fn World.skip_to_plowing(edit self) {
+  claim @pace == old @pace
+  claim @calendar == old @calendar
+    or (@farm.year == old @farm.year + 1 and @calendar.month() == "November")
+
+  if @pace == :paused { return }
+  @calendar.skip_to_plowing()
+  @calendar.catch_up(edit @farm)
+}
+
+pub fn World.set_pace(edit self, pace: Pace) {
+  claim @pace == pace and identical(@farm, old @farm) and @calendar == old @calendar
+
+  @pace = pace
+}
+
+pub fn World.set_estate(edit self, take estate: Estate) {
+  claim identical(@farm.estate, estate) and @farm.land == old @farm.land
+  claim @calendar == old @calendar and @pace == old @pace
+
+  @farm.set_estate(estate)
+}
+
+pub fn World.start_over(edit self, soils: Soils, take estate: Estate) {
+  claim @farm.land.soils == soils and @farm.land.first == soils and identical(@farm.estate, estate)
+  claim every cell: Cell { @farm.land.turns[cell] == 0 }
+  claim @farm.year == 0 and @calendar == Calendar() and @pace == old @pace
+
+  (@farm, @calendar) = (Farm.new(soils, estate), Calendar())
+}

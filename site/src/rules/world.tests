@@ -1,0 +1,110 @@
+// Compares the world with a plain version that's written from README.md. That takes from the real
+// code only the calendar, and when and which way each cell is thrown, which have their own tests.
+import ./farm { estate_of }
+import ./grid { cell_count, columns }
+import ./soil { Soil }
+
+type Layout = ridged | divided | crossed | grassed
+
+fn Layout.estate(self) -> Estate {
+  match self {
+    :ridged => estate_of([".......", ".......", "......."], :ridges, 20)
+    :divided => estate_of(["..#....", "...#...", "....#.."], :one_way, 300)
+    :crossed => estate_of([".......", "###.###", "......."], :crossed, 45)
+    :grassed => estate_of([".......", ".......", "......."], :pasture, 0)
+  }
+}
+
+// The soil is of every depth, from none to more than a plow's, on ground that's steep in places.
+fn rough_ground() -> Soils {
+  List.filled_by(cell_count, cell => Soil {
+    topsoil: cell % 5 * 9_000,
+    firm_subsoil: cell % 3 * (cell % 7) * 11_000,
+  })
+}
+
+const patch = List.filled_by(21, at => at / 7 * columns + at % 7)
+
+data Plain { soils: List<Soil>, estate: Estate, year: Int = 0, turned: Set<Cell> = Set() }
+
+fn height(soil: Soil) -> Int { soil.topsoil + soil.loose_subsoil + soil.firm_subsoil }
+
+fn Plain.turn(edit self, cell: Cell, east: Int, south: Int) {
+  var here = @soils[cell]
+  top = height(here)
+  here.firm_subsoil = min(here.firm_subsoil, max(top - 25_000, 0))
+  here.loose_subsoil = top - here.topsoil - here.firm_subsoil
+  for (step, aim) in [(1, east), (columns, south), (-1, -east), (-columns, -south)] {
+    next = cell + step
+    if not patch.has(next) or @estate.fields.covers[next] != :open { continue }
+    mixed = here.topsoil + here.loose_subsoil
+    amount = min(max(aim, 0) + (top - height(@soils[next])).clamp(0, 90_000) / 18, mixed)
+    chalk = amount * here.loose_subsoil / max(mixed, 1)
+    here.loose_subsoil -= chalk
+    here.topsoil -= amount - chalk
+    @soils[next].loose_subsoil += chalk
+    @soils[next].topsoil += amount - chalk
+  }
+
+  @soils[cell] = here
+}
+
+fn Plain.plow_up_to(edit self, calendar: Calendar) {
+  loop {
+    cuts = patch.map(cell => (cell, @estate.routes[@year % 4].cuts[cell]))
+    for (cell, cut) in cuts.sorted_by(((_, cut)) => cut.due) {
+      is_due = @year < calendar.year() or cut.due <= calendar.tick()
+      if is_due and @estate.is_plowed(cell) and not @turned.has(cell) {
+        @turn(cell, cut.toss.east, cut.toss.south)
+        @turned.add(cell)
+      }
+    }
+
+    if @year == calendar.year() { return }
+    (@year, @turned) = (@year + 1, Set())
+  }
+}
+
+// A frame lasts for so many tenths of a second at Furrows, and hundredths at any other pace.
+type Step = frame(u8) | pace(Pace) | follow | change(Layout) | start_over(Layout)
+type Steps = List<Step> where it.size <= 14
+
+test "whatever is done, in any order, the soil and the date are the plain version's" (
+  steps: Steps,
+) {
+  set_time_limit(2m)
+  var world = World.new(rough_ground(), Layout.ridged.estate())
+  var plain = Plain { soils: rough_ground(), estate: Layout.ridged.estate() }
+  var calendar = Calendar(), pace = Pace.years
+  for step in steps {
+    match step {
+      :frame(length) => {
+        seconds = F64(length) / if pace == :furrows { 10.0 } else { 100.0 }
+        world.advance(seconds)
+        if pace != :paused { calendar.advance(seconds, pace) }
+      }
+      :pace(chosen) => {
+        world.set_pace(chosen)
+        pace = chosen
+      }
+      :follow => {
+        world.skip_to_plowing()
+        if pace != :paused { calendar.skip_to_plowing() }
+      }
+      :change(layout) => {
+        plain.estate = layout.estate()
+        world.set_estate(plain.estate)
+      }
+      :start_over(layout) => {
+        (plain, calendar) = (Plain { soils: rough_ground(), estate: layout.estate() }, Calendar())
+        world.start_over(rough_ground(), plain.estate)
+      }
+    }
+
+    if step is :frame(_) | :follow and pace != :paused { plain.plow_up_to(calendar) }
+    expect world.calendar == calendar and world.farm.year == plain.year and world.pace == pace
+    expect patch.all(cell => world.farm.land.soils[cell] == plain.soils[cell])
+  }
+
+  expect world.farm.land.soils == plain.soils
+}
