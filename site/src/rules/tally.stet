@@ -1,7 +1,7 @@
 // Measures what the plowing has done, by going over every cell.
 import ./crops { fertility }
 import ./farm { Farm }
-import ./grid { cell_count }
+import ./grid { Cell, cell_count }
 import ./soil { Soil, meter }
 
 // The soil is in units. `harvest` and each of `yields` is a percentage of what the same ground gave
@@ -27,6 +27,22 @@ fn Crops.add(edit self, now: Soil, first: Soil) {
 fn Crops.percent(self) -> Int { (100.0 * @now / @first).round().to_int() else 100 }
 
 pub fn Tally.of(farm: Farm) -> Tally {
+  // The totals are those of the soil as it lies, and so they're the first year's too.
+  claim result.topsoil
+    == farm.land.soils.sum(soil => soil.topsoil)
+    == farm.land.first.sum(soil => soil.topsoil)
+  claim result.subsoil
+    == farm.land.soils.sum(soil => soil.subsoil())
+    == farm.land.first.sum(soil => soil.subsoil())
+
+  // No cell has risen or fallen by more than it says, and some cell has by that much.
+  claim every cell: Cell {
+    -result.deepest_fall <= farm.land.rise(cell) <= result.highest_rise
+  }
+
+  claim result.highest_rise == 0 or any cell: Cell { farm.land.rise(cell) == result.highest_rise }
+  claim result.deepest_fall == 0 or any cell: Cell { farm.land.rise(cell) == -result.deepest_fall }
+
   var tally = Tally {}, farmland = 0, chalky = 0
   var all = Crops {}, by_field = List.filled(farm.estate.fields.count(), Crops {})
   for cell in 0..cell_count {
