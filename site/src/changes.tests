@@ -1,0 +1,77 @@
+// What the controls ask of the estate. No claim reaches these, since they're handlers of the page.
+import shading { Vec2, vec2 }
+import test_tabs { BrowserTab, css, wait }
+import ./looking { drag, open_hillside, plow_for, tap }
+
+with test_tabs
+
+// The name, the pattern and the direction of the field that's here.
+fn plan_at(tab: BrowserTab, at: Vec2) -> Text {
+  tab.click("Plow")
+  tap(tab, at)
+  shown = tab.texts(css(".field h2")) + tab.texts(css(".field [aria-pressed=true]"))
+  "{shown.join(", ")}, {tab.value("Direction")}"
+}
+
+// These are north and south in one field, and then in the field to its west.
+fn plans(tab: BrowserTab) -> List<Text> {
+  [vec2(200, 30), vec2(200, 60), vec2(130, 15)].map(at => plan_at(tab, at))
+}
+
+fn date_and_ledger(tab: BrowserTab) -> List<Text> {
+  wait(500ms)
+  tab.texts(css(".date > *")) + tab.texts(css(".figures dd"))
+}
+
+test "each change alters just its own fields, and Undo takes them back in turn, but not the soil" {
+  set_time_limit(10m)
+  tab = open_hillside()
+  tab.click("Pause")
+  (starveacre, linch) = ("Starveacre, Crosswise, 85", "Upper Linch, One way, 90")
+  first = plans(tab)
+  expect first == [starveacre, starveacre, linch]
+
+  tab.click("Hedge")
+  drag(tab, vec2(166, 50.5), vec2(254, 50.5))
+  divided = plans(tab)
+  expect divided == [starveacre, "Mill Furlong, Crosswise, 85", linch]
+
+  tap(tab, vec2(200, 60))
+  tab.click("Ridges")
+  replanned = plans(tab)
+  expect replanned == [starveacre, "Mill Furlong, Ridges, 85", linch]
+
+  plow_for(tab, 20)
+  at_pause = date_and_ledger(tab)
+  tab.click("Leave only ghosts")
+  expect plans(tab).all(plan => plan.contains("Pasture"))
+  for earlier in [replanned, divided, first] {
+    tab.click("Undo")
+    expect plans(tab) == earlier and date_and_ledger(tab) == at_pause
+  }
+
+  expect tab.is_disabled("Undo")
+}
+
+test "giving pasture a direction plows it up, and starting over leaves nothing to undo" {
+  set_time_limit(10m)
+  tab = open_hillside()
+  tab.click("Pause")
+  expect plan_at(tab, vec2(20, 125)).ends_with("Pasture, 90")
+  drag(tab, vec2(20, 116), vec2(20, 128))
+  expect plan_at(tab, vec2(20, 125)).ends_with("Ridges, 180") and tab.is_enabled("Undo")
+
+  tab.click("Start over")
+  tab.click("A patchwork parish")
+  expect plan_at(tab, vec2(20, 125)).ends_with("Pasture, 90") and tab.is_disabled("Undo")
+}
+
+test "planting or grubbing in the water meadow changes nothing" {
+  set_time_limit(10m)
+  tab = open_hillside()
+  for tool in ["Hedge", "Grub up"] {
+    tab.click(tool)
+    drag(tab, vec2(200, 150), vec2(225, 150))
+    expect tab.is_disabled("Undo")
+  }
+}
