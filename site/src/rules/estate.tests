@@ -15,6 +15,7 @@ test "both parts of a divided field are plowed as it was, and the larger keeps i
   plans = two_fields().with_covers(covers_of(["..#.#...."])).plans
   expect plans.map(plan => plan.name) == ["Small", "Upper Linch", "Large"]
   expect plans.map(plan => plan.bearing) == [10, 20, 20]
+  expect plans.map(plan => plan.first_crop) == [0, 1, 0]
 }
 
 test "a field on ground that was all hedge gets a plan of its own" {

@@ -42,6 +42,16 @@ test "a hedge that stops just short of a boundary is carried on to it" {
   expect field_count(near) == 2 and field_count(far) == 1
 }
 
+test "either end is carried 4 cells to an older hedge or to wild ground, and not 5" {
+  (reach, is_joined) = each((4, true), (5, false))
+  boundary = each(Cover.hedge, Cover.wild)
+  var covers = meadow()
+  for row in 0..32 { covers[row * grid.columns + 28] = boundary }
+
+  stroke: List<(Int, Int)> = [(0, 10), (28 - reach, 10)]
+  expect field_count(with_stroke(covers, each(stroke, stroke.reversed()))) == 2 + Int(is_joined)
+}
+
 test "a ring whose ends stop within 4 cells of each other is closed" {
   (end, is_closed) = each((126, true), (124, true), (123, false))
   ring = [(128, 70), (150, 70), (150, 95), (105, 95), (105, 70), (end, 70)]
@@ -60,6 +70,15 @@ test "an end is carried to a cell that's 12 along its stroke, and not to one tha
   twelve = with_stroke(meadow(), [(10, 10), (17, 10), (17, 11), (13, 11)])
   expect eleven.count(cover => cover == :hedge) == 12
   expect twelve[11 * grid.columns + 12] == :hedge
+}
+
+test "on a longer stroke too, either end is carried to a cell that's 12 along, and not 11" {
+  // The last cell that's in reach of (13, 11) is (10, 10). Cutting the corner brings it a step
+  // nearer.
+  (corner, is_carried) = each((17, true), (16, false))
+  hairpin: List<(Int, Int)> = [(13, 11), (corner, 11), (17, 10), (6, 10)]
+  covers = with_stroke(meadow(), each(hairpin, hairpin.reversed()))
+  expect (covers[11 * grid.columns + 12] == :hedge) == is_carried
 }
 
 test "an end that's near both an older hedge and its own stroke is carried to both" {

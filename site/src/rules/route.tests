@@ -41,6 +41,19 @@ test "a pass goes over every cell, whatever the bearing" (bearing: Bearing, is_r
   expect route.order.size == 26 and route.order.all(cell => is_under_a_plow(route, cell))
 }
 
+test "each field is plowed in the season of its own crop for that year" {
+  fields = Fields.survey(covers_of(List.filled(6, ".".repeat(64) + "#" + ".".repeat(64))))
+  plans = [0, 1].map(first_crop => Plan { name: "", pattern: :one_way, bearing: 90, first_crop })
+  course = each(0..4)
+  route = Route.new(fields, plans, course)
+  for field, cells in fields.cells_by_field() {
+    // These are wheat, flax, sainfoin and barley. A field of this size takes nearly all of its
+    // time.
+    start = [10_000, 240_000, 80_000, 180_000][(field + course) % 4]
+    expect cells.all(cell => start <= route.cuts[cell].due <= start + 340_000)
+  }
+}
+
 test "pasture isn't plowed" {
   route = route_of(awkward_field(), :pasture, 0)
   expect route.order.is_empty() and route.teams == [[]]
