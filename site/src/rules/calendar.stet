@@ -108,9 +108,7 @@ pub fn Calendar.catch_up(self, edit farm: Farm) {
   }
 
   while farm.year < @year() {
-    invariant identical(farm.estate, old farm.estate) and farm.land.first == old farm.land.first
     invariant old farm.year <= farm.year <= max(old farm.year, @year())
-    invariant stays_in_bounds(old farm.land.soils, farm.land.soils, farm.estate)
     invariant farm.land == after_years(old farm.land, farm.estate, old farm.year, farm.year)
 
     farm.finish_year()

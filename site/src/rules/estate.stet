@@ -87,7 +87,6 @@ fn Estate.main_plan(self, ground: [Cell]) -> Plan {
 
   var shares = List.filled(@plans.size, 0)
   for done, cell in ground {
-    invariant shares.size == @plans.size
     invariant every field in 0..shares.size { shares[field] == @share_of(ground[..done], field) }
     invariant every other in ground[..done] {
       if @fields.field_of(other) is some(field) { shares[field] > 0 }

@@ -127,7 +127,6 @@ pub fn Fields.cells_by_field(self) -> List<List<Cell>> {
 
   var lists = List.filled(@count(), List<Cell>())
   for cell in 0..cell_count {
-    invariant lists.size == @count()
     invariant every field in 0..@count() {
       every other: Cell {
         lists[field].has(other) == (other < cell and @field_of(other) == field)

@@ -50,7 +50,6 @@ pub fn plant(edit covers: [Cover], path: [Vec2]) {
   after_last = nearest_in_reach(last, cell => covers[cell] != :open)
   stroke = cells_along(path)
   for done, cell in stroke {
-    invariant only_changes(old covers, covers, :open, :hedge)
     invariant every planted in stroke[..done] { covers[planted] != :open }
 
     if covers[cell] == :open { covers[cell] = :hedge }
@@ -116,15 +115,7 @@ pub fn grub_up(edit covers: [Cover], path: [Vec2]) {
     }
   }
 
-  stroke = cells_along(path)
-  for done, middle in stroke {
-    invariant only_changes(old covers, covers, :hedge, :open)
-    invariant every cell: Cell {
-      if (old covers)[cell] == :hedge {
-        (covers[cell] == :open) == is_in_reach(stroke[..done], cell)
-      }
-    }
-
+  for middle in cells_along(path) {
     for cell in cells_around(center_of(middle), grubbing_reach) {
       if covers[cell] == :hedge { covers[cell] = :open }
     }

@@ -89,7 +89,11 @@ pub fn Land.turn(edit self, fields: Fields, cell: Cell, toss: Toss) {
   @soils[cell].loosen()
   height = @soils[cell].height()
   for done, side in Side.all {
+    // Each throw stays within the field.
     invariant fields_keep_their_soil(old @soils, @soils, fields)
+
+    // No throw takes over a quarter of the plow's depth, so only a cell that's all loose can run
+    // out.
     invariant @soils[cell].depth() >= plow_depth - done * plow_depth / 4
       or @soils[cell].firm_subsoil == 0
     invariant every other: Side {

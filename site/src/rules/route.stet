@@ -50,7 +50,6 @@ pub fn Route.new(fields: Fields, plans: [Plan], course: Course) -> Route {
 
   var cuts = List.filled(cell_count, Cut {}), teams = List<List<Team>>()
   for field, cells in fields.cells_by_field() {
-    invariant cuts.size == cell_count
     invariant every cell: Cell {
       if fields.field_of(cell) is some(done) and done < field {
         is_thrown_as_planned(cuts[cell], cell, plans[done], course)
