@@ -45,8 +45,7 @@ pub fn Calendar.advance(edit self, seconds: F64, pace: Pace) {
   // A pace doesn't change the date by itself. Only the time that's spent at it does.
   claim if seconds == 0.0 { @year() == old @year() and @month() == old @month() }
   claim if microseconds(seconds) == 0 or pace == :paused { @date() == old @date() }
-  claim @shown == old @shown + microseconds(seconds) * pace.seasons
-  claim @skipped == old @skipped + microseconds(seconds) * pace.skips
+  claim @has_run_from(old self, seconds, pace)
 
   // At the pace of the furrows, the teams that are shown are the ones that are plowing.
   claim if pace == :furrows { @shown_course() == crops.course_of(@year()) }
@@ -56,12 +55,21 @@ pub fn Calendar.advance(edit self, seconds: F64, pace: Pace) {
   if pace == :furrows { @courses_ahead = crops.course_of(@skipped / skipped_year) }
 }
 
+pub spec fn Calendar.has_run_from(self, before: Calendar, seconds: F64, pace: Pace) -> Bool {
+  @shown == before.shown + microseconds(seconds) * pace.seasons
+    and @skipped == before.skipped + microseconds(seconds) * pace.skips
+}
+
 // A time that's negative, or isn't a number, counts as none.
 fn microseconds(seconds: F64) -> Size { (seconds * 1e6).round().to_int_clamped(0, 1 << 40) }
 
+pub spec fn Calendar.is_april_or_later(self) -> Bool {
+  @month() is "April" | "May" | "June" | "July" | "August" | "September"
+}
+
 // Goes on to the autumn, if the year's plowing is nearly over.
 pub fn Calendar.skip_to_plowing(edit self) {
-  claim if old @month() is "April" | "May" | "June" | "July" | "August" | "September" {
+  claim if old @is_april_or_later() {
     @year() == old @year() + 1 and @month() == "November"
   } else {
     identical(self, old self)

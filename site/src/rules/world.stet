@@ -1,11 +1,11 @@
 // The farm and its clock. The page keeps one of these, and can only change it by these methods.
 import ./calendar { Calendar, Pace }
+import ./crops
 import ./estate { Estate }
 import ./farm { Farm, stays_in_bounds }
 import ./grid { Cell }
 import ./model { is_due, plowed_to }
 import ./soil { Soils }
-import ./crops
 
 pub type World { pub readonly farm: Farm, pub readonly calendar: Calendar, pub readonly pace: Pace }
   // The year that's being plowed is the calendar's.
@@ -47,7 +47,7 @@ pub fn World.new(soils: Soils, take estate: Estate) -> World {
 
 // Plowing that a change makes overdue during a pause waits until the clock runs.
 pub fn World.advance(edit self, seconds: F64) {
-  claim @pace == old @pace
+  claim @pace == old @pace and @calendar.has_run_from(old @calendar, seconds, @pace)
   claim if @pace != :paused { is_plowed_up_to_date(old @farm, @farm, @calendar) }
   claim if @pace == :furrows { @calendar.shown_course() == crops.course_of(@farm.year) }
 
@@ -59,8 +59,11 @@ pub fn World.advance(edit self, seconds: F64) {
 // The months that are skipped are plowed at once, since a pause may come before the next frame.
 pub fn World.skip_to_plowing(edit self) {
   claim @pace == old @pace
-  claim @calendar == old @calendar
-    or (@farm.year == old @farm.year + 1 and @calendar.month() == "November")
+  claim if @pace != :paused and old @calendar.is_april_or_later() {
+    @farm.year == old @farm.year + 1 and @calendar.month() == "November"
+  } else {
+    @calendar == old @calendar
+  }
 
   if @pace == :paused { return }
   @calendar.skip_to_plowing()
