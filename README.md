@@ -44,39 +44,86 @@ team on the map to follow.
 the clock runs, any of this year's plowing that's overdue is done, by the hedges and plans that
 stand then. So pasture that's plowed up in spring gets its year's plowing at once.
 
-**These are proved,** for any hedges, plans and soil:
+**A new field** is plowed as most of its ground was. The largest part of a divided field keeps the
+name, and no two fields share one. Planting and grubbing never change wild ground.
+
+## What's proved
+
+These hold for any hedges, plans and soil.
+
+**The soil**
 
 - Not a unit of topsoil or of subsoil is lost or made. Each field also keeps its own total of both
   while it's plowed.
 - No soil crosses a standing hedge. Turning a cell changes only that cell and open cells that share
   a side with it, and the soil under a hedge, on wild ground or in pasture doesn't change at all.
-- A year's route has every cell of every plowed field exactly once, and no other cell. A year can't
-  end until each of those has been turned, and none is turned twice, even if the hedges or the plans
-  change partway through.
+- A turn raises each open neighbor by the part of the toss that's aimed at it, plus an eighteenth of
+  any drop to it, up to a drop of 90 cm. It gives less only if the cell has no soil left at all. So
+  a throw is larger downhill than on the level, once the drop is a millimeter.
+- A turn cuts firm subsoil only in its own cell, and only down to the plow's depth.
+- The totals, highest bank and deepest cut that are worked out for the ledger are the soil's own.
+
+**The years**
+
+- A year's route has every cell of every plowed field exactly once, and no other cell. Each gets the
+  toss that's worked out from its own field's plan for that year.
+- Plowing turns just the cells that are due, in the route's order. A year can't end until each has
+  been turned, and none is turned twice, even if the hedges or the plans change partway through.
+- After each frame with the clock running, every year up to the calendar's has been plowed in full,
+  and nothing in this year is overdue.
+- The pace makes no difference to the soil. While the hedges and plans stand, the land on a given
+  day is the same however the time until then was cut into frames.
+
+**Hedges and plans**
+
 - Every open cell is in one field, open neighbors are in the same field, and each cell of a field
   has a way back to its gate.
-- Changing hedges or plans itself moves no soil, and whatever is done on the page, no cell is turned
-  while the clock is paused. That proof rests on Stet's model of a page, which is experimental.
-- No pace changes the calendar's year or month until some time has passed at it. While the calendar
-  runs at Furrows, it picks the crops and teams of its own year.
-- The amount that's reckoned for a throw is larger downhill than on the level, once the drop is a
-  millimeter, and is never less on steeper ground.
+- Planting only makes open ground into hedge, and leaves none open among the cells that were found
+  under the stroke. Grubbing only makes hedge into open ground, and takes just the cells that were
+  found in reach. Finding those cells is only tested.
+- Changing a field's plan keeps the hedges and the other plans. Changing the hedges gives the ones
+  that were asked for, and each field gets the pattern and direction that most of its ground had.
 
-**These are only tested:**
+**The clock**
 
-- That turning a cell really moves that amount, to the side that the plan says, and that this
-  raises ridges and lynchets.
-- That each cell is turned at the moment when its team's pass goes over it. The passes are laid out
-  in floats, and decide only when a cell is turned and which way it's thrown.
-- That a hedge you draw has no gaps, where its ends are carried, and which plan and name a new field
-  gets.
-- That a pause stops the date, and that overdue plowing is done as soon as the clock runs.
-- How far the date moves at each pace and when you follow a team, and that the page shows the
-  calendar's date and the teams that it picks.
-- That the faster paces plow every year, and that the soil ends up the same at any pace.
-- The ledger, the controls and the picture. The page's tests run the shaders, and look for the
-  fields, crops, hedges, teams, sheep, shadows, ridges, chalk, ghosts and the section. They run on a
-  GPU that's drawn in software, so the frame rate on a real one hasn't been measured.
+- Changing hedges or plans, or choosing a pace, changes neither the soil nor the date.
+- Unless you start over, the date never runs backward, a pause stops both the date and the soil, and
+  only plowing changes the soil. Starting over gives the first year, with nothing turned.
+- A frame moves the date by its length times the pace's rates. After one at Furrows, the calendar
+  picks the crops and teams of its own year.
+- The skip for following a team goes to the next November from April on, and otherwise nowhere.
+- On the page, only the frames, following a team and the Start over menu can move the date or the
+  soil, and only that menu can start over. The compiler checks that for every handler and task.
+
+**Where the proofs stop**
+
+- The clock's rules are proved of `World`'s methods. Only page/state.stet can write the page's
+  world, and each of its five short setters calls one of those methods. No claim would stop a new
+  one there from assigning another world, since the prover can't take claims about that var.
+- The proofs are about calls that return, and don't rule out a panic. Indexes and sums that aren't
+  proved safe are checked at run time, as is that an estate has one plan for each field, and that
+  some pass goes over each cell.
+- Nothing is proved about the geometry, which is in floats, or about what's drawn.
+
+## What's only tested
+
+- Which way a plan throws, at every bearing, and that this raises ridges and lynchets.
+- That each cell falls due at the moment when its team's pass goes over it, in its crop's season.
+  The passes decide only when a cell is turned.
+- That each throw has the cell's own mix of topsoil and subsoil. Random runs of frames, paces and
+  changes are compared, unit for unit, with a plain version of the plowing.
+- Which cells lie under a stroke or in reach of it, so that a hedge you draw has no gaps, and where
+  its ends are carried.
+- Which name and crop a new field gets, and that no two fields share a name.
+- That the paces' rates are the ones on their buttons, that the page measures its frames, and when
+  it asks for the skip to November.
+- That each control asks for the right hedges and plans, that Undo puts back the last ones, and that
+  starting over uses the untouched hill.
+- That the page shows the calendar's date and the teams that it picks, the ledger's figures, and its
+  chalk and harvests.
+- The picture. The page's tests run the shaders, and look for the fields, crops, hedges, teams,
+  sheep, shadows, ridges, chalk, ghosts and the section. They run on a GPU that's drawn in software,
+  so the frame rate on a real one hasn't been measured.
 
 ## Liberties that it takes
 
@@ -94,7 +141,9 @@ stand then. So pasture that's plowed up in spring gets its year's plowing at onc
 It's all in site/src.
 
 - **rules/** has no drawing. Start with soil.stet and land.stet, which turn one cell, and then
-  farm.stet, which plows a year. fields.stet, passes.stet and route.stet work out where and when.
+  farm.stet, which plows a year. fields.stet, passes.stet and route.stet work out where and when,
+  and world.stet ties the farm to the calendar. model.stet says plainly what plowing has to do, for
+  the claims.
 - **picture/** has the shaders. map.stet puts the map together, and section.stet draws the section.
 - **page/** has the state and the controls, and app.stet lays them out.
 
