@@ -11,6 +11,16 @@ test "joined fields take the plan of the larger" {
   expect two_fields().with_covers(covers_of(["........."])).plans == [two_fields().plans[1]]
 }
 
+test "small fields that are plowed alike outweigh a larger one that they're joined to" {
+  estate = Estate.new(Fields.survey(covers_of(["....#..#..."])), [
+    Plan { name: "Large", pattern: :crossed, bearing: 10 },
+    Plan { name: "Small", pattern: :one_way, bearing: 20 },
+    Plan { name: "Middling", pattern: :one_way, bearing: 20 },
+  ])
+
+  expect estate.with_covers(covers_of(["..........."])).plans == [estate.plans[2]]
+}
+
 test "both parts of a divided field are plowed as it was, and the larger keeps its name" {
   plans = two_fields().with_covers(covers_of(["..#.#...."])).plans
   expect plans.map(plan => plan.name) == ["Small", "Upper Linch", "Large"]
