@@ -50,7 +50,9 @@ pub fn Estate.with_plan(self, field: FieldId, plan: Plan) -> Estate {
 pub fn Estate.with_covers(self, covers: Covers) -> Estate {
   claim result.fields.covers == covers
   claim every field, ground in result.fields.cells_by_field() {
-    result.plans[field].plows_like(@main_plan(ground))
+    every other in @plans {
+      @area_plowed_like(ground, other) <= @area_plowed_like(ground, result.plans[field])
+    }
   }
 
   fields = Fields.survey(covers)
@@ -70,6 +72,11 @@ pub fn Estate.with_covers(self, covers: Covers) -> Estate {
   }
 
   Estate.new(fields, plans)
+}
+
+// How much of this ground has the plan's pattern and direction, whichever fields it's in.
+spec fn Estate.area_plowed_like(self, ground: [Cell], plan: Plan) -> Int {
+  ground.count(cell => @fields.field_of(cell) is some(field) and @plans[field].plows_like(plan))
 }
 
 spec fn Estate.share_of(self, ground: [Cell], field: FieldId) -> Int {
