@@ -5,7 +5,7 @@ import ./crops { Course, course_count }
 import ./fields { Covers, FieldId, Fields }
 import ./grid { Cell }
 import ./names
-import ./plan { Plan, cell_under }
+import ./plan { Plan, Plowing, cell_under }
 import ./route { Route }
 
 pub type Estate {
@@ -79,32 +79,28 @@ spec fn Estate.area_plowed_like(self, ground: [Cell], plan: Plan) -> Int {
   ground.count(cell => @fields.field_of(cell) is some(field) and @plans[field].plows_like(plan))
 }
 
-spec fn Estate.share_of(self, ground: [Cell], field: FieldId) -> Int {
-  ground.count(cell => @fields.field_of(cell) == field)
-}
-
-// The plan that covers the most of this ground.
+// The plan of the largest field among those that are plowed as most of this ground is.
 fn Estate.main_plan(self, ground: [Cell]) -> Plan {
-  claim if any cell in ground { @fields.covers[cell] == :open } {
-    any main, plan in @plans {
-      result == plan
-        and every other in 0..@plans.size { @share_of(ground, other) <= @share_of(ground, main) }
-    }
+  claim every other in @plans {
+    @area_plowed_like(ground, other) <= @area_plowed_like(ground, result)
   }
 
-  var shares = List.filled(@plans.size, 0)
+  var shares = List.filled(@plans.size, 0), areas = Map<Plowing, Int>()
   for done, cell in ground {
-    invariant every field in 0..shares.size { shares[field] == @share_of(ground[..done], field) }
-    invariant every other in ground[..done] {
-      if @fields.field_of(other) is some(field) { shares[field] > 0 }
+    invariant every plan in @plans {
+      (areas.get(plan.plowing()) else 0) == @area_plowed_like(ground[..done], plan)
     }
 
-    if @fields.field_of(cell) is some(field) { shares[field] += 1 }
+    field = @fields.field_of(cell) else continue
+    shares[field] += 1
+    areas.get_or_insert(@plans[field].plowing(), 0) += 1
   }
 
-  field = shares.find(shares.max() else 0)
-  if field is some(it) and shares[it] > 0 {
-    @plans[it]
+  main = List
+    .filled_by(@plans.size, field => field)
+    .max_by(field => (areas.get(@plans[field].plowing()) else 0, shares[field]))
+  if main is some(field) and not areas.is_empty() {
+    @plans[field]
   } else {
     Plan { name: "", pattern: :ridges, bearing: 0 }
   }

@@ -21,6 +21,10 @@ pub fn bearing_of(way: Vec2) -> Bearing {
 // `first_crop` is the field's place in the rotation in the first year.
 pub data Plan { name: Text, pattern: Pattern, bearing: Bearing, first_crop: Course = 0 }
 
+pub type Plowing = (Pattern, Bearing)
+
+pub fn Plan.plowing(self) -> Plowing { (@pattern, @bearing) }
+
 pub spec fn Plan.plows_like(self, other: Plan) -> Bool {
   @pattern == other.pattern and @bearing == other.bearing
 }
