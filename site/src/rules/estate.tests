@@ -28,6 +28,13 @@ test "both parts of a divided field are plowed as it was, and the larger keeps i
   expect plans.map(plan => plan.first_crop) == [0, 1, 0]
 }
 
+test "the fourth field that one stroke splits off gets a new crop too" {
+  whole = two_fields().with_covers(covers_of([".........."]))
+  plans = whole.with_covers(covers_of(["..#.#.#.#."])).plans
+  expect plans.map(plan => plan.first_crop == whole.plans[0].first_crop)
+    == [true, false, false, false, false]
+}
+
 test "a field on ground that was all hedge gets a plan of its own" {
   expect two_fields().with_covers(covers_of(["##.##"])).plans.map(plan => plan.name)
     == ["Upper Linch"]
