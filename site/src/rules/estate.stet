@@ -55,6 +55,12 @@ pub fn Estate.with_covers(self, covers: Covers) -> Estate {
     }
   }
 
+  // A field either keeps the whole plan that it comes from, or has another crop.
+  claim every field, ground in result.fields.cells_by_field() {
+    result.plans[field] == @main_plan(ground)
+      or result.plans[field].first_crop != @main_plan(ground).first_crop
+  }
+
   fields = Fields.survey(covers)
   cells = fields.cells_by_field()
   var plans = cells.map(ground => @main_plan(ground)), used = Set<Text>()
