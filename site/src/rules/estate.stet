@@ -63,7 +63,8 @@ pub fn Estate.with_covers(self, covers: Covers) -> Estate {
 
   fields = Fields.survey(covers)
   cells = fields.cells_by_field()
-  var plans = cells.map(ground => @main_plan(ground)), used = Set<Text>()
+  inherited = cells.map(ground => @main_plan(ground))
+  var plans = copy inherited, used = Set<Text>()
   var unnamed = List<FieldId>()
   for field in List.filled_by(cells.size, field => field).sorted_by(field => -cells[field].size) {
     name = plans[field].name
@@ -73,7 +74,7 @@ pub fn Estate.with_covers(self, covers: Covers) -> Estate {
   for count, field in unnamed {
     edit plan = plans[field]
     plan.name = names.first_unused(used)
-    plan.first_crop = (plan.first_crop + count + 1) % course_count
+    plan.first_crop = (inherited[field].first_crop + 1 + count % (course_count - 1)) % course_count
     used.add(plan.name)
   }
 
