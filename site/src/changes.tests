@@ -75,3 +75,29 @@ test "planting or grubbing in the water meadow changes nothing" {
     expect tab.is_disabled("Undo")
   }
 }
+
+test "turning a field by the arrow keys doesn't push a grubbed hedge out of Undo's reach" {
+  set_time_limit(10m)
+  tab = open_hillside()
+  tab.click("Pause")
+  first = plans(tab)
+  tab.click("Grub up")
+  tap(tab, vec2(165, 30))
+  for _ in 0..45 { tab.press_in("Direction", "right") }
+  expect tab.value("Direction") == "130"
+
+  tab.click("Undo")
+  expect tab.value("Direction") == "85"
+  tab.click("Undo")
+  expect plans(tab) == first
+}
+
+test "after leaving only ghosts twice, one Undo brings the hedges back" {
+  set_time_limit(10m)
+  tab = open_hillside()
+  first = plans(tab)
+  tab.click("Leave only ghosts")
+  tab.click("Leave only ghosts")
+  tab.click("Undo")
+  expect plans(tab) == first
+}
