@@ -27,6 +27,9 @@ claim never uses World.skip_to_plowing except [camera.toggle_following, camera.f
 claim never uses World.start_over except [StartOver]
 claim never uses World.new except [state.first_world]
 
+// No control can change the hedges or the plans without Undo's knowing.
+claim never uses World.set_estate except [session.change, session.undo]
+
 view Page() {
   <main class="dark" on.keydown={help.press(event)}>
     <header>

@@ -1,6 +1,6 @@
 // What the controls ask of the estate. No claim reaches these, since they're handlers of the page.
 import shading { Vec2, vec2 }
-import test_tabs { BrowserTab, css, wait }
+import test_tabs { BrowserTab, css, open_tab, wait }
 import ./looking { drag, open_hillside, plow_for, tap }
 
 with test_tabs
@@ -100,4 +100,59 @@ test "after leaving only ghosts twice, one Undo brings the hedges back" {
   tab.click("Leave only ghosts")
   tab.click("Undo")
   expect plans(tab) == first
+}
+
+test "a button of the panel that's pressed again takes no further step of Undo" {
+  set_time_limit(10m)
+  tab = open_tab("/")
+  for button in tab.texts(css("aside button")) {
+    tab.click(button)
+    tab.click(button)
+    tab.press("ctrl+z")
+    expect tab.is_disabled("Undo")
+  }
+}
+
+type Move = left | right | ridges | undo
+type Moves = List<Move> where it.size <= 6
+
+test "Undo has one step for each change, where a run of turns by the slider is one change" (
+  moves: Moves,
+) {
+  set_time_limit(10m)
+  tab = open_tab("/")
+
+  // The pattern and the direction after each change.
+  var seen: List<(Text, Int)> = [("One way", 90)], is_turning = false
+  for move in moves {
+    (pattern, bearing) = copy seen[seen.size - 1]
+    match move {
+      :undo => {
+        tab.press("ctrl+z")
+        seen.truncate(max(seen.size - 1, 1))
+        is_turning = false
+      }
+      :ridges => {
+        tab.click("Ridges")
+        if pattern != "Ridges" {
+          seen.push(("Ridges", bearing))
+          is_turning = false
+        }
+      }
+      :left | :right => {
+        tab.press_in("Direction", move.name)
+        if is_turning { _ = seen.pop() }
+        turned = (pattern, if move == :left { bearing - 1 } else { bearing + 1 })
+        is_turning = seen.last() != turned
+        if is_turning { seen.push(turned) }
+      }
+    }
+  }
+
+  for steps, (pattern, bearing) in reverse seen {
+    expect tab.is_enabled("Undo") == (steps > 0)
+    expect tab.attribute(pattern, "aria-pressed") == "true"
+      and tab.value("Direction") == "{bearing}"
+    tab.press("ctrl+z")
+  }
 }
