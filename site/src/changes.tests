@@ -1,4 +1,5 @@
 // What the controls ask of the estate. No claim reaches these, since they're handlers of the page.
+import random
 import shading { Vec2, vec2 }
 import test_tabs { BrowserTab, css, open_tab, wait }
 import ./looking { drag, open_hillside, plow_for, tap }
@@ -113,19 +114,23 @@ test "a button of the panel that's pressed again takes no further step of Undo" 
   }
 }
 
-type Move = left | right | ridges | undo
-type Moves = List<Move> where it.size <= 6
+fn shows_plan(tab: BrowserTab, pattern: Str, bearing: Int) -> Bool {
+  tab.attribute(pattern, "aria-pressed") == "true" and tab.value("Direction") == "{bearing}"
+}
 
-test "Undo has one step for each change, where a run of turns by the slider is one change" (
-  moves: Moves,
-) {
+type Move = left | right | ridges | undo
+
+test "Undo has one step for each change, where a run of turns by the slider is one change" {
   set_time_limit(10m)
   tab = open_tab("/")
+  var rng = random.new(u64(each(0..4)))
 
   // The pattern and the direction after each change.
   var seen: List<(Text, Int)> = [("One way", 90)], is_turning = false
-  for move in moves {
+  for _ in 0..40 {
     (pattern, bearing) = copy seen[seen.size - 1]
+    expect shows_plan(tab, pattern, bearing) and tab.is_enabled("Undo") == (seen.size > 1)
+    move = Move.all[rng.below(Move.all.size)]
     match move {
       :undo => {
         tab.press("ctrl+z")
@@ -150,9 +155,17 @@ test "Undo has one step for each change, where a run of turns by the slider is o
   }
 
   for steps, (pattern, bearing) in reverse seen {
-    expect tab.is_enabled("Undo") == (steps > 0)
-    expect tab.attribute(pattern, "aria-pressed") == "true"
-      and tab.value("Direction") == "{bearing}"
+    expect shows_plan(tab, pattern, bearing) and tab.is_enabled("Undo") == (steps > 0)
     tab.press("ctrl+z")
   }
+}
+
+test "turns of two fields are two steps of Undo" {
+  set_time_limit(10m)
+  tab = open_tab("/")
+  tab.press_in("Direction", "right")
+  tab.press("n")
+  tab.press_in("Direction", "right")
+  tab.click("Undo")
+  expect tab.value("Direction") == "90" and tab.is_enabled("Undo")
 }

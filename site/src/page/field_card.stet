@@ -43,7 +43,7 @@ pub view FieldCard() {
             min="0"
             max="359"
             value={Int(plan.bearing)}
-            on.change={session.set_bearing(value.clamp(0, 359))}
+            on.change={session.set_bearing(value.clamp(0, 359), is_by_slider: true)}
           />
         </label>
       </div>

@@ -27,6 +27,9 @@ data Layout { covers: Covers, plans: List<Plan> }
 
 var history = History<Layout>.new(max_steps: 40)
 
+// The field that the latest step turned, if that was done by the slider.
+var last_turned: FieldId? = none
+
 pub live can_undo = @history.can_undo()
 
 pub fn set_lens(lens: Lens) { @lens = lens }
@@ -35,6 +38,7 @@ pub fn start_over(parish: Parish) {
   state.start_over(parish)
   @chosen_place = first_choice
   @history.clear()
+  @last_turned = none
   @revision += 1
 }
 
@@ -48,35 +52,30 @@ pub fn choose_next_field() {
 }
 
 pub fn set_pattern(pattern: Pattern) {
-  if @chosen_plan is some(plan) { change_plan(Plan { ..plan, pattern }) }
+  (some(field), some(plan)) = (@chosen_field, @chosen_plan) else return
+  change(state.world.farm.estate.with_plan(field, Plan { ..plan, pattern }))
 }
 
 // To give pasture a direction is to plow it up.
-pub fn set_bearing(bearing: Bearing) {
-  plan = @chosen_plan else return
-  change_plan(Plan {
-    ..plan,
-    bearing,
-    pattern: if plan.pattern == :pasture { :ridges } else { plan.pattern },
-  })
-}
-
-fn change_plan(plan: Plan) {
-  if @chosen_field is some(field) and @chosen_plan != plan {
-    change(state.world.farm.estate.with_plan(field, plan))
-  }
+pub fn set_bearing(bearing: Bearing, is_by_slider: Bool = false) {
+  (some(field), some(plan)) = (@chosen_field, @chosen_plan) else return
+  pattern = if plan.pattern == :pasture { Pattern.ridges } else { plan.pattern }
+  change(
+    state.world.farm.estate.with_plan(field, Plan { ..plan, bearing, pattern }),
+    turned: if is_by_slider { field } else { none },
+  )
 }
 
 pub fn plant_hedge(path: [Vec2]) {
   var covers = state.world.farm.estate.fields.covers
   hedges.plant(edit covers, path)
-  change_covers(covers)
+  change(state.world.farm.estate.with_covers(covers))
 }
 
 pub fn grub_up(path: [Vec2]) {
   var covers = state.world.farm.estate.fields.covers
   hedges.grub_up(edit covers, path)
-  change_covers(covers)
+  change(state.world.farm.estate.with_covers(covers))
 }
 
 // Grubs up every hedge and puts the land down to grass, as one step. No field is left chosen, since
@@ -89,25 +88,32 @@ pub fn abandon() {
   change(Estate.new(joined.fields, joined.plans.map(plan => Plan { ..plan, pattern: :pasture })))
 }
 
-fn change_covers(covers: Covers) {
-  if covers != state.world.farm.estate.fields.covers {
-    change(state.world.farm.estate.with_covers(covers))
+fn layout_of(estate: Estate) -> Layout {
+  Layout { covers: estate.fields.covers, plans: estate.plans }
+}
+
+// The keys move the slider a degree at a time, which would soon use up Undo's steps. So a turn
+// that follows another of the same field takes over its step.
+fn change(take estate: Estate, turned: FieldId? = none) {
+  var before = layout_of(state.world.farm.estate)
+  after = layout_of(estate)
+  if after == before { return }
+
+  if turned is not none and turned == @last_turned { @history.undo(edit before) }
+  @last_turned = none
+  if after != before {
+    @history.record(before)
+    @last_turned = turned
   }
-}
 
-fn layout() -> Layout {
-  Layout { covers: state.world.farm.estate.fields.covers, plans: state.world.farm.estate.plans }
-}
-
-fn change(take estate: Estate) {
-  @history.record(layout())
   state.set_estate(estate)
   @revision += 1
 }
 
 pub fn undo() {
-  var earlier = layout()
+  var earlier = layout_of(state.world.farm.estate)
   if not @history.undo(edit earlier) { return }
+  @last_turned = none
   state.set_estate(Estate.new(Fields.survey(earlier.covers), earlier.plans))
   @revision += 1
 }
