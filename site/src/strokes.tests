@@ -1,5 +1,6 @@
 // What a stroke on the map does, however it begins and ends.
 import test_tabs { BrowserTab, css, open_blank_tab }
+import ./page/tools { Tool }
 
 with test_tabs
 
@@ -22,4 +23,46 @@ test "a pinch whose first finger slips leaves the section where it was" {
   tab.finger_up(finger: 2)
   tab.finger_up()
   expect tab.texts(css(".key.start")) == ["Section, 85 m long"]
+}
+
+// The section, the chosen field and its plan, and whether there's anything to undo.
+fn made(tab: BrowserTab) -> (List<Text>, Text, Bool) {
+  (tab.texts(css(".key.start, .field h2")), tab.value("Direction"), tab.is_enabled("Undo"))
+}
+
+// This crosses a hedge, so that every tool has something to change.
+fn start_stroke(tab: BrowserTab, tool: Tool) {
+  tab.tap(tool.label)
+  tab.finger_down(css(".surface"), 100.0, 130.0)
+  tab.finger_move(css(".surface"), 180.0, 140.0)
+}
+
+type Interruption = second_finger | canceled | another_tool
+
+test "with any tool, a stroke that's broken off changes nothing, and one that's ended does" {
+  set_time_limit(10m)
+  tool = each(Tool.all.filter(tool => tool != :move))
+  tab = open_on_phone()
+  before = made(tab)
+  for interruption in Interruption.all {
+    start_stroke(tab, tool)
+    match interruption {
+      :second_finger => {
+        tab.finger_down(css(".surface"), 250.0, 180.0, finger: 2)
+        tab.finger_up(finger: 2)
+        tab.finger_up()
+      }
+      :canceled => tab.cancel_touch()
+      :another_tool => {
+        tab.press("m")
+        tab.finger_up()
+      }
+    }
+
+    expect made(tab) == before
+  }
+
+  start_stroke(tab, tool)
+  tab.finger_up()
+  expect made(tab) != before
 }
