@@ -23,8 +23,11 @@ const sapling = srgb(0x9fd463)
 const blaze = srgb(0xe8663c)
 
 pub var tool = Tool.plow
-pub var trench = Trench { from: vec2(108, 70), to: vec2(134, 120) }
+var dug = Trench { from: vec2(108, 70), to: vec2(134, 120) }
 var stroke: List<Vec2> = []
+
+// The section follows a stroke as it's drawn, and goes back if that's broken off.
+pub live trench = if @tool == :trench { trench_along(@stroke) else @dug } else { @dug }
 
 pub fn pick(tool: Tool) { (@tool, @stroke) = (tool, []) }
 
@@ -35,13 +38,20 @@ pub fn begin(at: Vec2) {
 }
 
 pub fn extend(at: Vec2) {
+  if @tool is :plow | :trench { return stretch_to(at) }
   if @stroke.last() is some(last) and (at - last).length() > 0.7 { @stroke.push(at) }
-  if @tool == :trench and @stroke.first() is some(from) { dig_trench(from, at) }
 }
 
-fn dig_trench(from: Vec2, to: Vec2) {
-  dug = Trench { from: hillside.nearest_on_map(from), to: hillside.nearest_on_map(to) }
-  if (dug.to - dug.from).length() >= shortest_drag { @trench = dug }
+// Makes the stroke a straight line from where it began.
+fn stretch_to(at: Vec2) {
+  if @stroke.first() is some(from) { @stroke = [from, at] }
+}
+
+// This is none if the stroke is too short.
+fn trench_along(points: [Vec2]) -> Trench? {
+  (from, to) =
+    (hillside.nearest_on_map(try points.first()), hillside.nearest_on_map(try points.last()))
+  if (to - from).length() >= shortest_drag { Trench { from, to } } else { none }
 }
 
 pub fn cancel() { @stroke = [] }
@@ -61,7 +71,8 @@ pub fn finish() {
       session.choose_field_at(from)
       session.set_bearing(bearing_of(to - from))
     }
-    :plow | :trench | :move => {}
+    :trench => @dug = trench_along(points) else return
+    :plow | :move => {}
   }
 }
 
