@@ -1,5 +1,7 @@
 // What a stroke on the map does, however it begins and ends.
-import test_tabs { BrowserTab, css, open_blank_tab }
+import shading { vec2 }
+import test_tabs { BrowserTab, css, open_blank_tab, open_tab }
+import ./looking { drag }
 import ./page/tools { Tool }
 
 with test_tabs
@@ -65,4 +67,11 @@ test "with any tool, a stroke that's broken off changes nothing, and one that's 
   start_stroke(tab, tool)
   tab.finger_up()
   expect made(tab) != before
+}
+
+test "a drag across a field from hedge to hedge steers it" {
+  set_time_limit(10m)
+  tab = open_tab("/")
+  drag(tab, vec2(165.2, 30.3), vec2(95, 30.3))
+  expect tab.texts(css(".field h2")) == ["Upper Linch"] and tab.value("Direction") == "270"
 }
