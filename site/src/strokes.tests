@@ -75,3 +75,21 @@ test "a drag across a field from hedge to hedge steers it" {
   drag(tab, vec2(165.2, 30.3), vec2(95, 30.3))
   expect tab.texts(css(".field h2")) == ["Upper Linch"] and tab.value("Direction") == "270"
 }
+
+test "a drag steers the first field that it crosses, whatever it begins on" {
+  set_time_limit(10m)
+  tab = open_tab("/")
+
+  // These begin in a field, on a hedge, in the woods, off the map, on the green and in the meadow.
+  for (from, to, name, direction) in [
+    (vec2(150, 20), vec2(230, 20), "Upper Linch", "90"),
+    (vec2(165.2, 30.3), vec2(200, 30.3), "Starveacre", "90"),
+    (vec2(250, 10), vec2(120, 10), "Starveacre", "270"),
+    (vec2(-3, 40), vec2(120, 40), "White Knap", "90"),
+    (vec2(62, 135), vec2(62, 90), "Town Close", "0"),
+    (vec2(200, 141), vec2(200, 40), "Crooked Lands", "0"),
+  ] {
+    drag(tab, from, to)
+    expect tab.texts(css(".field h2")) == [name] and tab.value("Direction") == direction
+  }
+}
