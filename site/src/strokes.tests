@@ -84,7 +84,7 @@ test "a drag steers the first field that it crosses, whatever it begins on" {
   for (from, to, name, direction) in [
     (vec2(150, 20), vec2(230, 20), "Upper Linch", "90"),
     (vec2(165.2, 30.3), vec2(200, 30.3), "Starveacre", "90"),
-    (vec2(250, 10), vec2(120, 10), "Starveacre", "270"),
+    (vec2(252, 20), vec2(120, 20), "Starveacre", "270"),
     (vec2(-3, 40), vec2(120, 40), "White Knap", "90"),
     (vec2(62, 135), vec2(62, 90), "Town Close", "0"),
     (vec2(200, 141), vec2(200, 40), "Crooked Lands", "0"),

@@ -17,6 +17,7 @@ pub var revision = 0
 
 // Fields come and go as hedges change, so the one that's chosen is remembered by a place in it.
 const first_choice = vec2(130, 48)
+const no_choice = hillside.hamlet
 var chosen_place = first_choice
 
 pub live chosen_field: FieldId? = state.world.farm.estate.field_at(@chosen_place)
@@ -43,6 +44,13 @@ pub fn start_over(parish: Parish) {
 }
 
 pub fn choose_field_at(at: Vec2) { @chosen_place = at }
+
+// Chooses the first field that a path comes to, or none if it crosses none.
+pub fn choose_field_along(path: [Vec2]) {
+  covers = state.world.farm.estate.fields.covers
+  open = hedges.cells_along(path).first_where(cell => covers[cell] == :open)
+  @chosen_place = open.map(cell => center_of(cell)) else no_choice
+}
 
 pub fn choose_next_field() {
   gates = state.world.farm.estate.fields.gates
@@ -83,7 +91,7 @@ pub fn grub_up(path: [Vec2]) {
 pub fn abandon() {
   var covers = state.world.farm.estate.fields.covers
   hedges.grub_up_all(edit covers)
-  @chosen_place = hillside.hamlet
+  @chosen_place = no_choice
   joined = state.world.farm.estate.with_covers(covers)
   change(Estate.new(joined.fields, joined.plans.map(plan => Plan { ..plan, pattern: :pasture })))
 }

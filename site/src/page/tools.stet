@@ -68,7 +68,7 @@ pub fn finish() {
     :hedge => session.plant_hedge(points)
     :grub => session.grub_up(points)
     :plow if (to - from).length() >= shortest_drag => {
-      session.choose_field_at(from)
+      session.choose_field_along(points)
       session.set_bearing(bearing_of(to - from))
     }
     :trench => @dug = trench_along(points) else return
