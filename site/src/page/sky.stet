@@ -24,11 +24,15 @@ pub action lower_sun() {
   }
 }
 
-fn drag_sun(event: PointerEvent) {
+fn set_elevation(elevation: Int) {
   lower_sun.stop()
+  @elevation = elevation
+}
+
+fn drag_sun(event: PointerEvent) {
   at = vec2(F32(event.x / event.width - 0.5), F32(event.y / event.height - 0.5)) * 2.4
   @bearing = bearing_of(at)
-  @elevation = ((1 - at.length()) * 75).round().to_int_clamped(lowest, highest)
+  set_elevation(((1 - at.length()) * 75).round().to_int_clamped(lowest, highest))
 }
 
 pub view SunDial() {
@@ -53,7 +57,7 @@ pub view SunDial() {
       <circle class="knob" cx={@knob.x} cy={@knob.y} r="0.19"/>
     </svg>
     <label>
-      "Sun's height" <input type="range" min={lowest} max={highest} value={edit @elevation}/>
+      "Sun's height" <input type="range" min={lowest} max={highest} value={@elevation} on.input={set_elevation(value)}/>
     </label>
     <label>"Sun's bearing" <input type="range" min="0" max="359" value={edit @bearing}/></label>
   </div>
