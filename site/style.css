@@ -111,6 +111,10 @@ aside dt { font-size: 0.85rem; font-weight: 400; color: var(--muted-foreground);
   .hint { padding: 2px 8px; font-size: 0.8rem; }
 }
 
+@media (max-width: 860px) {
+  .toolbar button[aria-pressed="false"] span { display: none; }
+}
+
 @media (max-width: 700px) {
   main > header { gap: 5px 10px; padding: 8px 10px; }
   h1, .date strong { font-size: 1.1rem; }
@@ -118,7 +122,10 @@ aside dt { font-size: 0.85rem; font-weight: 400; color: var(--muted-foreground);
   header .segmented, header .segmented button { flex: 1 1 100%; }
   .actions { flex-wrap: wrap; }
   .actions button { padding-inline: 7px; font-size: 0.9rem; }
-  .toolbar button[aria-pressed="false"] span { display: none; }
   main { grid-template: "bar" auto "map" 95vw "section" 170px "panel" auto / minmax(0, 1fr); height: auto; }
   aside { border-left: 0; }
+}
+
+@media (max-width: 380px) {
+  .stage .zoomable-buttons { top: 10px; bottom: auto; }
 }
