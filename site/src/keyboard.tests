@@ -1,5 +1,8 @@
 // What someone who has only a keyboard can do on the map.
+import shading { vec2 }
 import test_tabs { BrowserTab, css, open_tab }
+import ./looking { color_at, drag, look, open_hillside }
+import ./page/tools { Tool }
 
 with test_tabs
 
@@ -18,4 +21,66 @@ test "the keyboard can plant a hedge" {
   tab_to_map(tab)
   for key in ["enter", "shift+up", "enter"] { tab.press(key) }
   expect tab.is_enabled("Undo")
+}
+
+// The section, and the name and direction of each field, which brings the choice round again.
+fn survey(tab: BrowserTab) -> List<Text> {
+  var seen = tab.texts(css(".key.start"))
+  for _ in 0..14 {
+    tab.press("n")
+    seen.push("{tab.texts(css(".field h2")).join("")}, {tab.value("Direction")}")
+  }
+
+  seen
+}
+
+fn choose_with_keys(tab: BrowserTab, tool: Tool) {
+  tab.press_in(tool.label, "enter")
+  tab.focus(css(".surface"))
+}
+
+test "with any tool, the keys draw what the mouse does" {
+  set_time_limit(10m)
+  tool = each(Tool.all.filter(tool => tool != :move))
+  tab = open_tab("/")
+  untouched = survey(tab)
+
+  tab.reload()
+  tab.click(tool.label)
+  drag(tab, vec2(129.5, 90.5), vec2(129.5, 50.5))
+  by_mouse = survey(tab)
+
+  // The cross starts at (128, 80), in the middle of the map.
+  tab.reload()
+  choose_with_keys(tab, tool)
+  for key in ["right", "shift+down", "enter"] { tab.press(key) }
+  for _ in 0..4 { tab.press("shift+up") }
+  tab.press("enter")
+  expect survey(tab) == by_mouse and by_mouse != untouched
+}
+
+test "Enter twice in one place is a tap, and Escape or leaving the map breaks a stroke off" {
+  set_time_limit(10m)
+  tab = open_tab("/")
+  choose_with_keys(tab, :hedge)
+  for key in ["enter", "shift+up", "escape", "enter", "enter"] { tab.press(key) }
+  expect tab.texts(css(".field h2")) == ["Middle Linch"] and tab.is_disabled("Undo")
+
+  for key in ["enter", "shift+left", "tab", "shift+tab", "enter"] { tab.press(key) }
+  expect tab.is_disabled("Undo")
+}
+
+test "the cross is drawn, and takes a zoomed-in view with it as far as the edge of the map" {
+  set_time_limit(10m)
+  tab = open_hillside()
+  tab.click("Bare soil")
+  tab.click("Zoom in")
+  tab.focus(css(".surface"))
+  for key in ["shift+up", "shift+up", "shift+up"] { tab.press(key) }
+  look(tab)
+  expect color_at(tab, 128.0, 80.0).is_white() and color_at(tab, 250.0, 80.0).is_brown()
+
+  for _ in 0..20 { tab.press("shift+right") }
+  look(tab)
+  expect color_at(tab, 128.0, 80.0).is_brown() and color_at(tab, 254.0, 60.0).is_green()
 }
