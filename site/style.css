@@ -46,6 +46,7 @@ button[aria-pressed="true"] { background: var(--wheat); border-color: var(--whea
 
 .stage { grid-area: map; position: relative; overflow: hidden; background: #1d2814; }
 .surface { position: absolute; inset: 0; touch-action: none; cursor: crosshair; }
+.surface:focus-visible { outline-offset: -3px; }
 .surface.moving { cursor: grab; }
 canvas { display: block; width: 100%; height: 100%; }
 .no-gpu { position: absolute; inset: 1rem 1rem auto; }

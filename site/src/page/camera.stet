@@ -23,6 +23,8 @@ pub fn zoom_by(scale: F32) {
   @is_following = false
 }
 
+pub fn center_on(at: Vec2) { @viewport.center_on(at) }
+
 pub fn stop_following() { @is_following = false }
 
 pub fn toggle_following() {

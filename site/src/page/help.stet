@@ -57,6 +57,7 @@ pub view Help() {
         "“Years” and “Centuries” are time-lapses: every year is plowed, but the seasons are shown "
         "slowly. Undo puts back hedges and plans, and never soil."
       </p>
+      <p>"To draw with the keyboard, Tab to the map. {tools.keys_hint}"</p>
       <shortcuts.Sheet commands={commands}/>
       <button class="primary" on.click={@is_open = false}>"Back to the fields"</button>
     </dialog.Dialog>

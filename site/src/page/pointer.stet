@@ -4,6 +4,7 @@ import extra/gestures
 import extra/zoomable/buttons { Buttons }
 import ../picture/viewport { most_zoom }
 import ./camera
+import ./keys
 import ./tools
 
 var pointers = gestures.Pointers.new()
@@ -19,6 +20,7 @@ fn place_of(event: PointerEvent) -> Vec2 {
 // One finger or the main button uses the tool. Any other drag moves the map.
 fn press(event: PointerEvent) {
   @pointers.press(event)
+  keys.leave()
   camera.stop_following()
   if @pointers.count() == 1 and event.button == 0 {
     tools.begin(place_of(event))
@@ -48,6 +50,12 @@ pub view Surface(children: view()) {
   <div
     class="surface"
     class.moving={tools.tool == :move}
+    tabindex="0"
+    role="application"
+    aria-label="Map"
+    on.keydown={keys.press(event)}
+    on.keyup={keys.release(event)}
+    on.blur={keys.leave()}
     on.pointerdown={press(event)}
     on.pointermove={drag(event)}
     on.pointerup={lift(event)}

@@ -7,6 +7,7 @@ import ../picture/figures
 import ../picture/map { Annotations, Picture, Subject }
 import ../picture/scene { Scene }
 import ./camera
+import ./keys
 import ./pointer
 import ./session
 import ./sky
@@ -64,7 +65,7 @@ fn subject() -> Subject {
 // Contours show which way is downhill, which matters most while a line is being drawn.
 fn annotations() -> Annotations {
   Annotations {
-    marks: tools.marks(),
+    marks: tools.marks() + keys.marks(),
     has_contours: tools.is_drawing() or tools.tool == :hedge or session.lens == :change,
   }
 }
@@ -88,7 +89,7 @@ pub view Stage() {
       ></canvas>
     </pointer.Surface>
     if @has_gpu == false { <p class="alert no-gpu">"This page needs WebGPU."</p> }
-    <Toolbar/>
+    <Toolbar is_by_keys={keys.is_aiming}/>
   </div>
 }
 

@@ -16,6 +16,8 @@ pub table Tool | label: Str | hint: Str {
   move         | "Move"     | "Drag the map, and scroll or pinch to zoom."
 }
 
+pub const keys_hint = "The arrows move the cross, faster with Shift. Enter begins and ends a line."
+
 // A shorter drag than this many cells doesn't say which way it means.
 const shortest_drag: F32 = 3
 
@@ -43,7 +45,7 @@ pub fn extend(at: Vec2) {
 }
 
 // Makes the stroke a straight line from where it began.
-fn stretch_to(at: Vec2) {
+pub fn stretch_to(at: Vec2) {
   if @stroke.first() is some(from) { @stroke = [from, at] }
 }
 
@@ -76,6 +78,14 @@ pub fn finish() {
   }
 }
 
+// The keyboard has no button to hold down, so one press begins a line and the next ends it.
+pub fn begin_or_end(at: Vec2) {
+  if not is_drawing() { return begin(at) }
+  if @stroke.first() == at { return tap(at) }
+  stretch_to(at)
+  finish()
+}
+
 pub fn marks() -> List<Mark> { @trench.marks() + stroke_marks() }
 
 fn stroke_marks() -> List<Mark> {
@@ -88,7 +98,7 @@ fn stroke_marks() -> List<Mark> {
   }
 }
 
-pub view Toolbar() {
+pub view Toolbar(is_by_keys: Bool) {
   <div class="toolbar">
     <div class="segmented" role="group" aria-label="Tools">
       for choice in Tool.all {
@@ -104,6 +114,6 @@ pub view Toolbar() {
         </button>
       }
     </div>
-    <p class="hint">{@tool.hint}</p>
+    <p class="hint">{if is_by_keys { keys_hint } else { @tool.hint }}</p>
   </div>
 }

@@ -52,6 +52,12 @@ pub fn plowing_arrow(from: Vec2, to: Vec2) -> List<Mark> {
   marks
 }
 
+// It has a dark edge, so that it shows on chalk too.
+pub fn cross(at: Vec2, reach: F32) -> List<Mark> {
+  arms = [vec2(reach, 0), vec2(0, reach)].map(arm => Mark { from: at - arm, to: at + arm })
+  arms.map(arm => Mark { ..arm, color: umber.opaque(), width: 5 }) + arms
+}
+
 // For each cell, the share of the five by five cells around it that are in the field.
 pub fn mask_of(fields: Fields, field: FieldId?) -> Grid<F32> {
   cells.upload(cell => if field is some(it) and fields.field_of(cell) == it {
