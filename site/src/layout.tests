@@ -30,3 +30,11 @@ test "at any width and with any tool, the map's controls are on the map and clea
     }
   }
 }
+
+test "in a short window, the help opens at its beginning" {
+  set_time_limit(10m)
+  tab = open_tab("/")
+  tab.resize(800, each(380, 600, 800))
+  tab.press("?")
+  expect tab.bounding_box(css(".help h2")).y > tab.bounding_box(css(".help")).y
+}
