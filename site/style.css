@@ -40,6 +40,7 @@ button[aria-pressed="true"] { background: var(--wheat); border-color: var(--whea
 .actions { display: flex; flex: 1; }
 .actions .end { margin-left: auto; }
 .help { max-width: 40rem; }
+.help h2 { outline: none; }
 .help .shortcuts { font-size: 0.85rem; }
 
 /* The map */

@@ -47,7 +47,7 @@ pub view Help() {
   </button>
   if @is_open {
     <dialog.Dialog class="help" aria-label="How a plow moves a hill" on.close={@is_open = false}>
-      <h2>"How a plow moves a hill"</h2>
+      <h2 tabindex="-1" autofocus>"How a plow moves a hill"</h2>
       <p>
         "A plow tosses its slice a little to one side, and a little farther if that's downhill. "
         "Repeat the same passes for centuries, and knolls wear down to the chalk, while the soil "
