@@ -61,7 +61,12 @@ pub spec fn Calendar.has_run_from(self, before: Calendar, seconds: F64, pace: Pa
 }
 
 // A time that's negative, or isn't a number, counts as none.
-fn microseconds(seconds: F64) -> Size { (seconds * 1e6).round().to_int_clamped(0, 1 << 40) }
+fn microseconds(seconds: F64) -> Size {
+  claim if 0.0 <= seconds <= 3600.0 { (F64(result) - seconds * 1e6).abs() <= 1.0 }
+  claim if not seconds > 0.0 { result == 0 }
+
+  (seconds * 1e6).round().to_int_clamped(0, 1 << 40)
+}
 
 pub spec fn Calendar.is_april_or_later(self) -> Bool {
   @month() is "April" | "May" | "June" | "July" | "August" | "September"
