@@ -1,7 +1,7 @@
 // What pausing and choosing a pace do to the date and the soil, as the page shows them.
 import shading { vec2 }
 import test_tabs { BrowserTab, css, wait }
-import ./looking { is_seen_near, look, open_hillside, plow_for, tap, teams_in_the_open }
+import ./looking { drag, is_seen_near, look, open_hillside, plow_for, tap, teams_in_the_open }
 import ./rules/crops
 
 with test_tabs
@@ -117,4 +117,28 @@ test "following a team in April goes on to the next autumn, and no farther" {
   tab.click("Follow a team")
   wait(2s)
   expect date(tab) == "Year 16, November"
+}
+
+// No claim stops page/state.stet from assigning another world, so this tries every button there is.
+test "during a pause, nothing but starting over changes the date or the soil" {
+  set_time_limit(10m)
+  tab = open_hillside()
+  plow_for(tab, 10)
+  tab.click("Ridges")
+  plow_for(tab, 10)
+  at_pause = (figures(tab), date(tab))
+  running = ["Furrows", "Years", "Centuries", "Follow a team"]
+  buttons = tab.texts(css("button:not([aria-label], [role=menuitem], .toasts *)"))
+  expect buttons.has("Undo") and buttons.has("Leave only ghosts")
+  for button in buttons {
+    if running.has(button) or button == "Start over" { continue }
+    tab.click(button)
+    expect (figures(tab), date(tab)) == at_pause
+  }
+
+  for tool in tab.texts(css(".toolbar button")) {
+    tab.click(tool)
+    drag(tab, vec2(120, 30), vec2(200, 60))
+    expect (figures(tab), date(tab)) == at_pause
+  }
 }
