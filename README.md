@@ -9,6 +9,17 @@ a browser that has WebGPU.
     stet test    # runs the tests
     stet prove   # proves the rules
 
+## Open questions
+
+The spec doesn't settle these.
+
+- **Should work be harder to lose?** Start over asks no question and can't be undone, nothing is
+  saved between visits, and there's no Redo.
+- **Should "Follow a team" skip to the next team at work?** It only skips to November, and only from
+  April on. On the bare hill in its first March, no team appears for 45 seconds.
+- **Should the notices of ridges, chalk and banks come again after starting over?** Each comes once
+  in a visit.
+
 ## What you can do
 
 - **Draw hedges** and grub them up. The fields follow from the hedges.
@@ -20,7 +31,9 @@ a browser that has WebGPU.
 - **Leave only ghosts,** which takes the hedges away, sows grass and lowers the sun. Move the sun to
   find the old fields, or plow them again and watch them fade.
 
-Start over has four layouts, and `?` lists the keys. Nothing is saved between visits.
+Start over has four layouts, and `?` lists the keys. To draw with the keyboard, Tab to the map. The
+arrows move a cross, which the view follows. Enter begins and ends a straight line, and Escape
+breaks it off.
 
 ## The rules
 
@@ -44,8 +57,16 @@ team on the map to follow.
 the clock runs, any of this year's plowing that's overdue is done, by the hedges and plans that
 stand then. So pasture that's plowed up in spring gets its year's plowing at once.
 
-**A new field** is plowed as most of its ground was. The largest part of a divided field keeps the
-name, and no two fields share one. Planting and grubbing never change wild ground.
+**A new field** gets the pattern and direction that the most of its ground had, counting together
+any old fields that were plowed alike. The largest of those gives it its name and crop. The largest
+part of a divided field keeps the name and the crop, and the other parts get other ones. No two
+fields share a name. Planting and grubbing never change wild ground.
+
+**A drag** with the Plow tool steers the first field that it comes to. With any tool, a stroke
+that's broken off, as by a second finger, changes nothing.
+
+**Undo** takes back the last 40 changes to hedges and plans, and never the soil. Moves of the
+Direction slider that follow each other, on one field, are one change.
 
 ## What's proved
 
@@ -82,15 +103,17 @@ These hold for any hedges, plans and soil.
   under the stroke. Grubbing only makes hedge into open ground, and takes just the cells that were
   found in reach. Finding those cells is only tested.
 - Changing a field's plan keeps the hedges and the other plans. Changing the hedges gives the ones
-  that were asked for, and each field gets the pattern and direction that most of its ground had.
+  that were asked for, and each field gets the pattern and direction that the most of its ground
+  had. It either keeps the name and the crop of the field that it takes after, or has another crop.
 
 **The clock**
 
 - Changing hedges or plans, or choosing a pace, changes neither the soil nor the date.
 - Unless you start over, the date never runs backward, a pause stops both the date and the soil, and
   only plowing changes the soil. Starting over gives the first year, with nothing turned.
-- A frame moves the date by its length times the pace's rates. After one at Furrows, the calendar
-  picks the crops and teams of its own year.
+- A frame moves the calendar's count of time by its length, to within a microsecond, times the
+  pace's rates. Reading the year and the month from that count is only tested.
+- After a frame at Furrows, the calendar picks the crops and teams of its own year.
 - The skip for following a team goes to the next November from April on, and otherwise nowhere.
 - On the page, only the frames, following a team and the Start over menu can move the date or the
   soil, and only that menu can start over. The compiler checks that for every handler and task.
@@ -99,7 +122,8 @@ These hold for any hedges, plans and soil.
 
 - The clock's rules are proved of `World`'s methods. Only page/state.stet can write the page's
   world, and each of its five short setters calls one of those methods. No claim would stop a new
-  one there from assigning another world, since the prover can't take claims about that var.
+  one there from assigning another world, since the prover can't take claims about that var. A test
+  presses the page's buttons during a pause, and looks for a change in the date or the ledger.
 - The proofs are about calls that return, and don't rule out a panic. Indexes and sums that aren't
   proved safe are checked at run time, as is that an estate has one plan for each field, and that
   some pass goes over each cell.
@@ -114,11 +138,13 @@ These hold for any hedges, plans and soil.
   changes are compared, unit for unit, with a plain version of the plowing.
 - Which cells lie under a stroke or in reach of it, so that a hedge you draw has no gaps, and where
   its ends are carried.
-- Which name and crop a new field gets, and that no two fields share a name.
+- Which field a new one takes its name and crop after, and that no two fields share a name.
 - That the paces' rates are the ones on their buttons, that the page measures its frames, and when
   it asks for the skip to November.
 - That each control asks for the right hedges and plans, that Undo puts back the last ones, and that
   starting over uses the untouched hill.
+- That the keys draw what the mouse does, and that the map's controls fit windows from 320 pixels
+  wide.
 - That the page shows the calendar's date and the teams that it picks, the ledger's figures, and its
   chalk and harvests.
 - The picture. The page's tests run the shaders, and look for the fields, crops, hedges, teams,
@@ -134,6 +160,7 @@ These hold for any hedges, plans and soil.
 - The light exaggerates heights, more so under a high sun. The section and the ledger don't.
 - Each team is drawn larger than life, and a pass stands for several real furrows.
 - A throw stops growing once the drop to the next cell is 90 cm.
+- All of a cell's loose soil is evenly mixed, even in a bank that's deeper than the plow runs.
 - The plow is the only thing that moves soil. There's no rain, and no new topsoil forms.
 
 ## The code
