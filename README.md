@@ -111,8 +111,8 @@ These hold for any hedges, plans and soil.
 - Changing hedges or plans, or choosing a pace, changes neither the soil nor the date.
 - Unless you start over, the date never runs backward, a pause stops both the date and the soil, and
   only plowing changes the soil. Starting over gives the first year, with nothing turned.
-- A frame moves the calendar's count of time by its length, to within a microsecond, times the
-  pace's rates. Reading the year and the month from that count is only tested.
+- A frame of up to an hour moves the calendar's count of time by its length, to within a
+  microsecond, times the pace's rates. Reading the year and month from that count is only tested.
 - After a frame at Furrows, the calendar picks the crops and teams of its own year.
 - The skip for following a team goes to the next November from April on, and otherwise nowhere.
 - On the page, only the frames, following a team and the Start over menu can move the date or the

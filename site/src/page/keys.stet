@@ -11,7 +11,9 @@ const stride: F32 = 10
 // A click gives the map the focus too, so the cross only shows once a key has been used there.
 pub var is_aiming = false
 
-fn cross() -> Vec2 { hillside.nearest_on_map(camera.viewport.center).map(floor) + 0.5 }
+fn cross() -> Vec2 {
+  hillside.nearest_on_map(camera.viewport.center).map(floor) + 0.5
+}
 
 pub fn press(event: KeyEvent) {
   if event.ctrl or event.alt or event.meta { return }

@@ -57,7 +57,14 @@ pub view SunDial() {
       <circle class="knob" cx={@knob.x} cy={@knob.y} r="0.19"/>
     </svg>
     <label>
-      "Sun's height" <input type="range" min={lowest} max={highest} value={@elevation} on.input={set_elevation(value)}/>
+      "Sun's height"
+      <input
+        type="range"
+        min={lowest}
+        max={highest}
+        value={@elevation}
+        on.input={set_elevation(value)}
+      />
     </label>
     <label>"Sun's bearing" <input type="range" min="0" max="359" value={edit @bearing}/></label>
   </div>

@@ -114,6 +114,8 @@ pub view Toolbar(is_by_keys: Bool) {
         </button>
       }
     </div>
-    <p class="hint">{if is_by_keys { keys_hint } else { @tool.hint }}</p>
+    <p class="hint">
+      {if is_by_keys { keys_hint } else { @tool.hint }}
+    </p>
   </div>
 }
