@@ -1,7 +1,7 @@
 // What pausing and choosing a pace do to the date and the soil, as the page shows them.
 import shading { vec2 }
 import test_tabs { BrowserTab, css, wait }
-import ./looking { drag, is_seen_near, look, open_hillside, plow_for, tap, teams_in_the_open }
+import ./looking { date, drag, is_seen_near, look, open_hillside, plow_for, start_on_bare_hill, tap, teams_in_the_open }
 import ./rules/crops
 
 with test_tabs
@@ -14,17 +14,10 @@ fn figures(tab: BrowserTab) -> List<Text> {
   tab.texts(css(".figures dd"))
 }
 
-fn date(tab: BrowserTab) -> Text { tab.texts(css(".date > *")).join(", ") }
-
 fn run_for(tab: BrowserTab, pace: Str, time: Duration) {
   tab.click(pace)
   wait(time)
   tab.click("Pause")
-}
-
-fn start_on_bare_hill(tab: BrowserTab) {
-  tab.click("Start over")
-  tab.click("A bare hill to hedge")
 }
 
 test "trying a plan on the ghosts while paused, and undoing it, leaves them as they were" {

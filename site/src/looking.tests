@@ -78,6 +78,13 @@ pub fn teams_in_the_open(course: Course, season: F32) -> List<Figure> {
 
 pub fn Color.is_red(self) -> Bool { @r > @g + 40 and @r > @b + 40 }
 
+pub fn date(tab: BrowserTab) -> Text { tab.texts(css(".date > *")).join(", ") }
+
+pub fn start_on_bare_hill(tab: BrowserTab) {
+  tab.click("Start over")
+  tab.click("A bare hill to hedge")
+}
+
 // Plows for this many more years, and pauses.
 pub fn plow_for(tab: BrowserTab, years: Int) {
   tab.click("Centuries")

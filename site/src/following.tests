@@ -1,0 +1,68 @@
+// What following a team does to the date and the view, as the page shows them.
+import test_tabs { BrowserTab, css, wait }
+import ./looking { color_at, date, look, open_hillside, start_on_bare_hill }
+
+with test_tabs
+
+// The view closes in on a team, but stops at the edge of the map, so this looks all over it. Only
+// oxen and their gulls are white on a hill with no sheep and no chalk.
+fn shows_team(tab: BrowserTab) -> Bool {
+  look(tab)
+  places = List.filled_by(64 * 40, step => (F64(step % 64) * 4.0, F64(step / 64) * 4.0))
+  tab.is_enabled("Zoom out") and places.count(((x, y)) => color_at(tab, x, y).is_white()) >= 3
+}
+
+test "on the bare hill, following goes straight to a team, and on to the next year's" {
+  set_time_limit(10m)
+  tab = open_hillside()
+  tab.click("Pause")
+  start_on_bare_hill(tab)
+  tab.click("Follow a team")
+  wait(1s)
+  expect date(tab) == "Year 2, December" and shows_team(tab)
+  wait(73900ms)
+  expect date(tab) == "Year 3, November" and shows_team(tab)
+}
+
+test "following in a November with no team at work goes on to that year's first" {
+  set_time_limit(10m)
+  tab = open_hillside()
+  tab.click("Pause")
+  start_on_bare_hill(tab)
+  tab.click("Furrows")
+  wait(140s)
+  expect date(tab) == "Year 2, November"
+  tab.click("Follow a team")
+  wait(1s)
+  expect date(tab) == "Year 2, December"
+}
+
+test "following in April leaves the date alone while teams are at work, drawn or not" {
+  set_time_limit(10m)
+  tab = open_hillside()
+  wait(4500ms)
+  expect date(tab) == "Year 15, April"
+  tab.click("Follow a team")
+  wait(2s)
+  expect date(tab) == "Year 15, April"
+
+  tab.click("Bare soil")
+  wait(1s)
+  expect date(tab) == "Year 15, April"
+}
+
+test "at the faster paces, following leaves the date to the clock" {
+  set_time_limit(10m)
+  tab = open_hillside()
+  tab.click("Follow a team")
+  tab.click("Years")
+  wait(13s)
+  expect date(tab) == "Year 40, June" and tab.attribute("Follow a team", "aria-pressed") == "true"
+  tab.click("Centuries")
+  wait(1s)
+  expect date(tab) == "Year 60, June"
+
+  tab.click("Furrows")
+  wait(1s)
+  expect date(tab) == "Year 61, October"
+}
