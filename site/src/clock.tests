@@ -1,7 +1,10 @@
 // What pausing and choosing a pace do to the date and the soil, as the page shows them.
 import shading { vec2 }
 import test_tabs { BrowserTab, css, wait }
-import ./looking { date, drag, is_seen_near, look, open_hillside, plow_for, start_on_bare_hill, tap, teams_in_the_open }
+import ./looking {
+  date, drag, is_seen_near, look, open_hillside, plow_for, start_on_bare_hill, tap,
+  teams_in_the_open,
+}
 import ./rules/crops
 
 with test_tabs

@@ -1,7 +1,7 @@
 // Keeps time. Showing every season of a fast-running century would only flicker, so the faster
 // paces work like a time-lapse film: whole years are plowed between two pictures, while the season
 // in the pictures moves on slowly.
-import ./crops { Course, Tick, year_ticks }
+import ./crops { Course, Date, Tick, year_ticks }
 import ./farm { Farm, stays_in_bounds }
 import ./grid { Cell }
 import ./model { after_years, is_due, plowed_to }
@@ -94,7 +94,7 @@ pub fn Calendar.year(self) -> Size { @shown / shown_year + @skipped / skipped_ye
 
 pub fn Calendar.tick(self) -> Tick { @shown % shown_year / (shown_year / year_ticks) }
 
-pub spec fn Calendar.date(self) -> (Size, Tick) { (@year(), @tick()) }
+pub spec fn Calendar.date(self) -> Date { (@year(), @tick()) }
 
 // The same time of year as `tick`, as a fraction for the pictures.
 pub fn Calendar.season(self) -> F32 { F32(F64(@shown % shown_year) / F64(shown_year)) }

@@ -5,6 +5,9 @@
 pub const year_ticks = 1_000_000
 pub type Tick = Int where 0 <= it <= year_ticks
 
+// How many years are over, and the time of this one.
+pub type Date = (Size, Tick)
+
 pub const course_count = 4
 pub type Course = Int where 0 <= it < course_count
 

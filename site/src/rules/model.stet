@@ -1,7 +1,7 @@
 // What plowing has to do to the land, said as plainly as it can be. The farm's and the calendar's
 // claims are about this. It's only for proofs, and none of it runs.
 // A result here is none only if a turn would overflow, and then the real plowing would panic too.
-import ./crops { Tick, course_of, year_ticks }
+import ./crops { Date, Tick, course_of, year_ticks }
 import ./estate { Estate }
 import ./fields { Fields }
 import ./grid { Cell }
@@ -14,6 +14,11 @@ spec fn route_in(estate: Estate, year: Size) -> Route { estate.routes[course_of(
 
 pub spec fn is_due(estate: Estate, year: Size, tick: Tick, cell: Cell) -> Bool {
   estate.is_plowed(cell) and route_in(estate, year).cuts[cell].due <= tick
+}
+
+// Whether one of that year's teams is at work.
+pub spec fn is_work_going_on(estate: Estate, date: Date) -> Bool {
+  route_in(estate, date.0).has_team_at_work(date.1)
 }
 
 // The land at this time of the year. Each cell that's due and hasn't been turned yet is turned

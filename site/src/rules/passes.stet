@@ -2,7 +2,7 @@
 // furrows, and is one cell wide. Times here are fractions of the year.
 import math { pi }
 import shading { Vec2, direction, mix, random, saturate }
-import ./crops { Crop, plowing_time }
+import ./crops { Crop, Tick, plowing_time }
 import ./grid { Cell }
 import ./plan { Furrows, center_of, strip_width }
 
@@ -23,6 +23,13 @@ pub fn Pass.time_at(self, along: F32) -> F32 { mix(@start, @end, (along - @from)
 pub fn Pass.reaches(self, along: F32) -> Bool { min(@from, @to) <= along <= max(@from, @to) }
 
 pub data Team { furrows: Furrows, passes: List<Pass> }
+
+// A team is at work from the start of its first pass to the end of its last, turns and all.
+pub spec fn Team.is_at_work(self, tick: Tick) -> Bool {
+  @passes.first() is some(first)
+    and @passes.last() is some(last)
+    and crops.tick_at(first.start) <= tick <= crops.tick_at(last.end)
+}
 
 // How far a field extends along one line.
 data Span { low: F32, high: F32 }

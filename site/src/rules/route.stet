@@ -43,6 +43,12 @@ spec fn is_thrown_as_planned(cut: Cut, cell: Cell, plan: Plan, course: Course) -
   plan.pattern == :pasture or cut.toss == plan.furrows(course).toss(center_of(cell))
 }
 
+pub spec fn Route.has_team_at_work(self, tick: Tick) -> Bool {
+  any teams in @teams {
+    any team in teams { team.is_at_work(tick) }
+  }
+}
+
 // The passes only decide when each cell is turned, so no slip in their geometry can miss one.
 pub fn Route.new(fields: Fields, plans: [Plan], course: Course) -> Route {
   require plans.size == fields.count()

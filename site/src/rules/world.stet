@@ -1,10 +1,10 @@
 // The farm and its clock. The page keeps one of these, and can only change it by these methods.
 import ./calendar { Calendar, Pace }
-import ./crops
+import ./crops { Date }
 import ./estate { Estate }
 import ./farm { Farm, stays_in_bounds }
 import ./grid { Cell }
-import ./model { is_due, plowed_to }
+import ./model { is_due, is_work_going_on, plowed_to }
 import ./soil { Soils }
 
 pub type World { pub readonly farm: Farm, pub readonly calendar: Calendar, pub readonly pace: Pace }
@@ -61,6 +61,25 @@ pub fn World.skip_to_plowing(edit self) {
   claim @pace == old @pace
   claim if @pace != :paused and old @calendar.is_april_or_later() {
     @farm.year == old @farm.year + 1 and @calendar.month() == "November"
+  } else {
+    @calendar == old @calendar
+  }
+
+  claim if @pace != :furrows { @calendar == old @calendar }
+
+  // It never passes over a moment when a team is at work.
+  claim every date: Date {
+    if old @calendar.date() <= date < @calendar.date() { not is_work_going_on(@farm.estate, date) }
+  }
+
+  // At Furrows it comes to a team at work, if there's one to come this year or next.
+  spec is_work_to_come = any date: Date {
+    old @calendar.date() <= date < (old @farm.year + 2, 0)
+      and is_work_going_on(old @farm.estate, date)
+  }
+
+  claim if @pace == :furrows and is_work_to_come {
+    is_work_going_on(@farm.estate, @calendar.date())
   } else {
     @calendar == old @calendar
   }
