@@ -15,8 +15,6 @@ The spec doesn't settle these.
 
 - **Should work be harder to lose?** Start over asks no question and can't be undone, nothing is
   saved between visits, and there's no Redo.
-- **Should "Follow a team" skip to the next team at work?** It only skips to November, and only from
-  April on. On the bare hill in its first March, no team appears for 45 seconds.
 - **Should the notices of ridges, chalk and banks come again after starting over?** Each comes once
   in a visit.
 
@@ -48,10 +46,12 @@ where that would make a new field of fewer than 20 cells, or take ground from su
 small field that you really draw stays as it is.
 
 **Choosing a pace** itself changes neither the date nor the soil. The crops that are shown may
-change as you slow to Furrows, to those of the year that's being plowed. "Follow a team" does skip:
-from April on, when the year's plowing is nearly over, it goes on to the next November, and no
-farther. It does so when you press it, and again if the clock is running in those months with no
-team on the map to follow.
+change as you slow to Furrows, to those of the year that's being plowed.
+
+**"Follow a team"** slows to Furrows. A team is at work from the start of its first pass to the end
+of its last, whether or not it's drawn. If none of this year's is, the date goes on to when the next
+one sets out, this year or next, and no farther. While you go on following at Furrows, the same
+happens whenever no team is at work. At the other paces, following never moves the date.
 
 **A pause** stops the date and the soil, and starting over during one gives the untouched hill. Once
 the clock runs, any of this year's plowing that's overdue is done, by the hedges and plans that
@@ -114,7 +114,9 @@ These hold for any hedges, plans and soil.
 - A frame of up to an hour moves the calendar's count of time by its length, to within a
   microsecond, times the pace's rates. Reading the year and month from that count is only tested.
 - After a frame at Furrows, the calendar picks the crops and teams of its own year.
-- The skip for following a team goes to the next November from April on, and otherwise nowhere.
+- The skip for following never passes over a moment when a team is at work, and leaves the soil as
+  waiting would. At Furrows it comes to a team at work, if there's one to come this year or next.
+  Otherwise it changes nothing. These moments are millionths of a year.
 - On the page, only the frames, following a team and the Start over menu can move the date or the
   soil, and only that menu can start over. The compiler checks that for every handler and task.
 
@@ -140,7 +142,8 @@ These hold for any hedges, plans and soil.
   its ends are carried.
 - Which field a new one takes its name and crop after, and that no two fields share a name.
 - That the paces' rates are the ones on their buttons, that the page measures its frames, and when
-  it asks for the skip to November.
+  it asks for the skip.
+- That a plowed field has teams every year, and that they're drawn at the times when they're at work.
 - That each control asks for the right hedges and plans, that Undo puts back the last ones, and that
   starting over uses the untouched hill.
 - That the keys draw what the mouse does, and that the map's controls fit windows from 320 pixels

@@ -37,8 +37,8 @@ pub fn toggle_following() {
 
 // Keeps up with the same team until its work is done, and then picks the nearest.
 pub fn follow(crowd: [Figure], seconds: F32) {
+  state.skip_to_plowing()
   teams = crowd.filter(figure => figure.kind == :team)
-  if teams.is_empty() { state.skip_to_plowing() }
   nearest = teams.min_by(team => (team.at - @viewport.center).length().to_int_clamped())
   team = teams.first_where(team => team.seed == @followed) else nearest else return
   @followed = team.seed

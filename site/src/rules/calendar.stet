@@ -68,33 +68,25 @@ fn microseconds(seconds: F64) -> Size {
   (seconds * 1e6).round().to_int_clamped(0, 1 << 40)
 }
 
-pub spec fn Calendar.is_april_or_later(self) -> Bool {
-  @month() is "April" | "May" | "June" | "July" | "August" | "September"
-}
-
-// Goes on to the autumn, if the year's plowing is nearly over.
-pub fn Calendar.skip_to_plowing(edit self) {
-  claim if old @is_april_or_later() {
-    @year() == old @year() + 1 and @month() == "November"
-  } else {
-    identical(self, old self)
-  }
+// Goes on to the very start of a later tick.
+pub fn Calendar.skip_to(edit self, date: Date) {
+  require @date() < date and date.1 < year_ticks
+  claim @date() == date
 
   // The teams that are shown are still this year's, if they were before.
   claim if old @shown_course() == crops.course_of(old @year()) {
     @shown_course() == crops.course_of(@year())
   }
 
-  if @tick() >= year_ticks / 2 {
-    @shown = (@shown / shown_year + 1) * shown_year + shown_year / 10
-  }
+  (year, tick) = date
+  @shown = (year - @skipped / skipped_year) * shown_year + tick * (shown_year / year_ticks)
 }
 
 pub fn Calendar.year(self) -> Size { @shown / shown_year + @skipped / skipped_year }
 
 pub fn Calendar.tick(self) -> Tick { @shown % shown_year / (shown_year / year_ticks) }
 
-pub spec fn Calendar.date(self) -> Date { (@year(), @tick()) }
+pub fn Calendar.date(self) -> Date { (@year(), @tick()) }
 
 // The same time of year as `tick`, as a fraction for the pictures.
 pub fn Calendar.season(self) -> F32 { F32(F64(@shown % shown_year) / F64(shown_year)) }

@@ -87,23 +87,11 @@ test "pasture that's plowed up in March gets its overdue plowing, and each cell 
   expect farm.land.turns == ridges.fields.covers.map(cover => Int(cover == :open))
 }
 
-test "skipping to the plowing goes on to November, but only from the summer" {
-  var spring = Calendar(), summer = Calendar()
-  summer.advance(60.0, :furrows)
-  spring.skip_to_plowing()
-  summer.skip_to_plowing()
-  expect spring == Calendar() and summer.month() == "November" and summer.year() == 1
-}
-
-test "skipping to the plowing goes on from the very start of April, and not from just before it" {
-  var march = Calendar(), april = Calendar()
-  march.advance(15.99, :furrows)
-  april.advance(16.0, :furrows)
-  expect march.month() == "March" and april.month() == "April"
-
-  march.skip_to_plowing()
-  april.skip_to_plowing()
-  expect march.month() == "March" and april.month() == "November"
+test "a skip lands on its day, whatever years have been skipped before" {
+  var calendar = Calendar()
+  calendar.advance(10.1, :centuries)
+  calendar.skip_to((203, 250_000))
+  expect calendar.year() == 203 and calendar.month() == "January" and calendar.season() == 0.25
 }
 
 test "a frame whose time is negative, or isn't a number, leaves the date alone" {

@@ -1,7 +1,7 @@
 // The fields, the plan for each, and the routes that follow from them. It has no soil, so nothing
 // that's done to an estate can move any.
 import shading { Vec2 }
-import ./crops { Course, course_count }
+import ./crops { Course, Date, course_count, course_of }
 import ./fields { Covers, FieldId, Fields }
 import ./grid { Cell }
 import ./names
@@ -32,6 +32,13 @@ pub fn Estate.is_plowed(self, cell: Cell) -> Bool {
   }
 
   route.is_plowed(@fields, @plans, cell)
+}
+
+// The first moment from this one on when a team is at work, this year or next.
+pub fn Estate.next_work(self, from: Date) -> Date? {
+  (year, tick) = from
+  if @routes[course_of(year)].next_work(tick) is some(next) { return (year, next) }
+  (year + 1, try @routes[course_of(year + 1)].next_work(0))
 }
 
 pub fn Estate.field_at(self, at: Vec2) -> FieldId? { @fields.field_of(try cell_under(at)) }

@@ -31,6 +31,13 @@ pub spec fn Team.is_at_work(self, tick: Tick) -> Bool {
     and crops.tick_at(first.start) <= tick <= crops.tick_at(last.end)
 }
 
+// The first moment from this one on when it's at work. This is none once its work is done.
+pub fn Team.next_work(self, from: Tick) -> Tick? {
+  (first, last) = (try @passes.first(), try @passes.last())
+  next = max(from, crops.tick_at(first.start))
+  if next <= crops.tick_at(last.end) { next } else { none }
+}
+
 // How far a field extends along one line.
 data Span { low: F32, high: F32 }
 

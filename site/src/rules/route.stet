@@ -49,6 +49,16 @@ pub spec fn Route.has_team_at_work(self, tick: Tick) -> Bool {
   }
 }
 
+// The first moment from this one on when some team is at work, if there's one this year.
+pub fn Route.next_work(self, from: Tick) -> Tick? {
+  claim if result is some(next) { from <= next and @has_team_at_work(next) }
+  claim every tick: Tick {
+    if from <= tick and @has_team_at_work(tick) { result is some(next) and next <= tick }
+  }
+
+  @teams.filter_map(teams => teams.filter_map(team => team.next_work(from)).min()).min()
+}
+
 // The passes only decide when each cell is turned, so no slip in their geometry can miss one.
 pub fn Route.new(fields: Fields, plans: [Plan], course: Course) -> Route {
   require plans.size == fields.count()

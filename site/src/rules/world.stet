@@ -56,16 +56,10 @@ pub fn World.advance(edit self, seconds: F64) {
   @calendar.catch_up(edit @farm)
 }
 
-// The months that are skipped are plowed at once, since a pause may come before the next frame.
+// Goes on to when the next team sets out, unless one is at work. Whatever falls due by then is
+// plowed at once, since a pause may come before the next frame.
 pub fn World.skip_to_plowing(edit self) {
   claim @pace == old @pace
-  claim if @pace != :paused and old @calendar.is_april_or_later() {
-    @farm.year == old @farm.year + 1 and @calendar.month() == "November"
-  } else {
-    @calendar == old @calendar
-  }
-
-  claim if @pace != :furrows { @calendar == old @calendar }
 
   // It never passes over a moment when a team is at work.
   claim every date: Date {
@@ -81,11 +75,13 @@ pub fn World.skip_to_plowing(edit self) {
   claim if @pace == :furrows and is_work_to_come {
     is_work_going_on(@farm.estate, @calendar.date())
   } else {
-    @calendar == old @calendar
+    identical(self, old self)
   }
 
-  if @pace == :paused { return }
-  @calendar.skip_to_plowing()
+  if @pace != :furrows { return }
+  next = @farm.estate.next_work(@calendar.date()) else return
+  if next == @calendar.date() { return }
+  @calendar.skip_to(next)
   @calendar.catch_up(edit @farm)
 }
 

@@ -2,6 +2,8 @@
 // code only the calendar, and when and which way each cell is thrown, which have their own tests.
 import ./farm { estate_of }
 import ./grid { cell_count, columns }
+import ./hillside
+import ./parishes { Parish }
 import ./soil { Soil }
 
 type Layout = ridged | divided | crossed | grassed
@@ -65,8 +67,23 @@ fn Plain.plow_up_to(edit self, calendar: Calendar) {
   }
 }
 
+// The date stays if a team is at work, and otherwise goes on to when the next one sets out.
+fn Plain.follow(self, edit calendar: Calendar) {
+  var starts = List<Date>()
+  for year in calendar.year()..=calendar.year() + 1 {
+    for team in @estate.routes[year % 4].teams.flat_map(teams => copy teams) {
+      start: Date = (year, crops.tick_at(team.passes[0].start))
+      end: Date = (year, crops.tick_at(team.passes[team.passes.size - 1].end))
+      if start <= calendar.date() <= end { return }
+      if start > calendar.date() { starts.push(start) }
+    }
+  }
+
+  if starts.min() is some(start) { calendar.skip_to(start) }
+}
+
 // A frame lasts for so many tenths of a second at Furrows, and hundredths at any other pace.
-type Step = frame(u8) | pace(Pace) | follow | change(Layout) | start_over(Layout)
+type Step = frame(u8) | pace(Pace) | press_follow | follow | change(Layout) | start_over(Layout)
 type Steps = List<Step> where it.size <= 14
 
 test "whatever is done, in any order, the soil and the date are the plain version's" (
@@ -81,15 +98,22 @@ test "whatever is done, in any order, the soil and the date are the plain versio
       :frame(length) => {
         seconds = F64(length) / if pace == :furrows { 10.0 } else { 100.0 }
         world.advance(seconds)
-        if pace != :paused { calendar.advance(seconds, pace) }
+        if pace != :paused {
+          calendar.advance(seconds, pace)
+          plain.plow_up_to(calendar)
+        }
       }
       :pace(chosen) => {
         world.set_pace(chosen)
         pace = chosen
       }
-      :follow => {
+      :press_follow | :follow => {
+        if step == :press_follow { pace = :furrows }
+        world.set_pace(pace)
         world.skip_to_plowing()
-        if pace != :paused { calendar.skip_to_plowing() }
+        before = calendar.date()
+        if pace == :furrows { plain.follow(edit calendar) }
+        if calendar.date() != before { plain.plow_up_to(calendar) }
       }
       :change(layout) => {
         plain.estate = layout.estate()
@@ -101,10 +125,55 @@ test "whatever is done, in any order, the soil and the date are the plain versio
       }
     }
 
-    if step is :frame(_) | :follow and pace != :paused { plain.plow_up_to(calendar) }
     expect world.calendar == calendar and world.farm.year == plain.year and world.pace == pace
     expect patch.all(cell => world.farm.land.soils[cell] == plain.soils[cell])
   }
 
   expect world.farm.land.soils == plain.soils
+}
+
+test "following on the bare hill leaves every cell's soil as waiting would" {
+  set_time_limit(2m)
+  var following = World.new(hillside.soils(), Parish.open_down.estate())
+  following.set_pace(:furrows)
+  following.advance(140.0)
+  var waiting = copy following
+  expect waiting.farm.year == 1 and waiting.calendar.month() == "November"
+
+  following.skip_to_plowing()
+  following.advance(1.0)
+  expect following.farm.year == 1 and following.calendar.month() == "December"
+  expect following.farm.land.soils != waiting.farm.land.soils
+
+  // At Furrows, 5,000 ticks pass in a second.
+  waiting.advance(F64(following.calendar.tick() - waiting.calendar.tick()) / 5_000.0)
+  expect waiting.calendar == following.calendar and waiting.farm.land == following.farm.land
+}
+
+// This goes by the teams' poses, as the picture does, and by the cells that are turned.
+fn has_team_out(world: World, later: F32) -> Bool {
+  world.farm.estate.routes[world.calendar.shown_course()].teams.any(teams => {
+    teams.any(team => team.pose_at(world.calendar.season() + later) is not none)
+  })
+}
+
+test "through four years of following, a team is always out, and no skip misses any plowing" {
+  set_time_limit(2m)
+  var world = World.new(hillside.soils(), each(Parish.all).estate())
+  world.set_pace(:furrows)
+  while world.farm.year < 4 {
+    world.advance(2.0)
+    var waiting = copy world
+    world.skip_to_plowing()
+    expect has_team_out(world, 0) or has_team_out(world, 2e-6)
+
+    ticks = (world.farm.year - waiting.farm.year) * crops.year_ticks
+      + world.calendar.tick()
+      - waiting.calendar.tick()
+    before = copy waiting.farm.land.soils
+    for _ in 0..ticks / 5_000 {
+      expect not has_team_out(waiting, 0) and waiting.farm.land.soils == before
+      waiting.advance(1.0)
+    }
+  }
 }
