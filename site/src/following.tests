@@ -1,8 +1,12 @@
 // What following a team does to the date and the view, as the page shows them.
 import test_tabs { BrowserTab, css, wait }
-import ./looking { color_at, date, look, open_hillside, start_on_bare_hill }
+import ./looking { color_at, date, look, open_hillside, plow_for, start_on_bare_hill }
 
 with test_tabs
+
+fn is_following(tab: BrowserTab) -> Bool {
+  tab.attribute("Follow a team", "aria-pressed") == "true"
+}
 
 // The view closes in on a team, but stops at the edge of the map, so this looks all over it. Only
 // oxen and their gulls are white on a hill with no sheep and no chalk.
@@ -57,7 +61,7 @@ test "at the faster paces, following leaves the date to the clock" {
   tab.click("Follow a team")
   tab.click("Years")
   wait(13s)
-  expect date(tab) == "Year 40, June" and tab.attribute("Follow a team", "aria-pressed") == "true"
+  expect date(tab) == "Year 40, June" and is_following(tab)
   tab.click("Centuries")
   wait(1s)
   expect date(tab) == "Year 60, June"
@@ -65,4 +69,34 @@ test "at the faster paces, following leaves the date to the clock" {
   tab.click("Furrows")
   wait(1s)
   expect date(tab) == "Year 61, October"
+}
+
+test "over the ghosts, following changes nothing and says why, until they're undone" {
+  set_time_limit(10m)
+  tab = open_hillside()
+  plow_for(tab, 300)
+  tab.click("Leave only ghosts")
+  tab.click("Crop marks")
+  tab.click("Follow a team")
+  wait(1s)
+  expect date(tab) == "Year 301, June" and not is_following(tab)
+  expect tab.texts(css("header [aria-pressed=true], .choices [aria-pressed=true]"))
+    == ["Pause", "Crop marks"]
+  expect tab.has_text(css(".toasts"), "No field is plowed")
+
+  tab.click("Undo")
+  tab.click("Follow a team")
+  wait(1s)
+  expect date(tab) == "Year 302, October" and shows_team(tab)
+}
+
+test "starting over ends the following, and shows the whole map" {
+  set_time_limit(10m)
+  tab = open_hillside()
+  tab.click("Follow a team")
+  wait(1s)
+  expect is_following(tab) and tab.is_enabled("Zoom out")
+  start_on_bare_hill(tab)
+  wait(1s)
+  expect date(tab) == "Year 1, March" and not is_following(tab) and tab.is_disabled("Zoom out")
 }
