@@ -1,6 +1,8 @@
 // What following a team does to the date and the view, as the page shows them.
+import shading { vec2 }
 import test_tabs { BrowserTab, css, wait }
-import ./looking { color_at, date, look, open_hillside, plow_for, start_on_bare_hill }
+import ./looking { color_at, date, look, open_hillside, plow_for, start_on_bare_hill, tap }
+import ./rules/parishes { Parish }
 
 with test_tabs
 
@@ -8,8 +10,8 @@ fn is_following(tab: BrowserTab) -> Bool {
   tab.attribute("Follow a team", "aria-pressed") == "true"
 }
 
-// The view closes in on a team, but stops at the edge of the map, so this looks all over it. Only
-// oxen and their gulls are white on a hill with no sheep and no chalk.
+// The view only closes in on a team that's drawn. It stops at the edge of the map, so this looks
+// all over it for the white of the oxen.
 fn shows_team(tab: BrowserTab) -> Bool {
   look(tab)
   places = List.filled_by(64 * 40, step => (F64(step % 64) * 4.0, F64(step / 64) * 4.0))
@@ -99,4 +101,57 @@ test "starting over ends the following, and shows the whole map" {
   start_on_bare_hill(tab)
   wait(1s)
   expect date(tab) == "Year 1, March" and not is_following(tab) and tab.is_disabled("Zoom out")
+}
+
+type Grassing = pasture_button | undo | ghosts
+
+test "however the last plowed field goes down to grass, the following ends for good" {
+  set_time_limit(10m)
+  tab = open_hillside()
+  start_on_bare_hill(tab)
+  tab.click("Pasture")
+  for way in Grassing.all {
+    for pace in ["Pause", "Furrows", "Years"] {
+      tap(tab, vec2(130, 48))
+      tab.click("Ridges")
+      tab.click("Follow a team")
+      tab.click(pace)
+      expect is_following(tab)
+      tab.click(match way {
+        :pasture_button => "Pasture"
+        :undo => "Undo"
+        :ghosts => "Leave only ghosts"
+      })
+
+      expect not is_following(tab)
+    }
+  }
+
+  tab.click("Undo")
+  expect not is_following(tab)
+}
+
+test "the following goes on when one field of several goes down to grass" {
+  set_time_limit(10m)
+  tab = open_hillside()
+  tab.click("Follow a team")
+  tab.click("Pasture")
+  wait(200ms)
+  expect is_following(tab) and tab.is_enabled("Undo")
+}
+
+test "however the view was moved, starting over shows the whole map" {
+  set_time_limit(10m)
+  tab = open_hillside()
+  for button in ["Follow a team", "Zoom in"] {
+    for parish in Parish.all {
+      tab.click(button)
+      wait(200ms)
+      expect tab.is_enabled("Zoom out")
+      tab.click("Start over")
+      tab.click(parish.label)
+      wait(200ms)
+      expect date(tab) == "Year 1, March" and not is_following(tab) and tab.is_disabled("Zoom out")
+    }
+  }
 }
