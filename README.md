@@ -51,7 +51,9 @@ change as you slow to Furrows, to those of the year that's being plowed.
 **"Follow a team"** slows to Furrows. A team is at work from the start of its first pass to the end
 of its last, whether or not it's drawn. If none of this year's is, the date goes on to when the next
 one sets out, this year or next, and no farther. While you go on following at Furrows, the same
-happens whenever no team is at work. At the other paces, following never moves the date.
+happens whenever no team is at work. At the other paces, following never moves the date. If no
+field is plowed, pressing the button changes nothing, and a notice says why. The following ends when
+the last plowed field goes down to grass, or when you start over, which also shows the whole map.
 
 **A pause** stops the date and the soil, and starting over during one gives the untouched hill. Once
 the clock runs, any of this year's plowing that's overdue is done, by the hedges and plans that

@@ -84,9 +84,14 @@ view StartOver() {
   <menus.Menu class="ghost">
     view label() { <Icon name={icons.sprout}/>"Start over" }
     for parish in Parish.all {
-      <menus.MenuItem on.click={session.start_over(parish)}>{parish.label}</menus.MenuItem>
+      <menus.MenuItem on.click={start_over(parish)}>{parish.label}</menus.MenuItem>
     }
   </menus.Menu>
+}
+
+fn start_over(parish: Parish) {
+  session.start_over(parish)
+  camera.start_over()
 }
 
 view Looking() {

@@ -10,12 +10,12 @@ fn is_following(tab: BrowserTab) -> Bool {
   tab.attribute("Follow a team", "aria-pressed") == "true"
 }
 
-// The view only closes in on a team that's drawn. It stops at the edge of the map, so this looks
-// all over it for the white of the oxen.
+// The view closes in on a team, so that even one white ox covers several points near its middle.
 fn shows_team(tab: BrowserTab) -> Bool {
   look(tab)
-  places = List.filled_by(64 * 40, step => (F64(step % 64) * 4.0, F64(step / 64) * 4.0))
-  tab.is_enabled("Zoom out") and places.count(((x, y)) => color_at(tab, x, y).is_white()) >= 3
+  around = List.filled_by(33 * 33, step => (F64(step % 33 - 16) * 2.0, F64(step / 33 - 16) * 2.0))
+  tab.is_enabled("Zoom out")
+    and around.count(((east, south)) => color_at(tab, 128.0 + east, 80.0 + south).is_white()) >= 3
 }
 
 test "on the bare hill, following goes straight to a team, and on to the next year's" {

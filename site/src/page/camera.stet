@@ -1,6 +1,7 @@
 // The view of the map, which a person can move or can set to follow a plow team.
 import shading { Vec2, vec2 }
 import extra/gestures { Motion }
+import widgets/toasts
 import ../picture/figures { Figure }
 import ../picture/viewport { Viewport }
 import ./session
@@ -11,6 +12,12 @@ pub var is_following = false
 
 // A team is known from one frame to the next by its seed.
 var followed: F32? = none
+
+task stop_when_nothing_is_plowed {
+  run while @is_following and not state.world.farm.estate.has_plowed_field()
+
+  stop_following()
+}
 
 pub fn move(motion: Motion, screen: Vec2) {
   to = vec2(F32(motion.x), F32(motion.y))
@@ -27,8 +34,14 @@ pub fn center_on(at: Vec2) { @viewport.center_on(at) }
 
 pub fn stop_following() { @is_following = false }
 
+pub fn start_over() { (@viewport, @is_following) = (Viewport(), false) }
+
 pub fn toggle_following() {
   if @is_following { return zoom_by(0) }
+  if not state.world.farm.estate.has_plowed_field() {
+    return toasts.show("No field is plowed, so there's no team to follow.")
+  }
+
   @is_following = true
   state.set_pace(:furrows)
   session.set_lens(:seasons)

@@ -34,6 +34,12 @@ pub fn Estate.is_plowed(self, cell: Cell) -> Bool {
   route.is_plowed(@fields, @plans, cell)
 }
 
+pub fn Estate.has_plowed_field(self) -> Bool {
+  claim result == any cell: Cell { @is_plowed(cell) }
+
+  not @routes[0].order.is_empty()
+}
+
 // The first moment from this one on when a team is at work, this year or next.
 pub fn Estate.next_work(self, from: Date) -> Date? {
   (year, tick) = from
