@@ -1,6 +1,7 @@
 // The page: a bar for the passing of time, the map with a section under it, and a panel beside
 // them.
 import icons { Icon }
+import widgets/dialog
 import widgets/menus
 import widgets/toasts
 import widgets/tooltips
@@ -26,6 +27,9 @@ claim never uses World.advance except [stage.play]
 claim never uses World.skip_to_plowing except [camera.toggle_following, camera.follow]
 claim never uses World.start_over except [StartOver]
 claim never uses World.new except [state.first_world]
+
+// A hill whose hedges or plans have been changed is never started over unless that's agreed.
+claim before World.start_over(hill) { not hill.is_altered or dialog.confirm returned true }
 
 // No control can change the hedges or the plans without Undo's knowing.
 claim never uses World.set_estate except [session.change, session.undo]

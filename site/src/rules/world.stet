@@ -7,10 +7,21 @@ import ./grid { Cell }
 import ./model { is_due, is_work_going_on, plowed_to }
 import ./soil { Soils }
 
-pub type World { pub readonly farm: Farm, pub readonly calendar: Calendar, pub readonly pace: Pace }
+// `is_altered` says whether any hedge or plan has been changed since this hill was begun.
+pub type World {
+  pub readonly farm: Farm,
+  pub readonly calendar: Calendar,
+  pub readonly pace: Pace,
+  pub readonly is_altered: Bool = false,
+}
   // The year that's being plowed is the calendar's.
   claim @farm.year == @calendar.year()
   claim every method except [start_over] { moves_on(old self, self) }
+  // No change goes unnoticed, and none is forgotten, even if it's undone.
+  claim every method except [start_over] {
+    @is_altered or (not old @is_altered and identical(@farm.estate, old @farm.estate))
+  }
+  claim every method except [start_over, set_estate] { @is_altered == old @is_altered }
 
 pub spec fn stands_still(before: World, after: World) -> Bool {
   after.farm.land == before.farm.land and after.calendar.date() == before.calendar.date()
@@ -41,6 +52,7 @@ spec fn is_plowed_up_to_date(before: Farm, after: Farm, calendar: Calendar) -> B
 
 pub fn World.new(soils: Soils, take estate: Estate) -> World {
   claim result.farm.land.soils == soils and identical(result.farm.estate, estate)
+  claim not result.is_altered
 
   World { farm: Farm.new(soils, estate), calendar: Calendar(), pace: :years }
 }
@@ -96,12 +108,13 @@ pub fn World.set_estate(edit self, take estate: Estate) {
   claim @calendar == old @calendar and @pace == old @pace
 
   @farm.set_estate(estate)
+  @is_altered = true
 }
 
 pub fn World.start_over(edit self, soils: Soils, take estate: Estate) {
   claim @farm.land.soils == soils and @farm.land.first == soils and identical(@farm.estate, estate)
   claim every cell: Cell { @farm.land.turns[cell] == 0 }
-  claim @farm.year == 0 and @calendar == Calendar() and @pace == old @pace
+  claim @farm.year == 0 and @calendar == Calendar() and @pace == old @pace and not @is_altered
 
-  (@farm, @calendar) = (Farm.new(soils, estate), Calendar())
+  (@farm, @calendar, @is_altered) = (Farm.new(soils, estate), Calendar(), false)
 }
