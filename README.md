@@ -13,8 +13,6 @@ a browser that has WebGPU.
 
 The spec doesn't settle these.
 
-- **Should work be harder to lose?** Start over asks no question and can't be undone, nothing is
-  saved between visits, and there's no Redo.
 - **Should the notices of ridges, chalk and banks come again after starting over?** Each comes once
   in a visit.
 
@@ -59,6 +57,9 @@ the last plowed field goes down to grass, or when you start over, which also sho
 the clock runs, any of this year's plowing that's overdue is done, by the hedges and plans that
 stand then. So pasture that's plowed up in spring gets its year's plowing at once.
 
+**Start over** asks first if you've changed any hedge or plan since this hill was begun, even one
+that you then undid. The clock goes on while it asks. Refusing, or Escape, changes nothing.
+
 **A new field** gets the pattern and direction that the most of its ground had, counting together
 any old fields that were plowed alike. The largest of those gives it its name and crop. The largest
 part of a divided field keeps the name and the crop, and the other parts get other ones. No two
@@ -68,7 +69,9 @@ fields share a name. Planting and grubbing never change wild ground.
 that's broken off, as by a second finger, changes nothing.
 
 **Undo** takes back the last 40 changes to hedges and plans, and never the soil. Moves of the
-Direction slider that follow each other, on one field, are one change.
+Direction slider that follow each other, on one field, are one change. There's no Redo.
+
+**Nothing is saved between visits.** Reloading or closing the page loses the hill, with no question.
 
 ## What's proved
 
@@ -113,6 +116,8 @@ These hold for any hedges, plans and soil.
 - Changing hedges or plans, or choosing a pace, changes neither the soil nor the date.
 - Unless you start over, the date never runs backward, a pause stops both the date and the soil, and
   only plowing changes the soil. Starting over gives the first year, with nothing turned.
+- The page never starts over a hill whose hedges or plans have been changed, unless a question has
+  just been answered yes. That the question is the right one, and comes only then, is only tested.
 - A frame of up to an hour moves the calendar's count of time by its length, to within a
   microsecond, times the pace's rates. Reading the year and month from that count is only tested.
 - After a frame at Furrows, the calendar picks the crops and teams of its own year.

@@ -48,6 +48,7 @@ view Page() {
       <Looking/>
       <Ledger/>
     </aside>
+    <dialog.ConfirmDialog/>
     <toasts.ToastList/>
     <tooltips.Tooltips/>
   </main>
@@ -93,7 +94,20 @@ view StartOver() {
   </menus.Menu>
 }
 
-fn start_over(parish: Parish) {
+action start_over(parish: Parish) {
+  skip if running
+
+  if state.world.is_altered {
+    is_agreed = await dialog.confirm(
+      "Start over with “{parish.label}”?",
+      detail: "Your hedges, plans and plowing will be lost.",
+      accept: "Yes, start over",
+      decline: "Keep this hill",
+      is_destructive: true,
+    )
+    if not is_agreed { return }
+  }
+
   session.start_over(parish)
   camera.start_over()
 }

@@ -64,6 +64,7 @@ test "giving pasture a direction plows it up, and starting over leaves nothing t
 
   tab.click("Start over")
   tab.click("A patchwork parish")
+  tab.click("Yes, start over")
   expect plan_at(tab, vec2(20, 125)).ends_with("Pasture, 90") and tab.is_disabled("Undo")
 }
 

@@ -60,3 +60,55 @@ test "a hill with a new hedge is only started over once that's agreed, even afte
   choose(tab, "Strip lynchets")
   expect not is_asking(tab) and survey(tab) != celtic
 }
+
+type Change = hedge | gap | pattern | steering | slider_there_and_back | ghosts
+
+test "any change to a hedge or a plan brings the question, and looking about doesn't" {
+  set_time_limit(10m)
+  tab = open_hillside()
+  for change in Change.all {
+    for button in ["Bare soil", "One way", "Zoom in", "Section"] { tab.click(button) }
+    drag(tab, vec2(110, 72), vec2(110, 92))
+    tab.press("ctrl+z")
+    choose(tab, "A patchwork parish")
+    expect not is_asking(tab)
+
+    match change {
+      :hedge => plant_hedge(tab)
+      :gap => {
+        tab.click("Grub up")
+        tap(tab, vec2(165, 30))
+      }
+      :pattern => tab.click("Ridges")
+      :steering => {
+        tab.click("Plow")
+        drag(tab, vec2(190, 55), vec2(230, 55))
+      }
+      :slider_there_and_back => for key in ["left", "right"] { tab.press_in("Direction", key) }
+      :ghosts => tab.click("Leave only ghosts")
+    }
+
+    choose(tab, "A patchwork parish")
+    expect is_asking(tab)
+    tab.click("Yes, start over")
+  }
+}
+
+test "while it asks, the clock keeps its pace and the shortcuts rest, and refusing changes nothing" {
+  set_time_limit(10m)
+  tab = open_hillside()
+  tab.click("Ridges")
+  tab.click("Follow a team")
+  tab.click("Years")
+  choose(tab, "Celtic fields")
+  for key in ["1", "f", "ctrl+z", "?"] { tab.press(key) }
+  wait(4s)
+  expect date(tab) == "Year 13, April" and tab.count(css("dialog")) == 1
+
+  tab.click("Keep this hill")
+  expect date(tab) == "Year 13, April" and not is_asking(tab)
+  expect tab.texts(css("header [aria-pressed=true], .field [aria-pressed=true]"))
+    == ["Years", "Follow a team", "Ridges"]
+  tab.press("ctrl+z")
+  expect tab.attribute("One way", "aria-pressed") == "true"
+}
