@@ -80,10 +80,12 @@ pub fn Color.is_red(self) -> Bool { @r > @g + 40 and @r > @b + 40 }
 
 pub fn date(tab: BrowserTab) -> Text { tab.texts(css(".date > *")).join(", ") }
 
-pub fn start_on_bare_hill(tab: BrowserTab) {
+pub fn choose_layout(tab: BrowserTab, layout: Str) {
   tab.click("Start over")
-  tab.click("A bare hill to hedge")
+  tab.click(layout)
 }
+
+pub fn start_on_bare_hill(tab: BrowserTab) { choose_layout(tab, "A bare hill to hedge") }
 
 // Plows for this many more years, and pauses.
 pub fn plow_for(tab: BrowserTab, years: Int) {

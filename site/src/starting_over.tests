@@ -1,14 +1,9 @@
 // When Start over asks first, and what each answer does.
 import shading { vec2 }
 import test_tabs { BrowserTab, css, wait }
-import ./looking { date, drag, open_hillside, plow_for, tap }
+import ./looking { choose_layout, date, drag, open_hillside, plow_for, tap }
 
 with test_tabs
-
-fn choose(tab: BrowserTab, layout: Str) {
-  tab.click("Start over")
-  tab.click(layout)
-}
 
 fn is_asking(tab: BrowserTab) -> Bool {
   tab.is_visible("Your hedges, plans and plowing will be lost.")
@@ -35,29 +30,29 @@ test "a hill with a new hedge is only started over once that's agreed, even afte
   set_time_limit(10m)
   tab = open_hillside()
   tab.click("Pause")
-  choose(tab, "Celtic fields")
+  choose_layout(tab, "Celtic fields")
   celtic = survey(tab)
-  choose(tab, "A patchwork parish")
+  choose_layout(tab, "A patchwork parish")
   plow_for(tab, 100)
   unhedged = survey(tab)
   plant_hedge(tab)
   hedged = survey(tab)
   expect hedged != unhedged
 
-  choose(tab, "Celtic fields")
+  choose_layout(tab, "Celtic fields")
   expect is_asking(tab)
   tab.press("escape")
   expect not is_asking(tab) and survey(tab) == hedged
   tab.click("Undo")
   expect survey(tab) == unhedged
 
-  choose(tab, "Celtic fields")
+  choose_layout(tab, "Celtic fields")
   expect is_asking(tab)
   tab.click("Yes, start over")
   expect survey(tab) == celtic and celtic[..4] == ["Year 1, March", "0.00 m", "0.00 m", "0%"]
   expect tab.is_disabled("Undo")
 
-  choose(tab, "Strip lynchets")
+  choose_layout(tab, "Strip lynchets")
   expect not is_asking(tab) and survey(tab) != celtic
 }
 
@@ -70,7 +65,7 @@ test "any change to a hedge or a plan brings the question, and looking about doe
     for button in ["Bare soil", "One way", "Zoom in", "Section"] { tab.click(button) }
     drag(tab, vec2(110, 72), vec2(110, 92))
     tab.press("ctrl+z")
-    choose(tab, "A patchwork parish")
+    choose_layout(tab, "A patchwork parish")
     expect not is_asking(tab)
 
     match change {
@@ -88,7 +83,7 @@ test "any change to a hedge or a plan brings the question, and looking about doe
       :ghosts => tab.click("Leave only ghosts")
     }
 
-    choose(tab, "A patchwork parish")
+    choose_layout(tab, "A patchwork parish")
     expect is_asking(tab)
     tab.click("Yes, start over")
   }
@@ -100,7 +95,7 @@ test "while it asks, the clock keeps its pace and the shortcuts rest, and refusi
   tab.click("Ridges")
   tab.click("Follow a team")
   tab.click("Years")
-  choose(tab, "Celtic fields")
+  choose_layout(tab, "Celtic fields")
   for key in ["1", "f", "ctrl+z", "?"] { tab.press(key) }
   wait(4s)
   expect date(tab) == "Year 13, April" and tab.count(css("dialog")) == 1
