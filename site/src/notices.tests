@@ -29,3 +29,28 @@ test "a second hill gets its own notices, once each" {
   expect came[0].contains("The ground has begun to move")
     and came[1].contains("The plow has reached the chalk")
 }
+
+// All that the page shows of a hill, from its first year until each notice has come and gone.
+fn story(tab: BrowserTab) -> List<Text> {
+  notices = notices_while_plowing(tab, 300)
+  wait(8s)
+  notices + [tab.screen(), tab.attribute(css(".harvest polyline"), "points") else panic("no chart")]
+}
+
+test "a hill that's begun again tells the same story as it did the first time" {
+  set_time_limit(10m)
+  tab = open_hillside()
+  tab.click("Pause")
+  choose_layout(tab, "A patchwork parish")
+  first = story(tab)
+  expect first.count(text => text.starts_with("Year ")) == 4
+
+  // A change to the hedges doesn't begin a new hill.
+  tab.click("Ridges")
+  tab.click("Undo")
+  expect notices_while_plowing(tab, 10).is_empty()
+
+  choose_layout(tab, "A patchwork parish")
+  tab.click("Yes, start over")
+  expect story(tab) == first
+}
