@@ -9,13 +9,6 @@ a browser that has WebGPU.
     stet test    # runs the tests
     stet prove   # proves the rules
 
-## Open questions
-
-The spec doesn't settle these.
-
-- **Should the notices of ridges, chalk and banks come again after starting over?** Each comes once
-  in a visit.
-
 ## What you can do
 
 - **Draw hedges** and grub them up. The fields follow from the hedges.
@@ -59,6 +52,9 @@ stand then. So pasture that's plowed up in spring gets its year's plowing at onc
 
 **Start over** asks first if you've changed any hedge or plan since this hill was begun, even one
 that you then undid. The clock goes on while it asks. Refusing, or Escape, changes nothing.
+
+**The four notices,** of moving ground, chalk, a bank and lasting earthworks, each come once for
+each hill. One that's showing when you start over stays for the rest of its seven seconds.
 
 **A new field** gets the pattern and direction that the most of its ground had, counting together
 any old fields that were plowed alike. The largest of those gives it its name and crop. The largest

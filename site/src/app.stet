@@ -110,6 +110,7 @@ action start_over(parish: Parish) {
 
   session.start_over(parish)
   camera.start_over()
+  ledger.start_over()
 }
 
 view Looking() {

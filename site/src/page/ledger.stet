@@ -41,6 +41,8 @@ task keep_accounts {
   }
 }
 
+pub fn start_over() { @announced = Set() }
+
 fn take_stock() {
   year = state.world.farm.year
   @tally = Tally.of(state.world.farm)
