@@ -19,7 +19,15 @@ fn notices_while_plowing(tab: BrowserTab, years: Int) -> List<Text> {
   came
 }
 
-test "a second hill gets its own notices, once each" {
+const controls = "button:not(.toast *), input, .sun svg, dd, .harvest, .title .note"
+
+// Whether no notice lies over anything that this selects.
+fn are_clear_of(tab: BrowserTab, selector: Str) -> Bool {
+  notices = tab.bounding_boxes(css(".toast"))
+  tab.bounding_boxes(css(selector)).all(box => not notices.any(notice => notice.overlaps(box)))
+}
+
+test "a second hill gets its own notices, once each, and they cover no control" {
   set_time_limit(10m)
   tab = open_hillside()
   plow_for(tab, 300)
@@ -28,6 +36,11 @@ test "a second hill gets its own notices, once each" {
   expect came.size == 2
   expect came[0].contains("The ground has begun to move")
     and came[1].contains("The plow has reached the chalk")
+
+  for width in [390, 1280] {
+    tab.resize(width, 800)
+    expect tab.count(css(".toast")) >= 2 and are_clear_of(tab, controls)
+  }
 }
 
 // All that the page shows of a hill, from its first year until each notice has come and gone.
