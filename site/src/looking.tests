@@ -11,8 +11,9 @@ import ./rules/parishes { Parish }
 pub const map = "canvas.map"
 
 // Drawing in software is slow, so it's only turned on for a look.
-pub fn open_hillside() -> BrowserTab {
+pub fn open_hillside(is_touched: Bool = false) -> BrowserTab {
   tab = open_blank_tab()
+  if is_touched { tab.add_touch_screen() }
   tab.add_gpu()
   tab.resize(900, 620)
   tab.set_gpu_drawing(false)

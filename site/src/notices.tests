@@ -67,3 +67,60 @@ test "a hill that's begun again tells the same story as it did the first time" {
   tab.click("Yes, start over")
   expect story(tab) == first
 }
+
+// No more than three show at once, and these are the longest.
+fn show_three_notices(tab: BrowserTab) {
+  plow_for(tab, 250)
+  tab.click("Leave only ghosts")
+  tab.click("Undo")
+  tab.press("n")
+  expect tab.count(css(".toast")) == 3
+}
+
+// Whether each notice is whole, and in the window.
+fn are_in_sight(tab: BrowserTab, width: Int, height: Int) -> Bool {
+  list = tab.bounding_box(css(".toasts"))
+  tab.bounding_boxes(css(".toast")).all(box => {
+    0.0 <= box.x <= F64(width) - box.width
+      and max(list.y, 0.0) <= box.y
+      and box.y + box.height <= min(list.y + list.height, F64(height)) + 0.5
+  })
+}
+
+test "at any width, and however the page is scrolled, three notices cover no control" {
+  set_time_limit(10m)
+  tab = open_hillside(is_touched: each(false, true))
+  show_three_notices(tab)
+  for height in [380, 660, 800] {
+    for width in 301..1_400 by 40 {
+      tab.resize(max(width, 320), height)
+      for scroll in [250.0, 2_000.0, -4_000.0] {
+        tab.scroll_by(css(if width <= 700 { "html" } else { "aside" }), 0.0, scroll)
+        expect are_clear_of(tab, controls)
+      }
+
+      // An upright phone has to be tall enough for the section to be on its first screen.
+      if width > 700 or F64(height) > 0.95 * F64(width) + 300.0 {
+        expect are_in_sight(tab, max(width, 320), height)
+      }
+    }
+  }
+}
+
+test "notices leave the buttons of the menu, the question and the help clear" {
+  set_time_limit(10m)
+  tab = open_hillside()
+  show_three_notices(tab)
+  for (width, height) in [(320, 568), (390, 660), (390, 800), (701, 380), (844, 390), (1280, 800)] {
+    tab.resize(width, height)
+    tab.click("Start over")
+    expect are_clear_of(tab, "[role=menuitem]")
+    tab.click("Celtic fields")
+    expect are_clear_of(tab, ".confirm-buttons button") and are_in_sight(tab, width, height)
+    tab.press("escape")
+    tab.click("Help")
+    tab.scroll_by(css(".help"), 0.0, 2_000.0)
+    expect are_clear_of(tab, ".help > button") and are_in_sight(tab, width, height)
+    tab.press("escape")
+  }
+}
