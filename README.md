@@ -54,7 +54,9 @@ stand then. So pasture that's plowed up in spring gets its year's plowing at onc
 that you then undid. The clock goes on while it asks. Refusing, or Escape, changes nothing.
 
 **The four notices,** of moving ground, chalk, a bank and lasting earthworks, each come once for
-each hill. One that's showing when you start over stays for the rest of its seven seconds.
+each hill. One that's showing when you start over stays for the rest of its seven seconds. All
+notices lie over the section, where they cover no control, and on a phone they scroll with it.
+While a dialog is open, they move up, clear of its buttons.
 
 **A new field** gets the pattern and direction that the most of its ground had, counting together
 any old fields that were plowed alike. The largest of those gives it its name and crop. The largest

@@ -106,7 +106,25 @@ aside dt { font-size: 0.85rem; font-weight: 400; color: var(--muted-foreground);
 .harvest path { stroke: var(--rule); }
 .harvest polyline { stroke: var(--wheat); stroke-width: 2; stroke-linejoin: round; }
 
-.toasts { --toasts-inset: auto 10px 10px auto; width: 280px; }
+/* The notices lie over the section and scroll with it, since that's the one part with no controls. */
+
+figure { anchor-name: --section; }
+.toasts {
+  --toasts-inset: auto calc(anchor(right) + 6px) calc(anchor(bottom) + 3px) auto;
+  position: absolute;
+  position-anchor: --section;
+  width: min(anchor-size(--section width) - 12px, 540px);
+  max-width: none;
+}
+.toast { margin: 2px 0 0; padding: 2px 4px 2px 10px; gap: 4px; font-size: 0.85rem; line-height: 1.15; }
+
+/* On a short phone, only the top of the section is on the first screen. */
+@media (max-width: 700px) and (max-height: 700px) {
+  .toasts { --toasts-inset: anchor(top) calc(anchor(right) + 6px) auto auto; }
+}
+
+/* A dialog's buttons are always below the middle of the window. */
+dialog .toasts { --toasts-inset: 18dvh auto auto 6px; position: fixed; position-anchor: none; }
 
 @media (max-width: 1100px) {
   .toolbar { flex-direction: column-reverse; align-items: start; gap: 5px; }

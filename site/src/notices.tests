@@ -40,6 +40,7 @@ test "a second hill gets its own notices, once each, and they cover no control" 
   for width in [390, 1280] {
     tab.resize(width, 800)
     expect tab.count(css(".toast")) >= 2 and are_clear_of(tab, controls)
+    expect is_in_sight(tab, ".toast", width, 800)
   }
 }
 
@@ -77,13 +78,9 @@ fn show_three_notices(tab: BrowserTab) {
   expect tab.count(css(".toast")) == 3
 }
 
-// Whether each notice is whole, and in the window.
-fn are_in_sight(tab: BrowserTab, width: Int, height: Int) -> Bool {
-  list = tab.bounding_box(css(".toasts"))
-  tab.bounding_boxes(css(".toast")).all(box => {
-    0.0 <= box.x <= F64(width) - box.width
-      and max(list.y, 0.0) <= box.y
-      and box.y + box.height <= min(list.y + list.height, F64(height)) + 0.5
+fn is_in_sight(tab: BrowserTab, selector: Str, width: Int, height: Int) -> Bool {
+  tab.bounding_boxes(css(selector)).all(box => {
+    0.0 <= box.x <= F64(width) - box.width and 0.0 <= box.y <= F64(height) - box.height
   })
 }
 
@@ -99,9 +96,8 @@ test "at any width, and however the page is scrolled, three notices cover no con
         expect are_clear_of(tab, controls)
       }
 
-      // An upright phone has to be tall enough for the section to be on its first screen.
-      if width > 700 or F64(height) > 0.95 * F64(width) + 300.0 {
-        expect are_in_sight(tab, max(width, 320), height)
+      if is_in_sight(tab, "figure", max(width, 320), height) {
+        expect is_in_sight(tab, ".toast", max(width, 320), height)
       }
     }
   }
@@ -116,11 +112,13 @@ test "notices leave the buttons of the menu, the question and the help clear" {
     tab.click("Start over")
     expect are_clear_of(tab, "[role=menuitem]")
     tab.click("Celtic fields")
-    expect are_clear_of(tab, ".confirm-buttons button") and are_in_sight(tab, width, height)
+    expect are_clear_of(tab, ".confirm-buttons button")
+      and is_in_sight(tab, ".toast", width, height)
     tab.press("escape")
     tab.click("Help")
     tab.scroll_by(css(".help"), 0.0, 2_000.0)
-    expect are_clear_of(tab, ".help > button") and are_in_sight(tab, width, height)
+    expect are_clear_of(tab, ".help > button") and is_in_sight(tab, ".toast", width, height)
     tab.press("escape")
+    expect are_clear_of(tab, controls)
   }
 }
