@@ -129,8 +129,10 @@ These hold for any hedges, plans and soil.
 
 - The clock's rules are proved of `World`'s methods. Only page/state.stet can write the page's
   world, and each of its five short setters calls one of those methods. No claim would stop a new
-  one there from assigning another world, since the prover can't take claims about that var. A test
-  presses the page's buttons during a pause, and looks for a change in the date or the ledger.
+  one there from assigning another world, since the prover can't take claims about that var. So
+  tests use every button, slider, shortcut and tool during a pause, and look for a change in the
+  date or the ledger. They find the controls for themselves, and so try a new one too, unless it
+  only shows in a dialog, in a menu or at some other time.
 - The proofs are about calls that return, and don't rule out a panic. Indexes and sums that aren't
   proved safe are checked at run time, as is that an estate has one plan for each field, and that
   some pass goes over each cell.

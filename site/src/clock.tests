@@ -5,6 +5,7 @@ import ./looking {
   date, drag, is_seen_near, look, open_hillside, plow_for, start_on_bare_hill, tap,
   teams_in_the_open,
 }
+import ./page/help { shortcut_keys }
 import ./rules/crops
 
 with test_tabs
@@ -104,26 +105,116 @@ test "slowing to Furrows stays in the same year, and shows that year's teams" {
   }
 }
 
-// No claim stops page/state.stet from assigning another world, so this tries every button there is.
-test "during a pause, nothing but starting over changes the date or the soil" {
-  set_time_limit(10m)
+// No claim stops page/state.stet from assigning another world. So the tests below try every control
+// there is, and find them on the page or in the list of shortcuts, so as to try any new one too.
+data Pause { tab: BrowserTab, date: Text, ledger: List<Text> }
+
+// In March some teams are at work, so not even following one moves the date.
+fn pause_after_20_years() -> Pause {
   tab = open_hillside()
-  plow_for(tab, 10)
-  tab.click("Ridges")
-  plow_for(tab, 10)
-  at_pause = (figures(tab), date(tab))
-  running = ["Furrows", "Years", "Centuries", "Follow a team"]
-  buttons = tab.texts(css("button:not([aria-label], [role=menuitem], .toasts *)"))
-  expect buttons.has("Undo") and buttons.has("Leave only ghosts")
-  for button in buttons {
-    if running.has(button) or button == "Start over" { continue }
-    tab.click(button)
-    expect (figures(tab), date(tab)) == at_pause
+  plow_for(tab, 20)
+  expect figures(tab) != untouched and date(tab) == "Year 21, March"
+  Pause { tab, date: date(tab), ledger: tab.texts(css(".figures dd, .accounts dd")) }
+}
+
+// Uses a control while all of them are enabled. One that starts the clock is given no time to run.
+fn Pause.outlasts(self, use_control: fn(), starts_clock: Bool = false) -> Bool {
+  if not @tab.is_visible("Direction") { @tab.press("n") }
+  if @tab.is_disabled("Undo") { @tab.press_in("Direction", "right") }
+  if @tab.is_disabled("Zoom out") { @tab.click("Zoom in") }
+
+  use_control()
+  if starts_clock { @tab.click("Pause") }
+  wait(500ms)
+  is_kept = date(@tab) == @date and @tab.texts(css(".figures dd, .accounts dd")) == @ledger
+
+  // This closes whatever the control opened.
+  @tab.press("escape")
+  is_kept and date(@tab) == @date
+}
+
+// The name of each one that matches, which is found by going round the page with Tab.
+fn names_of(tab: BrowserTab, selector: Str) -> List<Text> {
+  var names = List<Text>()
+  for _ in 0..2 * tab.count(css("button, input, [tabindex]")) {
+    tab.press("tab")
+    focused = css("{selector}:focus")
+    if tab.count(focused) == 1 and not names.has(tab.name_of(focused)) {
+      names.push(tab.name_of(focused))
+    }
   }
 
+  expect names.size == tab.count(css(selector))
+  names
+}
+
+test "during a pause, no button changes the date or the soil" {
+  set_time_limit(10m)
+  pause = pause_after_20_years()
+  tab = pause.tab
+  var buttons = List<Text>()
+  expect pause.outlasts(() => { buttons = names_of(tab, "button:not(.toast *)") })
+  expect ["Help", "Zoom out", "Undo", "Leave only ghosts"].all(button => buttons.has(button))
+  for button in buttons {
+    starts_clock = button is "Furrows" | "Years" | "Centuries" | "Follow a team"
+    expect pause.outlasts(() => tab.click(button), starts_clock: starts_clock)
+  }
+
+  for buttons_in_turn in [
+    "Help, Back to the fields",
+    "Start over, Celtic fields, Keep this hill",
+    "Follow a team, Follow a team, Pause",
+  ] {
+    expect pause.outlasts(
+      () => for button in buttons_in_turn.split_text(", ") { tab.click(button) }
+    )
+  }
+}
+
+test "during a pause, no slider changes the date or the soil, and nor does the sun's dial" {
+  set_time_limit(10m)
+  pause = pause_after_20_years()
+  tab = pause.tab
+  sliders = names_of(tab, "input")
+  expect sliders.has("Direction") and sliders.has("Sun's bearing")
+  for slider in sliders {
+    expect pause.outlasts(() => tab.press_in(slider, "right"))
+    expect pause.outlasts(() => tab.click(slider))
+  }
+
+  expect pause.outlasts(() => {
+    tab.point_at(css(".sun svg"), 0.4, 0.0)
+    tab.pointer_down()
+    tab.point_at(css(".sun svg"), 0.0, 0.4)
+    tab.pointer_up()
+  })
+}
+
+test "during a pause, no shortcut changes the date or the soil" {
+  set_time_limit(10m)
+  pause = pause_after_20_years()
+  for keys in shortcut_keys() {
+    expect pause.outlasts(
+      () => for key in keys.split(' ') { pause.tab.press(key) },
+      starts_clock: keys is "2" | "3" | "4" | "f",
+    )
+  }
+}
+
+test "during a pause, no tool changes the date or the soil, by the mouse or by the keys" {
+  set_time_limit(10m)
+  pause = pause_after_20_years()
+  tab = pause.tab
   for tool in tab.texts(css(".toolbar button")) {
     tab.click(tool)
-    drag(tab, vec2(120, 30), vec2(200, 60))
-    expect (figures(tab), date(tab)) == at_pause
+    expect pause.outlasts(() => drag(tab, vec2(120, 30), vec2(200, 60)))
+    expect pause.outlasts(() => tap(tab, vec2(130, 48)))
+    expect pause.outlasts(() => {
+      for key in ["enter", "shift+up", "shift+left", "down", "right", "enter"] {
+        tab.press_in(css(".surface"), key)
+      }
+    })
   }
+
+  expect pause.outlasts(() => tab.scroll_by(css(".surface"), 0.0, 100.0))
 }
