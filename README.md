@@ -55,8 +55,9 @@ that you then undid. The clock goes on while it asks. Refusing, or Escape, chang
 
 **The four notices,** of moving ground, chalk, a bank and lasting earthworks, each come once for
 each hill. One that's showing when you start over stays for the rest of its seven seconds. All
-notices lie over the section, where they cover no control, and on a phone they scroll with it.
-While a dialog is open, they move up, clear of its buttons.
+notices lie over the section, or over the map in a narrow window that's too short to show the
+section. They cover no control, and scroll with the page. While a dialog is open, they move up,
+clear of its buttons.
 
 **A new field** gets the pattern and direction that the most of its ground had, counting together
 any old fields that were plowed alike. The largest of those gives it its name and crop. The largest
@@ -150,7 +151,10 @@ These hold for any hedges, plans and soil.
 - Which field a new one takes its name and crop after, and that no two fields share a name.
 - That the paces' rates are the ones on their buttons, that the page measures its frames, and when
   it asks for the skip.
-- That a plowed field has teams every year, and that they're drawn at the times when they're at work.
+- That a plowed field has teams every year, that they're drawn while they're at work, and when the
+  following ends.
+- That each notice comes once for each hill, and covers no control in windows from 320 to 1,400
+  pixels wide.
 - That each control asks for the right hedges and plans, that Undo puts back the last ones, and that
   starting over uses the untouched hill.
 - That the keys draw what the mouse does, and that the map's controls fit windows from 320 pixels

@@ -106,8 +106,9 @@ aside dt { font-size: 0.85rem; font-weight: 400; color: var(--muted-foreground);
 .harvest path { stroke: var(--rule); }
 .harvest polyline { stroke: var(--wheat); stroke-width: 2; stroke-linejoin: round; }
 
-/* The notices lie over the section and scroll with it, since that's the one part with no controls. */
+/* The notices lie over the section, which has no controls, and scroll with it. */
 
+.stage { anchor-name: --map; }
 figure { anchor-name: --section; }
 .toasts {
   --toasts-inset: auto calc(anchor(right) + 6px) calc(anchor(bottom) + 3px) auto;
@@ -118,9 +119,12 @@ figure { anchor-name: --section; }
 }
 .toast { margin: 2px 0 0; padding: 2px 4px 2px 10px; gap: 4px; font-size: 0.85rem; line-height: 1.15; }
 
-/* On a short phone, only the top of the section is on the first screen. */
-@media (max-width: 700px) and (max-height: 700px) {
-  .toasts { --toasts-inset: anchor(top) calc(anchor(right) + 6px) auto auto; }
+/* If the section may be below the first screen, they lie over the map, unless the menu does. */
+@media (max-width: 700px) and ((max-height: 700px) or (min-aspect-ratio: 1/2)) {
+  :root:not(:has(:modal, [aria-expanded="true"])) .toasts {
+    --toasts-inset: calc(anchor(top) + 46px) calc(anchor(right) + 6px) auto auto;
+    position-anchor: --map;
+  }
 }
 
 /* A dialog's buttons are always below the middle of the window. */

@@ -96,9 +96,9 @@ test "at any width, and however the page is scrolled, three notices cover no con
         expect are_clear_of(tab, controls)
       }
 
-      if is_in_sight(tab, "figure", max(width, 320), height) {
-        expect is_in_sight(tab, ".toast", max(width, 320), height)
-      }
+      // They're all on the first screen, or the newest is if that's both narrow and very short.
+      wanted = if width > 700 or height > 380 { ".toast" } else { ".toast:first-child" }
+      expect is_in_sight(tab, wanted, max(width, 320), height)
     }
   }
 }
