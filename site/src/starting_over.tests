@@ -89,7 +89,7 @@ test "any change to a hedge or a plan brings the question, and looking about doe
   }
 }
 
-test "while it asks, the clock keeps its pace and the shortcuts rest, and refusing changes nothing" {
+test "while it asks, the clock goes on and the shortcuts rest, and refusing changes nothing" {
   set_time_limit(10m)
   tab = open_hillside()
   tab.click("Ridges")

@@ -1,2 +1,4 @@
 // Every shortcut, as a test presses it.
-pub fn shortcut_keys() -> List<Text> { commands.map(command => command.keys.replace("mod", "ctrl")) }
+pub fn shortcut_keys() -> List<Text> {
+  commands.map(command => command.keys.replace("mod", "ctrl"))
+}
