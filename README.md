@@ -19,6 +19,9 @@ a browser that has WebGPU.
   section through the ground.
 - **Leave only ghosts,** which takes the hedges away, sows grass and lowers the sun. Move the sun to
   find the old fields, or plow them again and watch them fade.
+- **Go to any year,** back or forward, and try it differently from there.
+- **Keep a date for comparison,** and see it beside the present in the ledger, the section and the
+  rise and fall.
 
 Start over has four layouts, and `?` lists the keys. To draw with the keyboard, Tab to the map. The
 arrows move a cross, which the view follows. Enter begins and ends a straight line, and Escape
@@ -44,20 +47,49 @@ of its last, whether or not it's drawn. If none of this year's is, the date goes
 one sets out, this year or next, and no farther. While you go on following at Furrows, the same
 happens whenever no team is at work. At the other paces, following never moves the date. If no
 field is plowed, pressing the button changes nothing, and a notice says why. The following ends when
-the last plowed field goes down to grass, or when you start over, which also shows the whole map.
+the last plowed field goes down to grass, when you jump, or when you start over, which also shows
+the whole map. The skip stops at each change that lies ahead, and goes on by the new plans.
 
-**A pause** stops the date and the soil, and starting over during one gives the untouched hill. Once
-the clock runs, any of this year's plowing that's overdue is done, by the hedges and plans that
-stand then. So pasture that's plowed up in spring gets its year's plowing at once.
+**A pause** stops the date and the soil, unless you jump or start over, which gives the untouched
+hill. Once the date moves on, any of this year's plowing that's overdue is done, by the hedges and
+plans that stand then. So pasture that's plowed up in spring gets its year's plowing at once.
+
+**The history** has every change to the hedges and plans, with its date to a millionth of a year.
+That includes Undo and "Leave only ghosts". Changes at the same moment count as one, or as none if
+they cancel out. The list has a line for each year with a change, oldest first, which is marked as
+ahead until the last of them has been made. Starting over empties it. However you come to a date,
+the soil, the hedges and the plans are what waiting from Year 1, and making those changes, would
+give.
+
+**"Go to year"** takes a whole number from 1 to 2,000, or to the latest year that this hill has
+reached, even by changes that were then dropped. It may be written 1999 or 1,999. Anything else is
+refused with a reason, and changes nothing. It goes to the start of that year, which is October, or
+March for Year 1, and includes any change made at that moment. A line of the list goes to just after
+its year's last change.
+
+**A jump** arrives paused, and keeps the view, the sun, the section line and Undo's steps. It takes
+about two seconds at most to a date that this history has passed through, up to Year 2,000. It shows
+its progress, and no pace is lit meanwhile. Choosing one stops it at the date reached, and so do
+"Follow a team" and "Change from here". Another jump takes its place.
+
+**Changes that lie ahead** happen again at their dates, in a jump or at any pace. While there are
+any, or a jump is under way, trying to change a hedge or a plan does nothing, and a notice says why.
+"Change from here" shows while there are any. It pauses, and asks whether to drop them. Agreeing
+also empties Undo. Refusing, or Escape, keeps them.
+
+**"Keep for comparison"** keeps the ground and the ledger of the date shown, in place of any kept
+before, until "Forget it". They outlast jumps, dropped changes and starting over. Both sets of
+figures are measured from Year 1, while "Rise and fall" measures from the kept ground.
 
 **Start over** asks first if you've changed any hedge or plan since this hill was begun, even one
-that you then undid. The clock goes on while it asks. Refusing, or Escape, changes nothing.
+that you then undid or dropped. The clock goes on while it asks. Refusing, or Escape, changes
+nothing.
 
 **The four notices,** of moving ground, chalk, a bank and lasting earthworks, each come once for
-each hill. One that's showing when you start over stays for the rest of its seven seconds. All
-notices lie over the section, or over the map in a narrow window that's too short to show the
-section. They cover no control, and scroll with the page. While a dialog is open, they move up,
-clear of its buttons.
+each hill. One that a jump passes is skipped, and doesn't come later. One that's showing when you
+start over stays for the rest of its seven seconds. All notices lie over the section, or over the
+map in a narrow window that's too short to show the section. They cover no control, and scroll with
+the page. While a dialog is open, they move up, clear of its buttons.
 
 **A new field** gets the pattern and direction that the most of its ground had, counting together
 any old fields that were plowed alike. The largest of those gives it its name and crop. The largest
