@@ -2,8 +2,8 @@
 import shading { Vec2, vec2 }
 import extra/undo { History }
 import ../picture/scene { Lens }
-import ../rules/estate { Estate }
-import ../rules/fields { Covers, FieldId, Fields }
+import ../rules/estate { Estate, Layout }
+import ../rules/fields { FieldId }
 import ../rules/hedges
 import ../rules/hillside
 import ../rules/parishes { Parish }
@@ -24,21 +24,19 @@ pub live chosen_field: FieldId? = state.world.farm.estate.field_at(@chosen_place
 pub live chosen_plan: Plan? = @chosen_field.map(field => state.world.farm.estate.plans[field])
 
 // Undo puts back hedges and plans. It doesn't put back the soil that has moved since.
-data Layout { covers: Covers, plans: List<Plan> }
-
-var history = History<Layout>.new(max_steps: 40)
+var undo_steps = History<Layout>.new(max_steps: 40)
 
 // The field that the latest step turned, if that was done by the slider.
 var last_turned: FieldId? = none
 
-pub live can_undo = @history.can_undo()
+pub live can_undo = @undo_steps.can_undo()
 
 pub fn set_lens(lens: Lens) { @lens = lens }
 
 pub fn start_over(parish: Parish) {
   state.start_over(parish)
   @chosen_place = first_choice
-  @history.clear()
+  @undo_steps.clear()
   @last_turned = none
   @revision += 1
 }
@@ -96,21 +94,17 @@ pub fn abandon() {
   change(Estate.new(joined.fields, joined.plans.map(plan => Plan { ..plan, pattern: :pasture })))
 }
 
-fn layout_of(estate: Estate) -> Layout {
-  Layout { covers: estate.fields.covers, plans: estate.plans }
-}
-
 // The keys move the slider a degree at a time, which would soon use up Undo's steps. So a turn
 // that follows another of the same field takes over its step.
 fn change(take estate: Estate, turned: FieldId? = none) {
-  var before = layout_of(state.world.farm.estate)
-  after = layout_of(estate)
+  var before = state.world.farm.estate.layout()
+  after = estate.layout()
   if after == before { return }
 
-  if turned is not none and turned == @last_turned { @history.undo(edit before) }
+  if turned is not none and turned == @last_turned { @undo_steps.undo(edit before) }
   @last_turned = none
   if after != before {
-    @history.record(before)
+    @undo_steps.record(before)
     @last_turned = turned
   }
 
@@ -119,9 +113,9 @@ fn change(take estate: Estate, turned: FieldId? = none) {
 }
 
 pub fn undo() {
-  var earlier = layout_of(state.world.farm.estate)
-  if not @history.undo(edit earlier) { return }
+  var earlier = state.world.farm.estate.layout()
+  if not @undo_steps.undo(edit earlier) { return }
   @last_turned = none
-  state.set_estate(Estate.new(Fields.survey(earlier.covers), earlier.plans))
+  state.set_estate(earlier.estate())
   @revision += 1
 }

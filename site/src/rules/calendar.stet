@@ -26,9 +26,11 @@ const shown_year = 1_000_000_000
 const skipped_year = 1_000_000
 
 // It begins in early March, when some fields are green and the rest are being plowed.
+pub const first_date: Date = (0, year_ticks * 42 / 100)
+
 // The pictures' rotation is `courses_ahead` of their seasons, to make up for skipped years.
 pub type Calendar {
-  shown: Size = shown_year * 42 / 100,
+  shown: Size = first_date.1 * (shown_year / year_ticks),
   skipped: Size = 0,
   courses_ahead: Course = 0,
 }
@@ -36,7 +38,7 @@ pub type Calendar {
   claim every method { @date() >= old @date() }
 
 pub fn Calendar.new() -> Calendar {
-  claim result.year() == 0 and result.month() == "March"
+  claim result.date() == first_date and result.year() == 0 and result.month() == "March"
 
   Calendar {}
 }

@@ -24,6 +24,13 @@ pub fn Estate.new(take fields: Fields, take plans: List<Plan>) -> Estate {
   Estate { fields, plans, routes }
 }
 
+// All that it takes to make an estate again, in a small part of the memory.
+pub data Layout { covers: Covers, plans: List<Plan> }
+
+pub fn Estate.layout(self) -> Layout { Layout { covers: @fields.covers, plans: @plans } }
+
+pub fn Layout.estate(self) -> Estate { Estate.new(Fields.survey(@covers), @plans) }
+
 // The only open ground that's left unplowed is pasture.
 pub fn Estate.is_plowed(self, cell: Cell) -> Bool {
   claim if result { @fields.covers[cell] == :open }

@@ -4,6 +4,7 @@ import ./crops { Date }
 import ./estate { Estate }
 import ./farm { Farm, stays_in_bounds }
 import ./grid { Cell }
+import ./history { History }
 import ./model { is_due, is_work_going_on, plowed_to }
 import ./soil { Soils }
 
@@ -12,6 +13,7 @@ pub type World {
   pub readonly farm: Farm,
   pub readonly calendar: Calendar,
   pub readonly pace: Pace,
+  pub readonly history: History,
   pub readonly is_altered: Bool = false,
 }
   // The year that's being plowed is the calendar's.
@@ -54,18 +56,24 @@ pub fn World.new(soils: Soils, take estate: Estate) -> World {
   claim result.farm.land.soils == soils and identical(result.farm.estate, estate)
   claim not result.is_altered
 
-  World { farm: Farm.new(soils, estate), calendar: Calendar(), pace: :years }
+  history = History.new(estate.layout())
+  World { farm: Farm.new(soils, estate), calendar: Calendar(), pace: :years, history }
 }
 
-// Plowing that a change makes overdue during a pause waits until the clock runs.
+// Plowing that a change makes overdue waits until the date moves on. Otherwise the soil could
+// differ between two changes at the same moment, and they couldn't count as one.
 pub fn World.advance(edit self, seconds: F64) {
   claim @pace == old @pace and @calendar.has_run_from(old @calendar, seconds, @pace)
-  claim if @pace != :paused { is_plowed_up_to_date(old @farm, @farm, @calendar) }
+  claim if @calendar.date() != old @calendar.date() {
+    is_plowed_up_to_date(old @farm, @farm, @calendar)
+  }
+
   claim if @pace == :furrows { @calendar.shown_course() == crops.course_of(@farm.year) }
 
   if @pace == :paused { return }
+  before = @calendar.date()
   @calendar.advance(seconds, @pace)
-  @calendar.catch_up(edit @farm)
+  if @calendar.date() != before { @calendar.catch_up(edit @farm) }
 }
 
 // Goes on to when the next team sets out, unless one is at work. Whatever falls due by then is
@@ -107,6 +115,7 @@ pub fn World.set_estate(edit self, take estate: Estate) {
   claim identical(@farm.estate, estate) and @farm.land == old @farm.land
   claim @calendar == old @calendar and @pace == old @pace
 
+  @history.record(@calendar.date(), estate.layout())
   @farm.set_estate(estate)
   @is_altered = true
 }
@@ -115,6 +124,8 @@ pub fn World.start_over(edit self, soils: Soils, take estate: Estate) {
   claim @farm.land.soils == soils and @farm.land.first == soils and identical(@farm.estate, estate)
   claim every cell: Cell { @farm.land.turns[cell] == 0 }
   claim @farm.year == 0 and @calendar == Calendar() and @pace == old @pace and not @is_altered
+  claim @history.changes.is_empty()
 
+  @history = History.new(estate.layout())
   (@farm, @calendar, @is_altered) = (Farm.new(soils, estate), Calendar(), false)
 }

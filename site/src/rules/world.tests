@@ -98,10 +98,9 @@ test "whatever is done, in any order, the soil and the date are the plain versio
       :frame(length) => {
         seconds = F64(length) / if pace == :furrows { 10.0 } else { 100.0 }
         world.advance(seconds)
-        if pace != :paused {
-          calendar.advance(seconds, pace)
-          plain.plow_up_to(calendar)
-        }
+        before = calendar.date()
+        if pace != :paused { calendar.advance(seconds, pace) }
+        if calendar.date() != before { plain.plow_up_to(calendar) }
       }
       :pace(chosen) => {
         world.set_pace(chosen)
@@ -130,6 +129,17 @@ test "whatever is done, in any order, the soil and the date are the plain versio
   }
 
   expect world.farm.land.soils == plain.soils
+}
+
+test "changes that cancel out leave no mark, even with a frame of no length between them" {
+  var world = World.new(rough_ground(), Layout.grassed.estate())
+  world.advance(1.0)
+  world.set_estate(Layout.ridged.estate())
+  expect world.history.changes.map(change => change.date) == [(3, 440_000)]
+
+  world.advance(0.0)
+  world.set_estate(Layout.grassed.estate())
+  expect world.history.changes.is_empty() and world.farm.land.soils == rough_ground()
 }
 
 test "following on the bare hill leaves every cell's soil as waiting would" {

@@ -1,0 +1,46 @@
+// Every change that has been made to one hill's hedges and plans, with its date.
+import ./calendar { first_date }
+import ./crops { Date, year_ticks }
+import ./estate { Layout }
+
+// `layout` is what stood once the change had been made.
+pub data Change { date: Date, layout: Frozen<Layout> }
+
+pub type History { pub readonly first: Frozen<Layout>, pub readonly changes: List<Change> }
+  claim every change in @changes { first_date <= change.date and change.date.1 < year_ticks }
+  // The changes are oldest first, and no two are at the same moment.
+  claim every later in 0..@changes.size {
+    every earlier in 0..later { @changes[earlier].date < @changes[later].date }
+  }
+  // None leaves things as they were.
+  claim every at, change in @changes {
+    change.layout != if at == 0 { @first } else { @changes[at - 1].layout }
+  }
+
+pub fn History.new(take first: Layout) -> History {
+  claim result.first.value == first and result.changes.is_empty()
+
+  History { first: Frozen.of(first), changes: [] }
+}
+
+// What stood once this many of the changes had been made.
+pub fn History.layout_after(self, count: Size) -> Frozen<Layout> {
+  require count <= @changes.size
+
+  if count == 0 { @first } else { @changes[count - 1].layout }
+}
+
+// A change at the same moment as the last one takes its place, or cancels it.
+pub fn History.record(edit self, date: Date, take layout: Layout) {
+  proved require first_date <= date and date.1 < year_ticks
+  proved require every change in @changes { change.date <= date }
+
+  spec earlier = old @changes.filter(change => change.date < date)
+  claim @first == old @first and @layout_after(@changes.size).value == layout
+  claim @changes == earlier or @changes == earlier + [Change { date, layout: Frozen.of(layout) }]
+
+  if @changes.last()?.date == date { _ = @changes.pop() }
+  if layout != @layout_after(@changes.size).value {
+    @changes.push(Change { date, layout: Frozen.of(layout) })
+  }
+}
