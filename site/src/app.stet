@@ -19,8 +19,8 @@ import ./rules/land { Land }
 import ./rules/parishes { Parish }
 import ./rules/world { World }
 
-// Soil is only moved by these two methods, and World claims that neither does so during a pause.
-claim never uses Land.turn except [World.advance, World.skip_to_plowing]
+// Soil is only moved by these methods, and World claims that only a jump does so during a pause.
+claim never uses Land.turn except [World.advance, World.skip_to_plowing, World.continue_jump]
 
 // The date is only moved by the frames, by following a team and by the Start over menu.
 claim never uses World.advance except [stage.play]

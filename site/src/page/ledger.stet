@@ -2,7 +2,6 @@
 import widgets/toasts
 import ../rules/soil { meter }
 import ../rules/tally { Tally }
-import ./session
 import ./state
 
 // A point is only added to the chart once it would be a step from the last, out of this many.
@@ -33,7 +32,7 @@ var announced = Set<Milestone>()
 
 // Going over every cell is too slow to do on each frame.
 task keep_accounts {
-  restart on session.revision
+  restart on state.world.revision
 
   loop {
     take_stock()

@@ -12,9 +12,6 @@ import ./state
 
 pub var lens = Lens.seasons
 
-// This counts the changes to the hedges and the plans, so that the picture knows to follow.
-pub var revision = 0
-
 // Fields come and go as hedges change, so the one that's chosen is remembered by a place in it.
 const first_choice = vec2(130, 48)
 const no_choice = hillside.hamlet
@@ -38,7 +35,6 @@ pub fn start_over(parish: Parish) {
   @chosen_place = first_choice
   @undo_steps.clear()
   @last_turned = none
-  @revision += 1
 }
 
 pub fn choose_field_at(at: Vec2) { @chosen_place = at }
@@ -109,7 +105,6 @@ fn change(take estate: Estate, turned: FieldId? = none) {
   }
 
   state.set_estate(estate)
-  @revision += 1
 }
 
 pub fn undo() {
@@ -117,5 +112,4 @@ pub fn undo() {
   if not @undo_steps.undo(edit earlier) { return }
   @last_turned = none
   state.set_estate(earlier.estate())
-  @revision += 1
 }

@@ -56,7 +56,7 @@ task play {
 
 fn subject() -> Subject {
   Subject {
-    revision: session.revision,
+    revision: state.world.revision,
     course: state.world.calendar.shown_course(),
     chosen: session.chosen_field,
   }

@@ -43,6 +43,14 @@ pub fn Calendar.new() -> Calendar {
   Calendar {}
 }
 
+// The pictures show this date's own crops and teams.
+pub fn Calendar.at(date: Date) -> Calendar {
+  require date.1 < year_ticks
+  claim result.date() == date and result.shown_course() == crops.course_of(date.0)
+
+  Calendar { shown: date.0 * shown_year + date.1 * (shown_year / year_ticks) }
+}
+
 pub fn Calendar.advance(edit self, seconds: F64, pace: Pace) {
   // A pace doesn't change the date by itself. Only the time that's spent at it does.
   claim if seconds == 0.0 { @year() == old @year() and @month() == old @month() }

@@ -30,6 +30,18 @@ pub fn History.layout_after(self, count: Size) -> Frozen<Layout> {
   if count == 0 { @first } else { @changes[count - 1].layout }
 }
 
+// How many changes have been made by this date, with any at that very moment.
+pub fn History.made_by(self, date: Date) -> Size {
+  claim result <= @changes.size
+  claim every at, change in @changes { (at < result) == (change.date <= date) }
+
+  @changes.find_where(change => change.date > date) else @changes.size
+}
+
+pub fn History.layout_at(self, date: Date) -> Frozen<Layout> { @layout_after(@made_by(date)) }
+
+pub fn History.next_after(self, date: Date) -> read Change? { @changes.get(@made_by(date)) }
+
 // A change at the same moment as the last one takes its place, or cancels it.
 pub fn History.record(edit self, date: Date, take layout: Layout) {
   proved require first_date <= date and date.1 < year_ticks
@@ -43,4 +55,10 @@ pub fn History.record(edit self, date: Date, take layout: Layout) {
   if layout != @layout_after(@changes.size).value {
     @changes.push(Change { date, layout: Frozen.of(layout) })
   }
+}
+
+pub fn History.drop_after(edit self, date: Date) {
+  claim @first == old @first and @changes == old @changes.filter(change => change.date <= date)
+
+  @changes.truncate(@made_by(date))
 }

@@ -1,25 +1,49 @@
 // The farm and its clock. The page keeps one of these, and can only change it by these methods.
-import ./calendar { Calendar, Pace }
-import ./crops { Date }
+import ./calendar { Calendar, Pace, first_date }
+import ./crops { Date, year_ticks }
 import ./estate { Estate }
 import ./farm { Farm, stays_in_bounds }
 import ./grid { Cell }
 import ./history { History }
 import ./model { is_due, is_work_going_on, plowed_to }
+import ./replay { estate_at, land_at }
 import ./soil { Soils }
 
+// A jump plows no more than this many years before the page gets a turn.
+const stride = 5
+
 // `is_altered` says whether any hedge or plan has been changed since this hill was begun.
+// `destination` is where a jump that's under way is going. `revision` counts the times that the
+// hedges and plans have been replaced, so that the picture knows to follow.
 pub type World {
   pub readonly farm: Farm,
   pub readonly calendar: Calendar,
   pub readonly pace: Pace,
   pub readonly history: History,
   pub readonly is_altered: Bool = false,
+  pub readonly destination: Date? = none,
+  pub readonly latest_year: Size = 0,
+  pub readonly revision: Int = 0,
 }
   // The year that's being plowed is the calendar's.
-  claim @farm.year == @calendar.year()
-  claim every method except [start_over] { moves_on(old self, self) }
-  // No change goes unnoticed, and none is forgotten, even if it's undone.
+  claim @farm.year == @calendar.year() <= @latest_year and first_date <= @date()
+  // However it came to this date, it's just as waiting and making the history's changes would give.
+  claim @farm.land == land_at(@farm.land.first, @history, @date())
+  claim estate_at(@history, @date()) is some(estate) and identical(@farm.estate, estate)
+  claim every method except [start_over] { @farm.land.first == old @farm.land.first }
+  // Only a jump can take the date back, or move anything during a pause.
+  claim every method except [start_over, jump_to, continue_jump, step_toward] {
+    moves_on(old self, self)
+  }
+  claim if @destination is some(date) {
+    @pace == :paused and @date() < date and date.1 < year_ticks
+  }
+  // Jumping and waiting never alter the history.
+  claim every method except [start_over, set_estate, drop_changes_ahead] {
+    @history == old @history
+  }
+  // No change goes unnoticed, and none is forgotten, even if it's undone or dropped.
+  claim @is_altered or @history.changes.is_empty()
   claim every method except [start_over] {
     @is_altered or (not old @is_altered and identical(@farm.estate, old @farm.estate))
   }
@@ -32,10 +56,14 @@ pub spec fn stands_still(before: World, after: World) -> Bool {
 // The date and the soil can only change while the clock runs. Then the date goes forward, and the
 // soil changes just as plowing up to that date changes it.
 pub spec fn moves_on(before: World, after: World) -> Bool {
-  stands_still(before, after)
-    or (before.pace != :paused
-      and after.calendar.date() >= before.calendar.date()
-      and is_plowed_up_to_date(before.farm, after.farm, after.calendar))
+  stands_still(before, after) or (before.pace != :paused and has_waited(before, after))
+}
+
+// Where a change was made on the way, World's own claims say what the soil is.
+spec fn has_waited(before: World, after: World) -> Bool {
+  before.date() < after.date()
+    and (before.history.made_by(before.date()) < before.history.made_by(after.date())
+      or is_plowed_up_to_date(before.farm, after.farm, after.calendar))
 }
 
 // All the plowing that's due has been done, by the hedges and plans that stood, and nothing else.
@@ -60,20 +88,37 @@ pub fn World.new(soils: Soils, take estate: Estate) -> World {
   World { farm: Farm.new(soils, estate), calendar: Calendar(), pace: :years, history }
 }
 
+pub fn World.date(self) -> Date { @calendar.date() }
+
 // Plowing that a change makes overdue waits until the date moves on. Otherwise the soil could
 // differ between two changes at the same moment, and they couldn't count as one.
 pub fn World.advance(edit self, seconds: F64) {
   claim @pace == old @pace and @calendar.has_run_from(old @calendar, seconds, @pace)
-  claim if @calendar.date() != old @calendar.date() {
-    is_plowed_up_to_date(old @farm, @farm, @calendar)
-  }
-
   claim if @pace == :furrows { @calendar.shown_course() == crops.course_of(@farm.year) }
 
   if @pace == :paused { return }
-  before = @calendar.date()
-  @calendar.advance(seconds, @pace)
-  if @calendar.date() != before { @calendar.catch_up(edit @farm) }
+  var later = @calendar
+  later.advance(seconds, @pace)
+  while @date() < later.date() { @step_toward(later.date()) }
+  @calendar = later
+}
+
+// Plows on toward a later date, but no farther than the next change, which it then makes again.
+fn World.step_toward(edit self, date: Date) {
+  require @date() < date and date.1 < year_ticks
+  proved require @destination is none
+  claim old @date() < @date() <= date and @pace == old @pace and @destination is none
+
+  var stop = min(date, ((@farm.year / stride + 1) * stride, 0))
+  change = @history.next_after(@date())
+  if change is some(next) { stop = min(stop, next.date) }
+  @calendar.skip_to(stop)
+  @calendar.catch_up(edit @farm)
+  @latest_year = max(@latest_year, @farm.year)
+  if change is some(next) and next.date == stop {
+    @farm.set_estate(next.layout.estate())
+    @revision += 1
+  }
 }
 
 // Goes on to when the next team sets out, unless one is at work. Whatever falls due by then is
@@ -81,51 +126,112 @@ pub fn World.advance(edit self, seconds: F64) {
 pub fn World.skip_to_plowing(edit self) {
   claim @pace == old @pace
 
-  // It never passes over a moment when a team is at work.
+  // It never passes over a moment when a team is at work, by the plans that stand at that moment.
   claim every date: Date {
-    if old @calendar.date() <= date < @calendar.date() { not is_work_going_on(@farm.estate, date) }
+    if old @date() <= date < @date() {
+      estate_at(@history, date) is some(estate) and not is_work_going_on(estate, date)
+    }
   }
 
-  // At Furrows it comes to a team at work, if there's one to come this year or next.
-  spec is_work_to_come = any date: Date {
-    old @calendar.date() <= date < (old @farm.year + 2, 0)
-      and is_work_going_on(old @farm.estate, date)
-  }
-
-  claim if @pace == :furrows and is_work_to_come {
-    is_work_going_on(@farm.estate, @calendar.date())
+  // At Furrows it comes to a team at work, if there's one to come this year or next. Or else it
+  // stops at a change that leaves none to come.
+  claim if @pace == :furrows and is_work_to_come(old @farm.estate, old @date()) {
+    is_work_going_on(@farm.estate, @date())
+      or (not is_work_to_come(@farm.estate, @date())
+        and any change in @history.changes { change.date == @date() })
   } else {
     identical(self, old self)
   }
 
   if @pace != :furrows { return }
-  next = @farm.estate.next_work(@calendar.date()) else return
-  if next == @calendar.date() { return }
-  @calendar.skip_to(next)
-  @calendar.catch_up(edit @farm)
+  while @farm.estate.next_work(@date()) is some(next) and next != @date() { @step_toward(next) }
 }
 
+spec fn is_work_to_come(estate: Estate, from: Date) -> Bool {
+  any date: Date {
+    from <= date < (from.0 + 2, 0) and is_work_going_on(estate, date)
+  }
+}
+
+// Choosing a pace stops a jump at the date that it has reached.
 pub fn World.set_pace(edit self, pace: Pace) {
   claim @pace == pace and identical(@farm, old @farm) and @calendar == old @calendar
+  claim @destination is none
 
-  @pace = pace
+  (@pace, @destination) = (pace, none)
 }
 
-pub fn World.set_estate(edit self, take estate: Estate) {
-  claim identical(@farm.estate, estate) and @farm.land == old @farm.land
-  claim @calendar == old @calendar and @pace == old @pace
+// Pauses, and sets out for a date. The jump is under way until `continue_jump` has got there.
+pub fn World.jump_to(edit self, date: Date) {
+  require first_date <= date and date.1 < year_ticks
+  claim @pace == :paused and (@destination else @date()) == date
+  claim @calendar.shown_course() == crops.course_of(@farm.year)
 
-  @history.record(@calendar.date(), estate.layout())
+  var from = @date()
+  if date < from {
+    from = first_date
+    @farm = Farm.new(@farm.land.first, @history.layout_at(from).estate())
+    @revision += 1
+  }
+
+  (@calendar, @pace) = (Calendar.at(from), :paused)
+  @destination = if from < date { date } else { none }
+}
+
+pub fn World.continue_jump(edit self) {
+  claim if old @destination is some(date) {
+    old @date() < @date() and (@destination else @date()) == date and @pace == :paused
+  } else {
+    identical(self, old self)
+  }
+
+  date = @destination else return
+  @destination = none
+  @step_toward(date)
+  if @date() < date { @destination = date }
+}
+
+pub fn World.has_changes_ahead(self) -> Bool {
+  claim result == any change in @history.changes { change.date > @date() }
+
+  @history.next_after(@date()) is not none
+}
+
+// Nothing can be changed while changes lie ahead, or a jump is under way.
+pub fn World.set_estate(edit self, take estate: Estate) {
+  claim @farm.land == old @farm.land and @calendar == old @calendar and @pace == old @pace
+  claim if old @has_changes_ahead() or old @destination is not none {
+    identical(self, old self)
+  } else {
+    identical(@farm.estate, estate)
+  }
+
+  // The history is only touched at this very moment.
+  claim @history.first == old @history.first
+  claim @history.changes.filter(change => change.date != @date())
+    == old @history.changes.filter(change => change.date != @date())
+
+  if @has_changes_ahead() or @destination is not none { return }
+  @history.record(@date(), estate.layout())
   @farm.set_estate(estate)
-  @is_altered = true
+  (@is_altered, @revision) = (true, @revision + 1)
+}
+
+pub fn World.drop_changes_ahead(edit self) {
+  claim identical(@farm, old @farm) and @calendar == old @calendar and @pace == old @pace
+  claim @history.first == old @history.first
+  claim @history.changes == old @history.changes.filter(change => change.date <= @date())
+
+  @history.drop_after(@date())
 }
 
 pub fn World.start_over(edit self, soils: Soils, take estate: Estate) {
   claim @farm.land.soils == soils and @farm.land.first == soils and identical(@farm.estate, estate)
   claim every cell: Cell { @farm.land.turns[cell] == 0 }
   claim @farm.year == 0 and @calendar == Calendar() and @pace == old @pace and not @is_altered
-  claim @history.changes.is_empty()
+  claim @history.changes.is_empty() and @destination is none and @latest_year == 0
 
-  @history = History.new(estate.layout())
-  (@farm, @calendar, @is_altered) = (Farm.new(soils, estate), Calendar(), false)
+  history = History.new(estate.layout())
+  farm = Farm.new(soils, estate)
+  self = World { farm, calendar: Calendar(), pace: @pace, history, revision: @revision + 1 }
 }

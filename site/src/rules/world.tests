@@ -51,84 +51,192 @@ fn Plain.turn(edit self, cell: Cell, east: Int, south: Int) {
   @soils[cell] = here
 }
 
-fn Plain.plow_up_to(edit self, calendar: Calendar) {
+fn Plain.plow_up_to(edit self, date: Date) {
   loop {
     cuts = patch.map(cell => (cell, @estate.routes[@year % 4].cuts[cell]))
     for (cell, cut) in cuts.sorted_by(((_, cut)) => cut.due) {
-      is_due = @year < calendar.year() or cut.due <= calendar.tick()
+      is_due = @year < date.0 or cut.due <= date.1
       if is_due and @estate.is_plowed(cell) and not @turned.has(cell) {
         @turn(cell, cut.toss.east, cut.toss.south)
         @turned.add(cell)
       }
     }
 
-    if @year == calendar.year() { return }
+    if @year == date.0 { return }
     (@year, @turned) = (@year + 1, Set())
   }
 }
 
-// The date stays if a team is at work, and otherwise goes on to when the next one sets out.
-fn Plain.follow(self, edit calendar: Calendar) {
+// The plain version keeps no soil, but only what has been changed and when.
+data Diary { first: Layout, changes: List<(Date, Layout)> = [] }
+
+fn Diary.layout_at(self, date: Date) -> Layout {
+  @changes.last_where(change => change.0 <= date)?.1 else @first
+}
+
+fn Diary.change(edit self, date: Date, layout: Layout) {
+  @changes.retain(change => change.0 != date)
+  if layout != @layout_at(date) { @changes.push((date, layout)) }
+}
+
+// Waits from Year 1, and makes each change at its date.
+fn Diary.wait_until(self, date: Date, estates: [Estate]) -> Plain {
+  var plain = Plain { soils: rough_ground(), estate: estates[Int(@first)] }
+  var now = Calendar().date()
+  for (made, layout) in @changes.filter(change => change.0 <= date) {
+    if made > now { plain.plow_up_to(made) }
+    (now, plain.estate) = (made, estates[Int(layout)])
+  }
+
+  if date > now { plain.plow_up_to(date) }
+  plain
+}
+
+// The date stays if a team is at work, and otherwise goes on to when the next one sets out. It
+// stops at each change on the way, and goes on by the new plans.
+fn Diary.follow(self, edit calendar: Calendar, estates: [Estate]) {
+  now = calendar.date()
   var starts = List<Date>()
   for year in calendar.year()..=calendar.year() + 1 {
-    for team in @estate.routes[year % 4].teams.flat_map(teams => copy teams) {
+    for team in estates[Int(@layout_at(now))].routes[year % 4].teams.flat_map(teams => copy teams) {
       start: Date = (year, crops.tick_at(team.passes[0].start))
       end: Date = (year, crops.tick_at(team.passes[team.passes.size - 1].end))
-      if start <= calendar.date() <= end { return }
-      if start > calendar.date() { starts.push(start) }
+      if start <= now <= end { return }
+      if start > now { starts.push(start) }
     }
   }
 
-  if starts.min() is some(start) { calendar.skip_to(start) }
+  start = starts.min() else return
+  change = @changes.first_where(change => now < change.0 <= start)
+  calendar.skip_to(change?.0 else start)
+  if change is not none { @follow(edit calendar, estates) }
 }
 
-// A frame lasts for so many tenths of a second at Furrows, and hundredths at any other pace.
-type Step = frame(u8) | pace(Pace) | press_follow | follow | change(Layout) | start_over(Layout)
+fn jump(edit world: World, date: Date) {
+  world.jump_to(date)
+  while world.destination is not none { world.continue_jump() }
+}
+
+// A frame lasts for so many tenths of a second at Furrows, and hundredths at any other pace. A jump
+// goes to the start of a year, or to one of the changes, and `set_out` leaves one under way.
+type Step =
+  | frame(u8)
+  | pace(Pace)
+  | press_follow
+  | follow
+  | change(Layout)
+  | start_over(Layout)
+  | go_to_year(u8)
+  | go_to_change(u8)
+  | set_out
+  | drop
+
 type Steps = List<Step> where it.size <= 14
 
-test "whatever is done, in any order, the soil and the date are the plain version's" (
-  steps: Steps,
-) {
-  set_time_limit(2m)
+fn compare_with_plain(steps: [Step]) {
+  estates = Layout.all.map(layout => layout.estate())
   var world = World.new(rough_ground(), Layout.ridged.estate())
-  var plain = Plain { soils: rough_ground(), estate: Layout.ridged.estate() }
-  var calendar = Calendar(), pace = Pace.years
+  var diary = Diary { first: :ridged }, calendar = Calendar(), pace = Pace.years
+  var is_jumping = false
   for step in steps {
+    now = calendar.date()
     match step {
       :frame(length) => {
         seconds = F64(length) / if pace == :furrows { 10.0 } else { 100.0 }
         world.advance(seconds)
-        before = calendar.date()
         if pace != :paused { calendar.advance(seconds, pace) }
-        if calendar.date() != before { plain.plow_up_to(calendar) }
       }
       :pace(chosen) => {
         world.set_pace(chosen)
-        pace = chosen
+        (pace, is_jumping) = (chosen, false)
       }
       :press_follow | :follow => {
         if step == :press_follow { pace = :furrows }
         world.set_pace(pace)
         world.skip_to_plowing()
-        before = calendar.date()
-        if pace == :furrows { plain.follow(edit calendar) }
-        if calendar.date() != before { plain.plow_up_to(calendar) }
+        is_jumping = false
+        if pace == :furrows { diary.follow(edit calendar, estates) }
       }
       :change(layout) => {
-        plain.estate = layout.estate()
-        world.set_estate(plain.estate)
+        world.set_estate(estates[Int(layout)])
+        if not is_jumping and diary.changes.all(change => change.0 <= now) {
+          diary.change(now, layout)
+        }
       }
       :start_over(layout) => {
-        (plain, calendar) = (Plain { soils: rough_ground(), estate: layout.estate() }, Calendar())
-        world.start_over(rough_ground(), plain.estate)
+        (diary, calendar, is_jumping) = (Diary { first: layout }, Calendar(), false)
+        world.start_over(rough_ground(), estates[Int(layout)])
+      }
+      :go_to_year(number) | :go_to_change(number) => {
+        change = diary.changes.get(Int(number) % max(diary.changes.size, 1))
+        date: Date = if step is :go_to_change(_) and change is some((made, _)) {
+          made
+        } else {
+          max((Int(number) % 64, 0), Calendar().date())
+        }
+
+        jump(edit world, date)
+        (calendar, pace, is_jumping) = (Calendar.at(date), :paused, false)
+      }
+      :set_out => {
+        world.jump_to((world.latest_year + 100, 0))
+        world.continue_jump()
+        expect world.date() > now
+        (calendar, pace, is_jumping) = (Calendar.at(world.date()), :paused, true)
+      }
+      :drop => {
+        world.drop_changes_ahead()
+        diary.changes.retain(change => change.0 <= now)
       }
     }
 
+    plain = diary.wait_until(calendar.date(), estates)
     expect world.calendar == calendar and world.farm.year == plain.year and world.pace == pace
-    expect patch.all(cell => world.farm.land.soils[cell] == plain.soils[cell])
+    expect world.farm.land.soils == plain.soils
+    expect patch.all(cell => world.farm.land.turns[cell] == Int(plain.turned.has(cell)))
+    expect world.farm.estate.layout() == plain.estate.layout()
+    expect world.history.changes.map(change => (change.date, change.layout.value))
+      == diary.changes.map(change => (change.0, estates[Int(change.1)].layout()))
+  }
+}
+
+test "whatever is done, in any order, the soil, the date and the history are the plain version's" (
+  steps: Steps,
+) {
+  set_time_limit(5m)
+  compare_with_plain(steps)
+}
+
+// Steps that are drawn at random seldom leave several changes ahead, so these begin with four.
+test "the same goes for a hill that has changes ahead of it" (steps: Steps) {
+  set_time_limit(5m)
+  var past: List<Step> = [:change(:crossed), :frame(90), :change(:grassed), :pace(:furrows)]
+  past += [:frame(200), :change(:divided), :pace(:centuries), :frame(120), :change(:ridged)]
+  compare_with_plain(past + [:go_to_year(2)] + steps)
+}
+
+// Makes these changes early in Year 2, goes back to before them, and follows a team.
+fn follow_through(layouts: [Layout]) -> World {
+  var world = World.new(rough_ground(), Layout.ridged.estate())
+  for at, layout in layouts {
+    jump(edit world, (1, 1_000 * (at + 1)))
+    world.set_estate(layout.estate())
   }
 
-  expect world.farm.land.soils == plain.soils
+  jump(edit world, (1, 0))
+  world.set_pace(:furrows)
+  world.skip_to_plowing()
+  world
+}
+
+test "the skip for following goes on by each change's plans, and stops if they leave no work" {
+  crossed = follow_through([:divided, :crossed])
+  expect crossed.date() == Layout.crossed.estate().next_work((1, 2_000))
+    and crossed.date().1 > 2_000
+  expect crossed.farm.estate.layout() == Layout.crossed.estate().layout()
+
+  grassed = follow_through([:divided, :grassed, :ridged])
+  expect grassed.date() == (1, 2_000) and grassed.has_changes_ahead()
 }
 
 test "changes that cancel out leave no mark, even with a frame of no length between them" {
