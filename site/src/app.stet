@@ -13,6 +13,7 @@ import ./page/session
 import ./page/sky { SunDial }
 import ./page/stage { Section, Stage }
 import ./page/state
+import ./page/travel { GoToYear }
 import ./picture/scene { Lens }
 import ./rules/calendar { Pace }
 import ./rules/land { Land }
@@ -22,9 +23,11 @@ import ./rules/world { World }
 // Soil is only moved by these methods, and World claims that only a jump does so during a pause.
 claim never uses Land.turn except [World.advance, World.skip_to_plowing, World.continue_jump]
 
-// The date is only moved by the frames, by following a team and by the Start over menu.
+// The date is only moved by the frames, by following a team, by a jump and by the Start over menu.
 claim never uses World.advance except [stage.play]
 claim never uses World.skip_to_plowing except [camera.toggle_following, camera.follow]
+claim never uses World.jump_to except [travel.jump_to]
+claim never uses World.continue_jump except [travel.plow_on]
 claim never uses World.start_over except [StartOver]
 claim never uses World.new except [state.first_world]
 
@@ -44,6 +47,7 @@ view Page() {
     <Stage/>
     <Section/>
     <aside>
+      <GoToYear/>
       <FieldCard/>
       <Looking/>
       <Ledger/>
@@ -62,7 +66,7 @@ view Time() {
   <div class="segmented" role="group" aria-label="Pace">
     for pace in Pace.all {
       <button
-        aria-pressed={pace == state.world.pace}
+        aria-pressed={pace == state.world.pace and state.world.destination is none}
         data-tip={pace.tip}
         on.click={state.set_pace(pace)}
       >

@@ -1,6 +1,6 @@
 // Helpers for the tests that look at the picture. Places are measured in cells.
 import shading { Camera2d, Vec2, vec2 }
-import test_tabs { BrowserTab, css, open_blank_tab, wait }
+import test_tabs { BrowserTab, becomes_true, css, open_blank_tab, wait }
 import ./picture/figures { Figure }
 import ./picture/light { Sun }
 import ./picture/scene { Scene }
@@ -20,6 +20,14 @@ pub fn open_hillside(is_touched: Bool = false) -> BrowserTab {
   tab.visit("/")
   tab.set_frame_rate(10)
   wait(200ms)
+  tab
+}
+
+// Paused, just after starting over.
+pub fn open_paused(layout: Str = "A patchwork parish") -> BrowserTab {
+  tab = open_hillside()
+  tab.click("Pause")
+  choose_layout(tab, layout)
   tab
 }
 
@@ -93,6 +101,31 @@ pub fn plow_for(tab: BrowserTab, years: Int) {
   tab.click("Centuries")
   wait(50ms * years)
   tab.click("Pause")
+}
+
+pub fn set_out_for(tab: BrowserTab, year: Str) {
+  tab.type("Go to year", year)
+  tab.click("Go")
+}
+
+pub fn is_jumping(tab: BrowserTab) -> Bool { tab.count(css("progress")) > 0 }
+
+pub fn arrive(tab: BrowserTab) { expect becomes_true(10s, () => not is_jumping(tab)) }
+
+pub fn go_to(tab: BrowserTab, year: Int) {
+  set_out_for(tab, "{year}")
+  arrive(tab)
+}
+
+// The highest bank, the deepest cut, the chalky land and the yield.
+pub fn ledger_figures(tab: BrowserTab) -> List<Text> {
+  tab.texts(css(".figures dd, .harvest strong"))
+}
+
+// The points of the yield chart.
+pub fn chart(tab: BrowserTab) -> List<Text> {
+  points = tab.attribute(css(".harvest polyline"), "points") else panic("no chart")
+  points.split(' ').map(point => Text(point))
 }
 
 pub fn point_at(tab: BrowserTab, at: Vec2) {

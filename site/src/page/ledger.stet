@@ -1,11 +1,8 @@
 // The accounts of the soil and the harvest, and a word when the land passes a milestone.
 import widgets/toasts
 import ../rules/soil { meter }
-import ../rules/tally { Tally }
+import ../rules/tally { Harvest, Tally }
 import ./state
-
-// A point is only added to the chart once it would be a step from the last, out of this many.
-const chart_steps = 240
 
 table Milestone | news: Str {
   ridges        | "The ground has begun to move. Lower the sun to see it better."
@@ -23,42 +20,39 @@ fn Milestone.is_reached(self, tally: Tally) -> Bool {
   }
 }
 
-data Point { year: Int, harvest: Int }
-
 pub var tally = Tally.of(state.world.farm)
 var first = @tally
-var harvests: List<Point> = []
-var announced = Set<Milestone>()
+var harvests: List<Harvest> = []
+var passed = Set<Milestone>()
 
 // Going over every cell is too slow to do on each frame.
 task keep_accounts {
   restart on state.world.revision
 
   loop {
-    take_stock()
+    for milestone in take_stock() {
+      toasts.show("Year {state.world.farm.year + 1}. {milestone.news}", duration: 7s)
+    }
+
     await sleep(400ms)
   }
 }
 
-pub fn start_over() { @announced = Set() }
+pub fn start_over() { @passed = Set() }
 
-fn take_stock() {
+// The notices that a jump passes are skipped.
+pub fn follow_jump() { _ = take_stock() }
+
+// Returns the milestones that this hill hadn't reached before.
+fn take_stock() -> List<Milestone> {
   year = state.world.farm.year
   @tally = Tally.of(state.world.farm)
+  past = [Harvest { year: 0, percent: 100 }] + state.world.harvests
+  @harvests = past.filter(point => point.year < year) + [Harvest { year, percent: @tally.harvest }]
 
-  // Starting over takes the year back, and the points that are now in the future go.
-  @harvests.retain(point => point.year < year)
-  latest = @harvests.last()?.year else -chart_steps
-  if (year - latest) * chart_steps >= year {
-    @harvests.push(Point { year, harvest: @tally.harvest })
-  }
-
-  for milestone in Milestone.all {
-    if milestone.is_reached(@tally) and not @announced.has(milestone) {
-      @announced.add(milestone)
-      toasts.show("Year {year + 1}. {milestone.news}", duration: 7s)
-    }
-  }
+  news = Milestone.all.filter(milestone => milestone.is_reached(@tally) and not @passed.has(milestone))
+  for milestone in news { @passed.add(milestone) }
+  news
 }
 
 fn in_meters(units: Int) -> Text { "{(F64(units) / F64(meter)).to_fixed(2)} m" }
@@ -87,9 +81,9 @@ view Account(name: Str, units: Int, first: Int) {
 // The chart runs down from 100% to at least 50%, and across at least a century.
 view HarvestChart() {
   live years = max(@harvests.last()?.year else 0, 100)
-  live fall = max(100 - (@harvests.map(point => point.harvest).min() else 100), 50)
+  live fall = max(100 - (@harvests.map(point => point.percent).min() else 100), 50)
   live line = @harvests
-    .map(point => "{point.year * 270 / @years},{2 + max(100 - point.harvest, 0) * 50 / @fall}")
+    .map(point => "{point.year * 270 / @years},{2 + max(100 - point.percent, 0) * 50 / @fall}")
     .join(" ")
 
   <div class="harvest">

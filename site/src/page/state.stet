@@ -2,6 +2,7 @@
 // held to the claims of World's methods. Keep it that way: have each function here call one of
 // those methods, and never assign another world.
 import ../rules/calendar { Pace }
+import ../rules/crops { Date }
 import ../rules/estate { Estate }
 import ../rules/hillside
 import ../rules/parishes { Parish }
@@ -16,6 +17,10 @@ pub fn advance(seconds: F64) { @world.advance(seconds) }
 pub fn skip_to_plowing() { @world.skip_to_plowing() }
 
 pub fn set_pace(pace: Pace) { @world.set_pace(pace) }
+
+pub fn jump_to(date: Date) { @world.jump_to(date) }
+
+pub fn continue_jump() { @world.continue_jump() }
 
 pub fn set_estate(take estate: Estate) { @world.set_estate(estate) }
 

@@ -65,3 +65,16 @@ pub fn Tally.of(farm: Farm) -> Tally {
     yields: by_field.map(crops => crops.percent()),
   }
 }
+
+// A point on the chart of yields.
+pub data Harvest { year: Size, percent: Int }
+
+// A point is only added to the chart once it would be a step from the last, out of this many.
+const chart_steps = 240
+
+pub fn add_to_chart(edit harvests: List<Harvest>, farm: Farm) {
+  latest = harvests.last()?.year else 0
+  if (farm.year - latest) * chart_steps >= farm.year {
+    harvests.push(Harvest { year: farm.year, percent: Tally.of(farm).harvest })
+  }
+}

@@ -8,8 +8,10 @@ import ./history { History }
 import ./model { is_due, is_work_going_on, plowed_to }
 import ./replay { estate_at, land_at }
 import ./soil { Soils }
+import ./tally { Harvest }
+import ./years { years_in_reach }
 
-// A jump plows no more than this many years before the page gets a turn.
+// The harvest is noted after each run of this many years, and a jump gives the page a turn.
 const stride = 5
 
 // `is_altered` says whether any hedge or plan has been changed since this hill was begun.
@@ -24,6 +26,7 @@ pub type World {
   pub readonly destination: Date? = none,
   pub readonly latest_year: Size = 0,
   pub readonly revision: Int = 0,
+  pub readonly harvests: List<Harvest> = [],
 }
   // The year that's being plowed is the calendar's.
   claim @farm.year == @calendar.year() <= @latest_year and first_date <= @date()
@@ -90,6 +93,9 @@ pub fn World.new(soils: Soils, take estate: Estate) -> World {
 
 pub fn World.date(self) -> Date { @calendar.date() }
 
+// The last year that can be asked for, counting from 1.
+pub fn World.last_year(self) -> Size { max(years_in_reach, @latest_year + 1) }
+
 // Plowing that a change makes overdue waits until the date moves on. Otherwise the soil could
 // differ between two changes at the same moment, and they couldn't count as one.
 pub fn World.advance(edit self, seconds: F64) {
@@ -109,12 +115,14 @@ fn World.step_toward(edit self, date: Date) {
   proved require @destination is none
   claim old @date() < @date() <= date and @pace == old @pace and @destination is none
 
-  var stop = min(date, ((@farm.year / stride + 1) * stride, 0))
+  end_of_stride: Date = ((@farm.year / stride + 1) * stride, 0)
+  var stop = min(date, end_of_stride)
   change = @history.next_after(@date())
   if change is some(next) { stop = min(stop, next.date) }
   @calendar.skip_to(stop)
   @calendar.catch_up(edit @farm)
   @latest_year = max(@latest_year, @farm.year)
+  if stop == end_of_stride { tally.add_to_chart(edit @harvests, @farm) }
   if change is some(next) and next.date == stop {
     @farm.set_estate(next.layout.estate())
     @revision += 1
@@ -171,7 +179,7 @@ pub fn World.jump_to(edit self, date: Date) {
   if date < from {
     from = first_date
     @farm = Farm.new(@farm.land.first, @history.layout_at(from).estate())
-    @revision += 1
+    (@harvests, @revision) = ([], @revision + 1)
   }
 
   (@calendar, @pace) = (Calendar.at(from), :paused)
