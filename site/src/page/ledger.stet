@@ -50,7 +50,8 @@ fn take_stock() -> List<Milestone> {
   past = [Harvest { year: 0, percent: 100 }] + state.world.harvests
   @harvests = past.filter(point => point.year < year) + [Harvest { year, percent: @tally.harvest }]
 
-  news = Milestone.all.filter(milestone => milestone.is_reached(@tally) and not @passed.has(milestone))
+  news =
+    Milestone.all.filter(milestone => milestone.is_reached(@tally) and not @passed.has(milestone))
   for milestone in news { @passed.add(milestone) }
   news
 }

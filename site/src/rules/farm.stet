@@ -32,6 +32,14 @@ pub fn Farm.new(soils: Soils, take estate: Estate) -> Farm {
   Farm { land: Land.new(soils), estate, year: 0, done: 0 }
 }
 
+// Takes up a year's plowing where it was left.
+pub fn Farm.resumed(take land: Land, take estate: Estate, year: Size) -> Farm {
+  proved require every cell: Cell { land.turns[cell] <= 1 }
+  claim result.year == year and result.land == land and identical(result.estate, estate)
+
+  Farm { land, estate, year, done: 0 }
+}
+
 // Each field holds as much topsoil and subsoil as before, and nothing has moved outside the plowed
 // fields: in a hedge, on wild ground or in pasture.
 pub spec fn stays_in_bounds(before: Soils, after: Soils, estate: Estate) -> Bool {

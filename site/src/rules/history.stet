@@ -42,6 +42,11 @@ pub fn History.layout_at(self, date: Date) -> Frozen<Layout> { @layout_after(@ma
 
 pub fn History.next_after(self, date: Date) -> read Change? { @changes.get(@made_by(date)) }
 
+// The changes that have had time to move some soil by this date.
+pub fn History.before(self, date: Date) -> History {
+  History { first: @first, changes: @changes[..@changes.count(change => change.date < date)] }
+}
+
 // A change at the same moment as the last one takes its place, or cancels it.
 pub fn History.record(edit self, date: Date, take layout: Layout) {
   proved require first_date <= date and date.1 < year_ticks

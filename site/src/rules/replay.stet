@@ -22,8 +22,8 @@ spec fn replayed(soils: Soils, first: Frozen<Layout>, changes: [Change], date: D
   decreases changes.size
 
   if date <= first_date { return untouched(soils) }
-  last = changes.last()
-    else return plowed_to(try untouched(soils), try built(first), 0, date.0, date.1)
+  last =
+    changes.last() else return plowed_to(try untouched(soils), try built(first), 0, date.0, date.1)
   earlier = changes[..changes.size - 1]
   if date <= last.date { return replayed(soils, first, earlier, date) }
   at_change = try replayed(soils, first, earlier, last.date)

@@ -9,9 +9,11 @@ import ./model { is_due, is_work_going_on, plowed_to }
 import ./replay { estate_at, land_at }
 import ./soil { Soils }
 import ./tally { Harvest }
+import ./waymarks { Waymarks }
 import ./years { years_in_reach }
 
-// The harvest is noted after each run of this many years, and a jump gives the page a turn.
+// After each run of this many years, the harvest is noted, a waymark may be left, and a jump gives
+// the page a turn.
 const stride = 5
 
 // `is_altered` says whether any hedge or plan has been changed since this hill was begun.
@@ -27,6 +29,7 @@ pub type World {
   pub readonly latest_year: Size = 0,
   pub readonly revision: Int = 0,
   pub readonly harvests: List<Harvest> = [],
+  waymarks: Waymarks = Waymarks(),
 }
   // The year that's being plowed is the calendar's.
   claim @farm.year == @calendar.year() <= @latest_year and first_date <= @date()
@@ -127,6 +130,8 @@ fn World.step_toward(edit self, date: Date) {
     @farm.set_estate(next.layout.estate())
     @revision += 1
   }
+
+  @waymarks.pass(@date(), @farm.land, @harvests, @history)
 }
 
 // Goes on to when the next team sets out, unless one is at work. Whatever falls due by then is
@@ -175,11 +180,16 @@ pub fn World.jump_to(edit self, date: Date) {
   claim @pace == :paused and (@destination else @date()) == date
   claim @calendar.shown_course() == crops.course_of(@farm.year)
 
+  // It plows on from the present, a waymark or Year 1, whichever is the latest that's early enough.
   var from = @date()
-  if date < from {
-    from = first_date
+  if @waymarks.latest(@history, date) is some(mark) and not mark.date <= from <= date {
+    (from, @harvests) = (mark.date, mark.harvests)
+    @farm = Farm.resumed(mark.land, @history.layout_at(from).estate(), from.0)
+    @revision += 1
+  } else if date < from {
+    (from, @harvests) = (first_date, [])
     @farm = Farm.new(@farm.land.first, @history.layout_at(from).estate())
-    (@harvests, @revision) = ([], @revision + 1)
+    @revision += 1
   }
 
   (@calendar, @pace) = (Calendar.at(from), :paused)
@@ -223,6 +233,7 @@ pub fn World.set_estate(edit self, take estate: Estate) {
   @history.record(@date(), estate.layout())
   @farm.set_estate(estate)
   (@is_altered, @revision) = (true, @revision + 1)
+  @waymarks.pass(@date(), @farm.land, @harvests, @history)
 }
 
 pub fn World.drop_changes_ahead(edit self) {

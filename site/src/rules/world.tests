@@ -112,7 +112,7 @@ fn Diary.follow(self, edit calendar: Calendar, estates: [Estate]) {
   if change is not none { @follow(edit calendar, estates) }
 }
 
-fn jump(edit world: World, date: Date) {
+pub fn jump(edit world: World, date: Date) {
   world.jump_to(date)
   while world.destination is not none { world.continue_jump() }
 }

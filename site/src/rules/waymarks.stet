@@ -1,0 +1,54 @@
+// The land as it lay at dates that a hill has passed through, so that a jump needn't plow from
+// Year 1. Each waymark has the changes that led to it, and is only used by a history that has the
+// same ones. So none has to be thrown out when the history changes, and a change that's undone at
+// once costs nothing.
+import ./crops { Date, year_ticks }
+import ./grid { Cell }
+import ./history { History }
+import ./land { Land }
+import ./replay { land_at }
+import ./tally { Harvest }
+import ./years { years_in_reach }
+
+pub type Waymark {
+  pub readonly date: Date,
+  pub readonly land: Land,
+  pub readonly harvests: List<Harvest>,
+  past: History,
+}
+  claim @land == land_at(@land.first, @past, @date)
+
+// A waymark stands at the start of a year, or at the change that has this number. It takes the
+// place of one that another history left there.
+type Site = year(Size) | change(Size)
+
+// A waymark takes about a megabyte. In a browser, plowing a year takes about 10 ms, and making a
+// change again about 60.
+const years_apart = 20
+const changes_apart = 3
+
+fn site_at(date: Date, history: History) -> Site? {
+  (year, tick) = date
+  if year >= years_in_reach { return none }
+  if tick == 0 and year % years_apart == 0 { return :year(year) }
+  made = history.made_by(date)
+  is_at_change = made > 0 and history.changes[made - 1].date == date
+  if is_at_change and made % changes_apart == 0 { :change(made) } else { none }
+}
+
+pub type Waymarks { marks: Map<Site, Frozen<Waymark>> }
+
+pub fn Waymarks.new() -> Waymarks { Waymarks { marks: Map() } }
+
+// Leaves a waymark, if this date is a site for one.
+pub fn Waymarks.pass(edit self, date: Date, land: Land, harvests: List<Harvest>, history: History) {
+  site = site_at(date, history) else return
+  @marks[site] = Frozen.of(Waymark { date, land, harvests, past: history.before(date) })
+}
+
+// The latest one that this history passes through by this date.
+pub fn Waymarks.latest(self, history: History, date: Date) -> Frozen<Waymark>? {
+  @marks.values()
+    .sorted_by(mark => mark.date)
+    .last_where(mark => mark.date <= date and mark.past == history.before(mark.date))
+}

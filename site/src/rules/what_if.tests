@@ -1,0 +1,66 @@
+// The cases of the ticket that brought the history, on the real hill and for every cell's soil.
+// The page's tests read the same cases from the screen.
+import ./estate { Estate }
+import ./grid { cell_count }
+import ./hedges
+import ./hillside
+import ./parishes { Parish }
+import ./plan { Pattern, Plan }
+import ./tally { Tally }
+import ./world { World, jump }
+
+fn hill_in(year: Size, parish: Parish = :patchwork) -> World {
+  var world = World.new(hillside.soils(), parish.estate())
+  jump(edit world, (year - 1, 0))
+  world
+}
+
+fn all_under(pattern: Pattern, estate: Estate) -> Estate {
+  Estate.new(estate.fields, estate.plans.map(plan => Plan { ..plan, pattern }))
+}
+
+test "throwing uphill from Year 101 changes just that field, until it's undone" {
+  set_time_limit(5m)
+  var world = hill_in(301)
+  (kept, estate) = (copy world.farm.land, copy world.farm.estate)
+  field = estate.plans.find_where(plan => plan.name == "Hanging Close") else panic("no such field")
+  jump(edit world, (100, 0))
+  world.set_estate(estate.with_plan(field, Plan { ..estate.plans[field], bearing: 270 }))
+  jump(edit world, (300, 0))
+  expect Tally.of(world.farm).yields[field] == 94
+  for cell in 0..cell_count {
+    expect estate.fields.field_of(cell) == field or world.farm.land.soils[cell] == kept.soils[cell]
+  }
+
+  jump(edit world, (100, 0))
+  world.set_estate(estate)
+  jump(edit world, (300, 0))
+  expect world.history.changes.is_empty() and world.farm.land == kept
+}
+
+test "ghosts that lie ahead are left again at their date, at the pace of Centuries" {
+  set_time_limit(5m)
+  var world = hill_in(301), covers = world.farm.estate.fields.covers
+  in_301 = copy world.farm.land.soils
+  hedges.grub_up_all(edit covers)
+  world.set_estate(all_under(:pasture, world.farm.estate.with_covers(covers)))
+  jump(edit world, (50, 0))
+  expect world.farm.estate.fields.covers.has(:hedge)
+  world.set_pace(:centuries)
+  while world.farm.year < 320 { world.advance(0.37) }
+  expect world.farm.estate.fields.covers == covers and world.farm.land.soils == in_301
+}
+
+test "following a team stops at the pasture that lies ahead, with no soil moved" {
+  var world = hill_in(2, parish: :open_down)
+  in_october = copy world.farm.land.soils
+  world.set_pace(:furrows)
+  world.advance(20.0)
+  world.set_estate(all_under(:pasture, world.farm.estate))
+  jump(edit world, (1, 0))
+  world.set_pace(:furrows)
+  world.skip_to_plowing()
+  expect world.date() == (1, 100_000) and not world.farm.estate.has_plowed_field()
+  world.advance(1.0)
+  expect world.farm.land.soils == in_october
+}
