@@ -111,6 +111,13 @@ aside dt { font-size: 0.85rem; font-weight: 400; color: var(--muted-foreground);
 .harvest svg { display: block; width: 100%; height: 54px; fill: none; }
 .harvest path { stroke: var(--rule); }
 .harvest polyline { stroke: var(--wheat); stroke-width: 2; stroke-linejoin: round; }
+.history ol { margin: 0 -8px; padding: 0; list-style: none; }
+.history li { margin: 0; }
+.history li button { display: block; width: 100%; padding: 5px 8px; border-radius: var(--radius); text-align: left; white-space: normal; }
+.history li button:hover { background: var(--rule); }
+.history li .note { display: block; }
+.history strong { color: var(--wheat); }
+.history .ahead strong { color: var(--muted-foreground); }
 
 /* The notices lie over the section, which has no controls, and scroll with it. */
 

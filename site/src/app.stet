@@ -13,7 +13,7 @@ import ./page/session
 import ./page/sky { SunDial }
 import ./page/stage { Section, Stage }
 import ./page/state
-import ./page/travel { GoToYear }
+import ./page/travel { GoToYear, HistoryList }
 import ./picture/scene { Lens }
 import ./rules/calendar { Pace }
 import ./rules/land { Land }
@@ -51,6 +51,7 @@ view Page() {
       <FieldCard/>
       <Looking/>
       <Ledger/>
+      <HistoryList/>
     </aside>
     <dialog.ConfirmDialog/>
     <toasts.ToastList/>

@@ -122,6 +122,8 @@ pub fn ledger_figures(tab: BrowserTab) -> List<Text> {
   tab.texts(css(".figures dd, .harvest strong"))
 }
 
+pub fn history_lines(tab: BrowserTab) -> List<Text> { tab.texts(css(".history li")) }
+
 // The points of the yield chart.
 pub fn chart(tab: BrowserTab) -> List<Text> {
   points = tab.attribute(css(".harvest polyline"), "points") else panic("no chart")

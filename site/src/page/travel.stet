@@ -1,4 +1,5 @@
-// Jumps to other dates, and the field that asks for one.
+// Jumps to other dates, which are asked for by a year or by a line of the history.
+import ../rules/chronicle
 import ../rules/crops { Date }
 import ../rules/years
 import ./camera
@@ -63,5 +64,31 @@ pub view GoToYear() {
       }
     </form>
     if @refusal is some(refusal) { <p class="note danger" role="alert">{refusal}</p> }
+  </section>
+}
+
+// The world changes on every frame, and this keeps the lines from being worked out as often.
+live history = state.world.history
+live lines = chronicle.lines_of(@history)
+
+pub view HistoryList() {
+  <section class="history" aria-label="History">
+    <h2>"History"</h2>
+    if @lines.is_empty() {
+      <p class="note">"Nothing has been changed. Your changes to hedges and plans are listed here."</p>
+    } else {
+      <ol>
+        for line in @lines key line.date.0 {
+          is_ahead = line.date > state.world.date()
+          <li class.ahead={is_ahead}>
+            <button class="plain" on.click={jump_to(line.date)}>
+              <strong>"Year {(line.date.0 + 1).with_commas()} "</strong>
+              if is_ahead { <span class="badge">"ahead "</span> }
+              <span class="note">{line.account}</span>
+            </button>
+          </li>
+        }
+      </ol>
+    }
   </section>
 }

@@ -1,0 +1,95 @@
+// Puts a history into words, with a line for each year that has a change.
+import ./crops { Date }
+import ./estate { Layout }
+import ./fields { Cover }
+import ./grid { cell_count }
+import ./history { History }
+import ./plan { Pattern, Plan }
+
+// `date` is that of the year's last change.
+pub data Line { date: Date, account: Text }
+
+// Any more new fields than this are counted, and not named.
+const most_named = 3
+
+pub fn lines_of(history: History) -> List<Line> {
+  var lines = List<Line>(), layouts: List<Frozen<Layout>> = [history.first]
+  for at, change in history.changes {
+    layouts.push(change.layout)
+    if history.changes.get(at + 1)?.date.0 == change.date.0 { continue }
+    lines.push(Line { date: change.date, account: account_of(layouts) })
+    layouts = [change.layout]
+  }
+
+  lines
+}
+
+// The first layout is the one that the year began with.
+fn account_of(layouts: [Frozen<Layout>]) -> Text {
+  (first, last) = (layouts[0], layouts[layouts.size - 1])
+  var sentences = List<Text>()
+  if is_any_cell_made(:hedge, layouts) { sentences.push("Hedges planted.") }
+  if is_any_cell_made(:open, layouts) {
+    sentences.push(
+      if last.covers.has(:hedge) { "Hedges grubbed up." } else { "Every hedge grubbed up." }
+    )
+  }
+
+  var new_fields = List<Text>()
+  for plan in last.plans {
+    if plan_named(plan.name, first) is some(before) {
+      if before.plowing() != plan.plowing() {
+        sentences.push("{plan.name} {difference(before, plan)}.")
+      } else if layouts.any(
+        layout => plan_named(plan.name, layout) is some(other) and other.plowing() != plan.plowing()
+      ) {
+        sentences.push("{plan.name} changed, and changed back.")
+      }
+    } else {
+      new_fields.push("{plan.name} is new, in {plowing_of(plan)}.")
+    }
+  }
+
+  sentences += if new_fields.size > most_named {
+    ["{new_fields.size} fields are new."]
+  } else {
+    new_fields
+  }
+
+  // A hedge that's grubbed up and planted again at the same moment can do this.
+  if sentences.is_empty() { return "Fields given other names or crops." }
+  sentences.join(" ")
+}
+
+fn is_any_cell_made(cover: Cover, layouts: [Frozen<Layout>]) -> Bool {
+  for step in 1..layouts.size {
+    (before, after) = (layouts[step - 1].covers, layouts[step].covers)
+    if before == after { continue }
+    for cell in 0..cell_count {
+      if after[cell] == cover and before[cell] != cover { return true }
+    }
+  }
+
+  false
+}
+
+// A field's number changes with the hedges, but its name stays.
+fn plan_named(name: Str, layout: Frozen<Layout>) -> Plan? {
+  layout.plans.first_where(plan => plan.name == name)
+}
+
+table words_for(pattern: Pattern) -> Str {
+  :ridges  => "ridges"
+  :one_way => "one-way furrows"
+  :crossed => "crosswise furrows"
+  :pasture => "pasture"
+}
+
+fn plowing_of(plan: Plan) -> Text {
+  if plan.pattern == :pasture { "pasture" } else { "{words_for(plan.pattern)} at {plan.bearing}°" }
+}
+
+fn difference(before: Plan, after: Plan) -> Text {
+  if before.pattern == after.pattern { return "turned from {before.bearing}° to {after.bearing}°" }
+  "went from {words_for(before.pattern)} to {plowing_of(after)}"
+}

@@ -1,0 +1,56 @@
+import ./fields { covers_of }
+import ./plan { Bearing }
+
+fn field(name: Str, pattern: Pattern = :ridges, bearing: Bearing = 10) -> Plan {
+  Plan { name, pattern, bearing }
+}
+
+fn laid_out(drawing: Str, plans: List<Plan>) -> Layout {
+  Layout { covers: covers_of([drawing]), plans }
+}
+
+fn two_fields(west: Plan = field("West"), east: Plan = field("East")) -> Layout {
+  laid_out("...#.....", [west, east])
+}
+
+// What the list says once the two fields have been changed to each of these, all in one year.
+fn account_after(layouts: [Layout]) -> Text {
+  var history = History.new(two_fields())
+  for tick, layout in layouts { history.record((4, tick), layout) }
+  [line] = lines_of(history) else panic("one year has one line")
+  line.account
+}
+
+test "each year with a change has a line, which is dated by its last one" {
+  var history = History.new(two_fields())
+  expect lines_of(history).is_empty()
+  history.record((2, 5), two_fields(west: field("West", bearing: 11)))
+  history.record((2, 9), two_fields(west: field("West", bearing: 12)))
+  history.record((3, 0), two_fields())
+  expect lines_of(history) == [
+    Line { date: (2, 9), account: "West turned from 10° to 12°." },
+    Line { date: (3, 0), account: "West turned from 12° to 10°." },
+  ]
+}
+
+test "a line names each field whose plan has changed, even if it then changed back" {
+  (grassed, crossed) = (field("West", pattern: :pasture), field("East", pattern: :crossed))
+  expect account_after([two_fields(west: grassed, east: crossed)])
+    == "West went from ridges to pasture. East went from ridges to crosswise furrows at 10°."
+  expect account_after([two_fields(west: grassed), two_fields()])
+    == "West changed, and changed back."
+  expect account_after([two_fields(east: field("Other"))]) == "Other is new, in ridges at 10°."
+  expect account_after([two_fields(east: Plan { ..field("East"), first_crop: 2 })])
+    == "Fields given other names or crops."
+}
+
+test "a line says what was done to the hedges" {
+  divided = laid_out(".#.#.....", [field("New"), field("West"), field("East")])
+  expect account_after([divided]) == "Hedges planted. New is new, in ridges at 10°."
+  expect account_after([divided, two_fields()]) == "Hedges planted. Hedges grubbed up."
+  expect account_after([laid_out(".........", [field("East", pattern: :pasture)])])
+    == "Every hedge grubbed up. East went from ridges to pasture."
+
+  strips = laid_out(".#.#.#.#.", ["A", "B", "C", "D", "East"].map(name => field(name)))
+  expect account_after([strips]) == "Hedges planted. 4 fields are new."
+}
