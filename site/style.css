@@ -94,6 +94,8 @@ aside input[type="range"] { min-height: 0; height: 20px; }
 
 .travel form { display: grid; grid-template-columns: auto 5.5rem auto minmax(0, 1fr); align-items: center; gap: 8px; }
 aside .travel { padding-block: 8px; }
+.travel:focus { outline: none; }
+.beside { display: flex; align-items: center; justify-content: space-between; gap: 8px; }
 .travel input { min-width: 0; }
 .travel progress { width: 100%; }
 .note.danger { color: #f0907a; }

@@ -34,6 +34,10 @@ claim never uses World.new except [state.first_world]
 // A hill whose hedges or plans have been changed is never started over unless that's agreed.
 claim before World.start_over(hill) { not hill.is_altered or dialog.confirm returned true }
 
+// Changes that lie ahead are never dropped unless that's agreed.
+claim before World.drop_changes_ahead(_) { dialog.confirm returned true }
+claim never uses World.drop_changes_ahead except [travel.change_from_here]
+
 // No control can change the hedges or the plans without Undo's knowing.
 claim never uses World.set_estate except [session.change, session.undo]
 
@@ -132,10 +136,13 @@ view Looking() {
     <button data-tip="Grub up every hedge, sow grass and lower the sun" on.click={leave_ghosts()}>
       <Icon name={icons.sunset}/>"Leave only ghosts"
     </button>
+    // On a phone, the notice that says so may be off the screen from here.
+    if session.hindrance is some(reason) { <p class="note narrow-only">{reason}</p> }
   </section>
 }
 
 fn leave_ghosts() {
+  if not session.may_change() { return }
   session.abandon()
   session.set_lens(:seasons)
   camera.zoom_by(0)

@@ -4,6 +4,7 @@ import extra/gestures { Motion }
 import widgets/toasts
 import ../picture/figures { Figure }
 import ../picture/viewport { Viewport }
+import ../rules/calendar { first_date }
 import ./session
 import ./state
 
@@ -13,8 +14,13 @@ pub var is_following = false
 // A team is known from one frame to the next by its seed.
 var followed: F32? = none
 
+var followed_since = first_date
+
+// One frame may pass a change that grasses the last field, and another that plows it up again.
 task stop_when_nothing_is_plowed {
-  run while @is_following and not state.world.farm.estate.has_plowed_field()
+  run while @is_following
+    and (not state.world.farm.estate.has_plowed_field()
+      or state.world.history.goes_to_grass(@followed_since, state.world.date()))
 
   stop_following()
 }
@@ -42,7 +48,7 @@ pub fn toggle_following() {
     return toasts.show("No field is plowed, so there's no team to follow.")
   }
 
-  @is_following = true
+  (@is_following, @followed_since) = (true, state.world.date())
   state.set_pace(:furrows)
   session.set_lens(:seasons)
   state.skip_to_plowing()

@@ -1,6 +1,7 @@
 // The choices that the person has made about the world, and the changes that they can make to it.
 import shading { Vec2, vec2 }
 import extra/undo { History }
+import widgets/toasts
 import ../picture/scene { Lens }
 import ../rules/estate { Estate, Layout }
 import ../rules/fields { FieldId }
@@ -28,11 +29,35 @@ var last_turned: FieldId? = none
 
 pub live can_undo = @undo_steps.can_undo()
 
+// Why the hedges and plans can't be changed now, if they can't.
+pub live hindrance: Str? = if state.world.destination is not none {
+  "A jump is under way. Hedges and plans can't be changed until it ends."
+} else if state.world.has_changes_ahead() {
+  "Changes lie ahead. To alter hedges or plans, first press “Change from here”."
+} else {
+  none
+}
+
+// If not, it says why.
+pub fn may_change() -> Bool {
+  if @hindrance is some(reason) { toasts.show(reason) }
+  @hindrance is none
+}
+
 pub fn set_lens(lens: Lens) { @lens = lens }
 
 pub fn start_over(parish: Parish) {
   state.start_over(parish)
   @chosen_place = first_choice
+  empty_undo()
+}
+
+pub fn drop_changes_ahead() {
+  state.drop_changes_ahead()
+  empty_undo()
+}
+
+fn empty_undo() {
   @undo_steps.clear()
   @last_turned = none
 }
@@ -93,6 +118,7 @@ pub fn abandon() {
 // The keys move the slider a degree at a time, which would soon use up Undo's steps. So a turn
 // that follows another of the same field takes over its step.
 fn change(take estate: Estate, turned: FieldId? = none) {
+  if not may_change() { return }
   var before = state.world.farm.estate.layout()
   after = estate.layout()
   if after == before { return }
@@ -108,6 +134,7 @@ fn change(take estate: Estate, turned: FieldId? = none) {
 }
 
 pub fn undo() {
+  if not may_change() { return }
   var earlier = state.world.farm.estate.layout()
   if not @undo_steps.undo(edit earlier) { return }
   @last_turned = none

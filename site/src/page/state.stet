@@ -24,4 +24,6 @@ pub fn continue_jump() { @world.continue_jump() }
 
 pub fn set_estate(take estate: Estate) { @world.set_estate(estate) }
 
+pub fn drop_changes_ahead() { @world.drop_changes_ahead() }
+
 pub fn start_over(parish: Parish) { @world.start_over(hillside.soils(), parish.estate()) }

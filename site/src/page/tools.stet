@@ -70,6 +70,7 @@ pub fn finish() {
     :hedge => session.plant_hedge(points)
     :grub => session.grub_up(points)
     :plow if (to - from).length() >= shortest_drag => {
+      if not session.may_change() { return }
       session.choose_field_along(points)
       session.set_bearing(bearing_of(to - from))
     }

@@ -1,9 +1,11 @@
 // Jumps to other dates, which are asked for by a year or by a line of the history.
+import widgets/dialog
 import ../rules/chronicle
 import ../rules/crops { Date }
 import ../rules/years
 import ./camera
 import ./ledger
+import ./session
 import ./state
 
 // The year that the jump under way began plowing from.
@@ -27,6 +29,20 @@ task plow_on {
   }
 }
 
+action change_from_here() {
+  skip if running
+
+  state.set_pace(:paused)
+  is_agreed = await dialog.confirm(
+    "Drop the changes that lie ahead?",
+    detail: "They'll be gone from the history, and there will be nothing to undo.",
+    accept: "Yes, drop them",
+    decline: "Keep them",
+    is_destructive: true,
+  )
+  if is_agreed { session.drop_changes_ahead() }
+}
+
 pub view GoToYear() {
   var typed = ""
   var refusal: Text? = none
@@ -42,7 +58,8 @@ pub view GoToYear() {
     jump_to(date)
   }
 
-  <section class="travel" aria-label="Go to a year">
+  // The tabindex lets it take the focus when "Change from here" goes.
+  <section class="travel" aria-label="Jumping" tabindex="-1">
     <form on.submit={go()}>
       <label for="year">"Go to year"</label>
       <input
@@ -64,6 +81,12 @@ pub view GoToYear() {
       }
     </form>
     if @refusal is some(refusal) { <p class="note danger" role="alert">{refusal}</p> }
+    if state.world.has_changes_ahead() {
+      <div class="beside">
+        <p class="note">"Changes lie ahead."</p>
+        <button on.click={change_from_here()}>"Change from here"</button>
+      </div>
+    }
   </section>
 }
 

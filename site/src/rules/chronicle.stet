@@ -12,6 +12,8 @@ pub data Line { date: Date, account: Text }
 // Any more new fields than this are counted, and not named.
 const most_named = 3
 
+const only_ghosts = "Only ghosts left, with every hedge grubbed up and the land down to grass."
+
 pub fn lines_of(history: History) -> List<Line> {
   var lines = List<Line>(), layouts: List<Frozen<Layout>> = [history.first]
   for at, change in history.changes {
@@ -30,9 +32,8 @@ fn account_of(layouts: [Frozen<Layout>]) -> Text {
   var sentences = List<Text>()
   if is_any_cell_made(:hedge, layouts) { sentences.push("Hedges planted.") }
   if is_any_cell_made(:open, layouts) {
-    sentences.push(
-      if last.covers.has(:hedge) { "Hedges grubbed up." } else { "Every hedge grubbed up." }
-    )
+    if not last.covers.has(:hedge) and last.is_all_pasture() { return only_ghosts }
+    sentences.push("Hedges grubbed up.")
   }
 
   var new_fields = List<Text>()

@@ -48,8 +48,8 @@ test "a line says what was done to the hedges" {
   divided = laid_out(".#.#.....", [field("New"), field("West"), field("East")])
   expect account_after([divided]) == "Hedges planted. New is new, in ridges at 10°."
   expect account_after([divided, two_fields()]) == "Hedges planted. Hedges grubbed up."
-  expect account_after([laid_out(".........", [field("East", pattern: :pasture)])])
-    == "Every hedge grubbed up. East went from ridges to pasture."
+  expect account_after([laid_out(".........", [field("East", pattern: :pasture)])]) == only_ghosts
+  expect account_after([laid_out(".........", [field("East")])]) == "Hedges grubbed up."
 
   strips = laid_out(".#.#.#.#.", ["A", "B", "C", "D", "East"].map(name => field(name)))
   expect account_after([strips]) == "Hedges planted. 4 fields are new."

@@ -31,6 +31,8 @@ pub fn Estate.layout(self) -> Layout { Layout { covers: @fields.covers, plans: @
 
 pub fn Layout.estate(self) -> Estate { Estate.new(Fields.survey(@covers), @plans) }
 
+pub fn Layout.is_all_pasture(self) -> Bool { @plans.all(plan => plan.pattern == :pasture) }
+
 // The only open ground that's left unplowed is pasture.
 pub fn Estate.is_plowed(self, cell: Cell) -> Bool {
   claim if result { @fields.covers[cell] == :open }

@@ -42,6 +42,11 @@ pub fn History.layout_at(self, date: Date) -> Frozen<Layout> { @layout_after(@ma
 
 pub fn History.next_after(self, date: Date) -> read Change? { @changes.get(@made_by(date)) }
 
+// Whether a change after one date, and by another, left every field in pasture.
+pub fn History.goes_to_grass(self, from: Date, to: Date) -> Bool {
+  @changes.any(change => from < change.date <= to and change.layout.is_all_pasture())
+}
+
 // The changes that have had time to move some soil by this date.
 pub fn History.before(self, date: Date) -> History {
   History { first: @first, changes: @changes[..@changes.count(change => change.date < date)] }
