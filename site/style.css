@@ -9,6 +9,7 @@
   --paper: #221d17;
   --rule: #3d352a;
   --wheat: #e6bb62;
+  --kept: #d9a6f7;
 }
 
 body { margin: 0; }
@@ -57,7 +58,7 @@ canvas { display: block; width: 100%; height: 100%; }
 
 /* The section */
 
-figure { grid-area: section; display: grid; grid-template-rows: auto minmax(0, 1fr); margin: 0; }
+figure { grid-area: section; position: relative; display: grid; grid-template-rows: auto minmax(0, 1fr); margin: 0; }
 figcaption { order: -1; display: flex; gap: 18px; margin: 0; padding: 3px 12px; overflow: hidden; font-size: 0.85rem; white-space: nowrap; color: var(--muted-foreground); }
 .key::before { content: ""; display: inline-block; width: 10px; height: 10px; margin-right: 6px; vertical-align: -1px; border-radius: 2px; }
 .key.start { color: var(--foreground); }
@@ -65,6 +66,10 @@ figcaption { order: -1; display: flex; gap: 18px; margin: 0; padding: 3px 12px; 
 .key.topsoil::before { background: #7a563c; }
 .key.chalk::before { background: #e9e2cc; }
 .key.first::before { width: 18px; height: 5px; border-top: 2px dashed #fff3cf; border-radius: 0; }
+
+/* The caption has no room for this one on a phone, so it lies over the section's sky. */
+.key.kept { position: absolute; top: 2.1em; right: 6px; padding: 0 8px; border-radius: var(--radius); background: #17130fcc; color: var(--kept); }
+.key.kept::before { width: 18px; height: 5px; border-top: 3px solid #b04ae8; border-radius: 0; }
 
 /* The panel */
 
@@ -106,6 +111,16 @@ aside dl, aside dd { margin: 0; }
 aside dt { font-size: 0.85rem; font-weight: 400; color: var(--muted-foreground); }
 .figures { display: flex; justify-content: space-between; }
 .figures dd { font: 600 1.2rem var(--font-heading); font-variant-numeric: lining-nums tabular-nums; }
+.keeping { display: flex; gap: 5px; outline: none; }
+.keeping button { flex: auto; }
+.compared { display: grid; grid-template-columns: auto 1fr 1fr; gap: 0 10px; align-items: baseline; text-align: right; }
+.compared dl { display: contents; }
+.compared p { margin: 0; font-size: 0.85rem; font-weight: 600; }
+.compared p:first-child { grid-column: 2; }
+.compared dt { text-align: left; }
+.compared dd { font: 600 1.05rem/1.35 var(--font-heading); font-variant-numeric: lining-nums tabular-nums; }
+.compared dd:nth-of-type(-n + 2) { font: 0.85rem/1.2 var(--font-sans); }
+.compared .kept { color: var(--kept); }
 .accounts { display: grid; grid-template-columns: auto 1fr auto; gap: 0 12px; font-size: 0.85rem; font-variant-numeric: tabular-nums; }
 .accounts dd { text-align: right; }
 .harvest p { margin: 0 0 4px; font-size: 0.85rem; color: var(--muted-foreground); }

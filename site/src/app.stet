@@ -6,6 +6,7 @@ import widgets/menus
 import widgets/toasts
 import widgets/tooltips
 import ./page/camera
+import ./page/comparison
 import ./page/field_card { FieldCard }
 import ./page/help { Help }
 import ./page/ledger { Ledger }
@@ -131,7 +132,16 @@ view Looking() {
         </button>
       }
     </div>
-    <p class="note">{session.lens.legend}</p>
+    <p class="note legend">
+      {session.lens.legend}
+      if session.lens == :change {
+        if comparison.kept is some(kept) {
+          " Measured from the kept ground of {kept.date}."
+        } else {
+          " Measured from Year 1."
+        }
+      }
+    </p>
     <SunDial/>
     <button data-tip="Grub up every hedge, sow grass and lower the sun" on.click={leave_ghosts()}>
       <Icon name={icons.sunset}/>"Leave only ghosts"

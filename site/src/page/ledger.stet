@@ -2,6 +2,7 @@
 import widgets/toasts
 import ../rules/soil { meter }
 import ../rules/tally { Harvest, Tally }
+import ./comparison { Keeping }
 import ./state
 
 table Milestone | news: Str {
@@ -60,17 +61,42 @@ fn in_meters(units: Int) -> Text { "{(F64(units) / F64(meter)).to_fixed(2)} m" }
 
 pub view Ledger() {
   <section aria-label="Ledger">
-    <dl class="figures">
-      <div><dt>"Highest bank"</dt><dd>{in_meters(@tally.highest_rise)}</dd></div>
-      <div><dt>"Deepest cut"</dt><dd>{in_meters(@tally.deepest_fall)}</dd></div>
-      <div><dt>"Chalky land"</dt><dd>"{@tally.chalk}%"</dd></div>
-    </dl>
+    <Keeping/>
+    if comparison.kept is some(kept) {
+      <Compared date={kept.date} kept={kept.tally}/>
+    } else {
+      <dl class="figures">
+        <div><dt>"Highest bank"</dt><dd>{in_meters(@tally.highest_rise)}</dd></div>
+        <div><dt>"Deepest cut"</dt><dd>{in_meters(@tally.deepest_fall)}</dd></div>
+        <div><dt>"Chalky land"</dt><dd>"{@tally.chalk}%"</dd></div>
+      </dl>
+    }
     <HarvestChart/>
     <dl class="accounts">
       <Account name="Topsoil" units={@tally.topsoil} first={@first.topsoil}/>
       <Account name="Subsoil" units={@tally.subsoil} first={@first.subsoil}/>
     </dl>
   </section>
+}
+
+view Compared(date: Str, kept: Tally) {
+  <div class="compared">
+    <p>"Now"</p>
+    <p class="kept">"Kept"</p>
+    <dl>
+      <Pair name="Date" now={comparison.present_date()} kept={date}/>
+      <Pair name="Highest bank" now={in_meters(@tally.highest_rise)} kept={in_meters(kept.highest_rise)}/>
+      <Pair name="Deepest cut" now={in_meters(@tally.deepest_fall)} kept={in_meters(kept.deepest_fall)}/>
+      <Pair name="Chalky land" now="{@tally.chalk}%" kept="{kept.chalk}%"/>
+      <Pair name="Yield" now="{@tally.harvest}%" kept="{kept.harvest}%"/>
+    </dl>
+  </div>
+}
+
+view Pair(name: Str, now: Str, kept: Str) {
+  <dt>{name}</dt>
+  <dd>{now}</dd>
+  <dd class="kept">{kept}</dd>
 }
 
 view Account(name: Str, units: Int, first: Int) {

@@ -6,7 +6,9 @@ import shading { vec2 }
 import ../picture/figures
 import ../picture/map { Annotations, Picture, Subject }
 import ../picture/scene { Scene }
+import ../rules/soil { Soils }
 import ./camera
+import ./comparison
 import ./keys
 import ./pointer
 import ./session
@@ -34,7 +36,7 @@ task find_gpu {
 task play {
   run while @has_gpu == true and @screen is some(canvas) and @section_screen is some(section_canvas)
 
-  var picture = Picture.new(state.world.farm, subject())
+  var picture = Picture.new(state.world.farm, kept_ground(), subject())
   var last_frame = await Window.next_frame(), seconds = 0.0
   loop {
     now = await Window.next_frame()
@@ -43,16 +45,18 @@ task play {
     gap = min(now - last_frame, 100.0) / 1000.0
     (last_frame, seconds) = (now, seconds + gap)
     state.advance(gap)
-    picture.follow(state.world.farm, subject(), F32(seconds))
+    picture.follow(state.world.farm, kept_ground(), subject(), F32(seconds))
     graphics.resize_to_display(canvas, most_pixels: 2_500_000)
     graphics.resize_to_display(section_canvas)
     scene = scene_on(canvas, F32(seconds))
     teams = figures.teams(state.world.farm.estate, state.world.calendar.shown_course(), scene)
     if camera.is_following { camera.follow(teams, F32(gap)) }
     picture.draw(canvas, teams, annotations(), scene)
-    picture.draw_section(section_canvas, tools.trench, state.world.farm, scene)
+    picture.draw_section(section_canvas, tools.trench, state.world.farm, kept_ground(), scene)
   }
 }
+
+fn kept_ground() -> Frozen<Soils>? { comparison.kept?.soils }
 
 fn subject() -> Subject {
   Subject {
@@ -107,6 +111,7 @@ pub view Section() {
       <span class="key chalk">"Chalk"</span>
       <span class="key first wide-only">"The ground in year 1"</span>
       <span class="wide-only">"The sky is ruled at each meter of height"</span>
+      if comparison.kept is some(kept) { <span class="key kept">"The kept ground of {kept.date}"</span> }
     </figcaption>
   </figure>
 }

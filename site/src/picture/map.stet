@@ -8,6 +8,7 @@ import ../rules/estate { Estate }
 import ../rules/farm { Farm }
 import ../rules/fields { FieldId }
 import ../rules/grid { Cell }
+import ../rules/soil { Soils }
 import ./arable { Place }
 import ./figures { Figure }
 import ./foliage { Plant }
@@ -39,10 +40,10 @@ pub type Picture {
   plants: gpu.Buffer<Plant>,
 }
 
-pub fn Picture.new(farm: Farm, subject: Subject) -> Picture {
+pub fn Picture.new(farm: Farm, kept: Frozen<Soils>?, subject: Subject) -> Picture {
   var picture = Picture {
     subject,
-    samples: terrain.samples_of(farm),
+    samples: terrain.samples_of(farm, kept),
     tillage: Tillage.new(farm.estate, subject.course),
     chosen_mask: overlay.mask_of(farm.estate.fields, subject.chosen),
     plants: gpu.Buffer.of(List<Plant>()),
@@ -52,7 +53,7 @@ pub fn Picture.new(farm: Farm, subject: Subject) -> Picture {
   picture
 }
 
-pub fn Picture.follow(edit self, farm: Farm, subject: Subject, now: F32) {
+pub fn Picture.follow(edit self, farm: Farm, kept: Frozen<Soils>?, subject: Subject, now: F32) {
   before = replace(edit @subject, subject)
   is_revised = subject.revision != before.revision
   if is_revised { @follow_hedges(farm.estate, now) }
@@ -65,7 +66,7 @@ pub fn Picture.follow(edit self, farm: Farm, subject: Subject, now: F32) {
   }
 
   if is_revised or now - @sampled_at >= soil_seconds {
-    (@samples, @sampled_at) = (terrain.samples_of(farm), now)
+    (@samples, @sampled_at) = (terrain.samples_of(farm, kept), now)
   }
 }
 
@@ -117,9 +118,10 @@ pub fn Picture.draw_section(
   canvas: HTMLCanvasElement,
   trench: Trench,
   farm: Farm,
+  kept: Frozen<Soils>?,
   scene: Scene,
 ) {
-  section.draw(canvas, trench, farm, @samples, @tillage, scene)
+  section.draw(canvas, trench, farm, kept, @samples, @tillage, scene)
 }
 
 fn Picture.draw_ground_lines(self, edit pass: RenderPass, has_contours: Bool, scene: Scene) {
@@ -181,7 +183,7 @@ fn Picture.ground_at(self, at: Vec2, terrain: Terrain, shadow: F32, scene: Scene
   spot = terrain.at(at + vec2(0.15, 0.25) * grain.tufts + vec2(0, 0.35) * grain.patches)
   var color = meadow.wild_ground(at, spot, grain, scene)
   if scene.lens == :change {
-    color = color.mix(paints.change(spot.rise), smoothstep(0.3, 0.5, spot.openness))
+    color = color.mix(paints.change(spot.change), smoothstep(0.3, 0.5, spot.openness))
   } else if @tillage.work_at(at) is some(work) {
     crumbled = at + 0.05 * grain.specks + vec2(0.06, -0.06) * grain.crumbs
     place = Place.new(at, spot, grain, work, @tillage.due_at(crumbled, work.furrows), scene)

@@ -7,6 +7,7 @@ import ../rules/farm { Farm }
 import ../rules/grid { Cell, Side, cell_meters }
 import ../rules/hedges
 import ../rules/plan { center_of }
+import ../rules/soil { Soils }
 import ./arable
 import ./foliage { distance_to_line }
 import ./overlay { Mark, ink, umber }
@@ -22,6 +23,7 @@ const flint = srgb(0x8f8a80)
 const turf = srgb(0x5a8a3a)
 const hawthorn = srgb(0x3c6428)
 const marker = srgb(0xe8663c)
+const violet = srgb(0xb04ae8)
 
 // The line on the map that it's dug along.
 pub data Trench { from: Vec2, to: Vec2 }
@@ -45,17 +47,18 @@ pub fn Trench.marks(self) -> List<Mark> {
 
 // How the trench fits a picture of this `size`, whose top is at the height `top`. `scale` is the
 // number of pixels in a meter of height.
-data Fit { trench: Trench, size: Vec2, top: F32, scale: F32 }
+data Fit { trench: Trench, size: Vec2, top: F32, scale: F32, has_kept_line: Bool }
 
-fn Fit.new(trench: Trench, farm: Farm, size: Vec2) -> Fit {
+fn Fit.new(trench: Trench, farm: Farm, kept: Frozen<Soils>?, size: Vec2) -> Fit {
   var heights = List<Int>()
   for cell in hedges.cells_along([trench.from, trench.to]) {
     soil = farm.land.soils[cell]
     heights.extend([soil.firm_subsoil, soil.height(), farm.land.first[cell].height()])
+    if kept is some(soils) { heights.push(soils[cell].height()) }
   }
 
   (bottom, top) = (meters(heights.min() else 0) - 0.7, meters(heights.max() else 0) + 2)
-  Fit { trench, size, top, scale: size.y / (top - bottom) }
+  Fit { trench, size, top, scale: size.y / (top - bottom), has_kept_line: kept is not none }
 }
 
 fn Fit.row_of(self, height: F32) -> F32 { (@top - height) * @scale }
@@ -89,12 +92,13 @@ pub fn draw(
   canvas: HTMLCanvasElement,
   trench: Trench,
   farm: Farm,
+  kept: Frozen<Soils>?,
   samples: Grid<Sample>,
   tillage: Tillage,
   scene: Scene,
 ) {
   frame = Frame.new(canvas)
-  fit = Fit.new(trench, farm, vec2(F32(frame.width), F32(frame.height)))
+  fit = Fit.new(trench, farm, kept, vec2(F32(frame.width), F32(frame.height)))
   frame.render_to_screen(black, (edit pass) => {
     pass.fill(pixel => fit.color_at(pixel.position_2d(), samples, tillage, scene))
     pass.draw_quads(
@@ -136,10 +140,14 @@ fn Fit.color_at(self, point: Vec2, samples: Grid<Sample>, tillage: Tillage, scen
   // A dashed line shows where the ground used to be.
   from_first = (point.y - @row_of(soil.height - soil.rise)).abs()
   is_dash = shading.step(0.45, fract(point.x / unit / 9))
-  color.mix(
+  dashed = color.mix(
     if soil.rise > 0.03 { ink } else { umber },
     smoothstep(1.3 * unit, 0.4 * unit, from_first) * is_dash * 0.9,
   )
+
+  if not @has_kept_line { return dashed }
+  from_kept = (point.y - @row_of(soil.height - soil.change)).abs()
+  dashed.mix(violet, smoothstep(1, 0, from_kept - max(0.7 * unit, 0.9)))
 }
 
 fn below(point: Vec2, row: F32) -> F32 { smoothstep(-0.7, 0.7, point.y - row) }

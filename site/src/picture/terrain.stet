@@ -4,7 +4,7 @@ import shading { Rgba, Vec2, floor, rgba, smoothstep, transparent, vec2 }
 import ../rules/farm { Farm }
 import ../rules/grid { cell_meters, columns, rows }
 import ../rules/hillside
-import ../rules/soil { meter }
+import ../rules/soil { Soils, meter }
 import ./cells
 import ./light { Sun }
 
@@ -12,17 +12,20 @@ import ./light { Sun }
 const middle_height: F32 = 22
 
 // One cell's soil, in meters. `paleness` is the share of subsoil in the mixed soil, and `openness`
-// is 1 in a field and 0 elsewhere.
-pub data Sample { height: F32, rise: F32, depth: F32, topsoil: F32, paleness: F32, openness: F32 }
+// is 1 in a field and 0 elsewhere. `rise` is measured from Year 1, and `change` from the ground that's
+// kept for comparison, if any is.
+pub data Sample { height: F32, rise: F32, change: F32, depth: F32, topsoil: F32, paleness: F32, openness: F32 }
 
 Sample is vector
 
-pub fn samples_of(farm: Farm) -> Grid<Sample> {
+pub fn samples_of(farm: Farm, kept: Frozen<Soils>?) -> Grid<Sample> {
+  datum = kept?.value else farm.land.first
   cells.upload(cell => {
     soil = farm.land.soils[cell]
     Sample {
       height: meters(soil.height()),
       rise: meters(farm.land.rise(cell)),
+      change: meters(soil.height() - datum[cell].height()),
       depth: meters(soil.depth()),
       topsoil: meters(soil.topsoil),
       paleness: F32(soil.loose_subsoil) / F32(max(soil.depth(), 1)),
@@ -56,7 +59,7 @@ pub fn Terrain.render(edit frame: Frame, samples: Grid<Sample>, sun: Sun) -> Ter
   soil = frame.render_to_texture(columns, rows, transparent, (edit pass) => {
     pass.fill_with_alpha(:replace, pixel => {
       sample = cells.value_at(samples, pixel.position_2d())
-      rgba(sample.openness, sample.rise, sample.topsoil, sample.paleness)
+      rgba(sample.openness, sample.change, sample.topsoil, sample.paleness)
     })
   })
 
@@ -104,7 +107,7 @@ pub data Spot {
   hollow: F32,
   sunlight: F32,
   openness: F32,
-  rise: F32,
+  change: F32,
   topsoil: F32,
   paleness: F32,
 }
@@ -116,7 +119,7 @@ pub fn Terrain.at(self, at: Vec2) -> Spot {
     hollow: relief.a,
     sunlight: @sunlight_at(at),
     openness: soil.r,
-    rise: soil.g,
+    change: soil.g,
     topsoil: soil.b,
     paleness: soil.a,
   }
