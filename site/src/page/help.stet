@@ -57,6 +57,17 @@ pub view Help() {
         "“Years” and “Centuries” are time-lapses: every year is plowed, but the seasons are shown "
         "slowly. Undo puts back hedges and plans, and never soil."
       </p>
+      <p>
+        "The hill remembers each change to its hedges and plans. “Go to year”, or a line of the "
+        "History, jumps back or forward and pauses there, and choosing a pace stops a long jump. "
+        "Changes that lie ahead happen again at their dates, and you can make no others until "
+        "they've passed, or you drop them with “Change from here”."
+      </p>
+      <p>
+        "To ask “what if?”, press “Keep for comparison”, go back, change something, and go forward "
+        "again. Until you press “Forget it”, the ledger has the kept figures beside the present "
+        "ones, the section draws the kept ground, and “Rise and fall” measures from it."
+      </p>
       <p>"To draw with the keyboard, Tab to the map. {tools.keys_hint}"</p>
       <shortcuts.Sheet commands={commands}/>
       <button class="primary" on.click={@is_open = false}>"Back to the fields"</button>
