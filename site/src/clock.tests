@@ -109,24 +109,32 @@ test "slowing to Furrows stays in the same year, and shows that year's teams" {
 // there is, and find them on the page or in the list of shortcuts, so as to try any new one too.
 data Pause { tab: BrowserTab, date: Text, ledger: List<Text> }
 
+// The present figures are shown in one of two ways, by whether a date is kept for comparison.
+fn ledger_of(tab: BrowserTab) -> List<Text> {
+  compared = tab.texts(css(".compared dd:not(.kept)"))
+  present = if compared.is_empty() { tab.texts(css(".figures dd")) } else { compared[1..4] }
+  present + tab.texts(css(".accounts dd"))
+}
+
 // In March some teams are at work, so not even following one moves the date.
 fn pause_after_20_years() -> Pause {
   tab = open_hillside()
   plow_for(tab, 20)
   expect figures(tab) != untouched and date(tab) == "Year 21, March"
-  Pause { tab, date: date(tab), ledger: tab.texts(css(".figures dd, .accounts dd")) }
+  Pause { tab, date: date(tab), ledger: ledger_of(tab) }
 }
 
 // Uses a control while all of them are enabled. One that starts the clock is given no time to run.
 fn Pause.outlasts(self, use_control: fn(), starts_clock: Bool = false) -> Bool {
   if not @tab.is_visible("Direction") { @tab.press("n") }
   if @tab.is_disabled("Undo") { @tab.press_in("Direction", "right") }
+  if not @tab.is_visible("Forget it") { @tab.click("Keep for comparison") }
   if @tab.is_disabled("Zoom out") { @tab.click("Zoom in") }
 
   use_control()
   if starts_clock { @tab.click("Pause") }
   wait(500ms)
-  is_kept = date(@tab) == @date and @tab.texts(css(".figures dd, .accounts dd")) == @ledger
+  is_kept = date(@tab) == @date and ledger_of(@tab) == @ledger
 
   // This closes whatever the control opened.
   @tab.press("escape")
@@ -153,13 +161,17 @@ test "during a pause, no button changes the date or the soil" {
   pause = pause_after_20_years()
   tab = pause.tab
   var buttons = List<Text>()
-  expect pause.outlasts(() => { buttons = names_of(tab, "button:not(.toast *)") })
-  expect ["Help", "Zoom out", "Undo", "Leave only ghosts"].all(button => buttons.has(button))
+  expect pause.outlasts(() => { buttons = names_of(tab, "button:not(.toast *, .history *)") })
+  expect ["Help", "Zoom out", "Undo", "Leave only ghosts", "Forget it"].all(
+    button => buttons.has(button)
+  )
   for button in buttons {
     starts_clock = button is "Furrows" | "Years" | "Centuries" | "Follow a team"
     expect pause.outlasts(() => tab.click(button), starts_clock: starts_clock)
   }
 
+  // The one line of the history is a jump to this same moment, and its name changes with the plans.
+  expect pause.outlasts(() => tab.click(css(".history button")))
   for buttons_in_turn in [
     "Help, Back to the fields",
     "Start over, Celtic fields, Keep this hill",

@@ -96,6 +96,35 @@ test "a long jump shows its progress, and a pace or starting over stops it" {
   expect date(tab) == "Year 1, March" and not is_jumping(tab)
 }
 
+test "once Year 2,000 is reached, a return is a few steps, and later years come in reach" {
+  set_time_limit(20m)
+  tab = open_paused()
+  go_to(tab, 2_000)
+  expect date(tab) == "Year 2,000, October"
+  expect tab.texts(css(".accounts dd"))
+    == ["1,791,609,456 units", "0 lost", "87,154,717,261 units", "0 lost"]
+
+  // The tests' clock stands still while soil is moved. This is time for four steps of five years.
+  for year in ["1,999", "301"] {
+    set_out_for(tab, year)
+    wait(18ms)
+    expect date(tab) == "Year {year}, October" and not is_jumping(tab)
+  }
+
+  expect ledger_figures(tab) == ["1.97 m", "2.32 m", "25%", "85%"]
+  go_to(tab, 2_000)
+  plow_for(tab, 10)
+  go_to(tab, 1)
+  set_out_for(tab, "2011")
+  expect tab.has_text(css(".travel [role=alert]"), "from 1 to 2,010.")
+  go_to(tab, 2_010)
+  expect date(tab) == "Year 2,010, October"
+
+  looking.start_on_bare_hill(tab)
+  set_out_for(tab, "2010")
+  expect tab.has_text(css(".travel [role=alert]"), "from 1 to 2,000.")
+}
+
 test "a jump keeps the view, the sun, the section line and Undo's steps" {
   set_time_limit(10m)
   tab = open_paused()
