@@ -20,7 +20,7 @@ fn southern_reach(kind: Kind, side: F32, slope: F32) -> F32 {
     hollow: 0,
     sunlight: 1,
     openness: 1,
-    rise: 0,
+    change: 0,
     topsoil: 0.4,
     paleness: 0,
   }
