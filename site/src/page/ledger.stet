@@ -85,8 +85,16 @@ view Compared(date: Str, kept: Tally) {
     <p class="kept">"Kept"</p>
     <dl>
       <Pair name="Date" now={comparison.present_date()} kept={date}/>
-      <Pair name="Highest bank" now={in_meters(@tally.highest_rise)} kept={in_meters(kept.highest_rise)}/>
-      <Pair name="Deepest cut" now={in_meters(@tally.deepest_fall)} kept={in_meters(kept.deepest_fall)}/>
+      <Pair
+        name="Highest bank"
+        now={in_meters(@tally.highest_rise)}
+        kept={in_meters(kept.highest_rise)}
+      />
+      <Pair
+        name="Deepest cut"
+        now={in_meters(@tally.deepest_fall)}
+        kept={in_meters(kept.deepest_fall)}
+      />
       <Pair name="Chalky land" now="{@tally.chalk}%" kept="{kept.chalk}%"/>
       <Pair name="Yield" now="{@tally.harvest}%" kept="{kept.harvest}%"/>
     </dl>

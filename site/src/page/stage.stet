@@ -111,7 +111,9 @@ pub view Section() {
       <span class="key chalk">"Chalk"</span>
       <span class="key first wide-only">"The ground in year 1"</span>
       <span class="wide-only">"The sky is ruled at each meter of height"</span>
-      if comparison.kept is some(kept) { <span class="key kept">"The kept ground of {kept.date}"</span> }
+      if comparison.kept is some(kept) {
+        <span class="key kept">"The kept ground of {kept.date}"</span>
+      }
     </figcaption>
   </figure>
 }

@@ -98,7 +98,9 @@ pub view HistoryList() {
   <section class="history" aria-label="History">
     <h2>"History"</h2>
     if @lines.is_empty() {
-      <p class="note">"Nothing has been changed. Your changes to hedges and plans are listed here."</p>
+      <p class="note">
+        "Nothing has been changed. Your changes to hedges and plans are listed here."
+      </p>
     } else {
       <ol>
         for line in @lines key line.date.0 {

@@ -12,9 +12,17 @@ import ./light { Sun }
 const middle_height: F32 = 22
 
 // One cell's soil, in meters. `paleness` is the share of subsoil in the mixed soil, and `openness`
-// is 1 in a field and 0 elsewhere. `rise` is measured from Year 1, and `change` from the ground that's
-// kept for comparison, if any is.
-pub data Sample { height: F32, rise: F32, change: F32, depth: F32, topsoil: F32, paleness: F32, openness: F32 }
+// is 1 in a field and 0 elsewhere. `rise` is measured from Year 1, and `change` from the ground
+// that's kept for comparison, if any is.
+pub data Sample {
+  height: F32,
+  rise: F32,
+  change: F32,
+  depth: F32,
+  topsoil: F32,
+  paleness: F32,
+  openness: F32,
+}
 
 Sample is vector
 

@@ -15,14 +15,23 @@ pub type Estate {
 } where plans.size == fields.count() and routes.size == course_count
   claim every course: Course { @routes[course].is_exact(@fields, @plans) }
   claim every course: Course { @routes[course].follows_plans(@fields, @plans, course) }
+  // The same fields and plans always give the same routes.
+  claim known_routes(@fields, @plans) is some(routes) and identical(routes, @routes)
 
 pub fn Estate.new(take fields: Fields, take plans: List<Plan>) -> Estate {
   require plans.size == fields.count()
   claim identical(result.fields, fields) and result.plans == plans
 
-  routes = List.filled_by(course_count, course => Route.new(fields, plans, course))
+  routes = routes_over(fields, plans)
   Estate { fields, plans, routes }
 }
+
+fn routes_over(fields: Fields, plans: [Plan]) -> List<Route> {
+  List.filled_by(course_count, course => Route.new(fields, plans, course))
+}
+
+// For the claim, this is none if laying out the routes would panic.
+fn known_routes(fields: Fields, plans: [Plan]) -> List<Route>? { routes_over(fields, plans) }
 
 // All that it takes to make an estate again, in a small part of the memory.
 pub data Layout { covers: Covers, plans: List<Plan> }

@@ -17,6 +17,8 @@ pub type Fields { pub readonly covers: Covers, pub readonly gates: List<Cell>, p
   claim every cell: Cell { is_settled(@covers, @plots, cell) }
   // Nor does it go past: from any cell, a team can walk back to the gate without leaving the field.
   claim every cell: Cell { leads_to_gate(@gates, @plots, cell) }
+  // The same hedges always give the same fields.
+  claim known_walk(@covers) == (@gates, @plots)
 
 // Every open neighbor of this cell is in the same field as it is.
 spec fn is_settled(covers: Covers, plots: [Plot?], cell: Cell) -> Bool {
@@ -41,6 +43,14 @@ spec fn leads_to_gate(gates: [Cell], plots: [Plot?], cell: Cell) -> Bool {
 pub fn Fields.survey(take covers: Covers) -> Fields {
   claim result.covers == old covers
 
+  (gates, plots) = walk_fields(covers)
+  Fields { covers, gates, plots }
+}
+
+// For the claim, this is none if the walk would panic.
+fn known_walk(covers: Covers) -> (List<Cell>, List<Plot?>)? { walk_fields(covers) }
+
+fn walk_fields(covers: Covers) -> (List<Cell>, List<Plot?>) {
   var plots = List<Plot?>.filled(cell_count, none), gates = List<Cell>()
   for cell in 0..cell_count {
     if covers[cell] == :open and plots[cell] is none {
@@ -48,7 +58,7 @@ pub fn Fields.survey(take covers: Covers) -> Fields {
     }
   }
 
-  Fields { covers, gates, plots }
+  (gates, plots)
 }
 
 // Makes a new field of all the ground that can be reached from `gate`.

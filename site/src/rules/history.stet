@@ -38,7 +38,11 @@ pub fn History.made_by(self, date: Date) -> Size {
   @changes.find_where(change => change.date > date) else @changes.size
 }
 
-pub fn History.layout_at(self, date: Date) -> Frozen<Layout> { @layout_after(@made_by(date)) }
+pub fn History.layout_at(self, date: Date) -> Frozen<Layout> {
+  claim result == (@changes.last_where(change => change.date <= date)?.layout else @first)
+
+  @layout_after(@made_by(date))
+}
 
 pub fn History.next_after(self, date: Date) -> read Change? { @changes.get(@made_by(date)) }
 
@@ -47,9 +51,19 @@ pub fn History.goes_to_grass(self, from: Date, to: Date) -> Bool {
   @changes.any(change => from < change.date <= to and change.layout.is_all_pasture())
 }
 
-// The changes that have had time to move some soil by this date.
+// How many changes have had time to move some soil by this date.
+pub fn History.count_before(self, date: Date) -> Size {
+  claim result <= @changes.size
+  claim every at, change in @changes { (at < result) == (change.date < date) }
+
+  @changes.find_where(change => change.date >= date) else @changes.size
+}
+
 pub fn History.before(self, date: Date) -> History {
-  History { first: @first, changes: @changes[..@changes.count(change => change.date < date)] }
+  claim result.first == @first and result.changes == @changes[..@count_before(date)]
+  claim result.count_before(date) == @count_before(date)
+
+  History { first: @first, changes: @changes[..@count_before(date)] }
 }
 
 // A change at the same moment as the last one takes its place, or cancels it.
@@ -57,7 +71,7 @@ pub fn History.record(edit self, date: Date, take layout: Layout) {
   proved require first_date <= date and date.1 < year_ticks
   proved require every change in @changes { change.date <= date }
 
-  spec earlier = old @changes.filter(change => change.date < date)
+  spec earlier = (old @changes)[..old @count_before(date)]
   claim @first == old @first and @layout_after(@changes.size).value == layout
   claim @changes == earlier or @changes == earlier + [Change { date, layout: Frozen.of(layout) }]
 

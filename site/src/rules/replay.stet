@@ -8,10 +8,10 @@ import ./land { Land }
 import ./model { plowed_to }
 import ./soil { Soils }
 
+part replay_lemmas
+
 // The hedges and plans are those of the last change by then, even one at that very moment.
-pub spec fn estate_at(history: History, date: Date) -> Estate? {
-  built(history.changes.last_where(change => change.date <= date)?.layout else history.first)
-}
+pub spec fn estate_at(history: History, date: Date) -> Estate? { built(history.layout_at(date)) }
 
 pub spec fn land_at(soils: Soils, history: History, date: Date) -> Land? {
   replayed(soils, history.first, history.changes, date)

@@ -2,11 +2,13 @@
 // Year 1. Each waymark has the changes that led to it, and is only used by a history that has the
 // same ones. So none has to be thrown out when the history changes, and a change that's undone at
 // once costs nothing.
+import ./calendar { first_date }
 import ./crops { Date, year_ticks }
 import ./grid { Cell }
 import ./history { History }
 import ./land { Land }
 import ./replay { land_at }
+import ./soil { Soils }
 import ./tally { Harvest }
 import ./years { years_in_reach }
 
@@ -17,6 +19,7 @@ pub type Waymark {
   past: History,
 }
   claim @land == land_at(@land.first, @past, @date)
+  claim first_date <= @date and @date.1 < year_ticks and every cell: Cell { @land.turns[cell] <= 1 }
 
 // A waymark stands at the start of a year, or at the change that has this number. It takes the
 // place of one that another history left there.
@@ -40,15 +43,41 @@ pub type Waymarks { marks: Map<Site, Frozen<Waymark>> }
 
 pub fn Waymarks.new() -> Waymarks { Waymarks { marks: Map() } }
 
+// They're all on the hill that began with this soil, and has been plowed up to this year.
+pub spec fn Waymarks.are_on(self, soils: Soils, year: Size) -> Bool {
+  every _, mark in @marks { mark.land.first == soils and mark.date.0 <= year }
+}
+
 // Leaves a waymark, if this date is a site for one.
 pub fn Waymarks.pass(edit self, date: Date, land: Land, harvests: List<Harvest>, history: History) {
+  proved require land == land_at(land.first, history, date)
+  proved require first_date <= date
+    and date.1 < year_ticks
+    and every cell: Cell { land.turns[cell] <= 1 }
+  claim every year: Size {
+    if date.0 <= year and old @are_on(land.first, year) { @are_on(land.first, year) }
+  }
+
   site = site_at(date, history) else return
-  @marks[site] = Frozen.of(Waymark { date, land, harvests, past: history.before(date) })
+  past = history.before(date)
+  proof replay.later_changes_move_nothing(land.first, history, past, date)
+  @marks[site] = Frozen.of(Waymark { date, land, harvests, past })
 }
 
 // The latest one that this history passes through by this date.
 pub fn Waymarks.latest(self, history: History, date: Date) -> Frozen<Waymark>? {
-  @marks.values()
-    .sorted_by(mark => mark.date)
-    .last_where(mark => mark.date <= date and mark.past == history.before(mark.date))
+  claim if result is some(mark) {
+    mark.date <= date and mark.land == land_at(mark.land.first, history, mark.date)
+  }
+
+  claim every soils: Soils, year: Size {
+    if @are_on(soils, year) and result is some(mark) {
+      mark.land.first == soils and mark.date.0 <= year
+    }
+  }
+
+  early = @marks.values().filter(mark => mark.date <= date).sorted_by(mark => mark.date)
+  latest = try early.last_where(mark => mark.past == history.before(mark.date))
+  proof replay.later_changes_move_nothing(latest.land.first, history, latest.past, latest.date)
+  latest
 }

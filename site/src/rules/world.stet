@@ -36,7 +36,9 @@ pub type World {
   // However it came to this date, it's just as waiting and making the history's changes would give.
   claim @farm.land == land_at(@farm.land.first, @history, @date())
   claim estate_at(@history, @date()) is some(estate) and identical(@farm.estate, estate)
+  claim @waymarks.are_on(@farm.land.first, @latest_year)
   claim every method except [start_over] { @farm.land.first == old @farm.land.first }
+  claim every method except [start_over] { @latest_year == max(old @latest_year, @farm.year) }
   // Only a jump can take the date back, or move anything during a pause.
   claim every method except [start_over, jump_to, continue_jump, step_toward] {
     moves_on(old self, self)
@@ -72,6 +74,28 @@ spec fn has_waited(before: World, after: World) -> Bool {
       or is_plowed_up_to_date(before.farm, after.farm, after.calendar))
 }
 
+// What holds after any number of steps.
+spec fn has_gone_on(before: World, after: World) -> Bool {
+  after.history == before.history
+    and after.is_altered == before.is_altered
+    and after.farm.land.first == before.farm.land.first
+    and after.latest_year == max(before.latest_year, after.farm.year)
+    and (identical(after, before) or has_waited(before, after))
+}
+
+proof fn waits_add_up(first: World, second: World, third: World) {
+  require has_gone_on(first, second) and has_gone_on(second, third)
+  claim has_gone_on(first, third)
+
+  model.the_pace_makes_no_difference(
+    first.farm.land,
+    first.farm.estate,
+    first.farm.year,
+    second.date(),
+    third.date(),
+  )
+}
+
 // All the plowing that's due has been done, by the hedges and plans that stood, and nothing else.
 spec fn is_plowed_up_to_date(before: Farm, after: Farm, calendar: Calendar) -> Bool {
   identical(after.estate, before.estate)
@@ -90,6 +114,7 @@ pub fn World.new(soils: Soils, take estate: Estate) -> World {
   claim result.farm.land.soils == soils and identical(result.farm.estate, estate)
   claim not result.is_altered
 
+  proof replay.layouts_lose_nothing(estate)
   history = History.new(estate.layout())
   World { farm: Farm.new(soils, estate), calendar: Calendar(), pace: :years, history }
 }
@@ -108,7 +133,14 @@ pub fn World.advance(edit self, seconds: F64) {
   if @pace == :paused { return }
   var later = @calendar
   later.advance(seconds, @pace)
-  while @date() < later.date() { @step_toward(later.date()) }
+  while @date() < later.date() {
+    invariant @date() <= later.date() and @pace == old @pace and has_gone_on(old self, self)
+
+    spec before = self
+    @step_toward(later.date())
+    proof waits_add_up(old self, before, self)
+  }
+
   @calendar = later
 }
 
@@ -117,11 +149,17 @@ fn World.step_toward(edit self, date: Date) {
   require @date() < date and date.1 < year_ticks
   proved require @destination is none
   claim old @date() < @date() <= date and @pace == old @pace and @destination is none
+  claim has_waited(old self, self)
+
+  // Each step is plowed within the hedges that stood, and passes over no change.
+  claim stays_in_bounds(old @farm.land.soils, @farm.land.soils, old @farm.estate)
+  claim every change in @history.changes { not old @date() < change.date < @date() }
 
   end_of_stride: Date = ((@farm.year / stride + 1) * stride, 0)
   var stop = min(date, end_of_stride)
   change = @history.next_after(@date())
   if change is some(next) { stop = min(stop, next.date) }
+  proof replay.waiting_plows(@farm.land, @farm.estate, @history, @date(), stop)
   @calendar.skip_to(stop)
   @calendar.catch_up(edit @farm)
   @latest_year = max(@latest_year, @farm.year)
@@ -157,7 +195,23 @@ pub fn World.skip_to_plowing(edit self) {
   }
 
   if @pace != :furrows { return }
-  while @farm.estate.next_work(@date()) is some(next) and next != @date() { @step_toward(next) }
+  while @farm.estate.next_work(@date()) is some(next) and next != @date() {
+    invariant @pace == :furrows and has_gone_on(old self, self)
+    invariant every date: Date {
+      if old @date() <= date < @date() {
+        estate_at(@history, date) is some(estate) and not is_work_going_on(estate, date)
+      }
+    }
+
+    invariant identical(self, old self)
+      or (is_work_to_come(old @farm.estate, old @date())
+        and (is_work_to_come(@farm.estate, @date())
+          or any change in @history.changes { change.date == @date() }))
+
+    spec before = self
+    @step_toward(next)
+    proof waits_add_up(old self, before, self)
+  }
 }
 
 spec fn is_work_to_come(estate: Estate, from: Date) -> Bool {
@@ -231,8 +285,10 @@ pub fn World.set_estate(edit self, take estate: Estate) {
 
   if @has_changes_ahead() or @destination is not none { return }
   @history.record(@date(), estate.layout())
+  proof replay.layouts_lose_nothing(estate)
   @farm.set_estate(estate)
   (@is_altered, @revision) = (true, @revision + 1)
+  proof replay.later_changes_move_nothing(@farm.land.first, old @history, @history, old @date())
   @waymarks.pass(@date(), @farm.land, @harvests, @history)
 }
 
@@ -242,6 +298,7 @@ pub fn World.drop_changes_ahead(edit self) {
   claim @history.changes == old @history.changes.filter(change => change.date <= @date())
 
   @history.drop_after(@date())
+  proof replay.later_changes_move_nothing(@farm.land.first, old @history, @history, @date())
 }
 
 pub fn World.start_over(edit self, soils: Soils, take estate: Estate) {
@@ -250,6 +307,7 @@ pub fn World.start_over(edit self, soils: Soils, take estate: Estate) {
   claim @farm.year == 0 and @calendar == Calendar() and @pace == old @pace and not @is_altered
   claim @history.changes.is_empty() and @destination is none and @latest_year == 0
 
+  proof replay.layouts_lose_nothing(estate)
   history = History.new(estate.layout())
   farm = Farm.new(soils, estate)
   self = World { farm, calendar: Calendar(), pace: @pace, history, revision: @revision + 1 }
