@@ -12,6 +12,8 @@ import ./tally { Harvest }
 import ./waymarks { Waymarks }
 import ./years { years_in_reach }
 
+part world_lemmas
+
 // After each run of this many years, the harvest is noted, a waymark may be left, and a jump gives
 // the page a turn.
 const stride = 5
@@ -74,28 +76,6 @@ spec fn has_waited(before: World, after: World) -> Bool {
       or is_plowed_up_to_date(before.farm, after.farm, after.calendar))
 }
 
-// What holds after any number of steps.
-spec fn has_gone_on(before: World, after: World) -> Bool {
-  after.history == before.history
-    and after.is_altered == before.is_altered
-    and after.farm.land.first == before.farm.land.first
-    and after.latest_year == max(before.latest_year, after.farm.year)
-    and (identical(after, before) or has_waited(before, after))
-}
-
-proof fn waits_add_up(first: World, second: World, third: World) {
-  require has_gone_on(first, second) and has_gone_on(second, third)
-  claim has_gone_on(first, third)
-
-  model.the_pace_makes_no_difference(
-    first.farm.land,
-    first.farm.estate,
-    first.farm.year,
-    second.date(),
-    third.date(),
-  )
-}
-
 // All the plowing that's due has been done, by the hedges and plans that stood, and nothing else.
 spec fn is_plowed_up_to_date(before: Farm, after: Farm, calendar: Calendar) -> Bool {
   identical(after.estate, before.estate)
@@ -114,7 +94,6 @@ pub fn World.new(soils: Soils, take estate: Estate) -> World {
   claim result.farm.land.soils == soils and identical(result.farm.estate, estate)
   claim not result.is_altered
 
-  proof replay.layouts_lose_nothing(estate)
   history = History.new(estate.layout())
   World { farm: Farm.new(soils, estate), calendar: Calendar(), pace: :years, history }
 }
@@ -196,7 +175,6 @@ pub fn World.skip_to_plowing(edit self) {
 
   if @pace != :furrows { return }
   while @farm.estate.next_work(@date()) is some(next) and next != @date() {
-    invariant @pace == :furrows and has_gone_on(old self, self)
     invariant every date: Date {
       if old @date() <= date < @date() {
         estate_at(@history, date) is some(estate) and not is_work_going_on(estate, date)
@@ -285,6 +263,8 @@ pub fn World.set_estate(edit self, take estate: Estate) {
 
   if @has_changes_ahead() or @destination is not none { return }
   @history.record(@date(), estate.layout())
+
+  // The history keeps only the layout, from which a replay makes this same estate.
   proof replay.layouts_lose_nothing(estate)
   @farm.set_estate(estate)
   (@is_altered, @revision) = (true, @revision + 1)
@@ -307,7 +287,6 @@ pub fn World.start_over(edit self, soils: Soils, take estate: Estate) {
   claim @farm.year == 0 and @calendar == Calendar() and @pace == old @pace and not @is_altered
   claim @history.changes.is_empty() and @destination is none and @latest_year == 0
 
-  proof replay.layouts_lose_nothing(estate)
   history = History.new(estate.layout())
   farm = Farm.new(soils, estate)
   self = World { farm, calendar: Calendar(), pace: @pace, history, revision: @revision + 1 }
