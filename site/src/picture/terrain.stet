@@ -27,13 +27,13 @@ pub data Sample {
 Sample is vector
 
 pub fn samples_of(farm: Farm, kept: Frozen<Soils>?) -> Grid<Sample> {
-  datum = kept?.value else farm.land.first
   cells.upload(cell => {
     soil = farm.land.soils[cell]
+    (height, rise) = (soil.height(), meters(farm.land.rise(cell)))
     Sample {
-      height: meters(soil.height()),
-      rise: meters(farm.land.rise(cell)),
-      change: meters(soil.height() - datum[cell].height()),
+      height: meters(height),
+      rise,
+      change: if kept is some(soils) { meters(height - soils[cell].height()) } else { rise },
       depth: meters(soil.depth()),
       topsoil: meters(soil.topsoil),
       paleness: F32(soil.loose_subsoil) / F32(max(soil.depth(), 1)),
