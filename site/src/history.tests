@@ -36,7 +36,7 @@ test "a line goes to just after its year's last change, where overdue plowing st
   expect date(tab) == "Year 1, March" and tab.attribute("Pasture", "aria-pressed") == "true"
 }
 
-test "changes at one moment share a line, which goes when they're undone or the hill is begun again" {
+test "changes at one moment share a line, which goes with Undo or with starting over" {
   set_time_limit(10m)
   tab = open_paused()
   go_to(tab, 5)

@@ -2,8 +2,8 @@
 import shading { vec2 }
 import test_tabs { BrowserTab, css, open_tab, wait }
 import ./looking {
-  chart, color_at, date, drag, go_to, is_jumping, ledger_figures, look, open_paused, plow_for,
-  set_out_for, teams_in_the_open,
+  chart, color_at, date, drag, go_to, history_lines, is_jumping, ledger_figures, look, open_paused,
+  plow_for, set_out_for,
 }
 
 with test_tabs
@@ -39,6 +39,7 @@ test "a jump goes forward or back to the start of a year, and passes the notices
   expect tab.count(css(".toast")) == 0
   go_to(tab, 301)
   expect ledger_figures(tab) == ["1.97 m", "2.32 m", "25%", "85%"] and chart(tab) == whole_chart
+  expect history_lines(tab).is_empty()
 }
 
 test "a jump that's stopped skips the notices that it passed, and the rest still come" {
@@ -99,6 +100,9 @@ test "a long jump shows its progress, and a pace or starting over stops it" {
 test "once Year 2,000 is reached, a return is a few steps, and later years come in reach" {
   set_time_limit(20m)
   tab = open_paused()
+  set_out_for(tab, "2000")
+  wait(100ms)
+  tab.click("Pause")
   go_to(tab, 2_000)
   expect date(tab) == "Year 2,000, October"
   expect tab.texts(css(".accounts dd"))

@@ -1,6 +1,8 @@
 // The cases of the ticket that brought the history, on the real hill and for every cell's soil.
 // The page's tests read the same cases from the screen.
+import ./calendar { first_date }
 import ./estate { Estate }
+import ./farm { Farm }
 import ./grid { cell_count }
 import ./hedges
 import ./hillside
@@ -17,6 +19,15 @@ fn hill_in(year: Size, parish: Parish = :patchwork) -> World {
 
 fn all_under(pattern: Pattern, estate: Estate) -> Estate {
   Estate.new(estate.fields, estate.plans.map(plan => Plan { ..plan, pattern }))
+}
+
+test "Year 301 has the same soil by a jump, by waiting, and after going back to Years 101 and 1" {
+  set_time_limit(5m)
+  var world = hill_in(301), farm = Farm.new(hillside.soils(), Parish.patchwork.estate())
+  for _ in 0..300 { farm.finish_year() }
+  expect world.farm.land == farm.land
+  for date in [(100, 0), first_date, (300, 0)] { jump(edit world, date) }
+  expect world.farm.land == farm.land
 }
 
 test "throwing uphill from Year 101 changes just that field, until it's undone" {

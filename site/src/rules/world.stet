@@ -48,6 +48,9 @@ pub type World {
   claim if @destination is some(date) {
     @pace == :paused and @date() < date and date.1 < year_ticks
   }
+  claim every method except [start_over, set_pace, jump_to, continue_jump] {
+    @destination == old @destination
+  }
   // Jumping and waiting never alter the history.
   claim every method except [start_over, set_estate, drop_changes_ahead] {
     @history == old @history
