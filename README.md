@@ -68,14 +68,17 @@ March for Year 1, and includes any change made at that moment. A line of the lis
 its year's last change.
 
 **A jump** arrives paused, and keeps the view, the sun, the section line and Undo's steps. It takes
-about two seconds at most to a date that this history has passed through, up to Year 2,000. It shows
-its progress, and no pace is lit meanwhile. Choosing one stops it at the date reached, and so do
-"Follow a team" and "Change from here". Another jump takes its place.
+about two seconds at most to a date that this history has passed through, up to Year 2,000. Years
+that have since been plowed with other changes have to be plowed again. A jump shows its progress,
+and no pace is lit meanwhile. Choosing one stops it at the date reached, and so do "Follow a team"
+and "Change from here". Another jump takes its place.
 
 **Changes that lie ahead** happen again at their dates, in a jump or at any pace. While there are
 any, or a jump is under way, trying to change a hedge or a plan does nothing, and a notice says why.
 "Change from here" shows while there are any. It pauses, and asks whether to drop them. Agreeing
 also empties Undo. Refusing, or Escape, keeps them.
+
+**The yield chart** has a point for every fifth year, or fewer after Year 1,200, and one for today.
 
 **"Keep for comparison"** keeps the ground and the ledger of the date shown, in place of any kept
 before, until "Forget it". They outlast jumps, dropped changes and starting over. Both sets of
@@ -126,8 +129,8 @@ These hold for any hedges, plans and soil.
   toss that's worked out from its own field's plan for that year.
 - Plowing turns just the cells that are due, in the route's order. A year can't end until each has
   been turned, and none is turned twice, even if the hedges or the plans change partway through.
-- After each frame with the clock running, every year up to the calendar's has been plowed in full,
-  and nothing in this year is overdue.
+- After each frame that moves the date, every year up to the calendar's has been plowed in full,
+  and nothing in this year is overdue, unless it was made so by a change at that very moment.
 - The pace makes no difference to the soil. While the hedges and plans stand, the land on a given
   day is the same however the time until then was cut into frames.
 
@@ -142,27 +145,47 @@ These hold for any hedges, plans and soil.
   that were asked for, and each field gets the pattern and direction that the most of its ground
   had. It either keeps the name and the crop of the field that it takes after, or has another crop.
 
+**The history**
+
+- However a date is come to, by frames, following, jumps or a jump that's stopped, every cell's
+  soil, the hedges and the plans are exactly what waiting from Year 1, and making the history's
+  changes at their dates, would give. So is which cells have been turned this year.
+- The rules above for the soil and the years hold across jumps and changes that happen again. The
+  totals are always Year 1's, and each stretch is plowed within the hedges that stood then.
+- The changes are oldest first. No two are at the same moment, and none leaves things as they were.
+- Frames, following and jumps never alter the history. A change touches it only at its own moment,
+  and does nothing while any lie ahead or a jump is under way. That Undo's steps are left alone
+  then, that the page says why, and that comparing makes no change, are only tested.
+- Dropping takes just the changes that lie ahead. The page never drops them, in that way or by
+  starting over, unless a question has just been answered yes.
+- A jump is paused, each of its steps brings it nearer, and it ends at the date that was asked for,
+  unless a pace, another jump or starting over stops it. A year that's typed never gives a date
+  past the limit. That it gives the right year, and which ones are refused, are only tested.
+
 **The clock**
 
 - Changing hedges or plans, or choosing a pace, changes neither the soil nor the date.
-- Unless you start over, the date never runs backward, a pause stops both the date and the soil, and
-  only plowing changes the soil. Starting over gives the first year, with nothing turned.
+- Unless you jump or start over, the date never runs backward, a pause stops both the date and the
+  soil, and only plowing changes the soil. Starting over gives the first year, with nothing turned
+  and an empty history.
 - The page never starts over a hill whose hedges or plans have been changed, unless a question has
   just been answered yes. That the question is the right one, and comes only then, is only tested.
 - A frame of up to an hour moves the calendar's count of time by its length, to within a
   microsecond, times the pace's rates. Reading the year and month from that count is only tested.
 - After a frame at Furrows, the calendar picks the crops and teams of its own year.
-- The skip for following never passes over a moment when a team is at work, and leaves the soil as
-  waiting would. At Furrows it comes to a team at work, if there's one to come this year or next.
-  Otherwise it changes nothing. These moments are millionths of a year.
-- On the page, only the frames, following a team and the Start over menu can move the date or the
-  soil, and only that menu can start over. The compiler checks that for every handler and task.
+- The skip for following never passes over a moment when a team is at work, by the plans of that
+  moment, and leaves the soil as waiting would. At Furrows, if there's a team to come this year or
+  next, it comes to one at work or stops at a change that leaves none to come. Otherwise it changes
+  nothing. These moments are millionths of a year.
+- On the page, only the frames, following a team, a jump and the Start over menu can move the date
+  or the soil, and only that menu can start over. The compiler checks that for every handler and
+  task.
 
 **Where the proofs stop**
 
 - The clock's rules are proved of `World`'s methods. Only page/state.stet can write the page's
-  world, and each of its five short setters calls one of those methods. No claim would stop a new
-  one there from assigning another world, since the prover can't take claims about that var. So
+  world, and each of its short setters calls one of those methods. No claim would stop a new one
+  there from assigning another world, since the prover can't take claims about that var. So
   tests use every button, slider, shortcut and tool during a pause, and look for a change in the
   date or the ledger. They find the controls for themselves, and so try a new one too, unless it
   only shows in a dialog, in a menu or at some other time.
@@ -176,8 +199,8 @@ These hold for any hedges, plans and soil.
 - Which way a plan throws, at every bearing, and that this raises ridges and lynchets.
 - That each cell falls due at the moment when its team's pass goes over it, in its crop's season.
   The passes decide only when a cell is turned.
-- That each throw has the cell's own mix of topsoil and subsoil. Random runs of frames, paces and
-  changes are compared, unit for unit, with a plain version of the plowing.
+- That each throw has the cell's own mix of topsoil and subsoil. Random runs of frames, paces,
+  changes, jumps and drops are compared, unit for unit, with a plain version that plows from Year 1.
 - Which cells lie under a stroke or in reach of it, so that a hedge you draw has no gaps, and where
   its ends are carried.
 - Which field a new one takes its name and crop after, and that no two fields share a name.
@@ -185,8 +208,13 @@ These hold for any hedges, plans and soil.
   it asks for the skip.
 - That a plowed field has teams every year, that they're drawn while they're at work, and when the
   following ends.
-- That each notice comes once for each hill, and covers no control in windows from 320 to 1,400
-  pixels wide.
+- That each notice comes once for each hill, is skipped by a jump, and covers no control in windows
+  from 320 to 1,400 pixels wide.
+- That a return plows under 20 years and makes at most three changes again. Its time was measured by
+  hand in Chromium, on a server's CPU: about half a second at most, even with 150 changes. A first
+  jump to Year 2,000 took 20 to 30 seconds, and left the page with 115 MB, or 200 with the changes.
+- What the list says, where its lines jump to, and that the chart is that of the date.
+- What's kept for comparison, and how the ledger, the section and the rise and fall show it.
 - That each control asks for the right hedges and plans, that Undo puts back the last ones, and that
   starting over uses the untouched hill.
 - That the keys draw what the mouse does, and that the map's controls fit windows from 320 pixels
@@ -216,11 +244,13 @@ It's all in site/src.
 - **rules/** has no drawing. Start with soil.stet and land.stet, which turn one cell, and then
   farm.stet, which plows a year. fields.stet, passes.stet and route.stet work out where and when,
   and world.stet ties the farm to the calendar. model.stet says plainly what plowing has to do, for
-  the claims.
+  the claims. history.stet has the changes, replay.stet says plainly what they have to give, and
+  waymarks.stet keeps the land at dates on the way, for jumps to start from.
 - **picture/** has the shaders. map.stet puts the map together, and section.stet draws the section.
 - **page/** has the state and the controls, and app.stet lays them out.
 
 The page uses Stet's look, icons, gestures, zoom buttons, undo, menus, dialog, toasts, tooltips and
 shortcuts. It leaves out extra/zoomable's frame, which enlarges a finished picture where this one is
 drawn afresh at each zoom. It leaves out extra/panes, since a phone needs one column that scrolls,
-and extra/data_table, since the ledger is a few labeled figures with nothing to sort.
+and extra/data_table, since the ledger is a few labeled figures with nothing to sort, and the
+history is a list of buttons in one order.
