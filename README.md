@@ -14,6 +14,7 @@ a browser that has WebGPU.
 - **Draw hedges** and grub them up. The fields follow from the hedges.
 - **Say how each field is plowed:** in ridges, one way, crosswise, or not at all, as pasture. Drag
   across it to set the direction. Throwing uphill holds a slope back.
+- **Give a field the heavy plow,** which throws twice as far, and see its lynchets grow faster.
 - **Set the pace,** from following one team along its furrow to a century in five seconds.
 - **Look** at the seasons, the bare soil, crop marks or the rise and fall, and draw a line for a
   section through the ground.
@@ -32,6 +33,18 @@ breaks it off.
 The map is 256 by 160 cells, each 1.5 m across. Soil is counted in whole units, each a hundredth of
 a millimeter deep over one cell. A field is the open ground that can be reached by steps between
 cells that share a side. Woods, the water meadow and the village green are never plowed.
+
+**The heavy plow** is a switch on the field's card, and every layout begins with it off, which is
+the light plow. A toss has a part that's aimed east or west, and a part that's aimed north or south.
+The heavy plow throws each part two cells that way, in place of one. If the second cell is a hedge,
+wild ground or off the map, the part lands in the first, and if the first is, it isn't thrown. The
+share of a drop still goes to the next cell. If a cell runs out of soil, the aimed part on a side
+goes before that side's share. The depth, the passes and their dates are the same for both plows.
+
+**The switch** is part of the field's plan, so flipping it is a change like any other. It stays as
+it's set through other patterns and directions, and in pasture, where it plows nothing. The history
+names each field that ends a year with another plow than it began with, or that tried the other and
+went back. A field that's new that year began with the plow that most of its ground had.
 
 **The ends of a hedge** are carried on to close a gap. Each goes to the nearest older hedge or wild
 ground within 4 cells. Each then also goes to the nearest cell of its own stroke that's within 4
@@ -94,10 +107,10 @@ start over stays for the rest of its seven seconds. All notices lie over the sec
 map in a narrow window that's too short to show the section. They cover no control, and scroll with
 the page. While a dialog is open, they move up, clear of its buttons.
 
-**A new field** gets the pattern and direction that the most of its ground had, counting together
-any old fields that were plowed alike. The largest of those gives it its name and crop. The largest
-part of a divided field keeps the name and the crop, and the other parts get other ones. No two
-fields share a name. Planting and grubbing never change wild ground.
+**A new field** gets the pattern, direction and plow that the most of its ground had, counting
+together any old fields that agree in all three. The largest of those gives it its name and crop.
+The largest part of a divided field keeps the name and the crop, and the other parts get other ones.
+No two fields share a name. Planting and grubbing never change wild ground.
 
 **A drag** with the Plow tool steers the first field that it comes to. With any tool, a stroke
 that's broken off, as by a second finger, changes nothing.
