@@ -75,3 +75,28 @@ test "following a team stops at the pasture that lies ahead, with no soil moved"
   world.advance(1.0)
   expect world.farm.land.soils == in_october
 }
+
+// A number that changes if a unit of any layer lies in another cell.
+fn fingerprint(world: World) -> Int {
+  var sum = 0
+  for soil in world.farm.land.soils {
+    for layer in [soil.topsoil, soil.loose_subsoil, soil.firm_subsoil] {
+      sum = (sum * 1_000_003 + layer) % 2_147_483_647
+    }
+  }
+
+  sum
+}
+
+// These were taken from the program as it was before it had a heavy plow.
+test "with no switch touched, each layout's soil is what it has always been" {
+  set_time_limit(5m)
+  var seen = List<Int>()
+  for parish in Parish.all {
+    var world = hill_in(2, parish: parish)
+    jump(edit world, (200, 300_000))
+    seen.push(fingerprint(world))
+  }
+
+  expect seen == [412_532_039, 1_291_768_171, 541_043_215, 241_687_779]
+}
