@@ -88,6 +88,6 @@ fn in_new_year(take land: Land) -> Land? {
 fn turned(take land: Land, fields: Fields, cell: Cell, toss: Toss) -> Land? {
   proved require fields.covers[cell] == :open
 
-  land.turn(fields, cell, toss)
+  land.turn(fields, cell, toss, :light)
   land
 }
