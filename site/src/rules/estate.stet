@@ -86,6 +86,9 @@ pub fn Estate.with_covers(self, covers: Covers) -> Estate {
     }
   }
 
+  // No change to the hedges brings in a heavy plow where there was none.
+  claim if @plans.all(plan => plan.plow == :light) { result.plans.all(plan => plan.plow == :light) }
+
   // A field either keeps the whole plan that it comes from, or has another crop.
   claim every field, ground in result.fields.cells_by_field() {
     result.plans[field] == @main_plan(ground)
@@ -112,7 +115,7 @@ pub fn Estate.with_covers(self, covers: Covers) -> Estate {
   Estate.new(fields, plans)
 }
 
-// How much of this ground has the plan's pattern and direction, whichever fields it's in.
+// How much of this ground has the plan's pattern, direction and plow, whichever fields it's in.
 spec fn Estate.area_plowed_like(self, ground: [Cell], plan: Plan) -> Int {
   ground.count(cell => @fields.field_of(cell) is some(field) and @plans[field].plows_like(plan))
 }

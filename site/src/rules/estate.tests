@@ -1,4 +1,5 @@
 import ./fields { covers_of }
+import ./land { Plow }
 
 fn two_fields() -> Estate {
   Estate.new(Fields.survey(covers_of(["..#......"])), [
@@ -19,6 +20,34 @@ test "small fields that are plowed alike outweigh a larger one that they're join
   ])
 
   expect estate.with_covers(covers_of(["..........."])).plans == [estate.plans[2]]
+}
+
+test "fields are only plowed alike if they have the same plow too" {
+  (small, middling) = (each(Plow.all), each(Plow.all))
+  estate = Estate.new(Fields.survey(covers_of(["....#..#..."])), [
+    Plan { name: "Large", pattern: :one_way, bearing: 20 },
+    Plan { name: "Small", pattern: :one_way, bearing: 20, plow: small },
+    Plan { name: "Middling", pattern: :one_way, bearing: 20, plow: middling },
+  ])
+
+  main = if small == :heavy and middling == :heavy { 2 } else { 0 }
+  expect estate.with_covers(covers_of(["..........."])).plans == [estate.plans[main]]
+}
+
+test "a plow isn't counted apart from its pattern and direction" {
+  estate = Estate.new(Fields.survey(covers_of(["....#..#..."])), [
+    Plan { name: "Large", pattern: :crossed, bearing: 10 },
+    Plan { name: "Small", pattern: :one_way, bearing: 20, plow: :heavy },
+    Plan { name: "Middling", pattern: :one_way, bearing: 21, plow: :heavy },
+  ])
+
+  expect estate.with_covers(covers_of(["..........."])).plans == [estate.plans[0]]
+}
+
+test "both parts of a divided field keep its plow" {
+  estate = two_fields().with_plan(1, Plan { ..two_fields().plans[1], plow: :heavy })
+  expect estate.with_covers(covers_of(["..#.#...."])).plans.map(plan => plan.plow)
+    == [:light, :heavy, :heavy]
 }
 
 test "both parts of a divided field are plowed as it was, and the larger keeps its name" {

@@ -88,7 +88,7 @@ pub fn Farm.plow_until(edit self, tick: Tick) {
     }
 
     // A new route may lead over ground that the old one has already turned this year.
-    if @land.turns[cell] == 0 { @land.turn(@estate.fields, cell, cut.toss, :light) }
+    if @land.turns[cell] == 0 { @land.turn(@estate.fields, cell, cut.toss, cut.plow) }
     @done += 1
   }
 }

@@ -5,8 +5,8 @@ import ./crops { Date, Tick, course_of, year_ticks }
 import ./estate { Estate }
 import ./fields { Fields }
 import ./grid { Cell }
-import ./land { Land, Toss }
-import ./route { Route }
+import ./land { Land }
+import ./route { Cut, Route }
 
 part model_lemmas
 
@@ -22,7 +22,7 @@ pub spec fn is_work_going_on(estate: Estate, date: Date) -> Bool {
 }
 
 // The land at this time of the year. Each cell that's due and hasn't been turned yet is turned
-// once, in the route's order and by the route's toss.
+// once, in the route's order and by the route's toss and plow.
 pub spec fn plowed_until(land: Land, estate: Estate, year: Size, tick: Tick) -> Land? {
   after_steps(land, estate, year, tick, route_in(estate, year).order.size)
 }
@@ -36,7 +36,7 @@ pub spec fn after_steps(land: Land, estate: Estate, year: Size, tick: Tick, step
   cell = route.order[steps - 1]
   before = try after_steps(land, estate, year, tick, steps - 1)
   if is_due(estate, year, tick, cell) and before.turns[cell] == 0 {
-    turned(before, estate.fields, cell, route.cuts[cell].toss)
+    turned(before, estate.fields, cell, route.cuts[cell])
   } else {
     before
   }
@@ -85,9 +85,9 @@ fn in_new_year(take land: Land) -> Land? {
   land
 }
 
-fn turned(take land: Land, fields: Fields, cell: Cell, toss: Toss) -> Land? {
+fn turned(take land: Land, fields: Fields, cell: Cell, cut: Cut) -> Land? {
   proved require fields.covers[cell] == :open
 
-  land.turn(fields, cell, toss, :light)
+  land.turn(fields, cell, cut.toss, cut.plow)
   land
 }

@@ -16,6 +16,8 @@ pub table Parish | label: Str {
 }
 
 pub fn Parish.estate(self) -> Estate {
+  claim every plan in result.plans { plan.plow == :light }
+
   var covers = hillside.covers()
   for line in @hedge_lines() { hedges.plant(edit covers, wandering(line)) }
   fields = Fields.survey(covers)

@@ -3,7 +3,7 @@ import math { tau }
 import shading { Vec2, clamp, direction, sin, vec2 }
 import ./crops { Course, Crop }
 import ./grid { Cell }
-import ./land { Toss }
+import ./land { Plow, Toss }
 import ./soil { full_toss }
 
 // Each team plows a strip that's this many passes wide, which is also the width of a ridge.
@@ -19,14 +19,20 @@ pub fn bearing_of(way: Vec2) -> Bearing {
 }
 
 // `first_crop` is the field's place in the rotation in the first year.
-pub data Plan { name: Text, pattern: Pattern, bearing: Bearing, first_crop: Course = 0 }
+pub data Plan {
+  name: Text,
+  pattern: Pattern,
+  bearing: Bearing,
+  plow: Plow = :light,
+  first_crop: Course = 0,
+}
 
-pub type Plowing = (Pattern, Bearing)
+pub type Plowing = (Pattern, Bearing, Plow)
 
-pub fn Plan.plowing(self) -> Plowing { (@pattern, @bearing) }
+pub fn Plan.plowing(self) -> Plowing { (@pattern, @bearing, @plow) }
 
 pub spec fn Plan.plows_like(self, other: Plan) -> Bool {
-  @pattern == other.pattern and @bearing == other.bearing
+  @pattern == other.pattern and @bearing == other.bearing and @plow == other.plow
 }
 
 pub fn Plan.crop(self, course: Course) -> Crop {

@@ -2,12 +2,12 @@
 import ./crops { Course, Tick }
 import ./fields { FieldId, Fields }
 import ./grid { Cell, cell_count }
-import ./land { Toss }
+import ./land { Plow, Toss }
 import ./passes { Pass, Team }
 import ./plan { Furrows, Plan, center_of }
 
-// When a team reaches a cell, and which way it throws the soil.
-pub data Cut { due: Tick = 0, toss: Toss = Toss { east: 0, south: 0 } }
+// When a team reaches a cell, which way it throws the soil, and with which plow.
+pub data Cut { due: Tick = 0, toss: Toss = Toss { east: 0, south: 0 }, plow: Plow = :light }
 
 // `cuts` has one for each cell of the map, and `teams` has a list for each field.
 pub type Route {
@@ -40,7 +40,8 @@ pub spec fn Route.follows_plans(self, fields: Fields, plans: [Plan], course: Cou
 }
 
 spec fn is_thrown_as_planned(cut: Cut, cell: Cell, plan: Plan, course: Course) -> Bool {
-  plan.pattern == :pasture or cut.toss == plan.furrows(course).toss(center_of(cell))
+  plan.pattern == :pasture
+    or (cut.toss == plan.furrows(course).toss(center_of(cell)) and cut.plow == plan.plow)
 }
 
 pub spec fn Route.has_team_at_work(self, tick: Tick) -> Bool {
@@ -116,16 +117,16 @@ fn schedule(edit cuts: [Cut], cells: [Cell], plan: Plan, course: Course) -> List
       }
     }
 
-    cuts[cell] = cut_at(cell, furrows, lines)
+    cuts[cell] = cut_at(cell, furrows, plan.plow, lines)
   }
 
   teams
 }
 
-fn cut_at(cell: Cell, furrows: Furrows, lines: Map<Int, List<Pass>>) -> Cut {
+fn cut_at(cell: Cell, furrows: Furrows, plow: Plow, lines: Map<Int, List<Pass>>) -> Cut {
   at = center_of(cell)
   along = furrows.along(at)
   pass = lines.get(passes.line_at(furrows, at))?.first_where(pass => pass.reaches(along))
     else panic("the passes were measured from these cells")
-  Cut { due: crops.tick_at(pass.time_at(along)), toss: furrows.toss(at) }
+  Cut { due: crops.tick_at(pass.time_at(along)), toss: furrows.toss(at), plow }
 }

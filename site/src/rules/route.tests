@@ -54,6 +54,24 @@ test "each field is plowed in the season of its own crop for that year" {
   }
 }
 
+test "the heavy plow has the same teams, dates and tosses, and only its own field's cells" {
+  fields = Fields.survey(covers_of(List.filled(6, "........#........")))
+  plan = Plan {
+    name: "",
+    pattern: each(Pattern.ridges, Pattern.one_way, Pattern.crossed),
+    bearing: 37,
+  }
+
+  course = each(0..4)
+  light = Route.new(fields, [plan, plan], course)
+  mixed = Route.new(fields, [plan, Plan { ..plan, plow: :heavy }], course)
+  expect mixed.order == light.order and mixed.teams == light.teams
+  for cell in mixed.order {
+    plow: Plow = if grid.column_of(cell) > 8 { :heavy } else { :light }
+    expect mixed.cuts[cell] == Cut { ..light.cuts[cell], plow }
+  }
+}
+
 test "pasture isn't plowed" {
   route = route_of(awkward_field(), :pasture, 0)
   expect route.order.is_empty() and route.teams == [[]]

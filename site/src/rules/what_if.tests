@@ -9,7 +9,7 @@ import ./hillside
 import ./parishes { Parish }
 import ./plan { Pattern, Plan }
 import ./tally { Tally }
-import ./world { World, jump }
+import ./world { World, jump, with_heavy_plow }
 
 fn hill_in(year: Size, parish: Parish = :patchwork) -> World {
   var world = World.new(hillside.soils(), parish.estate())
@@ -74,6 +74,34 @@ test "following a team stops at the pasture that lies ahead, with no soil moved"
   expect world.date() == (1, 100_000) and not world.farm.estate.has_plowed_field()
   world.advance(1.0)
   expect world.farm.land.soils == in_october
+}
+
+test "the heavy plow from Year 101 changes just its field, however Year 201 is come to" {
+  set_time_limit(5m)
+  var world = hill_in(201), farm = Farm.new(hillside.soils(), Parish.patchwork.estate())
+  (kept, estate) = (copy world.farm.land, copy world.farm.estate)
+  field = estate.plans.find_where(plan => plan.name == "Hanging Close") else panic("no such field")
+  for year in 0..200 {
+    if year == 100 { farm.set_estate(with_heavy_plow(estate, field)) }
+    farm.finish_year()
+  }
+
+  expect farm.land.soils != kept.soils
+  for cell in 0..cell_count {
+    expect estate.fields.field_of(cell) == field or farm.land.soils[cell] == kept.soils[cell]
+  }
+
+  jump(edit world, (100, 0))
+  world.set_estate(with_heavy_plow(estate, field))
+  for from in [(100, 0), (50, 0), (230, 0)] {
+    for date in [from, (200, 0)] { jump(edit world, date) }
+    expect world.farm.land == farm.land
+  }
+
+  jump(edit world, (100, 0))
+  world.set_estate(estate)
+  jump(edit world, (200, 0))
+  expect world.history.changes.is_empty() and world.farm.land == kept
 }
 
 // A number that changes if a unit of any layer lies in another cell.

@@ -4,9 +4,10 @@ import ./farm { estate_of }
 import ./grid { cell_count, columns }
 import ./hillside
 import ./parishes { Parish }
+import ./plan { Plan }
 import ./soil { Soil }
 
-type Layout = ridged | divided | crossed | grassed
+type Layout = ridged | divided | crossed | grassed | ridged_heavy | half_heavy | grassed_heavy
 
 fn Layout.estate(self) -> Estate {
   match self {
@@ -14,7 +15,14 @@ fn Layout.estate(self) -> Estate {
     :divided => estate_of(["..#....", "...#...", "....#.."], :one_way, 300)
     :crossed => estate_of([".......", "###.###", "......."], :crossed, 45)
     :grassed => estate_of([".......", ".......", "......."], :pasture, 0)
+    :ridged_heavy => with_heavy_plow(Layout.ridged.estate(), 0)
+    :half_heavy => with_heavy_plow(Layout.divided.estate(), 1)
+    :grassed_heavy => with_heavy_plow(Layout.grassed.estate(), 0)
   }
+}
+
+pub fn with_heavy_plow(estate: Estate, field: Size) -> Estate {
+  estate.with_plan(field, Plan { ..estate.plans[field], plow: :heavy })
 }
 
 // The soil is of every depth, from none to more than a plow's, on ground that's steep in places.
@@ -31,21 +39,35 @@ data Plain { soils: List<Soil>, estate: Estate, year: Int = 0, turned: Set<Cell>
 
 fn height(soil: Soil) -> Int { soil.topsoil + soil.loose_subsoil + soil.firm_subsoil }
 
+fn Plain.is_open(self, cell: Int) -> Bool {
+  patch.has(cell) and @estate.fields.covers[cell] == :open
+}
+
 fn Plain.turn(edit self, cell: Cell, east: Int, south: Int) {
+  is_heavy = @estate.fields.field_of(cell) is some(field) and @estate.plans[field].plow == :heavy
   var here = @soils[cell]
   top = height(here)
   here.firm_subsoil = min(here.firm_subsoil, max(top - 25_000, 0))
   here.loose_subsoil = top - here.topsoil - here.firm_subsoil
   for (step, aim) in [(1, east), (columns, south), (-1, -east), (-columns, -south)] {
     next = cell + step
-    if not patch.has(next) or @estate.fields.covers[next] != :open { continue }
-    mixed = here.topsoil + here.loose_subsoil
-    amount = min(max(aim, 0) + (top - height(@soils[next])).clamp(0, 90_000) / 18, mixed)
-    chalk = amount * here.loose_subsoil / max(mixed, 1)
-    here.loose_subsoil -= chalk
-    here.topsoil -= amount - chalk
-    @soils[next].loose_subsoil += chalk
-    @soils[next].topsoil += amount - chalk
+    if not @is_open(next) { continue }
+    (aimed, share) = (max(aim, 0), (top - height(@soils[next])).clamp(0, 90_000) / 18)
+    loads: List<(Int, Int)> = if is_heavy and @is_open(next + step) {
+      [(next + step, aimed), (next, share)]
+    } else {
+      [(next, aimed + share)]
+    }
+
+    for (to, wanted) in loads {
+      mixed = here.topsoil + here.loose_subsoil
+      amount = min(wanted, mixed)
+      chalk = amount * here.loose_subsoil / max(mixed, 1)
+      here.loose_subsoil -= chalk
+      here.topsoil -= amount - chalk
+      @soils[to].loose_subsoil += chalk
+      @soils[to].topsoil += amount - chalk
+    }
   }
 
   @soils[cell] = here
@@ -213,6 +235,15 @@ test "the same goes for a hill that has changes ahead of it" (steps: Steps) {
   var past: List<Step> = [:change(:crossed), :frame(90), :change(:grassed), :pace(:furrows)]
   past += [:frame(200), :change(:divided), :pace(:centuries), :frame(120), :change(:ridged)]
   compare_with_plain(past + [:go_to_year(2)] + steps)
+}
+
+test "and for one whose history only changes the plow, once in the middle of a year's plowing" (
+  steps: Steps,
+) {
+  set_time_limit(5m)
+  var past: List<Step> = [:pace(:centuries), :frame(120), :change(:ridged_heavy), :frame(120)]
+  past += [:press_follow, :frame(40), :change(:ridged), :pace(:years), :frame(200)]
+  compare_with_plain(past + [:go_to_year(2), :go_to_year(45), :go_to_change(1)] + steps)
 }
 
 // Makes these changes early in Year 2, goes back to before them, and follows a team.
