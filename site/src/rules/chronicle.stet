@@ -1,9 +1,10 @@
 // Puts a history into words, with a line for each year that has a change.
 import ./crops { Date }
 import ./estate { Layout }
-import ./fields { Cover }
+import ./fields { Cover, Fields }
 import ./grid { cell_count }
 import ./history { History }
+import ./land { Plow }
 import ./plan { Pattern, Plan }
 
 // `date` is that of the year's last change.
@@ -32,17 +33,20 @@ fn account_of(layouts: [Frozen<Layout>]) -> Text {
   var sentences = List<Text>()
   if is_any_cell_made(:hedge, layouts) { sentences.push("Hedges planted.") }
   if is_any_cell_made(:open, layouts) {
-    if not last.covers.has(:hedge) and last.is_all_pasture() { return only_ghosts }
+    if not last.covers.has(:hedge) and last.is_all_pasture() {
+      return ([only_ghosts] + plow_changes(layouts)).join(" ")
+    }
+
     sentences.push("Hedges grubbed up.")
   }
 
   var new_fields = List<Text>()
   for plan in last.plans {
     if plan_named(plan.name, first) is some(before) {
-      if before.plowing() != plan.plowing() {
+      if has_other_furrows(before, plan) {
         sentences.push("{plan.name} {difference(before, plan)}.")
       } else if layouts.any(
-        layout => plan_named(plan.name, layout) is some(other) and other.plowing() != plan.plowing()
+        layout => plan_named(plan.name, layout) is some(other) and has_other_furrows(other, plan)
       ) {
         sentences.push("{plan.name} changed, and changed back.")
       }
@@ -57,9 +61,56 @@ fn account_of(layouts: [Frozen<Layout>]) -> Text {
     new_fields
   }
 
+  sentences += plow_changes(layouts)
+
   // A hedge that's grubbed up and planted again at the same moment can do this.
   if sentences.is_empty() { return "Fields given other names or crops." }
   sentences.join(" ")
+}
+
+fn has_other_furrows(one: Plan, other: Plan) -> Bool {
+  one.pattern != other.pattern or one.bearing != other.bearing
+}
+
+// Fields whose plows changed in the same way share a sentence.
+fn plow_changes(layouts: [Frozen<Layout>]) -> List<Text> {
+  if layouts.all(layout => layout.plans.all(plan => plan.plow == :light)) { return [] }
+  last = layouts[layouts.size - 1]
+  var names = Map<Text, List<Text>>()
+  for field, first_plow in first_plows(layouts[0], last) {
+    plan = last.plans[field]
+    plows = layouts.filter_map(layout => plan_named(plan.name, layout)?.plow)
+    change = if first_plow != plan.plow {
+      "went to the {plan.plow.name} plow"
+    } else {
+      tried = plows.first_where(plow => plow != plan.plow) else continue
+      "went to the {tried.name} plow, and back to the {plan.plow.name} one"
+    }
+
+    names.get_or_insert(change, []).push(plan.name)
+  }
+
+  names.map((change, fields) => "{listed(fields)} {change}.")
+}
+
+// The plow that each of the last fields began with. For a new one, it's what most of its ground
+// had.
+fn first_plows(first: Frozen<Layout>, last: Frozen<Layout>) -> List<Plow> {
+  known = last.plans.filter_map(plan => plan_named(plan.name, first)?.plow)
+  if known.size == last.plans.size { return known }
+
+  old_fields = Fields.survey(first.covers)
+  grounds = Fields.survey(last.covers).cells_by_field()
+  List.filled_by(grounds.size, field => {
+    if plan_named(last.plans[field].name, first) is some(plan) { return plan.plow }
+    plows = grounds[field].filter_map(cell => first.plans[try old_fields.field_of(cell)].plow)
+    if 2 * plows.count(plow => plow == :heavy) > plows.size { :heavy } else { :light }
+  })
+}
+
+fn listed(names: [Text]) -> Text {
+  (others, last) = (names[..names.size - 1], names[names.size - 1])
+  if others.is_empty() { last } else { "{others.join(", ")} and {last}" }
 }
 
 fn is_any_cell_made(cover: Cover, layouts: [Frozen<Layout>]) -> Bool {

@@ -54,3 +54,43 @@ test "a line says what was done to the hedges" {
   strips = laid_out(".#.#.#.#.", ["A", "B", "C", "D", "East"].map(name => field(name)))
   expect account_after([strips]) == "Hedges planted. 4 fields are new."
 }
+
+fn heavy(plan: Plan) -> Plan { Plan { ..plan, plow: :heavy } }
+
+test "a line says which plow a field went to, whatever else was done to it" {
+  (west, east) = (heavy(field("West")), heavy(field("East")))
+  expect account_after([two_fields(west: west)]) == "West went to the heavy plow."
+  expect account_after([two_fields(west: west, east: east)])
+    == "West and East went to the heavy plow."
+  expect account_after([two_fields(east: heavy(field("East", bearing: 20)))])
+    == "East turned from 10° to 20°. East went to the heavy plow."
+  expect account_after([two_fields(west: west), two_fields(east: east)])
+    == "West went to the heavy plow, and back to the light one. East went to the heavy plow."
+}
+
+test "a line is silent about a plow that stayed, and says when one went back to the light" {
+  var history = History.new(two_fields(west: heavy(field("West"))))
+  history.record((2, 0), two_fields(west: heavy(field("West", pattern: :pasture))))
+  history.record((3, 0), two_fields(west: field("West", pattern: :pasture)))
+  expect lines_of(history).map(line => line.account)
+    == ["West went from ridges to pasture.", "West went to the light plow."]
+}
+
+test "a switch that's flipped among the ghosts is listed with them" {
+  expect account_after([laid_out(".........", [heavy(field("East", pattern: :pasture))])])
+    == "{only_ghosts} East went to the heavy plow."
+}
+
+test "a new field is named for its plow only if its ground had the other, however many are new" {
+  var history = History.new(two_fields(east: heavy(field("East"))))
+  var plans: List<Plan> = [
+    field("A"), field("West"), heavy(field("B")), heavy(field("C")), heavy(field("D")),
+  ]
+  history.record((2, 0), laid_out(".#.#.#.#.", plans))
+  expect lines_of(history).map(line => line.account) == ["Hedges planted. 4 fields are new."]
+
+  (plans[0], plans[3]) = (heavy(field("A")), field("C"))
+  history.record((2, 0), laid_out(".#.#.#.#.", plans))
+  expect lines_of(history).map(line => line.account)
+    == ["Hedges planted. 4 fields are new. A went to the heavy plow. C went to the light plow."]
+}
