@@ -96,6 +96,7 @@ h2 { font-size: 1.15rem; font-weight: 500; font-style: italic; }
 .sun .knob { fill: #ffdf8e; }
 aside label { gap: 0; font-size: 0.85rem; font-weight: 400; }
 aside input[type="range"] { min-height: 0; height: 20px; }
+aside label.plow { align-items: center; gap: 8px; min-height: 24px; margin-block: -7px; }
 
 .travel form { display: grid; grid-template-columns: auto 5.5rem auto minmax(0, 1fr); align-items: center; gap: 8px; }
 aside .travel { padding-block: 8px; }
@@ -105,7 +106,7 @@ aside .travel { padding-block: 8px; }
 .travel progress { width: 100%; }
 .note.danger { color: #f0907a; }
 
-aside .field { min-height: 222px; box-sizing: border-box; align-content: start; }
+aside .field { min-height: 243px; box-sizing: border-box; align-content: start; }
 .title { display: flex; align-items: baseline; justify-content: space-between; }
 aside dl, aside dd { margin: 0; }
 aside dt { font-size: 0.85rem; font-weight: 400; color: var(--muted-foreground); }

@@ -19,12 +19,22 @@ fn with_ghosts_ahead(year: Int) -> BrowserTab {
   tab
 }
 
-type Attempt = plant | grub | steer | pattern | direction | undo | undo_by_keys | leave_ghosts
+type Attempt =
+  | plant
+  | grub
+  | steer
+  | pattern
+  | direction
+  | plow
+  | undo
+  | undo_by_keys
+  | leave_ghosts
 
 // What any of the attempts would alter, if it got through.
 fn outlook(tab: BrowserTab) -> List<Text> {
   history_lines(tab).map(line => line.replace(" ahead", ""))
     + tab.texts(css(".field h2, aside [aria-pressed=true]"))
+    + ["{tab.is_checked("Heavy plow")}"]
     + [tab.value("Direction"), tab.value("Sun's height"), "{tab.is_enabled("Undo")}"]
 }
 
@@ -41,6 +51,7 @@ fn expect_each_refused(tab: BrowserTab, reason: Str) {
       }
       :pattern => tab.click("Ridges")
       :direction => tab.press_in("Direction", "right")
+      :plow => tab.click("Heavy plow")
       :undo => tab.click("Undo")
       :undo_by_keys => tab.press("ctrl+z")
       :leave_ghosts => tab.click("Leave only ghosts")

@@ -183,12 +183,12 @@ test "during a pause, no button changes the date or the soil" {
   }
 }
 
-test "during a pause, no slider changes the date or the soil, and nor does the sun's dial" {
+test "during a pause, no slider or switch changes the date or the soil, and nor does the sun's dial" {
   set_time_limit(10m)
   pause = pause_after_20_years()
   tab = pause.tab
   sliders = names_of(tab, "input")
-  expect sliders.has("Direction") and sliders.has("Sun's bearing")
+  expect sliders.has("Direction") and sliders.has("Sun's bearing") and sliders.has("Heavy plow")
   for slider in sliders {
     expect pause.outlasts(() => tab.press_in(slider, "right"))
     expect pause.outlasts(() => tab.click(slider))

@@ -8,9 +8,9 @@ import ./looking {
 
 with test_tabs
 
-fn present(tab: BrowserTab) -> List<Text> { tab.texts(css(".compared dd:not(.kept)")) }
+pub fn present(tab: BrowserTab) -> List<Text> { tab.texts(css(".compared dd:not(.kept)")) }
 
-fn kept(tab: BrowserTab) -> List<Text> { tab.texts(css(".compared dd.kept")) }
+pub fn kept(tab: BrowserTab) -> List<Text> { tab.texts(css(".compared dd.kept")) }
 
 fn legend(tab: BrowserTab) -> Text { tab.texts(css(".legend")).join("") }
 
@@ -87,12 +87,12 @@ test "keeping takes the place of what was kept, has its own date's figures, and 
 }
 
 // Goes round the page with Tab, and presses Enter there.
-fn press_by_keys(tab: BrowserTab, label: Str) {
+pub fn press_by_keys(tab: BrowserTab, label: Str) {
   tab_to(tab, label)
   tab.press("enter")
 }
 
-fn tab_to(tab: BrowserTab, label: Str) {
+pub fn tab_to(tab: BrowserTab, label: Str) {
   for _ in 0..50 {
     if not tab.is_focused(label) { tab.press("tab") }
   }
@@ -100,7 +100,7 @@ fn tab_to(tab: BrowserTab, label: Str) {
   expect tab.is_focused(label)
 }
 
-fn go_to_301_by_keys(tab: BrowserTab) {
+pub fn go_to_301_by_keys(tab: BrowserTab) {
   tab_to(tab, "Go to year")
   for key in ["end", "backspace", "backspace", "backspace", "3", "0", "1", "enter"] {
     tab.press(key)

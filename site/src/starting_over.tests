@@ -56,7 +56,7 @@ test "a hill with a new hedge is only started over once that's agreed, even afte
   expect not is_asking(tab) and survey(tab) != celtic
 }
 
-type Change = hedge | gap | pattern | steering | slider_there_and_back | ghosts
+type Change = hedge | gap | pattern | plow | steering | slider_there_and_back | ghosts
 
 test "any change to a hedge or a plan brings the question, and looking about doesn't" {
   set_time_limit(10m)
@@ -75,6 +75,7 @@ test "any change to a hedge or a plan brings the question, and looking about doe
         tap(tab, vec2(165, 30))
       }
       :pattern => tab.click("Ridges")
+      :plow => tab.click("Heavy plow")
       :steering => {
         tab.click("Plow")
         drag(tab, vec2(190, 55), vec2(230, 55))

@@ -1,4 +1,4 @@
-// The panel for the chosen field: how it's plowed, and in which direction.
+// The panel for the chosen field: how it's plowed, in which direction and with which plow.
 import ../rules/plan { Pattern, Plan }
 import ./ledger
 import ./session
@@ -47,6 +47,15 @@ pub view FieldCard() {
           />
         </label>
       </div>
+      <label class="plow">
+        <input
+          type="checkbox"
+          role="switch"
+          checked={plan.plow == :heavy}
+          on.change={session.set_plow(if checked { :heavy } else { :light })}
+        />
+        "Heavy plow"
+      </label>
     } else {
       <h2>"No field is chosen"</h2>
       <p class="note">"Tap a field on the map to say how it's plowed."</p>

@@ -7,6 +7,7 @@ import ../rules/estate { Estate, Layout }
 import ../rules/fields { FieldId }
 import ../rules/hedges
 import ../rules/hillside
+import ../rules/land { Plow }
 import ../rules/parishes { Parish }
 import ../rules/plan { Bearing, Pattern, Plan, center_of }
 import ./state
@@ -81,6 +82,11 @@ pub fn choose_next_field() {
 pub fn set_pattern(pattern: Pattern) {
   (some(field), some(plan)) = (@chosen_field, @chosen_plan) else return
   change(state.world.farm.estate.with_plan(field, Plan { ..plan, pattern }))
+}
+
+pub fn set_plow(plow: Plow) {
+  (some(field), some(plan)) = (@chosen_field, @chosen_plan) else return
+  change(state.world.farm.estate.with_plan(field, Plan { ..plan, plow }))
 }
 
 // To give pasture a direction is to plow it up.
