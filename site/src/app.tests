@@ -339,7 +339,13 @@ test "the keyboard can pause, choose a field and open the help" {
   expect tab.texts(css(".field h2")) == ["Middle Linch"]
   tab.press("?")
   expect tab.is_visible("Choose the next field")
-  for control in ["Go to year", "Change from here", "Keep for comparison", "Forget it"] {
+  for control in [
+    "Heavy plow",
+    "Go to year",
+    "Change from here",
+    "Keep for comparison",
+    "Forget it",
+  ] {
     expect tab.has_text(css(".help"), "“{control}”")
   }
 

@@ -54,6 +54,11 @@ pub view Help() {
         "banks up against each hedge in a step called a lynchet."
       </p>
       <p>
+        "“Heavy plow”, on a field's card, throws the slice twice as far as the light plow does, so "
+        "lynchets grow faster. It plows no deeper, and never throws over a hedge. The switch is "
+        "part of the field's plan, and stays as it's set when you change the pattern or direction."
+      </p>
+      <p>
         "“Years” and “Centuries” are time-lapses: every year is plowed, but the seasons are shown "
         "slowly. Undo puts back hedges and plans, and never soil."
       </p>
