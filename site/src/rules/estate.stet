@@ -87,7 +87,7 @@ pub fn Estate.with_covers(self, covers: Covers) -> Estate {
   }
 
   // No change to the hedges brings in a heavy plow where there was none.
-  claim if @plans.all(plan => plan.plow == :light) { result.plans.all(plan => plan.plow == :light) }
+  claim every plan in result.plans { plan.plow == :light or @has_heavy_plow() }
 
   // A field either keeps the whole plan that it comes from, or has another crop.
   claim every field, ground in result.fields.cells_by_field() {
@@ -115,6 +115,10 @@ pub fn Estate.with_covers(self, covers: Covers) -> Estate {
   Estate.new(fields, plans)
 }
 
+spec fn Estate.has_heavy_plow(self) -> Bool {
+  any plan in @plans { plan.plow == :heavy }
+}
+
 // How much of this ground has the plan's pattern, direction and plow, whichever fields it's in.
 spec fn Estate.area_plowed_like(self, ground: [Cell], plan: Plan) -> Int {
   ground.count(cell => @fields.field_of(cell) is some(field) and @plans[field].plows_like(plan))
@@ -125,6 +129,8 @@ fn Estate.main_plan(self, ground: [Cell]) -> Plan {
   claim every other in @plans {
     @area_plowed_like(ground, other) <= @area_plowed_like(ground, result)
   }
+
+  claim result.plow == :light or @has_heavy_plow()
 
   var shares = List.filled(@plans.size, 0), areas = Map<Plowing, Int>()
   for done, cell in ground {

@@ -82,9 +82,7 @@ pub fn Farm.plow_until(edit self, tick: Tick) {
     }
 
     prove every next: Cell {
-      if grid.are_neighbors(cell, next) and @estate.fields.covers[next] == :open {
-        @estate.is_plowed(next)
-      }
+      if @estate.fields.field_of(next) == @estate.fields.field_of(cell) { @estate.is_plowed(next) }
     }
 
     // A new route may lead over ground that the old one has already turned this year.
