@@ -109,6 +109,8 @@ test "each field has its own switch, which its parts keep, and a join goes by th
     tap(tab, at)
     expect tab.texts(css(".field h2")) == ["Hanging Close"] and not tab.is_checked(switch)
   }
+
+  expect history_lines(tab).is_empty()
 }
 
 fn is_card_laid_out_well(tab: BrowserTab) -> Bool {
