@@ -145,8 +145,11 @@ pub fn Land.turn(edit self, fields: Fields, cell: Cell, toss: Toss, plow: Plow) 
     next = neighbor(cell, side) else continue
     if fields.covers[next] != :open { continue }
     (aim, drop) = (toss.toward(side), height - @soils[next].height())
-    if plow == :heavy and neighbor(next, side) is some(far) and fields.covers[far] == :open {
-      throw(edit @soils, fields, cell, far, max(aim, 0))
+    if plow == :heavy
+        and aim > 0
+        and neighbor(next, side) is some(far)
+        and fields.covers[far] == :open {
+      throw(edit @soils, fields, cell, far, aim)
       throw(edit @soils, fields, cell, next, soil.amount_thrown(0, drop))
     } else {
       throw(edit @soils, fields, cell, next, soil.amount_thrown(aim, drop))
