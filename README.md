@@ -129,17 +129,20 @@ These hold for any hedges, plans and soil.
 - Not a unit of topsoil or of subsoil is lost or made. Each field also keeps its own total of both
   while it's plowed.
 - No soil crosses a standing hedge. Turning a cell changes only that cell and open cells that share
-  a side with it, and the soil under a hedge, on wild ground or in pasture doesn't change at all.
-- A turn raises each open neighbor by the part of the toss that's aimed at it, plus an eighteenth of
-  any drop to it, up to a drop of 90 cm. It gives less only if the cell has no soil left at all. So
-  a throw is larger downhill than on the level, once the drop is a millimeter.
+  a side with it, and with the heavy plow, the open cell straight beyond each of those. The soil
+  under a hedge, on wild ground or in pasture doesn't change at all.
+- The light plow raises each open neighbor by the part of the toss that's aimed at it, plus an
+  eighteenth of any drop to it, up to a drop of 90 cm. So a throw is larger downhill than on the
+  level, once the drop is a millimeter.
+- The heavy plow does the same, except that the aimed part goes to the cell beyond the neighbor
+  wherever that's open too. Either plow gives less only if the cell has no soil left at all.
 - A turn cuts firm subsoil only in its own cell, and only down to the plow's depth.
 - The totals, highest bank and deepest cut that are worked out for the ledger are the soil's own.
 
 **The years**
 
 - A year's route has every cell of every plowed field exactly once, and no other cell. Each gets the
-  toss that's worked out from its own field's plan for that year.
+  toss that's worked out from its own field's plan for that year, and that field's plow.
 - Plowing turns just the cells that are due, in the route's order. A year can't end until each has
   been turned, and none is turned twice, even if the hedges or the plans change partway through.
 - After each frame that moves the date, every year up to the calendar's has been plowed in full,
@@ -155,8 +158,11 @@ These hold for any hedges, plans and soil.
   under the stroke. Grubbing only makes hedge into open ground, and takes just the cells that were
   found in reach. Finding those cells is only tested.
 - Changing a field's plan keeps the hedges and the other plans. Changing the hedges gives the ones
-  that were asked for, and each field gets the pattern and direction that the most of its ground
-  had. It either keeps the name and the crop of the field that it takes after, or has another crop.
+  that were asked for, and each field gets the pattern, direction and plow that the most of its
+  ground had, taken together. It either keeps the name and the crop of the field that it takes
+  after, or has another crop.
+- Every layout begins with the light plow in every field, and changing the hedges never brings in a
+  heavy one where no field had it. That the other controls leave the plow alone is only tested.
 
 **The history**
 
@@ -164,7 +170,8 @@ These hold for any hedges, plans and soil.
   soil, the hedges and the plans are exactly what waiting from Year 1, and making the history's
   changes at their dates, would give. So is which cells have been turned this year.
 - The rules above for the soil and the years hold across jumps and changes that happen again. The
-  totals are always Year 1's, and each stretch is plowed within the hedges that stood then.
+  totals are always Year 1's, and each stretch is plowed within the hedges that stood then, with the
+  plow that each field had then.
 - The changes are oldest first. No two are at the same moment, and none leaves things as they were.
 - Frames, following and jumps never alter the history. A change touches it only at its own moment,
   and does nothing while any lie ahead or a jump is under way. That Undo's steps are left alone
@@ -211,7 +218,9 @@ These hold for any hedges, plans and soil.
 
 - Which way a plan throws, at every bearing, and that this raises ridges and lynchets.
 - That each cell falls due at the moment when its team's pass goes over it, in its crop's season.
-  The passes decide only when a cell is turned.
+  The passes decide only when a cell is turned, and are the same for both plows.
+- That with no switch touched, the soil is what it was before there was a heavy plow. Each layout's
+  is compared in Year 201, by a checksum of every cell.
 - That each throw has the cell's own mix of topsoil and subsoil. Random runs of frames, paces,
   changes, jumps and drops are compared, unit for unit, with a plain version that plows from Year 1.
 - Which cells lie under a stroke or in reach of it, so that a hedge you draw has no gaps, and where
@@ -226,6 +235,7 @@ These hold for any hedges, plans and soil.
 - That a return plows under 20 years and makes at most three changes again. Its time was measured by
   hand in Chromium, on a server's CPU: about half a second at most, even with 150 changes. A first
   jump to Year 2,000 took 20 to 30 seconds, and left the page with 115 MB, or 200 with the changes.
+  The heavy plow takes about as long as the light one.
 - What the list says, where its lines jump to, and that the chart is that of the date.
 - What's kept for comparison, and how the ledger, the section and the rise and fall show it.
 - That each control asks for the right hedges and plans, that Undo puts back the last ones, and that
