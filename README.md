@@ -132,55 +132,61 @@ These hold for any hedges, plans and soil.
   a side with it, and with the heavy plow, the open cell straight beyond each of those. The soil
   under a hedge, on wild ground or in pasture doesn't change at all.
 - The light plow raises each open neighbor by the part of the toss that's aimed at it, plus an
-  eighteenth of any drop to it, up to a drop of 90 cm. So a throw is larger downhill than on the
-  level, once the drop is a millimeter.
+  eighteenth of any drop to it, up to a drop of 90 cm. So it throws more downhill than on the level,
+  wherever the drop is a millimeter or more.
 - The heavy plow does the same, except that the aimed part goes to the cell beyond the neighbor
   wherever that's open too. Either plow gives less only if the cell has no soil left at all.
-- A turn cuts firm subsoil only in its own cell, and only down to the plow's depth.
+- A turn loosens subsoil only in its own cell, and only down to the plow's depth.
 - The totals, highest bank and deepest cut that are worked out for the ledger are the soil's own.
 
 **The years**
 
-- A year's route has every cell of every plowed field exactly once, and no other cell. Each gets the
-  toss that's worked out from its own field's plan for that year, and that field's plow.
-- Plowing turns just the cells that are due, in the route's order. A year can't end until each has
-  been turned, and none is turned twice, even if the hedges or the plans change partway through.
-- After each frame that moves the date, every year up to the calendar's has been plowed in full,
-  and nothing in this year is overdue, unless it was made so by a change at that very moment.
+- Each year, every cell of every plowed field falls due once, and no other cell does. It's turned by
+  its own field's plan for that year, and with that field's plow. Which way a plan throws is only
+  tested.
+- Cells are turned in the order that they fall due, and never early. None is turned twice in a year,
+  even if the hedges or the plans change partway through. A year can't end until every cell of the
+  fields that are plowed at its end has been turned.
+- Whenever the date moves on, all the plowing that's due by then is done, in that year and every
+  earlier one. Only a change at that very moment can leave some overdue.
 - The pace makes no difference to the soil. While the hedges and plans stand, the land on a given
   day is the same however the time until then was cut into frames.
 
 **Hedges and plans**
 
-- Every open cell is in one field, open neighbors are in the same field, and each cell of a field
-  has a way back to its gate.
-- Planting only makes open ground into hedge, and leaves none open among the cells that were found
-  under the stroke. Grubbing only makes hedge into open ground, and takes just the cells that were
-  found in reach. Finding those cells is only tested.
-- Changing a field's plan keeps the hedges and the other plans. Changing the hedges gives the ones
-  that were asked for, and each field gets the pattern, direction and plow that the most of its
-  ground had, taken together. It either keeps the name and the crop of the field that it takes
-  after, or has another crop.
-- Every layout begins with the light plow in every field, and changing the hedges never brings in a
-  heavy one where no field had it. That the other controls leave the plow alone is only tested.
+- Every open cell is in one field. Two cells are in the same field just when you can step from one
+  to the other over open ground.
+- Planting only turns open ground into hedge, and misses no open cell under the stroke. Grubbing
+  only turns hedge into open ground, and takes just the hedge in its reach. Finding the cells that
+  are under a stroke, or in its reach, is only tested.
+- Changing a field's plan keeps the hedges and the other plans.
+- After planting or grubbing, each field has the pattern, direction and plow that the most of its
+  ground had, taken together. It has either the name and the crop of the old field that it takes
+  after, or another crop. Picking that old field is only tested.
+- Every layout begins with the light plow in every field. While every field has it, planting and
+  grubbing never bring in the heavy one. That choosing a pattern or a direction leaves the plow
+  alone is only tested.
 
 **The history**
 
 - However a date is come to, by frames, following, jumps or a jump that's stopped, every cell's
   soil, the hedges and the plans are exactly what waiting from Year 1, and making the history's
-  changes at their dates, would give. So is which cells have been turned this year.
+  changes at their dates, would give. The same cells have been turned so far that year, too.
 - The rules above for the soil and the years hold across jumps and changes that happen again. The
-  totals are always Year 1's, and each stretch is plowed within the hedges that stood then, with the
-  plow that each field had then.
-- The changes are oldest first. No two are at the same moment, and none leaves things as they were.
+  totals are always Year 1's, and each stretch of time is plowed within the hedges that stood then,
+  with the plow that each field had then.
+- The changes are kept oldest first. No two are at the same moment, and none leaves things as they
+  were. What the list says of them is only tested.
 - Frames, following and jumps never alter the history. A change touches it only at its own moment,
   and does nothing while any lie ahead or a jump is under way. That Undo's steps are left alone
   then, that the page says why, and that comparing makes no change, are only tested.
-- Dropping takes just the changes that lie ahead. The page never drops them, in that way or by
-  starting over, unless a question has just been answered yes.
-- A jump is paused, each of its steps brings it nearer, and it ends at the date that was asked for,
-  unless a pace, another jump or starting over stops it. A year that's typed never gives a date
-  past the limit. That it gives the right year, and which ones are refused, are only tested.
+- Dropping takes just the changes that lie ahead.
+- The page never drops changes, or starts over a hill whose hedges or plans have been changed,
+  unless you've just answered yes to a question. That it asks the right one, and only then, is only
+  tested.
+- A jump keeps the clock paused, and ends at the date that it set out for, unless a pace, another
+  jump or starting over stops it. That this is the year that you typed or the line that you chose,
+  and which years are refused, are only tested.
 
 **The clock**
 
@@ -188,30 +194,31 @@ These hold for any hedges, plans and soil.
 - Unless you jump or start over, the date never runs backward, a pause stops both the date and the
   soil, and only plowing changes the soil. Starting over gives the first year, with nothing turned
   and an empty history.
-- The page never starts over a hill whose hedges or plans have been changed, unless a question has
-  just been answered yes. That the question is the right one, and comes only then, is only tested.
-- A frame of up to an hour moves the calendar's count of time by its length, to within a
-  microsecond, times the pace's rates. Reading the year and month from that count is only tested.
-- After a frame at Furrows, the calendar picks the crops and teams of its own year.
-- The skip for following never passes over a moment when a team is at work, by the plans of that
-  moment, and leaves the soil as waiting would. At Furrows, if there's a team to come this year or
-  next, it comes to one at work or stops at a change that leaves none to come. Otherwise it changes
-  nothing. These moments are millionths of a year.
+- The clock goes on by the time that the page counts for each frame, at the pace's rate. The page
+  counts at most a tenth of a second, so below ten frames a second the clock runs slow. Counting
+  that time, and reading the year and month from the clock, are only tested.
+- While the clock runs at Furrows, the crops and teams that are picked for the map are those of the
+  year that's being plowed.
+- When "Follow a team" skips ahead, it never passes over a moment when a team is at work, by the
+  plans of that moment, and it leaves the soil as waiting would. It skips only at Furrows, and only
+  if a team will work this year or next. It stops where a team is at work, or at a change that
+  leaves none to come.
 - On the page, only the frames, following a team, a jump and the Start over menu can move the date
   or the soil, and only that menu can start over. The compiler checks that for every handler and
   task.
 
 **Where the proofs stop**
 
-- The clock's rules are proved of `World`'s methods. Only page/state.stet can write the page's
-  world, and each of its short setters calls one of those methods. No claim would stop a new one
-  there from assigning another world, since the prover can't take claims about that var. So
-  tests use every button, slider, shortcut and tool during a pause, and look for a change in the
-  date or the ledger. They find the controls for themselves, and so try a new one too, unless it
-  only shows in a dialog, in a menu or at some other time.
-- The proofs are about calls that return, and don't rule out a panic. Indexes and sums that aren't
-  proved safe are checked at run time, as is that an estate has one plan for each field, and that
-  some pass goes over each cell.
+- The proofs say what happens once a change or a jump is asked for. That each control asks for the
+  right one, and that the page shows the result, are only tested.
+- No proof would stop new code in page/state.stet from replacing the whole hill, and so getting
+  round the rules for the history and the clock. Nothing there does so today. To catch that, tests
+  use every button, slider, shortcut and tool during a pause, and look for a change in the date or
+  the ledger. They find the controls for themselves, and so try a new one too, unless it only shows
+  in a dialog, in a menu or at some other time.
+- The proofs don't rule out a panic, or say how long anything takes. Indexes and sums that aren't
+  proved safe are checked at run time, as is that each field has one plan, and that some pass goes
+  over each cell.
 - Nothing is proved about the geometry, which is in floats, or about what's drawn.
 
 ## What's only tested
