@@ -61,3 +61,74 @@ README.md allows each of these.
   century in five seconds" gave 22 years.
 - **The list names every part of a field that's switched on and divided in one year.** With 913 new
   fields, that one line had about 11,000 characters.
+
+## 2027-01-09, a second look, at ef25d15
+
+The code hasn't changed since the review above, so its bugs stand. I looked where it didn't: the
+picture and the section, tablets and short windows, scrolling by touch, interrupted strokes, held
+keys, a hidden tab, large text and forced colors. I also ran the heavy plow downhill to Year 23,519.
+I saw no soil lost and no panic. It was all in Chromium, on the page from `stet build`, with
+emulated touch and a GPU drawn in software.
+
+### Bugs
+
+**4. On a phone, scrolling from the Direction slider changes the field, and can plow up pasture.**
+
+- **Input:** In a touch window of 390 by 800, pause, and start over with the patchwork. Tap
+  (20, 125), which is the pasture of Town Close, and scroll down to its card. Put a finger on the
+  Direction slider's track, four fifths of the way along, and swipe straight up by 200 pixels.
+- **Right answer:** The page scrolls, and the plan stays. The finger never moved along the slider,
+  and the browser took it for a scroll.
+- **What it did:** The page scrolled, and the history gained "Town Close went from pasture to ridges
+  at 294°." No notice showed, and Undo was off the screen. On Hanging Close, the same swipe turned
+  90° to 294°. It happened on the first try and on every second one after that, 8 times in 16.
+
+**5. On a phone held sideways that's over 700 pixels wide, there's hardly any map.** These windows
+get another layout than those of bug 1.
+
+- **Input:** Open the page with touch at 740 by 360, and at 740 by 280, which leaves 80 pixels for a
+  browser's bars.
+- **Right answer:** There's enough map to choose a field and draw on, or the page scrolls to it. The
+  ticket says that it works on a phone, and README.md that the map's controls fit.
+- **What it did:** At 740 by 360 the map is 97 pixels high, and the tools and their hint lie over 70
+  of those, across most of the fields. At 740 by 280 it's 17 pixels high, and only the bottom edge
+  of the tools and zoom buttons shows. The page doesn't scroll. The map is 77 high at 750 by 340,
+  and 109 at 844 by 340.
+
+**6. On a tablet held upright, the whole map can't be shown.**
+
+- **Input:** In a touch window of 820 by 1,180, start over with the bare hill. Try "Zoom out" and
+  "Show all". Then draw a level hedge from the left edge of the map to the right.
+- **Right answer:** All 256 columns show, since README.md says that starting over "shows the whole
+  map". The hedge then divides the hill.
+- **What it did:** Only the middle 154 columns show, with woods filling about a third of the height.
+  Both buttons are disabled. The hedge stops short at both ends, so the list has "Hedges planted."
+  and no new field. The rest of the hill can only be reached by moving the map. At 768 by 1,024, 177
+  columns show. In a laptop's window of 1,366 by 650, the top of the upper fields is cut off.
+
+**7. A section straight across a slanting hedge can leave the hedge out.**
+
+- **Input:** On the bare hill, with the keys, plant a hedge from (48, 0) to (198, 150). Draw a
+  section from (148, 61) to (118, 91).
+- **Right answer:** The section shows the hedge, as it does one cell higher, from (148, 60) to
+  (118, 90). The map shows both lines crossing it.
+- **What it did:** It shows no hedge, just as if that had been grubbed up. Of four such lines, each
+  a cell below the last, two had none. I saw it with the mouse too, in Year 301, on lines drawn
+  between the middles of cells.
+
+### For the owner to decide
+
+- **Replaying a run of turns can freeze the page.** In the patchwork, at Furrows, hold the right
+  arrow on Direction to turn Hanging Close from 90° to 270°. Go to Year 1, and choose Years. The
+  page stopped for 17 seconds, and for 20 with Centuries. The list has just one turn there.
+- **A jump almost stops in a hidden tab.** A first jump to Year 1,000 took 31 seconds in view.
+  Behind another tab, it had reached Year 111 after a minute.
+- **"Bare soil" doesn't bare pasture.** After "Leave only ghosts" in Year 301, it shows green and
+  yellow grass, over the words "Topsoil is brown, and plowed-up chalk is white."
+- **Grubbing hedges improves the ledger, though no soil moves.** In the patchwork's Year 301, "Leave
+  only ghosts" takes the yield from 85% to 86%, and the chalky land from 25% to 24%. So a comparison
+  of hills with different hedges isn't over quite the same ground.
+- **A double click on the right of "Keep for comparison" keeps nothing,** since "Forget it" appears
+  under the pointer.
+- **Escape doesn't break off a stroke that's drawn with the mouse.** The hedge is still planted.
+  README.md promises that only for the keys.
