@@ -1,0 +1,68 @@
+// Zoomed right out, the whole map is in view.
+import shading { vec2 }
+import test_tabs { BrowserTab, css }
+import ./looking { color_at, history_lines, look, map, open_paused, start_on_bare_hill, tap }
+
+with test_tabs
+
+// These places are shares of the picture's width and height.
+fn drag_over_picture(tab: BrowserTab, from: (F64, F64), to: (F64, F64)) {
+  box = tab.bounding_box(css(map))
+  tab.point_at(css(map), 0.5 + from.0 * (box.width - 1.0), 0.5 + from.1 * (box.height - 1.0))
+  tab.pointer_down()
+  tab.point_at(css(map), 0.5 + to.0 * (box.width - 1.0), 0.5 + to.1 * (box.height - 1.0))
+  tab.pointer_up()
+}
+
+// A section ends at the map's edge, and only one from corner to corner is 451 m long.
+fn shows_every_corner(tab: BrowserTab) -> Bool {
+  tab.press("s")
+  [(0.0, 1.0), (1.0, 0.0)].all(((from, to)) => {
+    drag_over_picture(tab, (from, 0.0), (to, 1.0))
+    tab.texts(css(".key.start")) == ["Section, 451 m long"]
+  })
+}
+
+test "on a tablet, a laptop or a phone, a hedge from edge to edge of the picture divides the hill" {
+  set_time_limit(10m)
+  tab = open_paused()
+  for (width, height) in [(820, 1_180), (768, 1_024), (1_366, 650), (1_920, 950), (390, 800)] {
+    tab.resize(width, height)
+    start_on_bare_hill(tab)
+    if tab.is_visible("Yes, start over") { tab.click("Yes, start over") }
+    expect shows_every_corner(tab)
+
+    tab.click("Hedge")
+    for (from, to) in [((0.0, 0.5), (1.0, 0.5)), ((0.5, 0.0), (0.5, 1.0))] {
+      drag_over_picture(tab, from, to)
+      expect history_lines(tab) == ["Year 1 Hedges planted. White Knap is new, in ridges at 10°."]
+      tab.click("Undo")
+    }
+
+    tab.click("Zoom in")
+    tab.click("Move")
+    drag_over_picture(tab, (0.5, 0.5), (0.2, 0.3))
+    expect not shows_every_corner(tab)
+    tab.click("Show all")
+    expect shows_every_corner(tab)
+  }
+}
+
+test "after Show all, a tap chooses the field that's drawn under it" {
+  set_time_limit(10m)
+  tab = open_paused()
+  tab.click("Bare soil")
+  for (width, height) in [(820, 1_180), (1_366, 650)] {
+    tab.resize(width, height)
+    tab.click("Zoom in")
+    tab.click("Move")
+    drag_over_picture(tab, (0.5, 0.5), (0.2, 0.3))
+    tab.click("Show all")
+    look(tab)
+    expect color_at(tab, 20.0, 125.0).is_green() and color_at(tab, 20.0, 100.0).is_brown()
+    for (at, name) in [(vec2(20, 125), "Town Close"), (vec2(20, 100), "Cuckoo Pen")] {
+      tap(tab, at)
+      expect tab.texts(css(".field h2")) == [name]
+    }
+  }
+}
