@@ -1,6 +1,6 @@
 // Zoomed right out, the whole map is in view.
 import shading { vec2 }
-import test_tabs { BrowserTab, css }
+import test_tabs { BrowserTab, css, open_blank_tab }
 import ./looking { color_at, history_lines, look, map, open_paused, start_on_bare_hill, tap }
 
 with test_tabs
@@ -63,6 +63,21 @@ test "after Show all, a tap chooses the field that's drawn under it" {
     for (at, name) in [(vec2(20, 125), "Town Close"), (vec2(20, 100), "Cuckoo Pen")] {
       tap(tab, at)
       expect tab.texts(css(".field h2")) == [name]
+    }
+  }
+}
+
+test "in a window of any shape, all of the picture is on the first screen" {
+  set_time_limit(10m)
+  tab = open_blank_tab()
+  if each(false, true) { tab.add_touch_screen() }
+  tab.visit("/")
+  for width in [320, 390, 568, 700, 701, 1_100, 2_560] {
+    for height in [320, 375, 568, 800, 1_400] {
+      tab.resize(width, height)
+      box = tab.bounding_box(css(map))
+      expect 0.0 <= box.x and box.x + box.width <= F64(width)
+      expect 0.0 <= box.y < box.y + box.height <= F64(height)
     }
   }
 }
