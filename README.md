@@ -28,11 +28,21 @@ Start over has four layouts, and `?` lists the keys. To draw with the keyboard, 
 arrows move a cross, which the view follows. Enter begins and ends a straight line, and Escape
 breaks it off.
 
+A phone is best held upright. Held sideways, it has so little height that the whole hill comes out
+small, and the tools lie over much of it. If it's then over 700 pixels wide, the section takes some
+of that height too, and the page doesn't scroll, so there may be hardly any map.
+
 ## The rules
 
 The map is 256 by 160 cells, each 1.5 m across. Soil is counted in whole units, each a hundredth of
 a millimeter deep over one cell. A field is the open ground that can be reached by steps between
 cells that share a side. Woods, the water meadow and the village green are never plowed.
+
+**Zoomed right out,** the picture has every cell of the map, unstretched, whatever its shape. That's
+the view on opening, after starting over and after "Show all". The woods around the map fade into
+darkness. The tools lie over the foot of the picture, which is all on the first screen, except in a
+narrow window that's under 375 pixels high, or under 442 if it's no more than 380 wide. There it
+keeps room for the notices, and the page scrolls to the rest.
 
 **The heavy plow** is a switch on the field's card, and every layout begins with it off, which is
 the light plow. A toss has a part that's aimed east or west, and a part that's aimed north or south.

@@ -21,9 +21,11 @@ main {
   background: var(--paper);
 }
 
+.first-screen { display: contents; }
+
 /* The bar */
 
-main > header {
+.first-screen > header {
   grid-area: bar;
   display: flex;
   flex-wrap: wrap;
@@ -171,16 +173,20 @@ dialog .toasts { --toasts-inset: 18dvh auto auto 6px; position: fixed; position-
 }
 
 @media (max-width: 700px) {
-  main > header { gap: 5px 10px; padding: 8px 10px; }
+  .first-screen > header { gap: 5px 10px; padding: 8px 10px; }
   h1, .date strong { font-size: 1.1rem; }
   .date { width: 10.5rem; margin-left: auto; justify-content: end; gap: 6px; }
   header .segmented, header .segmented button { flex: 1 1 100%; }
   .actions { flex-wrap: wrap; }
   .actions button { padding-inline: 7px; font-size: 0.9rem; }
-  main { grid-template: "bar" auto "map" 95vw "section" 170px "panel" auto / minmax(0, 1fr); height: auto; }
+  main { grid-template: "first" auto "section" 170px "panel" auto / minmax(0, 1fr); height: auto; }
   aside { border-left: 0; }
+
+  /* The map shrinks to fit the window, but keeps room for three notices above its tools. */
+  .first-screen { display: grid; grid-template: "bar" auto "map" minmax(0, 95vw) / minmax(0, 1fr); max-height: max(100dvh, 372px); }
 }
 
 @media (max-width: 380px) {
+  .first-screen { max-height: max(100dvh, 442px); }
   .stage .zoomable-buttons { top: 10px; bottom: auto; }
 }

@@ -44,12 +44,14 @@ claim never uses World.set_estate except [session.change, session.undo]
 
 view Page() {
   <main class="dark" on.keydown={help.press(event)}>
-    <header>
-      <h1>"Centuries of Plowing"</h1>
-      <Time/>
-      <Actions/>
-    </header>
-    <Stage/>
+    <div class="first-screen">
+      <header>
+        <h1>"Centuries of Plowing"</h1>
+        <Time/>
+        <Actions/>
+      </header>
+      <Stage/>
+    </div>
     <Section/>
     <aside>
       <GoToYear/>

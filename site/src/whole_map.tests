@@ -8,9 +8,9 @@ with test_tabs
 // These places are shares of the picture's width and height.
 fn drag_over_picture(tab: BrowserTab, from: (F64, F64), to: (F64, F64)) {
   box = tab.bounding_box(css(map))
-  tab.point_at(css(map), 0.5 + from.0 * (box.width - 1.0), 0.5 + from.1 * (box.height - 1.0))
+  tab.point_at(css(map), 0.4 + from.0 * (box.width - 1.0), 0.4 + from.1 * (box.height - 1.0))
   tab.pointer_down()
-  tab.point_at(css(map), 0.5 + to.0 * (box.width - 1.0), 0.5 + to.1 * (box.height - 1.0))
+  tab.point_at(css(map), 0.4 + to.0 * (box.width - 1.0), 0.4 + to.1 * (box.height - 1.0))
   tab.pointer_up()
 }
 
@@ -67,7 +67,21 @@ test "after Show all, a tap chooses the field that's drawn under it" {
   }
 }
 
-test "in a window of any shape, all of the picture is on the first screen" {
+test "the woods around the map fade into one dark color" {
+  set_time_limit(10m)
+  tab = open_paused()
+  tab.resize(1_366, 400)
+  look(tab)
+  expect color_at(tab, -8.0, 40.0).is_green() and color_at(tab, 264.0, 40.0).is_green()
+
+  // The stream would run through the last two.
+  far = [(-45.0, 5.0), (-200.0, 80.0), (301.0, 80.0), (-60.0, 142.0), (320.0, 143.0)].map(
+    ((x, y)) => color_at(tab, x, y)
+  )
+  expect far.all(color => color == far[0]) and far[0].brightness() < 30
+}
+
+test "in a window of any shape, all of the picture fits, and on the first screen unless that's tiny" {
   set_time_limit(10m)
   tab = open_blank_tab()
   if each(false, true) { tab.add_touch_screen() }
@@ -77,7 +91,8 @@ test "in a window of any shape, all of the picture is on the first screen" {
       tab.resize(width, height)
       box = tab.bounding_box(css(map))
       expect 0.0 <= box.x and box.x + box.width <= F64(width)
-      expect 0.0 <= box.y < box.y + box.height <= F64(height)
+      is_tiny = (width <= 700 and height < 375) or (width <= 380 and height < 442)
+      expect 0.0 < box.height <= F64(height) - (if is_tiny { 0.0 } else { box.y })
     }
   }
 }

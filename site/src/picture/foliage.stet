@@ -10,7 +10,7 @@ import ./light { develop }
 import ./scene { Scene }
 
 // The woods go on for this many cells beyond each edge of the map.
-pub const margin: F32 = 40
+const margin: F32 = 40
 const tree_spacing: F32 = 4.2
 
 const dark_leaf = srgb(0x2f5226)
@@ -18,6 +18,7 @@ const bright_leaf = srgb(0x648a34)
 const russet = srgb(0x9c5424)
 const gold = srgb(0xb99a34)
 const twigs = srgb(0x56553a)
+const gloom = srgb(0x161a10)
 
 // `tint` is a random number that tells plants apart. `born` and `felled` are in the scene's
 // seconds.
@@ -52,6 +53,12 @@ pub fn woods() -> List<Plant> {
   }
 
   trees
+}
+
+// The woods fade into darkness before they end, and that fills the rest of the picture.
+pub fn gloom_at(at: Vec2) -> Rgba {
+  beyond_map = (at - hillside.nearest_on_map(at)).length()
+  gloom.with_alpha(1 - smoothstep(margin, 0.3 * margin, beyond_map).powi(2))
 }
 
 // Most of a hedge is hawthorn, but here and there an oak has been left to grow.

@@ -103,6 +103,7 @@ pub fn Picture.draw(
     pass.fill(pixel => @ground_at(pixel.position_2d(), terrain, shadows.sample(pixel.uv).r, scene))
     @draw_ground_lines(edit pass, notes.has_contours, scene)
     @draw_standing_things(edit pass, crowd, terrain, scene)
+    pass.fill_with_alpha(:alpha, pixel => foliage.gloom_at(pixel.position_2d()))
     sprites.draw(
       edit pass,
       gpu.Buffer.of(notes.marks),

@@ -1,7 +1,6 @@
 // The part of the map that's on the screen. Sizes and points on the screen are in its pixels.
 import shading { Camera2d, Vec2, clamp }
 import ../rules/hillside
-import ./foliage { margin }
 
 pub const most_zoom: F32 = 8
 const close_zoom: F32 = 6.5
@@ -10,10 +9,9 @@ pub type Viewport { pub readonly center: Vec2 = hillside.size / 2, pub readonly 
 
 pub fn Viewport.new() -> Viewport { Viewport {} }
 
-// Zoomed out, the whole map shows, unless that would go beyond the woods around it.
+// Zoomed out, the whole map just fits.
 fn Viewport.pixels_per_cell(self, screen: Vec2) -> F32 {
-  (map, woods) = (screen / hillside.size, screen / (hillside.size + 2 * margin))
-  @zoom * max(min(map.x, map.y), max(woods.x, woods.y))
+  @zoom * min(screen.x / hillside.size.x, screen.y / hillside.size.y)
 }
 
 pub fn Viewport.camera(self, screen: Vec2) -> Camera2d {
