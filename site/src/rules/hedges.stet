@@ -19,7 +19,7 @@ pub fn cells_along(path: [Vec2]) -> List<Cell> {
   var cells = List<Cell>()
   for index, to in path {
     from = path[max(index - 1, 0)]
-    steps = ((to - from).length() * 2).to_int_clamped(0, 2_000) + 1
+    steps = ((to - from).length() * 2).to_int_clamped() + 1
     for step in 1..=steps {
       cell = cell_under(from.mix(to, F32(step) / F32(steps))) else continue
       if cells.last() != cell { cells.push(cell) }

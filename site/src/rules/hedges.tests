@@ -35,6 +35,10 @@ test "a hedge from side to side leaves no gap, however it bends" (
   expect fields.field_of(0) != fields.field_of(31 * grid.columns)
 }
 
+test "a hedge that's drawn from far beyond the map, as in a very flat window, has no gap" {
+  expect field_count(with_stroke(meadow(), [(-4_000, 10), (4_000, 10)])) == 2
+}
+
 test "a hedge that stops just short of a boundary is carried on to it" {
   var near = meadow(), far = meadow()
   plant(edit near, [vec2(0, 10), vec2(29.5, 10)])
