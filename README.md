@@ -125,8 +125,10 @@ No two fields share a name. Planting and grubbing never change wild ground.
 **A drag** with the Plow tool steers the first field that it comes to. With any tool, a stroke
 that's broken off, as by a second finger, changes nothing.
 
-**Undo** takes back the last 40 changes to hedges and plans, and never the soil. Moves of the
-Direction slider that follow each other, on one field, are one change. There's no Redo.
+**Undo** takes back the last 40 changes to hedges and plans, and never the soil. Two moves of the
+Direction slider that follow each other, on one field, are one change if no jump came between them,
+and either the date didn't move or they were under two seconds apart. A jump counts even if it's
+stopped, or goes to the same date. There's no Redo.
 
 **Nothing is saved between visits.** Reloading or closing the page loses the hill, with no question.
 

@@ -39,8 +39,9 @@ claim before World.start_over(hill) { not hill.is_altered or dialog.confirm retu
 claim before World.drop_changes_ahead(_) { dialog.confirm returned true }
 claim never uses World.drop_changes_ahead except [travel.change_from_here]
 
-// No control can change the hedges or the plans without Undo's knowing.
+// No control can change the hedges or the plans, or jump, without Undo's knowing.
 claim never uses World.set_estate except [session.change, session.undo]
+claim never uses World.jump_to except [session.jump_to]
 
 view Page() {
   <main class="dark" on.keydown={help.press(event)}>

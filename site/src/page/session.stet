@@ -3,6 +3,7 @@ import shading { Vec2, vec2 }
 import extra/undo { History }
 import widgets/toasts
 import ../picture/scene { Lens }
+import ../rules/crops { Date }
 import ../rules/estate { Estate, Layout }
 import ../rules/fields { FieldId }
 import ../rules/hedges
@@ -25,8 +26,11 @@ pub live chosen_plan: Plan? = @chosen_field.map(field => state.world.farm.estate
 // Undo puts back hedges and plans. It doesn't put back the soil that has moved since.
 var undo_steps = History<Layout>.new(max_steps: 40)
 
-// The field that the latest step turned, if that was done by the slider.
-var last_turned: FieldId? = none
+// A move of the Direction slider, with the hill's date and the person's time.
+data Turn { field: FieldId, date: Date, time: MonotonicTime }
+
+// The turn that made the latest step, unless a jump has come since.
+var last_turn: Turn? = none
 
 pub live can_undo = @undo_steps.can_undo()
 
@@ -53,6 +57,11 @@ pub fn start_over(parish: Parish) {
   empty_undo()
 }
 
+pub fn jump_to(date: Date) {
+  state.jump_to(date)
+  @last_turn = none
+}
+
 pub fn drop_changes_ahead() {
   state.drop_changes_ahead()
   empty_undo()
@@ -60,7 +69,7 @@ pub fn drop_changes_ahead() {
 
 fn empty_undo() {
   @undo_steps.clear()
-  @last_turned = none
+  @last_turn = none
 }
 
 pub fn choose_field_at(at: Vec2) { @chosen_place = at }
@@ -93,9 +102,10 @@ pub fn set_plow(plow: Plow) {
 pub fn set_bearing(bearing: Bearing, is_by_slider: Bool = false) {
   (some(field), some(plan)) = (@chosen_field, @chosen_plan) else return
   pattern = if plan.pattern == :pasture { Pattern.ridges } else { plan.pattern }
+  turn = Turn { field, date: state.world.date(), time: Clock.monotonic() }
   change(
     state.world.farm.estate.with_plan(field, Plan { ..plan, bearing, pattern }),
-    turned: if is_by_slider { field } else { none },
+    turn: if is_by_slider { turn } else { none },
   )
 }
 
@@ -121,19 +131,26 @@ pub fn abandon() {
   change(Estate.new(joined.fields, joined.plans.map(plan => Plan { ..plan, pattern: :pasture })))
 }
 
+fn Turn.carries_on(self, last: Turn) -> Bool {
+  @field == last.field and (@date == last.date or @time - last.time < 2s)
+}
+
 // The keys move the slider a degree at a time, which would soon use up Undo's steps. So a turn
-// that follows another of the same field takes over its step.
-fn change(take estate: Estate, turned: FieldId? = none) {
+// that carries on from another takes over its step.
+fn change(take estate: Estate, turn: Turn? = none) {
   if not may_change() { return }
   var before = state.world.farm.estate.layout()
   after = estate.layout()
   if after == before { return }
 
-  if turned is not none and turned == @last_turned { @undo_steps.undo(edit before) }
-  @last_turned = none
+  if (turn, @last_turn) is (some(next), some(last)) and next.carries_on(last) {
+    @undo_steps.undo(edit before)
+  }
+
+  @last_turn = none
   if after != before {
     @undo_steps.record(before)
-    @last_turned = turned
+    @last_turn = turn
   }
 
   state.set_estate(estate)
@@ -143,6 +160,6 @@ pub fn undo() {
   if not may_change() { return }
   var earlier = state.world.farm.estate.layout()
   if not @undo_steps.undo(edit earlier) { return }
-  @last_turned = none
+  @last_turn = none
   state.set_estate(earlier.estate())
 }

@@ -13,7 +13,7 @@ var set_out_in = 0
 
 fn jump_to(date: Date) {
   camera.stop_following()
-  state.jump_to(date)
+  session.jump_to(date)
   @set_out_in = state.world.farm.year
   ledger.follow_jump()
 }
