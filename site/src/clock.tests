@@ -142,7 +142,7 @@ fn Pause.outlasts(self, use_control: fn(), starts_clock: Bool = false) -> Bool {
 }
 
 // The name of each one that matches, which is found by going round the page with Tab.
-fn names_of(tab: BrowserTab, selector: Str) -> List<Text> {
+pub fn names_of(tab: BrowserTab, selector: Str) -> List<Text> {
   var names = List<Text>()
   for _ in 0..2 * tab.count(css("button, input, [tabindex]")) {
     tab.press("tab")

@@ -1,5 +1,6 @@
 // A touch that scrolls the page changes nothing else.
 import test_tabs { BrowserTab, css, wait }
+import ./clock { names_of }
 import ./looking { choose_layout, history_lines, map, open_hillside, pixel_of }
 
 with test_tabs
@@ -55,4 +56,41 @@ test "a swipe up from Direction's track leaves pasture alone, and a tap there pl
   touch(tab, "Direction", 0.8)
   tab.finger_up()
   expect history_lines(tab) == ["Year 1 Town Close went from pasture to ridges at 294°."]
+}
+
+// This finds the controls for itself, so as to try any new one too.
+test "a scroll from any control of the panel leaves all that the page shows as it was" {
+  set_time_limit(10m)
+  tab = open_on_town_close()
+  controls = names_of(tab, "aside :is(input, button)")
+  expect ["Direction", "Sun's height", "Heavy plow", "Ridges"].all(it => controls.has(it))
+  before = tab.screen()
+  for control in controls {
+    for (along, down) in [(0.2, 120.0), (0.7, -120.0)] {
+      has_scrolled = swipe(tab, control, along, down)
+      expect tab.screen() == before
+
+      // The page may already be at its end.
+      expect has_scrolled or down < 0.0
+    }
+  }
+}
+
+test "after a scroll from a slider, a finger still slides it, and the keys still move it" {
+  set_time_limit(10m)
+  tab = open_on_town_close()
+  for slider in names_of(tab, "[type=range]") {
+    expect swipe(tab, slider, 0.7, 120.0)
+    touch(tab, slider, 0.5)
+    tab.finger_move(slider, 0.0, 10.0)
+    tab.finger_up()
+    least = tab.attribute(slider, "min")?.to_int() else panic("no minimum")
+    expect tab.value(slider) == "{least}"
+
+    expect swipe(tab, slider, 0.7, 120.0)
+    tab.press_in(slider, "right")
+    expect tab.value(slider) == "{least + 1}"
+  }
+
+  expect history_lines(tab) == ["Year 1 Town Close went from pasture to ridges at 1°."]
 }
