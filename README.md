@@ -125,6 +125,9 @@ No two fields share a name. Planting and grubbing never change wild ground.
 **A drag** with the Plow tool steers the first field that it comes to. With any tool, a stroke
 that's broken off, as by a second finger, changes nothing.
 
+**A touch that scrolls the page** changes nothing, even if it begins on a slider. A tap on a
+slider's track, or a slide along it, moves it.
+
 **Undo** takes back the last 40 changes to hedges and plans, and never the soil. Two moves of the
 Direction slider that follow each other, on one field, are one change if no jump came between them,
 and either the date didn't move or they were under two seconds apart. A jump counts even if it's

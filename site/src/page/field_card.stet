@@ -2,6 +2,7 @@
 import ../rules/plan { Pattern, Plan }
 import ./ledger
 import ./session
+import ./slider { Slider }
 
 table label_of(pattern: Pattern) -> Str {
   :ridges  => "Ridges"
@@ -38,11 +39,10 @@ pub view FieldCard() {
         <p class="note">{account_of(plan.pattern)}</p>
         <label>
           "Direction"
-          <input
-            type="range"
-            min="0"
-            max="359"
-            value={Int(plan.bearing)}
+          <Slider
+            min={0}
+            max={359}
+            at={plan.bearing}
             on.change={session.set_bearing(value.clamp(0, 359), is_by_slider: true)}
           />
         </label>

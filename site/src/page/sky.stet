@@ -2,6 +2,7 @@
 import shading { Vec2, vec2 }
 import ../picture/light { Sun }
 import ../rules/plan { bearing_of }
+import ./slider { Slider }
 
 const lowest = 4
 const evening = 8
@@ -58,14 +59,10 @@ pub view SunDial() {
     </svg>
     <label>
       "Sun's height"
-      <input
-        type="range"
-        min={lowest}
-        max={highest}
-        value={@elevation}
-        on.input={set_elevation(value)}
-      />
+      <Slider min={lowest} max={highest} at={@elevation} on.input={set_elevation(value)}/>
     </label>
-    <label>"Sun's bearing" <input type="range" min="0" max="359" value={edit @bearing}/></label>
+    <label>
+      "Sun's bearing" <Slider min={0} max={359} at={@bearing} on.input={@bearing = value}/>
+    </label>
   </div>
 }
