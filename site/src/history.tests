@@ -1,8 +1,8 @@
 // The list of changes, as the page shows it.
 import shading { vec2 }
-import test_tabs { css, wait }
+import test_tabs { BrowserTab, css, wait }
 import ./looking {
-  arrive, chart, choose_layout, date, drag, go_to, history_lines, ledger_figures, open_paused,
+  arrive, chart, choose_layout, date, drag, go_to, history_lines, ledger_figures, open_paused, tap,
 }
 
 with test_tabs
@@ -54,4 +54,52 @@ test "changes at one moment share a line, which goes with Undo or with starting 
   choose_layout(tab, "Celtic fields")
   tab.click("Yes, start over")
   expect history_lines(tab).is_empty() and chart(tab) == ["0,2"]
+}
+
+fn join_peasecroft_to_cuckoo_pen(tab: BrowserTab) {
+  tab.click("Grub up")
+  tap(tab, vec2(59.5, 85.5))
+}
+
+// Chooses the western part, and returns its name.
+fn divide_hanging_close(tab: BrowserTab) -> Text {
+  tab.click("Hedge")
+  drag(tab, vec2(110.5, 40.5), vec2(110.5, 57.5))
+  tap(tab, vec2(102, 48))
+  tab.texts(css(".field h2")).join("")
+}
+
+fn let_pass(tab: BrowserTab, time: Duration) {
+  tab.click("Furrows")
+  wait(time)
+  tab.click("Pause")
+}
+
+test "a part that's divided off after a join is listed as new, and then its flip is" {
+  set_time_limit(10m)
+  between_steps = each(0s, 1s)
+  tab = open_paused()
+  tab.click("Heavy plow")
+  go_to(tab, 11)
+  join_peasecroft_to_cuckoo_pen(tab)
+  let_pass(tab, between_steps)
+  name = divide_hanging_close(tab)
+  line = "Year 11 Hedges planted. Hedges grubbed up. {name} is new, in one-way furrows at 90°."
+  expect history_lines(tab)[1..] == [line]
+
+  let_pass(tab, between_steps)
+  tab.click("Heavy plow")
+  expect history_lines(tab)[1..] == ["{line} {name} went to the light plow."]
+}
+
+test "a field that Undo brings back isn't taken for one that was made since" {
+  set_time_limit(10m)
+  tab = open_paused()
+  join_peasecroft_to_cuckoo_pen(tab)
+  go_to(tab, 2)
+  _ = divide_hanging_close(tab)
+  go_to(tab, 3)
+  for _ in 0..2 { tab.click("Undo") }
+  expect history_lines(tab)[2]
+    == "Year 3 Hedges planted. Hedges grubbed up. Peasecroft is new, in ridges at 165°."
 }
