@@ -54,7 +54,9 @@ goes before that side's share. The depth, the passes and their dates are the sam
 **The switch** is part of the field's plan, so flipping it is a change like any other. It stays as
 it's set through other patterns and directions, and in pasture, where it plows nothing. The history
 names each field that ends a year with another plow than it began with, or that tried the other and
-went back. A field that's new that year began with the plow that most of its ground had.
+went back. A part that's divided off that year began with the plow that the field it came from began
+with, whatever was joined to that. One that Undo brings back from an earlier year began with the
+plow that most of its ground had.
 
 **The ends of a hedge** are carried on to close a gap. Each goes to the nearest older hedge or wild
 ground within 4 cells. Each then also goes to the nearest cell of its own stroke that's within 4
@@ -120,7 +122,9 @@ the page. While a dialog is open, they move up, clear of its buttons.
 **A new field** gets the pattern, direction and plow that the most of its ground had, counting
 together any old fields that agree in all three. The largest of those gives it its name and crop.
 The largest part of a divided field keeps the name and the crop, and the other parts get other ones.
-No two fields share a name. Planting and grubbing never change wild ground.
+No two fields share a name, and a new one never gets a name that has been used that year, or that
+Undo could bring back. So the history lists it as new, even if it was joined a moment before.
+Planting and grubbing never change wild ground.
 
 **A drag** with the Plow tool steers the first field that it comes to. With any tool, a stroke
 that's broken off, as by a second finger, changes nothing.

@@ -3,9 +3,10 @@ import shading { Vec2, vec2 }
 import extra/undo { History }
 import widgets/toasts
 import ../picture/scene { Lens }
+import ../rules/chronicle
 import ../rules/crops { Date }
 import ../rules/estate { Estate, Layout }
-import ../rules/fields { FieldId }
+import ../rules/fields { Covers, FieldId }
 import ../rules/hedges
 import ../rules/hillside
 import ../rules/land { Plow }
@@ -109,16 +110,29 @@ pub fn set_bearing(bearing: Bearing, is_by_slider: Bool = false) {
   )
 }
 
+fn with_covers(covers: Covers) -> Estate {
+  (estate, year) = (state.world.farm.estate, state.world.farm.year)
+  taken = chronicle.names_taken(state.world.history, year, undoable_layouts())
+  estate.with_covers(covers, year: year, taken: taken)
+}
+
+// The steps can only be seen by undoing a copy of them.
+fn undoable_layouts() -> List<Layout> {
+  var steps = copy @undo_steps, layout = state.world.farm.estate.layout(), found = List<Layout>()
+  while steps.undo(edit layout) { found.push(layout) }
+  found
+}
+
 pub fn plant_hedge(path: [Vec2]) {
   var covers = state.world.farm.estate.fields.covers
   hedges.plant(edit covers, path)
-  change(state.world.farm.estate.with_covers(covers))
+  change(with_covers(covers))
 }
 
 pub fn grub_up(path: [Vec2]) {
   var covers = state.world.farm.estate.fields.covers
   hedges.grub_up(edit covers, path)
-  change(state.world.farm.estate.with_covers(covers))
+  change(with_covers(covers))
 }
 
 // Grubs up every hedge and puts the land down to grass, as one step. No field is left chosen, since
@@ -127,7 +141,7 @@ pub fn abandon() {
   var covers = state.world.farm.estate.fields.covers
   hedges.grub_up_all(edit covers)
   @chosen_place = no_choice
-  joined = state.world.farm.estate.with_covers(covers)
+  joined = with_covers(covers)
   change(Estate.new(joined.fields, joined.plans.map(plan => Plan { ..plan, pattern: :pasture })))
 }
 

@@ -20,21 +20,32 @@ pub fn lines_of(history: History) -> List<Line> {
   for at, change in history.changes {
     layouts.push(change.layout)
     if history.changes.get(at + 1)?.date.0 == change.date.0 { continue }
-    lines.push(Line { date: change.date, account: account_of(layouts) })
+    lines.push(Line { date: change.date, account: account_of(change.date.0, layouts) })
     layouts = [change.layout]
   }
 
   lines
 }
 
+// The list knows a field by its name. So a new field can't have one that has been used this year,
+// or that Undo could bring back with one of these layouts.
+pub fn names_taken(history: History, year: Size, undoable: [Layout]) -> List<Text> {
+  var taken = Set.of(undoable.flat_map(layout => layout.names()))
+  for count in history.count_before((year, 0))..=history.changes.size {
+    taken.extend(history.layout_after(count).names())
+  }
+
+  taken.into_list()
+}
+
 // The first layout is the one that the year began with.
-fn account_of(layouts: [Frozen<Layout>]) -> Text {
+fn account_of(year: Size, layouts: [Frozen<Layout>]) -> Text {
   (first, last) = (layouts[0], layouts[layouts.size - 1])
   var sentences = List<Text>()
   if is_any_cell_made(:hedge, layouts) { sentences.push("Hedges planted.") }
   if is_any_cell_made(:open, layouts) {
     if not last.covers.has(:hedge) and last.is_all_pasture() {
-      return ([only_ghosts] + plow_changes(layouts)).join(" ")
+      return ([only_ghosts] + plow_changes(year, layouts)).join(" ")
     }
 
     sentences.push("Hedges grubbed up.")
@@ -61,7 +72,7 @@ fn account_of(layouts: [Frozen<Layout>]) -> Text {
     new_fields
   }
 
-  sentences += plow_changes(layouts)
+  sentences += plow_changes(year, layouts)
 
   // A hedge that's grubbed up and planted again at the same moment can do this.
   if sentences.is_empty() { return "Fields given other names or crops." }
@@ -73,11 +84,11 @@ fn has_other_furrows(one: Plan, other: Plan) -> Bool {
 }
 
 // Fields whose plows changed in the same way share a sentence.
-fn plow_changes(layouts: [Frozen<Layout>]) -> List<Text> {
+fn plow_changes(year: Size, layouts: [Frozen<Layout>]) -> List<Text> {
   if layouts.all(layout => layout.plans.all(plan => plan.plow == :light)) { return [] }
   last = layouts[layouts.size - 1]
   var names = Map<Text, List<Text>>()
-  for field, first_plow in first_plows(layouts[0], last) {
+  for field, first_plow in first_plows(year, layouts[0], last) {
     plan = last.plans[field]
     plows = layouts.filter_map(layout => plan_named(plan.name, layout)?.plow)
     change = if first_plow != plan.plow {
@@ -93,19 +104,26 @@ fn plow_changes(layouts: [Frozen<Layout>]) -> List<Text> {
   names.map((change, fields) => "{listed(fields)} {change}.")
 }
 
-// The plow that each of the last fields began with. For a new one, it's what most of its ground
-// had.
-fn first_plows(first: Frozen<Layout>, last: Frozen<Layout>) -> List<Plow> {
-  known = last.plans.filter_map(plan => plan_named(plan.name, first)?.plow)
+// The plow that each of the last fields began the year with. For one that has no forebear then, as
+// when Undo brings it back, it's what most of its ground had.
+fn first_plows(year: Size, first: Frozen<Layout>, last: Frozen<Layout>) -> List<Plow> {
+  known = last.plans.filter_map(plan => forebear(plan, year, first)?.plow)
   if known.size == last.plans.size { return known }
 
   old_fields = Fields.survey(first.covers)
   grounds = Fields.survey(last.covers).cells_by_field()
   List.filled_by(grounds.size, field => {
-    if plan_named(last.plans[field].name, first) is some(plan) { return plan.plow }
+    if forebear(last.plans[field], year, first) is some(plan) { return plan.plow }
     plows = grounds[field].filter_map(cell => first.plans[try old_fields.field_of(cell)].plow)
     if 2 * plows.count(plow => plow == :heavy) > plows.size { :heavy } else { :light }
   })
+}
+
+// The field as the year began, or the one that it has been divided from since.
+fn forebear(plan: Plan, year: Size, first: Frozen<Layout>) -> Plan? {
+  if plan_named(plan.name, first) is some(before) { return before }
+  origin = try plan.origin
+  if origin.year == year { plan_named(origin.parent, first) } else { none }
 }
 
 fn listed(names: [Text]) -> Text {

@@ -5,7 +5,7 @@ import ./crops { Course, Date, course_count, course_of }
 import ./fields { Covers, FieldId, Fields }
 import ./grid { Cell }
 import ./names
-import ./plan { Plan, Plowing, cell_under }
+import ./plan { Origin, Plan, Plowing, cell_under }
 import ./route { Route }
 
 pub type Estate {
@@ -39,6 +39,8 @@ pub data Layout { covers: Covers, plans: List<Plan> }
 pub fn Estate.layout(self) -> Layout { Layout { covers: @fields.covers, plans: @plans } }
 
 pub fn Layout.estate(self) -> Estate { Estate.new(Fields.survey(@covers), @plans) }
+
+pub fn Layout.names(self) -> List<Text> { @plans.map(plan => plan.name) }
 
 pub fn Layout.is_all_pasture(self) -> Bool { @plans.all(plan => plan.pattern == :pasture) }
 
@@ -77,8 +79,9 @@ pub fn Estate.with_plan(self, field: FieldId, plan: Plan) -> Estate {
 }
 
 // The estate once its hedges have changed. Each field is plowed as most of its ground was before.
-// Where a field has been divided, the largest part keeps the name, and the others get new crops.
-pub fn Estate.with_covers(self, covers: Covers) -> Estate {
+// Where a field has been divided, the largest part keeps the name, and the others get new crops,
+// and names that aren't `taken`.
+pub fn Estate.with_covers(self, covers: Covers, year: Size = 0, taken: [Text] = []) -> Estate {
   claim result.fields.covers == covers
   claim every field, ground in result.fields.cells_by_field() {
     every other in @plans {
@@ -95,6 +98,11 @@ pub fn Estate.with_covers(self, covers: Covers) -> Estate {
       or result.plans[field].first_crop != @main_plan(ground).first_crop
   }
 
+  // A name that's taken is only ever kept, and never given to a new field.
+  claim every field, ground in result.fields.cells_by_field() {
+    result.plans[field] == @main_plan(ground) or not taken.has(result.plans[field].name)
+  }
+
   fields = Fields.survey(covers)
   cells = fields.cells_by_field()
   inherited = cells.map(ground => @main_plan(ground))
@@ -105,8 +113,10 @@ pub fn Estate.with_covers(self, covers: Covers) -> Estate {
     if name.is_empty() or used.has(name) { unnamed.push(field) } else { used.add(name) }
   }
 
+  used.extend(taken)
   for count, field in unnamed {
     edit plan = plans[field]
+    if plan.origin?.year != year { plan.origin = Origin { year, parent: plan.name } }
     plan.name = names.first_unused(used)
     plan.first_crop = (inherited[field].first_crop + 1 + count % (course_count - 1)) % course_count
     used.add(plan.name)

@@ -18,6 +18,10 @@ pub fn bearing_of(way: Vec2) -> Bearing {
   (way.x.atan2(-way.y) / tau * 360).round().to_int_clamped(-180, 180).floor_mod(360)
 }
 
+// A field was divided off in this year, from the one that then had this name, or from a part of it
+// that was just as new.
+pub data Origin { year: Size, parent: Text }
+
 // `first_crop` is the field's place in the rotation in the first year.
 pub data Plan {
   name: Text,
@@ -25,6 +29,7 @@ pub data Plan {
   bearing: Bearing,
   plow: Plow = :light,
   first_crop: Course = 0,
+  origin: Origin? = none,
 }
 
 pub type Plowing = (Pattern, Bearing, Plow)

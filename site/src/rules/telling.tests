@@ -66,7 +66,8 @@ fn Hill.join_or_divide(edit self, gap: Int) {
   covers[gaps[gap]] = if covers[gaps[gap]] == :open { :hedge } else { :open }
   old_names = List.filled_by(plots.size, plot => @plan(plot).name)
   old_numbers = copy @numbers
-  @change(@estate.with_covers(covers))
+  taken = chronicle.names_taken(@history, @date.0, @undo_steps.map(step => step.0))
+  @change(@estate.with_covers(covers, year: @date.0, taken: taken))
 
   // Whatever keeps the name of a field beside the gap is that field.
   for plot in 0..plots.size {
