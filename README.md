@@ -126,6 +126,9 @@ No two fields share a name, and a new one never gets a name that has been used t
 Undo could bring back. So the history lists it as new, even if it was joined a moment before.
 Planting and grubbing never change wild ground.
 
+**The section** shows a hedge wherever its line crosses one, even between two cells that only touch
+at a corner.
+
 **A drag** with the Plow tool steers the first field that it comes to. With any tool, a stroke
 that's broken off, as by a second finger, changes nothing.
 

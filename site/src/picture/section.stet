@@ -69,17 +69,15 @@ data Bush { foot: Vec2, top: Vec2, radius: F32 }
 fn Fit.bushes(self, farm: Farm) -> List<Bush> {
   run = @trench.to - @trench.from
   radius = min(0.9 * @size.x / @trench.meters() + 0.2 * @scale, 1.2 * @scale)
-  hedges.cells_along([@trench.from, @trench.to])
-    .filter(cell => farm.estate.fields.covers[cell] == :hedge)
-    .map(cell => {
-      column = (center_of(cell) - @trench.from).dot(run) / run.length_squared() * @size.x
-      foot = vec2(column, @row_of(meters(farm.land.soils[cell].height())) - 0.7 * radius)
-      Bush {
-        foot,
-        top: vec2(column, min(@row_of(bank_height(farm, cell) + 0.8), foot.y - 1)),
-        radius,
-      }
-    })
+  hedges.crossed_by(farm.estate.fields.covers, [@trench.from, @trench.to]).map(cell => {
+    column = (center_of(cell) - @trench.from).dot(run) / run.length_squared() * @size.x
+    foot = vec2(column, @row_of(meters(farm.land.soils[cell].height())) - 0.7 * radius)
+    Bush {
+      foot,
+      top: vec2(column, min(@row_of(bank_height(farm, cell) + 0.8), foot.y - 1)),
+      radius,
+    }
+  })
 }
 
 // A hedge keeps pace with the bank that gathers against it.

@@ -1,7 +1,7 @@
 // Plants hedges along a path and grubs them up again. Wild ground is never changed.
 import shading { Vec2, vec2 }
 import ./fields { Cover }
-import ./grid { Cell, Side, cell_count, neighbor }
+import ./grid { Cell, Side, cell_at, cell_count, column_of, neighbor, row_of }
 import ./plan { cell_under, center_of }
 
 // A hedge that ends within this many cells of a boundary is carried on to meet it.
@@ -27,6 +27,27 @@ pub fn cells_along(path: [Vec2]) -> List<Cell> {
   }
 
   cells
+}
+
+// The cells of hedge that a path crosses. Two cells that touch at a corner keep fields apart, so a
+// path that slips between them crosses both.
+pub fn crossed_by(covers: [Cover], path: [Vec2]) -> List<Cell> {
+  claim every cell in result { covers[cell] == :hedge }
+
+  under = cells_along(path)
+  var met = copy under
+  for step in 1..under.size {
+    flanks = flanks_of(under[step - 1], under[step])
+    if flanks.all(cell => covers[cell] != :open) { met.extend(flanks) }
+  }
+
+  met.filter(cell => covers[cell] == :hedge)
+}
+
+// The two cells that a step passes between, if it's a diagonal one.
+fn flanks_of(from: Cell, to: Cell) -> List<Cell> {
+  if column_of(from) == column_of(to) or row_of(from) == row_of(to) { return [] }
+  [(from, to), (to, from)].filter_map(((one, other)) => cell_at(column_of(one), row_of(other)))
 }
 
 // Nothing has changed, except that some cells which were `from` are now `to`.
