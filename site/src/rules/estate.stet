@@ -115,6 +115,9 @@ pub fn Estate.with_covers(self, covers: Covers, year: Size = 0, taken: [Text] = 
 
   used.extend(taken)
   for count, field in unnamed {
+    invariant every name in taken { used.has(name) }
+    invariant every at, given in plans { given == inherited[at] or not taken.has(given.name) }
+
     edit plan = plans[field]
     if plan.origin?.year != year { plan.origin = Origin { year, parent: plan.name } }
     plan.name = names.first_unused(used)
