@@ -185,6 +185,8 @@ These hold for any hedges, plans and soil.
 - After planting or grubbing, each field has the pattern, direction and plow that the most of its
   ground had, taken together. It has either the name and the crop of the old field that it takes
   after, or another crop. Picking that old field is only tested.
+- A new field never gets a name that's given as taken. That those are the names which have been used
+  that year, or which Undo could bring back, is only tested.
 - Every layout begins with the light plow in every field. While every field has it, planting and
   grubbing never bring in the heavy one. That choosing a pattern or a direction leaves the plow
   alone is only tested.
@@ -241,7 +243,8 @@ These hold for any hedges, plans and soil.
 - The proofs don't rule out a panic, or say how long anything takes. Indexes and sums that aren't
   proved safe are checked at run time, as is that each field has one plan, and that some pass goes
   over each cell.
-- Nothing is proved about the geometry, which is in floats, or about what's drawn.
+- Nothing is proved about the geometry, which is in floats, or about what's drawn, except that the
+  cells which the section picks for its hedges are all hedge.
 
 ## What's only tested
 
@@ -265,7 +268,14 @@ These hold for any hedges, plans and soil.
   hand in Chromium, on a server's CPU: about half a second at most, even with 150 changes. A first
   jump to Year 2,000 took 20 to 30 seconds, and left the page with 115 MB, or 200 with the changes.
   The heavy plow takes about as long as the light one.
-- What the list says, where its lines jump to, and that the chart is that of the date.
+- What the list says, where its lines jump to, and that the chart is that of the date. Random runs
+  of joins, divisions, flips and undoing are compared with a model that follows each field.
+- That zooming right out shows every cell, on screens of 1 to 4,000 pixels each way, and that the
+  picture fits the window.
+- That the section shows each hedge that it crosses, at any angle.
+- Which moves of the Direction slider are one step of Undo.
+- That a scroll by touch from any button, field or slider of the panel changes nothing. That's in
+  Chromium, with emulated touch, and hasn't been tried on a real phone.
 - What's kept for comparison, and how the ledger, the section and the rise and fall show it.
 - That each control asks for the right hedges and plans, that Undo puts back the last ones, and that
   starting over uses the untouched hill.
@@ -305,4 +315,5 @@ The page uses Stet's look, icons, gestures, zoom buttons, undo, menus, dialog, t
 shortcuts. It leaves out extra/zoomable's frame, which enlarges a finished picture where this one is
 drawn afresh at each zoom. It leaves out extra/panes, since a phone needs one column that scrolls,
 and extra/data_table, since the ledger is a few labeled figures with nothing to sort, and the
-history is a list of buttons in one order.
+history is a list of buttons in one order. Its sliders are the browser's, since widgets/range_slider
+has two thumbs.
