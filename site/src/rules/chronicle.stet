@@ -74,7 +74,7 @@ fn account_of(year: Size, layouts: [Frozen<Layout>]) -> Text {
 
   sentences += plow_changes(year, layouts)
 
-  // A hedge that's grubbed up and planted again at the same moment can do this.
+  // Grubbing up and replanting a hedge at one moment, and undoing both at another, can do this.
   if sentences.is_empty() { return "Fields given other names or crops." }
   sentences.join(" ")
 }
