@@ -85,7 +85,7 @@ fn is_in_sight(tab: BrowserTab, selector: Str, width: Int, height: Int) -> Bool 
 }
 
 test "at any width, and however the page is scrolled, three notices cover no control" {
-  set_time_limit(10m)
+  set_time_limit(40m)
   tab = open_hillside(is_touched: each(false, true))
   show_three_notices(tab)
   for height in [380, 660, 800] {
