@@ -1,10 +1,11 @@
 // What can and can't be done while changes lie ahead, and how they happen again.
 import shading { vec2 }
 import test_tabs { BrowserTab, css, wait }
-import ./looking {
-  arrive, choose_layout, color_at, date, drag, go_to, history_lines, ledger_figures, look,
-  open_paused, plow_for, set_out_for, tap,
-}
+import ./helpers/looking { color_at, look }
+import ./helpers/opening { choose_layout, open_paused }
+import ./helpers/pointing { drag, tap }
+import ./helpers/reading { date, history_lines, ledger_figures }
+import ./helpers/timing { arrive, go_to, plow_for, set_out_for }
 
 with test_tabs
 

@@ -1,9 +1,9 @@
 import shading { Camera2d, Vec2, vec2 }
 import test_tabs { BrowserTab, css, open_blank_tab, open_tab, role, wait }
-import ./looking {
-  color_at, contrast, drag, is_seen_near, look, open_hillside, plow_for, point_at, section_column,
-  start_drag, tap,
-}
+import ./helpers/looking { color_at, contrast, is_seen_near, look, section_column }
+import ./helpers/opening { open_hillside }
+import ./helpers/pointing { drag, point_at, start_drag, tap }
+import ./helpers/timing { plow_for }
 import ./picture/figures
 import ./picture/light { Sun }
 import ./picture/scene { Scene }

@@ -2,7 +2,9 @@
 import random
 import shading { Vec2, vec2 }
 import test_tabs { BrowserTab, css, open_tab, wait }
-import ./looking { drag, open_hillside, plow_for, tap }
+import ./helpers/opening { open_hillside }
+import ./helpers/pointing { drag, tap }
+import ./helpers/timing { plow_for }
 
 with test_tabs
 

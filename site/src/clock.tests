@@ -1,10 +1,12 @@
 // What pausing and choosing a pace do to the date and the soil, as the page shows them.
 import shading { vec2 }
 import test_tabs { BrowserTab, css, wait }
-import ./looking {
-  date, drag, is_seen_near, look, open_hillside, plow_for, start_on_bare_hill, tap,
-  teams_in_the_open,
-}
+import ./helpers/looking { is_seen_near, look, teams_in_the_open }
+import ./helpers/opening { open_hillside, start_on_bare_hill }
+import ./helpers/pointing { drag, tap }
+import ./helpers/reading { date }
+import ./helpers/tabbing { names_of }
+import ./helpers/timing { plow_for, run_for }
 import ./page/help { shortcut_keys }
 import ./rules/crops
 
@@ -16,12 +18,6 @@ const untouched: List<Text> = ["0.00 m", "0.00 m", "0%"]
 fn figures(tab: BrowserTab) -> List<Text> {
   wait(500ms)
   tab.texts(css(".figures dd"))
-}
-
-fn run_for(tab: BrowserTab, pace: Str, time: Duration) {
-  tab.click(pace)
-  wait(time)
-  tab.click("Pause")
 }
 
 test "trying a plan on the ghosts while paused, and undoing it, leaves them as they were" {
@@ -139,21 +135,6 @@ fn Pause.outlasts(self, use_control: fn(), starts_clock: Bool = false) -> Bool {
   // This closes whatever the control opened.
   @tab.press("escape")
   is_kept and date(@tab) == @date
-}
-
-// The name of each one that matches, which is found by going round the page with Tab.
-pub fn names_of(tab: BrowserTab, selector: Str) -> List<Text> {
-  var names = List<Text>()
-  for _ in 0..2 * tab.count(css("button, input, [tabindex]")) {
-    tab.press("tab")
-    focused = css("{selector}:focus")
-    if tab.count(focused) == 1 and not names.has(tab.name_of(focused)) {
-      names.push(tab.name_of(focused))
-    }
-  }
-
-  expect names.size == tab.count(css(selector))
-  names
 }
 
 test "during a pause, no button changes the date or the soil" {

@@ -1,16 +1,14 @@
 // Keeping a date for comparison, in the ledger, the section and the rise and fall.
 import shading { vec2 }
 import test_tabs { BrowserTab, css, wait }
-import ./looking {
-  Color, arrive, color_at, drag, go_to, history_lines, ledger_figures, look, open_paused, plow_for,
-  section_column,
-}
+import ./helpers/looking { Color, color_at, look, section_column }
+import ./helpers/opening { open_paused }
+import ./helpers/pointing { drag }
+import ./helpers/reading { history_lines, kept, ledger_figures, present }
+import ./helpers/tabbing { press_by_keys }
+import ./helpers/timing { go_to, go_to_301_by_keys, plow_for }
 
 with test_tabs
-
-pub fn present(tab: BrowserTab) -> List<Text> { tab.texts(css(".compared dd:not(.kept)")) }
-
-pub fn kept(tab: BrowserTab) -> List<Text> { tab.texts(css(".compared dd.kept")) }
 
 fn legend(tab: BrowserTab) -> Text { tab.texts(css(".legend")).join("") }
 
@@ -84,29 +82,6 @@ test "keeping takes the place of what was kept, has its own date's figures, and 
   tab.click("Change from here")
   tab.click("Yes, drop them")
   expect kept(tab) == in_7 and present(tab) != in_7
-}
-
-// Goes round the page with Tab, and presses Enter there.
-pub fn press_by_keys(tab: BrowserTab, label: Str) {
-  tab_to(tab, label)
-  tab.press("enter")
-}
-
-pub fn tab_to(tab: BrowserTab, label: Str) {
-  for _ in 0..50 {
-    if not tab.is_focused(label) { tab.press("tab") }
-  }
-
-  expect tab.is_focused(label)
-}
-
-pub fn go_to_301_by_keys(tab: BrowserTab) {
-  tab_to(tab, "Go to year")
-  for key in ["end", "backspace", "backspace", "backspace", "3", "0", "1", "enter"] {
-    tab.press(key)
-  }
-
-  arrive(tab)
 }
 
 fn is_laid_out_well(tab: BrowserTab, width: Int) -> Bool {

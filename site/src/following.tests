@@ -1,7 +1,11 @@
 // What following a team does to the date and the view, as the page shows them.
 import shading { vec2 }
 import test_tabs { BrowserTab, css, wait }
-import ./looking { color_at, date, look, open_hillside, plow_for, start_on_bare_hill, tap }
+import ./helpers/looking { color_at, look }
+import ./helpers/opening { open_hillside, start_on_bare_hill }
+import ./helpers/pointing { tap }
+import ./helpers/reading { date }
+import ./helpers/timing { plow_for }
 import ./rules/parishes { Parish }
 
 with test_tabs

@@ -1,8 +1,11 @@
 // The switch on a field's card, and what the heavy plow makes of the hill.
 import shading { vec2 }
 import test_tabs { BrowserTab, css, open_tab, wait }
-import ./comparing { go_to_301_by_keys, kept, present, press_by_keys, tab_to }
-import ./looking { drag, go_to, history_lines, ledger_figures, open_hillside, open_paused, tap }
+import ./helpers/opening { open_hillside, open_paused }
+import ./helpers/pointing { drag, tap }
+import ./helpers/reading { history_lines, kept, ledger_figures, present }
+import ./helpers/tabbing { press_by_keys, tab_to }
+import ./helpers/timing { go_to, go_to_301_by_keys }
 
 with test_tabs
 

@@ -1,9 +1,10 @@
 // The list of changes, as the page shows it.
 import shading { vec2 }
 import test_tabs { BrowserTab, css, wait }
-import ./looking {
-  arrive, chart, choose_layout, date, drag, go_to, history_lines, ledger_figures, open_paused, tap,
-}
+import ./helpers/opening { choose_layout, open_paused }
+import ./helpers/pointing { drag, tap }
+import ./helpers/reading { chart, date, history_lines, ledger_figures }
+import ./helpers/timing { arrive, go_to }
 
 with test_tabs
 

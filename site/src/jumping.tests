@@ -1,10 +1,11 @@
 // Going to a year, as the page shows it.
 import shading { vec2 }
 import test_tabs { BrowserTab, css, open_tab, wait }
-import ./looking {
-  chart, color_at, date, drag, go_to, history_lines, is_jumping, ledger_figures, look, open_paused,
-  plow_for, set_out_for,
-}
+import ./helpers/looking { color_at, look }
+import ./helpers/opening { open_paused, start_on_bare_hill }
+import ./helpers/pointing { drag }
+import ./helpers/reading { chart, date, history_lines, ledger_figures }
+import ./helpers/timing { go_to, is_jumping, plow_for, set_out_for }
 
 with test_tabs
 
@@ -92,7 +93,7 @@ test "a long jump shows its progress, and a pace or starting over stops it" {
   expect date(tab) == "Year 29, October" and not is_jumping(tab)
 
   set_out_for(tab, "2000")
-  looking.start_on_bare_hill(tab)
+  start_on_bare_hill(tab)
   wait(1s)
   expect date(tab) == "Year 1, March" and not is_jumping(tab)
 }
@@ -124,7 +125,7 @@ test "once Year 2,000 is reached, a return is a few steps, and later years come 
   go_to(tab, 2_010)
   expect date(tab) == "Year 2,010, October"
 
-  looking.start_on_bare_hill(tab)
+  start_on_bare_hill(tab)
   set_out_for(tab, "2010")
   expect tab.has_text(css(".travel [role=alert]"), "from 1 to 2,000.")
 }

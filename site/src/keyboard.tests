@@ -1,7 +1,9 @@
 // What someone who has only a keyboard can do on the map.
 import shading { vec2 }
 import test_tabs { BrowserTab, css, open_tab }
-import ./looking { color_at, drag, look, open_hillside }
+import ./helpers/looking { color_at, look }
+import ./helpers/opening { open_hillside }
+import ./helpers/pointing { drag }
 import ./page/tools { Tool }
 
 with test_tabs

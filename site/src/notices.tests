@@ -1,6 +1,7 @@
 // When the notices come, and where they're shown.
 import test_tabs { BrowserTab, css, wait }
-import ./looking { choose_layout, open_hillside, plow_for }
+import ./helpers/opening { choose_layout, open_hillside }
+import ./helpers/timing { plow_for }
 
 with test_tabs
 

@@ -1,7 +1,9 @@
 // A touch that scrolls the page changes nothing else.
 import test_tabs { BrowserTab, css, wait }
-import ./clock { names_of }
-import ./looking { choose_layout, history_lines, map, open_hillside, pixel_of }
+import ./helpers/opening { choose_layout, open_hillside }
+import ./helpers/pointing { map, pixel_of }
+import ./helpers/reading { history_lines }
+import ./helpers/tabbing { names_of }
 
 with test_tabs
 

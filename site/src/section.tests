@@ -1,7 +1,10 @@
 // The hedges that the section shows.
 import shading { vec2 }
 import test_tabs { BrowserTab }
-import ./looking { drag, go_to, look, open_paused, section_column }
+import ./helpers/looking { look, section_column }
+import ./helpers/opening { open_paused }
+import ./helpers/pointing { drag }
+import ./helpers/timing { go_to }
 
 with test_tabs
 

@@ -1,7 +1,10 @@
 // When Start over asks first, and what each answer does.
 import shading { vec2 }
 import test_tabs { BrowserTab, css, wait }
-import ./looking { choose_layout, date, drag, open_hillside, plow_for, tap }
+import ./helpers/opening { choose_layout, open_hillside }
+import ./helpers/pointing { drag, tap }
+import ./helpers/reading { date }
+import ./helpers/timing { plow_for }
 
 with test_tabs
 

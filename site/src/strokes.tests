@@ -1,18 +1,11 @@
 // What a stroke on the map does, however it begins and ends.
 import shading { vec2 }
-import test_tabs { BrowserTab, css, open_blank_tab, open_tab }
-import ./looking { drag }
+import test_tabs { BrowserTab, css, open_tab }
+import ./helpers/opening { open_on_phone }
+import ./helpers/pointing { drag }
 import ./page/tools { Tool }
 
 with test_tabs
-
-fn open_on_phone() -> BrowserTab {
-  tab = open_blank_tab()
-  tab.add_touch_screen()
-  tab.resize(390, 800)
-  tab.visit("/")
-  tab
-}
 
 test "a pinch whose first finger slips leaves the section where it was" {
   set_time_limit(10m)

@@ -1,7 +1,9 @@
 // Which moves of the Direction slider are one change, for Undo.
 import random
 import test_tabs { BrowserTab, css, wait }
-import ./looking { go_to, history_lines, open_paused, set_out_for }
+import ./helpers/opening { open_paused }
+import ./helpers/reading { history_lines }
+import ./helpers/timing { go_to, set_out_for }
 
 with test_tabs
 

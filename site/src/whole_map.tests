@@ -1,7 +1,10 @@
 // Zoomed right out, the whole map is in view.
 import shading { vec2 }
 import test_tabs { BrowserTab, css, open_blank_tab }
-import ./looking { color_at, history_lines, look, map, open_paused, start_on_bare_hill, tap }
+import ./helpers/looking { color_at, look }
+import ./helpers/opening { open_paused, start_on_bare_hill }
+import ./helpers/pointing { map, tap }
+import ./helpers/reading { history_lines }
 
 with test_tabs
 
