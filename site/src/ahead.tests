@@ -2,10 +2,10 @@
 import shading { vec2 }
 import test_tabs { BrowserTab, css, wait }
 import ./helpers/looking { color_at, look }
-import ./helpers/opening { choose_layout, open_paused }
+import ./helpers/opening { bare_hill, choose_layout, open_paused }
 import ./helpers/pointing { drag, tap }
-import ./helpers/reading { date, history_lines, ledger_figures }
-import ./helpers/timing { arrive, go_to, plow_for, set_out_for }
+import ./helpers/reading { chosen_name, date, history_lines, is_following, ledger_figures }
+import ./helpers/timing { arrive, go_to, plow_for, run_for, set_out_for }
 
 with test_tabs
 
@@ -78,10 +78,10 @@ test "while a change lies ahead nothing can be changed, and it happens again at 
   look(tab)
   expect date(tab).starts_with("Year 331,") and history_lines(tab) == ["Year 301 {ghosts}"]
   expect ledger_figures(tab)[..2] == ["1.97 m", "2.32 m"] and tab.count(css(".toast")) == 0
-  expect color_at(tab, 200.0, 20.0).is_green() and tab.texts(css(".field h2")) == ["Upper Linch"]
+  expect color_at(tab, 200.0, 20.0).is_green() and chosen_name(tab) == "Upper Linch"
 
   tab.click("Undo")
-  expect tab.texts(css(".field h2")) == ["Hanging Close"]
+  expect chosen_name(tab) == "Hanging Close"
   expect history_lines(tab)[1..] == [
     "Year 331 Hedges planted. Upper Linch went from pasture to one-way furrows at 90°. "
       + "11 fields are new.",
@@ -139,17 +139,11 @@ test "dropping keeps the earlier changes, and the next turn of the slider is a s
   expect history_lines(tab) == ["Year 2 Hanging Close turned from 90° to 91°."]
 }
 
-fn is_following(tab: BrowserTab) -> Bool {
-  tab.attribute("Follow a team", "aria-pressed") == "true"
-}
-
 test "following stops at the pasture that lies ahead, and ends there" {
   set_time_limit(10m)
-  tab = open_paused(layout: "A bare hill to hedge")
+  tab = open_paused(layout: bare_hill)
   go_to(tab, 2)
-  tab.click("Furrows")
-  wait(20s)
-  tab.click("Pause")
+  run_for(tab, "Furrows", 20s)
   tab.click("Pasture")
   go_to(tab, 2)
   expect tab.attribute("Ridges", "aria-pressed") == "true"
@@ -163,7 +157,7 @@ test "following stops at the pasture that lies ahead, and ends there" {
 
 test "following ends at pasture that's plowed up again within the same frame" {
   set_time_limit(10m)
-  tab = open_paused(layout: "A bare hill to hedge")
+  tab = open_paused(layout: bare_hill)
   go_to(tab, 9)
   tab.click("Pasture")
   tab.click("Furrows")

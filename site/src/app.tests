@@ -1,12 +1,11 @@
-import shading { Camera2d, Vec2, vec2 }
-import test_tabs { BrowserTab, css, open_blank_tab, open_tab, role, wait }
-import ./helpers/looking { color_at, contrast, is_seen_near, look, section_column }
-import ./helpers/opening { open_hillside }
-import ./helpers/pointing { drag, point_at, start_drag, tap }
+import shading { vec2 }
+import test_tabs { css, open_tab, role, wait }
+import ./helpers/looking { color_at, contrast, is_seen_near, look, section_column, whole_map_scene }
+import ./helpers/opening { bare_hill, choose_layout, open_hillside, open_on_phone, open_paused }
+import ./helpers/pointing { drag, name_at, point_at, start_drag, tap }
+import ./helpers/reading { accounts, chosen_name, ledger_figures }
 import ./helpers/timing { plow_for }
 import ./picture/figures
-import ./picture/light { Sun }
-import ./picture/scene { Scene }
 import ./rules/crops
 import ./rules/farm { Farm }
 import ./rules/hillside
@@ -31,14 +30,7 @@ test "oxen are seen at their plows, sheep in the pasture and roofs in the hamlet
   tab = open_hillside()
   look(tab)
   estate = Parish.patchwork.estate()
-  scene = Scene {
-    camera: Camera2d { top_left: Vec2.zero(), size: hillside.size },
-    pixel: 1,
-    sun: Sun.new(0, 45),
-    lens: :seasons,
-    season: 0.42 + 0.3 / 50,
-    seconds: 0.3,
-  }
+  scene = whole_map_scene(0.42 + 0.3 / 50, seconds: 0.3)
 
   team = figures.teams(estate, 0, scene).first_where(it => it.at.x < 80 and 20 < it.at.y < 50)
     else panic("no team")
@@ -153,11 +145,6 @@ test "the map is drawn again after the browser takes its GPU away" {
   expect color_at(tab, 248.0, 8.0).is_green() and tab.texts(css(".date strong")) == ["Year 21"]
 }
 
-fn name_at(tab: BrowserTab, at: Vec2) -> Text {
-  tap(tab, at)
-  tab.texts(css(".field h2")).join("")
-}
-
 test "a hedge that's drawn springs up and divides its field, until it's undone" {
   set_time_limit(10m)
   tab = open_hillside()
@@ -180,10 +167,7 @@ test "a hedge that's drawn springs up and divides its field, until it's undone" 
 
 test "a ring that's drawn with a small gap springs up whole, and is a field of its own" {
   set_time_limit(10m)
-  tab = open_hillside()
-  tab.click("Pause")
-  tab.click("Start over")
-  tab.click("A bare hill to hedge")
+  tab = open_paused(layout: bare_hill)
   tab.click("Bare soil")
   tab.click("Hedge")
   start_drag(tab, vec2(128.5, 70.5), vec2(150.5, 70.5))
@@ -278,14 +262,14 @@ test "the section shows deep topsoil above a hedge, and bare chalk below it" {
 test "the ledger shows the land changing, and no soil lost" {
   set_time_limit(10m)
   tab = open_hillside()
-  accounts: List<Text> = ["1,791,609,456 units", "0 lost", "87,154,717,261 units", "0 lost"]
-  expect tab.texts(css(".figures dd")) == ["0.00 m", "0.00 m", "0%"]
-  expect tab.texts(css(".accounts dd")) == accounts
-  expect tab.texts(css(".harvest strong")) == ["100%"] and tab.is_visible("yields 100%")
+  whole: List<Text> = ["1,791,609,456 units", "0 lost", "87,154,717,261 units", "0 lost"]
+  expect ledger_figures(tab) == ["0.00 m", "0.00 m", "0%", "100%"]
+  expect accounts(tab) == whole
+  expect tab.is_visible("yields 100%")
 
   plow_for(tab, 100)
   wait(500ms)
-  expect tab.texts(css(".accounts dd")) == accounts
+  expect accounts(tab) == whole
   expect tab.has_text(css(".toasts"), "The plow has reached the chalk")
 
   // The same years, plowed here without the page.
@@ -295,9 +279,8 @@ test "the ledger shows the land changing, and no soil lost" {
   tally = Tally.of(farm)
   (bank, cut) = (F64(tally.highest_rise) / 100_000.0, F64(tally.deepest_fall) / 100_000.0)
   expect 0.5 < bank < cut and 0 < tally.chalk and tally.harvest < 100
-  expect tab.texts(css(".figures dd"))
-    == ["{bank.to_fixed(2)} m", "{cut.to_fixed(2)} m", "{tally.chalk}%"]
-  expect tab.texts(css(".harvest strong")) == ["{tally.harvest}%"]
+  expect ledger_figures(tab)
+    == ["{bank.to_fixed(2)} m", "{cut.to_fixed(2)} m", "{tally.chalk}%", "{tally.harvest}%"]
   expect tab.is_visible("yields {tally.yields[3]}%")
 }
 
@@ -324,8 +307,7 @@ test "starting over goes back to the first year, with other hedges" {
   set_time_limit(10m)
   tab = open_hillside()
   plow_for(tab, 20)
-  tab.click("Start over")
-  tab.click("A bare hill to hedge")
+  choose_layout(tab, bare_hill)
   expect tab.texts(css(".date strong")) == ["Year 1"]
   expect name_at(tab, vec2(30, 30)) == name_at(tab, vec2(230, 120))
 }
@@ -336,7 +318,7 @@ test "the keyboard can pause, choose a field and open the help" {
   tab.press("1")
   tab.press("n")
   expect tab.attribute("Pause", "aria-pressed") == "true"
-  expect tab.texts(css(".field h2")) == ["Middle Linch"]
+  expect chosen_name(tab) == "Middle Linch"
   tab.press("?")
   expect tab.is_visible("Choose the next field")
   for control in [
@@ -355,10 +337,7 @@ test "the keyboard can pause, choose a field and open the help" {
 
 test "on a phone the page fits, a finger draws a hedge, and two fingers zoom without drawing" {
   set_time_limit(10m)
-  tab = open_blank_tab()
-  tab.add_touch_screen()
-  tab.resize(390, 800)
-  tab.visit("/")
+  tab = open_on_phone()
   expect not tab.overflows_horizontally(css("html"))
   tab.tap("Hedge")
   tab.finger_down(css(".surface"), 150.0, 180.0)
@@ -378,7 +357,7 @@ test "clicking and typing at random breaks nothing" {
   set_time_limit(10m)
   tab = open_tab("/")
   tab.run_random_steps(40)
-  expect tab.texts(css(".accounts dd")).count(text => text == "0 lost") == 2
+  expect accounts(tab).count(text => text == "0 lost") == 2
 }
 
 test "a browser without WebGPU is told so" {

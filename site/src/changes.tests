@@ -1,9 +1,10 @@
 // What the controls ask of the estate. No claim reaches these, since they're handlers of the page.
 import random
 import shading { Vec2, vec2 }
-import test_tabs { BrowserTab, css, open_tab, wait }
-import ./helpers/opening { open_hillside }
+import test_tabs { BrowserTab, css, open_tab }
+import ./helpers/opening { choose_layout, open_hillside, patchwork }
 import ./helpers/pointing { drag, tap }
+import ./helpers/reading { date, settled_figures }
 import ./helpers/timing { plow_for }
 
 with test_tabs
@@ -19,11 +20,6 @@ fn plan_at(tab: BrowserTab, at: Vec2) -> Text {
 // These are north and south in one field, and then in the field to its west.
 fn plans(tab: BrowserTab) -> List<Text> {
   [vec2(200, 30), vec2(200, 60), vec2(130, 15)].map(at => plan_at(tab, at))
-}
-
-fn date_and_ledger(tab: BrowserTab) -> List<Text> {
-  wait(500ms)
-  tab.texts(css(".date > *")) + tab.texts(css(".figures dd"))
 }
 
 test "each change alters just its own fields, and Undo takes them back in turn, but not the soil" {
@@ -45,12 +41,12 @@ test "each change alters just its own fields, and Undo takes them back in turn, 
   expect replanned == [starveacre, "Mill Furlong, Ridges, 85", linch]
 
   plow_for(tab, 20)
-  at_pause = date_and_ledger(tab)
+  at_pause = (settled_figures(tab), date(tab))
   tab.click("Leave only ghosts")
   expect plans(tab).all(plan => plan.contains("Pasture"))
   for earlier in [replanned, divided, first] {
     tab.click("Undo")
-    expect plans(tab) == earlier and date_and_ledger(tab) == at_pause
+    expect plans(tab) == earlier and (settled_figures(tab), date(tab)) == at_pause
   }
 
   expect tab.is_disabled("Undo")
@@ -64,8 +60,7 @@ test "giving pasture a direction plows it up, and starting over leaves nothing t
   drag(tab, vec2(20, 116), vec2(20, 128))
   expect plan_at(tab, vec2(20, 125)).ends_with("Ridges, 180") and tab.is_enabled("Undo")
 
-  tab.click("Start over")
-  tab.click("A patchwork parish")
+  choose_layout(tab, patchwork)
   tab.click("Yes, start over")
   expect plan_at(tab, vec2(20, 125)).ends_with("Pasture, 90") and tab.is_disabled("Undo")
 }

@@ -2,9 +2,9 @@
 import shading { vec2 }
 import test_tabs { BrowserTab, css, wait }
 import ./helpers/looking { is_seen_near, look, teams_in_the_open }
-import ./helpers/opening { open_hillside, start_on_bare_hill }
+import ./helpers/opening { bare_hill, open_hillside, open_paused }
 import ./helpers/pointing { drag, tap }
-import ./helpers/reading { date }
+import ./helpers/reading { accounts, date, ledger_figures, settled_figures }
 import ./helpers/tabbing { names_of }
 import ./helpers/timing { plow_for, run_for }
 import ./page/help { shortcut_keys }
@@ -12,13 +12,7 @@ import ./rules/crops
 
 with test_tabs
 
-const untouched: List<Text> = ["0.00 m", "0.00 m", "0%"]
-
-// The ledger is a little behind the soil, so this waits for it.
-fn figures(tab: BrowserTab) -> List<Text> {
-  wait(500ms)
-  tab.texts(css(".figures dd"))
-}
+const untouched: List<Text> = ["0.00 m", "0.00 m", "0%", "100%"]
 
 test "trying a plan on the ghosts while paused, and undoing it, leaves them as they were" {
   set_time_limit(10m)
@@ -26,31 +20,30 @@ test "trying a plan on the ghosts while paused, and undoing it, leaves them as t
   plow_for(tab, 200)
   tab.click("Leave only ghosts")
   plow_for(tab, 20)
-  at_pause = figures(tab)
+  at_pause = settled_figures(tab)
   expect at_pause[0] == "1.61 m"
 
   tap(tab, vec2(130, 48))
   tab.click("One way")
-  expect figures(tab) == at_pause
+  expect settled_figures(tab) == at_pause
   tab.click("Undo")
-  expect figures(tab) == at_pause
+  expect settled_figures(tab) == at_pause
 }
 
 test "starting over while paused gives the untouched hill, which is plowed once the clock runs" {
   set_time_limit(10m)
-  tab = open_hillside()
-  tab.click("Pause")
-  start_on_bare_hill(tab)
-  expect figures(tab) == untouched
+  tab = open_paused(layout: bare_hill)
+  expect settled_figures(tab) == untouched
 
   tab.click("Pasture")
   plow_for(tab, 20)
-  expect figures(tab) == untouched and date(tab) == "Year 21, March"
+  expect settled_figures(tab) == untouched and date(tab) == "Year 21, March"
   tab.click("Ridges")
-  expect figures(tab) == untouched
+  expect settled_figures(tab) == untouched
 
   run_for(tab, "Years", 200ms)
-  expect figures(tab) == ["0.03 m", "0.03 m", "0%"] and date(tab) == "Year 21, March"
+  expect settled_figures(tab) == ["0.03 m", "0.03 m", "0%", "100%"]
+    and date(tab) == "Year 21, March"
 }
 
 test "a pause just after following a team finds the date already in the autumn" {
@@ -71,11 +64,11 @@ test "following a team doesn't go on to the autumn while paused" {
   tab = open_hillside()
   tab.click("Follow a team")
   run_for(tab, "Years", 13s)
-  at_pause = (figures(tab), date(tab))
+  at_pause = (settled_figures(tab), date(tab))
   expect date(tab).ends_with("June")
 
   tab.click("Bare soil")
-  expect (figures(tab), date(tab)) == at_pause
+  expect (settled_figures(tab), date(tab)) == at_pause
 }
 
 test "slowing to Furrows stays in the same year, and shows that year's teams" {
@@ -88,10 +81,10 @@ test "slowing to Furrows stays in the same year, and shows that year's teams" {
   var season: F32 = 0.42 + 5.2 / 50
   for year in 102..=105 {
     run_for(tab, "Years", 300ms)
-    at_pause = figures(tab)
+    at_pause = settled_figures(tab)
     expect date(tab) == "Year {year}, April"
     run_for(tab, "Furrows", 200ms)
-    expect date(tab) == "Year {year}, April" and figures(tab) == at_pause
+    expect date(tab) == "Year {year}, April" and settled_figures(tab) == at_pause
 
     season += 0.3 / 50 + 0.2 / 200
     teams = teams_in_the_open(crops.course_of(year - 1), season)
@@ -103,21 +96,14 @@ test "slowing to Furrows stays in the same year, and shows that year's teams" {
 
 // No claim stops page/state.stet from assigning another world. So the tests below try every control
 // there is, and find them on the page or in the list of shortcuts, so as to try any new one too.
-data Pause { tab: BrowserTab, date: Text, ledger: List<Text> }
-
-// The present figures are shown in one of two ways, by whether a date is kept for comparison.
-fn ledger_of(tab: BrowserTab) -> List<Text> {
-  compared = tab.texts(css(".compared dd:not(.kept)"))
-  present = if compared.is_empty() { tab.texts(css(".figures dd")) } else { compared[1..4] }
-  present + tab.texts(css(".accounts dd"))
-}
+data Pause { tab: BrowserTab, date: Text, figures: List<Text>, accounts: List<Text> }
 
 // In March some teams are at work, so not even following one moves the date.
 fn pause_after_20_years() -> Pause {
   tab = open_hillside()
   plow_for(tab, 20)
-  expect figures(tab) != untouched and date(tab) == "Year 21, March"
-  Pause { tab, date: date(tab), ledger: ledger_of(tab) }
+  expect settled_figures(tab)[0] != untouched[0] and date(tab) == "Year 21, March"
+  Pause { tab, date: date(tab), figures: ledger_figures(tab), accounts: accounts(tab) }
 }
 
 // Uses a control while all of them are enabled. One that starts the clock is given no time to run.
@@ -129,8 +115,8 @@ fn Pause.outlasts(self, use_control: fn(), starts_clock: Bool = false) -> Bool {
 
   use_control()
   if starts_clock { @tab.click("Pause") }
-  wait(500ms)
-  is_kept = date(@tab) == @date and ledger_of(@tab) == @ledger
+  is_kept =
+    settled_figures(@tab) == @figures and accounts(@tab) == @accounts and date(@tab) == @date
 
   // This closes whatever the control opened.
   @tab.press("escape")

@@ -1,6 +1,7 @@
 // Keeping a date for comparison, in the ledger, the section and the rise and fall.
 import shading { vec2 }
 import test_tabs { BrowserTab, css, wait }
+import ./helpers/fitting { is_laid_out_well, window }
 import ./helpers/looking { Color, color_at, look, section_column }
 import ./helpers/opening { open_paused }
 import ./helpers/pointing { drag }
@@ -84,19 +85,6 @@ test "keeping takes the place of what was kept, has its own date's figures, and 
   expect kept(tab) == in_7 and present(tab) != in_7
 }
 
-fn is_laid_out_well(tab: BrowserTab, width: Int) -> Bool {
-  boxes = tab.bounding_boxes(
-    css(".compared :is(dt, dd, p), aside button, aside input, .travel label, .key.kept, .key.start")
-  )
-
-  for later, box in boxes {
-    if box.x < 0.0 or box.x + box.width > F64(width) { return false }
-    if boxes[..later].any(other => other.overlaps(box)) { return false }
-  }
-
-  ["html", "aside", ".compared", ".keeping"].all(it => not tab.overflows_horizontally(css(it)))
-}
-
 test "on a phone and by the keys alone, one hill is compared with another, and then forgotten" {
   set_time_limit(10m)
   tab = open_paused()
@@ -108,9 +96,12 @@ test "on a phone and by the keys alone, one hill is compared with another, and t
   go_to_301_by_keys(tab)
   expect present(tab) == ["Year 301, October", "1.33 m", "2.02 m", "19%", "90%"]
   expect kept(tab) == in_301 and tab.is_visible(css(".key.kept"))
+  parts =
+    ".compared :is(dt, dd, p), aside :is(button, input), .travel label, .key:is(.kept, .start)"
+  holders = ["html", "aside", ".compared", ".keeping"]
   for width in [320, 701, 1280, 390] {
     tab.resize(width, 800)
-    expect is_laid_out_well(tab, width)
+    expect is_laid_out_well(tab, parts, window(width, 800), holders: holders)
   }
 
   press_by_keys(tab, "Rise and fall")

@@ -2,17 +2,13 @@
 import shading { vec2 }
 import test_tabs { BrowserTab, css, wait }
 import ./helpers/looking { color_at, look }
-import ./helpers/opening { open_hillside, start_on_bare_hill }
+import ./helpers/opening { bare_hill, choose_layout, open_hillside, open_paused }
 import ./helpers/pointing { tap }
-import ./helpers/reading { date }
+import ./helpers/reading { date, is_following }
 import ./helpers/timing { plow_for }
 import ./rules/parishes { Parish }
 
 with test_tabs
-
-fn is_following(tab: BrowserTab) -> Bool {
-  tab.attribute("Follow a team", "aria-pressed") == "true"
-}
 
 // The view closes in on a team, so that even one white ox covers several points near its middle.
 fn shows_team(tab: BrowserTab) -> Bool {
@@ -24,9 +20,7 @@ fn shows_team(tab: BrowserTab) -> Bool {
 
 test "on the bare hill, following goes straight to a team, and on to the next year's" {
   set_time_limit(10m)
-  tab = open_hillside()
-  tab.click("Pause")
-  start_on_bare_hill(tab)
+  tab = open_paused(layout: bare_hill)
   tab.click("Follow a team")
   wait(1s)
   expect date(tab) == "Year 2, December" and shows_team(tab)
@@ -36,9 +30,7 @@ test "on the bare hill, following goes straight to a team, and on to the next ye
 
 test "following in a November with no team at work goes on to that year's first" {
   set_time_limit(10m)
-  tab = open_hillside()
-  tab.click("Pause")
-  start_on_bare_hill(tab)
+  tab = open_paused(layout: bare_hill)
   tab.click("Furrows")
   wait(140s)
   expect date(tab) == "Year 2, November"
@@ -102,7 +94,7 @@ test "starting over ends the following, and shows the whole map" {
   tab.click("Follow a team")
   wait(1s)
   expect is_following(tab) and tab.is_enabled("Zoom out")
-  start_on_bare_hill(tab)
+  choose_layout(tab, bare_hill)
   wait(1s)
   expect date(tab) == "Year 1, March" and not is_following(tab) and tab.is_disabled("Zoom out")
 }
@@ -112,7 +104,7 @@ type Grassing = pasture_button | undo | ghosts
 test "however the last plowed field goes down to grass, the following ends for good" {
   set_time_limit(10m)
   tab = open_hillside()
-  start_on_bare_hill(tab)
+  choose_layout(tab, bare_hill)
   tab.click("Pasture")
   for way in Grassing.all {
     for pace in ["Pause", "Furrows", "Years"] {
@@ -152,8 +144,7 @@ test "however the view was moved, starting over shows the whole map" {
       tab.click(button)
       wait(200ms)
       expect tab.is_enabled("Zoom out")
-      tab.click("Start over")
-      tab.click(parish.label)
+      choose_layout(tab, parish.label)
       wait(200ms)
       expect date(tab) == "Year 1, March" and not is_following(tab) and tab.is_disabled("Zoom out")
     }

@@ -1,16 +1,18 @@
 // The switch on a field's card, and what the heavy plow makes of the hill.
 import shading { vec2 }
-import test_tabs { BrowserTab, css, open_tab, wait }
-import ./helpers/opening { open_hillside, open_paused }
+import test_tabs { BrowserTab, css, open_tab }
+import ./helpers/fitting { are_inside, is_laid_out_well }
+import ./helpers/opening { bare_hill, open_hillside, open_paused }
 import ./helpers/pointing { drag, tap }
-import ./helpers/reading { history_lines, kept, ledger_figures, present }
+import ./helpers/reading {
+  chosen_name, history_lines, kept, ledger_figures, present, settled_figures,
+}
 import ./helpers/tabbing { press_by_keys, tab_to }
 import ./helpers/timing { go_to, go_to_301_by_keys }
 
 with test_tabs
 
 const switch = "Heavy plow"
-const bare_hill = "A bare hill to hedge"
 
 fn figures_in(tab: BrowserTab, year: Int) -> List<Text> {
   go_to(tab, year)
@@ -21,7 +23,7 @@ fn figures_in(tab: BrowserTab, year: Int) -> List<Text> {
 fn fields_switched_on(tab: BrowserTab) -> List<Text> {
   var seen = List<Text>(), heavy = List<Text>()
   loop {
-    name = tab.texts(css(".field h2")).join("")
+    name = chosen_name(tab)
     if seen.has(name) { return heavy.sorted() }
     seen.push(name)
     if tab.is_checked(switch) { heavy.push(name) }
@@ -71,8 +73,7 @@ test "a flip in Year 101 lies ahead of Year 51, and Undo takes it back" {
   tab = open_paused(layout: bare_hill)
   go_to(tab, 101)
   tab.click(switch)
-  wait(500ms)
-  expect ledger_figures(tab) == ["0.64 m", "0.67 m", "1%", "97%"]
+  expect settled_figures(tab) == ["0.64 m", "0.67 m", "1%", "97%"]
   expect figures_in(tab, 201) == ["0.82 m", "1.03 m", "5%", "95%"]
 
   go_to(tab, 51)
@@ -110,22 +111,10 @@ test "each field has its own switch, which its parts keep, and a join goes by th
   tab.click("Plow")
   for at in [vec2(102, 48), vec2(130, 48)] {
     tap(tab, at)
-    expect tab.texts(css(".field h2")) == ["Hanging Close"] and not tab.is_checked(switch)
+    expect chosen_name(tab) == "Hanging Close" and not tab.is_checked(switch)
   }
 
   expect history_lines(tab).is_empty()
-}
-
-fn is_card_laid_out_well(tab: BrowserTab) -> Bool {
-  card = tab.bounding_box(css(".field"))
-  boxes = tab.bounding_boxes(css(".field :is(h2, .note, button, svg, label)"))
-  for later, box in boxes {
-    if box.x < card.x or box.x + box.width > card.x + card.width { return false }
-    if box.y < card.y or box.y + box.height > card.y + card.height { return false }
-    if boxes[..later].any(other => other.overlaps(box)) { return false }
-  }
-
-  ["html", ".field", ".plow"].all(it => not tab.overflows_horizontally(css(it)))
 }
 
 test "on a phone and by the keys alone, the switch goes on, and starting over puts it off" {
@@ -134,16 +123,18 @@ test "on a phone and by the keys alone, the switch goes on, and starting over pu
   tab.resize(390, 800)
   tab_to(tab, switch)
   tab.press("space")
-  expect tab.is_checked(switch) and tab.texts(css(".field h2")) == ["Hanging Close"]
+  expect tab.is_checked(switch) and chosen_name(tab) == "Hanging Close"
   for width in [320, 701, 1280, 390] {
     tab.resize(width, 800)
-    expect is_card_laid_out_well(tab)
+    (card, parts) = (tab.bounding_box(css(".field")), ".field :is(h2, .note, button, svg, label)")
+    expect are_inside(tab, parts, card)
+    expect is_laid_out_well(tab, parts, card, holders: ["html", ".field", ".plow"])
   }
 
   press_by_keys(tab, "Start over")
   tab.press("enter")
   press_by_keys(tab, "Yes, start over")
-  expect not tab.is_checked(switch) and tab.texts(css(".field h2")) == ["Hanging Close"]
+  expect not tab.is_checked(switch) and chosen_name(tab) == "Hanging Close"
   go_to_301_by_keys(tab)
   expect ledger_figures(tab) == ["1.97 m", "2.32 m", "25%", "85%"]
 }

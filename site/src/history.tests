@@ -1,22 +1,20 @@
 // The list of changes, as the page shows it.
 import shading { vec2 }
-import test_tabs { BrowserTab, css, wait }
-import ./helpers/opening { choose_layout, open_paused }
+import test_tabs { BrowserTab, css }
+import ./helpers/opening { bare_hill, choose_layout, open_paused }
 import ./helpers/pointing { drag, tap }
-import ./helpers/reading { chart, date, history_lines, ledger_figures }
-import ./helpers/timing { arrive, go_to }
+import ./helpers/reading { chart, chosen_name, date, history_lines, ledger_figures }
+import ./helpers/timing { arrive, go_to, run_for }
 
 with test_tabs
 
 test "a line goes to just after its year's last change, where overdue plowing still waits" {
   set_time_limit(10m)
-  tab = open_paused(layout: "A bare hill to hedge")
+  tab = open_paused(layout: bare_hill)
   expect history_lines(tab).is_empty() and tab.has_text(css(".history"), "Nothing has been changed")
   tab.click("Pasture")
   go_to(tab, 3)
-  tab.click("Furrows")
-  wait(60s)
-  tab.click("Pause")
+  run_for(tab, "Furrows", 60s)
   tab.click("Ridges")
   lines: List<Text> = [
     "Year 1 Upper Linch went from ridges to pasture.",
@@ -67,13 +65,7 @@ fn divide_hanging_close(tab: BrowserTab) -> Text {
   tab.click("Hedge")
   drag(tab, vec2(110.5, 40.5), vec2(110.5, 57.5))
   tap(tab, vec2(102, 48))
-  tab.texts(css(".field h2")).join("")
-}
-
-fn let_pass(tab: BrowserTab, time: Duration) {
-  tab.click("Furrows")
-  wait(time)
-  tab.click("Pause")
+  chosen_name(tab)
 }
 
 test "a part that's divided off after a join is listed as new, and then its flip is" {
@@ -83,12 +75,12 @@ test "a part that's divided off after a join is listed as new, and then its flip
   tab.click("Heavy plow")
   go_to(tab, 11)
   join_peasecroft_to_cuckoo_pen(tab)
-  let_pass(tab, between_steps)
+  run_for(tab, "Furrows", between_steps)
   name = divide_hanging_close(tab)
   line = "Year 11 Hedges planted. Hedges grubbed up. {name} is new, in one-way furrows at 90°."
   expect history_lines(tab)[1..] == [line]
 
-  let_pass(tab, between_steps)
+  run_for(tab, "Furrows", between_steps)
   tab.click("Heavy plow")
   expect history_lines(tab)[1..] == ["{line} {name} went to the light plow."]
 }

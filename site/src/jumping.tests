@@ -2,9 +2,9 @@
 import shading { vec2 }
 import test_tabs { BrowserTab, css, open_tab, wait }
 import ./helpers/looking { color_at, look }
-import ./helpers/opening { open_paused, start_on_bare_hill }
+import ./helpers/opening { bare_hill, choose_layout, open_paused }
 import ./helpers/pointing { drag }
-import ./helpers/reading { chart, date, history_lines, ledger_figures }
+import ./helpers/reading { accounts, chart, date, history_lines, ledger_figures }
 import ./helpers/timing { go_to, is_jumping, plow_for, set_out_for }
 
 with test_tabs
@@ -47,7 +47,7 @@ test "a jump that's stopped skips the notices that it passed, and the rest still
   set_time_limit(10m)
   tab = open_paused()
   set_out_for(tab, "2000")
-  while tab.texts(css(".figures dd"))[0] < "0.30 m" { wait(4ms) }
+  while ledger_figures(tab)[0] < "0.30 m" { wait(4ms) }
   tab.click("Centuries")
   wait(3s)
   expect tab.count(css(".toast")) == 1 and tab.has_text(css(".toast"), "reached the chalk")
@@ -93,7 +93,7 @@ test "a long jump shows its progress, and a pace or starting over stops it" {
   expect date(tab) == "Year 29, October" and not is_jumping(tab)
 
   set_out_for(tab, "2000")
-  start_on_bare_hill(tab)
+  choose_layout(tab, bare_hill)
   wait(1s)
   expect date(tab) == "Year 1, March" and not is_jumping(tab)
 }
@@ -106,8 +106,7 @@ test "once Year 2,000 is reached, a return is a few steps, and later years come 
   tab.click("Pause")
   go_to(tab, 2_000)
   expect date(tab) == "Year 2,000, October"
-  expect tab.texts(css(".accounts dd"))
-    == ["1,791,609,456 units", "0 lost", "87,154,717,261 units", "0 lost"]
+  expect accounts(tab) == ["1,791,609,456 units", "0 lost", "87,154,717,261 units", "0 lost"]
 
   // The tests' clock stands still while soil is moved. This is time for four steps of five years.
   for year in ["1,999", "301"] {
@@ -125,7 +124,7 @@ test "once Year 2,000 is reached, a return is a few steps, and later years come 
   go_to(tab, 2_010)
   expect date(tab) == "Year 2,010, October"
 
-  start_on_bare_hill(tab)
+  choose_layout(tab, bare_hill)
   set_out_for(tab, "2010")
   expect tab.has_text(css(".travel [role=alert]"), "from 1 to 2,000.")
 }

@@ -4,23 +4,17 @@ import test_tabs { BrowserTab, css, open_tab }
 import ./helpers/looking { color_at, look }
 import ./helpers/opening { open_hillside }
 import ./helpers/pointing { drag }
+import ./helpers/reading { chosen_name }
+import ./helpers/tabbing { tab_to }
 import ./page/tools { Tool }
 
 with test_tabs
-
-fn tab_to_map(tab: BrowserTab) {
-  for _ in 0..20 {
-    if not tab.is_focused(css(".surface")) { tab.press("tab") }
-  }
-
-  expect tab.is_focused(css(".surface"))
-}
 
 test "the keyboard can plant a hedge" {
   set_time_limit(10m)
   tab = open_tab("/")
   tab.press("h")
-  tab_to_map(tab)
+  tab_to(tab, css(".surface"), most_presses: 20)
   for key in ["enter", "shift+up", "enter"] { tab.press(key) }
   expect tab.is_enabled("Undo")
 }
@@ -30,7 +24,7 @@ fn survey(tab: BrowserTab) -> List<Text> {
   var seen = tab.texts(css(".key.start"))
   for _ in 0..14 {
     tab.press("n")
-    seen.push("{tab.texts(css(".field h2")).join("")}, {tab.value("Direction")}")
+    seen.push("{chosen_name(tab)}, {tab.value("Direction")}")
   }
 
   seen
@@ -66,7 +60,7 @@ test "Enter twice in one place is a tap, and Escape or leaving the map breaks a 
   tab = open_tab("/")
   choose_with_keys(tab, :hedge)
   for key in ["enter", "shift+up", "escape", "enter", "enter"] { tab.press(key) }
-  expect tab.texts(css(".field h2")) == ["Middle Linch"] and tab.is_disabled("Undo")
+  expect chosen_name(tab) == "Middle Linch" and tab.is_disabled("Undo")
 
   for key in ["enter", "shift+left", "tab", "shift+tab", "enter"] { tab.press(key) }
   expect tab.is_disabled("Undo")

@@ -1,5 +1,6 @@
 // How the controls fit windows of different sizes.
 import test_tabs { css, open_tab }
+import ./helpers/fitting { is_laid_out_well }
 import ./page/tools { Tool }
 
 with test_tabs
@@ -21,12 +22,8 @@ test "at any width and with any tool, the map's controls are on the map and clea
     // A layout is tightest just above a width at which it changes.
     for width in 301..1_200 by 20 {
       tab.resize(max(width, 320), 800)
-      map = tab.bounding_box(css(".stage"))
-      boxes = tab.bounding_boxes(css(".toolbar > *, .zoomable-buttons"))
-      for later, box in boxes {
-        expect map.x <= box.x and box.x + box.width <= map.x + map.width
-        expect not boxes[..later].any(other => other.overlaps(box))
-      }
+      stage = tab.bounding_box(css(".stage"))
+      expect is_laid_out_well(tab, ".toolbar > *, .zoomable-buttons", stage)
     }
   }
 }

@@ -1,6 +1,8 @@
 // When the notices come, and where they're shown.
 import test_tabs { BrowserTab, css, wait }
-import ./helpers/opening { choose_layout, open_hillside }
+import ./helpers/fitting { are_inside, window }
+import ./helpers/opening { choose_layout, open_hillside, open_paused, patchwork }
+import ./helpers/reading { chart }
 import ./helpers/timing { plow_for }
 
 with test_tabs
@@ -41,7 +43,7 @@ test "a second hill gets its own notices, once each, and they cover no control" 
   for width in [390, 1280] {
     tab.resize(width, 800)
     expect tab.count(css(".toast")) >= 2 and are_clear_of(tab, controls)
-    expect is_in_sight(tab, ".toast", width, 800)
+    expect are_inside(tab, ".toast", window(width, 800))
   }
 }
 
@@ -49,14 +51,12 @@ test "a second hill gets its own notices, once each, and they cover no control" 
 fn story(tab: BrowserTab) -> List<Text> {
   notices = notices_while_plowing(tab, 300)
   wait(8s)
-  notices + [tab.screen(), tab.attribute(css(".harvest polyline"), "points") else panic("no chart")]
+  notices + [tab.screen()] + chart(tab)
 }
 
 test "a hill that's begun again tells the same story as it did the first time" {
   set_time_limit(10m)
-  tab = open_hillside()
-  tab.click("Pause")
-  choose_layout(tab, "A patchwork parish")
+  tab = open_paused()
   first = story(tab)
   expect first.count(text => text.starts_with("Year ")) == 4
 
@@ -65,7 +65,7 @@ test "a hill that's begun again tells the same story as it did the first time" {
   tab.click("Undo")
   expect notices_while_plowing(tab, 10).is_empty()
 
-  choose_layout(tab, "A patchwork parish")
+  choose_layout(tab, patchwork)
   tab.click("Yes, start over")
   expect story(tab) == first
 }
@@ -77,12 +77,6 @@ fn show_three_notices(tab: BrowserTab) {
   tab.click("Undo")
   tab.press("n")
   expect tab.count(css(".toast")) == 3
-}
-
-fn is_in_sight(tab: BrowserTab, selector: Str, width: Int, height: Int) -> Bool {
-  tab.bounding_boxes(css(selector)).all(box => {
-    0.0 <= box.x <= F64(width) - box.width and 0.0 <= box.y <= F64(height) - box.height
-  })
 }
 
 test "at any width, and however the page is scrolled, three notices cover no control" {
@@ -99,7 +93,7 @@ test "at any width, and however the page is scrolled, three notices cover no con
 
       // They're all on the first screen, or the newest is if that's both narrow and very short.
       wanted = if width > 700 or height > 380 { ".toast" } else { ".toast:first-child" }
-      expect is_in_sight(tab, wanted, max(width, 320), height)
+      expect are_inside(tab, wanted, window(max(width, 320), height))
     }
   }
 }
@@ -114,11 +108,11 @@ test "notices leave the buttons of the menu, the question and the help clear" {
     expect are_clear_of(tab, "[role=menuitem]")
     tab.click("Celtic fields")
     expect are_clear_of(tab, ".confirm-buttons button")
-      and is_in_sight(tab, ".toast", width, height)
+      and are_inside(tab, ".toast", window(width, height))
     tab.press("escape")
     tab.click("Help")
     tab.scroll_by(css(".help"), 0.0, 2_000.0)
-    expect are_clear_of(tab, ".help > button") and is_in_sight(tab, ".toast", width, height)
+    expect are_clear_of(tab, ".help > button") and are_inside(tab, ".toast", window(width, height))
     tab.press("escape")
     expect are_clear_of(tab, controls)
   }

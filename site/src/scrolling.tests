@@ -1,8 +1,8 @@
 // A touch that scrolls the page changes nothing else.
 import test_tabs { BrowserTab, css, wait }
-import ./helpers/opening { choose_layout, open_hillside }
+import ./helpers/opening { choose_layout, open_hillside, patchwork }
 import ./helpers/pointing { map, pixel_of }
-import ./helpers/reading { history_lines }
+import ./helpers/reading { chosen_name, history_lines }
 import ./helpers/tabbing { names_of }
 
 with test_tabs
@@ -12,11 +12,11 @@ fn open_on_town_close() -> BrowserTab {
   tab = open_hillside(is_touched: true)
   tab.resize(390, 800)
   tab.click("Pause")
-  choose_layout(tab, "A patchwork parish")
+  choose_layout(tab, patchwork)
   (left, top) = pixel_of(tab, 20.0, 125.0)
   tab.finger_down(css(map), left, top)
   tab.finger_up()
-  expect tab.texts(css(".field h2")) == ["Town Close"]
+  expect chosen_name(tab) == "Town Close"
   tab
 }
 
@@ -50,10 +50,10 @@ test "a swipe up from Direction's track leaves pasture alone, and a tap there pl
   }
 
   tab.click("Pause")
-  choose_layout(tab, "A patchwork parish")
+  choose_layout(tab, patchwork)
   expect tab.count(css("dialog")) == 0
 
-  while tab.texts(css(".field h2")) != ["Town Close"] { tab.press("n") }
+  while chosen_name(tab) != "Town Close" { tab.press("n") }
   expect swipe(tab, "Direction", 0.8, -200.0)
   touch(tab, "Direction", 0.8)
   tab.finger_up()

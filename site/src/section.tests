@@ -2,7 +2,7 @@
 import shading { vec2 }
 import test_tabs { BrowserTab }
 import ./helpers/looking { look, section_column }
-import ./helpers/opening { open_paused }
+import ./helpers/opening { bare_hill, open_paused }
 import ./helpers/pointing { drag }
 import ./helpers/timing { go_to }
 
@@ -28,7 +28,7 @@ fn hedges_shown(tab: BrowserTab) -> List<Bool> {
 
 test "a section straight across a slanting hedge shows it, until it's grubbed up" {
   set_time_limit(10m)
-  tab = open_paused(layout: "A bare hill to hedge")
+  tab = open_paused(layout: bare_hill)
   tab.click("Bare soil")
   tab.click("Hedge")
   draw(tab, (48, 0), (198, 150))

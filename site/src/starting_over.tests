@@ -1,9 +1,9 @@
 // When Start over asks first, and what each answer does.
 import shading { vec2 }
 import test_tabs { BrowserTab, css, wait }
-import ./helpers/opening { choose_layout, open_hillside }
-import ./helpers/pointing { drag, tap }
-import ./helpers/reading { date }
+import ./helpers/opening { choose_layout, open_hillside, patchwork }
+import ./helpers/pointing { drag, name_at, tap }
+import ./helpers/reading { date, settled_figures }
 import ./helpers/timing { plow_for }
 
 with test_tabs
@@ -14,14 +14,8 @@ fn is_asking(tab: BrowserTab) -> Bool {
 
 // The date, the ledger, and the names of the fields on either side of the tests' hedge.
 fn survey(tab: BrowserTab) -> List<Text> {
-  wait(500ms)
-  var seen = [date(tab)] + tab.texts(css(".figures dd"))
-  for at in [vec2(200, 30), vec2(200, 60)] {
-    tap(tab, at)
-    seen += tab.texts(css(".field h2"))
-  }
-
-  seen
+  figures = settled_figures(tab)
+  [date(tab)] + figures + [vec2(200, 30), vec2(200, 60)].map(at => name_at(tab, at))
 }
 
 fn plant_hedge(tab: BrowserTab) {
@@ -35,7 +29,7 @@ test "a hill with a new hedge is only started over once that's agreed, even afte
   tab.click("Pause")
   choose_layout(tab, "Celtic fields")
   celtic = survey(tab)
-  choose_layout(tab, "A patchwork parish")
+  choose_layout(tab, patchwork)
   plow_for(tab, 100)
   unhedged = survey(tab)
   plant_hedge(tab)
@@ -68,7 +62,7 @@ test "any change to a hedge or a plan brings the question, and looking about doe
     for button in ["Bare soil", "One way", "Zoom in", "Section"] { tab.click(button) }
     drag(tab, vec2(110, 72), vec2(110, 92))
     tab.press("ctrl+z")
-    choose_layout(tab, "A patchwork parish")
+    choose_layout(tab, patchwork)
     expect not is_asking(tab)
 
     match change {
@@ -87,7 +81,7 @@ test "any change to a hedge or a plan brings the question, and looking about doe
       :ghosts => tab.click("Leave only ghosts")
     }
 
-    choose_layout(tab, "A patchwork parish")
+    choose_layout(tab, patchwork)
     expect is_asking(tab)
     tab.click("Yes, start over")
   }

@@ -3,6 +3,7 @@ import shading { vec2 }
 import test_tabs { BrowserTab, css, open_tab }
 import ./helpers/opening { open_on_phone }
 import ./helpers/pointing { drag }
+import ./helpers/reading { chosen_name }
 import ./page/tools { Tool }
 
 with test_tabs
@@ -66,7 +67,7 @@ test "a drag across a field from hedge to hedge steers it" {
   set_time_limit(10m)
   tab = open_tab("/")
   drag(tab, vec2(165.2, 30.3), vec2(95, 30.3))
-  expect tab.texts(css(".field h2")) == ["Upper Linch"] and tab.value("Direction") == "270"
+  expect chosen_name(tab) == "Upper Linch" and tab.value("Direction") == "270"
 }
 
 test "a drag steers the first field that it crosses, whatever it begins on" {
@@ -83,6 +84,6 @@ test "a drag steers the first field that it crosses, whatever it begins on" {
     (vec2(200, 141), vec2(200, 40), "Crooked Lands", "0"),
   ] {
     drag(tab, from, to)
-    expect tab.texts(css(".field h2")) == [name] and tab.value("Direction") == direction
+    expect chosen_name(tab) == name and tab.value("Direction") == direction
   }
 }

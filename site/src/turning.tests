@@ -1,13 +1,11 @@
 // Which moves of the Direction slider are one change, for Undo.
 import random
 import test_tabs { BrowserTab, css, wait }
-import ./helpers/opening { open_paused }
+import ./helpers/opening { bare_hill, open_paused }
 import ./helpers/reading { history_lines }
 import ./helpers/timing { go_to, set_out_for }
 
 with test_tabs
-
-const bare_hill = "A bare hill to hedge"
 
 fn direction_after_undo(tab: BrowserTab) -> Text {
   tab.click("Undo")

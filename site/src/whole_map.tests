@@ -2,9 +2,9 @@
 import shading { vec2 }
 import test_tabs { BrowserTab, css, open_blank_tab }
 import ./helpers/looking { color_at, look }
-import ./helpers/opening { open_paused, start_on_bare_hill }
+import ./helpers/opening { bare_hill, choose_layout, open_paused }
 import ./helpers/pointing { map, tap }
-import ./helpers/reading { history_lines }
+import ./helpers/reading { chosen_name, history_lines }
 
 with test_tabs
 
@@ -31,7 +31,7 @@ test "on a tablet, a laptop or a phone, a hedge from edge to edge of the picture
   tab = open_paused()
   for (width, height) in [(820, 1_180), (768, 1_024), (1_366, 650), (1_920, 950), (390, 800)] {
     tab.resize(width, height)
-    start_on_bare_hill(tab)
+    choose_layout(tab, bare_hill)
     if tab.is_visible("Yes, start over") { tab.click("Yes, start over") }
     expect shows_every_corner(tab)
 
@@ -65,7 +65,7 @@ test "after Show all, a tap chooses the field that's drawn under it" {
     expect color_at(tab, 20.0, 125.0).is_green() and color_at(tab, 20.0, 100.0).is_brown()
     for (at, name) in [(vec2(20, 125), "Town Close"), (vec2(20, 100), "Cuckoo Pen")] {
       tap(tab, at)
-      expect tab.texts(css(".field h2")) == [name]
+      expect chosen_name(tab) == name
     }
   }
 }

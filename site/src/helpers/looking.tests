@@ -44,13 +44,17 @@ pub fn is_seen_near(tab: BrowserTab, at: Vec2, is_it: fn(Color) -> Bool) -> Bool
     .any(near => is_it(color_at(tab, F64(near.x), F64(near.y))))
 }
 
+// A scene for working out where the page has put its figures.
+pub fn whole_map_scene(season: F32, seconds: F32 = 0) -> Scene {
+  camera = Camera2d { top_left: Vec2.zero(), size: hillside.size }
+  Scene { camera, pixel: 1, sun: Sun.new(0, 45), lens: :seasons, season, seconds }
+}
+
 // The patchwork parish's teams at this time of year, but for those that a hedge or a tree may hide.
 pub fn teams_in_the_open(course: Course, season: F32) -> List<Figure> {
-  camera = Camera2d { top_left: Vec2.zero(), size: hillside.size }
-  scene = Scene { camera, pixel: 1, sun: Sun.new(0, 45), lens: :seasons, season, seconds: 0 }
   estate = Parish.patchwork.estate()
   around = List.filled_by(121, step => vec2(F32(step % 11 - 5), F32(step / 11 - 5)))
-  figures.teams(estate, course, scene).filter(figure => {
+  figures.teams(estate, course, whole_map_scene(season)).filter(figure => {
     figure.kind == :team
       and figure.opacity == 1
       and around.all(step => estate.field_at(figure.at + step) is not none)

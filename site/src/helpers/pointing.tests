@@ -2,6 +2,7 @@
 import shading { Vec2 }
 import test_tabs { BrowserTab, css }
 import ../rules/hillside
+import ./reading { chosen_name }
 
 pub const map = "canvas.map"
 
@@ -29,4 +30,10 @@ pub fn start_drag(tab: BrowserTab, from: Vec2, to: Vec2) {
 pub fn drag(tab: BrowserTab, from: Vec2, to: Vec2) {
   start_drag(tab, from, to)
   tab.pointer_up()
+}
+
+// Taps a place, and reads the card.
+pub fn name_at(tab: BrowserTab, at: Vec2) -> Text {
+  tap(tab, at)
+  chosen_name(tab)
 }

@@ -1,12 +1,12 @@
 // Helpers that go round the page with the Tab key.
 import test_tabs { BrowserTab, css }
 
-pub fn tab_to(tab: BrowserTab, label: Str) {
-  for _ in 0..50 {
-    if not tab.is_focused(label) { tab.press("tab") }
+pub fn tab_to(tab: BrowserTab, target: Str, most_presses: Int = 50) {
+  for _ in 0..most_presses {
+    if not tab.is_focused(target) { tab.press("tab") }
   }
 
-  expect tab.is_focused(label)
+  expect tab.is_focused(target)
 }
 
 // Goes round the page with Tab, and presses Enter there.

@@ -9,11 +9,7 @@ pub fn run_for(tab: BrowserTab, pace: Str, time: Duration) {
 }
 
 // Plows for this many more years, and pauses.
-pub fn plow_for(tab: BrowserTab, years: Int) {
-  tab.click("Centuries")
-  wait(50ms * years)
-  tab.click("Pause")
-}
+pub fn plow_for(tab: BrowserTab, years: Int) { run_for(tab, "Centuries", 50ms * years) }
 
 pub fn set_out_for(tab: BrowserTab, year: Str) {
   tab.type("Go to year", year)
