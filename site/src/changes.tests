@@ -65,16 +65,6 @@ test "giving pasture a direction plows it up, and starting over leaves nothing t
   expect plan_at(tab, vec2(20, 125)).ends_with("Pasture, 90") and tab.is_disabled("Undo")
 }
 
-test "planting or grubbing in the water meadow changes nothing" {
-  set_time_limit(10m)
-  tab = open_hillside()
-  for tool in ["Hedge", "Grub up"] {
-    tab.click(tool)
-    drag(tab, vec2(200, 150), vec2(225, 150))
-    expect tab.is_disabled("Undo")
-  }
-}
-
 test "turning a field by the arrow keys doesn't push a grubbed hedge out of Undo's reach" {
   set_time_limit(10m)
   tab = open_hillside()

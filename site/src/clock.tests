@@ -1,4 +1,4 @@
-// What pausing and choosing a pace do to the date and the soil, as the page shows them.
+// What the paces and a pause do to the date and the soil, as the page shows them.
 import shading { vec2 }
 import test_tabs { BrowserTab, css, wait }
 import ./helpers/looking { is_seen_near, look, teams_in_the_open }
@@ -13,6 +13,20 @@ import ./rules/crops
 with test_tabs
 
 const untouched: List<Text> = ["0.00 m", "0.00 m", "0%", "100%"]
+
+test "the pace sets how fast the years go by" {
+  set_time_limit(10m)
+  tab = open_hillside()
+  expect tab.texts(css(".date > *")) == ["Year 1", "March"]
+  wait(4s)
+  expect tab.texts(css(".date > *")) == ["Year 13", "April"]
+  tab.click("Pause")
+  wait(4s)
+  expect tab.texts(css(".date > *")) == ["Year 13", "April"]
+  tab.click("Centuries")
+  wait(2s)
+  expect tab.texts(css(".date strong")) == ["Year 53"]
+}
 
 test "trying a plan on the ghosts while paused, and undoing it, leaves them as they were" {
   set_time_limit(10m)

@@ -18,6 +18,23 @@ fn shows_team(tab: BrowserTab) -> Bool {
     and around.count(((east, south)) => color_at(tab, 128.0 + east, 80.0 + south).is_white()) >= 3
 }
 
+test "following a team brings its oxen to the middle of the screen" {
+  set_time_limit(10m)
+  tab = open_hillside()
+  tab.click("Follow a team")
+  expect tab.attribute("Furrows", "aria-pressed") == "true"
+  wait(3s)
+  look(tab)
+
+  // The view lags a little behind the plow, and the oxen are ahead of it. Zoomed out, they'd be too
+  // small to cover several of these points.
+  around = List.filled_by(209, step => (F64(step % 19 - 9) * 3.0, F64(step / 19 - 5) * 3.0))
+  expect around.count(((east, south)) => color_at(tab, 128.0 + east, 80.0 + south).is_white()) >= 3
+  expect tab.is_enabled("Zoom out")
+  tab.click("Follow a team")
+  expect tab.is_disabled("Zoom out")
+}
+
 test "on the bare hill, following goes straight to a team, and on to the next year's" {
   set_time_limit(10m)
   tab = open_paused(layout: bare_hill)

@@ -1,4 +1,4 @@
-// What someone who has only a keyboard can do on the map.
+// What someone who has only a keyboard can do.
 import shading { vec2 }
 import test_tabs { BrowserTab, css, open_tab }
 import ./helpers/looking { color_at, look }
@@ -9,6 +9,29 @@ import ./helpers/tabbing { tab_to }
 import ./page/tools { Tool }
 
 with test_tabs
+
+test "the keyboard can pause, choose a field and open the help" {
+  set_time_limit(10m)
+  tab = open_tab("/")
+  tab.press("1")
+  tab.press("n")
+  expect tab.attribute("Pause", "aria-pressed") == "true"
+  expect chosen_name(tab) == "Middle Linch"
+  tab.press("?")
+  expect tab.is_visible("Choose the next field")
+  for control in [
+    "Heavy plow",
+    "Go to year",
+    "Change from here",
+    "Keep for comparison",
+    "Forget it",
+  ] {
+    expect tab.has_text(css(".help"), "“{control}”")
+  }
+
+  tab.click("Back to the fields")
+  expect not tab.is_visible("Choose the next field")
+}
 
 test "the keyboard can plant a hedge" {
   set_time_limit(10m)

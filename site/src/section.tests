@@ -1,12 +1,34 @@
-// The hedges that the section shows.
+// The soil and the hedges that the section shows.
 import shading { vec2 }
-import test_tabs { BrowserTab }
-import ./helpers/looking { look, section_column }
-import ./helpers/opening { bare_hill, open_paused }
+import test_tabs { BrowserTab, css }
+import ./helpers/looking { color_at, look, section_column }
+import ./helpers/opening { bare_hill, open_hillside, open_paused }
 import ./helpers/pointing { drag }
-import ./helpers/timing { go_to }
+import ./helpers/timing { go_to, plow_for }
 
 with test_tabs
+
+test "the section shows deep topsoil above a hedge, and bare chalk below it" {
+  set_time_limit(10m)
+  tab = open_hillside()
+  plow_for(tab, 200)
+  tab.click("Bare soil")
+  tab.click("Section")
+  drag(tab, vec2(110.5, 72.5), vec2(110.5, 92.5))
+  expect tab.texts(css(".key.start")) == ["Section, 30 m long"]
+  look(tab)
+  (above, hedge, below) =
+    (section_column(tab, 0.38), section_column(tab, 0.5), section_column(tab, 0.64))
+  expect above.count(color => color.is_brown()) > 8 and below.count(color => color.is_brown()) == 0
+  expect hedge.count(color => color.is_green()) > 8 and below.count(color => color.is_green()) == 0
+  expect below[0].is_blue() and below[below.size - 1].brightness() > 190
+  expect color_at(tab, 110.5, 72.5).is_red()
+
+  tab.click("Crop marks")
+  look(tab)
+  expect section_column(tab, 0.38).count(color => color.is_green()) > 4
+  expect section_column(tab, 0.64).count(color => color.is_green()) == 0
+}
 
 fn draw(tab: BrowserTab, from: (Int, Int), to: (Int, Int)) {
   drag(tab, vec2(F32(from.0), F32(from.1)) + 0.5, vec2(F32(to.0), F32(to.1)) + 0.5)

@@ -1,12 +1,21 @@
-// When Start over asks first, and what each answer does.
+// What Start over gives, when it asks first, and what each answer does.
 import shading { vec2 }
 import test_tabs { BrowserTab, css, wait }
-import ./helpers/opening { choose_layout, open_hillside, patchwork }
+import ./helpers/opening { bare_hill, choose_layout, open_hillside, patchwork }
 import ./helpers/pointing { drag, name_at, tap }
 import ./helpers/reading { date, settled_figures }
 import ./helpers/timing { plow_for }
 
 with test_tabs
+
+test "starting over goes back to the first year, with other hedges" {
+  set_time_limit(10m)
+  tab = open_hillside()
+  plow_for(tab, 20)
+  choose_layout(tab, bare_hill)
+  expect tab.texts(css(".date strong")) == ["Year 1"]
+  expect name_at(tab, vec2(30, 30)) == name_at(tab, vec2(230, 120))
+}
 
 fn is_asking(tab: BrowserTab) -> Bool {
   tab.is_visible("Your hedges, plans and plowing will be lost.")

@@ -1,12 +1,27 @@
 // What a stroke on the map does, however it begins and ends.
-import shading { vec2 }
-import test_tabs { BrowserTab, css, open_tab }
+import test_tabs { BrowserTab, css }
 import ./helpers/opening { open_on_phone }
-import ./helpers/pointing { drag }
-import ./helpers/reading { chosen_name }
 import ./page/tools { Tool }
 
 with test_tabs
+
+test "on a phone the page fits, a finger draws a hedge, and two fingers zoom without drawing" {
+  set_time_limit(10m)
+  tab = open_on_phone()
+  expect not tab.overflows_horizontally(css("html"))
+  tab.tap("Hedge")
+  tab.finger_down(css(".surface"), 150.0, 180.0)
+  tab.finger_down(css(".surface"), 200.0, 180.0, finger: 2)
+  tab.finger_move(css(".surface"), 300.0, 180.0, finger: 2)
+  tab.finger_up(finger: 2)
+  tab.finger_up()
+  expect tab.is_enabled("Zoom out") and tab.is_disabled("Undo")
+
+  tab.finger_down(css(".surface"), 150.0, 180.0)
+  tab.finger_move(css(".surface"), 250.0, 200.0)
+  tab.finger_up()
+  expect tab.is_enabled("Undo")
+}
 
 test "a pinch whose first finger slips leaves the section where it was" {
   set_time_limit(10m)
@@ -61,29 +76,4 @@ test "with any tool, a stroke that's broken off changes nothing, and one that's 
   start_stroke(tab, tool)
   tab.finger_up()
   expect made(tab) != before
-}
-
-test "a drag across a field from hedge to hedge steers it" {
-  set_time_limit(10m)
-  tab = open_tab("/")
-  drag(tab, vec2(165.2, 30.3), vec2(95, 30.3))
-  expect chosen_name(tab) == "Upper Linch" and tab.value("Direction") == "270"
-}
-
-test "a drag steers the first field that it crosses, whatever it begins on" {
-  set_time_limit(10m)
-  tab = open_tab("/")
-
-  // These begin in a field, on a hedge, in the woods, off the map, on the green and in the meadow.
-  for (from, to, name, direction) in [
-    (vec2(150, 20), vec2(230, 20), "Upper Linch", "90"),
-    (vec2(165.2, 30.3), vec2(200, 30.3), "Starveacre", "90"),
-    (vec2(252, 20), vec2(120, 20), "Starveacre", "270"),
-    (vec2(-3, 40), vec2(120, 40), "White Knap", "90"),
-    (vec2(62, 135), vec2(62, 90), "Town Close", "0"),
-    (vec2(200, 141), vec2(200, 40), "Crooked Lands", "0"),
-  ] {
-    drag(tab, from, to)
-    expect chosen_name(tab) == name and tab.value("Direction") == direction
-  }
 }

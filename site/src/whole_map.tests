@@ -2,7 +2,7 @@
 import shading { vec2 }
 import test_tabs { BrowserTab, css, open_blank_tab }
 import ./helpers/looking { color_at, look }
-import ./helpers/opening { bare_hill, choose_layout, open_paused }
+import ./helpers/opening { bare_hill, choose_layout, open_hillside, open_paused }
 import ./helpers/pointing { map, tap }
 import ./helpers/reading { chosen_name, history_lines }
 
@@ -49,6 +49,15 @@ test "on a tablet, a laptop or a phone, a hedge from edge to edge of the picture
     tab.click("Show all")
     expect shows_every_corner(tab)
   }
+}
+
+test "zooming in brings the edge of the screen from the woods into a field" {
+  set_time_limit(10m)
+  tab = open_hillside()
+  tab.click("Bare soil")
+  tab.click("Zoom in")
+  look(tab)
+  expect color_at(tab, 248.0, 8.0).is_brown()
 }
 
 test "after Show all, a tap chooses the field that's drawn under it" {
