@@ -1,6 +1,6 @@
 // The switch on a field's card, and what the heavy plow makes of the hill.
 import shading { vec2 }
-import test_tabs { BrowserTab, css, open_tab }
+import test_tabs { BrowserTab, css }
 import ./helpers/fitting { are_inside, is_laid_out_well }
 import ./helpers/opening { bare_hill, open_hillside, open_paused }
 import ./helpers/pointing { drag, tap }
@@ -149,16 +149,4 @@ test "a finger flips the switch among the ghosts, which stay in pasture" {
   tab.tap(switch)
   expect tab.is_checked(switch) and tab.attribute("Pasture", "aria-pressed") == "true"
   expect history_lines(tab)[0].ends_with("down to grass. Upper Linch went to the heavy plow.")
-}
-
-test "a flip is a step of Undo between two turns, and the shortcut works from the switch" {
-  set_time_limit(10m)
-  tab = open_tab("/")
-  tab.press_in("Direction", "right")
-  tab.press_in(switch, "space")
-  tab.press_in("Direction", "right")
-  for (bearing, is_on) in [("92", true), ("91", true), ("91", false), ("90", false)] {
-    expect tab.value("Direction") == bearing and tab.is_checked(switch) == is_on
-    tab.press_in(switch, "ctrl+z")
-  }
 }

@@ -1,5 +1,5 @@
-// The cases of the ticket that brought the history, on the real hill and for every cell's soil.
-// The page's tests read the same cases from the screen.
+// Centuries of plowing, jumps and changes on the real hill, at its full size. These compare every
+// cell's soil, where the page's tests can only read the ledger.
 import ./calendar { first_date }
 import ./estate { Estate }
 import ./farm { Farm }
