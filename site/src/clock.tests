@@ -28,6 +28,14 @@ test "the pace sets how fast the years go by" {
   expect tab.texts(css(".date strong")) == ["Year 53"]
 }
 
+test "at two frames a second, five seconds of Centuries pass 20 to 22 years, and not 100" {
+  set_time_limit(10m)
+  tab = open_paused()
+  tab.set_frame_rate(2)
+  run_for(tab, "Centuries", 5s)
+  expect [20, 21, 22].any(passed => date(tab) == "Year {1 + passed}, March")
+}
+
 test "trying a plan on the ghosts while paused, and undoing it, leaves them as they were" {
   set_time_limit(10m)
   tab = open_hillside()

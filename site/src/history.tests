@@ -2,7 +2,7 @@
 import shading { vec2 }
 import test_tabs { BrowserTab, css }
 import ./helpers/opening { bare_hill, choose_layout, open_paused }
-import ./helpers/pointing { drag, tap }
+import ./helpers/pointing { drag, middle_of, tap }
 import ./helpers/reading { chart, chosen_name, date, history_lines, ledger_figures }
 import ./helpers/timing { arrive, go_to, run_for }
 
@@ -57,13 +57,13 @@ test "changes at one moment share a line, which goes with Undo or with starting 
 
 fn join_peasecroft_to_cuckoo_pen(tab: BrowserTab) {
   tab.click("Grub up")
-  tap(tab, vec2(59.5, 85.5))
+  tap(tab, middle_of(59, 85))
 }
 
 // Chooses the western part, and returns its name.
 fn divide_hanging_close(tab: BrowserTab) -> Text {
   tab.click("Hedge")
-  drag(tab, vec2(110.5, 40.5), vec2(110.5, 57.5))
+  drag(tab, middle_of(110, 40), middle_of(110, 57))
   tap(tab, vec2(102, 48))
   chosen_name(tab)
 }
@@ -95,4 +95,64 @@ test "a field that Undo brings back isn't taken for one that was made since" {
   for _ in 0..2 { tab.click("Undo") }
   expect history_lines(tab)[2]
     == "Year 3 Hedges planted. Hedges grubbed up. Peasecroft is new, in ridges at 165°."
+}
+
+test "a field that Undo brings back began the year with the plow that most of its ground had" {
+  set_time_limit(10m)
+  tab = open_paused()
+  tap(tab, middle_of(75, 85))
+  tab.click("Heavy plow")
+  go_to(tab, 2)
+  join_peasecroft_to_cuckoo_pen(tab)
+  go_to(tab, 3)
+  tab.click("Undo")
+  expect history_lines(tab) == [
+    "Year 1 Peasecroft went to the heavy plow.",
+    "Year 2 Hedges grubbed up.",
+    "Year 3 Hedges planted. Peasecroft is new, in ridges at 165°. "
+      + "Peasecroft went to the heavy plow.",
+  ]
+}
+
+test "flips share a sentence in the map's order, and one that's flipped back is listed too" {
+  set_time_limit(10m)
+  tab = open_paused()
+  for row in [48, 15, 70] {
+    tap(tab, middle_of(130, row))
+    tab.click("Heavy plow")
+  }
+
+  first_line = "Year 1 Upper Linch, Hanging Close and Middle Linch went to the heavy plow."
+  expect history_lines(tab) == [first_line]
+
+  go_to(tab, 2)
+  tab.click("Heavy plow")
+  run_for(tab, "Furrows", 1s)
+  tab.click("Heavy plow")
+  expect history_lines(tab)
+    == [first_line, "Year 2 Middle Linch went to the light plow, and back to the heavy one."]
+}
+
+test "a hedge that's grubbed and replanted makes a new field, whose line goes if that's undone at once" {
+  set_time_limit(10m)
+  is_undone_at_once = each(true, false)
+  tab = open_paused(layout: bare_hill)
+  tab.click("Hedge")
+  drag(tab, middle_of(100, 0), middle_of(100, 150))
+  expect history_lines(tab) == ["Year 1 Hedges planted. White Knap is new, in ridges at 10°."]
+
+  go_to(tab, 2)
+  tab.click("Grub up")
+  tap(tab, middle_of(100, 70))
+  tab.click("Hedge")
+  drag(tab, middle_of(100, 66), middle_of(100, 74))
+  expect history_lines(tab)[1..] == ["Year 2 Starveacre is new, in ridges at 10°."]
+
+  if not is_undone_at_once { run_for(tab, "Furrows", 1s) }
+  for _ in 0..2 { tab.click("Undo") }
+  if is_undone_at_once {
+    expect history_lines(tab).size == 1
+  } else {
+    expect history_lines(tab)[1..] == ["Year 2 Fields given other names or crops."]
+  }
 }

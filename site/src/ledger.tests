@@ -1,8 +1,8 @@
 // The ledger's figures and its chart.
 import test_tabs { css, wait }
-import ./helpers/opening { open_hillside }
-import ./helpers/reading { accounts, ledger_figures }
-import ./helpers/timing { plow_for }
+import ./helpers/opening { open_hillside, open_paused }
+import ./helpers/reading { accounts, chart, ledger_figures }
+import ./helpers/timing { go_to, plow_for }
 import ./rules/crops
 import ./rules/farm { Farm }
 import ./rules/hillside
@@ -34,4 +34,13 @@ test "the ledger shows the land changing, and no soil lost" {
   expect ledger_figures(tab)
     == ["{bank.to_fixed(2)} m", "{cut.to_fixed(2)} m", "{tally.chalk}%", "{tally.harvest}%"]
   expect tab.is_visible("yields {tally.yields[3]}%")
+}
+
+test "the chart has a point for every fifth year, or fewer after Year 1,200, and one for today" {
+  set_time_limit(20m)
+  tab = open_paused()
+  for (year, points) in [(301, 61), (303, 62), (1_201, 241), (1_401, 261)] {
+    go_to(tab, year)
+    expect chart(tab).size == points
+  }
 }

@@ -1,9 +1,9 @@
 // When the notices come, and where they're shown.
 import test_tabs { BrowserTab, css, wait }
 import ./helpers/fitting { are_inside, window }
-import ./helpers/opening { choose_layout, open_hillside, open_paused, patchwork }
-import ./helpers/reading { chart }
-import ./helpers/timing { plow_for }
+import ./helpers/opening { bare_hill, choose_layout, open_hillside, open_paused, patchwork }
+import ./helpers/reading { chart, history_lines }
+import ./helpers/timing { go_to, plow_for, run_for }
 
 with test_tabs
 
@@ -45,6 +45,18 @@ test "a second hill gets its own notices, once each, and they cover no control" 
     expect tab.count(css(".toast")) >= 2 and are_clear_of(tab, controls)
     expect are_inside(tab, ".toast", window(width, 800))
   }
+}
+
+test "a notice writes a late year with no comma, though the bar and the history have one" {
+  set_time_limit(10m)
+  tab = open_paused(layout: bare_hill)
+  tab.click("Pasture")
+  go_to(tab, 1_001)
+  tab.click("Ridges")
+  run_for(tab, "Centuries", 2s)
+  expect tab.texts(css(".date strong")) == ["Year 1,041"]
+  expect history_lines(tab).last() == "Year 1,001 Upper Linch went from pasture to ridges at 10°."
+  expect tab.has_text(css(".toasts"), "Year 1017. The ground has begun to move.")
 }
 
 // All that the page shows of a hill, from its first year until each notice has come and gone.

@@ -1,6 +1,8 @@
 // What a stroke on the map does, however it begins and ends.
 import test_tabs { BrowserTab, css }
-import ./helpers/opening { open_on_phone }
+import ./helpers/opening { open_on_phone, open_paused }
+import ./helpers/pointing { drag, middle_of }
+import ./helpers/reading { chosen_name, history_lines }
 import ./page/tools { Tool }
 
 with test_tabs
@@ -76,4 +78,23 @@ test "with any tool, a stroke that's broken off changes nothing, and one that's 
   start_stroke(tab, tool)
   tab.finger_up()
   expect made(tab) != before
+}
+
+fn drag_south_with_plow_and_section(tab: BrowserTab, cells: Int) {
+  for tool in ["Plow", "Section"] {
+    tab.click(tool)
+    drag(tab, middle_of(200, 30), middle_of(200, 30 + cells))
+  }
+}
+
+test "a drag of two cells is too short to steer a field or draw a section, and one of four isn't" {
+  set_time_limit(10m)
+  tab = open_paused()
+  drag_south_with_plow_and_section(tab, 2)
+  expect chosen_name(tab) == "Hanging Close" and history_lines(tab).is_empty()
+  expect tab.texts(css(".key.start")) == ["Section, 85 m long"]
+
+  drag_south_with_plow_and_section(tab, 4)
+  expect history_lines(tab) == ["Year 1 Starveacre turned from 85° to 180°."]
+  expect tab.texts(css(".key.start")) == ["Section, 6 m long"]
 }

@@ -148,6 +148,21 @@ test "Undo has one step for each change, where a run of turns by the slider is o
   }
 }
 
+test "Undo takes back the last 40 changes, and no more" {
+  set_time_limit(10m)
+  tab = open_paused(layout: bare_hill)
+  tab.click("Pasture")
+  for _ in 0..40 { tab.click("Heavy plow") }
+  for _ in 0..40 {
+    expect tab.is_enabled("Undo")
+    tab.click("Undo")
+  }
+
+  expect tab.is_disabled("Undo") and shows_plan(tab, "Pasture", 10)
+  expect not tab.is_checked("Heavy plow")
+  expect history_lines(tab) == ["Year 1 Upper Linch went from ridges to pasture."]
+}
+
 test "turns of two fields are two steps of Undo" {
   set_time_limit(10m)
   tab = open_tab("/")

@@ -1,10 +1,12 @@
 // Helpers that use the mouse on the map. Places are measured in cells.
-import shading { Vec2 }
+import shading { Vec2, vec2 }
 import test_tabs { BrowserTab, css }
 import ../rules/hillside
 import ./reading { chosen_name }
 
 pub const map = "canvas.map"
+
+pub fn middle_of(column: Int, row: Int) -> Vec2 { vec2(F32(column), F32(row)) + 0.5 }
 
 // Where a place is on the screen, while the whole map shows.
 pub fn pixel_of(tab: BrowserTab, x: F64, y: F64) -> (F64, F64) {
