@@ -20,9 +20,9 @@ table account_of(pattern: Pattern) -> Str {
 
 pub view FieldCard() {
   <section class="field" aria-label="Field">
-    if session.chosen_plan is some(plan) {
+    if session.chosen_name is some(name) and session.chosen_plan is some(plan) {
       <div class="title">
-        <h2>{plan.name}</h2>
+        <h2>{name}</h2>
         if session.chosen_field is some(field) and ledger.tally.yields.get(field) is some(percent) {
           <span class="note">"yields {percent}%"</span>
         }

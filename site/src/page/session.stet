@@ -3,13 +3,13 @@ import shading { Vec2, vec2 }
 import extra/undo { History }
 import widgets/toasts
 import ../picture/scene { Lens }
-import ../rules/chronicle
 import ../rules/crops { Date }
 import ../rules/estate { Estate, Layout }
 import ../rules/fields { Covers, FieldId }
 import ../rules/hedges
 import ../rules/hillside
 import ../rules/land { Plow }
+import ../rules/lineage { Naming }
 import ../rules/parishes { Parish }
 import ../rules/plan { Bearing, Pattern, Plan, center_of }
 import ./state
@@ -22,6 +22,10 @@ const no_choice = hillside.hamlet
 var chosen_place = first_choice
 
 pub live chosen_field: FieldId? = state.world.farm.estate.field_at(@chosen_place)
+
+pub live chosen_name: Text? =
+  @chosen_field.map(field => state.world.farm.estate.identities[field].name)
+
 pub live chosen_plan: Plan? = @chosen_field.map(field => state.world.farm.estate.plans[field])
 
 // Undo puts back hedges and plans. It doesn't put back the soil that has moved since.
@@ -112,8 +116,7 @@ pub fn set_bearing(bearing: Bearing, is_by_slider: Bool = false) {
 
 fn with_covers(covers: Covers) -> Estate {
   (estate, year) = (state.world.farm.estate, state.world.farm.year)
-  taken = chronicle.names_taken(state.world.history, year, undoable_layouts())
-  estate.with_covers(covers, year: year, taken: taken)
+  estate.with_covers(covers, Naming(state.world.history, year, undoable_layouts()))
 }
 
 // The steps can only be seen by undoing a copy of them.
@@ -141,8 +144,7 @@ pub fn abandon() {
   var covers = state.world.farm.estate.fields.covers
   hedges.grub_up_all(edit covers)
   @chosen_place = no_choice
-  joined = with_covers(covers)
-  change(Estate.new(joined.fields, joined.plans.map(plan => Plan { ..plan, pattern: :pasture })))
+  change(with_covers(covers).down_to_grass())
 }
 
 fn Turn.carries_on(self, last: Turn) -> Bool {

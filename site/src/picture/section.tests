@@ -5,12 +5,13 @@ import ../rules/estate { Estate }
 import ../rules/fields { Cover, Covers, Fields, covers_of }
 import ../rules/grid { cell_count }
 import ../rules/hillside
+import ../rules/lineage
 import ../rules/plan { Plan }
 
 fn farm_with(covers: Covers) -> Farm {
   fields = Fields.survey(covers)
-  plans = List.filled(fields.count(), Plan { name: "Close", pattern: :pasture, bearing: 0 })
-  Farm.new(hillside.soils(), Estate.new(fields, plans))
+  plans = List.filled(fields.count(), Plan { pattern: :pasture, bearing: 0 })
+  Farm.new(hillside.soils(), Estate.new(fields, lineage.first_identities(plans.size), plans))
 }
 
 // The places on the map where the section shows a hedge.

@@ -5,6 +5,7 @@ import ./fields { Cover, Fields }
 import ./grid { cell_count }
 import ./history { History }
 import ./land { Plow }
+import ./lineage { Identity }
 import ./plan { Pattern, Plan }
 
 // `date` is that of the year's last change.
@@ -27,17 +28,6 @@ pub fn lines_of(history: History) -> List<Line> {
   lines
 }
 
-// The list knows a field by its name. So a new field can't have one that has been used this year,
-// or that Undo could bring back with one of these layouts.
-pub fn names_taken(history: History, year: Size, undoable: [Layout]) -> List<Text> {
-  var taken = Set.of(undoable.flat_map(layout => layout.names()))
-  for count in history.count_before((year, 0))..=history.changes.size {
-    taken.extend(history.layout_after(count).names())
-  }
-
-  taken.into_list()
-}
-
 // The first layout is the one that the year began with.
 fn account_of(year: Size, layouts: [Frozen<Layout>]) -> Text {
   (first, last) = (layouts[0], layouts[layouts.size - 1])
@@ -52,17 +42,18 @@ fn account_of(year: Size, layouts: [Frozen<Layout>]) -> Text {
   }
 
   var new_fields = List<Text>()
-  for plan in last.plans {
-    if plan_named(plan.name, first) is some(before) {
+  for field, plan in last.plans {
+    name = last.identities[field].name
+    if plan_named(name, first) is some(before) {
       if has_other_furrows(before, plan) {
-        sentences.push("{plan.name} {difference(before, plan)}.")
+        sentences.push("{name} {difference(before, plan)}.")
       } else if layouts.any(
-        layout => plan_named(plan.name, layout) is some(other) and has_other_furrows(other, plan)
+        layout => plan_named(name, layout) is some(other) and has_other_furrows(other, plan)
       ) {
-        sentences.push("{plan.name} changed, and changed back.")
+        sentences.push("{name} changed, and changed back.")
       }
     } else {
-      new_fields.push("{plan.name} is new, in {plowing_of(plan)}.")
+      new_fields.push("{name} is new, in {plowing_of(plan)}.")
     }
   }
 
@@ -89,8 +80,8 @@ fn plow_changes(year: Size, layouts: [Frozen<Layout>]) -> List<Text> {
   last = layouts[layouts.size - 1]
   var names = Map<Text, List<Text>>()
   for field, first_plow in first_plows(year, layouts[0], last) {
-    plan = last.plans[field]
-    plows = layouts.filter_map(layout => plan_named(plan.name, layout)?.plow)
+    (name, plan) = (last.identities[field].name, last.plans[field])
+    plows = layouts.filter_map(layout => plan_named(name, layout)?.plow)
     change = if first_plow != plan.plow {
       "went to the {plan.plow.name} plow"
     } else {
@@ -98,7 +89,7 @@ fn plow_changes(year: Size, layouts: [Frozen<Layout>]) -> List<Text> {
       "went to the {tried.name} plow, and back to the {plan.plow.name} one"
     }
 
-    names.get_or_insert(change, []).push(plan.name)
+    names.get_or_insert(change, []).push(name)
   }
 
   names.map((change, fields) => "{listed(fields)} {change}.")
@@ -107,23 +98,23 @@ fn plow_changes(year: Size, layouts: [Frozen<Layout>]) -> List<Text> {
 // The plow that each of the last fields began the year with. For one that has no forebear then, as
 // when Undo brings it back, it's what most of its ground had.
 fn first_plows(year: Size, first: Frozen<Layout>, last: Frozen<Layout>) -> List<Plow> {
-  known = last.plans.filter_map(plan => forebear(plan, year, first)?.plow)
+  known = last.identities.filter_map(identity => forebear(identity, year, first)?.plow)
   if known.size == last.plans.size { return known }
 
   old_fields = Fields.survey(first.covers)
   grounds = Fields.survey(last.covers).cells_by_field()
   List.filled_by(grounds.size, field => {
-    if forebear(last.plans[field], year, first) is some(plan) { return plan.plow }
+    if forebear(last.identities[field], year, first) is some(plan) { return plan.plow }
     plows = grounds[field].filter_map(cell => first.plans[try old_fields.field_of(cell)].plow)
     if 2 * plows.count(plow => plow == :heavy) > plows.size { :heavy } else { :light }
   })
 }
 
 // The field as the year began, or the one that it has been divided from since.
-fn forebear(plan: Plan, year: Size, first: Frozen<Layout>) -> Plan? {
-  if plan_named(plan.name, first) is some(before) { return before }
-  origin = try plan.origin
-  if origin.year == year { plan_named(origin.parent, first) } else { none }
+fn forebear(identity: Identity, year: Size, first: Frozen<Layout>) -> Plan? {
+  if plan_named(identity.name, first) is some(before) { return before }
+  origin = try identity.origin
+  if origin.year == year { plan_named(try origin.forebear, first) } else { none }
 }
 
 fn listed(names: [Text]) -> Text {
@@ -145,7 +136,7 @@ fn is_any_cell_made(cover: Cover, layouts: [Frozen<Layout>]) -> Bool {
 
 // A field's number changes with the hedges, but its name stays.
 fn plan_named(name: Str, layout: Frozen<Layout>) -> Plan? {
-  layout.plans.first_where(plan => plan.name == name)
+  layout.plans[try layout.identities.find_where(identity => identity.name == name)]
 }
 
 table words_for(pattern: Pattern) -> Str {

@@ -1,15 +1,21 @@
 import ./fields { covers_of }
 import ./plan { Bearing }
 
-fn field(name: Str, pattern: Pattern = :ridges, bearing: Bearing = 10) -> Plan {
-  Plan { name, pattern, bearing }
+data Field { name: Text, plan: Plan }
+
+fn field(name: Str, pattern: Pattern = :ridges, bearing: Bearing = 10) -> Field {
+  Field { name, plan: Plan { pattern, bearing } }
 }
 
-fn laid_out(drawing: Str, plans: List<Plan>) -> Layout {
-  Layout { covers: covers_of([drawing]), plans }
+fn laid_out(drawing: Str, row: [Field]) -> Layout {
+  Layout {
+    covers: covers_of([drawing]),
+    identities: row.map(it => Identity { name: it.name }),
+    plans: row.map(it => it.plan),
+  }
 }
 
-fn two_fields(west: Plan = field("West"), east: Plan = field("East")) -> Layout {
+fn two_fields(west: Field = field("West"), east: Field = field("East")) -> Layout {
   laid_out("...#.....", [west, east])
 }
 
@@ -40,8 +46,10 @@ test "a line names each field whose plan has changed, even if it then changed ba
   expect account_after([two_fields(west: grassed), two_fields()])
     == "West changed, and changed back."
   expect account_after([two_fields(east: field("Other"))]) == "Other is new, in ridges at 10°."
-  expect account_after([two_fields(east: Plan { ..field("East"), first_crop: 2 })])
-    == "Fields given other names or crops."
+
+  var other_crop = two_fields()
+  other_crop.plans[1].first_crop = 2
+  expect account_after([other_crop]) == "Fields given other names or crops."
 }
 
 test "a line says what was done to the hedges" {
@@ -55,7 +63,7 @@ test "a line says what was done to the hedges" {
   expect account_after([strips]) == "Hedges planted. 4 fields are new."
 }
 
-fn heavy(plan: Plan) -> Plan { Plan { ..plan, plow: :heavy } }
+fn heavy(light: Field) -> Field { Field { ..light, plan: Plan { ..light.plan, plow: :heavy } } }
 
 test "a line says which plow a field went to, whatever else was done to it" {
   (west, east) = (heavy(field("West")), heavy(field("East")))
@@ -83,14 +91,14 @@ test "a switch that's flipped among the ghosts is listed with them" {
 
 test "a new field is named for its plow only if its ground had the other, however many are new" {
   var history = History.new(two_fields(east: heavy(field("East"))))
-  var plans: List<Plan> = [
+  var row: List<Field> = [
     field("A"), field("West"), heavy(field("B")), heavy(field("C")), heavy(field("D")),
   ]
-  history.record((2, 0), laid_out(".#.#.#.#.", plans))
+  history.record((2, 0), laid_out(".#.#.#.#.", row))
   expect lines_of(history).map(line => line.account) == ["Hedges planted. 4 fields are new."]
 
-  (plans[0], plans[3]) = (heavy(field("A")), field("C"))
-  history.record((2, 0), laid_out(".#.#.#.#.", plans))
+  (row[0], row[3]) = (heavy(field("A")), field("C"))
+  history.record((2, 0), laid_out(".#.#.#.#.", row))
   expect lines_of(history).map(line => line.account)
     == ["Hedges planted. 4 fields are new. A went to the heavy plow. C went to the light plow."]
 }

@@ -1,29 +1,36 @@
-// The fields, the plan for each, and the routes that follow from them. It has no soil, so nothing
-// that's done to an estate can move any.
+// The fields, the name and plan of each, and the routes that follow from them. It has no soil, so
+// nothing that's done to an estate can move any.
 import shading { Vec2 }
 import ./crops { Course, Date, course_count, course_of }
 import ./fields { Covers, FieldId, Fields }
 import ./grid { Cell }
-import ./names
-import ./plan { Origin, Plan, Plowing, cell_under }
+import ./lineage { Identity, Naming }
+import ./plan { Plan, Plowing, cell_under }
 import ./route { Route }
 
 pub type Estate {
   pub readonly fields: Fields,
+  pub readonly identities: List<Identity>,
   pub readonly plans: List<Plan>,
   pub readonly routes: List<Route>,
-} where plans.size == fields.count() and routes.size == course_count
+} where identities.size == plans.size == fields.count() and routes.size == course_count
   claim every course: Course { @routes[course].is_exact(@fields, @plans) }
   claim every course: Course { @routes[course].follows_plans(@fields, @plans, course) }
   // The same fields and plans always give the same routes.
   claim known_routes(@fields, @plans) is some(routes) and identical(routes, @routes)
 
-pub fn Estate.new(take fields: Fields, take plans: List<Plan>) -> Estate {
-  require plans.size == fields.count()
-  claim identical(result.fields, fields) and result.plans == plans
+pub fn Estate.new(
+  take fields: Fields,
+  take identities: List<Identity>,
+  take plans: List<Plan>,
+) -> Estate {
+  require identities.size == plans.size == fields.count()
+  claim identical(result.fields, fields)
+    and result.identities == identities
+    and result.plans == plans
 
   routes = routes_over(fields, plans)
-  Estate { fields, plans, routes }
+  Estate { fields, identities, plans, routes }
 }
 
 fn routes_over(fields: Fields, plans: [Plan]) -> List<Route> {
@@ -34,13 +41,15 @@ fn routes_over(fields: Fields, plans: [Plan]) -> List<Route> {
 fn known_routes(fields: Fields, plans: [Plan]) -> List<Route>? { routes_over(fields, plans) }
 
 // All that it takes to make an estate again, in a small part of the memory.
-pub data Layout { covers: Covers, plans: List<Plan> }
+pub data Layout { covers: Covers, identities: List<Identity>, plans: List<Plan> }
 
-pub fn Estate.layout(self) -> Layout { Layout { covers: @fields.covers, plans: @plans } }
+pub fn Estate.layout(self) -> Layout {
+  Layout { covers: @fields.covers, identities: @identities, plans: @plans }
+}
 
-pub fn Layout.estate(self) -> Estate { Estate.new(Fields.survey(@covers), @plans) }
+pub fn Layout.estate(self) -> Estate { Estate.new(Fields.survey(@covers), @identities, @plans) }
 
-pub fn Layout.names(self) -> List<Text> { @plans.map(plan => plan.name) }
+pub fn Layout.names(self) -> List<Text> { @identities.map(identity => identity.name) }
 
 pub fn Layout.is_all_pasture(self) -> Bool { @plans.all(plan => plan.pattern == :pasture) }
 
@@ -71,17 +80,21 @@ pub fn Estate.field_at(self, at: Vec2) -> FieldId? { @fields.field_of(try cell_u
 
 pub fn Estate.with_plan(self, field: FieldId, plan: Plan) -> Estate {
   require field < @plans.size
-  claim identical(result.fields, @fields) and result.plans == @plans.with_item_at(field, plan)
+  claim identical(result.fields, @fields) and result.identities == @identities
+  claim result.plans == @plans.with_item_at(field, plan)
 
   var plans = @plans
   plans[field] = plan
-  Estate.new(@fields, plans)
+  Estate.new(@fields, @identities, plans)
+}
+
+pub fn Estate.down_to_grass(self) -> Estate {
+  Estate.new(@fields, @identities, @plans.map(plan => Plan { ..plan, pattern: :pasture }))
 }
 
 // The estate once its hedges have changed. Each field is plowed as most of its ground was before.
-// Where a field has been divided, the largest part keeps the name, and the others get new crops,
-// and names that aren't `taken`.
-pub fn Estate.with_covers(self, covers: Covers, year: Size = 0, taken: [Text] = []) -> Estate {
+// lineage.stet says which fields are new, and those get other names and crops.
+pub fn Estate.with_covers(self, covers: Covers, naming: Naming) -> Estate {
   claim result.fields.covers == covers
   claim every field, ground in result.fields.cells_by_field() {
     every other in @plans {
@@ -92,40 +105,30 @@ pub fn Estate.with_covers(self, covers: Covers, year: Size = 0, taken: [Text] = 
   // No change to the hedges brings in a heavy plow where there was none.
   claim every plan in result.plans { plan.plow == :light or @has_heavy_plow() }
 
-  // A field either keeps the whole plan that it comes from, or has another crop.
+  // A field either keeps its parent's name and whole plan, or has another crop and a name that
+  // isn't taken.
   claim every field, ground in result.fields.cells_by_field() {
-    result.plans[field] == @main_plan(ground)
-      or result.plans[field].first_crop != @main_plan(ground).first_crop
-  }
-
-  // A name that's taken is only ever kept, and never given to a new field.
-  claim every field, ground in result.fields.cells_by_field() {
-    result.plans[field] == @main_plan(ground) or not taken.has(result.plans[field].name)
+    (@parent_of(ground) is some(parent)
+        and result.identities[field] == @identities[parent]
+        and result.plans[field] == @plans[parent])
+      or (result.plans[field].first_crop != @plan_from(@parent_of(ground)).first_crop
+        and not naming.taken.has(result.identities[field].name))
   }
 
   fields = Fields.survey(covers)
-  cells = fields.cells_by_field()
-  inherited = cells.map(ground => @main_plan(ground))
-  var plans = copy inherited, used = Set<Text>()
-  var unnamed = List<FieldId>()
-  for field in List.filled_by(cells.size, field => field).sorted_by(field => -cells[field].size) {
-    name = plans[field].name
-    if name.is_empty() or used.has(name) { unnamed.push(field) } else { used.add(name) }
-  }
+  grounds = fields.cells_by_field()
+  descents = lineage.descents(grounds, grounds.map(ground => @parent_of(ground)))
+  plans = descents.map(descent => match descent {
+    :same(parent) => @plans[parent]
+    :new(parent, rank) => @plan_from(parent).with_other_crop(rank)
+  })
 
-  used.extend(taken)
-  for count, field in unnamed {
-    invariant every name in taken { used.has(name) }
-    invariant every at, given in plans { given == inherited[at] or not taken.has(given.name) }
+  Estate.new(fields, naming.identities(descents, @identities), plans)
+}
 
-    edit plan = plans[field]
-    if plan.origin?.year != year { plan.origin = Origin { year, parent: plan.name } }
-    plan.name = names.first_unused(used)
-    plan.first_crop = (inherited[field].first_crop + 1 + count % (course_count - 1)) % course_count
-    used.add(plan.name)
-  }
-
-  Estate.new(fields, plans)
+// Ground that was all hedge is plowed in ridges that run north.
+fn Estate.plan_from(self, parent: FieldId?) -> Plan {
+  parent.map(field => @plans[field]) else Plan { pattern: :ridges, bearing: 0 }
 }
 
 spec fn Estate.has_heavy_plow(self) -> Bool {
@@ -137,13 +140,13 @@ spec fn Estate.area_plowed_like(self, ground: [Cell], plan: Plan) -> Int {
   ground.count(cell => @fields.field_of(cell) is some(field) and @plans[field].plows_like(plan))
 }
 
-// The plan of the largest field among those that are plowed as most of this ground is.
-fn Estate.main_plan(self, ground: [Cell]) -> Plan {
+// The largest field among those that are plowed as most of this ground is. This is none if the
+// ground was all hedge.
+fn Estate.parent_of(self, ground: [Cell]) -> FieldId? {
+  claim if result is some(field) { field < @plans.size }
   claim every other in @plans {
-    @area_plowed_like(ground, other) <= @area_plowed_like(ground, result)
+    @area_plowed_like(ground, other) <= @area_plowed_like(ground, @plan_from(result))
   }
-
-  claim result.plow == :light or @has_heavy_plow()
 
   var shares = List.filled(@plans.size, 0), areas = Map<Plowing, Int>()
   for done, cell in ground {
@@ -156,12 +159,8 @@ fn Estate.main_plan(self, ground: [Cell]) -> Plan {
     areas.get_or_insert(@plans[field].plowing(), 0) += 1
   }
 
-  main = List
+  if areas.is_empty() { return none }
+  List
     .filled_by(@plans.size, field => field)
     .max_by(field => (areas.get(@plans[field].plowing()) else 0, shares[field]))
-  if main is some(field) and not areas.is_empty() {
-    @plans[field]
-  } else {
-    Plan { name: "", pattern: :ridges, bearing: 0 }
-  }
 }

@@ -1,11 +1,16 @@
 import ./fields { Fields, covers_of }
 import ./land { slope }
+import ./lineage
 import ./plan { Bearing, Pattern, Plan }
 import ./soil { millimeter }
 
 pub fn estate_of(drawing: [Str], pattern: Pattern, bearing: Bearing) -> Estate {
   fields = Fields.survey(covers_of(drawing))
-  Estate.new(fields, List.filled(fields.count(), Plan { name: "", pattern, bearing }))
+  Estate.new(
+    fields,
+    lineage.first_identities(fields.count()),
+    List.filled(fields.count(), Plan { pattern, bearing }),
+  )
 }
 
 fn plowed_for(years: Int, fall: Int, take estate: Estate) -> Farm {

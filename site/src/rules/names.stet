@@ -8,7 +8,20 @@ const stock: List<Text> = [
   "Hare Warren", "Flinty Ground", "Candle Acre", "Thistle Down", "Pound Close", "Dew Pond Piece",
 ]
 
-pub fn first_unused(used: Set<Text>) -> Text {
+pub fn unused(count: Size, used: Set<Text>) -> List<Text> {
+  claim result.size == count and every name in result { not used.has(name) }
+
+  var found = List<Text>(), passed = copy used
+  for _ in 0..count {
+    name = first_unused(passed)
+    passed.add(name)
+    found.push(name)
+  }
+
+  found
+}
+
+fn first_unused(used: Set<Text>) -> Text {
   claim not used.has(result)
 
   if stock.first_where(name => not used.has(name)) is some(name) { return name }

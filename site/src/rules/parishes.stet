@@ -5,7 +5,7 @@ import ./estate { Estate }
 import ./fields { Fields }
 import ./hedges
 import ./hillside
-import ./names
+import ./lineage
 import ./plan { Bearing, Pattern, Plan, center_of }
 
 pub table Parish | label: Str {
@@ -21,17 +21,15 @@ pub fn Parish.estate(self) -> Estate {
   var covers = hillside.covers()
   for line in @hedge_lines() { hedges.plant(edit covers, wandering(line)) }
   fields = Fields.survey(covers)
-  var plans = List<Plan>(), used = Set<Text>()
+  var plans = List<Plan>()
   for field, cells in fields.cells_by_field() {
     var middle = Vec2.zero()
     for cell in cells { middle += center_of(cell) / F32(cells.size) }
     (pattern, bearing) = @plowing_at(middle)
-    name = names.first_unused(used)
-    used.add(name)
-    plans.push(Plan { name, pattern, bearing, first_crop: (field + field / 4) % course_count })
+    plans.push(Plan { pattern, bearing, first_crop: (field + field / 4) % course_count })
   }
 
-  Estate.new(fields, plans)
+  Estate.new(fields, lineage.first_identities(plans.size), plans)
 }
 
 data Line { from: Vec2, to: Vec2 }

@@ -1,7 +1,7 @@
 // How a field is to be plowed, and the lines that its furrows follow. Places are measured in cells.
 import math { tau }
 import shading { Vec2, clamp, direction, sin, vec2 }
-import ./crops { Course, Crop }
+import ./crops { Course, Crop, course_count }
 import ./grid { Cell }
 import ./land { Plow, Toss }
 import ./soil { full_toss }
@@ -18,19 +18,8 @@ pub fn bearing_of(way: Vec2) -> Bearing {
   (way.x.atan2(-way.y) / tau * 360).round().to_int_clamped(-180, 180).floor_mod(360)
 }
 
-// A field was divided off in this year, from the one that then had this name, or from a part of it
-// that was just as new.
-pub data Origin { year: Size, parent: Text }
-
 // `first_crop` is the field's place in the rotation in the first year.
-pub data Plan {
-  name: Text,
-  pattern: Pattern,
-  bearing: Bearing,
-  plow: Plow = :light,
-  first_crop: Course = 0,
-  origin: Origin? = none,
-}
+pub data Plan { pattern: Pattern, bearing: Bearing, plow: Plow = :light, first_crop: Course = 0 }
 
 pub type Plowing = (Pattern, Bearing, Plow)
 
@@ -40,8 +29,14 @@ pub spec fn Plan.plows_like(self, other: Plan) -> Bool {
   @pattern == other.pattern and @bearing == other.bearing and @plow == other.plow
 }
 
-pub fn Plan.crop(self, course: Course) -> Crop {
-  Crop.all[(@first_crop + course) % crops.course_count]
+pub fn Plan.crop(self, course: Course) -> Crop { Crop.all[(@first_crop + course) % course_count] }
+
+// The same plowing, with one of the other three crops. Fields of neighboring ranks get different
+// ones.
+pub fn Plan.with_other_crop(self, rank: Size) -> Plan {
+  claim result.plows_like(self) and result.first_crop != @first_crop
+
+  Plan { ..self, first_crop: (@first_crop + 1 + rank % (course_count - 1)) % course_count }
 }
 
 pub fn Plan.furrows(self, course: Course) -> Furrows {

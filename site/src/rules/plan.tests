@@ -10,7 +10,7 @@ test "one way or crosswise, a full toss goes square to the right, at every beari
   (pattern, turn_each_year) = each((Pattern.one_way, 0), (Pattern.crossed, 90))
   for bearing in 0..360 {
     for course in 0..4 {
-      toss = Plan { name: "", pattern, bearing }.furrows(course).toss(center_of(bearing * 100))
+      toss = Plan { pattern, bearing }.furrows(course).toss(center_of(bearing * 100))
       (right, ahead) = right_and_ahead(toss, bearing + course * turn_each_year)
 
       // The two parts of a toss are rounded to whole units.
@@ -21,7 +21,7 @@ test "one way or crosswise, a full toss goes square to the right, at every beari
 
 test "in ridges, soil goes to the right of the team that passes over it, at every bearing" {
   for bearing in 0..360 {
-    furrows = Plan { name: "", pattern: :ridges, bearing }.furrows(bearing % 4)
+    furrows = Plan { pattern: :ridges, bearing }.furrows(bearing % 4)
     for cell in bearing..cell_count by 397 {
       across = furrows.across(center_of(cell))
       line = across.floor().to_int_clamped()

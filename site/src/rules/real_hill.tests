@@ -1,13 +1,13 @@
 // Centuries of plowing, jumps and changes on the real hill, at its full size. These compare every
 // cell's soil, where the page's tests can only read the ledger.
 import ./calendar { first_date }
-import ./estate { Estate }
 import ./farm { Farm }
 import ./grid { cell_count }
 import ./hedges
 import ./hillside
+import ./lineage { Naming }
 import ./parishes { Parish }
-import ./plan { Pattern, Plan }
+import ./plan { Plan }
 import ./tally { Tally }
 import ./world { World, jump, with_heavy_plow }
 
@@ -15,10 +15,6 @@ fn hill_in(year: Size, parish: Parish = :patchwork) -> World {
   var world = World.new(hillside.soils(), parish.estate())
   jump(edit world, (year - 1, 0))
   world
-}
-
-fn all_under(pattern: Pattern, estate: Estate) -> Estate {
-  Estate.new(estate.fields, estate.plans.map(plan => Plan { ..plan, pattern }))
 }
 
 test "Year 301 has the same soil by a jump, by waiting, and after going back to Years 101 and 1" {
@@ -34,7 +30,7 @@ test "throwing uphill from Year 101 changes just that field, until it's undone" 
   set_time_limit(5m)
   var world = hill_in(301)
   (kept, estate) = (copy world.farm.land, copy world.farm.estate)
-  field = estate.plans.find_where(plan => plan.name == "Hanging Close") else panic("no such field")
+  field = estate.layout().names().find("Hanging Close") else panic("no such field")
   jump(edit world, (100, 0))
   world.set_estate(estate.with_plan(field, Plan { ..estate.plans[field], bearing: 270 }))
   jump(edit world, (300, 0))
@@ -54,7 +50,8 @@ test "ghosts that lie ahead are left again at their date, at the pace of Centuri
   var world = hill_in(301), covers = world.farm.estate.fields.covers
   in_301 = copy world.farm.land.soils
   hedges.grub_up_all(edit covers)
-  world.set_estate(all_under(:pasture, world.farm.estate.with_covers(covers)))
+  naming = Naming(world.history, world.farm.year, [])
+  world.set_estate(world.farm.estate.with_covers(covers, naming).down_to_grass())
   jump(edit world, (50, 0))
   expect world.farm.estate.fields.covers.has(:hedge)
   world.set_pace(:centuries)
@@ -67,7 +64,7 @@ test "following a team stops at the pasture that lies ahead, with no soil moved"
   in_october = copy world.farm.land.soils
   world.set_pace(:furrows)
   world.advance(20.0)
-  world.set_estate(all_under(:pasture, world.farm.estate))
+  world.set_estate(world.farm.estate.down_to_grass())
   jump(edit world, (1, 0))
   world.set_pace(:furrows)
   world.skip_to_plowing()
@@ -80,7 +77,7 @@ test "the heavy plow from Year 101 changes just its field, however Year 201 is c
   set_time_limit(5m)
   var world = hill_in(201), farm = Farm.new(hillside.soils(), Parish.patchwork.estate())
   (kept, estate) = (copy world.farm.land, copy world.farm.estate)
-  field = estate.plans.find_where(plan => plan.name == "Hanging Close") else panic("no such field")
+  field = estate.layout().names().find("Hanging Close") else panic("no such field")
   for year in 0..200 {
     if year == 100 { farm.set_estate(with_heavy_plow(estate, field)) }
     farm.finish_year()

@@ -10,7 +10,7 @@ fn awkward_field() -> Fields {
 }
 
 fn route_of(fields: Fields, pattern: Pattern, bearing: Bearing, course: Course = 0) -> Route {
-  Route.new(fields, List.filled(fields.count(), Plan { name: "", pattern, bearing }), course)
+  Route.new(fields, List.filled(fields.count(), Plan { pattern, bearing }), course)
 }
 
 // Whether some team's plow is on this cell at the time when it's turned.
@@ -43,7 +43,7 @@ test "a pass goes over every cell, whatever the bearing" (bearing: Bearing, is_r
 
 test "each field is plowed in the season of its own crop for that year" {
   fields = Fields.survey(covers_of(List.filled(6, ".".repeat(64) + "#" + ".".repeat(64))))
-  plans = [0, 1].map(first_crop => Plan { name: "", pattern: :one_way, bearing: 90, first_crop })
+  plans = [0, 1].map(first_crop => Plan { pattern: :one_way, bearing: 90, first_crop })
   course = each(0..4)
   route = Route.new(fields, plans, course)
   for field, cells in fields.cells_by_field() {
@@ -56,11 +56,7 @@ test "each field is plowed in the season of its own crop for that year" {
 
 test "the heavy plow has the same teams, dates and tosses, and only its own field's cells" {
   fields = Fields.survey(covers_of(List.filled(6, "........#........")))
-  plan = Plan {
-    name: "",
-    pattern: each(Pattern.ridges, Pattern.one_way, Pattern.crossed),
-    bearing: 37,
-  }
+  plan = Plan { pattern: each(Pattern.ridges, Pattern.one_way, Pattern.crossed), bearing: 37 }
 
   course = each(0..4)
   light = Route.new(fields, [plan, plan], course)

@@ -7,7 +7,7 @@ import ./estate { Estate, Layout }
 import ./fields { Fields, covers_of }
 import ./history { History }
 import ./land { Plow }
-import ./names
+import ./lineage { Naming }
 import ./plan { Plan }
 
 // Four plots in a row, with a hedge that comes and goes between each two.
@@ -31,11 +31,11 @@ data Hill {
 fn Hill.new(edit rng: random.Rng) -> Hill {
   var plans = List<Plan>()
   for field in 0..plots.size {
-    name = names.first_unused(Set.of(plans.map(plan => plan.name)))
-    plans.push(Plan { name, pattern: :ridges, bearing: field, plow: Plow.all[rng.below(2)] })
+    plans.push(Plan { pattern: :ridges, bearing: field, plow: Plow.all[rng.below(2)] })
   }
 
-  estate = Estate.new(Fields.survey(covers_of([drawing])), plans)
+  estate =
+    Estate.new(Fields.survey(covers_of([drawing])), lineage.first_identities(plans.size), plans)
   Hill { estate, history: History.new(estate.layout()) }
 }
 
@@ -44,6 +44,8 @@ fn field_of(estate: Estate, plot: Int) -> Int {
 }
 
 fn Hill.plan(self, plot: Int) -> Plan { @estate.plans[field_of(@estate, plot)] }
+
+fn Hill.name(self, plot: Int) -> Text { @estate.identities[field_of(@estate, plot)].name }
 
 fn Hill.begin_year(edit self) {
   (@date, @standing_at_first, @first_plows) = ((@date.0 + 1, 0), @numbers, Map())
@@ -64,14 +66,14 @@ fn Hill.flip(edit self, plot: Int) {
 fn Hill.join_or_divide(edit self, gap: Int) {
   var covers = @estate.fields.covers
   covers[gaps[gap]] = if covers[gaps[gap]] == :open { :hedge } else { :open }
-  old_names = List.filled_by(plots.size, plot => @plan(plot).name)
+  old_names = List.filled_by(plots.size, plot => @name(plot))
   old_numbers = copy @numbers
-  taken = chronicle.names_taken(@history, @date.0, @undo_steps.map(step => step.0))
-  @change(@estate.with_covers(covers, year: @date.0, taken: taken))
+  naming = Naming(@history, @date.0, @undo_steps.map(step => step.0))
+  @change(@estate.with_covers(covers, naming))
 
   // Whatever keeps the name of a field beside the gap is that field.
   for plot in 0..plots.size {
-    name = @plan(plot).name
+    name = @name(plot)
     if name == old_names[plot] { continue }
     if covers[gaps[gap]] == :open {
       @numbers[plot] = old_numbers[if name == old_names[gap] { gap } else { gap + 1 }]
@@ -96,7 +98,7 @@ fn Hill.expect_true_line(self) {
   new_count = Set.of(@numbers.filter(number => not @standing_at_first.has(number))).size
   for plot, number in @numbers {
     plan = @plan(plot)
-    told = line.split('.').list().filter(sentence => sentence.contains(plan.name))
+    told = line.split('.').list().filter(sentence => sentence.contains(@name(plot)))
     expect told.any(sentence => sentence.contains(" is new"))
       == (not @standing_at_first.has(number) and new_count <= 3)
 
