@@ -1,4 +1,5 @@
 import ./fields { covers_of }
+import ./lineage { Identity }
 import ./plan { Bearing }
 
 data Field { name: Text, plan: Plan }

@@ -7,10 +7,12 @@
 // year one name always means one field. It also notes its origin, so that the history can tell what
 // its ground began the year as.
 import ./estate { Layout }
-import ./fields { FieldId }
+import ./fields { FieldId, Fields }
 import ./grid { Cell }
 import ./history { History }
+import ./land { Plow }
 import ./names
+import ./plan { Plan }
 
 // A field that the hill began with has no origin.
 pub data Identity { name: Text, origin: Origin? = none }
@@ -95,4 +97,60 @@ fn Naming.origin_of(self, parent: FieldId?, before: [Identity]) -> Origin {
   field = parent else return Origin { year: @year, forebear: none }
   if before[field].origin is some(origin) and origin.year == @year { return origin }
   Origin { year: @year, forebear: before[field].name }
+}
+
+// What a field went through in one year. `first` is its plan as the year began, and is none if it's
+// new. Even then it has a `first_plow`. `plans` has its plan in each layout that it stood in.
+pub data Story { name: Text, first: Plan?, first_plow: Plow, plans: List<Plan>, last: Plan }
+
+// A story for each field that ends the year. The first layout is the one that the year began with.
+pub fn stories_of(year: Size, layouts: [Frozen<Layout>]) -> List<Story> {
+  (first, last) = (layouts[0], layouts[layouts.size - 1])
+  var first_plans = Map<Text, Plan>(), plans = Map<Text, List<Plan>>()
+  for field, identity in first.identities { first_plans[identity.name] = first.plans[field] }
+  for layout in layouts {
+    for field, identity in layout.identities {
+      plans.get_or_insert(identity.name, []).push(layout.plans[field])
+    }
+  }
+
+  plows = first_plows(last.identities.map(it => it.began_as(year, first_plans)), first, last)
+  List.filled_by(last.plans.size, field => {
+    name = last.identities[field].name
+    Story {
+      name,
+      first: first_plans.get(name),
+      first_plow: plows[field],
+      plans: plans.get(name) else panic("it stands in the last layout"),
+      last: last.plans[field],
+    }
+  })
+}
+
+// A field began the year as itself, or as the forebear that it has been made out of since. This is
+// none if Undo has brought it back from an earlier year, or if its ground was hedge.
+fn Identity.began_as(self, year: Size, first_plans: Map<Text, Plan>) -> Plan? {
+  if first_plans.get(@name) is some(plan) { return plan }
+  origin = try @origin
+  if origin.year == year { first_plans.get(try origin.forebear) } else { none }
+}
+
+// A field began the year with the plow of what it began as, or else with the one that most of its
+// ground had. Finding that takes two surveys, which are only made if they could matter.
+fn first_plows(began_as: [Plan?], first: Frozen<Layout>, last: Frozen<Layout>) -> List<Plow> {
+  if first.plans.all(plan => plan.plow == :light) { return List.filled(began_as.size, Plow.light) }
+  known = began_as.filter_map(plan => plan?.plow)
+  if known.size == began_as.size { return known }
+
+  old_fields = Fields.survey(first.covers)
+  grounds = Fields.survey(last.covers).cells_by_field()
+  List.filled_by(grounds.size, field => {
+    began_as[field]?.plow else main_plow(grounds[field], old_fields, first.plans)
+  })
+}
+
+// A tie goes to the light plow.
+fn main_plow(ground: [Cell], fields: Fields, plans: [Plan]) -> Plow {
+  plows = ground.filter_map(cell => plans[try fields.field_of(cell)].plow)
+  if 2 * plows.count(plow => plow == :heavy) > plows.size { :heavy } else { :light }
 }
