@@ -6,16 +6,17 @@ import widgets/menus
 import widgets/toasts
 import widgets/tooltips
 import ./page/camera
-import ./page/comparison
+import ./page/choice
+import ./page/edits
 import ./page/field_card { FieldCard }
 import ./page/help { Help }
 import ./page/ledger { Ledger }
-import ./page/session
+import ./page/lenses { LensPicker }
 import ./page/sky { SunDial }
 import ./page/stage { Section, Stage }
 import ./page/state
 import ./page/travel { GoToYear, HistoryList }
-import ./picture/scene { Lens }
+import ./page/undo_steps
 import ./rules/calendar { Pace }
 import ./rules/land { Land }
 import ./rules/parishes { Parish }
@@ -27,7 +28,7 @@ claim never uses Land.turn except [World.advance, World.skip_to_plowing, World.c
 // The date is only moved by the frames, by following a team, by a jump and by the Start over menu.
 claim never uses World.advance except [stage.play]
 claim never uses World.skip_to_plowing except [camera.toggle_following, camera.follow]
-claim never uses World.jump_to except [travel.jump_to]
+claim never uses World.jump_to except [travel.set_out_for]
 claim never uses World.continue_jump except [travel.plow_on]
 claim never uses World.start_over except [StartOver]
 claim never uses World.new except [state.first_world]
@@ -39,9 +40,9 @@ claim before World.start_over(hill) { not hill.is_altered or dialog.confirm retu
 claim before World.drop_changes_ahead(_) { dialog.confirm returned true }
 claim never uses World.drop_changes_ahead except [travel.change_from_here]
 
-// No control can change the hedges or the plans, or jump, without Undo's knowing.
-claim never uses World.set_estate except [session.change, session.undo]
-claim never uses World.jump_to except [session.jump_to]
+// No control can change the hedges or the plans without Undo's knowing. Nor can one jump, since
+// the one way to set out, above, tells Undo too.
+claim never uses World.set_estate except [edits.change, edits.undo]
 
 view Page() {
   <main class="dark" on.keydown={help.press(event)}>
@@ -90,7 +91,7 @@ view Actions() {
     <button aria-pressed={camera.is_following} on.click={camera.toggle_following()}>
       <Icon name={icons.binoculars}/>"Follow a team"
     </button>
-    <button class="ghost end" disabled={not session.can_undo} on.click={session.undo()}>
+    <button class="ghost end" disabled={not undo_steps.has_any} on.click={edits.undo()}>
       <Icon name={icons.undo_2}/>"Undo"
     </button>
     <StartOver/>
@@ -121,43 +122,32 @@ action start_over(parish: Parish) {
     if not is_agreed { return }
   }
 
-  session.start_over(parish)
+  state.start_over(parish)
+  choice.start_over()
+  undo_steps.clear()
   camera.start_over()
   ledger.start_over()
 }
 
 view Looking() {
   <section aria-label="Ways of looking">
-    <div class="choices" role="group" aria-label="Show">
-      for lens in Lens.all {
-        <button aria-pressed={lens == session.lens} on.click={session.set_lens(lens)}>
-          {lens.label}
-        </button>
-      }
-    </div>
-    <p class="note legend">
-      {session.lens.legend}
-      if session.lens == :change {
-        if comparison.kept is some(kept) {
-          " Measured from the kept ground of {kept.date}."
-        } else {
-          " Measured from Year 1."
-        }
-      }
-    </p>
+    <LensPicker/>
     <SunDial/>
     <button data-tip="Grub up every hedge, sow grass and lower the sun" on.click={leave_ghosts()}>
       <Icon name={icons.sunset}/>"Leave only ghosts"
     </button>
     // On a phone, the notice that says so may be off the screen from here.
-    if session.hindrance is some(reason) { <p class="note narrow-only">{reason}</p> }
+    if edits.hindrance is some(reason) { <p class="note narrow-only">{reason}</p> }
   </section>
 }
 
 fn leave_ghosts() {
-  if not session.may_change() { return }
-  session.abandon()
-  session.set_lens(:seasons)
+  if edits.warn_if_hindered() { return }
+  edits.grub_up_all_and_sow_grass()
+
+  // A chosen field's outline would be the only line on the map.
+  choice.choose_none()
+  lenses.pick(:seasons)
   camera.zoom_by(0)
   sky.lower_sun()
   toasts.show("The hedges are gone, and the land is down to grass. Move the sun to find them.")

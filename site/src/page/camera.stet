@@ -5,7 +5,7 @@ import widgets/toasts
 import ../picture/figures { Figure }
 import ../picture/viewport { Viewport }
 import ../rules/calendar { first_date }
-import ./session
+import ./lenses
 import ./state
 
 pub var viewport = Viewport()
@@ -50,7 +50,7 @@ pub fn toggle_following() {
 
   (@is_following, @followed_since) = (true, state.world.date())
   state.set_pace(:furrows)
-  session.set_lens(:seasons)
+  lenses.pick(:seasons)
   state.skip_to_plowing()
 }
 

@@ -1,7 +1,8 @@
 // The panel for the chosen field: how it's plowed, in which direction and with which plow.
 import ../rules/plan { Pattern, Plan }
+import ./choice
+import ./edits
 import ./ledger
-import ./session
 import ./slider { Slider }
 
 table label_of(pattern: Pattern) -> Str {
@@ -20,16 +21,16 @@ table account_of(pattern: Pattern) -> Str {
 
 pub view FieldCard() {
   <section class="field" aria-label="Field">
-    if session.chosen_name is some(name) and session.chosen_plan is some(plan) {
+    if choice.name is some(name) and choice.plan is some(plan) {
       <div class="title">
         <h2>{name}</h2>
-        if session.chosen_field is some(field) and ledger.tally.yields.get(field) is some(percent) {
+        if choice.field is some(field) and ledger.tally.yields.get(field) is some(percent) {
           <span class="note">"yields {percent}%"</span>
         }
       </div>
       <div class="choices" role="group" aria-label="Plowing">
         for pattern in Pattern.all {
-          <button aria-pressed={pattern == plan.pattern} on.click={session.set_pattern(pattern)}>
+          <button aria-pressed={pattern == plan.pattern} on.click={edits.set_pattern(pattern)}>
             {label_of(pattern)}
           </button>
         }
@@ -43,7 +44,7 @@ pub view FieldCard() {
             min={0}
             max={359}
             at={plan.bearing}
-            on.change={session.set_bearing(value.clamp(0, 359), is_by_slider: true)}
+            on.change={edits.slide_direction(value.clamp(0, 359))}
           />
         </label>
       </div>
@@ -52,7 +53,7 @@ pub view FieldCard() {
           type="checkbox"
           role="switch"
           checked={plan.plow == :heavy}
-          on.change={session.set_plow(if checked { :heavy } else { :light })}
+          on.change={edits.set_plow(if checked { :heavy } else { :light })}
         />
         "Heavy plow"
       </label>

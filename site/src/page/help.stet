@@ -4,7 +4,8 @@ import widgets/dialog
 import widgets/shortcuts { Command, Listener }
 import ../rules/calendar { Pace }
 import ./camera
-import ./session
+import ./choice
+import ./edits
 import ./state
 import ./tools { Tool }
 
@@ -34,9 +35,9 @@ pub fn press(event: KeyEvent) {
   match wanted {
     :pace(pace) => state.set_pace(pace)
     :tool(tool) => tools.pick(tool)
-    :next_field => session.choose_next_field()
+    :next_field => choice.choose_next()
     :follow => camera.toggle_following()
-    :undo => session.undo()
+    :undo => edits.undo()
     :help => @is_open = true
   }
 }

@@ -8,10 +8,11 @@ import ../picture/map { Annotations, Picture, Subject }
 import ../picture/scene { Scene }
 import ../rules/soil { Soils }
 import ./camera
+import ./choice
 import ./comparison
 import ./keys
+import ./lenses
 import ./pointer
-import ./session
 import ./sky
 import ./state
 import ./tools { Toolbar }
@@ -62,7 +63,7 @@ fn subject() -> Subject {
   Subject {
     revision: state.world.revision,
     course: state.world.calendar.shown_course(),
-    chosen: session.chosen_field,
+    chosen: choice.field,
   }
 }
 
@@ -70,14 +71,14 @@ fn subject() -> Subject {
 fn annotations() -> Annotations {
   Annotations {
     marks: tools.marks() + keys.marks(),
-    has_contours: tools.is_drawing() or tools.tool == :hedge or session.lens == :change,
+    has_contours: tools.is_drawing() or tools.tool == :hedge or lenses.lens == :change,
   }
 }
 
 fn scene_on(canvas: HTMLCanvasElement, seconds: F32) -> Scene {
   size = vec2(F32(max(canvas.width, 1)), F32(max(canvas.height, 1)))
   shown = camera.viewport.camera(size)
-  lens = session.lens
+  lens = lenses.lens
   season = lens.fixed_season else state.world.calendar.season()
   Scene { camera: shown, pixel: shown.size.y / size.y, sun: sky.sun, lens, season, seconds }
 }

@@ -6,7 +6,8 @@ import ../picture/section { Trench }
 import ../rules/hedges
 import ../rules/hillside
 import ../rules/plan { bearing_of }
-import ./session
+import ./choice
+import ./edits
 
 pub table Tool | label: Str | hint: Str {
   plow         | "Plow"     | "Drag across a field to set the way that it's plowed."
@@ -60,20 +61,17 @@ pub fn cancel() { @stroke = [] }
 
 pub fn tap(at: Vec2) {
   cancel()
-  if @tool == :grub { session.grub_up([at]) } else { session.choose_field_at(at) }
+  if @tool == :grub { edits.grub_up([at]) } else { choice.choose_at(at) }
 }
 
 pub fn finish() {
   points = replace(edit @stroke, [])
   (some(from), some(to)) = (points.first(), points.last()) else return
   match @tool {
-    :hedge => session.plant_hedge(points)
-    :grub => session.grub_up(points)
-    :plow if (to - from).length() >= shortest_drag => {
-      if not session.may_change() { return }
-      session.choose_field_along(points)
-      session.set_bearing(bearing_of(to - from))
-    }
+    :hedge => edits.plant_hedge(points)
+    :grub => edits.grub_up(points)
+    :plow if (to - from).length() >= shortest_drag =>
+      edits.steer_along(points, bearing_of(to - from))
     :trench => @dug = trench_along(points) else return
     :plow | :move => {}
   }

@@ -5,15 +5,16 @@ import ../rules/crops { Date }
 import ../rules/years
 import ./camera
 import ./ledger
-import ./session
 import ./state
+import ./undo_steps
 
 // The year that the jump under way began plowing from.
 var set_out_in = 0
 
-fn jump_to(date: Date) {
+fn set_out_for(date: Date) {
   camera.stop_following()
-  session.jump_to(date)
+  undo_steps.end_run()
+  state.jump_to(date)
   @set_out_in = state.world.farm.year
   ledger.follow_jump()
 }
@@ -40,7 +41,9 @@ action change_from_here() {
     decline: "Keep them",
     is_destructive: true,
   )
-  if is_agreed { session.drop_changes_ahead() }
+  if not is_agreed { return }
+  state.drop_changes_ahead()
+  undo_steps.clear()
 }
 
 pub view GoToYear() {
@@ -55,7 +58,7 @@ pub view GoToYear() {
     }
 
     @refusal = none
-    jump_to(date)
+    set_out_for(date)
   }
 
   // The tabindex lets it take the focus when "Change from here" goes.
@@ -106,7 +109,7 @@ pub view HistoryList() {
         for line in @lines key line.date.0 {
           is_ahead = line.date > state.world.date()
           <li class.ahead={is_ahead}>
-            <button class="plain" on.click={jump_to(line.date)}>
+            <button class="plain" on.click={set_out_for(line.date)}>
               <strong>"Year {(line.date.0 + 1).with_commas()} "</strong>
               if is_ahead { <span class="badge">"ahead "</span> }
               <span class="note">{line.account}</span>

@@ -31,6 +31,11 @@ pub spec fn Plan.plows_like(self, other: Plan) -> Bool {
 
 pub fn Plan.crop(self, course: Course) -> Crop { Crop.all[(@first_crop + course) % course_count] }
 
+// To give pasture a direction is to plow it up.
+pub fn Plan.steered_to(self, bearing: Bearing) -> Plan {
+  Plan { ..self, bearing, pattern: if @pattern == :pasture { :ridges } else { @pattern } }
+}
+
 // The same plowing, with one of the other three crops. Fields of neighboring ranks get different
 // ones.
 pub fn Plan.with_other_crop(self, rank: Size) -> Plan {
