@@ -2,24 +2,23 @@
 // them.
 import icons { Icon }
 import widgets/dialog
-import widgets/menus
 import widgets/toasts
 import widgets/tooltips
 import ./page/camera
-import ./page/choice
 import ./page/edits
 import ./page/field_card { FieldCard }
+import ./page/ghosts { LeaveGhosts }
 import ./page/help { Help }
 import ./page/ledger { Ledger }
 import ./page/lenses { LensPicker }
 import ./page/sky { SunDial }
 import ./page/stage { Section, Stage }
+import ./page/starting_over { StartOver }
 import ./page/state
 import ./page/travel { GoToYear, HistoryList }
 import ./page/undo_steps
 import ./rules/calendar { Pace }
 import ./rules/land { Land }
-import ./rules/parishes { Parish }
 import ./rules/world { World }
 
 // Soil is only moved by these methods, and World claims that only a jump does so during a pause.
@@ -30,7 +29,7 @@ claim never uses World.advance except [stage.play]
 claim never uses World.skip_to_plowing except [camera.toggle_following, camera.follow]
 claim never uses World.jump_to except [travel.set_out_for]
 claim never uses World.continue_jump except [travel.plow_on]
-claim never uses World.start_over except [StartOver]
+claim never uses World.start_over except [starting_over.StartOver]
 claim never uses World.new except [state.first_world]
 
 // A hill whose hedges or plans have been changed is never started over unless that's agreed.
@@ -58,7 +57,11 @@ view Page() {
     <aside>
       <GoToYear/>
       <FieldCard/>
-      <Looking/>
+      <section aria-label="Ways of looking">
+        <LensPicker/>
+        <SunDial/>
+        <LeaveGhosts/>
+      </section>
       <Ledger/>
       <HistoryList/>
     </aside>
@@ -97,58 +100,4 @@ view Actions() {
     <StartOver/>
     <Help/>
   </div>
-}
-
-view StartOver() {
-  <menus.Menu class="ghost">
-    view label() { <Icon name={icons.sprout}/>"Start over" }
-    for parish in Parish.all {
-      <menus.MenuItem on.click={start_over(parish)}>{parish.label}</menus.MenuItem>
-    }
-  </menus.Menu>
-}
-
-action start_over(parish: Parish) {
-  skip if running
-
-  if state.world.is_altered {
-    is_agreed = await dialog.confirm(
-      "Start over with “{parish.label}”?",
-      detail: "Your hedges, plans and plowing will be lost.",
-      accept: "Yes, start over",
-      decline: "Keep this hill",
-      is_destructive: true,
-    )
-    if not is_agreed { return }
-  }
-
-  state.start_over(parish)
-  choice.start_over()
-  undo_steps.clear()
-  camera.start_over()
-  ledger.start_over()
-}
-
-view Looking() {
-  <section aria-label="Ways of looking">
-    <LensPicker/>
-    <SunDial/>
-    <button data-tip="Grub up every hedge, sow grass and lower the sun" on.click={leave_ghosts()}>
-      <Icon name={icons.sunset}/>"Leave only ghosts"
-    </button>
-    // On a phone, the notice that says so may be off the screen from here.
-    if edits.hindrance is some(reason) { <p class="note narrow-only">{reason}</p> }
-  </section>
-}
-
-fn leave_ghosts() {
-  if edits.warn_if_hindered() { return }
-  edits.grub_up_all_and_sow_grass()
-
-  // A chosen field's outline would be the only line on the map.
-  choice.choose_none()
-  lenses.pick(:seasons)
-  camera.zoom_by(0)
-  sky.lower_sun()
-  toasts.show("The hedges are gone, and the land is down to grass. Move the sun to find them.")
 }
