@@ -18,6 +18,7 @@ import ./page/state
 import ./page/travel { GoToYear, HistoryList }
 import ./page/undo_steps
 import ./rules/calendar { Pace }
+import ./rules/dates { year_label }
 import ./rules/land { Land }
 import ./rules/world { World }
 
@@ -73,7 +74,7 @@ view Page() {
 
 view Time() {
   <p class="date">
-    <strong>"Year {(state.world.farm.year + 1).with_commas()}"</strong>
+    <strong>{year_label(state.world.farm.year)}</strong>
     <span>{state.world.calendar.month()}</span>
   </p>
   <div class="segmented" role="group" aria-label="Pace">

@@ -3,7 +3,7 @@ import test_tabs { css, wait }
 import ./helpers/opening { open_hillside, open_paused }
 import ./helpers/reading { accounts, chart, ledger_figures }
 import ./helpers/timing { go_to, plow_for }
-import ./rules/crops
+import ./rules/dates
 import ./rules/farm { Farm }
 import ./rules/hillside
 import ./rules/parishes { Parish }
@@ -27,7 +27,7 @@ test "the ledger shows the land changing, and no soil lost" {
   // The same years, plowed here without the page.
   var farm = Farm.new(hillside.soils(), Parish.patchwork.estate())
   for _ in 0..100 { farm.finish_year() }
-  farm.plow_until(crops.tick_at(0.42 + 5.2 / 50))
+  farm.plow_until(dates.tick_at(0.42 + 5.2 / 50))
   tally = Tally.of(farm)
   (bank, cut) = (F64(tally.highest_rise) / 100_000.0, F64(tally.deepest_fall) / 100_000.0)
   expect 0.5 < bank < cut and 0 < tally.chalk and tally.harvest < 100

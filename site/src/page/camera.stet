@@ -4,7 +4,7 @@ import extra/gestures { Motion }
 import widgets/toasts
 import ../picture/figures { Figure }
 import ../picture/viewport { Viewport }
-import ../rules/calendar { first_date }
+import ../rules/dates { first_date }
 import ./lenses
 import ./state
 

@@ -1,4 +1,5 @@
 // The ground and the ledger of one date, which are kept to compare with the present.
+import ../rules/dates { year_label }
 import ../rules/soil { Soils }
 import ../rules/tally { Tally }
 import ./state
@@ -8,7 +9,7 @@ pub data Kept { date: Text, soils: Frozen<Soils>, tally: Tally }
 pub var kept: Kept? = none
 
 pub fn present_date() -> Text {
-  "Year {(state.world.farm.year + 1).with_commas()}, {state.world.calendar.month()}"
+  "{year_label(state.world.farm.year)}, {state.world.calendar.month()}"
 }
 
 // The ledger is a little behind the soil while the clock runs, so this makes its own tally.

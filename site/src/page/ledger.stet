@@ -1,5 +1,6 @@
 // The accounts of the soil and the harvest, and a word when the land passes a milestone.
 import widgets/toasts
+import ../rules/dates { year_number }
 import ../rules/soil { meter }
 import ../rules/tally { Harvest, Tally }
 import ./comparison { Keeping }
@@ -32,7 +33,8 @@ task keep_accounts {
 
   loop {
     for milestone in take_stock() {
-      toasts.show("Year {state.world.farm.year + 1}. {milestone.news}", duration: 7s)
+      // Unlike the rest of the page, a notice writes its year with no comma.
+      toasts.show("Year {year_number(state.world.farm.year)}. {milestone.news}", duration: 7s)
     }
 
     await sleep(400ms)

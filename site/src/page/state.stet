@@ -2,7 +2,7 @@
 // held to the claims of World's methods. Keep it that way: have each function here call one of
 // those methods, and never assign another world.
 import ../rules/calendar { Pace }
-import ../rules/crops { Date }
+import ../rules/dates { Date }
 import ../rules/estate { Estate }
 import ../rules/hillside
 import ../rules/parishes { Parish }

@@ -1,7 +1,7 @@
 // Jumps to other dates, which are asked for by a year or by a line of the history.
 import widgets/dialog
 import ../rules/chronicle
-import ../rules/crops { Date }
+import ../rules/dates { Date, year_label }
 import ../rules/years
 import ./camera
 import ./ledger
@@ -75,10 +75,10 @@ pub view GoToYear() {
         on.input={@refusal = none}
       />
       <button>"Go"</button>
-      if state.world.destination is some((year, _)) {
+      if state.world.destination is some(destination) {
         <progress
-          aria-label="Going to Year {(year + 1).with_commas()}"
-          max={year + 1 - @set_out_in}
+          aria-label="Going to {year_label(destination.year)}"
+          max={destination.year + 1 - @set_out_in}
           value={state.world.farm.year - @set_out_in}
         ></progress>
       }
@@ -106,11 +106,11 @@ pub view HistoryList() {
       </p>
     } else {
       <ol>
-        for line in @lines key line.date.0 {
+        for line in @lines key line.date.year {
           is_ahead = line.date > state.world.date()
           <li class.ahead={is_ahead}>
             <button class="plain" on.click={set_out_for(line.date)}>
-              <strong>"Year {(line.date.0 + 1).with_commas()} "</strong>
+              <strong>"{year_label(line.date.year)} "</strong>
               if is_ahead { <span class="badge">"ahead "</span> }
               <span class="note">{line.account}</span>
             </button>

@@ -5,7 +5,7 @@
 // either the date stands still or its slides are under two seconds apart. Any other change ends it,
 // and so do Undo and a jump.
 import extra/undo { History }
-import ../rules/crops { Date }
+import ../rules/dates { Date }
 import ../rules/estate { Layout }
 import ../rules/fields { FieldId }
 

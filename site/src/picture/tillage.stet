@@ -2,7 +2,8 @@
 import gpu
 import graphics { Grid }
 import shading { Vec2, floor, vec2 }
-import ../rules/crops { Course, Crop, year_ticks }
+import ../rules/crops { Course, Crop }
+import ../rules/dates { year_ticks }
 import ../rules/estate { Estate }
 import ../rules/passes
 import ../rules/plan { Furrows, center_of }

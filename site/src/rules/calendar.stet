@@ -1,7 +1,8 @@
 // Keeps time. Showing every season of a fast-running century would only flicker, so the faster
 // paces work like a time-lapse film: whole years are plowed between two pictures, while the season
 // in the pictures moves on slowly.
-import ./crops { Course, Date, Tick, year_ticks }
+import ./crops { Course }
+import ./dates { Date, Tick, first_date, year_ticks }
 import ./farm { Farm, stays_in_bounds }
 import ./grid { Cell }
 import ./model { after_years, is_due, plowed_to }
@@ -25,12 +26,9 @@ const months: List<Text> = [
 const shown_year = 1_000_000_000
 const skipped_year = 1_000_000
 
-// It begins in early March, when some fields are green and the rest are being plowed.
-pub const first_date: Date = (0, year_ticks * 42 / 100)
-
 // The pictures' rotation is `courses_ahead` of their seasons, to make up for skipped years.
 pub type Calendar {
-  shown: Size = first_date.1 * (shown_year / year_ticks),
+  shown: Size = first_date.tick * (shown_year / year_ticks),
   skipped: Size = 0,
   courses_ahead: Course = 0,
 }
@@ -45,10 +43,10 @@ pub fn Calendar.new() -> Calendar {
 
 // The pictures show this date's own crops and teams.
 pub fn Calendar.at(date: Date) -> Calendar {
-  require date.1 < year_ticks
-  claim result.date() == date and result.shown_course() == crops.course_of(date.0)
+  require date.tick < year_ticks
+  claim result.date() == date and result.shown_course() == crops.course_of(date.year)
 
-  Calendar { shown: date.0 * shown_year + date.1 * (shown_year / year_ticks) }
+  Calendar { shown: date.year * shown_year + date.tick * (shown_year / year_ticks) }
 }
 
 pub fn Calendar.advance(edit self, seconds: F64, pace: Pace) {
@@ -80,7 +78,7 @@ fn microseconds(seconds: F64) -> Size {
 
 // Goes on to the very start of a later tick.
 pub fn Calendar.skip_to(edit self, date: Date) {
-  require @date() < date and date.1 < year_ticks
+  require @date() < date and date.tick < year_ticks
   claim @date() == date
 
   // The teams that are shown are still this year's, if they were before.
@@ -88,15 +86,15 @@ pub fn Calendar.skip_to(edit self, date: Date) {
     @shown_course() == crops.course_of(@year())
   }
 
-  (year, tick) = date
-  @shown = (year - @skipped / skipped_year) * shown_year + tick * (shown_year / year_ticks)
+  @shown =
+    (date.year - @skipped / skipped_year) * shown_year + date.tick * (shown_year / year_ticks)
 }
 
 pub fn Calendar.year(self) -> Size { @shown / shown_year + @skipped / skipped_year }
 
 pub fn Calendar.tick(self) -> Tick { @shown % shown_year / (shown_year / year_ticks) }
 
-pub fn Calendar.date(self) -> Date { (@year(), @tick()) }
+pub fn Calendar.date(self) -> Date { Date(@year(), @tick()) }
 
 // The same time of year as `tick`, as a fraction for the pictures.
 pub fn Calendar.season(self) -> F32 { F32(F64(@shown % shown_year) / F64(shown_year)) }

@@ -1,3 +1,4 @@
+import ./dates
 import ./farm { estate_of }
 import ./hillside
 import ./land { slope }
@@ -68,7 +69,7 @@ test "skipped years are all plowed" {
   calendar.advance(0.5, :centuries)
   calendar.catch_up(edit hurried)
   for _ in 0..10 { patient.finish_year() }
-  patient.plow_until(crops.tick_at(calendar.season()))
+  patient.plow_until(dates.tick_at(calendar.season()))
   expect hurried.year == 10 and hurried.land.soils == patient.land.soils
 }
 
@@ -90,7 +91,7 @@ test "pasture that's plowed up in March gets its overdue plowing, and each cell 
 test "a skip lands on its day, whatever years have been skipped before" {
   var calendar = Calendar()
   calendar.advance(10.1, :centuries)
-  calendar.skip_to((203, 250_000))
+  calendar.skip_to(Date(203, 250_000))
   expect calendar.year() == 203 and calendar.month() == "January" and calendar.season() == 0.25
 }
 
@@ -108,6 +109,6 @@ test "the season in the pictures is the time that's plowed up to" (frames: List<
     calendar.advance(F64(milliseconds) / 1000.0, pace)
 
     // An F32 can round across the end of a tick.
-    expect (crops.tick_at(calendar.season()) - calendar.tick()).abs() <= 1
+    expect (dates.tick_at(calendar.season()) - calendar.tick()).abs() <= 1
   }
 }

@@ -1,5 +1,5 @@
 // Puts a history into words, with a line for each year that has a change.
-import ./crops { Date }
+import ./dates { Date }
 import ./estate { Layout }
 import ./fields { Cover }
 import ./grid { cell_count }
@@ -19,8 +19,8 @@ pub fn lines_of(history: History) -> List<Line> {
   var lines = List<Line>(), layouts: List<Frozen<Layout>> = [history.first]
   for at, change in history.changes {
     layouts.push(change.layout)
-    if history.changes.get(at + 1)?.date.0 == change.date.0 { continue }
-    lines.push(Line { date: change.date, account: account_of(change.date.0, layouts) })
+    if history.changes.get(at + 1)?.date.year == change.date.year { continue }
+    lines.push(Line { date: change.date, account: account_of(change.date.year, layouts) })
     layouts = [change.layout]
   }
 

@@ -23,7 +23,7 @@ fn two_fields(west: Field = field("West"), east: Field = field("East")) -> Layou
 // What the list says once the two fields have been changed to each of these, all in one year.
 fn account_after(layouts: [Layout]) -> Text {
   var history = History.new(two_fields())
-  for tick, layout in layouts { history.record((4, tick), layout) }
+  for tick, layout in layouts { history.record(Date(4, tick), layout) }
   [line] = lines_of(history) else panic("one year has one line")
   line.account
 }
@@ -31,12 +31,12 @@ fn account_after(layouts: [Layout]) -> Text {
 test "each year with a change has a line, which is dated by its last one" {
   var history = History.new(two_fields())
   expect lines_of(history).is_empty()
-  history.record((2, 5), two_fields(west: field("West", bearing: 11)))
-  history.record((2, 9), two_fields(west: field("West", bearing: 12)))
-  history.record((3, 0), two_fields())
+  history.record(Date(2, 5), two_fields(west: field("West", bearing: 11)))
+  history.record(Date(2, 9), two_fields(west: field("West", bearing: 12)))
+  history.record(Date(3, 0), two_fields())
   expect lines_of(history) == [
-    Line { date: (2, 9), account: "West turned from 10° to 12°." },
-    Line { date: (3, 0), account: "West turned from 12° to 10°." },
+    Line { date: Date(2, 9), account: "West turned from 10° to 12°." },
+    Line { date: Date(3, 0), account: "West turned from 12° to 10°." },
   ]
 }
 
@@ -79,8 +79,8 @@ test "a line says which plow a field went to, whatever else was done to it" {
 
 test "a line is silent about a plow that stayed, and says when one went back to the light" {
   var history = History.new(two_fields(west: heavy(field("West"))))
-  history.record((2, 0), two_fields(west: heavy(field("West", pattern: :pasture))))
-  history.record((3, 0), two_fields(west: field("West", pattern: :pasture)))
+  history.record(Date(2, 0), two_fields(west: heavy(field("West", pattern: :pasture))))
+  history.record(Date(3, 0), two_fields(west: field("West", pattern: :pasture)))
   expect lines_of(history).map(line => line.account)
     == ["West went from ridges to pasture.", "West went to the light plow."]
 }
@@ -95,11 +95,11 @@ test "a new field is named for its plow only if its ground had the other, howeve
   var row: List<Field> = [
     field("A"), field("West"), heavy(field("B")), heavy(field("C")), heavy(field("D")),
   ]
-  history.record((2, 0), laid_out(".#.#.#.#.", row))
+  history.record(Date(2, 0), laid_out(".#.#.#.#.", row))
   expect lines_of(history).map(line => line.account) == ["Hedges planted. 4 fields are new."]
 
   (row[0], row[3]) = (heavy(field("A")), field("C"))
-  history.record((2, 0), laid_out(".#.#.#.#.", row))
+  history.record(Date(2, 0), laid_out(".#.#.#.#.", row))
   expect lines_of(history).map(line => line.account)
     == ["Hedges planted. 4 fields are new. A went to the heavy plow. C went to the light plow."]
 }

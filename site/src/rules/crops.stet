@@ -1,12 +1,4 @@
-// The farming year, which begins in October, and the four crops that each field grows in turn.
-
-// A time of year is counted in ticks where the order of events matters, and is otherwise a
-// fraction.
-pub const year_ticks = 1_000_000
-pub type Tick = Int where 0 <= it <= year_ticks
-
-// How many years are over, and the time of this one.
-pub type Date = (Size, Tick)
+// The four crops that each field grows in turn.
 
 pub const course_count = 4
 pub type Course = Int where 0 <= it < course_count
@@ -26,7 +18,3 @@ pub table Crop | plowed_from: F32 {
 pub fn fertility(topsoil: F32) -> F32 { 0.1 + 1.4 * topsoil / (topsoil + 0.25) }
 
 pub fn course_of(year: Size) -> Course { year % course_count }
-
-pub fn tick_at(time_of_year: F32) -> Tick {
-  (time_of_year * F32(year_ticks)).to_int_clamped(0, year_ticks)
-}

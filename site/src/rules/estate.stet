@@ -1,7 +1,8 @@
 // The fields, the name and plan of each, and the routes that follow from them. It has no soil, so
 // nothing that's done to an estate can move any.
 import shading { Vec2 }
-import ./crops { Course, Date, course_count, course_of }
+import ./crops { Course, course_count, course_of }
+import ./dates { Date }
 import ./fields { Covers, FieldId, Fields }
 import ./grid { Cell }
 import ./lineage { Identity, Naming }
@@ -71,9 +72,9 @@ pub fn Estate.has_plowed_field(self) -> Bool {
 
 // The first moment from this one on when a team is at work, this year or next.
 pub fn Estate.next_work(self, from: Date) -> Date? {
-  (year, tick) = from
-  if @routes[course_of(year)].next_work(tick) is some(next) { return (year, next) }
-  (year + 1, try @routes[course_of(year + 1)].next_work(0))
+  year = from.year
+  if @routes[course_of(year)].next_work(from.tick) is some(next) { return Date(year, next) }
+  Date(year + 1, try @routes[course_of(year + 1)].next_work(0))
 }
 
 pub fn Estate.field_at(self, at: Vec2) -> FieldId? { @fields.field_of(try cell_under(at)) }

@@ -1,5 +1,6 @@
 // Plows the estate, year after year.
-import ./crops { Tick, course_of, year_ticks }
+import ./crops { course_of }
+import ./dates { Tick, year_ticks }
 import ./estate { Estate }
 import ./grid { Cell }
 import ./holdings { fields_keep_their_soil }

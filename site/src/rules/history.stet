@@ -1,13 +1,12 @@
 // Every change that has been made to one hill's hedges and plans, with its date.
-import ./calendar { first_date }
-import ./crops { Date, year_ticks }
+import ./dates { Date, first_date, year_ticks }
 import ./estate { Layout }
 
 // `layout` is what stood once the change had been made.
 pub data Change { date: Date, layout: Frozen<Layout> }
 
 pub type History { pub readonly first: Frozen<Layout>, pub readonly changes: List<Change> }
-  claim every change in @changes { first_date <= change.date and change.date.1 < year_ticks }
+  claim every change in @changes { first_date <= change.date and change.date.tick < year_ticks }
   // The changes are oldest first, and no two are at the same moment.
   claim every later in 0..@changes.size {
     every earlier in 0..later { @changes[earlier].date < @changes[later].date }
@@ -68,7 +67,7 @@ pub fn History.before(self, date: Date) -> History {
 
 // A change at the same moment as the last one takes its place, or cancels it.
 pub fn History.record(edit self, date: Date, take layout: Layout) {
-  proved require first_date <= date and date.1 < year_ticks
+  proved require first_date <= date and date.tick < year_ticks
   proved require every change in @changes { change.date <= date }
 
   spec earlier = (old @changes)[..old @count_before(date)]

@@ -15,11 +15,13 @@ fn turns_of(history: History) -> List<(Date, Bearing)> {
 }
 
 test "changes at the same moment count as one" {
-  expect turns_of(history_of([((3, 5), 10), ((3, 5), 20)])) == [((3, 5), 20)]
+  expect turns_of(history_of([(Date(3, 5), 10), (Date(3, 5), 20)])) == [(Date(3, 5), 20)]
 }
 
 test "changes that cancel out count as none, but only at the same moment" {
-  expect turns_of(history_of([((3, 5), 10), ((3, 5), 20), ((3, 5), 0)])).is_empty()
-  expect turns_of(history_of([((1, 0), 10), ((3, 5), 20), ((3, 5), 10)])) == [((1, 0), 10)]
-  expect turns_of(history_of([((3, 5), 10), ((3, 6), 0)])) == [((3, 5), 10), ((3, 6), 0)]
+  expect turns_of(history_of([(Date(3, 5), 10), (Date(3, 5), 20), (Date(3, 5), 0)])).is_empty()
+  expect turns_of(history_of([(Date(1, 0), 10), (Date(3, 5), 20), (Date(3, 5), 10)]))
+    == [(Date(1, 0), 10)]
+  expect turns_of(history_of([(Date(3, 5), 10), (Date(3, 6), 0)]))
+    == [(Date(3, 5), 10), (Date(3, 6), 0)]
 }

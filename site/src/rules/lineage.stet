@@ -6,6 +6,7 @@
 // new. It gets a name that hasn't been used this year, and that Undo can't bring back, so within a
 // year one name always means one field. It also notes its origin, so that the history can tell what
 // its ground began the year as.
+import ./dates { Date }
 import ./estate { Layout }
 import ./fields { FieldId, Fields }
 import ./grid { Cell }
@@ -65,7 +66,7 @@ pub data Naming { year: Size, taken: List<Text> }
 // `undoable` has each layout that Undo could bring back.
 pub fn Naming.new(history: History, year: Size, undoable: [Layout]) -> Naming {
   var taken = Set.of(undoable.flat_map(layout => layout.names()))
-  for count in history.count_before((year, 0))..=history.changes.size {
+  for count in history.count_before(Date(year, 0))..=history.changes.size {
     taken.extend(history.layout_after(count).names())
   }
 

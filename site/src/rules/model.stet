@@ -1,7 +1,8 @@
 // What plowing has to do to the land, said as plainly as it can be. The farm's and the calendar's
 // claims are about this. It's only for proofs, and none of it runs.
 // A result here is none only if a turn would overflow, and then the real plowing would panic too.
-import ./crops { Date, Tick, course_of, year_ticks }
+import ./crops { course_of }
+import ./dates { Date, Tick, year_ticks }
 import ./estate { Estate }
 import ./fields { Fields }
 import ./grid { Cell }
@@ -18,7 +19,7 @@ pub spec fn is_due(estate: Estate, year: Size, tick: Tick, cell: Cell) -> Bool {
 
 // Whether one of that year's teams is at work.
 pub spec fn is_work_going_on(estate: Estate, date: Date) -> Bool {
-  route_in(estate, date.0).has_team_at_work(date.1)
+  route_in(estate, date.year).has_team_at_work(date.tick)
 }
 
 // The land at this time of the year. Each cell that's due and hasn't been turned yet is turned
@@ -62,19 +63,27 @@ pub proof fn the_pace_makes_no_difference(
   land: Land,
   estate: Estate,
   from: Size,
-  stop: (Size, Tick),
-  end: (Size, Tick),
+  stop: Date,
+  end: Date,
 ) {
-  require from <= stop.0 and stop <= end
-  claim if plowed_to(land, estate, from, stop.0, stop.1) is some(midway) {
-    plowed_to(midway, estate, stop.0, end.0, end.1) == plowed_to(land, estate, from, end.0, end.1)
+  require from <= stop.year and stop <= end
+  claim if plowed_to(land, estate, from, stop.year, stop.tick) is some(midway) {
+    plowed_to(midway, estate, stop.year, end.year, end.tick)
+      == plowed_to(land, estate, from, end.year, end.tick)
   }
 
-  if after_years(land, estate, from, stop.0) is some(start) {
-    if stop.0 == end.0 {
-      a_year_resumes(start, estate, stop.0, stop.1, end.1, route_in(estate, stop.0).order.size)
+  if after_years(land, estate, from, stop.year) is some(start) {
+    if stop.year == end.year {
+      a_year_resumes(
+        start,
+        estate,
+        stop.year,
+        stop.tick,
+        end.tick,
+        route_in(estate, stop.year).order.size,
+      )
     } else {
-      the_years_resume(land, estate, from, stop.0, stop.1, end.0)
+      the_years_resume(land, estate, from, stop.year, stop.tick, end.year)
     }
   }
 }

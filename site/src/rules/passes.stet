@@ -2,7 +2,8 @@
 // furrows, and is one cell wide. Times here are fractions of the year.
 import math { pi }
 import shading { Vec2, direction, mix, random, saturate }
-import ./crops { Crop, Tick, plowing_time }
+import ./crops { Crop, plowing_time }
+import ./dates { Tick }
 import ./grid { Cell }
 import ./plan { Furrows, center_of, strip_width }
 
@@ -28,14 +29,14 @@ pub data Team { furrows: Furrows, passes: List<Pass> }
 pub spec fn Team.is_at_work(self, tick: Tick) -> Bool {
   @passes.first() is some(first)
     and @passes.last() is some(last)
-    and crops.tick_at(first.start) <= tick <= crops.tick_at(last.end)
+    and dates.tick_at(first.start) <= tick <= dates.tick_at(last.end)
 }
 
 // The first moment from this one on when it's at work. This is none once its work is done.
 pub fn Team.next_work(self, from: Tick) -> Tick? {
   (first, last) = (try @passes.first(), try @passes.last())
-  next = max(from, crops.tick_at(first.start))
-  if next <= crops.tick_at(last.end) { next } else { none }
+  next = max(from, dates.tick_at(first.start))
+  if next <= dates.tick_at(last.end) { next } else { none }
 }
 
 // How far a field extends along one line.

@@ -1,7 +1,6 @@
 // What waiting from Year 1, and making a history's changes at their dates, would give. World claims
 // to be just this, however it came to its date. It's only for proofs, and none of it runs.
-import ./calendar { first_date }
-import ./crops { Date }
+import ./dates { Date, first_date }
 import ./estate { Estate, Layout }
 import ./history { Change, History }
 import ./land { Land }
@@ -22,12 +21,12 @@ spec fn replayed(soils: Soils, first: Frozen<Layout>, changes: [Change], date: D
   decreases changes.size
 
   if date <= first_date { return untouched(soils) }
-  last =
-    changes.last() else return plowed_to(try untouched(soils), try built(first), 0, date.0, date.1)
+  last = changes.last()
+    else return plowed_to(try untouched(soils), try built(first), 0, date.year, date.tick)
   earlier = changes[..changes.size - 1]
   if date <= last.date { return replayed(soils, first, earlier, date) }
   at_change = try replayed(soils, first, earlier, last.date)
-  plowed_to(at_change, try built(last.layout), last.date.0, date.0, date.1)
+  plowed_to(at_change, try built(last.layout), last.date.year, date.year, date.tick)
 }
 
 // As in the model, these are none only where the real call would panic.

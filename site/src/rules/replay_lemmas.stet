@@ -39,7 +39,7 @@ pub proof fn waiting_plows(land: Land, estate: Estate, history: History, from: D
   require land == land_at(land.first, history, from)
   require estate_at(history, from) is some(standing) and identical(standing, estate)
 
-  claim land_at(land.first, history, to) == plowed_to(land, estate, from.0, to.0, to.1)
+  claim land_at(land.first, history, to) == plowed_to(land, estate, from.year, to.year, to.tick)
 
   stops_short(land.first, history.first, history.changes, made, from)
   stops_short(land.first, history.first, history.changes, made, to)
@@ -50,7 +50,7 @@ pub proof fn waiting_plows(land: Land, estate: Estate, history: History, from: D
   } else {
     since = history.changes[made - 1].date
     if replayed(land.first, history.first, history.changes[..made - 1], since) is some(start) {
-      model.the_pace_makes_no_difference(start, estate, since.0, from, to)
+      model.the_pace_makes_no_difference(start, estate, since.year, from, to)
     }
   }
 }

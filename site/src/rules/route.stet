@@ -1,5 +1,6 @@
 // One year's plowing of the whole map: the teams, and the order in which they turn the cells.
-import ./crops { Course, Tick }
+import ./crops { Course }
+import ./dates { Tick }
 import ./fields { FieldId, Fields }
 import ./grid { Cell, cell_count }
 import ./land { Plow, Toss }
@@ -128,5 +129,5 @@ fn cut_at(cell: Cell, furrows: Furrows, plow: Plow, lines: Map<Int, List<Pass>>)
   along = furrows.along(at)
   pass = lines.get(passes.line_at(furrows, at))?.first_where(pass => pass.reaches(along))
     else panic("the passes were measured from these cells")
-  Cut { due: crops.tick_at(pass.time_at(along)), toss: furrows.toss(at), plow }
+  Cut { due: dates.tick_at(pass.time_at(along)), toss: furrows.toss(at), plow }
 }

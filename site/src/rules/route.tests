@@ -1,4 +1,5 @@
-import ./crops { plowing_time, year_ticks }
+import ./crops { plowing_time }
+import ./dates { year_ticks }
 import ./fields { covers_of }
 import ./grid
 import ./plan { Bearing, Pattern }
@@ -20,7 +21,7 @@ fn is_under_a_plow(route: Route, cell: Cell) -> Bool {
   route.teams[0].any(team => team.passes.any(pass => {
     progress = (time - pass.start) / (pass.end - pass.start)
     plow = team.furrows.place(pass.from + (pass.to - pass.from) * progress, F32(pass.line) + 0.5)
-    crops.tick_at(pass.start) <= due <= crops.tick_at(pass.end)
+    dates.tick_at(pass.start) <= due <= dates.tick_at(pass.end)
       and (plow - center_of(cell)).length() < 0.51
   }))
 }
@@ -32,7 +33,7 @@ test "each cell is turned as a team's pass goes over it, within the plowing time
   expect route.order.all(cell => is_under_a_plow(route, cell))
   dues = route.order.map(cell => route.cuts[cell].due)
   expect dues == dues.sorted()
-  expect dues.all(due => crops.tick_at(0.01) <= due <= crops.tick_at(0.01 + plowing_time))
+  expect dues.all(due => dates.tick_at(0.01) <= due <= dates.tick_at(0.01 + plowing_time))
 }
 
 test "a pass goes over every cell, whatever the bearing" (bearing: Bearing, is_ridged: Bool) {

@@ -2,7 +2,7 @@
 // undoing. The model here knows a field by a number that's never used again, and not by its name.
 import random
 import ./chronicle
-import ./crops { Date }
+import ./dates { Date }
 import ./estate { Estate, Layout }
 import ./fields { Fields, covers_of }
 import ./history { History }
@@ -20,7 +20,7 @@ const gaps = [4, 7, 15]
 data Hill {
   estate: Estate,
   history: History,
-  date: Date = (1, 0),
+  date: Date = Date(1, 0),
   undo_steps: List<(Layout, List<Int>)> = [],
   numbers: List<Int> = [0, 1, 2, 3],
   next_number: Int = 4,
@@ -48,7 +48,7 @@ fn Hill.plan(self, plot: Int) -> Plan { @estate.plans[field_of(@estate, plot)] }
 fn Hill.name(self, plot: Int) -> Text { @estate.identities[field_of(@estate, plot)].name }
 
 fn Hill.begin_year(edit self) {
-  (@date, @standing_at_first, @first_plows) = ((@date.0 + 1, 0), @numbers, Map())
+  (@date, @standing_at_first, @first_plows) = (Date(@date.year + 1, 0), @numbers, Map())
   for plot in 0..plots.size { @first_plows[@numbers[plot]] = @plan(plot).plow }
 }
 
@@ -68,7 +68,7 @@ fn Hill.join_or_divide(edit self, gap: Int) {
   covers[gaps[gap]] = if covers[gaps[gap]] == :open { :hedge } else { :open }
   old_names = List.filled_by(plots.size, plot => @name(plot))
   old_numbers = copy @numbers
-  naming = Naming(@history, @date.0, @undo_steps.map(step => step.0))
+  naming = Naming(@history, @date.year, @undo_steps.map(step => step.0))
   @change(@estate.with_covers(covers, naming))
 
   // Whatever keeps the name of a field beside the gap is that field.
@@ -93,7 +93,8 @@ fn Hill.undo(edit self) {
 }
 
 fn Hill.expect_true_line(self) {
-  line = chronicle.lines_of(@history).last_where(line => line.date.0 == @date.0)?.account else ""
+  line =
+    chronicle.lines_of(@history).last_where(line => line.date.year == @date.year)?.account else ""
   expect not line.contains("turned") and not line.contains("changed")
   new_count = Set.of(@numbers.filter(number => not @standing_at_first.has(number))).size
   for plot, number in @numbers {
@@ -121,7 +122,7 @@ test "a line has each new field and each flip, and no change that wasn't made" (
       0..=3 => hill.join_or_divide(rng.below(gaps.size))
       4 | 5 => hill.flip(rng.below(plots.size))
       6 | 7 => hill.undo()
-      8 => hill.date.1 += 1
+      8 => hill.date.tick += 1
       else => hill.begin_year()
     }
 

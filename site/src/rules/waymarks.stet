@@ -2,8 +2,7 @@
 // Year 1. Each waymark has the changes that led to it, and is only used by a history that has the
 // same ones. So none has to be thrown out when the history changes, and a change that's undone at
 // once costs nothing.
-import ./calendar { first_date }
-import ./crops { Date, year_ticks }
+import ./dates { Date, first_date, year_ticks }
 import ./grid { Cell }
 import ./history { History }
 import ./land { Land }
@@ -19,7 +18,9 @@ pub type Waymark {
   past: History,
 }
   claim @land == land_at(@land.first, @past, @date)
-  claim first_date <= @date and @date.1 < year_ticks and every cell: Cell { @land.turns[cell] <= 1 }
+  claim first_date <= @date
+    and @date.tick < year_ticks
+    and every cell: Cell { @land.turns[cell] <= 1 }
 
 // A waymark stands at the start of a year, or at the change that has this number. It takes the
 // place of one that another history left there.
@@ -31,9 +32,8 @@ const years_apart = 20
 const changes_apart = 3
 
 fn site_at(date: Date, history: History) -> Site? {
-  (year, tick) = date
-  if year >= years_in_reach { return none }
-  if tick == 0 and year % years_apart == 0 { return :year(year) }
+  if date.year >= years_in_reach { return none }
+  if date.tick == 0 and date.year % years_apart == 0 { return :year(date.year) }
   made = history.made_by(date)
   is_at_change = made > 0 and history.changes[made - 1].date == date
   if is_at_change and made % changes_apart == 0 { :change(made) } else { none }
@@ -45,17 +45,17 @@ pub fn Waymarks.new() -> Waymarks { Waymarks { marks: Map() } }
 
 // They're all on the hill that began with this soil, and has been plowed up to this year.
 pub spec fn Waymarks.are_on(self, soils: Soils, year: Size) -> Bool {
-  every _, mark in @marks { mark.land.first == soils and mark.date.0 <= year }
+  every _, mark in @marks { mark.land.first == soils and mark.date.year <= year }
 }
 
 // Leaves a waymark, if this date is a site for one.
 pub fn Waymarks.pass(edit self, date: Date, land: Land, harvests: List<Harvest>, history: History) {
   proved require land == land_at(land.first, history, date)
   proved require first_date <= date
-    and date.1 < year_ticks
+    and date.tick < year_ticks
     and every cell: Cell { land.turns[cell] <= 1 }
   claim every year: Size {
-    if date.0 <= year and old @are_on(land.first, year) { @are_on(land.first, year) }
+    if date.year <= year and old @are_on(land.first, year) { @are_on(land.first, year) }
   }
 
   site = site_at(date, history) else return
@@ -72,7 +72,7 @@ pub fn Waymarks.latest(self, history: History, date: Date) -> Frozen<Waymark>? {
 
   claim every soils: Soils, year: Size {
     if @are_on(soils, year) and result is some(mark) {
-      mark.land.first == soils and mark.date.0 <= year
+      mark.land.first == soils and mark.date.year <= year
     }
   }
 

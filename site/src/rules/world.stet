@@ -1,6 +1,7 @@
 // The farm and its clock. The page keeps one of these, and can only change it by these methods.
-import ./calendar { Calendar, Pace, first_date }
-import ./crops { Date, year_ticks }
+import ./calendar { Calendar, Pace }
+import ./crops
+import ./dates { Date, first_date, year_ticks }
 import ./estate { Estate }
 import ./farm { Farm, stays_in_bounds }
 import ./grid { Cell }
@@ -46,7 +47,7 @@ pub type World {
     moves_on(old self, self)
   }
   claim if @destination is some(date) {
-    @pace == :paused and @date() < date and date.1 < year_ticks
+    @pace == :paused and @date() < date and date.tick < year_ticks
   }
   claim every method except [start_over, set_pace, jump_to, continue_jump] {
     @destination == old @destination
@@ -104,7 +105,7 @@ pub fn World.new(soils: Soils, take estate: Estate) -> World {
 pub fn World.date(self) -> Date { @calendar.date() }
 
 // The last year that can be asked for, counting from 1.
-pub fn World.last_year(self) -> Size { max(years_in_reach, @latest_year + 1) }
+pub fn World.last_year(self) -> Size { max(years_in_reach, dates.year_number(@latest_year)) }
 
 // Plowing that a change makes overdue waits until the date moves on. Otherwise the soil could
 // differ between two changes at the same moment, and they couldn't count as one.
@@ -128,7 +129,7 @@ pub fn World.advance(edit self, seconds: F64) {
 
 // Plows on toward a later date, but no farther than the next change, which it then makes again.
 fn World.step_toward(edit self, date: Date) {
-  require @date() < date and date.1 < year_ticks
+  require @date() < date and date.tick < year_ticks
   proved require @destination is none
   claim old @date() < @date() <= date and @pace == old @pace and @destination is none
   claim has_waited(old self, self)
@@ -137,7 +138,7 @@ fn World.step_toward(edit self, date: Date) {
   claim stays_in_bounds(old @farm.land.soils, @farm.land.soils, old @farm.estate)
   claim every change in @history.changes { not old @date() < change.date < @date() }
 
-  end_of_stride: Date = ((@farm.year / stride + 1) * stride, 0)
+  end_of_stride = Date((@farm.year / stride + 1) * stride, 0)
   var stop = min(date, end_of_stride)
   change = @history.next_after(@date())
   if change is some(next) { stop = min(stop, next.date) }
@@ -197,7 +198,7 @@ pub fn World.skip_to_plowing(edit self) {
 
 spec fn is_work_to_come(estate: Estate, from: Date) -> Bool {
   any date: Date {
-    from <= date < (from.0 + 2, 0) and is_work_going_on(estate, date)
+    from <= date and date.year < from.year + 2 and is_work_going_on(estate, date)
   }
 }
 
@@ -211,7 +212,7 @@ pub fn World.set_pace(edit self, pace: Pace) {
 
 // Pauses, and sets out for a date. The jump is under way until `continue_jump` has got there.
 pub fn World.jump_to(edit self, date: Date) {
-  require first_date <= date and date.1 < year_ticks
+  require first_date <= date and date.tick < year_ticks
   claim @pace == :paused and (@destination else @date()) == date
   claim @calendar.shown_course() == crops.course_of(@farm.year)
 
@@ -219,7 +220,7 @@ pub fn World.jump_to(edit self, date: Date) {
   var from = @date()
   if @waymarks.latest(@history, date) is some(mark) and not mark.date <= from <= date {
     (from, @harvests) = (mark.date, mark.harvests)
-    @farm = Farm.resumed(mark.land, @history.layout_at(from).estate(), from.0)
+    @farm = Farm.resumed(mark.land, @history.layout_at(from).estate(), from.year)
     @revision += 1
   } else if date < from {
     (from, @harvests) = (first_date, [])

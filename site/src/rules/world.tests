@@ -1,5 +1,6 @@
 // Compares the world with a plain version that's written from README.md. That takes from the real
 // code only the calendar, and when and which way each cell is thrown, which have their own tests.
+import ./dates
 import ./farm { estate_of }
 import ./grid { cell_count, columns }
 import ./hillside
@@ -77,14 +78,14 @@ fn Plain.plow_up_to(edit self, date: Date) {
   loop {
     cuts = patch.map(cell => (cell, @estate.routes[@year % 4].cuts[cell]))
     for (cell, cut) in cuts.sorted_by(((_, cut)) => cut.due) {
-      is_due = @year < date.0 or cut.due <= date.1
+      is_due = @year < date.year or cut.due <= date.tick
       if is_due and @estate.is_plowed(cell) and not @turned.has(cell) {
         @turn(cell, cut.toss.east, cut.toss.south)
         @turned.add(cell)
       }
     }
 
-    if @year == date.0 { return }
+    if @year == date.year { return }
     (@year, @turned) = (@year + 1, Set())
   }
 }
@@ -121,8 +122,8 @@ fn Diary.follow(self, edit calendar: Calendar, estates: [Estate]) {
   var starts = List<Date>()
   for year in calendar.year()..=calendar.year() + 1 {
     for team in estates[Int(@layout_at(now))].routes[year % 4].teams.flat_map(teams => copy teams) {
-      start: Date = (year, crops.tick_at(team.passes[0].start))
-      end: Date = (year, crops.tick_at(team.passes[team.passes.size - 1].end))
+      start = Date(year, dates.tick_at(team.passes[0].start))
+      end = Date(year, dates.tick_at(team.passes[team.passes.size - 1].end))
       if start <= now <= end { return }
       if start > now { starts.push(start) }
     }
@@ -194,14 +195,14 @@ fn compare_with_plain(steps: [Step]) {
         date: Date = if step is :go_to_change(_) and change is some((made, _)) {
           made
         } else {
-          max((Int(number) % 64, 0), Calendar().date())
+          max(Date(Int(number) % 64, 0), Calendar().date())
         }
 
         jump(edit world, date)
         (calendar, pace, is_jumping) = (Calendar.at(date), :paused, false)
       }
       :set_out => {
-        world.jump_to((world.latest_year + 100, 0))
+        world.jump_to(Date(world.latest_year + 100, 0))
         world.continue_jump()
         expect world.date() > now
         (calendar, pace, is_jumping) = (Calendar.at(world.date()), :paused, true)
@@ -250,11 +251,11 @@ test "and for one whose history only changes the plow, once in the middle of a y
 fn follow_through(layouts: [Layout]) -> World {
   var world = World.new(rough_ground(), Layout.ridged.estate())
   for at, layout in layouts {
-    jump(edit world, (1, 1_000 * (at + 1)))
+    jump(edit world, Date(1, 1_000 * (at + 1)))
     world.set_estate(layout.estate())
   }
 
-  jump(edit world, (1, 0))
+  jump(edit world, Date(1, 0))
   world.set_pace(:furrows)
   world.skip_to_plowing()
   world
@@ -262,19 +263,19 @@ fn follow_through(layouts: [Layout]) -> World {
 
 test "the skip for following goes on by each change's plans, and stops if they leave no work" {
   crossed = follow_through([:divided, :crossed])
-  expect crossed.date() == Layout.crossed.estate().next_work((1, 2_000))
-    and crossed.date().1 > 2_000
+  expect crossed.date() == Layout.crossed.estate().next_work(Date(1, 2_000))
+    and crossed.date().tick > 2_000
   expect crossed.farm.estate.layout() == Layout.crossed.estate().layout()
 
   grassed = follow_through([:divided, :grassed, :ridged])
-  expect grassed.date() == (1, 2_000) and grassed.has_changes_ahead()
+  expect grassed.date() == Date(1, 2_000) and grassed.has_changes_ahead()
 }
 
 test "changes that cancel out leave no mark, even with a frame of no length between them" {
   var world = World.new(rough_ground(), Layout.grassed.estate())
   world.advance(1.0)
   world.set_estate(Layout.ridged.estate())
-  expect world.history.changes.map(change => change.date) == [(3, 440_000)]
+  expect world.history.changes.map(change => change.date) == [Date(3, 440_000)]
 
   world.advance(0.0)
   world.set_estate(Layout.grassed.estate())
@@ -316,7 +317,7 @@ test "through four years of following, a team is always out, and no skip misses 
     world.skip_to_plowing()
     expect has_team_out(world, 0) or has_team_out(world, 2e-6)
 
-    ticks = (world.farm.year - waiting.farm.year) * crops.year_ticks
+    ticks = (world.farm.year - waiting.farm.year) * dates.year_ticks
       + world.calendar.tick()
       - waiting.calendar.tick()
     before = copy waiting.farm.land.soils

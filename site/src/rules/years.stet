@@ -1,6 +1,5 @@
 // The years that a person can ask to go to. They count from 1, where a date's count from 0.
-import ./calendar { first_date }
-import ./crops { Date }
+import ./dates { Date, first_date }
 
 // A jump can go this far on any hill.
 pub const years_in_reach = 2_000
@@ -14,8 +13,8 @@ pub table Refusal | reason: Str {
 
 // Where the year that's been typed begins. It may have commas, as the page writes it.
 pub fn start_of(typed: Str, last_year: Size) -> Date {
-  claim if succeeds { first_date <= result and result.0 < last_year }
-  claim if succeeds { result == first_date or result.1 == 0 }
+  claim if succeeds { first_date <= result and result.year < last_year }
+  claim if succeeds { result == first_date or result.tick == 0 }
 
   text = typed.trim()
   if text.is_empty() { fail Refusal.blank }
@@ -24,5 +23,5 @@ pub fn start_of(typed: Str, last_year: Size) -> Date {
   if text.has(',') and text != year.with_commas() { fail Refusal.not_whole }
   if year < 1 { fail Refusal.too_early }
   if year > last_year { fail Refusal.too_late }
-  max((year - 1, 0), first_date)
+  max(Date(year - 1, 0), first_date)
 }

@@ -1,7 +1,7 @@
 test "a year begins in October, but for the first" {
-  expect start_of("1", 2_000) == (0, 420_000) and start_of("2", 2_000) == (1, 0)
-  expect start_of(each("2000", "2,000", " 2000 "), 2_000) == (1_999, 0)
-  expect start_of("2001", 2_001) == (2_000, 0)
+  expect start_of("1", 2_000) == Date(0, 420_000) and start_of("2", 2_000) == Date(1, 0)
+  expect start_of(each("2000", "2,000", " 2000 "), 2_000) == Date(1_999, 0)
+  expect start_of("2001", 2_001) == Date(2_000, 0)
 }
 
 test "anything but a whole number in range is refused" {
