@@ -29,33 +29,36 @@ pub fn History.layout_after(self, count: Size) -> Frozen<Layout> {
   if count == 0 { @first } else { @changes[count - 1].layout }
 }
 
-// How many changes have been made by this date, with any at that very moment.
-pub fn History.made_by(self, date: Date) -> Size {
+// A change stands from its very moment, so these are the ones that say what the layout is.
+pub fn History.count_at_or_before(self, date: Date) -> Size {
   claim result <= @changes.size
   claim every at, change in @changes { (at < result) == (change.date <= date) }
 
   @changes.find_where(change => change.date > date) else @changes.size
 }
 
-pub fn History.layout_at(self, date: Date) -> Frozen<Layout> {
-  claim result == (@changes.last_where(change => change.date <= date)?.layout else @first)
-
-  @layout_after(@made_by(date))
-}
-
-pub fn History.next_after(self, date: Date) -> read Change? { @changes.get(@made_by(date)) }
-
-// Whether a change after one date, and by another, left every field in pasture.
-pub fn History.goes_to_grass(self, from: Date, to: Date) -> Bool {
-  @changes.any(change => from < change.date <= to and change.layout.is_all_pasture())
-}
-
-// How many changes have had time to move some soil by this date.
+// A change moves no soil until the date has gone past it, so these are the ones that say what the
+// soil is.
 pub fn History.count_before(self, date: Date) -> Size {
   claim result <= @changes.size
   claim every at, change in @changes { (at < result) == (change.date < date) }
 
   @changes.find_where(change => change.date >= date) else @changes.size
+}
+
+pub fn History.layout_at(self, date: Date) -> Frozen<Layout> {
+  claim result == (@changes.last_where(change => change.date <= date)?.layout else @first)
+
+  @layout_after(@count_at_or_before(date))
+}
+
+pub fn History.next_after(self, date: Date) -> read Change? {
+  @changes.get(@count_at_or_before(date))
+}
+
+// Whether a change after one date, and by another, left every field in pasture.
+pub fn History.goes_to_grass(self, from: Date, to: Date) -> Bool {
+  @changes.any(change => from < change.date <= to and change.layout.is_all_pasture())
 }
 
 pub fn History.before(self, date: Date) -> History {
@@ -83,5 +86,5 @@ pub fn History.record(edit self, date: Date, take layout: Layout) {
 pub fn History.drop_after(edit self, date: Date) {
   claim @first == old @first and @changes == old @changes.filter(change => change.date <= date)
 
-  @changes.truncate(@made_by(date))
+  @changes.truncate(@count_at_or_before(date))
 }

@@ -32,7 +32,7 @@ proof fn stops_short(
 
 // From any date up to the next change, the land is just plowed by the estate that stands.
 pub proof fn waiting_plows(land: Land, estate: Estate, history: History, from: Date, to: Date) {
-  spec made = history.made_by(from)
+  spec made = history.count_at_or_before(from)
 
   require first_date <= from < to
     and every at in made..history.changes.size { to <= history.changes[at].date }

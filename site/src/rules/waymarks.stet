@@ -9,6 +9,7 @@ import ./land { Land }
 import ./replay { land_at }
 import ./soil { Soils }
 import ./tally { Harvest }
+import ./world { stride }
 import ./years { years_in_reach }
 
 pub type Waymark {
@@ -28,13 +29,16 @@ type Site = year(Size) | change(Size)
 
 // A waymark takes about a megabyte. In a browser, plowing a year takes about 10 ms, and making a
 // change again about 60.
-const years_apart = 20
 const changes_apart = 3
+
+// The world only stops to leave one at a change or at the end of a stride, so this has to be a
+// whole number of strides.
+const years_apart = 4 * stride
 
 fn site_at(date: Date, history: History) -> Site? {
   if date.year >= years_in_reach { return none }
   if date.tick == 0 and date.year % years_apart == 0 { return :year(date.year) }
-  made = history.made_by(date)
+  made = history.count_at_or_before(date)
   is_at_change = made > 0 and history.changes[made - 1].date == date
   if is_at_change and made % changes_apart == 0 { :change(made) } else { none }
 }

@@ -16,7 +16,8 @@ fn returns_quickly(edit world: World, date: Date) -> Bool {
   world.jump_to(date)
   from = world.date()
   while world.destination is not none { world.continue_jump() }
-  date.year - from.year < 20 and world.history.made_by(date) - world.history.made_by(from) <= 3
+  date.year - from.year < 20
+    and world.history.count_at_or_before(date) - world.history.count_at_or_before(from) <= 3
 }
 
 test "any year that has been waited through, up to 2,000, is a short way from a waymark" {

@@ -17,7 +17,7 @@ part world_lemmas
 
 // After each run of this many years, the harvest is noted, a waymark may be left, and a jump gives
 // the page a turn.
-const stride = 5
+pub const stride = 5
 
 // `is_altered` says whether any hedge or plan has been changed since this hill was begun.
 // `destination` is where a jump that's under way is going. `revision` counts the times that the
@@ -76,7 +76,8 @@ pub spec fn moves_on(before: World, after: World) -> Bool {
 // Where a change was made on the way, World's own claims say what the soil is.
 spec fn has_waited(before: World, after: World) -> Bool {
   before.date() < after.date()
-    and (before.history.made_by(before.date()) < before.history.made_by(after.date())
+    and (before.history.count_at_or_before(before.date())
+        < before.history.count_at_or_before(after.date())
       or is_plowed_up_to_date(before.farm, after.farm, after.calendar))
 }
 
