@@ -5,7 +5,7 @@ import ../picture/figures { Figure }
 import ../picture/light { Sun }
 import ../picture/scene { Scene }
 import ../rules/crops { Course }
-import ../rules/hillside
+import ../rules/geometry { map_size }
 import ../rules/parishes { Parish }
 import ./pointing { map, pixel_of }
 
@@ -46,7 +46,7 @@ pub fn is_seen_near(tab: BrowserTab, at: Vec2, is_it: fn(Color) -> Bool) -> Bool
 
 // A scene for working out where the page has put its figures.
 pub fn whole_map_scene(season: F32, seconds: F32 = 0) -> Scene {
-  camera = Camera2d { top_left: Vec2.zero(), size: hillside.size }
+  camera = Camera2d { top_left: Vec2.zero(), size: map_size }
   Scene { camera, pixel: 1, sun: Sun.new(0, 45), lens: :seasons, season, seconds }
 }
 

@@ -1,7 +1,7 @@
 // Helpers that use the mouse on the map. Places are measured in cells.
 import shading { Vec2, vec2 }
 import test_tabs { BrowserTab, css }
-import ../rules/hillside
+import ../rules/geometry { map_size }
 import ./reading { chosen_name }
 
 pub const map = "canvas.map"
@@ -11,7 +11,7 @@ pub fn middle_of(column: Int, row: Int) -> Vec2 { vec2(F32(column), F32(row)) + 
 // Where a place is on the screen, while the whole map shows.
 pub fn pixel_of(tab: BrowserTab, x: F64, y: F64) -> (F64, F64) {
   box = tab.bounding_box(css(map))
-  (width, height) = (F64(hillside.size.x), F64(hillside.size.y))
+  (width, height) = (F64(map_size.x), F64(map_size.y))
   scale = min(box.width / width, box.height / height)
   (box.width / 2.0 + (x - width / 2.0) * scale, box.height / 2.0 + (y - height / 2.0) * scale)
 }

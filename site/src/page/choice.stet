@@ -1,8 +1,8 @@
 // The chosen field, which is outlined on the map and shown on the card.
 import shading { Vec2, vec2 }
 import ../rules/fields { FieldId }
-import ../rules/hedges
-import ../rules/plan { Plan, center_of }
+import ../rules/geometry { cells_along, center_of }
+import ../rules/plan { Plan }
 import ./state
 
 // Fields come and go as hedges change, so the one that's chosen is remembered by a place in it.
@@ -27,7 +27,7 @@ pub fn choose_at(at: Vec2) { @place = at }
 // Chooses the first field that a path comes to, or none if it crosses none.
 pub fn choose_along(path: [Vec2]) {
   covers = state.world.farm.estate.fields.covers
-  open = hedges.cells_along(path).first_where(cell => covers[cell] == :open)
+  open = cells_along(path).first_where(cell => covers[cell] == :open)
   @place = open.map(cell => center_of(cell))
 }
 

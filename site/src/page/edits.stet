@@ -3,10 +3,11 @@ import shading { Vec2 }
 import widgets/toasts
 import ../rules/estate { Estate }
 import ../rules/fields { Covers }
+import ../rules/geometry { Bearing }
 import ../rules/hedges
 import ../rules/land { Plow }
 import ../rules/lineage { Naming }
-import ../rules/plan { Bearing, Pattern, Plan }
+import ../rules/plan { Pattern, Plan }
 import ./choice
 import ./state
 import ./undo_steps { Slide }

@@ -1,7 +1,7 @@
 // What the keyboard does on the map. A cross stands in for the pointer, and the view follows it.
 import shading { Vec2, floor, vec2 }
 import ../picture/overlay { Mark }
-import ../rules/hillside
+import ../rules/geometry { nearest_on_map }
 import ./camera
 import ./tools
 
@@ -11,9 +11,7 @@ const stride: F32 = 10
 // A click gives the map the focus too, so the cross only shows once a key has been used there.
 pub var is_aiming = false
 
-fn cross() -> Vec2 {
-  hillside.nearest_on_map(camera.viewport.center).map(floor) + 0.5
-}
+fn cross() -> Vec2 { nearest_on_map(camera.viewport.center).map(floor) + 0.5 }
 
 pub fn press(event: KeyEvent) {
   if event.ctrl or event.alt or event.meta { return }
@@ -44,7 +42,7 @@ pub fn leave() {
 }
 
 fn move_cross(by: Vec2) {
-  camera.center_on(hillside.nearest_on_map(cross() + by))
+  camera.center_on(nearest_on_map(cross() + by))
   tools.stretch_to(cross())
 }
 

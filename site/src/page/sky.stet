@@ -1,7 +1,7 @@
 // Where the sun stands, and the dial that moves it. Angles are in degrees.
 import shading { Vec2, vec2 }
 import ../picture/light { Sun }
-import ../rules/plan { bearing_of }
+import ../rules/geometry { bearing_of }
 import ./slider { Slider }
 
 const lowest = 4

@@ -3,9 +3,8 @@ import icons { Icon }
 import shading { Vec2, srgb, vec2 }
 import ../picture/overlay { Mark }
 import ../picture/section { Trench }
+import ../rules/geometry { bearing_of, nearest_on_map }
 import ../rules/hedges
-import ../rules/hillside
-import ../rules/plan { bearing_of }
 import ./choice
 import ./edits
 
@@ -52,8 +51,7 @@ pub fn stretch_to(at: Vec2) {
 
 // This is none if the stroke is too short.
 fn trench_along(points: [Vec2]) -> Trench? {
-  (from, to) =
-    (hillside.nearest_on_map(try points.first()), hillside.nearest_on_map(try points.last()))
+  (from, to) = (nearest_on_map(try points.first()), nearest_on_map(try points.last()))
   if (to - from).length() >= shortest_drag { Trench { from, to } } else { none }
 }
 

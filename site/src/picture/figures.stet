@@ -3,11 +3,11 @@ import shading { Quad, Vec2, direction, noise, random, smoothstep, vec2 }
 import ../rules/crops { Course }
 import ../rules/estate { Estate }
 import ../rules/fields { FieldId }
+import ../rules/geometry { cell_under, center_of, distance_to_line }
 import ../rules/grid { cell_count }
 import ../rules/hillside
 import ../rules/passes { Pose }
-import ../rules/plan { cell_under, center_of }
-import ./foliage { distance_to_line, shadow_tip }
+import ./foliage { shadow_tip }
 import ./scene { Scene }
 
 // `reach` is the radius that it's drawn within, in cells, and `height` is in meters.

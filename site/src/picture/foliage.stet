@@ -3,9 +3,9 @@ import shading {
   Quad, Rgb, Rgba, Vec2, noise, random, saturate, smoothstep, sqrt, srgb, vec2, white,
 }
 import ../rules/fields { Covers }
+import ../rules/geometry { center_of, distance_to_line, map_size, nearest_on_map }
 import ../rules/grid { Cell, cell_meters }
 import ../rules/hillside
-import ../rules/plan { center_of }
 import ./light { develop }
 import ./scene { Scene }
 
@@ -37,7 +37,7 @@ const growing_seconds: F32 = 0.7
 
 pub fn woods() -> List<Plant> {
   var trees = List<Plant>()
-  extent = (hillside.size + 2 * margin) / tree_spacing
+  extent = (map_size + 2 * margin) / tree_spacing
   for row in 0..extent.y.to_int_clamped() {
     for column in 0..extent.x.to_int_clamped() {
       seed = 4 * (row * 1000 + column)
@@ -57,7 +57,7 @@ pub fn woods() -> List<Plant> {
 
 // The woods fade into darkness before they end, and that fills the rest of the picture.
 pub fn gloom_at(at: Vec2) -> Rgba {
-  beyond_map = (at - hillside.nearest_on_map(at)).length()
+  beyond_map = (at - nearest_on_map(at)).length()
   gloom.with_alpha(1 - smoothstep(margin, 0.3 * margin, beyond_map).powi(2))
 }
 
@@ -143,9 +143,4 @@ pub fn Plant.shadow_at(self, at: Vec2, scene: Scene) -> F32 {
   ragged =
     distance_to_line(at, @at, @shadow_tip(scene)) / @size(scene) + 0.15 * scene.grain(at, 1.3)
   0.92 * smoothstep(1.1, 0.65, ragged)
-}
-
-pub fn distance_to_line(at: Vec2, from: Vec2, to: Vec2) -> F32 {
-  along = saturate((at - from).dot(to - from) / max((to - from).length_squared(), 1e-6))
-  (at - from.mix(to, along)).length()
 }

@@ -2,10 +2,9 @@
 import graphics { Grid }
 import shading { Quad, Rgb, Rgba, Vec2, fract, mix, smoothstep, srgb, vec2 }
 import ../rules/fields { FieldId, Fields }
+import ../rules/geometry { distance_to_line, map_size }
 import ../rules/grid { Cell }
-import ../rules/hillside
 import ./cells
-import ./foliage { distance_to_line }
 import ./scene { Scene }
 import ./terrain { Sample }
 
@@ -81,7 +80,7 @@ fn share_in(fields: Fields, field: FieldId, cell: Cell) -> F32 {
 
 // A line just inside the chosen field's boundary, where the mask climbs by a fifth in each cell.
 pub fn outline_at(mask: Grid<F32>, at: Vec2, scene: Scene) -> Rgba {
-  distance = (mask.sample(at / hillside.size, mix) - 0.8).abs() * 5
+  distance = (mask.sample(at / map_size, mix) - 0.8).abs() * 5
   gold.with_alpha(
     0.85 * scene.coverage(distance - 0.6 * scene.point()) * smoothstep(0.9, 0.6, distance)
   )

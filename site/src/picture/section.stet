@@ -4,12 +4,11 @@ import gpu
 import graphics { Frame, Grid }
 import shading { Quad, Rgb, Rgba, Vec2, black, fract, mix, noise, sin, smoothstep, srgb, vec2 }
 import ../rules/farm { Farm }
+import ../rules/geometry { cells_along, center_of, distance_to_line }
 import ../rules/grid { Cell, Side, cell_meters }
 import ../rules/hedges
-import ../rules/plan { center_of }
 import ../rules/soil { Soils }
 import ./arable
-import ./foliage { distance_to_line }
 import ./overlay { Mark, ink, umber }
 import ./paints
 import ./scene { Scene }
@@ -51,7 +50,7 @@ data Fit { trench: Trench, size: Vec2, top: F32, scale: F32, has_kept_line: Bool
 
 fn Fit.new(trench: Trench, farm: Farm, kept: Frozen<Soils>?, size: Vec2) -> Fit {
   var heights = List<Int>()
-  for cell in hedges.cells_along([trench.from, trench.to]) {
+  for cell in cells_along([trench.from, trench.to]) {
     soil = farm.land.soils[cell]
     heights.extend([soil.firm_subsoil, soil.height(), farm.land.first[cell].height()])
     if kept is some(soils) { heights.push(soils[cell].height()) }

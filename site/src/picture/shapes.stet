@@ -1,7 +1,7 @@
 // What each figure looks like from above. Its shape is given in cells ahead and to the right.
 import shading { Rgb, Rgba, Vec2, fract, sign, sin, smoothstep, srgb, transparent, vec2, white }
+import ../rules/geometry { distance_to_line }
 import ./figures { Figure }
-import ./foliage { distance_to_line }
 import ./light { develop }
 import ./paints
 import ./scene { Scene }

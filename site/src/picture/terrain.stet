@@ -2,8 +2,8 @@
 import graphics { Frame, Grid, Texture }
 import shading { Rgba, Vec2, floor, rgba, smoothstep, transparent, vec2 }
 import ../rules/farm { Farm }
+import ../rules/geometry { map_size }
 import ../rules/grid { cell_meters, columns, rows }
-import ../rules/hillside
 import ../rules/soil { Soils, meter }
 import ./cells
 import ./light { Sun }
@@ -45,7 +45,7 @@ pub fn samples_of(farm: Farm, kept: Frozen<Soils>?) -> Grid<Sample> {
 pub fn meters(units: Int) -> F32 { F32(units) / F32(meter) }
 
 pub fn sample_between(samples: Grid<Sample>, at: Vec2) -> Sample {
-  samples.sample(at / hillside.size, (a, b, t) => a + (b - a) * t)
+  samples.sample(at / map_size, (a, b, t) => a + (b - a) * t)
 }
 
 // A high sun shows little relief, and a low one would leave half the map in shadow. So heights are
@@ -72,7 +72,7 @@ pub fn Terrain.render(edit frame: Frame, samples: Grid<Sample>, sun: Sun) -> Ter
   })
 
   sunlight = frame.render_to_texture(2 * columns, 2 * rows, transparent, (edit pass) => {
-    pass.fill(pixel => shading.gray(look_sunward(relief, pixel.uv * hillside.size, sun)))
+    pass.fill(pixel => shading.gray(look_sunward(relief, pixel.uv * map_size, sun)))
   })
 
   Terrain { relief, soil, sunlight }
@@ -96,12 +96,12 @@ fn relief_at(samples: Grid<Sample>, at: Vec2, sun: Sun) -> Rgba {
 
 // Looks toward the sun in lengthening steps, for ground that stands in its way.
 fn look_sunward(relief: Texture, at: Vec2, sun: Sun) -> F32 {
-  height = relief.sample(at / hillside.size).b
+  height = relief.sample(at / map_size).b
 
   // Each pixel's steps start a little differently, or a long shadow would end in bands.
   var horizon: F32 = -1, distance = 0.6 + 0.6 * shading.noise(at * 3.7)
   for _ in 0..18 {
-    ahead = relief.sample((at + sun.toward * distance) / hillside.size).b
+    ahead = relief.sample((at + sun.toward * distance) / map_size).b
     horizon = max(horizon, (ahead - height) / (distance * F32(cell_meters)))
     distance = distance * 1.12 + 0.4
   }
@@ -133,7 +133,7 @@ pub fn Terrain.at(self, at: Vec2) -> Spot {
   }
 }
 
-pub fn Terrain.sunlight_at(self, at: Vec2) -> F32 { @sunlight.sample(at / hillside.size).r }
+pub fn Terrain.sunlight_at(self, at: Vec2) -> F32 { @sunlight.sample(at / map_size).r }
 
 // A cubic B-spline through the cells, which hides their corners. It takes four linear samples.
 fn sample_smoothly(texture: Texture, at: Vec2) -> Rgba {
@@ -142,8 +142,8 @@ fn sample_smoothly(texture: Texture, at: Vec2) -> Rgba {
   (first, last) = (u * u * u / 6, t * t * t / 6)
   second = t * t * (t * 0.5 - 1) + 2.0 / 3.0
   far_weight = vec2(1, 1) - first - second
-  near = (corner - 0.5 + second / (first + second)) / hillside.size
-  far = (corner + 1.5 + last / far_weight) / hillside.size
+  near = (corner - 0.5 + second / (first + second)) / map_size
+  far = (corner + 1.5 + last / far_weight) / map_size
   top = texture.sample(near).mix(texture.sample(vec2(far.x, near.y)), far_weight.x)
   bottom = texture.sample(vec2(near.x, far.y)).mix(texture.sample(far), far_weight.x)
   top.mix(bottom, far_weight.y)

@@ -5,8 +5,9 @@ import shading { Vec2, floor, vec2 }
 import ../rules/crops { Course, Crop }
 import ../rules/dates { year_ticks }
 import ../rules/estate { Estate }
+import ../rules/geometry { center_of }
 import ../rules/passes
-import ../rules/plan { Furrows, center_of }
+import ../rules/plan { Furrows }
 import ./cells
 
 // `field` is -1 outside the fields. The cell is on this `line` of the furrows, and the `heading` of

@@ -1,23 +1,23 @@
 // The part of the map that's on the screen. Sizes and points on the screen are in its pixels.
 import shading { Camera2d, Vec2, clamp }
-import ../rules/hillside
+import ../rules/geometry { map_size }
 
 pub const most_zoom: F32 = 8
 const close_zoom: F32 = 6.5
 
-pub type Viewport { pub readonly center: Vec2 = hillside.size / 2, pub readonly zoom: F32 = 1 }
+pub type Viewport { pub readonly center: Vec2 = map_size / 2, pub readonly zoom: F32 = 1 }
 
 pub fn Viewport.new() -> Viewport { Viewport {} }
 
 // Zoomed out, the whole map just fits.
 fn Viewport.pixels_per_cell(self, screen: Vec2) -> F32 {
-  @zoom * min(screen.x / hillside.size.x, screen.y / hillside.size.y)
+  @zoom * min(screen.x / map_size.x, screen.y / map_size.y)
 }
 
 pub fn Viewport.camera(self, screen: Vec2) -> Camera2d {
   size = screen / @pixels_per_cell(screen)
-  half = (size / 2).min(hillside.size / 2)
-  Camera2d { top_left: @center.max(half).min(hillside.size - half) - size / 2, size }
+  half = (size / 2).min(map_size / 2)
+  Camera2d { top_left: @center.max(half).min(map_size - half) - size / 2, size }
 }
 
 pub fn Viewport.place_under(self, point: Vec2, screen: Vec2) -> Vec2 {

@@ -1,9 +1,10 @@
 import ./dates
 import ./farm { estate_of }
+import ./geometry { bearing_of }
 import ./hillside
 import ./land { slope }
 import ./parishes { Parish }
-import ./plan { Plan, bearing_of }
+import ./plan { Plan }
 
 test "years are skipped without disturbing the season or the crops that are shown" {
   var calendar = Calendar()

@@ -1,6 +1,6 @@
 import ./fields { covers_of }
+import ./geometry { Bearing }
 import ./lineage { Identity }
-import ./plan { Bearing }
 
 data Field { name: Text, plan: Plan }
 

@@ -4,9 +4,10 @@ import shading { Vec2 }
 import ./crops { Course, course_count, course_of }
 import ./dates { Date }
 import ./fields { Covers, FieldId, Fields }
+import ./geometry { cell_under }
 import ./grid { Cell }
 import ./lineage { Identity, Naming }
-import ./plan { Plan, Plowing, cell_under }
+import ./plan { Plan, Plowing }
 import ./route { Route }
 
 pub type Estate {

@@ -1,7 +1,8 @@
 import ./fields { Fields, covers_of }
+import ./geometry { Bearing }
 import ./land { slope }
 import ./lineage
-import ./plan { Bearing, Pattern, Plan }
+import ./plan { Pattern, Plan }
 import ./soil { millimeter }
 
 pub fn estate_of(drawing: [Str], pattern: Pattern, bearing: Bearing) -> Estate {

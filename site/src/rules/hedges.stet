@@ -1,8 +1,8 @@
 // Plants hedges along a path and grubs them up again. Wild ground is never changed.
-import shading { Vec2, vec2 }
+import shading { Vec2 }
 import ./fields { Cover }
+import ./geometry { cells_along, cells_around, center_of }
 import ./grid { Cell, Side, cell_at, cell_count, column_of, neighbor, row_of }
-import ./plan { cell_under, center_of }
 
 // A hedge that ends within this many cells of a boundary is carried on to meet it.
 const joining_reach = 4
@@ -13,21 +13,6 @@ const shortest_loop = 12
 
 // A field of fewer cells than this is only made by drawing it, and never by carrying an end.
 const small_field_limit = 20
-
-// The cells under a path. Its points are taken so close together that each cell touches the last.
-pub fn cells_along(path: [Vec2]) -> List<Cell> {
-  var cells = List<Cell>()
-  for index, to in path {
-    from = path[max(index - 1, 0)]
-    steps = ((to - from).length() * 2).to_int_clamped() + 1
-    for step in 1..=steps {
-      cell = cell_under(from.mix(to, F32(step) / F32(steps))) else continue
-      if cells.last() != cell { cells.push(cell) }
-    }
-  }
-
-  cells
-}
 
 // The cells of hedge that a path crosses. Two cells that touch at a corner keep fields apart, so a
 // path that slips between them crosses both.
@@ -154,16 +139,4 @@ pub fn grub_up_all(edit covers: [Cover]) {
   for edit cover in covers {
     if cover == :hedge { cover = :open }
   }
-}
-
-fn cells_around(at: Vec2, reach: Int) -> List<Cell> {
-  var cells = List<Cell>()
-  for down in -reach..=reach {
-    for across in -reach..=reach {
-      if down * down + across * across > reach * reach { continue }
-      if cell_under(at + vec2(F32(across), F32(down))) is some(cell) { cells.push(cell) }
-    }
-  }
-
-  cells
 }

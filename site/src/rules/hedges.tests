@@ -1,6 +1,6 @@
 import math { tau }
 import random { Rng }
-import shading { direction, floor }
+import shading { direction, floor, vec2 }
 import ./fields { Covers, Fields, covers_of }
 import ./grid
 import ./hillside

@@ -2,14 +2,11 @@
 // woods all round. Places are measured in cells, and heights in meters.
 import shading { Vec2, exp, noise, sin, smoothstep, vec2 }
 import ./fields { Cover, Covers }
-import ./grid { cell_count, columns, rows }
-import ./plan { center_of }
+import ./geometry { center_of, map_size }
+import ./grid { cell_count }
 import ./soil { Soil, Soils, meter }
 
-pub const size = vec2(F32(columns), F32(rows))
 pub const hamlet = vec2(62, 137)
-
-pub fn nearest_on_map(at: Vec2) -> Vec2 { at.max(vec2(0.5, 0.5)).min(size - 0.5) }
 
 // A dry valley is a knoll with a negative height.
 data Knoll { at: Vec2, radius: Vec2, height: F32 }
@@ -53,7 +50,7 @@ pub fn soils() -> Soils { List.filled_by(cell_count, cell => soil_at(center_of(c
 
 // How far a place is inside the woods, which is negative outside them. They go on past the map.
 pub fn depth_in_woods(at: Vec2) -> F32 {
-  from_edge = min(min(at.x, size.x - at.x), at.y)
+  from_edge = min(min(at.x, map_size.x - at.x), at.y)
   corners = max(26 - (at - vec2(256, 0)).length(), 18 - at.length())
   max(max(2 - from_edge, corners), at.y - stream_row(at.x) - 11) + 5 * noise(at * 0.06)
 }

@@ -1,5 +1,5 @@
 import ./farm { estate_of }
-import ./plan { Bearing }
+import ./geometry { Bearing }
 
 fn turned_to(bearing: Bearing) -> Layout { estate_of(["...."], :one_way, bearing).layout() }
 

@@ -3,10 +3,11 @@ import shading { Vec2, exp, noise, vec2 }
 import ./crops { course_count }
 import ./estate { Estate }
 import ./fields { Fields }
+import ./geometry { Bearing, center_of }
 import ./hedges
 import ./hillside
 import ./lineage
-import ./plan { Bearing, Pattern, Plan, center_of }
+import ./plan { Pattern, Plan }
 
 pub table Parish | label: Str {
   patchwork      | "A patchwork parish"

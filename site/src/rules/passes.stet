@@ -4,8 +4,9 @@ import math { pi }
 import shading { Vec2, direction, mix, random, saturate }
 import ./crops { Crop, plowing_time }
 import ./dates { Tick }
+import ./geometry { center_of }
 import ./grid { Cell }
-import ./plan { Furrows, center_of, strip_width }
+import ./plan { Furrows, strip_width }
 
 // Oxen can only pull so far without a rest, so a longer strip is shared between several teams.
 const furlong: F32 = 64

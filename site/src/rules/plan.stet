@@ -2,7 +2,7 @@
 import math { tau }
 import shading { Vec2, clamp, direction, sin, vec2 }
 import ./crops { Course, Crop, course_count }
-import ./grid { Cell }
+import ./geometry { Bearing }
 import ./land { Plow, Toss }
 import ./soil { full_toss }
 
@@ -10,13 +10,6 @@ import ./soil { full_toss }
 pub const strip_width = 6
 
 pub type Pattern = ridges | one_way | crossed | pasture
-
-// A compass bearing: 0 is north and 90 is east.
-pub type Bearing = Int where 0 <= it < 360
-
-pub fn bearing_of(way: Vec2) -> Bearing {
-  (way.x.atan2(-way.y) / tau * 360).round().to_int_clamped(-180, 180).floor_mod(360)
-}
 
 // `first_crop` is the field's place in the rotation in the first year.
 pub data Plan { pattern: Pattern, bearing: Bearing, plow: Plow = :light, first_crop: Course = 0 }
@@ -47,15 +40,6 @@ pub fn Plan.with_other_crop(self, rank: Size) -> Plan {
 pub fn Plan.furrows(self, course: Course) -> Furrows {
   degrees = if @pattern == :crossed { @bearing + 90 * course } else { @bearing }
   Furrows { ahead: direction(F32(degrees - 90) / 360 * tau), is_ridged: @pattern == :ridges }
-}
-
-pub fn center_of(cell: Cell) -> Vec2 {
-  vec2(F32(grid.column_of(cell)) + 0.5, F32(grid.row_of(cell)) + 0.5)
-}
-
-// This is none for a place that's off the map.
-pub fn cell_under(at: Vec2) -> Cell? {
-  grid.cell_at(try at.x.floor().to_int(), try at.y.floor().to_int())
 }
 
 // Furrows are measured from the corner of the map, so ridges stay put when a hedge is moved.

@@ -1,3 +1,4 @@
+import ./geometry { center_of }
 import ./grid { cell_count }
 
 // The parts of a toss that go to the right of a compass bearing, and along it.
@@ -32,12 +33,5 @@ test "in ridges, soil goes to the right of the team that passes over it, at ever
       // The pass that's midway between the crown and the furrow throws with its full strength.
       if line.floor_mod(3) == 1 { expect to_its_right > 1_199.0 }
     }
-  }
-}
-
-test "a drag gives the bearing that it points along" {
-  for bearing in 0..360 {
-    angle = F64(bearing) * tau / 360.0
-    expect bearing_of(vec2(F32(angle.sin()), F32(-angle.cos())) * 25) == bearing
   }
 }

@@ -2,10 +2,11 @@
 import ./crops { Course }
 import ./dates { Tick }
 import ./fields { FieldId, Fields }
+import ./geometry { center_of }
 import ./grid { Cell, cell_count }
 import ./land { Plow, Toss }
 import ./passes { Pass, Team }
-import ./plan { Furrows, Plan, center_of }
+import ./plan { Furrows, Plan }
 
 // When a team reaches a cell, which way it throws the soil, and with which plow.
 pub data Cut { due: Tick = 0, toss: Toss = Toss { east: 0, south: 0 }, plow: Plow = :light }

@@ -1,8 +1,9 @@
 import ./crops { plowing_time }
 import ./dates { year_ticks }
 import ./fields { covers_of }
+import ./geometry { Bearing }
 import ./grid
-import ./plan { Bearing, Pattern }
+import ./plan { Pattern }
 
 // A field with a bite out of it, which is too long for one team.
 fn awkward_field() -> Fields {

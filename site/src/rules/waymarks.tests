@@ -1,6 +1,6 @@
 import ./farm { estate_of }
+import ./geometry { Bearing }
 import ./land { slope }
-import ./plan { Bearing }
 import ./world { World, jump }
 
 fn small_hill() -> World {
