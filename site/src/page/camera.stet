@@ -36,6 +36,11 @@ pub fn zoom_by(scale: F32) {
   @is_following = false
 }
 
+pub fn show_all() {
+  @viewport.show_all()
+  @is_following = false
+}
+
 pub fn center_on(at: Vec2) { @viewport.center_on(at) }
 
 pub fn stop_following() { @is_following = false }
@@ -43,7 +48,7 @@ pub fn stop_following() { @is_following = false }
 pub fn start_over() { (@viewport, @is_following) = (Viewport(), false) }
 
 pub fn toggle_following() {
-  if @is_following { return zoom_by(0) }
+  if @is_following { return show_all() }
   if not state.world.farm.estate.has_plowed_field() {
     return toasts.show("No field is plowed, so there's no team to follow.")
   }

@@ -14,7 +14,7 @@ fn leave_ghosts() {
   // A chosen field's outline would be the only line on the map.
   choice.choose_none()
   lenses.pick(:seasons)
-  camera.zoom_by(0)
+  camera.show_all()
   sky.lower_sun()
   toasts.show("The hedges are gone, and the land is down to grass. Move the sun to find them.")
 }

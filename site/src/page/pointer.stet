@@ -46,6 +46,11 @@ fn lift(event: PointerEvent) {
   }
 }
 
+// The zoom buttons send a scale of 0 for "Show all".
+fn zoom(scale: F64) {
+  if scale == 0.0 { camera.show_all() } else { camera.zoom_by(F32(scale)) }
+}
+
 pub view Surface(children: view()) {
   <div
     class="surface"
@@ -70,6 +75,6 @@ pub view Surface(children: view()) {
   <Buttons
     can_zoom_in={camera.viewport.zoom < most_zoom}
     can_zoom_out={camera.viewport.zoom > 1}
-    on.zoom={camera.zoom_by(F32(value))}
+    on.zoom={zoom(value)}
   />
 }

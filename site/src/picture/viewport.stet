@@ -33,6 +33,8 @@ pub fn Viewport.shift(edit self, from: Vec2, to: Vec2, scale: F32, screen: Vec2)
 
 pub fn Viewport.zoom_by(edit self, scale: F32) { @zoom = clamp(@zoom * scale, 1, most_zoom) }
 
+pub fn Viewport.show_all(edit self) { @zoom = 1 }
+
 pub fn Viewport.center_on(edit self, at: Vec2) { @center = at }
 
 // Moves part of the way toward a close view of this place.

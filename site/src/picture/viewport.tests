@@ -34,7 +34,7 @@ test "on a screen of any shape, after any moves, zooming right out shows every c
     }
   }
 
-  viewport.zoom_by(0)
+  viewport.show_all()
   camera = viewport.camera(size)
   (first, last) = (camera.top_left, camera.top_left + camera.size)
   expect first.x < 0.01 and first.y < 0.01 and last.x > 255.99 and last.y > 159.99
