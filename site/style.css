@@ -152,9 +152,10 @@ figure { anchor-name: --section; }
 }
 .toast { margin: 2px 0 0; padding: 2px 4px 2px 10px; gap: 4px; font-size: 0.85rem; line-height: 1.15; }
 
-/* If the section may be below the first screen, they lie over the map, unless the menu does. */
+/* If the section may be below the first screen, they lie over the map, unless the bar's menu does.
+   The notices come after .first-screen, and move into a dialog while one is open. */
 @media (max-width: 700px) and ((max-height: 700px) or (min-aspect-ratio: 1/2)) {
-  :root:not(:has(:modal, [aria-expanded="true"])) .toasts {
+  .first-screen:not(:has([aria-expanded="true"])) ~ * .toasts:not(dialog *) {
     --toasts-inset: calc(anchor(top) + 46px) calc(anchor(right) + 6px) auto auto;
     position-anchor: --map;
   }
