@@ -51,7 +51,6 @@ pub fn Calendar.at(date: Date) -> Calendar {
 
 pub fn Calendar.advance(edit self, seconds: F64, pace: Pace) {
   // A pace doesn't change the date by itself. Only the time that's spent at it does.
-  claim if seconds == 0.0 { @year() == old @year() and @month() == old @month() }
   claim if microseconds(seconds) == 0 or pace == :paused { @date() == old @date() }
   claim @has_run_from(old self, seconds, pace)
 

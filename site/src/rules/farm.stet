@@ -22,7 +22,7 @@ pub type Farm {
   claim every step in 0..@done {
     @land.turns[@estate.routes[course_of(@year)].order[step]] == 1
   }
-  // Any method that's added later has to keep the soil in its fields too.
+  // Every method keeps the soil in its fields, and so must any that's added later.
   claim every method {
     @land.first == old @land.first and stays_in_bounds(old @land.soils, @land.soils, old @estate)
   }
@@ -50,8 +50,7 @@ pub spec fn stays_in_bounds(before: Soils, after: Soils, estate: Estate) -> Bool
 
 // Turns the cells that are due by this time of the year.
 pub fn Farm.plow_until(edit self, tick: Tick) {
-  claim identical(@estate, old @estate) and @year == old @year and @land.first == old @land.first
-  claim stays_in_bounds(old @land.soils, @land.soils, @estate)
+  claim identical(@estate, old @estate) and @year == old @year
   claim every cell: Cell {
     @estate.is_plowed(cell) or @land.turns[cell] == (old @land.turns)[cell]
   }
@@ -99,10 +98,7 @@ spec fn Farm.is_plowing_done(self) -> Bool {
 }
 
 pub fn Farm.finish_year(edit self) {
-  claim identical(@estate, old @estate)
-    and @year == old @year + 1
-    and @land.first == old @land.first
-  claim stays_in_bounds(old @land.soils, @land.soils, @estate)
+  claim identical(@estate, old @estate) and @year == old @year + 1
 
   // The soil is left as it is once every cell of every plowed field has been turned, just once.
   claim plowed_until(old @land, @estate, old @year, year_ticks) is some(plowed)

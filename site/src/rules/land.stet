@@ -90,7 +90,6 @@ spec fn is_thrown(
 // Plows one cell of a field.
 pub fn Land.turn(edit self, fields: Fields, cell: Cell, toss: Toss, plow: Plow) {
   proved require fields.covers[cell] == :open
-  claim @first == old @first
   claim @turns == (old @turns).with_item_at(cell, old @turns[cell] + 1)
   claim fields_keep_their_soil(old @soils, @soils, fields)
 
@@ -168,7 +167,7 @@ fn throw(edit soils: Soils, fields: Fields, from: Cell, to: Cell, amount: Size) 
 }
 
 pub fn Land.start_year(edit self) {
-  claim @soils == old @soils and @first == old @first
+  claim @soils == old @soils
   claim every cell: Cell { @turns[cell] == 0 }
 
   @turns.fill(0)
