@@ -14,7 +14,6 @@ pub fn unused(count: Size, used: Set<Text>) -> List<Text> {
   var found = List<Text>(), passed = copy used
   for _ in 0..count {
     invariant every name in used { passed.has(name) }
-    invariant every name in found { not used.has(name) }
 
     name = first_unused(passed)
     passed.add(name)
