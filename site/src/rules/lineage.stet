@@ -2,10 +2,10 @@
 // known by its name.
 //
 // After a change to the hedges, each field has a parent, which is the old field that it takes
-// after. The largest field with that parent is the same field, and keeps the name. Any other is
-// new. It gets a name that hasn't been used this year, and that Undo can't bring back, so within a
-// year one name always means one field. It also notes its origin, so that the history can tell what
-// its ground began the year as.
+// after, and which `Estate.parent_of` picks. The largest field with that parent is the same field,
+// and keeps the name. Any other is new. It gets a name that hasn't been used this year, and that
+// Undo can't bring back, so within a year one name always means one field. It also notes its
+// origin, so that the history can tell what its ground began the year as.
 import ./dates { Date }
 import ./estate { Layout }
 import ./fields { FieldId, Fields }
@@ -38,16 +38,16 @@ pub spec fn Descent.parent(self) -> FieldId? {
   }
 }
 
+// Each field has its cells in `grounds`. They take their turns from the largest down.
 pub fn descents(grounds: [List<Cell>], parents: [FieldId?]) -> List<Descent> {
   require parents.size == grounds.size
   claim result.size == parents.size
   claim every field, descent in result { descent.parent() == parents[field] }
 
+  fields = List.filled_by(grounds.size, field => field)
   var found = parents.map(parent => Descent.new(parent, 0))
   var carried_on = Set<FieldId>(), rank = 0
-  for field in List
-      .filled_by(grounds.size, field => field)
-      .sorted_by(field => -grounds[field].size) {
+  for field in fields.sorted_by(field => -grounds[field].size) {
     if parents[field] is some(parent) and not carried_on.has(parent) {
       carried_on.add(parent)
       found[field] = :same(parent)
@@ -73,6 +73,7 @@ pub fn Naming.new(history: History, year: Size, undoable: [Layout]) -> Naming {
   Naming { year, taken: taken.into_list() }
 }
 
+// `before` has the identities of the old fields.
 pub fn Naming.identities(self, descents: [Descent], before: [Identity]) -> List<Identity> {
   claim result.size == descents.size
   claim every field, descent in descents {
